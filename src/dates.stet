@@ -1,0 +1,152 @@
+// Reads dates as people write them in the names of files.
+import time { Date }
+import ./words { Word }
+
+pub type Precision = day | month | year | two_years
+
+// The days that a written date stands for. "2026-03" is all of March.
+pub data Stated { first: Date, last: Date, precision: Precision }
+
+// A date at the start of some words, and how many of them it takes. `stated` is none if it's
+// written like a date but isn't one, as 2026-02-30, or could be either of two, as 03-04-2026.
+pub data Found { stated: Stated?, size: Int }
+
+// Finds a date that's more than a bare year at the start of the words.
+pub fn find(words: [Word]) -> Found? {
+  in_one_word(words)
+    else in_three_numbers(words)
+    else with_month_name(words)
+    else in_two_numbers(words)
+}
+
+// Reads "2026" as that whole year.
+pub fn bare_year(word: Word) -> Stated? {
+  year = try year_in(word.text)
+  Stated { first: try Date.of(year, 1, 1), last: try Date.of(year, 12, 31), precision: :year }
+}
+
+// Other numbers of four digits are far likelier to be codes than years.
+pub fn year_in(text: Str) -> Int? {
+  year = try digits(text, 4, 4)
+  if 1900 <= year <= 2099 { year } else { none }
+}
+
+fn digits(text: Str, fewest: Int, most: Int) -> Int? {
+  if fewest <= text.size <= most { text.parse_digits(10) } else { none }
+}
+
+fn one_day(year: Int, month: Int, day: Int) -> Stated? {
+  date = try Date.of(year, month, day)
+  Stated { first: date, last: date, precision: :day }
+}
+
+fn whole_month(year: Int, month: Int) -> Stated? {
+  first = try Date.of(year, month, 1)
+  Stated { first, last: first.year_month().last_day(), precision: :month }
+}
+
+// 20260314, 2026.03.14 or 14.03.2026
+fn in_one_word(words: [Word]) -> Found? {
+  text = (try words.first()).text
+  if digits(text, 8, 8) is some(number) and year_in(text.first_bytes(4)) is some(year) {
+    // Eight digits that aren't a date are some other number, and no mistake.
+    return Found { stated: try one_day(year, number / 100 % 100, number % 100), size: 1 }
+  }
+
+  [a, b, c] = text.split('.').list() else return none
+  month = try digits(b, 1, 2)
+  if year_in(a) is some(year) {
+    return Found { stated: one_day(year, month, try digits(c, 1, 2)), size: 1 }
+  }
+
+  Found { stated: one_day(try year_in(c), month, try digits(a, 1, 2)), size: 1 }
+}
+
+fn is_joined(word: Word) -> Bool { word.gap is "-" | "_" | "/" }
+
+// 2026-03-14, 14-03-2026 or 03-14-2026
+fn in_three_numbers(words: [Word]) -> Found? {
+  [a, b, c, ..] = words else return none
+  if not is_joined(b) or c.gap != b.gap { return none }
+  middle = try digits(b.text, 1, 2)
+  if year_in(a.text) is some(year) {
+    return Found { stated: one_day(year, middle, try digits(c.text, 1, 2)), size: 3 }
+  }
+
+  // In "2-03-2026-04-01", the year begins the date and doesn't end one.
+  if starts_year_month(words[2..]) { return none }
+  (start, year) = (try digits(a.text, 1, 2), try year_in(c.text))
+  (day_first, month_first) = (one_day(year, middle, start), one_day(year, start, middle))
+  is_ambiguous = day_first is not none and month_first is not none and start != middle
+  Found { stated: if is_ambiguous { none } else { day_first else month_first }, size: 3 }
+}
+
+// Whether the words begin with a year that has its month joined on after it.
+fn starts_year_month(words: [Word]) -> Bool {
+  words is [year, month, ..]
+    and year_in(year.text) is not none
+    and is_joined(month)
+    and digits(month.text, 2, 2) is not none
+}
+
+// 2026-03, 03-2026, 2026-27 or 2026-2027
+fn in_two_numbers(words: [Word]) -> Found? {
+  [a, b, ..] = words else return none
+  if not is_joined(b) or starts_year_month(words[1..]) { return none }
+  year = year_in(a.text) else {
+    month = try digits(a.text, 2, 2)
+    return Found { stated: try whole_month(try year_in(b.text), month), size: 2 }
+  }
+
+  if digits(b.text, 1, 2) is some(month) and whole_month(year, month) is some(stated) {
+    return Found { stated, size: 2 }
+  }
+
+  if year_in(b.text) == year + 1 or digits(b.text, 2, 2) == (year + 1) % 100 {
+    (first, last) = (try Date.of(year, 1, 1), try Date.of(year + 1, 12, 31))
+    return Found { stated: Stated { first, last, precision: :two_years }, size: 2 }
+  }
+
+  if digits(b.text, 2, 2) is none { none } else { Found { stated: none, size: 2 } }
+}
+
+fn month_named(word: Word) -> Int? {
+  if word.text == "sept" { return 9 }
+  position = try time.month_names.find_where(name => {
+    name.equals_no_case_ascii(word.text) or name.first_bytes(3).equals_no_case_ascii(word.text)
+  })
+
+  position + 1
+}
+
+// 14 March 2026, March 14th 2026, March 2026 or 2026 March
+fn with_month_name(words: [Word]) -> Found? {
+  [a, b, ..] = words else return none
+  if day_at(words) is some((day, size)) {
+    [month, year, ..] = words[size..] else return none
+    if starts_year_month(words[size + 1..]) { return none }
+    stated = one_day(try year_in(year.text), try month_named(month), day)
+    return Found { stated, size: size + 2 }
+  }
+
+  if year_in(a.text) is some(year) {
+    return Found { stated: whole_month(year, try month_named(b)), size: 2 }
+  }
+
+  // In "Jan 2026-03-14", Jan is a person.
+  month = try month_named(a)
+  if starts_year_month(words[1..]) { return none }
+  if year_in(b.text) is some(year) { return Found { stated: whole_month(year, month), size: 2 } }
+  (day, size) = try day_at(words[1..])
+  if starts_year_month(words[1 + size..]) { return none }
+  year = try year_in((try words.get(1 + size)).text)
+  Found { stated: one_day(year, month, day), size: size + 2 }
+}
+
+// Returns the day in "14" or "14th", and how many words it takes.
+fn day_at(words: [Word]) -> (Int, Int)? {
+  day = try digits((try words.first()).text, 1, 2)
+  has_suffix =
+    words.get(1) is some(next) and next.gap == "" and next.text is "st" | "nd" | "rd" | "th"
+  (day, if has_suffix { 2 } else { 1 })
+}
