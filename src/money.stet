@@ -1,0 +1,94 @@
+// Reads amounts of money, exactly, in whole cents.
+import ./dates
+import ./words { Word }
+
+pub table Currency | sign: Str? {
+  usd              | "$"
+  eur              | "€"
+  gbp              | "£"
+  aud              | none
+  cad              | none
+  chf              | none
+  nzd              | none
+}
+
+pub type Cents = Int where it >= 0
+pub data Amount { cents: Cents, currency: Currency? = none }
+
+// An amount at the start of some words, and how many of them it takes. `amount` is none if it's
+// written like money but can't be read with certainty, as "$84.5" or "-12.00".
+pub data Found { amount: Amount?, size: Int }
+
+// An amount has two decimals, or a currency beside it.
+pub fn find(words: [Word]) -> Found? {
+  first = try words.first()
+  if currency_named(first) is some(currency) {
+    if not is_figure(words[1..]) { return none }
+    if words[1].gap == "-" and first.shape is :sign { return Found { amount: none, size: 2 } }
+    return Found { amount: amount(first, words[1], currency), size: 2 }
+  }
+
+  if first.shape is not :number { return none }
+  if words is [_, next, ..] and currency_named(next) is some(currency) {
+    // In "flat 2 $84.20", the sign belongs to what follows it.
+    if next.gap == "" or not is_figure(words[2..]) {
+      return Found { amount: amount(first, first, currency), size: 2 }
+    }
+  }
+
+  // "1 234,56" may be one amount, or a number and an amount.
+  if words is [_, next, ..] and first.text.size <= 3 and is_last_group(next) {
+    return Found { amount: none, size: 2 }
+  }
+
+  if has_decimals(first.text) {
+    Found { amount: amount(first, first, none), size: 1 }
+  } else {
+    none
+  }
+}
+
+pub fn has_decimals(text: Str) -> Bool { text.get(text.size - 3) is some('.' | ',') }
+
+// Reads "84", "84.20", "84,20", "1,234.56", "1.234,56" or "1'234.56".
+pub fn cents_in(text: Str) -> Cents? {
+  (whole, decimals) = if has_decimals(text) {
+    (text[..text.size - 3], text[text.size - 2..])
+  } else {
+    (text, "00")
+  }
+
+  groups = whole.split_in(separators).list()
+  if groups.size > 1 and (groups[0].size > 3 or groups[1..].any(group => group.size != 3)) {
+    return none
+  }
+
+  if has_decimals(text) and whole.has(text[text.size - 3]) { return none }
+  Cents.of(try (groups.join("") + decimals).parse_digits(10))
+}
+
+// Shows cents as "84.20".
+pub fn text(cents: i128) -> Text {
+  require cents >= 0
+
+  "{cents / 100}.{Int(cents % 100).zero_pad(2)}"
+}
+
+const separators = ascii_set(".,'")
+
+fn amount(start: Word, figure: Word, currency: Currency?) -> Amount? {
+  has_minus = start.gap.ends_with(" -") or start.gap.ends_with("_-") or start.gap.ends_with("−")
+  if has_minus { none } else { Amount { cents: try cents_in(figure.text), currency } }
+}
+
+fn currency_named(word: Word) -> Currency? {
+  Currency.from_name(word.text) else Currency.all.first_where(known => known.sign == word.text[..])
+}
+
+fn is_figure(words: [Word]) -> Bool {
+  words.first()?.shape == :number and dates.find(words) is none
+}
+
+fn is_last_group(word: Word) -> Bool {
+  word.gap is " " | "\u{a0}" | "\u{202f}" and word.text.size == 6 and word.text[3] == ','
+}
