@@ -1,0 +1,83 @@
+// Tells from a paper's words whether it's a bill, a payment, a policy or something else.
+
+pub type Kind = bill | reminder | payment | receipt | credit | refund | policy | other
+
+// `unclear` is for names such as "payment failed", which must never count as money paid.
+pub type Guess = known(Kind) | unclear | unknown
+
+// The words that tell a kind. Of those in a name, the one that's listed first decides, so a
+// "payment for invoice" is a payment, and an "invoice paid" is still a bill.
+table Cue  | kind: Kind | is_in_title: Bool {
+  reminder | :reminder  | false
+  refund   | :refund    | false
+  payment  | :payment   | false
+  receipt  | :receipt   | false
+  bill     | :bill      | false
+  paid     | :payment   | false
+  credit   | :credit    | false
+  policy   | :policy    | true
+  other    | :other     | true
+  cover    | :policy    | true
+}
+
+table cue_for(word: Str) -> Cue? {
+  "reminder" or "reminders"                    => :reminder
+  "refund" or "refunds"                        => :refund
+  "payment" or "payments"                      => :payment
+  "receipt" or "receipts"                      => :receipt
+  "bill" or "bills" or "invoice" or "invoices" => :bill
+  "unpaid" or "overdue"                        => :bill
+  "paid"                                       => :paid
+  "credit" or "credits"                        => :credit
+  "policy" or "policies" or "contract" or "contracts" => :policy
+  "lease" or "leases" or "warranty" or "warranties" => :policy
+  "statement" or "statements" or "payslip" or "payslips" => :other
+  "letter" or "letters" or "return" or "returns" => :other
+  "insurance"                                  => :cover
+  else                                         => none
+}
+
+// Words that say that money may not have moved.
+fn is_hedge(word: Str) -> Bool {
+  word is "due" | "overdue" | "unpaid" | "not" | "failed" | "declined" | "bounced" | "returned"
+    | "reversed" | "canceled" | "cancelled" | "pending" | "scheduled" | "request" | "plan"
+}
+
+// `words` are in lower case.
+pub fn guess(words: [Text]) -> Guess {
+  var cues = List<Cue>(), is_credit_note = false
+  for at, word in words {
+    cue = cue_for(word) else continue
+    next = words.get(at + 1) else ""
+    if cue is :credit and next is "card" | "union" | "report" | "agreement" { continue }
+    if cue is :credit and next is "note" | "memo" { is_credit_note = true }
+    cues.push(cue)
+  }
+
+  first = cues.min_by(cue => Int(cue)) else return :unknown
+  kind = if is_credit_note { Kind.credit } else { first.kind }
+  is_money_moved = kind is :payment | :receipt | :credit | :refund
+  if is_money_moved and words.any(word => is_hedge(word)) { :unclear } else { :known(kind) }
+}
+
+// The kind of paper that the nearest folder with a name such as "Bills" holds.
+pub fn of_folder(folder: Str) -> Kind? {
+  cues = folder.split('/').filter_map(name => cue_for(name.lower_ascii()))
+  cue = try cues.last()
+
+  // A folder called "Paid" holds bills, and they aren't their own payments.
+  if cue is :paid { :bill } else { cue.kind }
+}
+
+pub fn is_cue(word: Str) -> Bool { cue_for(word) is not none }
+
+pub fn mentions_bill(words: [Text]) -> Bool { words.any(word => cue_for(word) is some(:bill)) }
+
+// Says who or what a paper is about, in words that a bill and its payment have in common.
+pub fn title(words: [Text]) -> Text {
+  words.filter(word => (cue_for(word)?.is_in_title else true) and not is_filler(word)).join(" ")
+}
+
+fn is_filler(word: Str) -> Bool {
+  word is "for" | "of" | "to" | "from" | "note" | "memo" | "due"
+}
