@@ -1,0 +1,189 @@
+// Picks the dates, references and amounts out of a file's name, or out of a line of a note.
+import ./dates { Stated }
+import ./kinds
+import ./money { Amount }
+import ./words { Word }
+
+pub data Clues {
+  dates: List<Stated> = [],
+  end: Stated? = none,  // the end of a period, which isn't among `dates`
+  has_unclear_date: Bool = false,
+  references: List<Text> = [],
+  amounts: List<Amount> = [],
+  has_unclear_amount: Bool = false,
+  rest: List<Text> = [],  // the other words, in lower case
+}
+
+// What's been seen so far. The other fields hold what only counts if nothing better turns up.
+type Reader {
+  clues: Clues = Clues {},
+  codes: List<Text> = [],
+  due_dates: List<Stated> = [],
+  years: List<Stated> = [],
+}
+
+pub fn read(line: Str) -> Clues {
+  all = words.split(line)
+  var reader = Reader {}, at = 0
+  while at < all.size { at += reader.read_next(all[..at], all[at..]) }
+  reader.finish()
+}
+
+// Spells a reference so that "inv-17" and "INV17" are the same, and "1-23" and "12-3" aren't.
+pub fn reference_of(parts: [Word]) -> Text {
+  var reference = ""
+  for part in parts {
+    if part.shape is :sign { continue }
+    follows_digit = reference.bytes.last() is some(last) and last.is_digit()
+    if follows_digit and part.shape is :number { reference.add("-") }
+    reference.add(part.text.upper_ascii())
+  }
+
+  reference
+}
+
+// Returns how many words it has used.
+fn Reader.read_next(edit self, before: [Word], ahead: [Word]) -> Int {
+  word = ahead[0]
+  if word.text is "#" | "ref" | "reference" and ahead.size > 1 and ahead[1].shape is not :sign {
+    size = code_size(ahead[1..])
+    parts = ahead[1..1 + size]
+    if word.text == "#" or parts.any(part => part.shape is :number) {
+      @clues.references.push_unique(reference_of(parts))
+      return 1 + size
+    }
+  }
+
+  if @read_period(ahead) is some(size) { return size }
+  if dates.find(ahead) is some(found) {
+    match found.stated {
+      none => @clues.has_unclear_date = true
+      some(stated) => @add_date(stated, before)
+    }
+
+    return found.size
+  }
+
+  if money.find(ahead) is some(found) {
+    match found.amount {
+      none => @clues.has_unclear_amount = true
+      some(amount) => @clues.amounts.push_unique(amount)
+    }
+
+    return found.size
+  }
+
+  if starts_code(ahead) {
+    size = code_size(ahead)
+    @codes.push_unique(reference_of(ahead[..size]))
+    return size
+  }
+
+  if dates.bare_year(word) is some(year) and not is_counter(before, ahead) {
+    @add_date(year, before)
+  } else if word.shape is not :sign and word.text is not "ref" | "reference" {
+    @clues.rest.push(word.text)
+  }
+
+  1
+}
+
+fn Reader.add_date(edit self, stated: Stated, before: [Word]) {
+  match before.last()?.text else "" {
+    "until" | "through" | "ends" | "ended" | "expires" | "expired" | "expiry" => @add_end(stated)
+    "due" => @due_dates.push(stated)
+    else => match stated.precision {
+      :year => @years.push(stated)
+      :day | :month => @clues.dates.push(stated)
+      :two_years => {
+        @clues.dates.push(stated)
+        @add_end(stated)
+      }
+    }
+  }
+}
+
+fn Reader.add_end(edit self, end: Stated) {
+  if @clues.end is some(other) and other != end { @clues.has_unclear_date = true }
+  @clues.end = end
+}
+
+// Reads "A..B", "A to B" or "2024-2028", and returns how many words that took.
+fn Reader.read_period(edit self, ahead: [Word]) -> Int? {
+  (start, start_size) = try date_or_year(ahead)
+  link = try ahead.get(start_size)
+  at = start_size + if link.text == "to" { 1 } else { 0 }
+  (end, end_size) = try date_or_year(ahead[at..])
+  is_years = link.gap == "-" and start.precision is :year and end.precision is :year
+  if not (link.text == "to" or link.gap.trim() == ".." or is_years) { return none }
+
+  if end.last < start.first { @clues.has_unclear_date = true }
+  @clues.dates.push(start)
+  @add_end(end)
+  at + end_size
+}
+
+fn date_or_year(ahead: [Word]) -> (Stated, Int)? {
+  if dates.find(ahead) is some(found) { return (try found.stated, found.size) }
+  (try dates.bare_year(try ahead.first()), 1)
+}
+
+fn Reader.finish(take self) -> Clues {
+  var clues = take @clues
+  if clues.references.is_empty() { clues.references = @codes }
+
+  // Beside a date in 2027, "2026" is the tax year, but "2019" is the model of a car.
+  fuller = copy clues.dates
+  for year in @years {
+    if fuller.is_empty() or fuller.any(date => (date.first.year - year.first.year).abs() <= 1) {
+      clues.dates.push(year)
+    } else {
+      clues.rest.push("{year.first.year}")
+    }
+  }
+
+  if clues.dates.is_empty() { clues.dates = @due_dates }
+  clues
+}
+
+// Whether a number that could be a year is a serial number, as in "IMG_2019" or "2019-001".
+fn is_counter(before: [Word], ahead: [Word]) -> Bool {
+  if ahead.get(1) is some(next) and not money.has_decimals(next.text) {
+    if next.gap == "" or (next.is_attached() and next.shape is :number) { return true }
+  }
+
+  previous = before.last() else return false
+  previous.text is "img" | "image" | "dsc" | "photo" | "scan" | "no" | "nr" | "invoice" | "order"
+    or (ahead[0].gap == "" and previous.text != "fy")
+    or (ahead[0].is_attached()
+      and previous.text.parse_digits(10) is not none
+      and previous.text.size > 2)
+}
+
+// Whether the words begin with capitals and then three digits or more, as in "INV-1042".
+fn starts_code(ahead: [Word]) -> Bool {
+  [prefix, number, ..] = ahead else return false
+  if not number.is_attached() or not number.text.bytes.all(byte => byte.is_digit()) { return false }
+  if prefix.text == "inv" { return true }
+
+  // "VAT-2026" and "HSBC-2026-03-14" hold dates, but "AB-2026-001" doesn't.
+  is_date = dates.find(ahead[1..]) is not none
+    or (dates.year_in(number.text) is not none and code_size(ahead) == 2)
+  prefix.written.bytes.all(byte => byte is 'A'..='Z') and number.text.size >= 3 and not is_date
+}
+
+// How many words make up the code that these begin with. In a name that's all hyphens, it ends at
+// an amount, a whole date or an ordinary word.
+fn code_size(ahead: [Word]) -> Int {
+  for at in 1..ahead.size {
+    word = ahead[at]
+    if not word.is_attached() or word.shape is :sign or money.has_decimals(word.text) { return at }
+    if word.gap == "" { continue }
+    is_ordinary =
+      word.shape is :letters and word.text.size >= 3 and word.written != word.written.upper_ascii()
+    is_whole_date = at > 1 and dates.find(ahead[at..]) is some(found) and found.size == 3
+    if is_ordinary or is_whole_date or kinds.is_cue(word.text) { return at }
+  }
+
+  ahead.size
+}
