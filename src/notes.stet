@@ -1,0 +1,88 @@
+// Reads the lines of a note that have a label, such as "amount: 84.20". The other lines are the
+// household's own, and a date that they happen to mention doesn't date the paper.
+import unicode
+import ./clues
+import ./dates { Stated }
+import ./kinds { Kind }
+import ./money { Amount }
+import ./words
+
+pub data Note {
+  dates: List<Stated>? = none,
+  start: Stated? = none,
+  end: Stated? = none,
+  kind: Kind? = none,
+  reference: Text? = none,
+  amount: Amount? = none,
+  keep: Bool? = none,
+  is_unclear: Bool = false,  // a value can't be read, or two lines disagree
+}
+
+type Unclear {}
+
+pub fn Note.add_line(edit self, line: [u8]) {
+  // This is probably UTF-16, in which a label would go unnoticed.
+  if line.has(0) { @is_unclear = true }
+
+  text = line.utf8_lossy()
+  (label, some(rest)) = text.cut(':') else return
+  value = unicode.trim(rest)
+  if value.is_empty() { return }
+  @add_value(label.trim().lower_ascii(), value) catch _ { @is_unclear = true }
+}
+
+fn Note.add_value(edit self, label: Str, value: Str) {
+  match label {
+    "date" => {
+      found = dates_in(value)
+      set_once(edit @dates, found.dates)
+      if found.end is some(end) { set_once(edit @end, end) }
+    }
+    "covers" => {
+      found = dates_in(value)
+      [start] = found.dates else fail Unclear {}
+      set_once(edit @start, start)
+      set_once(edit @end, found.end else start)
+    }
+    "ends" => {
+      found = dates_in(value)
+      ([end], none) = (found.dates, found.end) else fail Unclear {}
+      set_once(edit @end, end)
+    }
+    "kind" => set_once(edit @kind, Kind.from_name(value.lower_ascii()) else fail Unclear {})
+    "ref" | "reference" => {
+      reference = clues.reference_of(words.split(value))
+      if reference.is_empty() { fail Unclear {} }
+      set_once(edit @reference, reference)
+    }
+    "amount" => set_once(edit @amount, amount_in(value) else fail Unclear {})
+    "keep" => match value.lower_ascii() {
+      "yes" => set_once(edit @keep, true)
+      "no" => set_once(edit @keep, false)
+      else => fail Unclear {}
+    }
+    else => {}
+  }
+}
+
+fn set_once<T: Equal + Owned>(edit slot: T?, take value: T) {
+  if slot is some(had) and had != value { fail Unclear {} }
+  slot = value
+}
+
+fn dates_in(value: Str) -> clues.Clues {
+  found = clues.read(value)
+  if found.has_unclear_date or found.dates.is_empty() { fail Unclear {} }
+  found
+}
+
+// The label says that it's money, so a plain "84" will do. There mustn't be anything else, or
+// "84.20 each" and "(84.20)" would be misread.
+fn amount_in(value: Str) -> Amount? {
+  if value.has('-') or value.has('(') { return none }
+  parts = words.split(value)
+  if not (try parts.first()).gap.is_empty() { return none }
+  if parts is [figure] { return Amount { cents: try money.cents_in(figure.text) } }
+  found = try money.find(parts)
+  if found.size == parts.size { found.amount } else { none }
+}

@@ -1,0 +1,45 @@
+fn note_of(text: Str) -> Note {
+  var note = Note {}
+  for line in text.lines() { note.add_line(line) }
+  note
+}
+
+test "every label is read" {
+  note = note_of(
+    "Date: 14 March 2026\nKIND : Bill\nref: #inv-17\namount: €84,20\nkeep: yes\nends: 2027-06"
+  )
+
+  expect note.dates is some([date]) and "{date.first}" == "2026-03-14"
+  expect note.end is some(end) and "{end.last}" == "2027-06-30"
+  expect (note.kind, note.keep, note.is_unclear) == (:bill, true, false)
+  expect note.reference == "INV17"
+  expect note.amount == Amount { cents: 8420, currency: :eur }
+}
+
+test "covers gives a start and an end" {
+  note = note_of(each("covers: 2026-01-01..2026-12-31", "covers: 2026"))
+  expect note.start is some(start) and "{start.first}" == "2026-01-01"
+  expect note.end is some(end) and "{end.last}" == "2026-12-31"
+}
+
+expect note_of("amount: 84").amount == Amount { cents: 8400 }
+expect note_of("Rang them on 2026-03-14: paid 84.20\nto do: ask\ndate:\n") == Note {}
+expect not note_of("amount: 84\namount: 84.00").is_unclear
+
+expect note_of(
+  each(
+    "date: soon",
+    "date: 03/04/2026",
+    "ends: 2026..2027",
+    "kind: letter",
+    "ref: ?",
+    "keep: maybe",
+    "amount: 84.5",
+    "amount: -84.20",
+    "amount: .50",
+    "amount: 84.20 each",
+    "amount: 1 234,56",
+    "amount: 1\namount: 2",
+    "k\0e\0e\0p\0:\0",
+  )
+).is_unclear
