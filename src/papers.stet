@@ -1,0 +1,136 @@
+// A paper is the files in one folder that have the same name apart from their endings, such as a
+// scan and its note. This works out what's known of one.
+import time { Date, YearMonth }
+import ./clues { Clues }
+import ./dates { Stated }
+import ./kinds { Kind }
+import ./money { Amount }
+import ./notes { Note }
+
+pub data Period { first: Date, last: Date }
+
+// Why a paper needs a person to look at it before it can go anywhere.
+pub table Hold       | message: Str {
+  kept               | "its note says to keep it"
+  unclear_note       | "a labeled line in its note can't be read"
+  unclear_date       | "its date is unclear"
+  unclear_kind       | "it's unclear whether it's a bill, a payment or neither"
+  unclear_amount     | "its amount is unclear"
+  several_references | "it has more than one reference"
+}
+
+pub data Paper {
+  files: List<Text>,  // their paths in the everyday folder
+  place: Text = "",   // its folder, leaving out those named for a year
+  title: Text = "",
+  kind: Kind = :other,
+  mentions_bill: Bool = false,
+  period: Period? = none,  // from its earliest date to its latest, or none if it's undated
+  has_end: Bool = false,   // it says when it runs out
+  month: YearMonth? = none,
+  references: List<Text> = [],
+  amount: Amount? = none,
+  hold: Hold? = none,
+}
+
+pub fn is_note(name: Str) -> Bool {
+  name.cut_last('.').1?.lower_ascii() is some("txt" | "md" | "note")
+}
+
+// Sorts the names of one folder's files into papers, by the part that they have in common.
+pub fn by_stem(names: [Text]) -> Map<Text, List<Text>> {
+  present = Set.of(names)
+  var papers = Map<Text, List<Text>>()
+  for name in names {
+    stem = without_ending(name)
+    is_about_other = is_note(name) and present.has(stem)
+    papers.get_or_insert(if is_about_other { without_ending(stem) } else { stem }, []).push(name)
+  }
+
+  papers
+}
+
+// An ending has no space and isn't a number, so "bill 84.20" has none.
+fn without_ending(name: Str) -> Str {
+  (stem, some(ending)) = name.cut_last('.') else return name
+  is_ending = 1 <= ending.size <= 7
+    and ending[0].is_letter()
+    and ending.bytes.all(byte => byte.is_letter() or byte.is_digit())
+  if is_ending and not kinds.is_cue(ending.lower_ascii()) { stem } else { name }
+}
+
+pub fn path_in(folder: Str, name: Str) -> Text {
+  if folder.is_empty() { name } else { "{folder}/{name}" }
+}
+
+// What the note says outranks the name, so a note can clear up a name without changing it.
+pub fn describe(folder: Str, stem: Str, names: [Text], note: Note) -> Paper {
+  named = clues.read(stem)
+  var paper = Paper {
+    files: names.map(name => path_in(folder, name)),
+    place: folder.split('/').filter(name => dates.year_in(name) is none).join("/"),
+    title: kinds.title(named.rest),
+    mentions_bill: kinds.mentions_bill(named.rest),
+    references: if note.reference is some(reference) { [reference] } else { named.references },
+    amount: note.amount else named.amounts.first(),
+  }
+
+  if note.keep == true { paper.add_hold(:kept) }
+  if note.is_unclear { paper.add_hold(:unclear_note) }
+  paper.find_kind(folder, named, note)
+  paper.find_period(named, note)
+
+  is_amount_unclear = note.amount is none and (named.has_unclear_amount or named.amounts.size > 1)
+  if is_amount_unclear { paper.amount = none }
+  if paper.is_money() and is_amount_unclear { paper.add_hold(:unclear_amount) }
+  if paper.is_money() and paper.references.size > 1 { paper.add_hold(:several_references) }
+  paper
+}
+
+pub fn Paper.is_money(self) -> Bool { @kind is not :policy | :other }
+
+// Only the first hold is reported.
+pub fn Paper.add_hold(edit self, hold: Hold) { @hold = @hold else hold }
+
+fn Paper.find_kind(edit self, folder: Str, named: Clues, note: Note) {
+  guess = if note.kind is some(kind) { kinds.Guess.known(kind) } else { kinds.guess(named.rest) }
+  match guess {
+    :known(kind) => @kind = kind
+    :unclear => @add_hold(:unclear_kind)
+    :unknown => if kinds.of_folder(folder) is some(kind) {
+      @kind = kind
+    } else if @amount is not none or named.has_unclear_amount {
+      @add_hold(:unclear_kind)  // It may be an unpaid bill.
+    }
+  }
+}
+
+fn Paper.find_period(edit self, named: Clues, note: Note) {
+  if named.has_unclear_date and note.dates is none and note.start is none {
+    return @add_hold(:unclear_date)
+  }
+
+  var starts = List<Stated>(), end = note.end
+  if not named.has_unclear_date { (starts, end) = (named.dates, end else named.end) }
+  if note.dates is some(given) { starts = given }
+  if note.start is some(start) { starts.push(start) }
+  if starts.is_empty() and end is some(only) { starts.push(only) }
+
+  earliest = starts.min_by(date => date.first) else return
+  var last = earliest.first
+  for date in starts {
+    last = max(last, if end is none { date.last } else { date.first })
+  }
+
+  if end is some(stated) {
+    if @kind is :policy and stated.last < earliest.first { @add_hold(:unclear_date) }
+    last = max(last, stated.last)
+  }
+
+  @period = Period { first: earliest.first, last }
+  @has_end = end is not none
+  @month = starts
+    .filter(date => date.precision is :day | :month)
+    .min_by(date => date.first)
+    .map(date => date.first.year_month())
+}

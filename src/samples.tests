@@ -1,0 +1,12 @@
+// Makes papers for the tests of other modules.
+import ./notes { Note }
+import ./papers { Paper }
+
+// `path` has no ending, as in "Water/2026-03-14 bill 84.20".
+pub fn paper(path: Str, note_text: Str = "") -> Paper {
+  var note = Note {}
+  for line in note_text.lines() { note.add_line(line) }
+  (head, tail) = path.cut_last('/')
+  name = "{tail else head}"
+  papers.describe(if tail is none { "" } else { head }, name, [name], note)
+}
