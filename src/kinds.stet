@@ -40,7 +40,7 @@ table cue_for(word: Str) -> Cue? {
 // Words that say that money may not have moved.
 fn is_hedge(word: Str) -> Bool {
   word is "due" | "overdue" | "unpaid" | "not" | "failed" | "declined" | "bounced" | "returned"
-    | "reversed" | "canceled" | "cancelled" | "pending" | "scheduled" | "request" | "plan"
+    | "reversed" | "canceled" | "cancelled" | "pending" | "scheduled" | "request"
 }
 
 // `words` are in lower case.
@@ -50,6 +50,7 @@ pub fn guess(words: [Text]) -> Guess {
     cue = cue_for(word) else continue
     next = words.get(at + 1) else ""
     if cue is :credit and next is "card" | "union" | "report" | "agreement" { continue }
+    if cue is :payment and next == "plan" { return :unclear }
     if cue is :credit and next is "note" | "memo" { is_credit_note = true }
     cues.push(cue)
   }
@@ -79,5 +80,5 @@ pub fn title(words: [Text]) -> Text {
 }
 
 fn is_filler(word: Str) -> Bool {
-  word is "for" | "of" | "to" | "from" | "note" | "memo" | "due"
+  word is "for" | "of" | "to" | "from" | "note" | "memo" or is_hedge(word)
 }

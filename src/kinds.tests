@@ -18,3 +18,5 @@ expect of_folder("Paid") == :bill
 expect of_folder(each("", "House")) is none
 
 expect title(words_of(each("city water bill", "payment to city water"))) == "city water"
+expect title(words_of("water payment bounced")) == "water"
+expect kind_of("payment plan") == :unclear and kind_of("health plan payment") == :known(:payment)

@@ -17,6 +17,10 @@ pub table Hold       | message: Str {
   unclear_kind       | "it's unclear whether it's a bill, a payment or neither"
   unclear_amount     | "its amount is unclear"
   several_references | "it has more than one reference"
+  contested          | "another paper has this reference together with a second one"
+  twin               | "it has the date and amount of another, so it may be the same one filed twice"
+  no_bill            | "its bill wasn't found"
+  like_open_bill     | "it may belong to an open bill"
 }
 
 pub data Paper {

@@ -1,0 +1,158 @@
+// Pairs bills with their payments, credits and refunds.
+import ./kinds { Kind }
+import ./money { Cents }
+import ./papers { Paper, Period }
+import ./verdicts { Matter }
+
+// What papers must have in common to be set against each other. A reference holds across folders,
+// since a payment is often filed under the bank. Without one, they need the same folder and title.
+type Account = reference(Text) | title(place: Text, title: Text)
+
+// Returns every paper in exactly one matter.
+pub fn gather(take all: List<Paper>) -> List<Matter> {
+  policies = Set.of(all.filter(paper => paper.kind is :policy).flat_map(paper => paper.references))
+  contested = Set.of(
+    all
+      .filter(paper => paper.hold is not none and paper.references.size > 1)
+      .flat_map(paper => paper.references)
+  )
+
+  var accounts = Map<Account, List<Paper>>(), loose = List<Paper>()
+  for paper in take all {
+    match account_of(paper) {
+      some(account) => accounts.get_or_insert(account, []).push(paper)
+      none => loose.push(paper)
+    }
+  }
+
+  var matters = List<Matter>()
+  for _, edit members in accounts {
+    if not members.any(paper => paper.kind is :bill | :reminder) {
+      loose.append(replace(edit members, []))
+      continue
+    }
+
+    for edit paper in members {
+      if paper.references.any(reference => contested.has(reference)) { paper.add_hold(:contested) }
+    }
+
+    for run in take settle(replace(edit members, [])) { matters.push(verdicts.judge(run)) }
+  }
+
+  open_bills = OpenBills.among(matters)
+  for edit paper in loose {
+    if needs_bill(paper, policies) { paper.add_hold(:no_bill) }
+    if open_bills.may_own(paper) { paper.add_hold(:like_open_bill) }
+  }
+
+  for paper in take loose { matters.push(verdicts.judge([paper])) }
+  matters
+}
+
+// A policy is a matter by itself, so that its paid premiums needn't wait for it to end.
+fn account_of(paper: Paper) -> Account? {
+  if paper.kind is :policy { return none }
+  if paper.references.first() is some(reference) { return :reference(reference) }
+  may_be_money = paper.is_money() or paper.hold is some(:unclear_kind | :unclear_note)
+  if may_be_money { :title(paper.place, paper.title) } else { none }
+}
+
+// Divides an account that has a bill into matters, so that one unpaid month doesn't hold back the
+// paid ones before it.
+fn settle(take members: List<Paper>) -> List<List<Paper>> {
+  members.sort_by(paper => paper.kind is not :bill)
+  count_unless_echo(edit members, :reminder, :bill)
+  count_unless_echo(edit members, :receipt, :payment)
+  is_clear = members.all(paper => {
+    paper.period is not none
+      and paper.hold is none | some(:kept)
+      and (paper.amount is not none or not verdicts.counts(paper))
+  })
+
+  hold_twins(edit members)
+  if not is_clear { return [members] }
+  members.sort_by(paper => (paper.period else panic("a clear paper has a date")).first)
+  split_where_settled(members)
+}
+
+// A receipt for the amount of a payment only confirms it, and a reminder only repeats its bill.
+// Any other counts as a payment or a bill in its own right.
+fn count_unless_echo(edit members: [Paper], echo: Kind, original: Kind) {
+  var amounts =
+    Set.of(members.filter(paper => paper.kind == original).map(paper => paper.amount?.cents))
+
+  for edit paper in members {
+    if paper.kind != echo { continue }
+    cents = paper.amount?.cents
+    is_echo = amounts.has(cents) or (cents is none and not amounts.is_empty())
+    paper.kind = if is_echo { :other } else { original }
+
+    // Two receipts for the same amount are two payments, but two reminders are one bill.
+    if echo is :reminder { amounts.add(cents) }
+  }
+}
+
+// A payment that's filed in two folders mustn't pay off twice as much.
+fn hold_twins(edit members: [Paper]) {
+  var seen = Set<(Kind, Period?, Cents?)>()
+  for edit paper in members {
+    if paper.kind is not :payment | :credit { continue }
+    key = (paper.kind, paper.period, paper.amount?.cents)
+    if seen.has(key) { paper.add_hold(:twin) }
+    seen.add(key)
+  }
+}
+
+// `members` are in order of date. A new run starts whenever money moves after all was settled.
+fn split_where_settled(take members: List<Paper>) -> List<List<Paper>> {
+  var runs = List<List<Paper>>(), run = List<Paper>(), owed: i128 = 0, has_bill = false
+  for paper in take members {
+    if has_bill and owed == 0 and verdicts.counts(paper) {
+      runs.push(replace(edit run, []))
+      has_bill = false
+    }
+
+    owed += verdicts.owed_by(paper)
+    has_bill = has_bill or paper.kind is :bill
+    run.push(paper)
+  }
+
+  // A late refund or an extra payment that no later bill explains reopens the bill before it.
+  is_settled = has_bill and owed == 0
+  if not is_settled and run[0].kind is not :bill and runs.pop() is some(earlier) {
+    run = earlier + run
+  }
+
+  runs.push(run)
+  runs
+}
+
+// Whether a paper that has no bill speaks of one. A shop's receipt has a number too, and a premium
+// has its policy's.
+fn needs_bill(paper: Paper, policies: Set<Text>) -> Bool {
+  if paper.is_money() and paper.mentions_bill { return true }
+  verdicts.counts(paper) and paper.references.any(reference => not policies.has(reference))
+}
+
+type OpenBills { titles: Set<(Text, Text)> = Set(), amounts: Set<Cents> = Set() }
+
+fn OpenBills.among(matters: [Matter]) -> OpenBills {
+  var open = OpenBills {}
+  for matter in matters {
+    if matter.standing is not :open(_) { continue }
+    for paper in matter.papers {
+      if paper.kind is not :bill { continue }
+      open.titles.add((paper.place, paper.title))
+      if paper.amount is some(amount) { open.amounts.add(amount.cents) }
+    }
+  }
+
+  open
+}
+
+// A payment that merely lacks its reference should stay where the household can still pair it.
+fn OpenBills.may_own(self, paper: Paper) -> Bool {
+  paper.is_money()
+    and (@titles.has((paper.place, paper.title))
+      or (paper.amount is some(amount) and @amounts.has(amount.cents)))
+}

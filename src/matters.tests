@@ -1,0 +1,102 @@
+import ./samples { paper }
+
+// For each paper in turn, whether closing 2026 takes it (+) or leaves it (-).
+fn taken(paths: [Str]) -> Text {
+  gone = gather(paths.map(path => paper(path)))
+    .filter(matter => matter.leaves(2026))
+    .flat_map(matter => matter.papers.flat_map(member => member.files))
+  paths.map(path => if gone.any(file => file == path) { "+" } else { "-" }).join("")
+}
+
+const bill = "Water/2026-03-01 bill #A1 80.00"
+const payment = "Bank/2026-03-09 payment #A1 80.00"
+
+test "a reference pairs papers across folders" {
+  expect taken([payment, bill, "2026-04-01 letter #a-1"]) == "+++"
+  expect taken([bill, "Bank/2026-03-09 payment #A2 80.00"]) == "--"
+}
+
+test "without a reference, the folder and the title must agree" {
+  plumber = "House/2026-03-01 Plumber bill 80.00"
+  expect taken([plumber, "House/2026-03-09 payment to plumber 80.00"]) == "++"
+  expect taken([plumber, each("House", "Bank") + "/2026-03-09 Dentist payment 80.00"]) == "--"
+  expect taken([plumber, "Bank/2026-03-09 Plumber payment 80.00"]) == "--"
+  expect taken(["2025/2025-12 gas bill 5.00", "2026/2026-01 gas payment 5.00"]) == "++"
+}
+
+test "an unpaid month doesn't hold back the paid ones before it" {
+  expect taken([bill, payment, "2026-04-01 bill #A1 80.00"]) == "++-"
+}
+
+test "one payment can settle two bills of an account" {
+  expect taken([bill, "2026-04-01 bill #A1 5.00", "2026-04-09 payment #A1 85.00"]) == "+++"
+}
+
+test "a later refund, or a second payment, reopens a bill" {
+  expect taken([bill, payment, each("2026-05 refund #A1 1.00", "2027-01 payment #A1 80.00")])
+    == "---"
+}
+
+test "an undated or unclear paper keeps its whole account together" {
+  odd = each("refund #A1 1.00", "2026-03-12 payment bounced #A1", "2026-05 refund #B #A1 9.00")
+  expect taken([bill, payment, odd]) == "---"
+  expect taken(["2026-03 gas bill 5.00", "2026-03 gas payment 5.00", "2026-04 gas payment bounced"])
+    == "---"
+}
+
+test "the same money isn't counted twice" {
+  half = "2026-03-09 payment #A1 40.00"
+  expect taken([bill, half, each("Bank/{half}", "2026-03-10 receipt #A1 40.00")]) == "---"
+  expect taken([bill, half, "2026-04-09 payment #A1 40.00"]) == "+++"
+  expect taken([bill, payment, "2026-03-10 receipt #A1 80.00"]) == "+++"
+  expect taken([bill, "2026-03-10 receipt #A1 80.00"]) == "++"
+}
+
+test "a reminder is no payment, and no second bill" {
+  reminder = "2026-03-05 payment reminder #A1 80.00"
+  expect taken([reminder]) == "-"
+  expect taken([bill, reminder]) == "--"
+  expect taken([bill, reminder, payment]) == "+++"
+  expect taken([bill, "2026-03-05 reminder #A1 85.00", payment]) == "---"
+}
+
+test "a payment with no bill leaves, unless it speaks of one" {
+  expect taken(["2026-03 rent payment 900.00", "2026-03-02 shop receipt #77 3.00"]) == "++"
+  expect taken([payment, "2026-03 invoice payment 9.00"]) == "--"
+}
+
+test "premiums leave while their policy runs" {
+  expect taken(["2026-01-01 policy #A1", payment]) == "-+"
+  expect taken(["2026-01-01 policy #A1", bill, payment]) == "-++"
+}
+
+type Small = Int where 1 <= it <= 3
+data Entry { kind: Kind, month: Small, cents: Small, has_reference: Bool, is_dated: Bool }
+
+fn path_of(at: Int, entry: Entry) -> Text {
+  date = if entry.is_dated { "2026-0{entry.month}-{(at % 28 + 1).zero_pad(2)}" } else { "" }
+  "{date} {entry.kind.name} {if entry.has_reference { "#A" } else { "" }} 0.0{entry.cents}"
+}
+
+test "each paper is in one matter, and a finished account owes nothing" (entries: List<Entry>) {
+  paths = List.filled_by(entries.size, at => path_of(at, entries[at]))
+  matters = gather(paths.map(path => paper(path)))
+  expect matters.flat_map(matter => matter.papers.flat_map(member => member.files)).sorted()
+    == paths.sorted()
+
+  for matter in matters {
+    if not matter.leaves(2026) or not matter.papers.any(member => member.kind is :bill) { continue }
+    expect matter.papers.all(member => member.references == matter.papers[0].references)
+    expect matter.papers.sum(member => verdicts.owed_by(member)) == 0
+  }
+}
+
+test "bills that are each paid in full all leave" (amounts: List<Small>, delays: List<Small>) {
+  var paths = List<Text>()
+  for at, cents in amounts.first_items(20) {
+    paths.push("2026-03-{at + 1} gas bill 0.0{cents}")
+    paths.push("2026-0{2 + (delays.get(at) else 1)}-{at + 1} gas payment 0.0{cents}")
+  }
+
+  expect taken(paths.map(path => path[..])) == "+".repeat(paths.size)
+}
