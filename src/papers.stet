@@ -7,7 +7,7 @@ import ./kinds { Kind }
 import ./money { Amount }
 import ./notes { Note }
 
-pub data Period { first: Date, last: Date }
+pub data Period { first: Date, last: Date } where first <= last
 
 // Why a paper needs a person to look at it before it can go anywhere.
 pub table Hold       | message: Str {
