@@ -12,6 +12,7 @@ pub data Period { first: Date, last: Date } where first <= last
 // Why a paper needs a person to look at it before it can go anywhere.
 pub table Hold       | message: Str {
   kept               | "its note says to keep it"
+  read_only          | "its folder is read-only"
   unclear_note       | "a labeled line in its note can't be read"
   unclear_date       | "its date is unclear"
   unclear_kind       | "it's unclear whether it's a bill, a payment or neither"

@@ -1,0 +1,75 @@
+// Words a plan for the household: a section for each outcome, and in it a line for each file.
+import printf
+import ./money
+import ./plans { Plan }
+import ./survey { Survey }
+import ./verdicts { Matter, Obstacle }
+
+table Section | heading: Str {
+  archived    | "Finished, to the archive"
+  shared      | "Shared, in the archive and here too"
+  open        | "Open, carried forward"
+  undated     | "Undated, left in place"
+  oddities    | "Not plain files, left in place"
+}
+
+data Line { section: Section, path: Text, remark: Text = "" }
+
+pub fn text(plan: Plan, found: Survey) -> Text {
+  var lines = found.oddities.map(path => Line { section: :oddities, path }), later = 0
+  for matter in plan.matters {
+    if matter.papers.all(paper => paper.period is some(period) and period.first.year > plan.year) {
+      later += matter.papers.sum(paper => paper.files.size)
+      continue
+    }
+
+    for at, paper in matter.papers {
+      (section, remark) = outcome(plan, matter, at)
+      for path in paper.files { lines.push(Line { section, path, remark }) }
+    }
+  }
+
+  lines.sort_by(line => line.path[..])
+  var report = ""
+  for section in Section.all {
+    rows = lines.filter(line => line.section == section).map(line => line.path + line.remark)
+    add_section(edit report, section.heading, rows)
+  }
+
+  if later > 0 {
+    report.add("{later.with_noun("file", "files")} from after {plan.year} left in place.\n\n")
+  }
+
+  report
+}
+
+fn add_section(edit report: Text, heading: Str, rows: [Text]) {
+  if rows.is_empty() { return }
+  report.add("{heading} ({rows.size}):\n")
+  for row in rows { report.add("  {printf.replace_control_chars(row)}\n") }
+  report.add("\n")
+}
+
+fn outcome(plan: Plan, matter: Matter, at: Size) -> (Section, Text) {
+  years = plan.folders_for(matter, at).map(year => "{year}").join(", ")
+  copies = if years.is_empty() { "" } else { " -> {years}" }
+  match matter.standing {
+    :finished(_) => (if matter.leaves(plan.year) { :archived } else { :shared }, copies)
+    :running(_) => (:shared, "{copies}: it states no end")
+    :open(:undated(_)) if matter.papers.size == 1 => (:undated, "")
+    :open(obstacle) => (:open, "{copies}: {explain(obstacle, matter, at)}")
+  }
+}
+
+fn explain(obstacle: Obstacle, matter: Matter, at: Size) -> Text {
+  (cause, reason): (Size, Text) = match obstacle {
+    :unpaid(cents) => (at, "{money.text(cents)} is unpaid")
+    :overpaid(cents) => (at, "{money.text(cents)} is overpaid")
+    :mixed_currencies => (at, "the amounts are in different currencies")
+    :held(position, hold) => (position, hold.message)
+    :undated(position) => (position, "it has no date")
+    :no_amount(position) => (position, "it has no amount")
+  }
+
+  if cause == at { reason } else { "waits for {matter.papers[cause].files[0]}" }
+}

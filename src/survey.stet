@@ -1,0 +1,72 @@
+// Finds the papers in a folder and in those below it. It changes nothing, and follows no link.
+import file_details
+import io
+import time
+import ./dates
+import ./notes { Note }
+import ./papers { Paper }
+
+pub data Survey {
+  papers: List<Paper> = [],
+  files: Map<Text, io.Stat> = Map(),  // each as it was before it was read
+  folders: List<Text> = [],
+  oddities: List<Text> = [],  // links, pipes and the like
+}
+
+// `archive` is left out, since it may be inside the folder.
+pub fn of(top: io.Folder, archive: io.Stat?) -> Survey {
+  var survey = Survey {}, waiting: List<Text> = [""]
+  while waiting.pop() is some(folder) {
+    var names = List<Text>()
+    for entry in top.list(folder) {
+      if entry.name.starts_with(".") or entry.name == "lost+found" { continue }
+      path = papers.path_in(folder, entry.name)
+      match entry.stat.kind {
+        :file => {
+          names.push(entry.name)
+          survey.files[path] = entry.stat
+        }
+        :folder => if not (archive is some(stat) and stat.is_same_file(entry.stat)) {
+          survey.folders.push(path)
+          waiting.push(path)
+        }
+        else => survey.oddities.push(path)
+      }
+    }
+
+    survey.papers.append(papers_in(top, folder, names))
+  }
+
+  survey
+}
+
+// The years that have a folder in the archive.
+pub fn closed_years(archive: io.Folder) -> List<time.Year> {
+  archive.list().filter_map(entry => {
+    if entry.stat.kind is :folder { time.Year.of(try dates.year_in(entry.name)) } else { none }
+  })
+}
+
+// The permissions of a folder below `top`, or of `top` itself if the path is empty.
+pub fn mode_of(top: io.Folder, folder: Str) -> Int {
+  if folder.is_empty() { return file_details.metadata_of(top).mode }
+  file_details.metadata_of(top.subfolder(folder)).mode
+}
+
+fn papers_in(top: io.Folder, folder: Str, names: [Text]) -> List<Paper> {
+  is_read_only = (mode_of(top, folder) & 0o200) == 0
+  var found = List<Paper>()
+  for stem, members in papers.by_stem(names) {
+    var note = Note {}
+    for name in members {
+      if not papers.is_note(name) { continue }
+      top.open(papers.path_in(folder, name)).each_line(line => note.add_line(line))
+    }
+
+    var paper = papers.describe(folder, stem, members, note)
+    if is_read_only { paper.add_hold(:read_only) }
+    found.push(paper)
+  }
+
+  found
+}
