@@ -56,7 +56,7 @@ pub fn by_stem(names: [Text]) -> Map<Text, List<Text>> {
 }
 
 // An ending has no space and isn't a number, so "bill 84.20" has none.
-fn without_ending(name: Str) -> Str {
+pub fn without_ending(name: Str) -> Str {
   (stem, some(ending)) = name.cut_last('.') else return name
   is_ending = 1 <= ending.size <= 7
     and ending[0].is_letter()

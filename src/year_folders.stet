@@ -1,0 +1,176 @@
+// Copies files into a year's folder, and leaves it read-only. It only ever adds to what's there,
+// so it's safe to run again after a crash.
+//
+// Even a file that's moving is copied. A rename wouldn't reach another disk, and would let a
+// program that has the file open, or another hard link to it, change the archive later.
+import file_details
+import io
+import time { Year }
+import unix { FileControl, FileInfo }
+import ./papers
+import ./survey
+
+// A file to copy, and how it looked when the plan was made.
+pub data Original { path: Text, was: io.Stat }
+
+const chunk_bytes = 1 << 18
+
+// Returns each original's path in the archive. All of them are durable by then.
+pub fn add_to_year(
+  living: io.Folder,
+  archive: io.Folder,
+  year: Year,
+  originals: [Original],
+) -> Map<Text, Text> {
+  root = "{year}"
+  copies = fill(living, archive, root, originals) catch e {
+    // The first failure is the one to report, and the next run tidies up if this can't.
+    _ = seal(archive, root) catch _ {}
+    fail e
+  }
+
+  seal(archive, root)
+  archive.sync_tree(root)
+  archive.sync()
+  copies
+}
+
+// Whether both are plain files, and hold the same bytes.
+pub fn is_copy(living: io.Folder, path: Str, archive: io.Folder, copy_path: Str) -> Bool {
+  claim never uses files except [files.read]
+
+  (some(a), some(b)) = (living.stat(path), archive.stat(copy_path)) else return false
+  if a.kind is not :file or b.kind is not :file or a.size != b.size { return false }
+  (original, duplicate) = (living.open(path), archive.open(copy_path))
+  for at in 0..a.size by chunk_bytes {
+    size = min(chunk_bytes, a.size - at)
+    chunk = original.read_exact(at, size) else return false
+    if duplicate.read_exact(at, size) != chunk { return false }
+  }
+
+  original.stat() == a
+}
+
+fn drafts_in(root: Str) -> Text { "{root}/.yearend-drafts" }
+
+// A copy is written and synced as a draft, so a name in the year's folder never has part of a file.
+fn fill(
+  living: io.Folder,
+  archive: io.Folder,
+  root: Str,
+  originals: [Original],
+) -> Map<Text, Text> {
+  drafts = drafts_in(root)
+  unseal_folder(living, "", archive, root)
+  archive.remove_tree(drafts, durable: false)
+  archive.make_folders(drafts, mode: 0o700, durable: false)
+
+  var copies = Map<Text, Text>(), draft_for = Map<Text, Text>(), unsealed = Set<Text>()
+  for number, original in originals {
+    for at, byte in original.path.bytes {
+      folder = if byte == '/' { original.path[..at] } else { continue }
+      if unsealed.has(folder) { continue }
+      unseal_folder(living, folder, archive, "{root}/{folder}")
+      unsealed.add(folder)
+    }
+
+    place = place_for(living, original.path, archive, root, draft_for)
+    if not archive.exists(place) {
+      draft_for[place] = "{drafts}/{number}"
+      write_draft(living.open(original.path), archive, "{drafts}/{number}")
+    }
+
+    // The plan may not hold for what the file says now.
+    if living.stat(original.path) != original.was { fail living.error(original.path, :changed) }
+    copies[original.path] = place
+  }
+
+  archive.sync_all(draft_for.values())
+  for place, draft in draft_for { archive.rename_new(draft, place, durable: false) }
+  copies
+}
+
+// The first of "a.pdf", "a (2).pdf" and so on that's free, or already holds this file's bytes.
+fn place_for(
+  living: io.Folder,
+  path: Str,
+  archive: io.Folder,
+  root: Str,
+  promised: Map<Text, Text>,
+) -> Text {
+  stem = papers.without_ending(path)
+  var place = "{root}/{path}", number = 1
+  while promised.has(place)
+      or (archive.exists(place) and not is_copy(living, path, archive, place)) {
+    number += 1
+    place = "{root}/{stem} ({number}){path[stem.size..]}"
+  }
+
+  place
+}
+
+fn write_draft(original: io.File, archive: io.Folder, path: Str) {
+  before = file_details.metadata_of(original)
+  draft = archive.create_new(path, replacing: none, mode: 0o600)
+  original.read_with(chunk => draft.add(chunk))
+  copy_tags(original, draft)
+  if not file_details.copy_permissions(original, draft, mask: 0o555) {
+    file_details.set_metadata(draft, mode: 0o400)
+  }
+
+  file_details.set_metadata(draft, modified: before.modified, accessed: before.accessed)
+  draft.close()
+}
+
+// File managers keep tags and comments in extended attributes. Not every disk can hold them.
+fn copy_tags(original: io.File, draft: io.File) {
+  names = file_details.attributes(original) catch io.Error { reason: :unsupported, .. } { [] }
+  for raw_name in names {
+    name = raw_name.utf8() else continue
+    if not name.starts_with("user.") { continue }
+    value = match FileInfo.get_attribute(original.handle, name) {
+      :ok(bytes) => bytes
+      :failed(reason) => fail original.error(reason)
+    }
+
+    match FileControl.set_attribute(draft.handle, name, value) {
+      :done | :failed(:unsupported) => {}
+      :failed(reason) => fail draft.error(reason)
+    }
+  }
+}
+
+// Makes a folder of the archive ready to take files. It lets in nobody whom the everyday folder
+// keeps out.
+fn unseal_folder(living: io.Folder, folder: Str, archive: io.Folder, path: Str) {
+  if not archive.exists(path) {
+    archive.make_folders(path, mode: 0o700, durable: false)
+    made = archive.subfolder(path)
+    has_same_readers = if folder.is_empty() {
+      file_details.copy_permissions(living, made)
+    } else {
+      file_details.copy_permissions(living.subfolder(folder), made)
+    }
+
+    if not has_same_readers { file_details.set_metadata(made, mode: 0o700) }
+  }
+
+  for_others = survey.mode_of(archive, path) & survey.mode_of(living, folder) & 0o055
+  file_details.set_metadata(archive, path, mode: 0o700 | for_others)
+}
+
+fn seal(archive: io.Folder, root: Str) {
+  archive.remove_tree(drafts_in(root), durable: false)
+  for entry in archive.walk(root, enter: _ => true) {
+    if entry.stat.kind is :file | :folder { make_read_only(archive, "{root}/{entry.name}") }
+  }
+
+  make_read_only(archive, root)
+}
+
+fn make_read_only(archive: io.Folder, path: Str) {
+  metadata = file_details.metadata_in(archive, path) else fail archive.error(path, :missing)
+  if (metadata.mode & 0o222) != 0 {
+    file_details.set_metadata(archive, path, mode: metadata.mode & 0o7555)
+  }
+}
