@@ -56,12 +56,18 @@ pub fn by_stem(names: [Text]) -> Map<Text, List<Text>> {
 }
 
 // An ending has no space and isn't a number, so "bill 84.20" has none.
-pub fn without_ending(name: Str) -> Str {
+fn without_ending(name: Str) -> Str {
   (stem, some(ending)) = name.cut_last('.') else return name
   is_ending = 1 <= ending.size <= 7
     and ending[0].is_letter()
     and ending.bytes.all(byte => byte.is_letter() or byte.is_digit())
   if is_ending and not kinds.is_cue(ending.lower_ascii()) { stem } else { name }
+}
+
+// "a.pdf" for 1, "a (2).pdf" for 2, and so on.
+pub fn numbered(path: Str, number: Int) -> Text {
+  stem = without_ending(path)
+  if number == 1 { path } else { "{stem} ({number}){path[stem.size..]}" }
 }
 
 pub fn path_in(folder: Str, name: Str) -> Text {

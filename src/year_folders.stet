@@ -98,12 +98,11 @@ fn place_for(
   root: Str,
   promised: Map<Text, Text>,
 ) -> Text {
-  stem = papers.without_ending(path)
   var place = "{root}/{path}", number = 1
   while promised.has(place)
       or (archive.exists(place) and not is_copy(living, path, archive, place)) {
     number += 1
-    place = "{root}/{stem} ({number}){path[stem.size..]}"
+    place = "{root}/{papers.numbered(path, number)}"
   }
 
   place

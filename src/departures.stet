@@ -1,0 +1,125 @@
+// Takes finished matters out of the everyday folders, once the archive has their copies. Nothing
+// else removes a paper.
+//
+// A journal lists them first. Without it, a crash could leave a bill whose payment has gone, and
+// the next run would take that bill for unpaid.
+import codec
+import io
+import json { Json }
+import ./papers
+import ./year_folders
+
+// A file in the everyday folder, and its copy in the archive.
+pub data Departure { path: Text, archived: Text }
+
+// `token` keeps this run's hidden names apart from any that another has left.
+data Journal { token: Text, matters: List<List<Departure>> }
+
+Journal is Json { is_saved = true }
+
+pub const journal_name = ".yearend-journal"
+
+pub type Problem = damaged_journal | missing_copy(Text)
+
+// Each of `matters` leaves whole or stays whole. Returns the files of those that had to stay.
+pub fn carry_out(
+  living: io.Folder,
+  archive: io.Folder,
+  take matters: List<List<Departure>>,
+) -> List<Text> {
+  if matters.is_empty() { return [] }
+  journal = Journal { token: codec.hex(Random.bytes(8)), matters }
+  living.save(journal_name, json.encode(journal), mode: 0o600)
+  follow(living, archive, journal)
+}
+
+// Finishes what an earlier run began, and returns whether there was any such thing. A matter that
+// has to stay is simply planned again.
+pub fn resume(living: io.Folder, archive: io.Folder) -> Bool {
+  saved = living.read(journal_name) catch io.Error { reason: :missing, .. } { return false }
+  journal = json.decode_saved<Journal>(saved.utf8() else fail Problem.damaged_journal) catch _ {
+    fail Problem.damaged_journal
+  }
+
+  living.sync()
+  _ = follow(living, archive, journal)
+  true
+}
+
+// A file on its way out. It's renamed to `aside` before it's compared with its copy, so that
+// nobody can save over it between the comparison and the removal.
+data Step { path: Text, aside: Text, archived: Text }
+
+fn follow(living: io.Folder, archive: io.Folder, journal: Journal) -> List<Text> {
+  var stayed = List<Text>(), folders = Set<Text>()
+  for number, departures in journal.matters {
+    steps = List.filled_by(departures.size, at => {
+      Departure { path, archived } = departures[at]
+      name = ".yearend-aside-{journal.token}-{number}-{at}"
+      Step { path, archived, aside: papers.path_in(folder_of(path), name) }
+    })
+
+    has_left = remove_together(living, archive, steps) catch e {
+      // The journal stays, so the next run sees to whatever can't be put back now.
+      _ = put_back(living, steps) catch _ {}
+      fail e
+    }
+
+    if not has_left {
+      put_back(living, steps)
+      stayed.append(steps.map(step => step.path))
+    }
+
+    for step in steps { folders.add(folder_of(step.path)) }
+  }
+
+  for folder in folders {
+    living.sync(folder) catch io.Error { reason: :missing, .. } {}
+  }
+
+  living.remove(journal_name)
+  stayed
+}
+
+// Returns false, and removes nothing, if a file differs from its copy, is being written, or can't
+// be moved. A file that's already gone was removed by an earlier run.
+fn remove_together(living: io.Folder, archive: io.Folder, steps: [Step]) -> Bool {
+  // A file is only removed after the archive was found to hold the same bytes.
+  claim before io.Folder.remove(_, removed, _) {
+    year_folders.is_copy(_, removed, _, _) returned true
+  }
+
+  for step in steps {
+    if not archive.exists(step.archived) { fail Problem.missing_copy(step.archived) }
+    if living.exists(step.aside) or not living.exists(step.path) { continue }
+    living.rename_new(step.path, step.aside, durable: false) catch e {
+      if e.reason is :denied | :read_only { return false }
+      fail e
+    }
+  }
+
+  var verified = List<Text>()
+  for step in steps {
+    invariant every path in verified { year_folders.is_copy(_, path, _, _) returned true }
+
+    if not living.exists(step.aside) { continue }
+    if living.is_open_for_writing(step.aside) == true { return false }
+    if not year_folders.is_copy(living, step.aside, archive, step.archived) { return false }
+    verified.push(step.aside)
+  }
+
+  for path in verified { living.remove(path, durable: false) }
+  true
+}
+
+// If a new file has taken a name meanwhile, both are kept.
+fn put_back(living: io.Folder, steps: [Step]) {
+  for step in steps {
+    if not living.exists(step.aside) { continue }
+    var number = 1
+    while living.exists(papers.numbered(step.path, number)) { number += 1 }
+    living.rename_new(step.aside, papers.numbered(step.path, number))
+  }
+}
+
+fn folder_of(path: Str) -> Str { path[..path.find_last('/') else 0] }
