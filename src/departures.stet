@@ -21,6 +21,15 @@ pub const journal_name = ".yearend-journal"
 
 pub type Problem = damaged_journal | missing_copy(Text)
 
+pub Problem is Shown {
+  fn text(self) -> LogLine {
+    match self {
+      :damaged_journal => "the everyday folder's .yearend-journal can't be read"
+      :missing_copy(path) => "the archive lacks {path}. Use the archive that this close began with, or delete .yearend-journal from the everyday folder"
+    }
+  }
+}
+
 // Each of `matters` leaves whole or stays whole. Returns the files of those that had to stay.
 pub fn carry_out(
   living: io.Folder,

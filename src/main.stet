@@ -1,50 +1,47 @@
-// yearend plan YEAR FOLDER ARCHIVE
+// yearend plan|close YEAR FOLDER ARCHIVE
+//
+// Exits with 0 if all went well, with 1 if it didn't, and with 2 for a wrong command line.
 import cli
 import io
-import system
-import ./plans { Plan }
-import ./report
-import ./survey
+import zone
+import ./closing { Outcome }
+import ./departures
 
 // Closes a year of household paperwork.
 type Command =
-  | plan(Options)  // show what closing the year would do, and change nothing
+  | plan(Options)   // show what closing the year would do, and change nothing
+  | close(Options)  // move finished matters to read-only year folders
 
 data Options {
-  year: Year,         // the year to close
-  folder: cli.File,   // the everyday folder of papers
-  archive: cli.File,  // where the year folders are kept
+  year: closing.Year,  // the year to close
+  folder: cli.File,    // the everyday folder of papers
+  archive: cli.File,   // where the year folders are kept
 }
-
-type Year = Int where 1900 <= it <= 2098
 
 Command is cli.Cli
 Options is cli.Cli { year as "YEAR", folder as "FOLDER", archive as "ARCHIVE" }
 
-fn preview(year: Year, folder_path: Path, archive_path: Path) -> Text {
-  claim never uses files except [files.read]
-
-  folder = io.Folder.open_to_read(folder_path)
-  archive: io.Folder? = io.Folder.open_to_read(
-    archive_path
-  ) catch io.Error { reason: :missing, .. } {
-    none
+fn run(command: Command) -> Outcome {
+  match command {
+    :plan(options) => closing.preview(options.year, options.folder.path(), options.archive.path())
+    :close(options) => closing.close(options.year, options.folder.path(), options.archive.path())
   }
-
-  found = survey.of(folder, if archive is some(opened) { opened.stat() } else { none })
-  closed_years = if archive is some(opened) { survey.closed_years(opened) } else { [] }
-  plan = Plan(year, found.papers, closed_years)
-  report.text(plan, found) + "This is only the plan for {year}. Nothing has changed.\n"
 }
 
 fn main() -> u8 {
   command = cli.read<Command>("yearend") catch e { return cli.report(e) }
-  output = match command {
-    :plan(options) => preview(options.year, options.folder.path(), options.archive.path()) catch e {
-      return io.report(1, "yearend: {e}")
+  outcome = run(command) catch e {
+    return match e {
+      closing.Refusal(refusal) => io.report(1, "yearend: {refusal.message}")
+      departures.Problem(problem) => io.report(1, "yearend: {problem}")
+      io.Error(error) => io.report(1, "yearend: {error}")
+      zone.UnknownZone(unknown) => io.report(1, "yearend: {unknown}")
     }
   }
 
-  io.write_stdout(output) catch e { return io.report(1, "yearend: the report was lost: {e}") }
-  0
+  io.write_stdout(outcome.report) catch e {
+    return io.report(1, "yearend: the report was lost: {e}")
+  }
+
+  if outcome.is_complete { 0 } else { 1 }
 }

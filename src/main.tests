@@ -101,3 +101,83 @@ test "a wrong command line or a missing folder is reported" with scenarios {
       == CommandResult { exit_code: 1, stderr: "yearend: \"home\": no such file or folder\n" }
   })
 }
+
+fn close(arguments: Str = "2026 home old") {
+  expect run_command("close {arguments}").exit_code == 0
+}
+
+fn refusal(message: Str) -> CommandResult {
+  CommandResult { exit_code: 1, stderr: "yearend: {message}\n" }
+}
+
+test "a close does what the plan said, and a second one changes nothing" with scenarios {
+  with_papers(household, () => {
+    expect run_command("close 2026 home old")
+      == CommandResult { stdout: "{household_report}\n\n2026 is closed.\n" }
+    for _ in 0..2 {
+      expect files_in("home")
+        == household.filter(path => not path.contains("#W1")).map(path => "{path}").sorted()
+      expect files_in("old") == [
+        "2020/House/2020-05-01 Lease.pdf",
+        "2026/Bank/2026-03-09 payment #W1 84.20.pdf",
+        "2026/Bank/2027-01-04 payment #W3 70.00.pdf",
+        "2026/Car/Policy 2026-07-01..2027-06-30.pdf",
+        "2026/House/2020-05-01 Lease.pdf",
+        "2026/Water/2026-03-01 bill #W1 84.20.pdf",
+        "2026/Water/2026-12-20 bill #W3 70.00.pdf",
+      ]
+
+      for path in files_in("old") { expect read_file("old/{path}") == path[5..] }
+      close()
+    }
+  })
+}
+
+test "a bill that's carried forward and then paid ends up in both years" with scenarios {
+  with_papers(["2025-11 bill #1 5.00", "2025-11 letter"], () => {
+    close("2025 home old")
+    write_file("home/2026-02 payment #1 5.00", "paid")
+    close()
+    expect files_in("home") == []
+    expect files_in("old") == [
+      "2025/2025-11 bill #1 5.00",
+      "2025/2025-11 letter",
+      "2025/2026-02 payment #1 5.00",
+      "2026/2025-11 bill #1 5.00",
+      "2026/2026-02 payment #1 5.00",
+    ]
+  })
+}
+
+test "the archive may be inside the everyday folder, or around it" with scenarios {
+  with_papers(["now/2026-01 a"], () => {
+    close("2026 home/now home")
+    write_file("home/now/2026-01 b", "")
+    close("2026 home/now home/now/old")
+    close("2026 home/now home/now/old")
+    expect files_in("home") == ["2026/2026-01 a", "now/old/2026/2026-01 b"]
+  })
+}
+
+test "nothing is taken out of a read-only folder" with scenarios {
+  with_papers(["2026-01 a"], () => {
+    close()
+    expect run_command("close 2026 old other").stdout.contains("its folder is read-only")
+    expect files_in("old") == ["2026/2026-01 a"]
+  })
+}
+
+test "a close that would do harm is refused" with scenarios {
+  with_papers(["2026/2026-01 a"], () => {
+    expect run_command("close 2027 home old") == refusal("that year isn't over yet")
+    expect run_command("close 2026 home home/.")
+      == refusal("the archive can't be the everyday folder itself")
+    expect run_command("close 2026 home/2026 home")
+      == refusal("the everyday folder is in a year folder of the archive")
+    expect run_command("close 2026 home unmounted/old").exit_code == 1
+    write_file("home/.yearend-journal", "")
+    expect run_command("plan 2026 home old")
+      == refusal("a close was interrupted, so run it again first")
+    expect files_in("home") == [".yearend-journal", "2026/2026-01 a"]
+  })
+}

@@ -11,11 +11,13 @@ table Section | heading: Str {
   open        | "Open, carried forward"
   undated     | "Undated, left in place"
   oddities    | "Not plain files, left in place"
+  stuck       | "Copied but not removed, since a file was changed, in use or couldn't be moved"
 }
 
 data Line { section: Section, path: Text, remark: Text = "" }
 
-pub fn text(plan: Plan, found: Survey) -> Text {
+// `stayed` has the files that should have left, and couldn't.
+pub fn text(plan: Plan, found: Survey, stayed: Set<Text> = Set()) -> Text {
   var lines = found.oddities.map(path => Line { section: :oddities, path }), later = 0
   for matter in plan.matters {
     if matter.papers.all(paper => paper.period is some(period) and period.first.year > plan.year) {
@@ -25,7 +27,9 @@ pub fn text(plan: Plan, found: Survey) -> Text {
 
     for at, paper in matter.papers {
       (section, remark) = outcome(plan, matter, at)
-      for path in paper.files { lines.push(Line { section, path, remark }) }
+      for path in paper.files {
+        lines.push(Line { section: if stayed.has(path) { :stuck } else { section }, path, remark })
+      }
     }
   }
 

@@ -1,0 +1,124 @@
+// The two commands. Each returns its report.
+import file_details
+import io
+import system
+import time
+import zone
+import ./departures { Departure }
+import ./plans { Plan }
+import ./report
+import ./survey { Survey }
+import ./year_folders { Original }
+
+pub type Year = Int where 1900 <= it <= 2098
+
+pub table Refusal | message: LogLine {
+  year_not_over   | "that year isn't over yet"
+  same_folder     | "the archive can't be the everyday folder itself"
+  inside_archive  | "the everyday folder is in a year folder of the archive"
+  busy            | "another run is at work in these folders"
+  interrupted     | "a close was interrupted, so run it again first"
+}
+
+// `is_complete` is false if a finished matter had to stay.
+pub data Outcome { report: Text, is_complete: Bool = true }
+
+pub fn preview(year: Year, folder: Path, archive_path: Path) -> Outcome {
+  claim never uses files except [files.read, io.Folder.lock]
+
+  refuse_overlap(year, folder, archive_path)
+  living = io.Folder.open_to_read(folder)
+  _lock = lock(living, shared: true)
+  if living.exists(departures.journal_name) { fail Refusal.interrupted }
+
+  var archive: io.Folder? = none
+  if io.exists(archive_path) { archive = io.Folder.open_to_read(archive_path) }
+  found = survey.of(living, if archive is some(opened) { opened.stat() } else { none })
+  closed_years = if archive is some(opened) { survey.closed_years(opened) } else { [] }
+  plan = Plan(year, found.papers, closed_years)
+  Outcome {
+    report: report.text(plan, found) + "This is only the plan for {year}. Nothing has changed.\n",
+  }
+}
+
+pub fn close(year: Year, folder: Path, archive_path: Path) -> Outcome {
+  today = zone.local(system.time_zone()).to_local(Clock.now()).date
+  if year >= today.year { fail Refusal.year_not_over }
+  refuse_overlap(year, folder, archive_path)
+
+  living = io.Folder.open_to_edit(folder)
+  _living_lock = lock(living)
+  archive = open_archive(archive_path)
+  _archive_lock = lock(archive)
+
+  has_resumed = departures.resume(living, archive)
+  found = survey.of(living, archive.stat())
+  plan = Plan(year, found.papers, survey.closed_years(archive))
+  copies = make_copies(living, archive, plan, found)
+  stayed = departures.carry_out(living, archive, leaving(plan, copies))
+
+  opening = if has_resumed { "Finished a close that was interrupted.\n\n" } else { "" }
+  ending = if stayed.is_empty() { "is closed" } else { "isn't fully closed, so run this again" }
+  Outcome {
+    report: "{opening}{report.text(plan, found, Set.of(stayed))}{year} {ending}.\n",
+    is_complete: stayed.is_empty(),
+  }
+}
+
+// Otherwise a paper could pass for its own copy, or the everyday folder be made read-only.
+fn refuse_overlap(year: Year, folder: Path, archive: Path) {
+  if not io.is_within(folder, archive) { return }
+  if io.is_within(archive, folder) { fail Refusal.same_folder }
+  for closed in 1900..=year {
+    if io.is_within(folder, "{archive}/{closed}") { fail Refusal.inside_archive }
+  }
+}
+
+fn lock(folder: io.Folder, shared: Bool = false) -> io.Lock {
+  folder.lock(wait: 0s, shared: shared) catch io.Error { reason: :busy, .. } { fail Refusal.busy }
+}
+
+// Only the last folder of the path is made. If more is missing, a disk may not be mounted.
+fn open_archive(path: Path) -> io.Folder {
+  file_details.make_folder(path, 0o777) catch io.Error { reason: :exists, .. } {
+    io.sync_parent(path)
+  }
+
+  io.Folder.open_to_edit(path)
+}
+
+// Returns where each file's copy is, in the latest year that has one.
+fn make_copies(
+  living: io.Folder,
+  archive: io.Folder,
+  plan: Plan,
+  found: Survey,
+) -> Map<Text, Text> {
+  var by_year = Map<time.Year, List<Original>>()
+  for matter in plan.matters {
+    for at, paper in matter.papers {
+      originals = paper.files.map(path => {
+        Original { path, was: found.files.get(path) else panic("the survey saw each file") }
+      })
+
+      for year in plan.folders_for(matter, at) { by_year.get_or_insert(year, []).extend(originals) }
+    }
+  }
+
+  var copies = Map<Text, Text>()
+  for entry in by_year.entry_list().sorted_by(entry => entry.key) {
+    for path, place in year_folders.add_to_year(living, archive, entry.key, entry.value) {
+      copies[path] = place
+    }
+  }
+
+  copies
+}
+
+fn leaving(plan: Plan, copies: Map<Text, Text>) -> List<List<Departure>> {
+  plan.matters.filter(matter => matter.leaves(plan.year)).map(matter => {
+    matter.papers.flat_map(paper => paper.files).map(path => {
+      Departure { path, archived: copies.get(path) else panic("what leaves has a year folder") }
+    })
+  })
+}
