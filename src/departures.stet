@@ -45,12 +45,14 @@ pub fn carry_out(
 // Finishes what an earlier run began, and returns whether there was any such thing. A matter that
 // has to stay is simply planned again.
 pub fn resume(living: io.Folder, archive: io.Folder) -> Bool {
+  // That run may have failed just after saving or removing its journal, before that was durable.
+  living.sync()
+
   saved = living.read(journal_name) catch io.Error { reason: :missing, .. } { return false }
   journal = json.decode_saved<Journal>(saved.utf8() else fail Problem.damaged_journal) catch _ {
     fail Problem.damaged_journal
   }
 
-  living.sync()
   _ = follow(living, archive, journal)
   true
 }

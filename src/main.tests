@@ -1,6 +1,9 @@
 // These tests run the real main on a simulated machine.
 import file_details
-import server/scenarios { CommandResult, main_host, read_file, run_command, write_file }
+import sim
+import server/scenarios {
+  CommandResult, check_concurrent, main_host, power_loss, read_file, run_command, write_file,
+}
 
 // Each file holds its own path, unless a test writes something else.
 fn with_papers(paths: [Str], scene: fn()) {
@@ -179,5 +182,69 @@ test "a close that would do harm is refused" with scenarios {
     expect run_command("plan 2026 home old")
       == refusal("a close was interrupted, so run it again first")
     expect files_in("home") == [".yearend-journal", "2026/2026-01 a"]
+  })
+}
+
+const bill = "Water/2026-03 bill #1 5.00"
+const payment = "Bank/2026-04 payment #1 5.00"
+const policy = "policy 2026-27"
+
+// Whether some file below the folder holds just this, whatever it's called.
+fn holds(folder: Path, contents: Str) -> Bool {
+  files_in(folder).any(path => read_file("{folder}/{path}") == contents)
+}
+
+fn is_sealed(folder: Path) -> Bool {
+  on_machine(() => {
+    top = io.Folder.open_to_read(folder)
+    top.walk(enter: _ => true).all(entry => {
+      file_details.metadata_in(top, entry.name) is some(found) and (found.mode & 0o222) == 0
+    })
+  })
+}
+
+test "whatever fails, no paper is lost, and a second run finishes the close" with scenarios {
+  set_time_limit(120s)
+  with_papers([bill, payment, policy], () => {
+    first = simulate(() => run_command("close 2026 home old"))
+    for paper in [bill, payment] {
+      expect read_file("home/{paper}") == paper or read_file("old/2026/{paper}") == paper
+    }
+
+    if first.exit_code != 0 { close() }
+    power_loss()
+    expect files_in("home") == [policy]
+    expect files_in("old") == ["2026/{payment}", "2026/{bill}", "2026/{policy}"]
+    for paper in [bill, payment, policy] { expect read_file("old/2026/{paper}") == paper }
+    expect is_sealed("old")
+  })
+}
+
+test "a paper that's saved at any moment of a close isn't lost" with scenarios {
+  set_time_limit(120s)
+  with_papers([bill, payment], () => {
+    operation = each(1..=300)
+    (result, saved) = sim.pause_at_file_operation(
+      operation,
+      1m,
+      () => run_command("close 2026 home old"),
+      _ => write_file("home/{bill}", "saved meanwhile"),
+    )
+
+    if operation == 300 { expect saved is none }  // So no operation was left out.
+    if saved is none { return }
+    expect holds("home", "saved meanwhile") or holds("old", "saved meanwhile")
+    expect holds("home", payment) or holds("old", payment)
+    if result.exit_code != 0 { expect files_in("home") == [payment, bill] }
+  })
+}
+
+test "two runs at once act as if one ran after the other" with scenarios {
+  set_time_limit(120s)
+  with_papers([bill, payment], () => {
+    write_file("other/{bill}", "another")
+    write_file("other/{payment}", "another")
+    second = each("close 2026 home old", "plan 2026 home old", "close 2026 other old")
+    check_concurrent("close 2026 home old", second, busy: ["another run is at work"])
   })
 }
