@@ -33,9 +33,8 @@ pub fn preview(year: Year, folder: Path, archive_path: Path) -> Outcome {
 
   var archive: io.Folder? = none
   if io.exists(archive_path) { archive = io.Folder.open_to_read(archive_path) }
-  found = survey.of(living, if archive is some(opened) { opened.stat() } else { none })
-  closed_years = if archive is some(opened) { survey.closed_years(opened) } else { [] }
-  plan = Plan(year, found.papers, closed_years)
+  found = survey.of(living, archive, year)
+  plan = Plan(year, found.papers, found.closed_years)
   Outcome {
     report: report.text(plan, found) + "This is only the plan for {year}. Nothing has changed.\n",
   }
@@ -52,8 +51,8 @@ pub fn close(year: Year, folder: Path, archive_path: Path) -> Outcome {
   _archive_lock = lock(archive)
 
   has_resumed = departures.resume(living, archive)
-  found = survey.of(living, archive.stat())
-  plan = Plan(year, found.papers, survey.closed_years(archive))
+  found = survey.of(living, archive, year)
+  plan = Plan(year, found.papers, found.closed_years)
   copies = make_copies(living, archive, plan, found)
   stayed = departures.carry_out(living, archive, leaving(plan, copies))
 

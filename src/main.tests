@@ -185,6 +185,21 @@ test "a close that would do harm is refused" with scenarios {
   })
 }
 
+test "gaps are listed, counting what's already in the archive" with scenarios {
+  with_papers([], () => {
+    for month in ["2025-12", "2026-02", "2026-03", "2026-04"] {
+      write_file("home/Bank/{month} statement", "")
+    }
+
+    close("2025 home old")
+    for _ in 0..2 {
+      expect run_command("close 2026 home old").stdout.contains(
+        "Gaps in monthly series (1):\n  Bank/statement: missing 2026-01; nothing after 2026-04\n"
+      )
+    }
+  })
+}
+
 const bill = "Water/2026-03 bill #1 5.00"
 const payment = "Bank/2026-04 payment #1 5.00"
 const policy = "policy 2026-27"

@@ -1,6 +1,8 @@
 // Words a plan for the household: a section for each outcome, and in it a line for each file.
 import printf
+import ./gaps { Gaps }
 import ./money
+import ./papers
 import ./plans { Plan }
 import ./survey { Survey }
 import ./verdicts { Matter, Obstacle }
@@ -40,6 +42,12 @@ pub fn text(plan: Plan, found: Survey, stayed: Set<Text> = Set()) -> Text {
     add_section(edit report, section.heading, rows)
   }
 
+  monthly = gaps.find(found.papers + found.archived, plan.year)
+  add_section(
+    edit report,
+    "Gaps in monthly series",
+    monthly.map(one => describe_gaps(one)).sorted(),
+  )
   if later > 0 {
     report.add("{later.with_noun("file", "files")} from after {plan.year} left in place.\n\n")
   }
@@ -76,4 +84,20 @@ fn explain(obstacle: Obstacle, matter: Matter, at: Size) -> Text {
   }
 
   if cause == at { reason } else { "waits for {matter.papers[cause].files[0]}" }
+}
+
+fn describe_gaps(found: Gaps) -> Text {
+  var name = List<Text>(), facts = List<Text>()
+  series = found.series
+  if not series.title.is_empty() { name.push(series.title) }
+  if series.kind is not :policy | :other { name.push(series.kind.name) }
+  if series.reference is some(reference) { name.push("#{reference}") }
+
+  if found.starts is some(month) { facts.push("nothing before {month}") }
+  if not found.missing.is_empty() {
+    facts.push("missing " + found.missing.map(month => "{month}").join(", "))
+  }
+
+  if found.stops is some(month) { facts.push("nothing after {month}") }
+  "{papers.path_in(series.place, name.join(" "))}: {facts.join("; ")}"
 }

@@ -1,7 +1,7 @@
 // Finds the papers in a folder and in those below it. It changes nothing, and follows no link.
 import file_details
 import io
-import time
+import time { Year }
 import ./dates
 import ./notes { Note }
 import ./papers { Paper }
@@ -11,10 +11,24 @@ pub data Survey {
   files: Map<Text, io.Stat> = Map(),  // each as it was before it was read
   folders: List<Text> = [],
   oddities: List<Text> = [],  // links, pipes and the like
+  closed_years: List<Year> = [],
+  archived: List<Paper> = [],  // those already filed for the year, and for the years beside it
+}
+
+// `archive` is none if there isn't one yet.
+pub fn of(living: io.Folder, archive: read io.Folder?, year: Year) -> Survey {
+  opened = archive else return of_tree(living, none)
+  var survey = of_tree(living, opened.stat())
+  survey.closed_years = closed_years(opened)
+  for closed in survey.closed_years.filter(closed => (closed - year).abs() <= 1) {
+    survey.archived.append(of_tree(opened.subfolder("{closed}"), none).papers)
+  }
+
+  survey
 }
 
 // `archive` is left out, since it may be inside the folder.
-pub fn of(top: io.Folder, archive: io.Stat?) -> Survey {
+fn of_tree(top: io.Folder, archive: io.Stat?) -> Survey {
   var survey = Survey {}, waiting: List<Text> = [""]
   while waiting.pop() is some(folder) {
     var names = List<Text>()
@@ -41,9 +55,9 @@ pub fn of(top: io.Folder, archive: io.Stat?) -> Survey {
 }
 
 // The years that have a folder in the archive.
-pub fn closed_years(archive: io.Folder) -> List<time.Year> {
+fn closed_years(archive: io.Folder) -> List<Year> {
   archive.list().filter_map(entry => {
-    if entry.stat.kind is :folder { time.Year.of(try dates.year_in(entry.name)) } else { none }
+    if entry.stat.kind is :folder { Year.of(try dates.year_in(entry.name)) } else { none }
   })
 }
 
