@@ -5,6 +5,7 @@ import system
 import time
 import zone
 import ./departures { Departure }
+import ./new_year
 import ./plans { Plan }
 import ./report
 import ./survey { Survey }
@@ -54,6 +55,7 @@ pub fn close(year: Year, folder: Path, archive_path: Path) -> Outcome {
   found = survey.of(living, archive, year)
   plan = Plan(year, found.papers, found.closed_years)
   copies = make_copies(living, archive, plan, found)
+  new_year.make_folders(living, new_year.folders(found, year))
   stayed = departures.carry_out(living, archive, leaving(plan, copies))
 
   opening = if has_resumed { "Finished a close that was interrupted.\n\n" } else { "" }
@@ -97,7 +99,7 @@ fn make_copies(
   for matter in plan.matters {
     for at, paper in matter.papers {
       originals = paper.files.map(path => {
-        Original { path, was: found.files.get(path) else panic("the survey saw each file") }
+        Original { path, was: found.entries.get(path) else panic("the survey saw each file") }
       })
 
       for year in plan.folders_for(matter, at) { by_year.get_or_insert(year, []).extend(originals) }

@@ -67,7 +67,7 @@ fn follow(living: io.Folder, archive: io.Folder, journal: Journal) -> List<Text>
     steps = List.filled_by(departures.size, at => {
       Departure { path, archived } = departures[at]
       name = ".yearend-aside-{journal.token}-{number}-{at}"
-      Step { path, archived, aside: papers.path_in(folder_of(path), name) }
+      Step { path, archived, aside: papers.path_in(papers.folder_of(path), name) }
     })
 
     has_left = remove_together(living, archive, steps) catch e {
@@ -81,7 +81,7 @@ fn follow(living: io.Folder, archive: io.Folder, journal: Journal) -> List<Text>
       stayed.append(steps.map(step => step.path))
     }
 
-    for step in steps { folders.add(folder_of(step.path)) }
+    for step in steps { folders.add(papers.folder_of(step.path)) }
   }
 
   for folder in folders {
@@ -132,5 +132,3 @@ fn put_back(living: io.Folder, steps: [Step]) {
     living.rename_new(step.aside, papers.numbered(step.path, number))
   }
 }
-
-fn folder_of(path: Str) -> Str { path[..path.find_last('/') else 0] }

@@ -200,6 +200,20 @@ test "gaps are listed, counting what's already in the archive" with scenarios {
   })
 }
 
+test "the everyday folders stay, and each one named 2026 gets a 2027" with scenarios {
+  with_papers(
+    ["2026/2026-01 a", "Taxes/2026/return 2026", "Car/2026/b", "Car/2027", "x2026/c"],
+    () => {
+      on_machine(() => file_details.chmod("home/Taxes/2026", 0o750))
+      expect run_command("close 2026 home old").stdout
+        .contains("New folders for 2027 (2):\n  2027/\n  Taxes/2027/\n")
+
+      expect on_machine(() => io.list_names("home/Taxes")) == ["2026", "2027"]
+      expect on_machine(() => file_details.metadata("home/Taxes/2027", false)?.mode) == 0o750
+    },
+  )
+}
+
 const bill = "Water/2026-03 bill #1 5.00"
 const payment = "Bank/2026-04 payment #1 5.00"
 const policy = "policy 2026-27"

@@ -70,6 +70,8 @@ pub fn numbered(path: Str, number: Int) -> Text {
   if number == 1 { path } else { "{stem} ({number}){path[stem.size..]}" }
 }
 
+pub fn folder_of(path: Str) -> Str { path[..path.find_last('/') else 0] }
+
 pub fn path_in(folder: Str, name: Str) -> Text {
   if folder.is_empty() { name } else { "{folder}/{name}" }
 }

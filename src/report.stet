@@ -2,6 +2,7 @@
 import printf
 import ./gaps { Gaps }
 import ./money
+import ./new_year
 import ./papers
 import ./plans { Plan }
 import ./survey { Survey }
@@ -42,6 +43,8 @@ pub fn text(plan: Plan, found: Survey, stayed: Set<Text> = Set()) -> Text {
     add_section(edit report, section.heading, rows)
   }
 
+  new_folders = new_year.folders(found, plan.year).map(folder => "{folder.path}/").sorted()
+  add_section(edit report, "New folders for {plan.year + 1}", new_folders)
   monthly = gaps.find(found.papers + found.archived, plan.year)
   add_section(
     edit report,

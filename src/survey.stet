@@ -8,8 +8,8 @@ import ./papers { Paper }
 
 pub data Survey {
   papers: List<Paper> = [],
-  files: Map<Text, io.Stat> = Map(),  // each as it was before it was read
-  folders: List<Text> = [],
+  entries: Map<Text, io.Stat> = Map(),  // every file and folder, as it was before it was read
+  writable_folders: List<Text> = [],
   oddities: List<Text> = [],  // links, pipes and the like
   closed_years: List<Year> = [],
   archived: List<Paper> = [],  // those already filed for the year, and for the years beside it
@@ -35,20 +35,24 @@ fn of_tree(top: io.Folder, archive: io.Stat?) -> Survey {
     for entry in top.list(folder) {
       if entry.name.starts_with(".") or entry.name == "lost+found" { continue }
       path = papers.path_in(folder, entry.name)
+      survey.entries[path] = entry.stat
       match entry.stat.kind {
-        :file => {
-          names.push(entry.name)
-          survey.files[path] = entry.stat
-        }
+        :file => names.push(entry.name)
         :folder => if not (archive is some(stat) and stat.is_same_file(entry.stat)) {
-          survey.folders.push(path)
           waiting.push(path)
         }
         else => survey.oddities.push(path)
       }
     }
 
-    survey.papers.append(papers_in(top, folder, names))
+    is_writable = (mode_of(top, folder) & 0o200) != 0
+    if is_writable { survey.writable_folders.push(folder) }
+    var found = papers_in(top, folder, names)
+    for edit paper in found {
+      if not is_writable { paper.add_hold(:read_only) }
+    }
+
+    survey.papers.append(found)
   }
 
   survey
@@ -68,7 +72,6 @@ pub fn mode_of(top: io.Folder, folder: Str) -> Int {
 }
 
 fn papers_in(top: io.Folder, folder: Str, names: [Text]) -> List<Paper> {
-  is_read_only = (mode_of(top, folder) & 0o200) == 0
   var found = List<Paper>()
   for stem, members in papers.by_stem(names) {
     var note = Note {}
@@ -77,9 +80,7 @@ fn papers_in(top: io.Folder, folder: Str, names: [Text]) -> List<Paper> {
       top.open(papers.path_in(folder, name)).each_line(line => note.add_line(line))
     }
 
-    var paper = papers.describe(folder, stem, members, note)
-    if is_read_only { paper.add_hold(:read_only) }
-    found.push(paper)
+    found.push(papers.describe(folder, stem, members, note))
   }
 
   found

@@ -142,20 +142,23 @@ fn copy_tags(original: io.File, draft: io.File) {
 // Makes a folder of the archive ready to take files. It lets in nobody whom the everyday folder
 // keeps out.
 fn unseal_folder(living: io.Folder, folder: Str, archive: io.Folder, path: Str) {
-  if not archive.exists(path) {
-    archive.make_folders(path, mode: 0o700, durable: false)
-    made = archive.subfolder(path)
-    has_same_readers = if folder.is_empty() {
-      file_details.copy_permissions(living, made)
-    } else {
-      file_details.copy_permissions(living.subfolder(folder), made)
-    }
-
-    if not has_same_readers { file_details.set_metadata(made, mode: 0o700) }
-  }
-
+  if not archive.exists(path) { make_like(living, folder, archive, path) }
   for_others = survey.mode_of(archive, path) & survey.mode_of(living, folder) & 0o055
   file_details.set_metadata(archive, path, mode: 0o700 | for_others)
+}
+
+// Makes a folder below `top` with the permissions of the everyday folder `model`, or a private one
+// if those can't be given. It isn't synced.
+pub fn make_like(living: io.Folder, model: Str, top: io.Folder, path: Str) {
+  top.make_folders(path, mode: 0o700, durable: false)
+  made = top.subfolder(path)
+  has_same_readers = if model.is_empty() {
+    file_details.copy_permissions(living, made)
+  } else {
+    file_details.copy_permissions(living.subfolder(model), made)
+  }
+
+  if not has_same_readers { file_details.set_metadata(made, mode: 0o700) }
 }
 
 fn seal(archive: io.Folder, root: Str) {
