@@ -6,6 +6,7 @@ import time
 import zone
 import ./departures { Departure }
 import ./new_year
+import ./papers
 import ./plans { Plan }
 import ./report
 import ./survey { Survey }
@@ -24,7 +25,7 @@ pub table Refusal | message: LogLine {
 // `is_complete` is false if a finished matter had to stay.
 pub data Outcome { report: Text, is_complete: Bool = true }
 
-pub fn preview(year: Year, folder: Path, archive_path: Path) -> Outcome {
+pub fn preview(year: Year, folder: Path, archive_path: Path, file_dates: Bool) -> Outcome {
   claim never uses files except [files.read, io.Folder.lock]
 
   refuse_overlap(year, folder, archive_path)
@@ -34,15 +35,15 @@ pub fn preview(year: Year, folder: Path, archive_path: Path) -> Outcome {
 
   var archive: io.Folder? = none
   if io.exists(archive_path) { archive = io.Folder.open_to_read(archive_path) }
-  found = survey.of(living, archive, year)
+  found = look(living, archive, year, file_dates)
   plan = Plan(year, found.papers, found.closed_years)
   Outcome {
     report: report.text(plan, found) + "This is only the plan for {year}. Nothing has changed.\n",
   }
 }
 
-pub fn close(year: Year, folder: Path, archive_path: Path) -> Outcome {
-  today = zone.local(system.time_zone()).to_local(Clock.now()).date
+pub fn close(year: Year, folder: Path, archive_path: Path, file_dates: Bool) -> Outcome {
+  today = local_zone().to_local(Clock.now()).date
   if year >= today.year { fail Refusal.year_not_over }
   refuse_overlap(year, folder, archive_path)
 
@@ -52,7 +53,7 @@ pub fn close(year: Year, folder: Path, archive_path: Path) -> Outcome {
   _archive_lock = lock(archive)
 
   has_resumed = departures.resume(living, archive)
-  found = survey.of(living, archive, year)
+  found = look(living, archive, year, file_dates)
   plan = Plan(year, found.papers, found.closed_years)
   copies = make_copies(living, archive, plan, found)
   new_year.make_folders(living, new_year.folders(found, year))
@@ -64,6 +65,17 @@ pub fn close(year: Year, folder: Path, archive_path: Path) -> Outcome {
     report: "{opening}{report.text(plan, found, Set.of(stayed))}{year} {ending}.\n",
     is_complete: stayed.is_empty(),
   }
+}
+
+fn local_zone() -> zone.Zone { zone.local(system.time_zone()) }
+
+fn look(living: io.Folder, archive: read io.Folder?, year: Year, file_dates: Bool) -> Survey {
+  // Unless they're asked for, file times date nothing.
+  claim if not file_dates { papers.Paper.fall_back_on never called }
+
+  var found = survey.of(living, archive, year)
+  if file_dates { found.fall_back_on_file_times(local_zone()) }
+  found
 }
 
 // Otherwise a paper could pass for its own copy, or the everyday folder be made read-only.
@@ -98,10 +110,7 @@ fn make_copies(
   var by_year = Map<time.Year, List<Original>>()
   for matter in plan.matters {
     for at, paper in matter.papers {
-      originals = paper.files.map(path => {
-        Original { path, was: found.entries.get(path) else panic("the survey saw each file") }
-      })
-
+      originals = paper.files.map(path => Original { path, was: found.stat_of(path) })
       for year in plan.folders_for(matter, at) { by_year.get_or_insert(year, []).extend(originals) }
     }
   }

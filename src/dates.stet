@@ -26,9 +26,11 @@ pub fn bare_year(word: Word) -> Stated? {
 }
 
 // Other numbers of four digits are far likelier to be codes than years.
+pub fn is_likely_year(year: Int) -> Bool { 1900 <= year <= 2099 }
+
 pub fn year_in(text: Str) -> Int? {
   year = try digits(text, 4, 4)
-  if 1900 <= year <= 2099 { year } else { none }
+  if is_likely_year(year) { year } else { none }
 }
 
 fn digits(text: Str, fewest: Int, most: Int) -> Int? {

@@ -1,4 +1,4 @@
-// yearend plan|close YEAR FOLDER ARCHIVE
+// yearend plan|close [--file-dates] YEAR FOLDER ARCHIVE
 //
 // Exits with 0 if all went well, with 1 if it didn't, and with 2 for a wrong command line.
 import cli
@@ -16,6 +16,7 @@ data Options {
   year: closing.Year,  // the year to close
   folder: cli.File,    // the everyday folder of papers
   archive: cli.File,   // where the year folders are kept
+  file_dates: Bool,    // date a paper that states no date by when its file was last saved
 }
 
 Command is cli.Cli
@@ -23,8 +24,14 @@ Options is cli.Cli { year as "YEAR", folder as "FOLDER", archive as "ARCHIVE" }
 
 fn run(command: Command) -> Outcome {
   match command {
-    :plan(options) => closing.preview(options.year, options.folder.path(), options.archive.path())
-    :close(options) => closing.close(options.year, options.folder.path(), options.archive.path())
+    :plan(options) => closing.preview(
+      options.year,
+      options.folder.path(),
+      options.archive.path(),
+      options.file_dates,
+    )
+    :close(options) =>
+      closing.close(options.year, options.folder.path(), options.archive.path(), options.file_dates)
   }
 }
 

@@ -1,6 +1,8 @@
 // These tests run the real main on a simulated machine.
 import file_details
 import sim
+import system { FileTime }
+import time
 import server/scenarios {
   CommandResult, check_concurrent, main_host, power_loss, read_file, run_command, write_file,
 }
@@ -212,6 +214,36 @@ test "the everyday folders stay, and each one named 2026 gets a 2027" with scena
       expect on_machine(() => file_details.metadata("home/Taxes/2027", false)?.mode) == 0o750
     },
   )
+}
+
+fn set_file_time(path: Path, timestamp: Str) {
+  saved = FileTime.of(time.parse(timestamp) else panic("that's a timestamp"))
+  on_machine(() => file_details.set_times(path, saved, saved))
+}
+
+test "a file's time only dates a paper that states no date, and only when asked" with scenarios {
+  with_papers(["2026-05 letter", "2027-01 letter", "scan.pdf", "scan.txt"], () => {
+    set_file_time("home/2026-05 letter", "2027-01-03T12:00:00Z")
+    set_file_time("home/2027-01 letter", "2026-05-03T12:00:00Z")
+    set_file_time("home/scan.pdf", "2027-01-01T02:00:00Z")
+    expect run_command("TZ=EST5 close 2026 home old").exit_code == 0
+    close("--file-dates 2026 home old")
+    expect files_in("old") == ["2026/2026-05 letter"]
+
+    // Five hours west of Greenwich, that was still New Year's Eve.
+    expect run_command("TZ=EST5 close --file-dates 2026 home old").exit_code == 0
+    expect files_in("home") == ["2027-01 letter"]
+    expect files_in("old") == ["2026/2026-05 letter", "2026/scan.pdf", "2026/scan.txt"]
+  })
+}
+
+test "an absurd file time dates nothing" with scenarios {
+  with_papers(["scan"], () => {
+    far = FileTime.from_seconds(each(-1 << 40, -4_000_000_000, 1 << 40))
+    on_machine(() => file_details.set_times("home/scan", far, far))
+    close("--file-dates 2026 home old")
+    expect files_in("home") == ["scan"]
+  })
 }
 
 const bill = "Water/2026-03 bill #1 5.00"

@@ -100,6 +100,18 @@ pub fn describe(folder: Str, stem: Str, names: [Text], note: Note) -> Paper {
   paper
 }
 
+// Lets the day on which a paper was last saved stand in for a date that it doesn't state.
+pub fn Paper.fall_back_on(edit self, saved_on: Date) {
+  // A stated date outranks the file time, and so does one that's stated but unclear.
+  claim if old @period is not none or old @hold is not none {
+    identical(self, old self)
+  } else {
+    identical(self, Paper { ..old self, period: Period { first: saved_on, last: saved_on } })
+  }
+
+  if @period is none and @hold is none { @period = Period { first: saved_on, last: saved_on } }
+}
+
 pub fn Paper.is_money(self) -> Bool { @kind is not :policy | :other }
 
 // Only the first hold is reported.

@@ -2,6 +2,7 @@
 import file_details
 import io
 import time { Year }
+import zone
 import ./dates
 import ./notes { Note }
 import ./papers { Paper }
@@ -56,6 +57,21 @@ fn of_tree(top: io.Folder, archive: io.Stat?) -> Survey {
   }
 
   survey
+}
+
+// Dates each undated paper by the time of its newest file. A note's time only counts if there's
+// nothing else, since a note is often written long after its paper came.
+pub fn Survey.fall_back_on_file_times(edit self, local: zone.Zone) {
+  for at in 0..@papers.size {
+    times = @papers[at].files.map(path => (not papers.is_note(path), @stat_of(path).modified))
+    (_, saved) = times.max() else panic("a paper has a file")
+    date = local.to_local(saved.moment()).date
+    if dates.is_likely_year(date.year) { @papers[at].fall_back_on(date) }
+  }
+}
+
+pub fn Survey.stat_of(self, path: Str) -> io.Stat {
+  @entries.get(path) else panic("the survey saw each file of its papers")
 }
 
 // The years that have a folder in the archive.
