@@ -1,4 +1,5 @@
 // Pairs bills with their payments, credits and refunds.
+import time
 import ./kinds { Kind }
 import ./money { Cents }
 import ./papers { Paper, Period }
@@ -70,9 +71,13 @@ fn settle(take members: List<Paper>) -> List<List<Paper>> {
   })
 
   hold_twins(edit members)
-  if not is_clear { return [members] }
-  members.sort_by(paper => (paper.period else panic("a clear paper has a date")).first)
-  split_where_settled(members)
+
+  // A reference that only one bill has leaves no doubt, even of a deposit that came before it.
+  is_one_invoice =
+    members.count(paper => paper.kind is :bill) == 1 and not members[0].references.is_empty()
+  if is_one_invoice or not is_clear { return [members] }
+  members.sort_by(paper => place_in_time(paper))
+  split_at_bills(members)
 }
 
 // A receipt for the amount of a payment only confirms it, and a reminder only repeats its bill.
@@ -103,24 +108,30 @@ fn hold_twins(edit members: [Paper]) {
   }
 }
 
-// `members` are in order of date. A new run starts whenever money moves after all was settled.
-fn split_where_settled(take members: List<Paper>) -> List<List<Paper>> {
+// A payment that only gives its month comes after that month's bill.
+fn place_in_time(paper: Paper) -> time.Date {
+  period = paper.period else panic("a clear paper has a date")
+  if paper.kind is :bill { period.first } else { period.last }
+}
+
+// `members` are in order of date. A bill starts a new run unless an earlier one is still unpaid. So
+// an extra payment never pays for a later bill, since it may be for one that wasn't filed.
+fn split_at_bills(take members: List<Paper>) -> List<List<Paper>> {
   var runs = List<List<Paper>>(), run = List<Paper>(), owed: i128 = 0, has_bill = false
   for paper in take members {
-    if has_bill and owed == 0 and verdicts.counts(paper) {
-      runs.push(replace(edit run, []))
-      has_bill = false
+    if paper.kind is :bill and not (has_bill and owed > 0) {
+      if not has_bill {
+        for edit earlier in run {
+          if verdicts.counts(earlier) { earlier.add_hold(:no_bill) }
+        }
+      }
+
+      if not run.is_empty() { runs.push(replace(edit run, [])) }
+      (owed, has_bill) = (0, true)
     }
 
     owed += verdicts.owed_by(paper)
-    has_bill = has_bill or paper.kind is :bill
     run.push(paper)
-  }
-
-  // A late refund or an extra payment that no later bill explains reopens the bill before it.
-  is_settled = has_bill and owed == 0
-  if not is_settled and run[0].kind is not :bill and runs.pop() is some(earlier) {
-    run = earlier + run
   }
 
   runs.push(run)

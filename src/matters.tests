@@ -32,6 +32,20 @@ test "one payment can settle two bills of an account" {
   expect taken([bill, "2026-04-01 bill #A1 5.00", "2026-04-09 payment #A1 85.00"]) == "+++"
 }
 
+test "a payment for a bill that wasn't filed doesn't settle the next one" {
+  reference = each("", "#A1")
+  paths = ["01-05 payment", "01-28 bill", "02-05 payment", "03-05 payment", "03-28 bill"].map(
+    name => "2026-{name} {reference} 50.00"
+  )
+  expect taken([paths[0], paths[1], paths[2], paths[4]]) == "-++-"
+  expect taken([paths[1], paths[2], paths[3], paths[4]]) == "----"
+}
+
+test "a payment may come before the one bill that has its reference" {
+  expect taken([bill, "2026-01-09 payment #A1 80.00"]) == "++"
+  expect taken(["2026-03-10 gas bill 5.00", "2026-03 gas payment 5.00"]) == "++"
+}
+
 test "a later refund, or a second payment, reopens a bill" {
   expect taken([bill, payment, each("2026-05 refund #A1 1.00", "2027-01 payment #A1 80.00")])
     == "---"
