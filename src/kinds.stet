@@ -33,6 +33,7 @@ table cue_for(word: Str) -> Cue? {
   "lease" or "leases" or "warranty" or "warranties" => :policy
   "statement" or "statements" or "payslip" or "payslips" => :other
   "letter" or "letters" or "return" or "returns" => :other
+  "agreement" or "mortgage" or "subscription" or "membership" => :cover
   "insurance"                                  => :cover
   else                                         => none
 }

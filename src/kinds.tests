@@ -8,8 +8,11 @@ expect kind_of(each("payment for invoice", "paid", "insurance policy payment")) 
 expect kind_of(each("credit note for invoice", "water credit")) == :known(:credit)
 expect kind_of("refund of payment") == :known(:refund)
 expect kind_of("payment reminder") == :known(:reminder)
-expect kind_of(each("car insurance", "flat lease")) == :known(:policy)
-expect kind_of(each("credit card statement", "insurance letter")) == :known(:other)
+expect kind_of(each("car insurance", "flat lease", "mortgage agreement")) == :known(:policy)
+
+expect kind_of(each("credit card statement", "insurance letter", "mortgage statement"))
+  == :known(:other)
+
 expect kind_of(each("payment failed", "not paid", "payment due", "refund request")) == :unclear
 expect kind_of(each("", "passport", "credit card")) == :unknown
 

@@ -28,7 +28,7 @@ pub fn find(words: [Word]) -> Found? {
     return Found { amount: amount(first, words[1], currency), size: 2 }
   }
 
-  if first.shape is not :number { return none }
+  if first.shape is not :number or is_time_of_day(first.text) { return none }
   if words is [_, next, ..] and currency_named(next) is some(currency) {
     // In "flat 2 $84.20", the sign belongs to what follows it.
     if next.gap == "" or not is_figure(words[2..]) {
@@ -87,6 +87,11 @@ fn currency_named(word: Word) -> Currency? {
 
 fn is_figure(words: [Word]) -> Bool {
   words.first()?.shape == :number and dates.find(words) is none
+}
+
+// Screenshots have names such as "2026-03-14 at 10.15.00".
+fn is_time_of_day(text: Str) -> Bool {
+  text.split('.').list() is [hour, minute, _] and hour.size <= 2 and minute.size == 2
 }
 
 fn is_last_group(word: Word) -> Bool {
