@@ -9,6 +9,8 @@ import ./verdicts { Matter }
 // since a payment is often filed under the bank. Without one, they need the same folder and title.
 type Account = reference(Text) | title(place: Text, title: Text)
 
+const days_to_issue_a_bill = 7
+
 // Returns every paper in exactly one matter.
 pub fn gather(take all: List<Paper>) -> List<Matter> {
   policies = Set.of(all.filter(paper => paper.kind is :policy).flat_map(paper => paper.references))
@@ -71,11 +73,7 @@ fn settle(take members: List<Paper>) -> List<List<Paper>> {
   })
 
   hold_twins(edit members)
-
-  // A reference that only one bill has leaves no doubt, even of a deposit that came before it.
-  is_one_invoice =
-    members.count(paper => paper.kind is :bill) == 1 and not members[0].references.is_empty()
-  if is_one_invoice or not is_clear { return [members] }
+  if not is_clear or is_one_invoice(members) { return [members] }
   members.sort_by(paper => place_in_time(paper))
   split_at_bills(members)
 }
@@ -106,6 +104,17 @@ fn hold_twins(edit members: [Paper]) {
     if seen.has(key) { paper.add_hold(:twin) }
     seen.add(key)
   }
+}
+
+// A reference that only one bill has is an invoice's, and a deposit may come before that bill. But
+// the full amount, paid well before, may be for an earlier bill of the same account.
+fn is_one_invoice(members: [Paper]) -> Bool {
+  [bill] = members.filter(paper => paper.kind is :bill) else return false
+  not bill.references.is_empty() and not members.any(paper => {
+    paper.kind is :payment
+      and paper.amount?.cents == bill.amount?.cents
+      and time.days_between(place_in_time(paper), place_in_time(bill)) > days_to_issue_a_bill
+  })
 }
 
 // A payment that only gives its month comes after that month's bill.

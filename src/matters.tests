@@ -38,11 +38,14 @@ test "a payment for a bill that wasn't filed doesn't settle the next one" {
     name => "2026-{name} {reference} 50.00"
   )
   expect taken([paths[0], paths[1], paths[2], paths[4]]) == "-++-"
+  expect taken([paths[0], paths[4]]) == "--"  // as the next close finds them
   expect taken([paths[1], paths[2], paths[3], paths[4]]) == "----"
 }
 
 test "a payment may come before the one bill that has its reference" {
-  expect taken([bill, "2026-01-09 payment #A1 80.00"]) == "++"
+  expect taken([bill, "2026-01-09 payment #A1 30.00", "2026-03-09 payment #A1 50.00"]) == "+++"
+  expect taken([bill, "2026-02-22 payment #A1 80.00"]) == "++"
+  expect taken([bill, "2026-02-21 payment #A1 80.00"]) == "--"
   expect taken(["2026-03-10 gas bill 5.00", "2026-03 gas payment 5.00"]) == "++"
 }
 
