@@ -88,9 +88,11 @@ fn follow(living: io.Folder, archive: io.Folder, journal: Journal) -> List<Text>
     living.sync(folder) catch io.Error { reason: :missing, .. } {}
   }
 
-  living.remove(journal_name)
+  remove_journal(living)
   stayed
 }
+
+fn remove_journal(living: io.Folder) { living.remove(journal_name) }
 
 // Returns false, and removes nothing, if a file differs from its copy, is being written, or can't
 // be moved. A file that's already gone was removed by an earlier run.

@@ -6,6 +6,13 @@ import io
 import zone
 import ./closing { Outcome }
 import ./departures
+import ./year_folders
+
+// Papers are removed in one place, which first compares each with its copy. The other removals are
+// of the program's own files, and no rename can replace anything.
+claim never uses io.Folder.remove except [departures.remove_together, departures.remove_journal]
+claim never uses io.Folder.remove_tree except [year_folders.remove_drafts]
+claim never uses io.Folder.rename
 
 // Closes a year of household paperwork.
 type Command =

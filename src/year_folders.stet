@@ -53,6 +53,10 @@ pub fn is_copy(living: io.Folder, path: Str, archive: io.Folder, copy_path: Str)
 
 fn drafts_in(root: Str) -> Text { "{root}/.yearend-drafts" }
 
+fn remove_drafts(archive: io.Folder, root: Str) {
+  archive.remove_tree(drafts_in(root), durable: false)
+}
+
 // A copy is written and synced as a draft, so a name in the year's folder never has part of a file.
 fn fill(
   living: io.Folder,
@@ -62,7 +66,7 @@ fn fill(
 ) -> Map<Text, Text> {
   drafts = drafts_in(root)
   unseal_folder(living, "", archive, root)
-  archive.remove_tree(drafts, durable: false)
+  remove_drafts(archive, root)
   archive.make_folders(drafts, mode: 0o700, durable: false)
 
   var copies = Map<Text, Text>(), draft_for = Map<Text, Text>(), unsealed = Set<Text>()
@@ -162,7 +166,7 @@ pub fn make_like(living: io.Folder, model: Str, top: io.Folder, path: Str) {
 }
 
 fn seal(archive: io.Folder, root: Str) {
-  archive.remove_tree(drafts_in(root), durable: false)
+  remove_drafts(archive, root)
   for entry in archive.walk(root, enter: _ => true) {
     if entry.stat.kind is :file | :folder { make_read_only(archive, "{root}/{entry.name}") }
   }
