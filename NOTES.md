@@ -17,3 +17,59 @@
 5. The date that a paper states decides its year, whatever its file time is.
 6. A closed year is read-only, and is laid out like my everyday folders.
 7. Looking at the plan changes nothing.
+
+## Other rules
+Reading
+- A folder's name never dates a paper. Years run from 1900 to 2099.
+- 14.03.2026 is day first. 03-04-2026 and 03/04/2026 could be either, so the paper stays.
+- A bare year is no date after a word such as IMG, scan or invoice. Beside a fuller date it counts
+  only if it's within a year of it, so "2027-03-10 tax return 2026" belongs to both years.
+- A due date counts only if there's no other date.
+- Only a period, or a word such as "until", gives a policy an end. Two dates side by side don't.
+- An agreement, a mortgage, a subscription or a membership is a policy, unless it's a statement or a
+  letter.
+- "Invoice paid" is still a bill, and needs a payment. "Payment failed", "refund request" and the
+  like are unclear, and so is a negative amount, or an amount on a paper of no known kind.
+- `$` is USD. An amount with no currency matches any.
+
+Pairing
+- Bills with the same reference, or the same folder and title, are an account. A bill that comes
+  while an earlier one is unpaid is settled together with it. Otherwise each is settled by itself,
+  and an overpayment isn't carried on to the next.
+- A payment that's dated before its bill counts only if no other bill has their reference, and it's
+  either a part of the amount or at most a week early.
+- An undated or unclear paper keeps its whole account open. One with two references keeps both open.
+- Folders named for a year are ignored in pairing, so Gas/2026 and Gas/2027 are one folder.
+- A receipt for the amount of a payment only confirms it, and a reminder for the amount of a bill
+  only repeats it. Any other counts as a payment or a bill.
+- Two payments or credits with the same date and amount may be one filed twice, so they stay.
+- A payment, credit or refund with no bill goes with its year. It stays if it mentions a bill, has a
+  reference that's no policy's, or has the title or the amount of an open bill. A receipt does the
+  same, though it may have any reference.
+- A policy is a matter by itself, so paid premiums leave while it runs.
+
+Filing
+- A year can be closed only once it's over, by the local date. It can be planned at any time.
+- A settled matter of two years stays until the later one is closed. An open matter is filed nowhere,
+  apart from a copy of any paper in it that itself covers more than one year.
+- A paper of many years goes to its first year, to the last that's closed, and to those in between
+  that have a folder.
+- If a name in the archive is taken by other contents, the copy is called "name (2).pdf".
+- A copy keeps its time, its readers and its `user.` attributes, if the archive's disk can hold
+  them. Everything in a year folder that a close files into loses its write permission.
+- A matter stays whole, and the exit code is 1, if one of its files changes during the close, is open
+  for writing or can't be moved.
+- A killed close can leave a matter's files under hidden names until the next close. The archive has
+  their copies by then.
+- No everyday folder is removed. Each one named for the closed year gets one for the next beside it.
+- Hidden files, links and papers in read-only folders stay. A link isn't mended if its target moves.
+- A folder or a file that has to be read and can't be stops the close, with nothing more removed.
+- The archive may be inside the everyday folder, around it or on another disk. It's made if it's
+  missing, but the folders above it aren't.
+- A second close of the same folders is refused while one is at work.
+
+Gaps
+- A series is papers of one folder, title and kind, and of one reference if that recurs. It's monthly
+  if it has three months or more, and at least half of its steps are of one month.
+- A paper counts for the month of its earliest date. Those already filed for the year, and for the
+  years on either side, count too.
