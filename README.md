@@ -66,17 +66,17 @@ unclear stays, and the report says why. NOTES.md has the finer rules.
   bills to the cent, with no two currencies among them.
 - No matter is due to leave if one of its papers is undated, is held as unclear, reaches into a later
   year, or is a policy with no end. Every other matter whose bills are matched is due to leave.
-- A paper or a settled matter of two years is planned for the folder of each, once that year is
-  closed, and whatever leaves is planned for at least one folder.
+- A settled matter of two years is planned for the folder of each year that's closed by then, and so
+  is a paper of two years in an open matter. Whatever leaves is planned for at least one folder.
 - The step that dates papers by file time runs only with `--file-dates`, and changes none that states
   a date.
 - The step that removes papers removes a file only after its comparison with a copy has succeeded.
 - `plan` only reads files and takes a lock.
 
-**Only tested:** reading names and notes, pairing, gaps, the report, the byte comparison itself, and
-that the copying, removing and making read-only follow the plan. A close is tested under kills, power
-cuts, disk errors, edits and other runs on a simulated machine, and with some 16,000 files on a real
-disk.
+**Only tested:** reading names and notes, pairing, the middle years of a longer matter, gaps, the
+report, the byte comparison itself, and that the copying, removing and making read-only follow the
+plan. A close is tested under kills, power cuts, disk errors, edits and other runs on a simulated
+machine, and with some 16,000 files on a real disk.
 
 **Checked at run time:** that it opens nothing but the two folders and the time zone, and that no
 file has changed between the plan and its copy.

@@ -22,12 +22,15 @@ pub type Matter { pub readonly papers: List<Paper>, pub readonly standing: Stand
   claim (@standing is not :open(_)) == (all_clear(@papers) and bills_matched(@papers))
   claim if @standing is :running(since) {
     any paper in @papers { is_endless(paper) }
+      and any paper in @papers { starts_in(paper, since) }
       and every paper in @papers { is_within(paper, since, 9999) }
   }
   claim if @standing is :finished(years) {
     every paper in @papers {
       not is_endless(paper) and is_within(paper, years.first, years.last)
-    } and any paper in @papers { ends_in(paper, years.last) }
+    }
+      and any paper in @papers { starts_in(paper, years.first) }
+      and any paper in @papers { ends_in(paper, years.last) }
   }
 
 spec fn all_clear(papers: [Paper]) -> Bool {
@@ -40,6 +43,7 @@ spec fn is_within(paper: Paper, first: Int, last: Int) -> Bool {
   paper.period is some(period) and first <= period.first.year and period.last.year <= last
 }
 
+spec fn starts_in(paper: Paper, year: Int) -> Bool { paper.period?.first.year == year }
 spec fn ends_in(paper: Paper, year: Int) -> Bool { paper.period?.last.year == year }
 
 spec fn total(papers: [Paper], kind: Kind) -> Int {
@@ -119,6 +123,15 @@ pub fn Matter.years_for(self, at: Size) -> Years? {
     result is some(years) and every paper in @papers { is_within(paper, years.first, years.last) }
   }
 
+  // The years are no wider than they have to be.
+  claim if result is some(years) {
+    match @standing {
+      :open(_) => starts_in(@papers[at], years.first) and ends_in(@papers[at], years.last)
+      :running(since) => years.first == since and years.last == 9999
+      :finished(all) => years == all
+    }
+  }
+
   claim if @papers[at].period is none { result is none }
 
   match @standing {
@@ -190,10 +203,17 @@ fn mixes_currencies(papers: [Paper]) -> Bool {
 fn years_of(papers: [Paper]) -> Years {
   proved require papers.size > 0 and all_clear(papers)
   claim every paper in papers { is_within(paper, result.first, result.last) }
+  claim any paper in papers { starts_in(paper, result.first) }
   claim any paper in papers { ends_in(paper, result.last) }
 
   var first: Year = 9999, last: Year = 0
   for at, paper in papers {
+    invariant if at == 0 {
+      first == 9999
+    } else {
+      any done in papers[..at] { starts_in(done, first) }
+    }
+
     invariant if at == 0 {
       last == 0
     } else {
