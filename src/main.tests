@@ -309,3 +309,63 @@ test "two runs at once act as if one ran after the other" with scenarios {
     check_concurrent("close 2026 home old", second, busy: ["another run is at work"])
   })
 }
+
+test "bills stay in a folder that's named in several words" with scenarios {
+  paths: [Str] = [
+    "Bills and receipts/2026-10-05 roofer 300.00.pdf",
+    "Unpaid bills/2026-12-21 Vet.pdf",
+    "Utility Bills/2026-11-02 water 40.00.pdf",
+    "Utility Bills/2026-11-09 water payment 40.00.pdf",
+    "Utility Bills/2026-12-02 water 41.00.pdf",
+    "Utility Bills/Letters/2026-04-01 new tariff.pdf",
+  ]
+
+  with_papers(paths, () => {
+    expect run_command("plan 2026 home old") == CommandResult {
+      stdout: """
+        Finished, to the archive (3):
+          Utility Bills/2026-11-02 water 40.00.pdf -> 2026
+          Utility Bills/2026-11-09 water payment 40.00.pdf -> 2026
+          Utility Bills/Letters/2026-04-01 new tariff.pdf -> 2026
+
+        Open, carried forward (3):
+          Bills and receipts/2026-10-05 roofer 300.00.pdf: 300.00 is unpaid
+          Unpaid bills/2026-12-21 Vet.pdf: it has no amount
+          Utility Bills/2026-12-02 water 41.00.pdf: 41.00 is unpaid
+
+        This is only the plan for 2026. Nothing has changed.
+
+        """,
+    }
+  })
+}
+
+test "policies stay in a folder that's named in several words" with scenarios {
+  paths: [Str] = [
+    "Bill's school/2026-06-15 report.pdf",
+    "Car Insurance/2026-07-01 Geico.pdf",
+    "Car Insurance/Geico 2025-07-01 to 2026-06-30.pdf",
+    "Credit card/2026-03-01 terms.pdf",
+    "Insurance bills/2026-06-20 Geico 640.00.pdf",
+  ]
+
+  with_papers(paths, () => {
+    expect run_command("plan 2026 home old") == CommandResult {
+      stdout: """
+        Finished, to the archive (3):
+          Bill's school/2026-06-15 report.pdf -> 2026
+          Car Insurance/Geico 2025-07-01 to 2026-06-30.pdf -> 2025, 2026
+          Credit card/2026-03-01 terms.pdf -> 2026
+
+        Shared, in the archive and here too (1):
+          Car Insurance/2026-07-01 Geico.pdf -> 2026: it states no end
+
+        Open, carried forward (1):
+          Insurance bills/2026-06-20 Geico 640.00.pdf: 640.00 is unpaid
+
+        This is only the plan for 2026. Nothing has changed.
+
+        """,
+    }
+  })
+}
