@@ -1,4 +1,5 @@
 import ./samples { paper }
+import ./verdicts
 
 fn days(path: Str, note: Str = "") -> Text {
   paper(path, note).period.map(period => "{period.first}..{period.last}") else "undated"
@@ -30,6 +31,46 @@ test "a period runs from the earliest date to the latest" {
 test "a folder tells the kind if the name doesn't" {
   expect paper("Bills/2026-03 water").kind == :bill
   expect paper("Bills/2026-03 water payment").kind == :payment
+}
+
+// Each word, and the kind that it gives a folder when it stands among others.
+table FolderWord | text: Str    | kind: Kind? {
+  bills          | "Bills"      | :bill
+  invoices       | "Invoices"   | :bill
+  unpaid         | "Unpaid"     | :bill
+  overdue        | "Overdue"    | :bill
+  insurance      | "Insurance"  | :policy
+  policies       | "Policies"   | :policy
+  contracts      | "Contracts"  | :policy
+  leases         | "Leases"     | :policy
+  warranties     | "Warranties" | :policy
+  car            | "Car"        | none
+  year           | "2026"       | none
+  bill           | "Bill's"     | none
+  billboards     | "Billboards" | none
+  paid           | "Paid"       | none
+  credit         | "Credit"     | none
+  receipts       | "Receipts"   | none
+  letters        | "Letters"    | none
+  lease          | "Lease"      | none
+}
+
+type FolderName = List<FolderWord> where 2 <= it.size <= 4
+
+test "the nearest folder with a telling word in its name gives the kind" (names: List<FolderName>) {
+  gap = each(" ", "-", "_", " & ", ", ")
+  written = names.map(name => name.map(word => word.text).join(gap) + "/").join("")
+  folder = each(written, written.lower_ascii(), written.upper_ascii())
+
+  var kind = Kind.other
+  for name in names {
+    if name.any(word => word.kind == :policy) { kind = :policy }
+    if name.any(word => word.kind == :bill) { kind = :bill }
+  }
+
+  vet = paper("{folder}2026-12-21 Vet")
+  expect vet.kind == kind
+  expect verdicts.judge([vet]).leaves(2026) == (kind is :other)
 }
 
 test "what's unclear is held" {
