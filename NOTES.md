@@ -11,7 +11,8 @@
 
 ## What must always hold
 1. No paper is ever lost or overwritten, even if the power fails or I save it during the close.
-2. A bill is put away only when its payments and credits, less refunds, match it to the cent.
+2. A bill is put away only when its payments and credits, less refunds, match it to the cent,
+   whether its name, its note or its folder shows that it's a bill.
 3. What I still need stays: undated papers, running policies and anything of the new year.
 4. A paper that belongs to two years can be found in both.
 5. The date that a paper states decides its year, whatever its file time is.
@@ -21,6 +22,8 @@
 ## Other rules
 Reading
 - A folder's name never dates a paper. Years run from 1900 to 2099.
+- The words in a folder's name are parted as in a file's, so "Utility_bills", "UtilityBills" and
+  "Bills2026" all count as Bills.
 - 14.03.2026 is day first. 03-04-2026 and 03/04/2026 could be either, so the paper stays.
 - A bare year is no date after a word such as IMG, scan or invoice. Beside a fuller date it counts
   only if it's within a year of it, so "2027-03-10 tax return 2026" belongs to both years.

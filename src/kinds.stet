@@ -1,4 +1,5 @@
 // Tells from a paper's words whether it's a bill, a payment, a policy or something else.
+import ./words { split }
 
 pub type Kind = bill | reminder | payment | receipt | credit | refund | policy | other
 
@@ -64,11 +65,21 @@ pub fn guess(words: [Text]) -> Guess {
 
 // The kind of paper that the nearest folder with a name such as "Bills" holds.
 pub fn of_folder(folder: Str) -> Kind? {
-  cues = folder.split('/').filter_map(name => cue_for(name.lower_ascii()))
-  cue = try cues.last()
+  folder.split('/').filter_map(name => of_folder_name(name)).last()
+}
 
-  // A folder called "Paid" holds bills, and they aren't their own payments.
-  if cue is :paid { :bill } else { cue.kind }
+fn of_folder_name(name: Str) -> Kind? {
+  if cue_for(name.lower_ascii()) is some(cue) {
+    // A folder called "Paid" holds bills, and they aren't their own payments.
+    return if cue is :paid { :bill } else { cue.kind }
+  }
+
+  // Among other words fewer count, since "Bill's school" and "Credit card" tell nothing.
+  parts = split(name).map(word => word.text)
+  if parts.any(word => word is "bills" | "invoices" | "unpaid" | "overdue") { return :bill }
+  holds_policies =
+    parts.any(word => word is "insurance" | "policies" | "contracts" | "leases" | "warranties")
+  if holds_policies { :policy } else { none }
 }
 
 pub fn is_cue(word: Str) -> Bool { cue_for(word) is not none }
