@@ -369,3 +369,39 @@ test "policies stay in a folder that's named in several words" with scenarios {
     }
   })
 }
+
+test "a statement or a letter that asks for money is a bill" with scenarios {
+  paths: [Str] = [
+    "Bank/2026-06-30 statement 900.00.pdf",
+    "Bills/2026-05-02 Hospital statement $1,240.00.pdf",
+    "Bills/2026-05-20 Hospital payment $1,240.00.pdf",
+    "Bills/2026-06-01 Hospital letter.pdf",
+    "Bills/2026-07-01 annual statement 700.00.pdf",
+    "Bills/2026-12-20 Clinic statement $240.00 due 2027-01-20.pdf",
+    "Medical bills/2026-09-01 Dentist letter.pdf",
+  ]
+
+  with_papers(paths, () => {
+    write_file("home/Bills/2026-07-01 annual statement 700.00.txt", "kind: other\n")
+    write_file("home/Medical bills/2026-09-01 Dentist letter.txt", "amount: 75\n")
+    expect run_command("plan 2026 home old") == CommandResult {
+      stdout: """
+        Finished, to the archive (6):
+          Bank/2026-06-30 statement 900.00.pdf -> 2026
+          Bills/2026-05-02 Hospital statement $1,240.00.pdf -> 2026
+          Bills/2026-05-20 Hospital payment $1,240.00.pdf -> 2026
+          Bills/2026-06-01 Hospital letter.pdf -> 2026
+          Bills/2026-07-01 annual statement 700.00.pdf -> 2026
+          Bills/2026-07-01 annual statement 700.00.txt -> 2026
+
+        Open, carried forward (3):
+          Bills/2026-12-20 Clinic statement $240.00 due 2027-01-20.pdf: 240.00 is unpaid
+          Medical bills/2026-09-01 Dentist letter.pdf: 75.00 is unpaid
+          Medical bills/2026-09-01 Dentist letter.txt: 75.00 is unpaid
+
+        This is only the plan for 2026. Nothing has changed.
+
+        """,
+    }
+  })
+}
