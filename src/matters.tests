@@ -117,3 +117,34 @@ test "bills that are each paid in full all leave" (amounts: List<Small>, delays:
 
   expect taken(paths.map(path => path[..])) == "+".repeat(paths.size)
 }
+
+// The places that can show that a paper is a bill.
+table Shown         | path: Str                           | note: Str {
+  by_name           | "Health/Clinic bill"                | ""
+  by_note           | "Health/Clinic"                     | "kind: bill"
+  by_folder         | "Bills/Clinic"                      | ""
+  by_long_folder    | "Medical bills/2026/Clinic"         | ""
+  statement         | "Bills/Clinic statement"            | ""
+  letter            | "Unpaid bills/letter from Clinic"   | ""
+  statement_letters | "Paid/Clinic statements letters"    | ""
+  overdue_statement | "Invoices/Clinic overdue statement" | ""
+  noted_statement   | "Bills/Clinic statement"            | "kind: bill"
+}
+
+type Payments = List<Small> where it.size <= 3
+
+test "whatever shows that it's a bill, it leaves just when it's paid" (
+  owed: Small,
+  paid: Payments,
+) {
+  shown = each(Shown.all)
+  (in_name, in_note) = each(("0.0{owed}", ""), ("", "amount: 0.0{owed}"))
+  asked = paper("{shown.path} 2026-03-01 {in_name}", "{shown.note}\n{in_note}")
+  var all: List<Paper> = [asked]
+  for at, cents in paid {
+    all.push(paper("{papers.folder_of(shown.path)}/2026-04-0{at + 1} Clinic payment 0.0{cents}"))
+  }
+
+  is_paid = paid.sum() == owed
+  expect gather(all).all(matter => matter.leaves(2026) == is_paid)
+}
