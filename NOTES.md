@@ -31,6 +31,8 @@ Reading
 - Only a period, or a word such as "until", gives a policy an end. Two dates side by side don't.
 - An agreement, a mortgage, a subscription or a membership is a policy, unless it's a statement or a
   letter.
+- Among bills, a statement or a letter is read as a bill even if its amount is unclear. So is an
+  "overdue statement", or one whose note says `kind: bill`, and "Clinic payment" pairs with each.
 - "Invoice paid" is still a bill, and needs a payment. "Payment failed", "refund request" and the
   like are unclear, and so is a negative amount, or an amount on a paper of no known kind.
 - `$` is USD. An amount with no currency matches any.

@@ -82,6 +82,17 @@ fn of_folder_name(name: Str) -> Kind? {
   if holds_policies { :policy } else { none }
 }
 
+// Says "bill" in place of "statement" or "letter", unless the words give a kind of their own, as
+// "payment letter" and "policy statement" do.
+pub fn statement_as_bill(take words: List<Text>) -> List<Text> {
+  if guess(words) is not :known(:other | :bill) { return words }
+  for edit word in words {
+    if word is "statement" | "statements" | "letter" | "letters" { word = "bill" }
+  }
+
+  words
+}
+
 pub fn is_cue(word: Str) -> Bool { cue_for(word) is not none }
 
 pub fn mentions_bill(words: [Text]) -> Bool { words.any(word => cue_for(word) is some(:bill)) }

@@ -14,6 +14,7 @@ pub data Note {
   kind: Kind? = none,
   reference: Text? = none,
   amount: Amount? = none,
+  states_amount: Bool = false,  // even if it can't be read
   keep: Bool? = none,
   is_unclear: Bool = false,  // a value can't be read, or two lines disagree
 }
@@ -55,7 +56,10 @@ fn Note.add_value(edit self, label: Str, value: Str) {
       if reference.is_empty() { fail Unclear {} }
       set_once(edit @reference, reference)
     }
-    "amount" => set_once(edit @amount, amount_in(value) else fail Unclear {})
+    "amount" => {
+      @states_amount = true
+      set_once(edit @amount, amount_in(value) else fail Unclear {})
+    }
     "keep" => match value.lower_ascii() {
       "yes" => set_once(edit @keep, true)
       "no" => set_once(edit @keep, false)

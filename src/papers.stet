@@ -78,7 +78,7 @@ pub fn path_in(folder: Str, name: Str) -> Text {
 
 // What the note says outranks the name, so a note can clear up a name without changing it.
 pub fn describe(folder: Str, stem: Str, names: [Text], note: Note) -> Paper {
-  named = clues.read(stem)
+  named = read_name(folder, stem, note)
   var paper = Paper {
     files: names.map(name => path_in(folder, name)),
     place: folder.split('/').filter(name => dates.year_in(name) is none).join("/"),
@@ -98,6 +98,17 @@ pub fn describe(folder: Str, stem: Str, names: [Text], note: Note) -> Paper {
   if paper.is_money() and is_amount_unclear { paper.add_hold(:unclear_amount) }
   if paper.is_money() and paper.references.size > 1 { paper.add_hold(:several_references) }
   paper
+}
+
+// Among bills, a statement or a letter that has an amount is asking for it.
+fn read_name(folder: Str, stem: Str, note: Note) -> Clues {
+  var named = clues.read(stem)
+  has_amount = note.states_amount or named.has_unclear_amount or not named.amounts.is_empty()
+  if has_amount and note.kind is none | some(:bill) and kinds.of_folder(folder) == :bill {
+    named.rest = kinds.statement_as_bill(named.rest)
+  }
+
+  named
 }
 
 // Lets the day on which a paper was last saved stand in for a date that it doesn't state.

@@ -73,6 +73,26 @@ test "the nearest folder with a telling word in its name gives the kind" (names:
   expect verdicts.judge([vet]).leaves(2026) == (kind is :other)
 }
 
+test "among bills, a statement with an amount is read as if it said bill" {
+  who = each("Clinic", "Car insurance", "credit card", "tax return")
+  (amount, note) =
+    each(("$240", ""), ("240.00 90.00", ""), ("$84.5", ""), ("", "amount: 75"), ("", "amount: 7.5"))
+
+  found = paper("Bills/2026-12 {who} {each("statement", "LETTER")} {amount}", note)
+  expect Paper { ..found, files: [] }
+    == Paper { ..paper("Bills/2026-12 {who} bill {amount}", note), files: [] }
+}
+
+test "any other statement or letter keeps its kind" {
+  expect paper(each("Bank", "Bills/Statements", "Insurance") + "/2026-12 statement 5.00").kind
+    == :other
+  expect paper("Bills/2026-12 " + each("statement", "payslip 5.00", "return 5.00")).kind == :other
+  expect paper("Bills/2026-12 statement 5.00", "kind: other").kind == :other
+  expect paper("Bills/2026-12 policy statement 5.00").kind == :policy
+  payment = paper("Bills/2026-12 payment letter 5.00")
+  expect (payment.kind, payment.title, payment.mentions_bill) == (:payment, "letter", false)
+}
+
 test "what's unclear is held" {
   expect paper("2026-03 water 84.20").hold == :unclear_kind
   expect paper("2026-03 payment failed 84.20").hold == :unclear_kind
