@@ -405,3 +405,31 @@ test "a statement or a letter that asks for money is a bill" with scenarios {
     }
   })
 }
+
+test "an ordinary paper that's due in the new year is in both" with scenarios {
+  paths: [Str] = [
+    "Bank/2026-11-20 Visa statement $810.00 due 2026-12-15.pdf",
+    "Bank/2026-12-20 Visa statement $900.00 due 2027-01-15.pdf",
+    "Tax/2026-12-20 council demand due 2027-01-15.pdf",
+    "Water/2026-12-20 bill 55.00 due 2027-01-15.pdf",
+    "Water/2026-12-28 payment 55.00.pdf",
+  ]
+
+  with_papers(paths, () => {
+    expect run_command("plan 2026 home old") == CommandResult {
+      stdout: """
+        Finished, to the archive (3):
+          Bank/2026-11-20 Visa statement $810.00 due 2026-12-15.pdf -> 2026
+          Water/2026-12-20 bill 55.00 due 2027-01-15.pdf -> 2026
+          Water/2026-12-28 payment 55.00.pdf -> 2026
+
+        Shared, in the archive and here too (2):
+          Bank/2026-12-20 Visa statement $900.00 due 2027-01-15.pdf -> 2026
+          Tax/2026-12-20 council demand due 2027-01-15.pdf -> 2026
+
+        This is only the plan for 2026. Nothing has changed.
+
+        """,
+    }
+  })
+}
