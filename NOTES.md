@@ -13,7 +13,8 @@
 1. No paper is ever lost or overwritten, even if the power fails or I save it during the close.
 2. A bill is put away only when its payments and credits, less refunds, match it to the cent,
    whether its name, its note or its folder shows that it's a bill.
-3. What I still need stays: undated papers, running policies and anything of the new year.
+3. What I still need stays: undated papers, running policies, anything of the new year, and an
+   ordinary paper that's due after the closed year.
 4. A paper that belongs to two years can be found in both.
 5. The date that a paper states decides its year, whatever its file time is.
 6. A closed year is read-only, and is laid out like my everyday folders.
@@ -27,7 +28,9 @@ Reading
 - 14.03.2026 is day first. 03-04-2026 and 03/04/2026 could be either, so the paper stays.
 - A bare year is no date after a word such as IMG, scan or invoice. Beside a fuller date it counts
   only if it's within a year of it, so "2027-03-10 tax return 2026" belongs to both years.
-- A due date counts only if there's no other date.
+- An ordinary paper also belongs to the year of a date after "due", "due on", "due by" or "due date",
+  even if a note gives its own date or the day is unclear. That plays no part in pairing or gaps.
+- On any other paper, a date right after "due" counts only if there's no other date.
 - Only a period, or a word such as "until", gives a policy an end. Two dates side by side don't.
 - An agreement, a mortgage, a subscription or a membership is a policy, unless it's a statement or a
   letter.

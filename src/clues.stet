@@ -6,7 +6,8 @@ import ./words { Word }
 
 pub data Clues {
   dates: List<Stated> = [],
-  end: Stated? = none,  // the end of a period, which isn't among `dates`
+  end: Stated? = none,     // the end of a period, which isn't among `dates`
+  due: List<Stated> = [],  // when it's due, or just the year if the day is unclear
   has_unclear_date: Bool = false,
   references: List<Text> = [],
   amounts: List<Amount> = [],
@@ -57,7 +58,10 @@ fn Reader.read_next(edit self, before: [Word], ahead: [Word]) -> Int {
   if @read_period(ahead) is some(size) { return size }
   if dates.find(ahead) is some(found) {
     match found.stated {
-      none => @clues.has_unclear_date = true
+      none => {
+        @clues.has_unclear_date = true
+        if says_due(before) { @clues.due.extend(dates.years_among(ahead[..found.size])) }
+      }
       some(stated) => @add_date(stated, before)
     }
 
@@ -89,6 +93,7 @@ fn Reader.read_next(edit self, before: [Word], ahead: [Word]) -> Int {
 }
 
 fn Reader.add_date(edit self, stated: Stated, before: [Word]) {
+  if says_due(before) { @clues.due.push(stated) }
   match before.last()?.text else "" {
     "until" | "through" | "ends" | "ended" | "expires" | "expired" | "expiry" => @add_end(stated)
     "due" => @due_dates.push(stated)
@@ -101,6 +106,10 @@ fn Reader.add_date(edit self, stated: Stated, before: [Word]) {
       }
     }
   }
+}
+
+fn says_due(before: [Word]) -> Bool {
+  before.last_items(2).map(word => word.text) is [.., "due"] | ["due", "on" | "by" | "date"]
 }
 
 fn Reader.add_end(edit self, end: Stated) {

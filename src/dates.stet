@@ -20,8 +20,15 @@ pub fn find(words: [Word]) -> Found? {
 }
 
 // Reads "2026" as that whole year.
-pub fn bare_year(word: Word) -> Stated? {
-  year = try year_in(word.text)
+pub fn bare_year(word: Word) -> Stated? { whole_year(word.text) }
+
+// The year of 03-04-2026 or 30.02.2026 is clear, though the day isn't.
+pub fn years_among(words: [Word]) -> List<Stated> {
+  words.flat_map(word => word.text.split('.').filter_map(part => whole_year(part)))
+}
+
+fn whole_year(text: Str) -> Stated? {
+  year = try year_in(text)
   Stated { first: try Date.of(year, 1, 1), last: try Date.of(year, 12, 31), precision: :year }
 }
 

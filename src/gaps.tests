@@ -28,6 +28,10 @@ test "a full, a quarterly or a short series has no gaps" {
   expect missing(monthly("statement", [13, 14, 16])) == []
 }
 
+test "a due date doesn't change the month that a paper counts for" {
+  expect missing(monthly("statement due 2025-12-01", [1, 2, 4])) == [[3]]
+}
+
 test "a late start and an early stop aren't missing months" {
   expect find(monthly("statement", [5, 3, 4]), 2026) is [gaps]
     and gaps.missing == []

@@ -117,9 +117,10 @@ fn is_one_invoice(members: [Paper]) -> Bool {
   })
 }
 
-// A payment that only gives its month comes after that month's bill.
+// A payment that only gives its month comes after that month's bill. A letter's due date doesn't
+// move it on to a later bill.
 fn place_in_time(paper: Paper) -> time.Date {
-  period = paper.period else panic("a clear paper has a date")
+  period = paper.own_period else paper.period else panic("a clear paper has a date")
   if paper.kind is :bill { period.first } else { period.last }
 }
 

@@ -28,6 +28,13 @@ test "an unpaid month doesn't hold back the paid ones before it" {
   expect taken([bill, payment, "2026-04-01 bill #A1 80.00"]) == "++-"
 }
 
+test "a letter stays with the bill of its own date, whenever it's due" {
+  next = "2026-04-01 bill #A1 80.00"
+  expect taken([bill, payment, "2026-03-05 letter #A1 due 2026-04-15", next]) == "+++-"
+  expect taken([bill, payment, "2026-03-05 letter #A1 due 2027-01-15"]) == "---"
+  expect taken([bill, payment, "2026-03-05 reminder #A1 80.00 due 2027-01-15"]) == "+++"
+}
+
 test "one payment can settle two bills of an account" {
   expect taken([bill, "2026-04-01 bill #A1 5.00", "2026-04-09 payment #A1 85.00"]) == "+++"
 }

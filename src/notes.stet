@@ -11,6 +11,7 @@ pub data Note {
   dates: List<Stated>? = none,
   start: Stated? = none,
   end: Stated? = none,
+  due: List<Stated> = [],
   kind: Kind? = none,
   reference: Text? = none,
   amount: Amount? = none,
@@ -35,18 +36,18 @@ pub fn Note.add_line(edit self, line: [u8]) {
 fn Note.add_value(edit self, label: Str, value: Str) {
   match label {
     "date" => {
-      found = dates_in(value)
+      found = @read_dates(value)
       set_once(edit @dates, found.dates)
       if found.end is some(end) { set_once(edit @end, end) }
     }
     "covers" => {
-      found = dates_in(value)
+      found = @read_dates(value)
       [start] = found.dates else fail Unclear {}
       set_once(edit @start, start)
       set_once(edit @end, found.end else start)
     }
     "ends" => {
-      found = dates_in(value)
+      found = @read_dates(value)
       ([end], none) = (found.dates, found.end) else fail Unclear {}
       set_once(edit @end, end)
     }
@@ -74,9 +75,10 @@ fn set_once<T: Equal + Owned>(edit slot: T?, take value: T) {
   slot = value
 }
 
-fn dates_in(value: Str) -> clues.Clues {
+fn Note.read_dates(edit self, value: Str) -> clues.Clues {
   found = clues.read(value)
   if found.has_unclear_date or found.dates.is_empty() { fail Unclear {} }
+  @due.extend(found.due)
   found
 }
 

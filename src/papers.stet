@@ -30,8 +30,9 @@ pub data Paper {
   title: Text = "",
   kind: Kind = :other,
   mentions_bill: Bool = false,
-  period: Period? = none,  // from its earliest date to its latest, or none if it's undated
-  has_end: Bool = false,   // it says when it runs out
+  period: Period? = none,      // from its earliest date to its latest, or none if it's undated
+  own_period: Period? = none,  // what the period was, if a due date has been added to it
+  has_end: Bool = false,       // it says when it runs out
   month: YearMonth? = none,
   references: List<Text> = [],
   amount: Amount? = none,
@@ -90,8 +91,14 @@ pub fn describe(folder: Str, stem: Str, names: [Text], note: Note) -> Paper {
 
   if note.keep == true { paper.add_hold(:kept) }
   if note.is_unclear { paper.add_hold(:unclear_note) }
-  paper.find_kind(folder, named, note)
+  kind = paper.find_kind(folder, named, note)
+  if kind is some(clear) { paper.kind = clear } else { paper.add_hold(:unclear_kind) }
   paper.find_period(named, note)
+
+  // A bill stays until it's paid, but only its due date can keep an ordinary paper at hand.
+  if kind == :other {
+    for due in named.due + note.due { paper.add_due_date(due) }
+  }
 
   is_amount_unclear = note.amount is none and (named.has_unclear_amount or named.amounts.size > 1)
   if is_amount_unclear { paper.amount = none }
@@ -128,17 +135,23 @@ pub fn Paper.is_money(self) -> Bool { @kind is not :policy | :other }
 // Only the first hold is reported.
 pub fn Paper.add_hold(edit self, hold: Hold) { @hold = @hold else hold }
 
-fn Paper.find_kind(edit self, folder: Str, named: Clues, note: Note) {
-  guess = if note.kind is some(kind) { kinds.Guess.known(kind) } else { kinds.guess(named.rest) }
-  match guess {
-    :known(kind) => @kind = kind
-    :unclear => @add_hold(:unclear_kind)
-    :unknown => if kinds.of_folder(folder) is some(kind) {
-      @kind = kind
-    } else if @amount is not none or named.has_unclear_amount {
-      @add_hold(:unclear_kind)  // It may be an unpaid bill.
+// Returns none if it's unclear.
+fn Paper.find_kind(self, folder: Str, named: Clues, note: Note) -> Kind? {
+  if note.kind is some(kind) { return kind }
+  match kinds.guess(named.rest) {
+    :known(kind) => kind
+    :unclear => none
+    :unknown => {
+      may_be_bill = @amount is not none or named.has_unclear_amount
+      kinds.of_folder(folder) else if may_be_bill { none } else { :other }
     }
   }
+}
+
+fn Paper.add_due_date(edit self, due: Stated) {
+  period = @period else return
+  @own_period = @own_period else period
+  @period = Period { first: min(period.first, due.first), last: max(period.last, due.last) }
 }
 
 fn Paper.find_period(edit self, named: Clues, note: Note) {
