@@ -433,3 +433,29 @@ test "an ordinary paper that's due in the new year is in both" with scenarios {
     }
   })
 }
+
+test "a policy that expires on a date has an end" with scenarios {
+  paths: [Str] = [
+    "2025-03-01 policy expires on 2026-03-01.pdf",
+    "2026-01-01 lease ended on 30 June 2026.pdf",
+    "2026-03-01 policy expires on 2027-03-01.pdf",
+    "2026-04-01 policy signed on 2026-04-02.pdf",
+  ]
+
+  with_papers(paths, () => {
+    expect run_command("plan 2026 home old") == CommandResult {
+      stdout: """
+        Finished, to the archive (2):
+          2025-03-01 policy expires on 2026-03-01.pdf -> 2025, 2026
+          2026-01-01 lease ended on 30 June 2026.pdf -> 2026
+
+        Shared, in the archive and here too (2):
+          2026-03-01 policy expires on 2027-03-01.pdf -> 2026
+          2026-04-01 policy signed on 2026-04-02.pdf -> 2026: it states no end
+
+        This is only the plan for 2026. Nothing has changed.
+
+        """,
+    }
+  })
+}
