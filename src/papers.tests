@@ -28,6 +28,23 @@ test "a period runs from the earliest date to the latest" {
   expect paper("tax return 2026").month is none
 }
 
+type NearYear = Int where 2025 <= it <= 2027
+
+test "a policy leaves once it's over, however its end is worded" (year: NearYear) {
+  verb = each("ends", "ended", "expires", "expired")
+  date = each("{year}-06-30", "30 June {year}", "June 30th {year}", "{year}-06", "{year}")
+  end = [verb, each("", "on"), date].filter(part => not part.is_empty()).join(each(" ", "_", "-"))
+  (name, note) = each(
+    ("2025-03-01 policy {end}", ""),
+    ("2025-03-01 POLICY {end.upper_ascii()}", ""),
+    ("policy {end}", "date: 2025-03-01"),
+    ("policy", "date: 2025-03-01, {end}"),
+  )
+
+  expect verdicts.judge([paper(name, note)]).standing
+    == :finished(verdicts.Years { first: 2025, last: year })
+}
+
 test "a folder tells the kind if the name doesn't" {
   expect paper("Bills/2026-03 water").kind == :bill
   expect paper("Bills/2026-03 water payment").kind == :payment
