@@ -31,7 +31,8 @@ Reading
 - An ordinary paper also belongs to the year of a date after "due", "due on", "due by" or "due date",
   even if a note gives its own date or the day is unclear. That plays no part in pairing or gaps.
 - On any other paper, a date right after "due" counts only if there's no other date.
-- Only a period, or a word such as "until", gives a policy an end. Two dates side by side don't.
+- Only a period, or a word such as "until" or "expires on", gives a policy an end. Two dates side by
+  side don't.
 - An agreement, a mortgage, a subscription or a membership is a policy, unless it's a statement or a
   letter.
 - Among bills, a statement or a letter is read as a bill even if its amount is unclear. So is an

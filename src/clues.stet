@@ -94,18 +94,23 @@ fn Reader.read_next(edit self, before: [Word], ahead: [Word]) -> Int {
 
 fn Reader.add_date(edit self, stated: Stated, before: [Word]) {
   if says_due(before) { @clues.due.push(stated) }
-  match before.last()?.text else "" {
-    "until" | "through" | "ends" | "ended" | "expires" | "expired" | "expiry" => @add_end(stated)
-    "due" => @due_dates.push(stated)
-    else => match stated.precision {
-      :year => @years.push(stated)
-      :day | :month => @clues.dates.push(stated)
-      :two_years => {
-        @clues.dates.push(stated)
-        @add_end(stated)
-      }
+  if says_end(before) { return @add_end(stated) }
+  if before.last()?.text == "due" { return @due_dates.push(stated) }
+  match stated.precision {
+    :year => @years.push(stated)
+    :day | :month => @clues.dates.push(stated)
+    :two_years => {
+      @clues.dates.push(stated)
+      @add_end(stated)
     }
   }
+}
+
+fn says_end(before: [Word]) -> Bool {
+  before.last_items(2).map(word => word.text) is [
+    ..,
+    "until" | "through" | "ends" | "ended" | "expires" | "expired" | "expiry",
+  ] | ["ends" | "ended" | "expires" | "expired", "on"]
 }
 
 fn says_due(before: [Word]) -> Bool {

@@ -45,6 +45,7 @@ test "only a period or a word such as until gives an end" {
     == "2027-06-30"
   expect end_of(each("2024-2027", "2026-27", "expires 2027")) == "2027-12-31"
   expect end_of("2026-06-15 policy starts 2026-07-01") == "none"
+  expect end_of(each("on", "signed on", "until on", "expires early on") + " 2027-06") == "none"
 }
 
 test "a due date counts only if there's no other" {

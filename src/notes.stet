@@ -76,7 +76,13 @@ fn set_once<T: Equal + Owned>(edit slot: T?, take value: T) {
 }
 
 fn Note.read_dates(edit self, value: Str) -> clues.Clues {
-  found = clues.read(value)
+  var found = clues.read(value)
+
+  // In "ends: expires on 2027-06-30", it's the label that says what the date is.
+  if found.dates.is_empty() and found.rest.has("on") and found.end is some(end) {
+    (found.dates, found.end) = ([end], none)
+  }
+
   if found.has_unclear_date or found.dates.is_empty() { fail Unclear {} }
   @due.extend(found.due)
   found

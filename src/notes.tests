@@ -22,6 +22,7 @@ test "covers gives a start and an end" {
   expect note.end is some(end) and "{end.last}" == "2026-12-31"
 }
 
+expect note_of("ends: expires on 2027-06-30") == note_of("ends: 2027-06-30")
 expect note_of("amount: 84").amount == Amount { cents: 8400 }
 expect note_of("Rang them on 2026-03-14: paid 84.20\nto do: ask\ndate:\n") == Note {}
 expect not note_of("amount: 84\namount: 84.00").is_unclear
