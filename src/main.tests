@@ -459,3 +459,42 @@ test "a policy that expires on a date has an end" with scenarios {
     }
   })
 }
+
+test "a payment whose bill was never filed leaves at the first close" with scenarios {
+  paths: [Str] = [
+    "Gas/2026-01-05 gas payment 48.00.pdf",
+    "Gas/2026-01-28 gas bill 50.00.pdf",
+    "Gas/2026-02-05 gas payment 50.00.pdf",
+    "Power/2026-01-05 power payment 38.00.pdf",
+    "Power/2026-01-28 power bill 40.00.pdf",
+  ]
+
+  with_papers(paths, () => {
+    expect run_command("close 2026 home old") == CommandResult {
+      stdout: """
+        Finished, to the archive (3):
+          Gas/2026-01-05 gas payment 48.00.pdf -> 2026
+          Gas/2026-01-28 gas bill 50.00.pdf -> 2026
+          Gas/2026-02-05 gas payment 50.00.pdf -> 2026
+
+        Open, carried forward (2):
+          Power/2026-01-05 power payment 38.00.pdf: its bill wasn't found
+          Power/2026-01-28 power bill 40.00.pdf: 40.00 is unpaid
+
+        2026 is closed.
+
+        """,
+    }
+
+    expect run_command("close 2026 home old") == CommandResult {
+      stdout: """
+        Open, carried forward (2):
+          Power/2026-01-05 power payment 38.00.pdf: its bill wasn't found
+          Power/2026-01-28 power bill 40.00.pdf: 40.00 is unpaid
+
+        2026 is closed.
+
+        """,
+    }
+  })
+}
