@@ -155,3 +155,55 @@ test "whatever shows that it's a bill, it leaves just when it's paid" (
   is_paid = paid.sum() == owed
   expect gather(all).all(matter => matter.leaves(2026) == is_paid)
 }
+
+// The papers that closing 2026 leaves in the everyday folders, in the order that they had.
+fn remaining(all: [Paper]) -> List<Paper> {
+  gone = gather(all).filter(matter => matter.leaves(2026)).flat_map(matter => matter.papers)
+  all.filter(member => not gone.any(other => other.files == member.files))
+}
+
+table Wording | text: Str  | note: Str {
+  plain       | ""         | ""
+  of_bill     | "for bill" | ""
+  kept        | ""         | "keep: yes"
+  numbered    | "#A"       | ""
+  premium     | "#P"       | ""
+}
+
+// A reminder for another amount than the later bills' would be the account's first bill.
+data Filed { kind: Kind, month: Small, cents: Small }
+  where kind != :bill and (kind != :reminder or cents == 1)
+
+type History = List<Filed> where it.size <= 4
+
+test "a payment before paid bills, and all beside it, fare as they would alone" (more: History) {
+  wording = each(Wording.all)
+  reference = if wording is :numbered | :premium { wording.text } else { "" }
+  paid = ["06-01 gas bill", "06-09 gas payment", "07-01 gas bill", "07-09 gas payment"].map(
+    name => paper("2026-{name} {reference} 0.01")
+  )
+
+  var others: List<Paper> = [
+    paper("2026-01-01 policy #P"),
+    paper("2026-12-01 roofer bill {each("0.02", "9.00")}"),
+    paper("2026-02-01 gas payment {reference} 0.0{each(1, 2, 3)}"),
+  ]
+
+  for at, filed in more {
+    name = "2026-0{filed.month}-01 gas {wording.text} 0.0{filed.cents}"
+    found = paper(name, "kind: {filed.kind.name}\n{wording.note}")
+    others.push(Paper { ..found, files: ["{name} ({at})"] })
+  }
+
+  expect remaining(others + paid) == remaining(others)
+}
+
+test "a second close takes nothing, unless it pairs a bill anew" (entries: List<Entry>) {
+  all = List.filled_by(entries.size, at => paper(path_of(at, entries[at])))
+  second = gather(remaining(all)).filter(matter => matter.leaves(2026))
+
+  // Once paid bills have gone, a reference may be down to one bill, or an echo be on its own.
+  may_pair_anew = entries.any(entry => entry.has_reference or entry.kind is :receipt | :reminder)
+  expect second.is_empty()
+    or (may_pair_anew and second.any(matter => matter.papers.any(member => member.kind is :bill)))
+}
