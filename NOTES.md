@@ -55,6 +55,8 @@ Pairing
 - A payment, credit or refund with no bill goes with its year. It stays if it mentions a bill, has a
   reference that's no policy's, or has the title or the amount of an open bill. A receipt does the
   same, though it may have any reference.
+- What comes before an account's first bill has no bill. It stays while any bill of the account is
+  open, and otherwise goes or stays as it would without them.
 - A policy is a matter by itself, so paid premiums leave while it runs.
 
 Filing

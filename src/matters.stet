@@ -28,9 +28,9 @@ pub fn gather(take all: List<Paper>) -> List<Matter> {
     }
   }
 
-  var matters = List<Matter>()
+  var matters = List<Matter>(), early = List<List<Paper>>()
   for _, edit members in accounts {
-    if not members.any(paper => paper.kind is :bill | :reminder) {
+    if not has_bill(members) {
       loose.append(replace(edit members, []))
       continue
     }
@@ -39,13 +39,24 @@ pub fn gather(take all: List<Paper>) -> List<Matter> {
       if paper.references.any(reference => contested.has(reference)) { paper.add_hold(:contested) }
     }
 
-    for run in take settle(replace(edit members, [])) { matters.push(verdicts.judge(run)) }
+    early.push(judge_account(replace(edit members, []), edit matters))
   }
 
   open_bills = OpenBills.among(matters)
   for edit paper in loose {
     if needs_bill(paper, policies) { paper.add_hold(:no_bill) }
     if open_bills.may_own(paper) { paper.add_hold(:like_open_bill) }
+  }
+
+  // What came before an account's bills stays for the same causes as a loose paper.
+  for edit run in early {
+    for edit paper in run {
+      if needs_bill(paper, policies) or open_bills.may_own(paper) { paper.add_hold(:no_bill) }
+    }
+
+    held = run.filter(paper => paper.hold is not none)
+    if not held.is_empty() { matters.push(verdicts.judge(held)) }
+    loose.append(run.filter(paper => paper.hold is none))
   }
 
   for paper in take loose { matters.push(verdicts.judge([paper])) }
@@ -58,6 +69,31 @@ fn account_of(paper: Paper) -> Account? {
   if paper.references.first() is some(reference) { return :reference(reference) }
   may_be_money = paper.is_money() or paper.hold is some(:unclear_kind | :unclear_note)
   if may_be_money { :title(paper.place, paper.title) } else { none }
+}
+
+fn has_bill(members: [Paper]) -> Bool { members.any(paper => paper.kind is :bill | :reminder) }
+
+// Adds an account's matters. Bills that are all finished don't hold back what came before them, so
+// that's taken as it was read, as the next close would find it, and returned if it has no bill.
+fn judge_account(take members: List<Paper>, edit matters: List<Matter>) -> List<Paper> {
+  while has_bill(members) {
+    var judged = List<Matter>()
+    for run in take settle(copy members) { judged.push(verdicts.judge(run)) }
+    is_only_start_open = judged[0].standing is :open(_)
+      and not has_bill(judged[0].papers)
+      and judged[1..].all(matter => matter.standing is :finished(_))
+    if not is_only_start_open {
+      matters.append(judged)
+      return []
+    }
+
+    start = Set.of(judged.remove(0).papers.map(paper => paper.files))
+    matters.append(judged)
+    members.retain(paper => start.has(paper.files))
+  }
+
+  members.sort_by(paper => place_in_time(paper))
+  members
 }
 
 // Divides an account that has a bill into matters, so that one unpaid month doesn't hold back the
@@ -127,17 +163,17 @@ fn place_in_time(paper: Paper) -> time.Date {
 // `members` are in order of date. A bill starts a new run unless an earlier one is still unpaid. So
 // an extra payment never pays for a later bill, since it may be for one that wasn't filed.
 fn split_at_bills(take members: List<Paper>) -> List<List<Paper>> {
-  var runs = List<List<Paper>>(), run = List<Paper>(), owed: i128 = 0, has_bill = false
+  var runs = List<List<Paper>>(), run = List<Paper>(), owed: i128 = 0, is_billed = false
   for paper in take members {
-    if paper.kind is :bill and not (has_bill and owed > 0) {
-      if not has_bill {
+    if paper.kind is :bill and not (is_billed and owed > 0) {
+      if not is_billed {
         for edit earlier in run {
           if verdicts.counts(earlier) { earlier.add_hold(:no_bill) }
         }
       }
 
       if not run.is_empty() { runs.push(replace(edit run, [])) }
-      (owed, has_bill) = (0, true)
+      (owed, is_billed) = (0, true)
     }
 
     owed += verdicts.owed_by(paper)

@@ -49,6 +49,47 @@ test "a payment for a bill that wasn't filed doesn't settle the next one" {
   expect taken([paths[1], paths[2], paths[3], paths[4]]) == "----"
 }
 
+test "a payment that stays before paid bills says that its bill wasn't found" {
+  (about, later) = each(("#A1", "#A1"), ("for bill", ""), ("", ""))
+  var all = ["02-05", "01-05"].map(day => paper("2026-{day} gas payment {about} 48.00"))
+  for name in ["03-01 gas bill", "03-09 gas payment", "04-01 gas bill", "04-09 gas payment"] {
+    all.push(paper("2026-{name} {later} 50.00"))
+  }
+
+  if about.is_empty() { all.push(paper("2026-12-01 roofer bill 48.00")) }
+  matter = gather(all).first_where(found => found.papers[0].files == all[1].files)
+  expect matter?.standing == :open(:held(0, :no_bill)) and matter?.papers.size == 2
+}
+
+test "payments before paid bills each go with their own year" {
+  paths = [
+    "2025-12 payment 4.00",
+    "2026-01 payment 4.00",
+    "2026-02 bill 5.00",
+    "2026-02 credit 5.00",
+  ]
+  for matter in gather(paths.map(path => paper(path))) {
+    expect matter.standing is :finished(years) and years.first == years.last
+  }
+}
+
+test "a reminder before paid bills is set against its own payment" {
+  later = ["2026-06-01 bill 5.00", "2026-06-09 payment 5.00"]
+  reminder = "2026-01-01 reminder 5.00"
+  expect taken([reminder, "2026-01-09 payment 5.00", later[0], later[1]]) == "++++"
+  expect taken([reminder, "2026-01-09 payment 4.00", later[0], later[1]]) == "--++"
+
+  // Of two reminders, the first that's listed is the bill, as it would be without the later ones.
+  early = ["2026-02-01 payment 5.00", "2026-02-01 reminder 5.00", reminder]
+  expect taken([early[0], early[1], early[2], later[0], later[1]]) == taken(early) + "++"
+}
+
+test "an open bill keeps an earlier premium of its reference" {
+  later = "2026-04-01 bill #A1 80.00"
+  premium = "Bank/2026-01-09 payment #A1 75.00"
+  expect taken(["2026-01-01 policy #A1", premium, bill, payment, later]) == "--++-"
+}
+
 test "a payment may come before the one bill that has its reference" {
   expect taken([bill, "2026-01-09 payment #A1 30.00", "2026-03-09 payment #A1 50.00"]) == "+++"
   expect taken([bill, "2026-02-22 payment #A1 80.00"]) == "++"
