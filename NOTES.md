@@ -1,13 +1,12 @@
 # Notes
 
 ## Open questions
-- **Does a file's time date a paper that states no date?** The spec says that a stated date
-  outranks the file time, and also that an undated paper stays put. Every file has a time, so both
-  can't hold if the time always stands in. By default it doesn't, and `--file-dates` asks for it.
-- **Is a refund a credit?** Here it's money that came back, so it undoes a payment. A bill that was
-  paid in full and then partly refunded stays open until a credit note explains the refund.
-- **What becomes of papers from before the year that's closed?** Each goes to the folder of its own
-  year. So a close may add to an earlier year's folder, though it never replaces anything there.
+- **Should pairing look at what's already in the archive?** It doesn't, so in two cases a second
+  close can settle a bill that the first left open. A receipt that was taken to confirm another
+  month's payment of the same amount counts once that payment has gone. And once a reference is down
+  to one bill, an earlier part payment counts as its deposit.
+- **Can a reminder repeat a bill that's dated after it?** Here it can. So a reminder for a bill that
+  was never filed leaves unpaid, if a later bill of its account has the same amount.
 
 ## What must always hold
 1. No paper is ever lost or overwritten, even if the power fails or I save it during the close.
@@ -22,6 +21,7 @@
 
 ## Other rules
 Reading
+- A file's time dates a paper only with `--file-dates`, and only if the paper states no date.
 - A folder's name never dates a paper. Years run from 1900 to 2099.
 - The words in a folder's name are parted as in a file's, so "Utility_bills", "UtilityBills" and
   "Bills2026" all count as Bills.
@@ -33,8 +33,6 @@ Reading
 - On any other paper, a date right after "due" counts only if there's no other date.
 - Only a period, or a word such as "until" or "expires on", gives a policy an end. Two dates side by
   side don't.
-- An agreement, a mortgage, a subscription or a membership is a policy, unless it's a statement or a
-  letter.
 - Among bills, a statement or a letter is read as a bill even if its amount is unclear. So is an
   "overdue statement", or one whose note says `kind: bill`, and "Clinic payment" pairs with each.
 - "Invoice paid" is still a bill, and needs a payment. "Payment failed", "refund request" and the
@@ -49,6 +47,8 @@ Pairing
   either a part of the amount or at most a week early.
 - An undated or unclear paper keeps its whole account open. One with two references keeps both open.
 - Folders named for a year are ignored in pairing, so Gas/2026 and Gas/2027 are one folder.
+- A refund undoes a payment. A bill that was paid in full and then partly refunded stays open until a
+  credit note explains the refund.
 - A receipt for the amount of a payment only confirms it, and a reminder for the amount of a bill
   only repeats it. Any other counts as a payment or a bill.
 - Two payments or credits with the same date and amount may be one filed twice, so they stay.
@@ -61,6 +61,7 @@ Pairing
 
 Filing
 - A year can be closed only once it's over, by the local date. It can be planned at any time.
+- A paper of an earlier year goes to that year's folder, so a close may add to an older one.
 - A settled matter of two years stays until the later one is closed. An open matter is filed nowhere,
   apart from a copy of any paper in it that itself covers more than one year.
 - A paper of many years goes to its first year, to the last that's closed, and to those in between
@@ -82,5 +83,5 @@ Filing
 Gaps
 - A series is papers of one folder, title and kind, and of one reference if that recurs. It's monthly
   if it has three months or more, and at least half of its steps are of one month.
-- A paper counts for the month of its earliest date. Those already filed for the year, and for the
-  years on either side, count too.
+- A paper counts for the month of its own earliest date. Those already filed for the year, and for
+  the years on either side, count too.

@@ -35,10 +35,11 @@ well, 1 if it didn't, and 2 for a wrong command line.
 | A name can give | As in |
 |-|-|
 | a date | `2026-03-14`, `20260314`, `14.03.2026`, `14 March 2026`, `2026-03`, `2026` |
-| a period or an end | `2026-07..2027-06`, `2026-07-01 to 2027-06-30`, `2026-27`, `until 2027-06` |
+| a period or an end | `2026-07..2027-06`, `2026-07-01 to 2027-06-30`, `2026-27`, `until 2027-06`, `expires on 2027-06-30` |
+| a due date | `due 2027-01-15` |
 | a reference | `#W1`, `ref 1042`, `INV-1042` |
 | an amount | `84.20`, `1.234,56`, `$84`, `84 EUR` |
-| a kind | bill or invoice, reminder, payment, receipt, credit, refund, and policy, contract, lease, warranty or insurance. If it gives none, a folder such as Bills does |
+| a kind | `bill`, `payment`, `policy` and the other words below |
 
 Files whose names differ only in their endings are one paper. A .txt, .md or .note file is a note,
 so `scan.txt` or `scan.pdf.txt` speaks for `scan.pdf`. These lines outrank the name, and others are
@@ -59,6 +60,42 @@ Bills and payments are paired by their reference, in any folder. With no referen
 same folder and the same other words, as "Plumber bill" and "payment to plumber" have. Whatever is
 unclear stays, and the report says why. NOTES.md has the finer rules.
 
+## Which words and folders count
+
+**No list of words can tell every bill.** One that shows none of these words, and is in none of these
+folders, is filed as an ordinary paper, paid or not. A note with the line `kind: bill` puts that
+right, since a `kind:` line outranks both the name and the folder. Look at `plan` before you close.
+
+Of the words in a name, in upper or lower case, the one that's highest in this table decides.
+
+| Words | Kind |
+|-|-|
+| credit note, credit memo | credit |
+| reminder(s) | reminder |
+| refund(s) | refund |
+| payment(s) | payment |
+| receipt(s) | receipt |
+| bill(s), invoice(s), unpaid, overdue | bill |
+| paid | payment |
+| credit(s), but not credit card, union, report or agreement | credit |
+| policy, policies, contract(s), lease(s), warranty, warranties | policy |
+| statement(s), letter(s), payslip(s), return(s) | other |
+| insurance, agreement, mortgage, subscription, membership | policy |
+
+If the name has none of them, the nearest folder that gives a kind decides.
+- A folder that's named with just one of those words gives its kind, except that Paid holds bills.
+- A name of several words counts as Bills if one of them is bills, invoices, unpaid or overdue.
+  Otherwise it counts as Policies if one is insurance, policies, contracts, leases or warranties.
+  Any other, such as "Bill's school", gives no kind.
+
+Where the folder counts as Bills, a statement or a letter that has an amount, in its name or its note,
+is read as if it said bill. So "Clinic payment" pairs with "Clinic statement". A "payment letter" is
+still a payment, and a "policy statement" a policy.
+
+An ordinary paper is one of the kind other, or one with no kind and no amount. It belongs to the year
+of its due date as well as its own, so one that's due in January is archived and stays here too. A
+paper with an amount and no kind stays, as unclear.
+
 ## How far it's checked
 
 **Proved,** of the papers as they were read and paired:
@@ -73,10 +110,11 @@ unclear stays, and the report says why. NOTES.md has the finer rules.
 - The step that removes papers removes a file only after its comparison with a copy has succeeded.
 - `plan` only reads files and takes a lock.
 
-**Only tested:** reading names and notes, pairing, the middle years of a longer matter, gaps, the
-report, the byte comparison itself, and that the copying, removing and making read-only follow the
-plan. A close is tested under kills, power cuts, disk errors, edits and other runs on a simulated
-machine, and with some 16,000 files on a real disk.
+**Only tested:** reading names, notes and folders, which includes telling what's a bill and when a
+paper is due or ends. So are pairing, the middle years of a longer matter, gaps, the report, the
+byte comparison itself, and that the copying, removing and making read-only follow the plan. A close
+is tested under kills, power cuts, disk errors, edits and other runs on a simulated machine, and
+with some 16,000 files on a real disk.
 
 **Checked at run time:** that it opens nothing but the two folders and the time zone, and that no
 file has changed between the plan and its copy.
