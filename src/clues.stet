@@ -95,6 +95,8 @@ fn Reader.read_next(edit self, before: [Word], ahead: [Word]) -> Int {
 fn Reader.add_date(edit self, stated: Stated, before: [Word]) {
   if says_due(before) { @clues.due.push(stated) }
   if says_end(before) { return @add_end(stated) }
+
+  // Right after "due", a date only stands in for a missing one. After "due on", it always counts.
   if before.last()?.text == "due" { return @due_dates.push(stated) }
   match stated.precision {
     :year => @years.push(stated)
@@ -107,10 +109,11 @@ fn Reader.add_date(edit self, stated: Stated, before: [Word]) {
 }
 
 fn says_end(before: [Word]) -> Bool {
-  before.last_items(2).map(word => word.text) is [
-    ..,
-    "until" | "through" | "ends" | "ended" | "expires" | "expired" | "expiry",
-  ] | ["ends" | "ended" | "expires" | "expired", "on"]
+  match before.last_items(2).map(word => word.text) {
+    [.., "until" | "through" | "ends" | "ended" | "expires" | "expired" | "expiry"] => true
+    ["ends" | "ended" | "expires" | "expired", "on"] => true
+    else => false
+  }
 }
 
 fn says_due(before: [Word]) -> Bool {
