@@ -97,9 +97,18 @@ fn remove_journal(living: io.Folder) { living.remove(journal_name) }
 // Returns false, and removes nothing, if a file differs from its copy, is being written, or can't
 // be moved. A file that's already gone was removed by an earlier run.
 fn remove_together(living: io.Folder, archive: io.Folder, steps: [Step]) -> Bool {
-  // A file is only removed after the archive was found to hold the same bytes.
-  claim before io.Folder.remove(_, removed, _) {
-    year_folders.is_copy(_, removed, _, _) returned true
+  // A file is only removed after its own copy, in the archive, was found to hold the same bytes.
+  claim before io.Folder.remove(folder, removed, _) {
+    folder.name == living.name and any step in steps {
+      step.aside == removed and was_compared(living, archive, step)
+    }
+  }
+
+  // What's set aside under a step's name is that step's file.
+  claim before io.Folder.rename_new(folder, from, to, _, into) {
+    folder.name == living.name
+      and into is none
+      and any step in steps { step.path == from and step.aside == to }
   }
 
   for step in steps {
@@ -113,7 +122,9 @@ fn remove_together(living: io.Folder, archive: io.Folder, steps: [Step]) -> Bool
 
   var verified = List<Text>()
   for step in steps {
-    invariant every path in verified { year_folders.is_copy(_, path, _, _) returned true }
+    invariant every path in verified {
+      any done in steps { done.aside == path and was_compared(living, archive, done) }
+    }
 
     if not living.exists(step.aside) { continue }
     if living.is_open_for_writing(step.aside) == true { return false }
@@ -123,6 +134,15 @@ fn remove_together(living: io.Folder, archive: io.Folder, steps: [Step]) -> Bool
 
   for path in verified { living.remove(path, durable: false) }
   true
+}
+
+spec fn was_compared(living: io.Folder, archive: io.Folder, step: Step) -> Bool {
+  any year_folders.is_copy(here, path, there, copy_path) returned true {
+    here.name == living.name
+      and path == step.aside
+      and there.name == archive.name
+      and copy_path == step.archived
+  }
 }
 
 // If a new file has taken a name meanwhile, both are kept.

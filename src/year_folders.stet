@@ -38,17 +38,52 @@ pub fn add_to_year(
 // Whether both are plain files, and hold the same bytes.
 pub fn is_copy(living: io.Folder, path: Str, archive: io.Folder, copy_path: Str) -> Bool {
   claim never uses files except [files.read]
+  claim every ours: List<u8> {
+    every theirs: List<u8> {
+      if succeeds
+          and result
+          and io.holds(living.name_of(path), ours)
+          and io.holds(archive.name_of(copy_path), theirs) {
+        ours == theirs
+      }
+    }
+  }
 
   (some(a), some(b)) = (living.stat(path), archive.stat(copy_path)) else return false
   if a.kind is not :file or b.kind is not :file or a.size != b.size { return false }
   (original, duplicate) = (living.open(path), archive.open(copy_path))
-  for at in 0..a.size by chunk_bytes {
-    size = min(chunk_bytes, a.size - at)
-    chunk = original.read_exact(at, size) else return false
-    if duplicate.read_exact(at, size) != chunk { return false }
+  have_same_bytes(original, duplicate) and original.stat() == a
+}
+
+fn have_same_bytes(original: io.File, duplicate: io.File) -> Bool {
+  claim every ours: List<u8> {
+    every theirs: List<u8> {
+      if succeeds and io.holds(original.name, ours) and io.holds(duplicate.name, theirs) {
+        result == (ours == theirs)
+      }
+    }
   }
 
-  original.stat() == a
+  total = original.size()
+  if duplicate.size() != total { return false }
+  var at = 0
+  while at < total {
+    invariant 0 <= at <= total
+    invariant every ours: List<u8> {
+      every theirs: List<u8> {
+        if io.holds(original.name, ours) and io.holds(duplicate.name, theirs) {
+          ours.size == total and theirs.size == total and ours[..at] == theirs[..at]
+        }
+      }
+    }
+
+    size = min(chunk_bytes, total - at)
+    chunk = original.read_exact(at, size) else return false
+    if duplicate.read_exact(at, size) != chunk { return false }
+    at += size
+  }
+
+  true
 }
 
 fn drafts_in(root: Str) -> Text { "{root}/.yearend-drafts" }

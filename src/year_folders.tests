@@ -71,3 +71,16 @@ test "a copy has to match in every byte" {
   attic().save("a", bytes)
   expect not is_copy(home(), "a", attic(), "a")
 }
+
+test "a file is no copy of a longer one, and neither is a folder or a link" {
+  home().save("a", "scan")
+  attic().save("same", "scan")
+  match each(0, 1, 2, 3) {
+    0 => attic().save("a", "scan!")
+    1 => attic().save("a", "sca")
+    2 => attic().make_folders("a")
+    else => file_details.make_symlink("old/same", "old/a")
+  }
+
+  expect is_copy(home(), "a", attic(), "same") and not is_copy(home(), "a", attic(), "a")
+}
