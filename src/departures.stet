@@ -38,7 +38,7 @@ pub fn carry_out(
 ) -> List<Text> {
   if matters.is_empty() { return [] }
   journal = Journal { token: codec.hex(Random.bytes(8)), matters }
-  living.save(journal_name, json.encode(journal), mode: 0o600)
+  save_journal(living, journal)
   follow(living, archive, journal)
 }
 
@@ -92,7 +92,18 @@ fn follow(living: io.Folder, archive: io.Folder, journal: Journal) -> List<Text>
   stayed
 }
 
-fn remove_journal(living: io.Folder) { living.remove(journal_name) }
+fn save_journal(living: io.Folder, journal: Journal) {
+  claim before io.Folder.save(_, path, _, _, _) { path == journal_name }
+  claim never uses files except [io.Folder.save]
+
+  living.save(journal_name, json.encode(journal), mode: 0o600)
+}
+
+fn remove_journal(living: io.Folder) {
+  claim before io.Folder.remove(_, path, _) { path == journal_name }
+
+  living.remove(journal_name)
+}
 
 // Returns false, and removes nothing, if a file differs from its copy, is being written, or can't
 // be moved. A file that's already gone was removed by an earlier run.

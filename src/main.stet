@@ -2,7 +2,9 @@
 //
 // Exits with 0 if all went well, with 1 if it didn't, and with 2 for a wrong command line.
 import cli
+import file_details
 import io
+import unix
 import zone
 import ./closing { Outcome }
 import ./departures
@@ -13,6 +15,30 @@ import ./year_folders
 claim never uses io.Folder.remove except [departures.remove_together, departures.remove_journal]
 claim never uses io.Folder.remove_tree except [year_folders.remove_drafts]
 claim never uses io.Folder.rename
+
+// Nor is there any other way to lose a file, such as saving over it. Only new files are written.
+claim never uses files except [
+  files.read,
+  io.Folder.open_to_edit,
+  io.Folder.subfolder,
+  io.Folder.lock,
+  io.Folder.make_folders,
+  io.Folder.create_new,
+  io.Folder.rename_new,
+  io.Folder.remove,
+  io.Folder.remove_tree,
+  io.Folder.sync,
+  io.Folder.sync_all,
+  io.Folder.sync_tree,
+  io.sync_parent,
+  io.File.add,
+  io.File.close,
+  file_details.make_folder,
+  file_details.set_metadata,
+  file_details.copy_permissions,
+  unix.FileControl.set_attribute,
+  departures.save_journal,
+]
 
 // Closes a year of household paperwork.
 type Command =

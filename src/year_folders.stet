@@ -89,6 +89,8 @@ fn have_same_bytes(original: io.File, duplicate: io.File) -> Bool {
 fn drafts_in(root: Str) -> Text { "{root}/.yearend-drafts" }
 
 fn remove_drafts(archive: io.Folder, root: Str) {
+  claim before io.Folder.remove_tree(_, path, _) { path.ends_with("/.yearend-drafts") }
+
   archive.remove_tree(drafts_in(root), durable: false)
 }
 
