@@ -43,6 +43,14 @@ pub fn preview(year: Year, folder: Path, archive_path: Path, file_dates: Bool) -
 }
 
 pub fn close(year: Year, folder: Path, archive_path: Path, file_dates: Bool) -> Outcome {
+  // Only what the plan for this year lets go is handed over for removal, once the copies are made.
+  claim before departures.carry_out(_, _, groups) {
+    make_copies returned _
+      and any Plan.new(planned, _, _) returned plan { planned == year and is_leaving(plan, groups) }
+  }
+
+  claim if succeeds { departures.carry_out returned _ }
+
   today = local_zone().to_local(Clock.now()).date
   if year >= today.year { fail Refusal.year_not_over }
   refuse_overlap(year, folder, archive_path)
@@ -125,7 +133,17 @@ fn make_copies(
   copies
 }
 
+// Whether there's a group for each matter that leaves, with just that matter's files.
+spec fn is_leaving(plan: Plan, groups: [List<Departure>]) -> Bool {
+  due = plan.matters.filter(matter => matter.leaves(plan.year))
+  groups.size == due.size and every at in 0..due.size {
+    groups[at].map(departure => departure.path) == due[at].papers.flat_map(paper => paper.files)
+  }
+}
+
 fn leaving(plan: Plan, copies: Map<Text, Text>) -> List<List<Departure>> {
+  claim is_leaving(plan, result)
+
   plan.matters.filter(matter => matter.leaves(plan.year)).map(matter => {
     matter.papers.flat_map(paper => paper.files).map(path => {
       Departure { path, archived: copies.get(path) else panic("what leaves has a year folder") }

@@ -36,6 +36,14 @@ pub fn carry_out(
   archive: io.Folder,
   take matters: List<List<Departure>>,
 ) -> List<Text> {
+  // Nothing is touched until the journal lists it.
+  claim before follow(here, there, journal) {
+    here.name == living.name
+      and there.name == archive.name
+      and journal.matters == old matters
+      and save_journal(_, journal) returned _
+  }
+
   if matters.is_empty() { return [] }
   journal = Journal { token: codec.hex(Random.bytes(8)), matters }
   save_journal(living, journal)
@@ -62,6 +70,15 @@ pub fn resume(living: io.Folder, archive: io.Folder) -> Bool {
 data Step { path: Text, aside: Text, archived: Text }
 
 fn follow(living: io.Folder, archive: io.Folder, journal: Journal) -> List<Text> {
+  // The files of one matter go together, each by the copy that the journal gives for it.
+  claim before remove_together(here, there, steps) {
+    here.name == living.name and there.name == archive.name and any departures in journal.matters {
+      steps.size == departures.size and every at, step in steps {
+        step.path == departures[at].path and step.archived == departures[at].archived
+      }
+    }
+  }
+
   var stayed = List<Text>(), folders = Set<Text>()
   for number, departures in journal.matters {
     steps = List.filled_by(departures.size, at => {

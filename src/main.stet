@@ -15,6 +15,9 @@ import ./year_folders
 claim never uses io.Folder.remove except [departures.remove_together, departures.remove_journal]
 claim never uses io.Folder.remove_tree except [year_folders.remove_drafts]
 claim never uses io.Folder.rename
+claim never uses departures.remove_together except [departures.follow]
+claim never uses departures.follow except [departures.carry_out, departures.resume]
+claim never uses departures.carry_out except [closing.close]
 
 // Nor is there any other way to lose a file, such as saving over it. Only new files are written.
 claim never uses files except [
