@@ -498,3 +498,73 @@ test "a payment whose bill was never filed leaves at the first close" with scena
     }
   })
 }
+
+type DrawnYear = Int where 2021 <= it <= 2027
+
+// A bill and its payment, a lease with or without an end, or a letter.
+type Drawn = paid(DrawnYear, DrawnYear) | lease(DrawnYear, DrawnYear?) | letter(DrawnYear)
+type Drawer = List<Drawn> where it.size <= 3
+type YearFolders = List<DrawnYear> where it.size <= 3
+
+// Each paper of the matter, and the years that it states.
+fn papers_of(number: Int, drawn: Drawn) -> List<(Text, List<Int>)> {
+  match drawn {
+    :paid(a, b) => [
+      ("Gas/{min(a, b)}-03-01 bill #{number} 5.00", [min(a, b)]),
+      ("Bank/{max(a, b)}-03-09 payment #{number} 5.00", [max(a, b)]),
+    ]
+    :lease(a, some(b)) => [("Flat {number}/lease {min(a, b)}-03..{max(a, b)}-06", [a, b])]
+    :lease(year, none) => [("Flat {number}/{year}-03 lease", [year])]
+    :letter(year) => [("Post {number}/{year}-03 letter", [year])]
+  }
+}
+
+test "a close files each matter under those of its years that have a folder" (
+  drawer: Drawer,
+  closed: YearFolders,
+) with scenarios {
+  set_time_limit(120s)
+  matters = List.filled_by(drawer.size, at => papers_of(at, drawer[at]))
+  var folders = closed.map(year => Int(year)) + [2026]
+  for matter in matters { folders.extend(matter.flat_map(((_, years)) => years)) }
+
+  var at_home: List<Text> = ["undated"], filed = List<Text>()
+  for at, matter in matters {
+    stated = matter.flat_map(((_, years)) => years).sorted()
+    last = if drawer[at] is :lease(_, none) { 9999 } else { stated[stated.size - 1] }
+    for (path, _) in matter {
+      if last > 2026 { at_home.push(path) }
+      for year in stated[0]..=min(last, 2026) {
+        if folders.has(year) { filed.push("{year}/{path}") }
+      }
+    }
+  }
+
+  with_papers(["undated"], () => {
+    for (path, _) in matters.flat_map(matter => matter) { write_file("home/{path}", path) }
+    for year in closed { on_machine(() => io.make_folders("old/{year}")) }
+    for _ in 0..2 {
+      close()
+      expect files_in("home") == at_home.sorted() and files_in("old") == filed.sorted()
+    }
+
+    for path in filed {
+      expect read_file("old/{path}") == path[5..] and is_sealed_year(path[..4])
+    }
+  })
+}
+
+fn is_sealed_year(year: Str) -> Bool {
+  is_sealed("old/{year}")
+    and on_machine(() => file_details.metadata("old/{year}", false)) is some(found)
+    and (found.mode & 0o222) == 0
+}
+
+test "only a folder that's named for a year is a year in between" with scenarios {
+  with_papers(["2020-05 lease"], () => {
+    for path in ["2021", "2022 photos/a", "2023/a"] { write_file("old/{path}", "") }
+    close()
+    expect files_in("old").filter(path => path.ends_with("lease")).map(path => path[..4])
+      == ["2020", "2023", "2026"]
+  })
+}

@@ -9,20 +9,62 @@ pub type Plan {
   pub readonly matters: List<Matter>,
   archived_years: Set<Year>,  // those that have a folder, or will get one
 }
-
-// `closed_years` are those that the archive already has.
-pub fn Plan.new(year: Year, take papers: List<Paper>, closed_years: [Year]) -> Plan {
-  all = matters.gather(papers)
-  var archived_years = Set.of(closed_years)
-  for matter in all {
-    for at, paper in matter.papers {
-      if matter.years_for(at) is not none and paper.period is some(period) {
-        archived_years.extend([period.first.year, period.last.year])
-      }
+  claim every matter in @matters {
+    every year: Year {
+      if is_filed_under(matter, year) { @archived_years.has(year) }
     }
   }
 
+// `closed_years` are those that the archive already has.
+pub fn Plan.new(year: Year, take papers: List<Paper>, closed_years: [Year]) -> Plan {
+  claim result.year == year
+  claim every other: Year {
+    result.archived_years.has(other)
+      == (closed_years.has(other) or any matter in result.matters { is_filed_under(matter, other) })
+  }
+
+  all = matters.gather(papers)
+  var archived_years = Set.of(closed_years)
+  for at, matter in all {
+    invariant every other: Year {
+      archived_years.has(other)
+        == (closed_years.has(other) or any done in all[..at] { is_filed_under(done, other) })
+    }
+
+    add_years(edit archived_years, matter)
+  }
+
   Plan { year, matters: all, archived_years }
+}
+
+fn add_years(edit years: Set<Year>, matter: Matter) {
+  claim every year: Year {
+    years.has(year) == ((old years).has(year) or is_filed_under(matter, year))
+  }
+
+  for at, paper in matter.papers {
+    invariant every year: Year {
+      years.has(year)
+        == ((old years).has(year) or any done in 0..at { bounds_filed(matter, done, year) })
+    }
+
+    if matter.years_for(at) is not none and paper.period is some(period) {
+      years.add(period.first.year)
+      years.add(period.last.year)
+    }
+  }
+}
+
+spec fn is_filed_under(matter: Matter, year: Int) -> Bool {
+  any at in 0..matter.papers.size { bounds_filed(matter, at, year) }
+}
+
+// Whether the paper at this position is filed at all, and begins or ends in this year.
+spec fn bounds_filed(matter: Matter, at: Size, year: Int) -> Bool {
+  at < matter.papers.size
+    and matter.years_for(at) is not none
+    and matter.papers[at].period is some(period)
+    and (period.first.year == year or period.last.year == year)
 }
 
 // The year folders that the paper at this position goes to, earliest first. A policy that has run
@@ -35,6 +77,23 @@ pub fn Plan.folders_for(self, matter: Matter, at: Size) -> List<Year> {
     result.has(years.first) and result.has(min(years.last, @year))
   }
 
+  // Of the years in between it goes to just those that have a folder, and it goes to no other year.
+  claim every year: Year {
+    result.has(year)
+      == (matter.years_for(at) is some(years)
+        and years.first <= year <= min(years.last, @year)
+        and (year == years.first or year == min(years.last, @year) or @archived_years.has(year)))
+  }
+
+  claim every next in 1..result.size { result[next - 1] < result[next] }
+
+  // So a paper that's filed can be found under its own date, even in the middle of a long matter.
+  claim every year: Year {
+    if @matters.has(matter) and bounds_filed(matter, at, year) and year <= @year {
+      result.has(year)
+    }
+  }
+
   // Nothing leaves without a place to go.
   claim if matter.leaves(@year) { not result.is_empty() }
 
@@ -44,6 +103,11 @@ pub fn Plan.folders_for(self, matter: Matter, at: Size) -> List<Year> {
 
   var folders: List<Year> = [years.first]
   for year in years.first + 1..last {
+    invariant every done: Year {
+      folders.has(done)
+        == (done == years.first or (years.first < done < year and @archived_years.has(done)))
+    }
+
     if @archived_years.has(year) { folders.push(year) }
   }
 
