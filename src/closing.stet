@@ -10,6 +10,7 @@ import ./papers
 import ./plans { Plan }
 import ./report
 import ./survey { Survey }
+import ./verdicts { Matter }
 import ./year_folders { Original }
 
 pub type Year = Int where 1900 <= it <= 2098
@@ -115,22 +116,115 @@ fn make_copies(
   plan: Plan,
   found: Survey,
 ) -> Map<Text, Text> {
-  var by_year = Map<time.Year, List<Original>>()
-  for matter in plan.matters {
-    for at, paper in matter.papers {
-      originals = paper.files.map(path => Original { path, was: found.stat_of(path) })
-      for year in plan.folders_for(matter, at) { by_year.get_or_insert(year, []).extend(originals) }
+  // Each file goes to every year folder that's planned for it.
+  claim if succeeds {
+    every year: time.Year {
+      every path: Text {
+        if is_planned(plan, plan.matters, year, path) {
+          any year_folders.add_to_year(_, there, filled, originals) returned _ {
+            there.name == archive.name and filled == year and has_path(originals, path)
+          }
+        }
+      }
     }
   }
 
+  // And it goes to no other.
+  claim before year_folders.add_to_year(_, _, year, originals) {
+    every original in originals { is_planned(plan, plan.matters, year, original.path) }
+  }
+
   var copies = Map<Text, Text>()
-  for entry in by_year.entry_list().sorted_by(entry => entry.key) {
+  entries = originals_by_year(plan, found).entry_list().sorted_by(entry => entry.key)
+  for at, entry in entries {
+    invariant every done in entries[..at] {
+      any year_folders.add_to_year(_, there, filled, originals) returned _ {
+        there.name == archive.name and filled == done.key and originals == done.value
+      }
+    }
+
     for path, place in year_folders.add_to_year(living, archive, entry.key, entry.value) {
       copies[path] = place
     }
   }
 
   copies
+}
+
+type Filing = Map<time.Year, List<Original>>
+
+spec fn has_path(originals: [Original], path: Text) -> Bool {
+  any original in originals { original.path == path }
+}
+
+spec fn is_listed(by_year: Filing, year: time.Year, path: Text) -> Bool {
+  by_year.get(year) is some(originals) and has_path(originals, path)
+}
+
+spec fn is_planned(plan: Plan, matters: [Matter], year: time.Year, path: Text) -> Bool {
+  any matter in matters {
+    any at in 0..matter.papers.size { goes_to(plan, matter, at, year, path) }
+  }
+}
+
+spec fn goes_to(plan: Plan, matter: Matter, at: Size, year: time.Year, path: Text) -> Bool {
+  at < matter.papers.size
+    and matter.papers[at].files.has(path)
+    and plan.folders_for(matter, at).has(year)
+}
+
+fn originals_by_year(plan: Plan, found: Survey) -> Filing {
+  claim every year: time.Year {
+    every path: Text {
+      is_listed(result, year, path) == is_planned(plan, plan.matters, year, path)
+    }
+  }
+
+  var by_year: Filing = Map()
+  for number, matter in plan.matters {
+    invariant every year: time.Year {
+      every path: Text {
+        is_listed(by_year, year, path) == is_planned(plan, plan.matters[..number], year, path)
+      }
+    }
+
+    spec before = by_year
+    for at, paper in matter.papers {
+      invariant every year: time.Year {
+        every path: Text {
+          is_listed(by_year, year, path)
+            == (is_listed(before, year, path)
+              or any done in 0..at { goes_to(plan, matter, done, year, path) })
+        }
+      }
+
+      list_under(edit by_year, plan.folders_for(matter, at), paper.files, found)
+    }
+  }
+
+  by_year
+}
+
+fn list_under(edit by_year: Filing, years: [time.Year], files: [Text], found: Survey) {
+  claim every year: time.Year {
+    every path: Text {
+      is_listed(by_year, year, path)
+        == (is_listed(old by_year, year, path) or (years.has(year) and files.has(path)))
+    }
+  }
+
+  originals = files.map(path => Original { path, was: found.stat_of(path) })
+  prove every path: Text { has_path(originals, path) == files.has(path) }
+  for at, next in years {
+    invariant every year: time.Year {
+      every path: Text {
+        is_listed(by_year, year, path)
+          == (is_listed(old by_year, year, path) or (years[..at].has(year) and files.has(path)))
+      }
+    }
+
+    by_year.get_or_insert(next, []).extend(originals)
+  }
 }
 
 // Whether there's a group for each matter that leaves, with just that matter's files.
