@@ -28,6 +28,7 @@ pub data Outcome { report: Text, is_complete: Bool = true }
 
 pub fn preview(year: Year, folder: Path, archive_path: Path, file_dates: Bool) -> Outcome {
   claim never uses files except [files.read, io.Folder.lock]
+  claim before look(_, _, _, asked) { asked == file_dates }
 
   refuse_overlap(year, folder, archive_path)
   living = io.Folder.open_to_read(folder)
@@ -50,6 +51,7 @@ pub fn close(year: Year, folder: Path, archive_path: Path, file_dates: Bool) -> 
       and any Plan.new(planned, _, _) returned plan { planned == year and is_leaving(plan, groups) }
   }
 
+  claim before look(_, _, _, asked) { asked == file_dates }
   claim if succeeds { departures.carry_out returned _ }
 
   today = local_zone().to_local(Clock.now()).date
@@ -81,6 +83,9 @@ fn local_zone() -> zone.Zone { zone.local(system.time_zone()) }
 fn look(living: io.Folder, archive: read io.Folder?, year: Year, file_dates: Bool) -> Survey {
   // Unless they're asked for, file times date nothing.
   claim if not file_dates { papers.Paper.fall_back_on never called }
+  claim if succeeds and not file_dates {
+    any survey.of(_, _, _) returned seen { result.papers == seen.papers }
+  }
 
   var found = survey.of(living, archive, year)
   if file_dates { found.fall_back_on_file_times(local_zone()) }

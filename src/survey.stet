@@ -62,6 +62,12 @@ fn of_tree(top: io.Folder, archive: io.Stat?) -> Survey {
 // Dates each undated paper by the time of its newest file. A note's time only counts if there's
 // nothing else, since a note is often written long after its paper came.
 pub fn Survey.fall_back_on_file_times(edit self, local: zone.Zone) {
+  // A paper that states a date, even an unclear one, is left as it was.
+  claim @papers.size == (old @papers).size
+  claim every at, paper in old @papers {
+    if paper.period is not none or paper.hold is not none { @papers[at] == paper }
+  }
+
   for at in 0..@papers.size {
     times = @papers[at].files.map(path => (not papers.is_note(path), @stat_of(path).modified))
     (_, saved) = times.max() else panic("a paper has a file")
