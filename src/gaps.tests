@@ -43,3 +43,90 @@ test "two accounts are two series, but each invoice isn't" {
   expect missing(monthly("statement #1", [1, 2, 4]) + monthly("statement #2", whole_year)) == [[3]]
   expect missing([1, 2, 4].flat_map(month => monthly("bill #{month} {month}.00", [month]))) == [[3]]
 }
+
+// Each differs from the first in one respect, or in one that makes no other series.
+table Sort     | folder: Str | name: Str            | place: Str | title: Str  | kind: Kind | reference: Str? {
+  plain        | "Bank"      | "statement"          | "Bank"     | "statement" | :other     | none
+  year_folder  | "Bank/2026" | "statement"          | "Bank"     | "statement" | :other     | none
+  first        | "Bank"      | "statement #1"       | "Bank"     | "statement" | :other     | "1"
+  second       | "Bank"      | "statement #2"       | "Bank"     | "statement" | :other     | "2"
+  other_folder | "Card"      | "statement"          | "Card"     | "statement" | :other     | none
+  other_title  | "Bank"      | "payslip"            | "Bank"     | "payslip"   | :other     | none
+  other_kind   | "Bank"      | "statement for bill" | "Bank"     | "statement" | :bill      | none
+}
+
+// From late in 2024 to early in 2028, so some papers are too far away to count.
+type MonthNumber = Int where -14 <= it <= 26
+type Stride = Int where 0 <= it <= 3
+type Strides = List<Stride> where it.size <= 8
+data Stretch { sort: Sort, start: MonthNumber, strides: Strides }
+type Stretches = List<Stretch> where it.size <= 5
+
+fn month_of(number: Int) -> YearMonth {
+  YearMonth { year: 2026, month: 1 }.plus_months(number - 1) else panic("it's near 2026")
+}
+
+// What NOTES.md says is listed, worked out one month at a time.
+fn plain_gaps(filed: [(Sort, Int)]) -> List<Gaps> {
+  near = filed.filter(((_, month)) => -11 <= month <= 24)
+  placed = near.map(((sort, month)) => {
+    recurs = Set.of(near.filter(other => other.0 == sort).map(other => other.1)).size >= 3
+    reference = if recurs { sort.reference.map(text => "{text}") } else { none }
+    (Series { place: sort.place, title: sort.title, kind: sort.kind, reference }, month)
+  })
+
+  var listed = List<Gaps>()
+  for series in Set.of(placed.map(one => one.0)) {
+    months = Set.of(placed.filter(one => one.0 == series).map(one => one.1))
+    (some(first), some(last)) = (months.keys().min(), months.keys().max()) else continue
+    if months.size < 3 or 2 * months.count(month => months.has(month + 1)) < months.size - 1 {
+      continue
+    }
+
+    // One that went on until the December before should have had a January.
+    if first > 12 or last < 0 { continue }
+    holes = whole_year.filter(month => first < month < last and not months.has(month))
+    if holes.is_empty() and first <= 1 and last >= 12 { continue }
+    listed.push(Gaps {
+      series,
+      missing: holes.map(month => month_of(month)),
+      starts: if first > 1 { month_of(first) } else { none },
+      stops: if last < 12 { month_of(last) } else { none },
+    })
+  }
+
+  listed
+}
+
+fn expect_plain_gaps(filed: [(Sort, Int)]) {
+  found = find(filed.map(((sort, at)) => paper("{sort.folder}/{month_of(at)} {sort.name}")), 2026)
+  expected = plain_gaps(filed)
+  expect found.size == expected.size and expected.all(gaps => found.has(gaps))
+}
+
+test "the gaps of mixed series are those of a plain count" (stretches: Stretches) {
+  var filed = List<(Sort, Int)>()
+  for stretch in stretches {
+    var month: Int = stretch.start
+    for stride in [Stride(0)] + stretch.strides {
+      month += stride
+      filed.push((stretch.sort, month))
+    }
+  }
+
+  expect_plain_gaps(filed)
+}
+
+test "any months around the turn of a year give the gaps of a plain count" {
+  (start, chosen) = (each(-14, -4, 9, 21), each(0..128))
+  expect_plain_gaps(
+    [6, 5, 4, 3, 2, 1, 0]
+      .filter(at => ((chosen >> at) & 1) == 1)
+      .map(at => (Sort.plain, start + at))
+  )
+}
+
+test "a reference makes a series of its own once it's in three months" {
+  months = each([1, 2], [1, 2, 2], [1, 2, 3], [-12, 1, 2], [-11, 1, 2], [1, 2, 24], [1, 2, 25])
+  expect_plain_gaps(months.map(at => (Sort.first, at)) + [4, 5, 7].map(at => (Sort.plain, at)))
+}
