@@ -99,7 +99,7 @@ fn judge_account(take members: List<Paper>, edit matters: List<Matter>) -> List<
 // Divides an account that has a bill into matters, so that one unpaid month doesn't hold back the
 // paid ones before it.
 fn settle(take members: List<Paper>) -> List<List<Paper>> {
-  members.sort_by(paper => paper.kind is not :bill)
+  members.sort_by(paper => turn_to_count(paper))
   count_unless_echo(edit members, :reminder, :bill)
   count_unless_echo(edit members, :receipt, :payment)
   is_clear = members.all(paper => {
@@ -110,8 +110,18 @@ fn settle(take members: List<Paper>) -> List<List<Paper>> {
 
   hold_twins(edit members)
   if not is_clear or is_one_invoice(members) { return [members] }
-  members.sort_by(paper => place_in_time(paper))
+  members.sort_by(paper => (place_in_time(paper), paper.kind is not :bill))
   split_at_bills(members)
+}
+
+// Bills come first. Of reminders for one amount the earliest is the bill, however they're listed.
+fn turn_to_count(paper: Paper) -> (Int, Int, Bool) {
+  match paper.kind {
+    :bill => (0, 0, false)
+    :reminder if paper.period is some(period) =>
+      (2, period.first.day_number(), paper.amount is none)
+    else => (1, 0, false)
+  }
 }
 
 // A receipt for the amount of a payment only confirms it, and a reminder only repeats its bill.

@@ -79,7 +79,7 @@ test "a reminder before paid bills is set against its own payment" {
   expect taken([reminder, "2026-01-09 payment 5.00", later[0], later[1]]) == "++++"
   expect taken([reminder, "2026-01-09 payment 4.00", later[0], later[1]]) == "--++"
 
-  // Of two reminders, the first that's listed is the bill, as it would be without the later ones.
+  // Of two reminders, the earlier is the bill, as it would be without the later ones.
   early = ["2026-02-01 payment 5.00", "2026-02-01 reminder 5.00", reminder]
   expect taken([early[0], early[1], early[2], later[0], later[1]]) == taken(early) + "++"
 }
@@ -247,4 +247,76 @@ test "a second close takes nothing, unless it pairs a bill anew" (entries: List<
   may_pair_anew = entries.any(entry => entry.has_reference or entry.kind is :receipt | :reminder)
   expect second.is_empty()
     or (may_pair_anew and second.any(matter => matter.papers.any(member => member.kind is :bill)))
+}
+
+// Most papers of a drawn pile are dated, clear and of one account, so that they meet.
+table Sort | kind: Kind {
+  bill     | :bill
+  paid     | :bill  // with a payment of its amount
+  payment  | :payment
+  receipt  | :receipt
+  reminder | :reminder
+  credit   | :credit
+  refund   | :refund
+  letter   | :other
+}
+
+table When  | text: Str {
+  january   | "2026-01-10"
+  march     | "2026-03-01"
+  a_week_on | "2026-03-08"
+  in_march  | "2026-03"
+  june      | "2026-06-20"
+  december  | "2026-12-15"
+  new_year  | "2027-01-05"
+}
+
+table Quirk  | note: Str {
+  kept       | "keep: yes"
+  unclear    | "ends: soon"
+  undated    | ""
+  no_amount  | ""
+  other_firm | ""
+  policy     | ""
+}
+
+data Item { sort: Sort, when: When, cents: Small }
+type Items = List<Item> where it.size <= 9
+type Quirks = List<(Size, Quirk)> where it.size <= 2
+data Pile { items: Items, quirks: Quirks, has_reference: Bool }
+
+fn Pile.papers(self) -> List<Paper> {
+  var all = List<Paper>()
+  for at, item in @items {
+    quirk = @quirks.first_where(one => one.0 % @items.size == at)?.1
+    about = if quirk == :other_firm { "roofer" } else if @has_reference { "gas #A" } else { "gas" }
+    date = if quirk == :undated { "" } else { item.when.text }
+    amount = if quirk == :no_amount { "" } else { "0.0{item.cents}" }
+    var kinds: List<Kind> = [if quirk == :policy { :policy } else { item.sort.kind }]
+    if item.sort is :paid { kinds.push(:payment) }
+    for kind in kinds {
+      name = "{date} {about} {amount}"
+      found = paper(name, "kind: {kind.name}\n{quirk?.note else ""}")
+      all.push(Paper { ..found, files: ["{name} {kind.name} ({at})"] })
+    }
+  }
+
+  all
+}
+
+fn names(all: [Paper]) -> List<Text> { all.flat_map(member => member.files).sorted() }
+
+test "the order in which papers are listed doesn't decide what leaves" (pile: Pile) {
+  all = pile.papers()
+  expect names(remaining(all.reversed())) == names(remaining(all))
+}
+
+test "a payment that's filed twice stays, though a reminder of its day is listed in between" {
+  (paid, again) = ("2026-04-01 payment #A1 80.00", "Bank/2026-04-01 payment #A1 80.00")
+  expect taken([bill, paid, "2026-04-01 reminder #A1 85.00", again]) == "----"
+}
+
+test "a reminder is paid by a payment of its own day, whichever is listed first" {
+  (reminder, paid) = ("2026-02-01 gas reminder 5.00", "2026-02-01 gas payment 5.00")
+  expect taken([reminder, paid]) == "++" and taken([paid, reminder]) == "++"
 }
