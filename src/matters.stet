@@ -78,7 +78,7 @@ fn has_bill(members: [Paper]) -> Bool { members.any(paper => paper.kind is :bill
 fn judge_account(take members: List<Paper>, edit matters: List<Matter>) -> List<Paper> {
   while has_bill(members) {
     var judged = List<Matter>()
-    for run in take settle(copy members) { judged.push(verdicts.judge(run)) }
+    for run in take settle(replace(edit members, [])) { judged.push(verdicts.judge(run)) }
     is_only_start_open = judged[0].standing is :open(_)
       and not has_bill(judged[0].papers)
       and judged[1..].all(matter => matter.standing is :finished(_))
@@ -87,12 +87,10 @@ fn judge_account(take members: List<Paper>, edit matters: List<Matter>) -> List<
       return []
     }
 
-    start = Set.of(judged.remove(0).papers.map(paper => paper.files))
+    members = judged.remove(0).papers.map(paper => paper.unpaired())
     matters.append(judged)
-    members.retain(paper => start.has(paper.files))
   }
 
-  members.sort_by(paper => place_in_time(paper))
   members
 }
 
@@ -134,7 +132,7 @@ fn count_unless_echo(edit members: [Paper], echo: Kind, original: Kind) {
     if paper.kind != echo { continue }
     cents = paper.amount?.cents
     is_echo = amounts.has(cents) or (cents is none and not amounts.is_empty())
-    paper.kind = if is_echo { :other } else { original }
+    paper.count_as(if is_echo { :other } else { original })
 
     // Two receipts for the same amount are two payments, but two reminders are one bill.
     if echo is :reminder { amounts.add(cents) }

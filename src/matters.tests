@@ -320,3 +320,9 @@ test "a reminder is paid by a payment of its own day, whichever is listed first"
   (reminder, paid) = ("2026-02-01 gas reminder 5.00", "2026-02-01 gas payment 5.00")
   expect taken([reminder, paid]) == "++" and taken([paid, reminder]) == "++"
 }
+
+test "undoing the pairing gives back each paper as it was read" (pile: Pile) {
+  all = pile.papers()
+  unpaired = gather(all).flat_map(matter => matter.papers.map(member => member.unpaired()))
+  expect unpaired.sorted_by(member => member.files) == all.sorted_by(member => member.files)
+}

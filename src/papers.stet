@@ -10,18 +10,18 @@ import ./notes { Note }
 pub data Period { first: Date, last: Date } where first <= last
 
 // Why a paper needs a person to look at it before it can go anywhere.
-pub table Hold       | message: Str {
-  kept               | "its note says to keep it"
-  read_only          | "its folder is read-only"
-  unclear_note       | "a labeled line in its note can't be read"
-  unclear_date       | "its date is unclear"
-  unclear_kind       | "it's unclear whether it's a bill, a payment or neither"
-  unclear_amount     | "its amount is unclear"
-  several_references | "it has more than one reference"
-  contested          | "another paper has this reference together with a second one"
-  twin               | "it has the date and amount of another, so it may be the same one filed twice"
-  no_bill            | "its bill wasn't found"
-  like_open_bill     | "it may belong to an open bill"
+pub table Hold       | is_from_pairing: Bool | message: Str {
+  kept               | false                 | "its note says to keep it"
+  read_only          | false                 | "its folder is read-only"
+  unclear_note       | false                 | "a labeled line in its note can't be read"
+  unclear_date       | false                 | "its date is unclear"
+  unclear_kind       | false                 | "it's unclear whether it's a bill, a payment or neither"
+  unclear_amount     | false                 | "its amount is unclear"
+  several_references | false                 | "it has more than one reference"
+  contested          | true                  | "another paper has this reference together with a second one"
+  twin               | true                  | "it has the date and amount of another, so it may be the same one filed twice"
+  no_bill            | true                  | "its bill wasn't found"
+  like_open_bill     | true                  | "it may belong to an open bill"
 }
 
 pub data Paper {
@@ -29,6 +29,7 @@ pub data Paper {
   place: Text = "",   // its folder, leaving out those named for a year
   title: Text = "",
   kind: Kind = :other,
+  read_as: Kind? = none,  // what the kind was, if pairing has changed it
   mentions_bill: Bool = false,
   period: Period? = none,      // from its earliest date to its latest, or none if it's undated
   own_period: Period? = none,  // what the period was, if a due date has been added to it
@@ -134,6 +135,14 @@ pub fn Paper.is_money(self) -> Bool { @kind is not :policy | :other }
 
 // Only the first hold is reported.
 pub fn Paper.add_hold(edit self, hold: Hold) { @hold = @hold else hold }
+
+pub fn Paper.count_as(edit self, kind: Kind) { (@read_as, @kind) = (@read_as else @kind, kind) }
+
+// The paper as it was before it was paired, which is how the next close would find it.
+pub fn Paper.unpaired(take self) -> Paper {
+  hold = if @hold?.is_from_pairing == true { none } else { @hold }
+  Paper { ..self, kind: @read_as else @kind, read_as: none, hold }
+}
 
 // Returns none if it's unclear.
 fn Paper.find_kind(self, folder: Str, named: Clues, note: Note) -> Kind? {
