@@ -5,8 +5,9 @@
   close can settle a bill that the first left open. A receipt that was taken to confirm another
   month's payment of the same amount counts once that payment has gone. And once a reference is down
   to one bill, an earlier part payment counts as its deposit.
-- **Can a reminder repeat a bill that's dated after it?** Here it can. So a reminder for a bill that
-  was never filed leaves unpaid, if a later bill of its account has the same amount.
+- **Can a reminder repeat a bill that was already paid?** Here it can, since the two often cross in
+  the post. So a reminder for a bill that was never filed leaves unpaid, if an earlier bill of its
+  account has the same amount.
 
 ## What must always hold
 1. No paper is ever lost or overwritten, even if the power fails or I save it during the close.
@@ -50,7 +51,9 @@ Pairing
 - A refund undoes a payment. A bill that was paid in full and then partly refunded stays open until a
   credit note explains the refund.
 - A receipt for the amount of a payment only confirms it, and a reminder for the amount of a bill
-  only repeats it. Any other counts as a payment or a bill.
+  only repeats it. Any other counts as a payment or a bill. Of several reminders for an amount that
+  no bill has, the earliest is the bill.
+- A reminder that's dated more than a week before every bill of its amount has no bill, and stays.
 - Two payments or credits with the same date and amount may be one filed twice, so they stay.
 - A payment, credit or refund with no bill goes with its year. It stays if it mentions a bill, has a
   reference that's no policy's, or has the title or the amount of an open bill. A receipt does the

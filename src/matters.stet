@@ -107,7 +107,9 @@ fn settle(take members: List<Paper>) -> List<List<Paper>> {
   })
 
   hold_twins(edit members)
-  if not is_clear or is_one_invoice(members) { return [members] }
+  if not is_clear { return [members] }
+  hold_early_reminders(edit members)
+  if is_one_invoice(members) { return [members] }
   members.sort_by(paper => (place_in_time(paper), paper.kind is not :bill))
   split_at_bills(members)
 }
@@ -148,6 +150,32 @@ fn hold_twins(edit members: [Paper]) {
     if seen.has(key) { paper.add_hold(:twin) }
     seen.add(key)
   }
+}
+
+// A reminder can't repeat a bill that's issued well after it, so its own bill was never filed.
+fn hold_early_reminders(edit members: [Paper]) {
+  if not members.any(paper => paper.read_as == :reminder) { return }
+  billed = first_billed(members)
+  for edit paper in members {
+    if paper.read_as != :reminder { continue }
+    is_in_time = billed.get(paper.amount?.cents) is some(day)
+      and time.days_between(place_in_time(paper), day) <= days_to_issue_a_bill
+    if not is_in_time { paper.add_hold(:no_bill) }
+  }
+}
+
+// The day on which each amount was first billed. None stands for any amount.
+fn first_billed(members: [Paper]) -> Map<Cents?, time.Date> {
+  var billed = Map<Cents?, time.Date>()
+  for paper in members {
+    if paper.kind is not :bill { continue }
+    day = place_in_time(paper)
+    for cents in [paper.amount?.cents, none] {
+      billed[cents] = min(day, billed.get(cents) else day)
+    }
+  }
+
+  billed
 }
 
 // A reference that only one bill has is an invoice's, and a deposit may come before that bill. But

@@ -326,3 +326,16 @@ test "undoing the pairing gives back each paper as it was read" (pile: Pile) {
   unpaired = gather(all).flat_map(matter => matter.papers.map(member => member.unpaired()))
   expect unpaired.sorted_by(member => member.files) == all.sorted_by(member => member.files)
 }
+
+test "a reminder for a bill that was never filed isn't paid by a later bill's payment" {
+  later = ["2026-06-08 gas bill 5.00", "2026-06-09 gas payment 5.00"]
+  reminder = each("gas reminder 5.00", "gas reminder")
+  expect taken(["2026-05-31 {reminder}", later[0], later[1]]) == "-++"
+  expect taken(["2026-06-01 {reminder}", later[0], later[1]]) == "+++"
+}
+
+test "such a reminder keeps the bill that it's set against" {
+  expect taken(["2026-01-05 reminder #A1 80.00", bill, payment]) == "---"
+  expect taken([bill, payment, "2026-04-05 reminder #A1 5.00", "2026-06-01 bill #A1 5.00"])
+    == "----"
+}
