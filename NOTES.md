@@ -53,6 +53,7 @@ Pairing
 - A receipt for the amount of a payment only confirms it, and a reminder for the amount of a bill
   only repeats it. Any other counts as a payment or a bill. Of several reminders for an amount that
   no bill has, the earliest is the bill.
+- A receipt or a reminder in another currency than its matter's keeps that matter open.
 - A reminder that's dated more than a week before every bill of its amount has no bill, and stays.
 - Two payments or credits with the same date and amount may be one filed twice, so they stay.
 - A payment, credit or refund with no bill goes with its year. It stays if it mentions a bill, has a

@@ -14,11 +14,7 @@ const days_to_issue_a_bill = 7
 // Returns every paper in exactly one matter.
 pub fn gather(take all: List<Paper>) -> List<Matter> {
   policies = Set.of(all.filter(paper => paper.kind is :policy).flat_map(paper => paper.references))
-  contested = Set.of(
-    all
-      .filter(paper => paper.hold is not none and paper.references.size > 1)
-      .flat_map(paper => paper.references)
-  )
+  contested = Set.of(all.filter(paper => is_contesting(paper)).flat_map(paper => paper.references))
 
   var accounts = Map<Account, List<Paper>>(), loose = List<Paper>()
   for paper in take all {
@@ -61,6 +57,12 @@ pub fn gather(take all: List<Paper>) -> List<Matter> {
 
   for paper in take loose { matters.push(verdicts.judge([paper])) }
   matters
+}
+
+// Whether the paper keeps several accounts open, though it's filed under the first.
+fn is_contesting(paper: Paper) -> Bool {
+  paper.references.size > 1
+    and (paper.hold is not none or (paper.period is none and paper.kind is not :policy))
 }
 
 // A policy is a matter by itself, so that its paid premiums needn't wait for it to end.

@@ -339,3 +339,15 @@ test "such a reminder keeps the bill that it's set against" {
   expect taken([bill, payment, "2026-04-05 reminder #A1 5.00", "2026-06-01 bill #A1 5.00"])
     == "----"
 }
+
+test "a reminder or a receipt in another currency doesn't leave as a repeat" {
+  paid = ["2026-03-01 bill #A1 $80", "2026-03-09 payment #A1 $80"]
+  echo = "2026-03-10 {each("reminder", "receipt")} #A1"
+  expect taken([paid[0], paid[1], "{echo} €80"]) == "---"
+  expect taken([paid[0], paid[1], "{echo} {each("$80", "80.00")}"]) == "+++"
+}
+
+test "an undated letter with two references keeps both accounts open" {
+  expect taken([bill, payment, each("letter #A1 #B", "letter #B #A1")]) == "---"
+  expect taken([bill, payment, "policy #B #A1"]) == "++-"
+}

@@ -2,6 +2,7 @@
 // papers belong to. Only `judge` makes a Matter, so the claims below hold for every one.
 import time { Year }
 import ./kinds { Kind }
+import ./money { Currency }
 import ./papers { Hold, Paper }
 
 pub data Years { first: Year, last: Year }
@@ -68,11 +69,12 @@ spec fn bills_matched(papers: [Paper]) -> Bool {
   }
 }
 
+// A reminder or a receipt that only repeats an amount has to do so in the same currency.
 spec fn in_one_currency(papers: [Paper]) -> Bool {
   every a in papers {
     every b in papers {
-      if is_counted(a)
-          and is_counted(b)
+      if (is_counted(a) or a.read_as is not none)
+          and (is_counted(b) or b.read_as is not none)
           and a.amount?.currency is some(x)
           and b.amount?.currency is some(y) {
         x == y
@@ -191,13 +193,12 @@ fn balance(papers: [Paper]) -> i128 {
 fn mixes_currencies(papers: [Paper]) -> Bool {
   claim result == not in_one_currency(papers)
 
-  first = papers.first_where(paper => counts(paper) and paper.amount?.currency is not none)
-    else return false
-  papers.any(paper => {
-    counts(paper)
-      and paper.amount?.currency is some(currency)
-      and first.amount?.currency != currency
-  })
+  first = papers.first_where(paper => currency_of(paper) is not none) else return false
+  papers.any(paper => currency_of(paper) is some(currency) and currency_of(first) != currency)
+}
+
+fn currency_of(paper: Paper) -> Currency? {
+  if counts(paper) or paper.read_as is not none { paper.amount?.currency } else { none }
 }
 
 fn years_of(papers: [Paper]) -> Years {
