@@ -1,10 +1,10 @@
 # Notes
 
 ## Open questions
-- **Should pairing look at what's already in the archive?** It doesn't, so in two cases a second
-  close can settle a bill that the first left open. A receipt that was taken to confirm another
-  month's payment of the same amount counts once that payment has gone. And once a reference is down
-  to one bill, an earlier part payment counts as its deposit.
+- **Should pairing look at what's already in the archive?** It doesn't. So paid bills stay if what's
+  open in their account would look settled without them, which can be a whole year's. And a paper
+  that's filed after a close isn't set against what has gone: a late receipt for an archived payment
+  counts as a new one.
 - **Can a reminder repeat a bill that was already paid?** Here it can, since the two often cross in
   the post. So a reminder for a bill that was never filed leaves unpaid, if an earlier bill of its
   account has the same amount.
@@ -19,6 +19,7 @@
 5. The date that a paper states decides its year, whatever its file time is.
 6. A closed year is read-only, and is laid out like my everyday folders.
 7. Looking at the plan changes nothing.
+8. Closing a year again, with nothing changed, takes nothing more.
 
 ## Other rules
 Reading
@@ -57,10 +58,13 @@ Pairing
 - A reminder that's dated more than a week before every bill of its amount has no bill, and stays.
 - Two payments or credits with the same date and amount may be one filed twice, so they stay.
 - A payment, credit or refund with no bill goes with its year. It stays if it mentions a bill, has a
-  reference that's no policy's, or has the title or the amount of an open bill. A receipt does the
+  reference that's no policy's, or has the title or the amount of an open bill or its reminder. A receipt does the
   same, though it may have any reference.
-- What comes before an account's first bill has no bill. It stays while any bill of the account is
-  open, and otherwise goes or stays as it would without them.
+- What comes before an account's first bill has no bill. While any bill of the account is open, money
+  among it keeps it all here. Otherwise it goes or stays as it would without those bills.
+- An account stays whole if what's open in it would look settled once the rest had gone, as when an
+  unpaid bill has a receipt for the amount of an earlier payment. A note that says `kind: payment` or
+  `kind: other` clears that up.
 - A policy is a matter by itself, so paid premiums leave while it runs.
 
 Filing

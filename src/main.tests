@@ -568,3 +568,33 @@ test "only a folder that's named for a year is a year in between" with scenarios
       == ["2020", "2023", "2026"]
   })
 }
+
+test "a receipt doesn't pay the next bill at a second close" with scenarios {
+  paths: [Str] = [
+    "2026-01-01 gas bill 50.00",
+    "2026-01-30 gas payment 50.00",
+    "2026-02-01 gas bill 50.00",
+    "2026-02-02 gas receipt 50.00",
+  ]
+
+  with_papers(paths, () => {
+    for _ in 0..2 {
+      expect run_command("close 2026 home old") == CommandResult {
+        stdout: """
+          Open, carried forward (4):
+            2026-01-01 gas bill 50.00: without it, what's open in its account would look settled
+            2026-01-30 gas payment 50.00: waits for 2026-01-01 gas bill 50.00
+            2026-02-01 gas bill 50.00: 50.00 is unpaid
+            2026-02-02 gas receipt 50.00: 50.00 is unpaid
+
+          2026 is closed.
+
+          """,
+      }
+    }
+
+    write_file("home/2026-02-02 gas receipt 50.00.txt", "kind: payment")
+    close()
+    expect files_in("home") == []
+  })
+}

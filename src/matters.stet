@@ -7,7 +7,7 @@ import ./verdicts { Matter }
 
 // What papers must have in common to be set against each other. A reference holds across folders,
 // since a payment is often filed under the bank. Without one, they need the same folder and title.
-type Account = reference(Text) | title(place: Text, title: Text)
+pub type Account = reference(Text) | title(place: Text, title: Text)
 
 const days_to_issue_a_bill = 7
 
@@ -66,10 +66,12 @@ fn is_contesting(paper: Paper) -> Bool {
 }
 
 // A policy is a matter by itself, so that its paid premiums needn't wait for it to end.
-fn account_of(paper: Paper) -> Account? {
+pub fn account_of(paper: Paper) -> Account? {
   if paper.kind is :policy { return none }
   if paper.references.first() is some(reference) { return :reference(reference) }
-  may_be_money = paper.is_money() or paper.hold is some(:unclear_kind | :unclear_note)
+  may_be_money = paper.is_money()
+    or paper.read_as is not none
+    or paper.hold is some(:unclear_kind | :unclear_note)
   if may_be_money { :title(paper.place, paper.title) } else { none }
 }
 
@@ -81,10 +83,9 @@ fn judge_account(take members: List<Paper>, edit matters: List<Matter>) -> List<
   while has_bill(members) {
     var judged = List<Matter>()
     for run in take settle(replace(edit members, [])) { judged.push(verdicts.judge(run)) }
-    is_only_start_open = judged[0].standing is :open(_)
-      and not has_bill(judged[0].papers)
-      and judged[1..].all(matter => matter.standing is :finished(_))
-    if not is_only_start_open {
+    is_start_free =
+      not has_bill(judged[0].papers) and judged[1..].all(matter => matter.standing is :finished(_))
+    if not is_start_free {
       matters.append(judged)
       return []
     }
@@ -117,12 +118,12 @@ fn settle(take members: List<Paper>) -> List<List<Paper>> {
 }
 
 // Bills come first. Of reminders for one amount the earliest is the bill, however they're listed.
-fn turn_to_count(paper: Paper) -> (Int, Int, Bool) {
+fn turn_to_count(paper: Paper) -> (Int, Int, Bool, List<Text>) {
   match paper.kind {
-    :bill => (0, 0, false)
+    :bill => (0, 0, false, [])
     :reminder if paper.period is some(period) =>
-      (2, period.first.day_number(), paper.amount is none)
-    else => (1, 0, false)
+      (2, period.first.day_number(), paper.amount is none, paper.files)
+    else => (1, 0, false, [])
   }
 }
 
@@ -236,7 +237,7 @@ fn OpenBills.among(matters: [Matter]) -> OpenBills {
   for matter in matters {
     if matter.standing is not :open(_) { continue }
     for paper in matter.papers {
-      if paper.kind is not :bill { continue }
+      if paper.kind is not :bill and paper.read_as != :reminder { continue }
       open.titles.add((paper.place, paper.title))
       if paper.amount is some(amount) { open.amounts.add(amount.cents) }
     }

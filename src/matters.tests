@@ -1,3 +1,4 @@
+import ./piles { Pile, names }
 import ./samples { paper }
 
 // For each paper in turn, whether closing 2026 takes it (+) or leaves it (-).
@@ -239,75 +240,19 @@ test "a payment before paid bills, and all beside it, fare as they would alone" 
   expect remaining(others + paid) == remaining(others)
 }
 
-test "a second close takes nothing, unless it pairs a bill anew" (entries: List<Entry>) {
-  all = List.filled_by(entries.size, at => paper(path_of(at, entries[at])))
-  second = gather(remaining(all)).filter(matter => matter.leaves(2026))
-
-  // Once paid bills have gone, a reference may be down to one bill, or an echo be on its own.
-  may_pair_anew = entries.any(entry => entry.has_reference or entry.kind is :receipt | :reminder)
-  expect second.is_empty()
-    or (may_pair_anew and second.any(matter => matter.papers.any(member => member.kind is :bill)))
-}
-
-// Most papers of a drawn pile are dated, clear and of one account, so that they meet.
-table Sort | kind: Kind {
-  bill     | :bill
-  paid     | :bill  // with a payment of its amount
-  payment  | :payment
-  receipt  | :receipt
-  reminder | :reminder
-  credit   | :credit
-  refund   | :refund
-  letter   | :other
-}
-
-table When  | text: Str {
-  january   | "2026-01-10"
-  march     | "2026-03-01"
-  a_week_on | "2026-03-08"
-  in_march  | "2026-03"
-  june      | "2026-06-20"
-  december  | "2026-12-15"
-  new_year  | "2027-01-05"
-}
-
-table Quirk  | note: Str {
-  kept       | "keep: yes"
-  unclear    | "ends: soon"
-  undated    | ""
-  no_amount  | ""
-  other_firm | ""
-  policy     | ""
-}
-
-data Item { sort: Sort, when: When, cents: Small }
-type Items = List<Item> where it.size <= 9
-type Quirks = List<(Size, Quirk)> where it.size <= 2
-data Pile { items: Items, quirks: Quirks, has_reference: Bool }
-
-fn Pile.papers(self) -> List<Paper> {
-  var all = List<Paper>()
-  for at, item in @items {
-    quirk = @quirks.first_where(one => one.0 % @items.size == at)?.1
-    about = if quirk == :other_firm { "roofer" } else if @has_reference { "gas #A" } else { "gas" }
-    date = if quirk == :undated { "" } else { item.when.text }
-    amount = if quirk == :no_amount { "" } else { "0.0{item.cents}" }
-    var kinds: List<Kind> = [if quirk == :policy { :policy } else { item.sort.kind }]
-    if item.sort is :paid { kinds.push(:payment) }
-    for kind in kinds {
-      name = "{date} {about} {amount}"
-      found = paper(name, "kind: {kind.name}\n{quirk?.note else ""}")
-      all.push(Paper { ..found, files: ["{name} {kind.name} ({at})"] })
-    }
+test "the order in which papers are listed doesn't decide what leaves" (pile: Pile, seed: u32) {
+  for all in (piles.from_seed(seed) + [pile]).map(one => one.papers()) {
+    expect names(remaining(all.reversed())) == names(remaining(all))
   }
-
-  all
 }
 
-fn names(all: [Paper]) -> List<Text> { all.flat_map(member => member.files).sorted() }
-
-test "the order in which papers are listed doesn't decide what leaves" (pile: Pile) {
-  all = pile.papers()
+test "nor does it decide which of two reminders that begin on one day is the bill" {
+  all = [
+    "2026-03 reminder 2.00",
+    "2026-03-01 reminder 2.00",
+    "2026-03-02 payment 2.00",
+    "2026-03-08 bill 1.00",
+  ].map(path => paper(path))
   expect names(remaining(all.reversed())) == names(remaining(all))
 }
 
@@ -330,8 +275,12 @@ test "undoing the pairing gives back each paper as it was read" (pile: Pile) {
 test "a reminder for a bill that was never filed isn't paid by a later bill's payment" {
   later = ["2026-06-08 gas bill 5.00", "2026-06-09 gas payment 5.00"]
   reminder = each("gas reminder 5.00", "gas reminder")
-  expect taken(["2026-05-31 {reminder}", later[0], later[1]]) == "-++"
-  expect taken(["2026-06-01 {reminder}", later[0], later[1]]) == "+++"
+  expect taken([each("2026-01-05", "2026-06-07") + " {reminder}", later[0], later[1]]) == "-++"
+}
+
+test "a reminder may be dated a week before the invoice that it repeats" {
+  expect taken(["2026-02-22 reminder #A1 80.00", bill, payment]) == "+++"
+  expect taken(["2026-02-21 reminder #A1 80.00", bill, payment]) == "---"
 }
 
 test "such a reminder keeps the bill that it's set against" {

@@ -1,7 +1,7 @@
 // What closing a year will do: which year folders get each paper, and which matters leave.
 import time { Year }
-import ./matters
 import ./papers { Paper }
+import ./remainders
 import ./verdicts { Matter }
 
 pub type Plan {
@@ -23,7 +23,7 @@ pub fn Plan.new(year: Year, take papers: List<Paper>, closed_years: [Year]) -> P
       == (closed_years.has(other) or any matter in result.matters { is_filed_under(matter, other) })
   }
 
-  all = matters.gather(papers)
+  all = remainders.gather(papers, year)
   var archived_years = Set.of(closed_years)
   for at, matter in all {
     invariant every other: Year {

@@ -1,0 +1,49 @@
+// Pairing doesn't look in the archive, so the next close only sees what this one leaves behind.
+// This keeps an account whole if that would settle a bill by mistake: a receipt would count once
+// the payment that it confirms had gone, or a stray payment pass for the last bill's deposit.
+import time { Year }
+import ./matters { Account, account_of }
+import ./papers { Paper }
+import ./verdicts { Matter }
+
+// Pairs the papers for a close of this year.
+pub fn gather(take all: List<Paper>, year: Year) -> List<Matter> {
+  var paired = matters.gather(all)
+  misread = misread_accounts(paired, year)
+  for edit matter in paired {
+    if matter.leaves(year)
+        and account_of(matter.papers[0]) is some(account)
+        and misread.has(account) {
+      matter = held_back(matter)
+    }
+  }
+
+  paired
+}
+
+// The accounts in which something that stays would fare better without the papers that leave.
+fn misread_accounts(paired: [Matter], year: Year) -> Set<Account> {
+  var staying = List<Paper>(), open = Set<List<Text>>()
+  for matter in paired {
+    if matter.leaves(year) { continue }
+    for paper in matter.papers {
+      staying.push(paper.unpaired())
+      if matter.standing is :open(_) { open.add(paper.files) }
+    }
+  }
+
+  var misread = Set<Account>()
+  for matter in matters.gather(staying) {
+    is_settled = matter.leaves(year)
+      or (matter.standing is not :open(_) and matter.papers.any(paper => open.has(paper.files)))
+    if is_settled and account_of(matter.papers[0]) is some(account) { misread.add(account) }
+  }
+
+  misread
+}
+
+fn held_back(matter: Matter) -> Matter {
+  var papers = copy matter.papers
+  papers[0].add_hold(:explains_rest)
+  verdicts.judge(papers)
+}

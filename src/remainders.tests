@@ -1,0 +1,112 @@
+import ./piles { Item, Pile, Small, Sort, When, names }
+import ./samples { paper }
+
+// The papers that closing 2026 leaves in the everyday folders.
+fn remaining(all: [Paper]) -> List<Paper> {
+  gone = gather(copy all, 2026).filter(matter => matter.leaves(2026))
+  all.filter(one => not gone.any(matter => matter.papers.any(other => other.files == one.files)))
+}
+
+fn expect_two_closes(all: [Paper]) {
+  left = remaining(all)
+  expect names(remaining(left)) == names(left)
+
+  // Nothing is held back unless a close of what would have stayed, now or later, settles a bill.
+  stays = matters.gather(copy all).filter(matter => not matter.leaves(2026))
+  unpaired = stays.flat_map(matter => matter.papers.map(one => one.unpaired()))
+  if names(left) == names(unpaired) { return }
+  expect [2026, 2027].any(year => taken_by(year, matters.gather(copy unpaired))
+    .any(name => { not taken_by(year, stays).has(name) }))
+}
+
+fn taken_by(year: Year, paired: [Matter]) -> List<Text> {
+  names(paired.filter(matter => matter.leaves(year)).flat_map(matter => matter.papers))
+}
+
+test "a second close takes nothing" (pile: Pile) { expect_two_closes(pile.papers()) }
+
+test "nor does it from a larger pile" (seed: u32) {
+  for pile in piles.from_seed(seed) { expect_two_closes(pile.papers()) }
+}
+
+// A drawn pile seldom has the few papers in a row that it takes, so this tries them all.
+test "nor does it after any four steps in an account" {
+  set_time_limit(120s)
+  steps: [(Sort, Small)] = [
+    (:paid, 1),
+    (:bill, 1),
+    (:bill, 2),
+    (:payment, 1),
+    (:receipt, 1),
+    (:reminder, 1),
+    (:refund, 1),
+  ]
+  dates: [When] = [:january, :march, :june, each(:december, :new_year)]
+  items = dates.map(when => {
+    (sort, cents) = each(steps)
+    Item { sort, when, cents }
+  })
+
+  expect_two_closes(Pile { items, quirks: [], has_reference: each(true, false) }.papers())
+}
+
+// How many of these leave, when all of them have one reference.
+fn gone(paths: [Str]) -> Int {
+  paths.size - remaining(paths.map(path => paper("{path} #A"))).size
+}
+
+const bill = "2026-01-01 bill 50.00"
+const payment = "2026-01-09 payment 50.00"
+
+test "a paid bill stays while the receipt for its payment could pay the next" {
+  expect gone([
+    bill,
+    payment,
+    "2026-02-01 bill 50.00",
+    each("2026", "2027") + "-02-03 receipt 50.00",
+  ]) == 0
+  expect gone([bill, payment, "2026-02-01 bill 70.00", "2026-02-03 receipt 50.00"]) == 2
+  expect gone([bill, payment, "2026-02-01 bill 50.00", "2026-01-10 receipt 50.00"]) == 3
+}
+
+test "a paid bill stays while a stray payment could pass for the next one's deposit" {
+  (stray, next) = ("2025-11-01 payment 30.00", "2026-02-01 bill 80.00")
+  expect gone([stray, bill, payment, next, "2026-02-09 payment 50.00"]) == 0
+  expect gone([stray, bill, payment, next]) == 2
+}
+
+fn expect_one_close_enough(paths: [Str]) { expect_two_closes(paths.map(path => paper(path))) }
+
+// Longer searches found each of these.
+test "what comes before the first bill doesn't wait for a second close" {
+  paid = [
+    "2026-06 bill #A 1.00",
+    "2026-06 payment #A 1.00",
+    "2026-07 bill #A 1.00",
+    "2026-07 payment #A 1.00",
+  ]
+  expect_one_close_enough(
+    ["2026-01 receipt #A 1.00", "2026-02 receipt #A 2.00", "2026-03 roofer bill 1.00"] + paid
+  )
+  expect_one_close_enough(["2026-01 letter #A", "2026-02 letter #A due 2027-01"] + paid)
+  expect_one_close_enough([
+    "2026-01 reminder 1.00",
+    "2026-03 payment 1.00",
+    "2026-06 bill 1.00",
+    "2026-06 payment 1.00",
+    "2026-12 bill 2.00",
+  ])
+}
+
+test "a payment stays with an unpaid reminder of its amount at both closes" {
+  expect_one_close_enough([
+    "2026-01 reminder #A 2.00",
+    "2026-02 payment #A 4.00",
+    "2026-03 reminder #A 1.00",
+    "2026-06 bill #A 2.00",
+    "2026-06 payment #A 2.00",
+    "2026-12 roofer payment 1.00",
+    "2027-01 bill #A 1.00",
+    "2027-01 payment #A 1.00",
+  ])
+}
