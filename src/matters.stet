@@ -69,9 +69,7 @@ fn is_contesting(paper: Paper) -> Bool {
 pub fn account_of(paper: Paper) -> Account? {
   if paper.kind is :policy { return none }
   if paper.references.first() is some(reference) { return :reference(reference) }
-  may_be_money = paper.is_money()
-    or paper.read_as is not none
-    or paper.hold is some(:unclear_kind | :unclear_note)
+  may_be_money = paper.is_money() or paper.read_as is not none or paper.is_unclear
   if may_be_money { :title(paper.place, paper.title) } else { none }
 }
 
@@ -106,6 +104,7 @@ fn settle(take members: List<Paper>) -> List<List<Paper>> {
   is_clear = members.all(paper => {
     paper.period is not none
       and paper.hold is none | some(:kept)
+      and not paper.is_unclear
       and (paper.amount is not none or not verdicts.counts(paper))
   })
 

@@ -300,3 +300,12 @@ test "an undated letter with two references keeps both accounts open" {
   expect taken([bill, payment, each("letter #A1 #B", "letter #B #A1")]) == "---"
   expect taken([bill, payment, "policy #B #A1"]) == "++-"
 }
+
+test "an unclear paper keeps its whole account open, even if its note says to keep it" {
+  about = each("#A1", "gas")
+  (odd, note) = each(("payment bounced", "keep: yes"), ("", "keep: yes\nkind: bounced"))
+  all = ["03-01 bill", "03-09 payment", "04-01 bill", "04-09 payment"].map(
+    name => paper("2026-{name} {about} 5.00")
+  ) + [paper("2026-04-12 {odd} {about}", note)]
+  expect remaining(all) == all
+}

@@ -39,6 +39,7 @@ pub data Paper {
   references: List<Text> = [],
   amount: Amount? = none,
   hold: Hold? = none,
+  is_unclear: Bool = false,  // its kind or its note is, whichever hold is reported
 }
 
 pub fn is_note(name: Str) -> Bool {
@@ -95,6 +96,7 @@ pub fn describe(folder: Str, stem: Str, names: [Text], note: Note) -> Paper {
   if note.is_unclear { paper.add_hold(:unclear_note) }
   kind = paper.find_kind(folder, named, note)
   if kind is some(clear) { paper.kind = clear } else { paper.add_hold(:unclear_kind) }
+  paper.is_unclear = kind is none or note.is_unclear
   paper.find_period(named, note)
 
   // A bill stays until it's paid, but only its due date can keep an ordinary paper at hand.
