@@ -2,6 +2,7 @@
 import time
 import ./kinds { Kind }
 import ./money { Cents }
+import ./pairing_terms { are_same, only_held, pointwise, times, times_among, times_in }
 import ./papers { Paper, Period }
 import ./verdicts { Matter }
 
@@ -11,51 +12,135 @@ pub type Account = reference(Text) | title(place: Text, title: Text)
 
 const days_to_issue_a_bill = 7
 
-// Returns every paper in exactly one matter.
 pub fn gather(take all: List<Paper>) -> List<Matter> {
+  // Each paper is in exactly one matter, with its dates, its amount and all else as they were read.
+  claim every found: Paper { times_in(result, found) == times(old all, found) }
+
   policies = Set.of(all.filter(paper => paper.kind is :policy).flat_map(paper => paper.references))
   contested = Set.of(all.filter(paper => is_contesting(paper)).flat_map(paper => paper.references))
-
-  var accounts = Map<Account, List<Paper>>(), loose = List<Paper>()
-  for paper in take all {
-    match account_of(paper) {
-      some(account) => accounts.get_or_insert(account, []).push(paper)
-      none => loose.push(paper)
+  (accounts, strays) = by_account(all)
+  spec (groups, single) = (accounts, strays)
+  var matters = List<Matter>(), early = List<List<Paper>>(), loose = strays
+  for at, members in take accounts {
+    invariant every found: Paper {
+      times_in(matters, found) + times_among(early, found) + times(loose, found)
+        == times(single, found) + times_among(groups[..at], found)
     }
-  }
 
-  var matters = List<Matter>(), early = List<List<Paper>>()
-  for _, edit members in accounts {
     if not has_bill(members) {
-      loose.append(replace(edit members, []))
+      loose.append(members)
       continue
     }
 
-    for edit paper in members {
-      if paper.references.any(reference => contested.has(reference)) { paper.add_hold(:contested) }
-    }
-
-    early.push(judge_account(replace(edit members, []), edit matters))
+    (judged, start) = judge_account(with_contested_held(members, contested))
+    matters.append(judged)
+    early.push(start)
   }
 
   open_bills = OpenBills.among(matters)
+  matters.append(judge_early(early, policies, open_bills))
+  matters.append(judge_loose(loose, policies, open_bills))
+  matters
+}
+
+// Returns the papers of each account, and those that have none.
+fn by_account(take all: List<Paper>) -> (List<List<Paper>>, List<Paper>) {
+  claim every found: Paper {
+    times_among(result.0, found) + times(result.1, found) == times(old all, found)
+  }
+
+  var accounts = List<List<Paper>>(), positions = Map<Account, Size>(), strays = List<Paper>()
+  for done, paper in take all {
+    invariant every found: Paper {
+      times_among(accounts, found) + times(strays, found) == times((old all)[..done], found)
+    }
+
+    account = account_of(paper) else {
+      strays.push(paper)
+      continue
+    }
+
+    at = positions.get_or_insert(account, accounts.size)
+    if at == accounts.size { accounts.push([paper]) } else { accounts[at].push(paper) }
+  }
+
+  (accounts, strays)
+}
+
+fn with_contested_held(take members: List<Paper>, contested: Set<Text>) -> List<Paper> {
+  claim only_held(result, old members) and are_same(result, old members)
+
+  for edit paper in members {
+    if paper.references.any(reference => contested.has(reference)) { paper.add_hold(:contested) }
+  }
+
+  proof pointwise(members, old members)
+  members
+}
+
+// A paper that has no bill is a matter by itself.
+fn judge_loose(
+  take loose: List<Paper>,
+  policies: Set<Text>,
+  open_bills: OpenBills,
+) -> List<Matter> {
+  claim every found: Paper { times_in(result, found) == times(old loose, found) }
+
   for edit paper in loose {
     if needs_bill(paper, policies) { paper.add_hold(:no_bill) }
     if open_bills.may_own(paper) { paper.add_hold(:like_open_bill) }
   }
 
-  // What came before an account's bills stays for the same causes as a loose paper.
-  for edit run in early {
-    for edit paper in run {
-      if needs_bill(paper, policies) or open_bills.may_own(paper) { paper.add_hold(:no_bill) }
+  proof pointwise(loose, old loose)
+  judge_each(loose)
+}
+
+// What came before an account's bills stays for the same causes as a loose paper.
+fn judge_early(
+  take early: List<List<Paper>>,
+  policies: Set<Text>,
+  open_bills: OpenBills,
+) -> List<Matter> {
+  claim every found: Paper { times_in(result, found) == times_among(old early, found) }
+
+  var matters = List<Matter>()
+  for at, run in take early {
+    invariant every found: Paper {
+      times_in(matters, found) == times_among((old early)[..at], found)
     }
 
-    held = run.filter(paper => paper.hold is not none)
-    if not held.is_empty() { matters.push(verdicts.judge(held)) }
-    loose.append(run.filter(paper => paper.hold is none))
+    matters.append(judge_start(run, policies, open_bills))
   }
 
-  for paper in take loose { matters.push(verdicts.judge([paper])) }
+  matters
+}
+
+fn judge_start(take run: List<Paper>, policies: Set<Text>, open_bills: OpenBills) -> List<Matter> {
+  claim every found: Paper { times_in(result, found) == times(old run, found) }
+
+  for edit paper in run {
+    if needs_bill(paper, policies) or open_bills.may_own(paper) { paper.add_hold(:no_bill) }
+  }
+
+  proof pointwise(run, old run)
+  held = run.filter(paper => paper.hold is not none)
+  free = run.filter(paper => paper.hold is none)
+  prove every found: Paper { times(held, found) + times(free, found) == times(run, found) }
+  var matters = judge_each(free)
+  if not held.is_empty() { matters.push(verdicts.judge(held)) }
+  matters
+}
+
+fn judge_each(take papers: List<Paper>) -> List<Matter> {
+  claim every found: Paper { times_in(result, found) == times(old papers, found) }
+
+  var matters = List<Matter>()
+  for at, paper in take papers {
+    invariant every found: Paper { times_in(matters, found) == times((old papers)[..at], found) }
+
+    matters.push(verdicts.judge([paper]))
+  }
+
   matters
 }
 
@@ -75,29 +160,47 @@ pub fn account_of(paper: Paper) -> Account? {
 
 fn has_bill(members: [Paper]) -> Bool { members.any(paper => paper.kind is :bill | :reminder) }
 
-// Adds an account's matters. Bills that are all finished don't hold back what came before them, so
-// that's taken as it was read, as the next close would find it, and returned if it has no bill.
-fn judge_account(take members: List<Paper>, edit matters: List<Matter>) -> List<Paper> {
-  while has_bill(members) {
-    var judged = List<Matter>()
-    for run in take settle(replace(edit members, [])) { judged.push(verdicts.judge(run)) }
-    is_start_free =
-      not has_bill(judged[0].papers) and judged[1..].all(matter => matter.standing is :finished(_))
-    if not is_start_free {
-      matters.append(judged)
-      return []
-    }
-
-    members = judged.remove(0).papers.map(paper => paper.unpaired())
-    matters.append(judged)
+// Returns an account's matters. Bills that are all finished don't hold back what came before them,
+// so that's taken as it was read, as the next close would find it, and returned if it has no bill.
+fn judge_account(take members: List<Paper>) -> (List<Matter>, List<Paper>) {
+  claim every found: Paper {
+    times_in(result.0, found) + times(result.1, found) == times(old members, found)
   }
 
-  members
+  if not has_bill(members) { return ([], members) }
+  var judged = judge_runs(settle(members))
+  is_start_free =
+    not has_bill(judged[0].papers) and judged[1..].all(matter => matter.standing is :finished(_))
+  if not is_start_free { return (judged, []) }
+
+  first = judged.remove(0)
+  start = first.papers.map(paper => paper.unpaired())
+  proof pointwise(start, first.papers)
+  (earlier, rest) = judge_account(start)
+  judged.append(earlier)
+  (judged, rest)
+}
+
+fn judge_runs(take runs: List<List<Paper>>) -> List<Matter> {
+  claim every found: Paper { times_in(result, found) == times_among(old runs, found) }
+
+  var matters = List<Matter>()
+  for at, run in take runs {
+    invariant every found: Paper {
+      times_in(matters, found) == times_among((old runs)[..at], found)
+    }
+
+    matters.push(verdicts.judge(run))
+  }
+
+  matters
 }
 
 // Divides an account that has a bill into matters, so that one unpaid month doesn't hold back the
 // paid ones before it.
 fn settle(take members: List<Paper>) -> List<List<Paper>> {
+  claim every found: Paper { times_among(result, found) == times(old members, found) }
+
   members.sort_by(paper => turn_to_count(paper))
   count_unless_echo(edit members, :reminder, :bill)
   count_unless_echo(edit members, :receipt, :payment)
@@ -113,6 +216,7 @@ fn settle(take members: List<Paper>) -> List<List<Paper>> {
   hold_early_reminders(edit members)
   if is_one_invoice(members) { return [members] }
   members.sort_by(paper => (place_in_time(paper), paper.kind is not :bill))
+  hold_before_first_bill(edit members)
   split_at_bills(members)
 }
 
@@ -129,6 +233,8 @@ fn turn_to_count(paper: Paper) -> (Int, Int, Bool, List<Text>) {
 // A receipt for the amount of a payment only confirms it, and a reminder only repeats its bill.
 // Any other counts as a payment or a bill in its own right.
 fn count_unless_echo(edit members: [Paper], echo: Kind, original: Kind) {
+  claim are_same(members, old members)
+
   var amounts =
     Set.of(members.filter(paper => paper.kind == original).map(paper => paper.amount?.cents))
 
@@ -141,10 +247,14 @@ fn count_unless_echo(edit members: [Paper], echo: Kind, original: Kind) {
     // Two receipts for the same amount are two payments, but two reminders are one bill.
     if echo is :reminder { amounts.add(cents) }
   }
+
+  proof pointwise(members, old members)
 }
 
 // A payment that's filed in two folders mustn't pay off twice as much.
 fn hold_twins(edit members: [Paper]) {
+  claim only_held(members, old members) and are_same(members, old members)
+
   var seen = Set<(Kind, Period?, Cents?)>()
   for edit paper in members {
     if paper.kind is not :payment | :credit { continue }
@@ -152,10 +262,14 @@ fn hold_twins(edit members: [Paper]) {
     if seen.has(key) { paper.add_hold(:twin) }
     seen.add(key)
   }
+
+  proof pointwise(members, old members)
 }
 
 // A reminder can't repeat a bill that's issued well after it, so its own bill was never filed.
 fn hold_early_reminders(edit members: [Paper]) {
+  claim only_held(members, old members) and are_same(members, old members)
+
   if not members.any(paper => paper.read_as == :reminder) { return }
   billed = first_billed(members)
   for edit paper in members {
@@ -164,6 +278,8 @@ fn hold_early_reminders(edit members: [Paper]) {
       and time.days_between(place_in_time(paper), day) <= days_to_issue_a_bill
     if not is_in_time { paper.add_hold(:no_bill) }
   }
+
+  proof pointwise(members, old members)
 }
 
 // The day on which each amount was first billed. None stands for any amount.
@@ -198,18 +314,29 @@ fn place_in_time(paper: Paper) -> time.Date {
   if paper.kind is :bill { period.first } else { period.last }
 }
 
+fn hold_before_first_bill(edit members: [Paper]) {
+  claim only_held(members, old members) and are_same(members, old members)
+
+  for edit paper in members {
+    if paper.kind is :bill { break }
+    if verdicts.counts(paper) { paper.add_hold(:no_bill) }
+  }
+
+  proof pointwise(members, old members)
+}
+
 // `members` are in order of date. A bill starts a new run unless an earlier one is still unpaid. So
 // an extra payment never pays for a later bill, since it may be for one that wasn't filed.
 fn split_at_bills(take members: List<Paper>) -> List<List<Paper>> {
-  var runs = List<List<Paper>>(), run = List<Paper>(), owed: i128 = 0, is_billed = false
-  for paper in take members {
-    if paper.kind is :bill and not (is_billed and owed > 0) {
-      if not is_billed {
-        for edit earlier in run {
-          if verdicts.counts(earlier) { earlier.add_hold(:no_bill) }
-        }
-      }
+  claim every found: Paper { times_among(result, found) == times(old members, found) }
 
+  var runs = List<List<Paper>>(), run = List<Paper>(), owed: i128 = 0, is_billed = false
+  for at, paper in take members {
+    invariant every found: Paper {
+      times_among(runs, found) + times(run, found) == times((old members)[..at], found)
+    }
+
+    if paper.kind is :bill and not (is_billed and owed > 0) {
       if not run.is_empty() { runs.push(replace(edit run, [])) }
       (owed, is_billed) = (0, true)
     }

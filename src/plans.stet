@@ -1,5 +1,6 @@
 // What closing a year will do: which year folders get each paper, and which matters leave.
 import time { Year }
+import ./pairing_terms { times, times_in }
 import ./papers { Paper }
 import ./remainders
 import ./verdicts { Matter }
@@ -18,6 +19,7 @@ pub type Plan {
 // `closed_years` are those that the archive already has.
 pub fn Plan.new(year: Year, take papers: List<Paper>, closed_years: [Year]) -> Plan {
   claim result.year == year
+  claim every found: Paper { times_in(result.matters, found) == times(old papers, found) }
   claim every other: Year {
     result.archived_years.has(other)
       == (closed_years.has(other) or any matter in result.matters { is_filed_under(matter, other) })
