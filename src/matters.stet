@@ -2,7 +2,11 @@
 import time
 import ./kinds { Kind }
 import ./money { Cents }
-import ./pairing_terms { are_same, only_held, pointwise, times, times_among, times_in }
+import ./pairing_terms {
+  account, are_counted, are_same, are_unpaired, are_well_paired, confirms, counts_fairly,
+  has_amount_of, have_no_bill, in_one_account, includes, includes_all, is_only_held, is_well_paired,
+  only_held, paired_among_more, pointwise, same_include, times, times_among, times_in,
+}
 import ./papers { Paper, Period }
 import ./verdicts { Matter }
 
@@ -13,8 +17,13 @@ pub type Account = reference(Text) | title(place: Text, title: Text)
 const days_to_issue_a_bill = 7
 
 pub fn gather(take all: List<Paper>) -> List<Matter> {
+  require all.all(paper => paper.read_as is none)
+
   // Each paper is in exactly one matter, with its dates, its amount and all else as they were read.
   claim every found: Paper { times_in(result, found) == times(old all, found) }
+
+  // No matter mixes accounts, and every bill, payment, credit and refund counts as what it is.
+  claim are_well_paired(result, old all)
 
   policies = Set.of(all.filter(paper => paper.kind is :policy).flat_map(paper => paper.references))
   contested = Set.of(all.filter(paper => is_contesting(paper)).flat_map(paper => paper.references))
@@ -27,27 +36,42 @@ pub fn gather(take all: List<Paper>) -> List<Matter> {
         == times(single, found) + times_among(groups[..at], found)
     }
 
+    invariant are_well_paired(matters, old all) and have_no_bill(loose)
+    invariant every run in early { have_no_bill(run) and in_one_account(run) }
+
     if not has_bill(members) {
       loose.append(members)
       continue
     }
 
-    (judged, start) = judge_account(with_contested_held(members, contested))
+    marked = with_contested_held(members, contested)
+    spec whole = marked
+    prove includes_all(old all, whole)
+    (judged, start) = judge_account(marked)
+    proof paired_among_more(judged, whole, old all)
     matters.append(judged)
     early.push(start)
   }
 
   open_bills = OpenBills.among(matters)
-  matters.append(judge_early(early, policies, open_bills))
-  matters.append(judge_loose(loose, policies, open_bills))
+  unbilled = judge_early(early, policies, open_bills) + judge_loose(loose, policies, open_bills)
+  proof paired_among_more(unbilled, [], old all)
+  matters.append(unbilled)
   matters
 }
 
 // Returns the papers of each account, and those that have none.
 fn by_account(take all: List<Paper>) -> (List<List<Paper>>, List<Paper>) {
+  proved require are_unpaired(all)
   claim every found: Paper {
     times_among(result.0, found) + times(result.1, found) == times(old all, found)
   }
+
+  claim every members in result.0 {
+    in_one_account(members) and every paper in members { (old all).has(paper) }
+  }
+
+  claim every paper in result.1 { account_of(paper) is none and (old all).has(paper) }
 
   var accounts = List<List<Paper>>(), positions = Map<Account, Size>(), strays = List<Paper>()
   for done, paper in take all {
@@ -55,12 +79,21 @@ fn by_account(take all: List<Paper>) -> (List<List<Paper>>, List<Paper>) {
       times_among(accounts, found) + times(strays, found) == times((old all)[..done], found)
     }
 
-    account = account_of(paper) else {
+    invariant every one in strays { account_of(one) is none and (old all).has(one) }
+    invariant every other, at in positions {
+      at < accounts.size and accounts[at].size > 0 and account(accounts[at][0]) == other
+    }
+
+    invariant every members in accounts {
+      in_one_account(members) and every one in members { (old all).has(one) }
+    }
+
+    key = account_of(paper) else {
       strays.push(paper)
       continue
     }
 
-    at = positions.get_or_insert(account, accounts.size)
+    at = positions.get_or_insert(key, accounts.size)
     if at == accounts.size { accounts.push([paper]) } else { accounts[at].push(paper) }
   }
 
@@ -84,7 +117,9 @@ fn judge_loose(
   policies: Set<Text>,
   open_bills: OpenBills,
 ) -> List<Matter> {
+  proved require have_no_bill(loose)
   claim every found: Paper { times_in(result, found) == times(old loose, found) }
+  claim are_well_paired(result, [])
 
   for edit paper in loose {
     if needs_bill(paper, policies) { paper.add_hold(:no_bill) }
@@ -101,7 +136,9 @@ fn judge_early(
   policies: Set<Text>,
   open_bills: OpenBills,
 ) -> List<Matter> {
+  proved require every run in early { have_no_bill(run) and in_one_account(run) }
   claim every found: Paper { times_in(result, found) == times_among(old early, found) }
+  claim are_well_paired(result, [])
 
   var matters = List<Matter>()
   for at, run in take early {
@@ -116,7 +153,9 @@ fn judge_early(
 }
 
 fn judge_start(take run: List<Paper>, policies: Set<Text>, open_bills: OpenBills) -> List<Matter> {
+  proved require have_no_bill(run) and in_one_account(run)
   claim every found: Paper { times_in(result, found) == times(old run, found) }
+  claim are_well_paired(result, [])
 
   for edit paper in run {
     if needs_bill(paper, policies) or open_bills.may_own(paper) { paper.add_hold(:no_bill) }
@@ -126,13 +165,19 @@ fn judge_start(take run: List<Paper>, policies: Set<Text>, open_bills: OpenBills
   held = run.filter(paper => paper.hold is not none)
   free = run.filter(paper => paper.hold is none)
   prove every found: Paper { times(held, found) + times(free, found) == times(run, found) }
+  prove every at, paper in run { account(paper) == account((old run)[at]) }
+  prove in_one_account(run) and have_no_bill(run)
+  prove every paper in held { run.has(paper) }
+  prove in_one_account(held) and have_no_bill(held)
   var matters = judge_each(free)
   if not held.is_empty() { matters.push(verdicts.judge(held)) }
   matters
 }
 
 fn judge_each(take papers: List<Paper>) -> List<Matter> {
+  proved require have_no_bill(papers)
   claim every found: Paper { times_in(result, found) == times(old papers, found) }
+  claim are_well_paired(result, [])
 
   var matters = List<Matter>()
   for at, paper in take papers {
@@ -152,6 +197,8 @@ fn is_contesting(paper: Paper) -> Bool {
 
 // A policy is a matter by itself, so that its paid premiums needn't wait for it to end.
 pub fn account_of(paper: Paper) -> Account? {
+  claim if paper.read_as is none { result == account(paper) }
+
   if paper.kind is :policy { return none }
   if paper.references.first() is some(reference) { return :reference(reference) }
   may_be_money = paper.is_money() or paper.read_as is not none or paper.is_unclear
@@ -163,9 +210,13 @@ fn has_bill(members: [Paper]) -> Bool { members.any(paper => paper.kind is :bill
 // Returns an account's matters. Bills that are all finished don't hold back what came before them,
 // so that's taken as it was read, as the next close would find it, and returned if it has no bill.
 fn judge_account(take members: List<Paper>) -> (List<Matter>, List<Paper>) {
+  proved require are_unpaired(members) and in_one_account(members)
   claim every found: Paper {
     times_in(result.0, found) + times(result.1, found) == times(old members, found)
   }
+
+  claim are_well_paired(result.0, old members)
+  claim have_no_bill(result.1) and in_one_account(result.1)
 
   if not has_bill(members) { return ([], members) }
   var judged = judge_runs(settle(members))
@@ -176,13 +227,18 @@ fn judge_account(take members: List<Paper>) -> (List<Matter>, List<Paper>) {
   first = judged.remove(0)
   start = first.papers.map(paper => paper.unpaired())
   proof pointwise(start, first.papers)
+  spec before = start
+  proof same_include(start, old members)
   (earlier, rest) = judge_account(start)
+  proof paired_among_more(earlier, before, old members)
   judged.append(earlier)
   (judged, rest)
 }
 
 fn judge_runs(take runs: List<List<Paper>>) -> List<Matter> {
   claim every found: Paper { times_in(result, found) == times_among(old runs, found) }
+  claim result.size == (old runs).size
+    and every at, matter in result { matter.papers == (old runs)[at] }
 
   var matters = List<Matter>()
   for at, run in take runs {
@@ -199,11 +255,11 @@ fn judge_runs(take runs: List<List<Paper>>) -> List<Matter> {
 // Divides an account that has a bill into matters, so that one unpaid month doesn't hold back the
 // paid ones before it.
 fn settle(take members: List<Paper>) -> List<List<Paper>> {
+  proved require are_unpaired(members) and in_one_account(members)
   claim every found: Paper { times_among(result, found) == times(old members, found) }
+  claim every run in result { is_well_paired(run, old members) }
 
-  members.sort_by(paper => turn_to_count(paper))
-  count_unless_echo(edit members, :reminder, :bill)
-  count_unless_echo(edit members, :receipt, :payment)
+  count_echoes(edit members)
   is_clear = members.all(paper => {
     paper.period is not none
       and paper.hold is none | some(:kept)
@@ -212,12 +268,39 @@ fn settle(take members: List<Paper>) -> List<List<Paper>> {
   })
 
   hold_twins(edit members)
-  if not is_clear { return [members] }
-  hold_early_reminders(edit members)
-  if is_one_invoice(members) { return [members] }
+  if is_clear { hold_early_reminders(edit members) }
+  prove are_counted(members, old members)
+  spec counted = members
+  runs: List<List<Paper>> = if not is_clear or is_one_invoice(members) {
+    [members]
+  } else {
+    in_runs(members)
+  }
+
+  proof same_include(counted, old members)
+  runs
+}
+
+fn in_runs(take members: List<Paper>) -> List<List<Paper>> {
+  claim every found: Paper { times_among(result, found) == times(old members, found) }
+  claim every run in result {
+    every paper in run {
+      any before in old members { is_only_held(paper, before) }
+    }
+  }
+
   members.sort_by(paper => (place_in_time(paper), paper.kind is not :bill))
   hold_before_first_bill(edit members)
   split_at_bills(members)
+}
+
+fn count_echoes(edit members: [Paper]) {
+  proved require are_unpaired(members) and in_one_account(members)
+  claim are_same(members, old members) and are_counted(members, old members)
+
+  members.sort_by(paper => turn_to_count(paper))
+  count_reminders(edit members)
+  count_receipts(edit members)
 }
 
 // Bills come first. Of reminders for one amount the earliest is the bill, however they're listed.
@@ -230,25 +313,67 @@ fn turn_to_count(paper: Paper) -> (Int, Int, Bool, List<Text>) {
   }
 }
 
-// A receipt for the amount of a payment only confirms it, and a reminder only repeats its bill.
-// Any other counts as a payment or a bill in its own right.
-fn count_unless_echo(edit members: [Paper], echo: Kind, original: Kind) {
+// A reminder for the amount of a bill only repeats it. Any other is a bill, though two are one.
+fn count_reminders(edit members: [Paper]) {
+  proved require are_unpaired(members)
   claim are_same(members, old members)
+  claim every at, before in old members {
+    if before.kind == :reminder {
+      members[at] == Paper { ..before, read_as: :reminder, kind: members[at].kind }
+        and members[at].kind is :bill | :other
+    } else {
+      members[at] == before
+    }
+  }
 
-  var amounts =
-    Set.of(members.filter(paper => paper.kind == original).map(paper => paper.amount?.cents))
-
+  var billed = amounts_of(members, :bill)
   for edit paper in members {
-    if paper.kind != echo { continue }
-    cents = paper.amount?.cents
-    is_echo = amounts.has(cents) or (cents is none and not amounts.is_empty())
-    paper.count_as(if is_echo { :other } else { original })
-
-    // Two receipts for the same amount are two payments, but two reminders are one bill.
-    if echo is :reminder { amounts.add(cents) }
+    if paper.kind is not :reminder { continue }
+    paper.count_as(if repeats(paper, billed) { :other } else { :bill })
+    billed.add(paper.amount?.cents)
   }
 
   proof pointwise(members, old members)
+}
+
+// A receipt for the amount of a payment only confirms it. Any other is a payment, and two are two.
+fn count_receipts(edit members: [Paper]) {
+  proved require every paper in members {
+    if paper.kind == :receipt { paper.read_as is none }
+  }
+
+  claim are_same(members, old members)
+  claim every at, before in old members {
+    if before.kind == :receipt {
+      is_echo = has_amount_of(old members, :payment, before)
+      members[at]
+        == Paper { ..before, read_as: :receipt, kind: if is_echo { :other } else { :payment } }
+    } else {
+      members[at] == before
+    }
+  }
+
+  paid = amounts_of(members, :payment)
+  for edit paper in members {
+    if paper.kind is :receipt {
+      paper.count_as(if repeats(paper, paid) { :other } else { :payment })
+    }
+  }
+
+  proof pointwise(members, old members)
+}
+
+fn amounts_of(members: [Paper], kind: Kind) -> Set<Cents?> {
+  claim every paper: Paper {
+    repeats(paper, result) == has_amount_of(members, kind, paper)
+  }
+
+  Set.of(members.filter(paper => paper.kind == kind).map(paper => paper.amount?.cents))
+}
+
+// One that gives no amount repeats any.
+fn repeats(paper: Paper, amounts: Set<Cents?>) -> Bool {
+  amounts.has(paper.amount?.cents) or (paper.amount is none and not amounts.is_empty())
 }
 
 // A payment that's filed in two folders mustn't pay off twice as much.
@@ -329,6 +454,9 @@ fn hold_before_first_bill(edit members: [Paper]) {
 // an extra payment never pays for a later bill, since it may be for one that wasn't filed.
 fn split_at_bills(take members: List<Paper>) -> List<List<Paper>> {
   claim every found: Paper { times_among(result, found) == times(old members, found) }
+  claim every run in result {
+    every paper in run { (old members).has(paper) }
+  }
 
   var runs = List<List<Paper>>(), run = List<Paper>(), owed: i128 = 0, is_billed = false
   for at, paper in take members {

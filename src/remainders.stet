@@ -3,13 +3,14 @@
 // the payment that it confirms had gone, or a stray payment pass for the last bill's deposit.
 import time { Year }
 import ./matters { Account, account_of }
-import ./pairing_terms { only_held, pointwise, times, times_in }
+import ./pairing_terms { are_well_paired, is_well_paired, only_held, pointwise, times, times_in }
 import ./papers { Paper }
 import ./verdicts { Matter }
 
 // Pairs the papers for a close of this year.
 pub fn gather(take all: List<Paper>, year: Year) -> List<Matter> {
   claim every found: Paper { times_in(result, found) == times(old all, found) }
+  claim are_well_paired(result, old all)
 
   var paired = matters.gather(all)
   misread = misread_accounts(paired, year)
@@ -48,6 +49,9 @@ fn misread_accounts(paired: [Matter], year: Year) -> Set<Account> {
 fn held_back(matter: Matter) -> Matter {
   claim only_held(result.papers, matter.papers) and result.standing is :open(_)
   claim every found: Paper { times(result.papers, found) == times(matter.papers, found) }
+  claim every all: List<Paper> {
+    if is_well_paired(matter.papers, all) { is_well_paired(result.papers, all) }
+  }
 
   var papers = copy matter.papers
   papers[0].add_hold(:explains_rest)
