@@ -3,9 +3,12 @@ import time
 import ./kinds { Kind }
 import ./money { Cents }
 import ./pairing_terms {
-  account, are_counted, are_same, are_unpaired, are_well_paired, confirms, counts_fairly,
-  has_amount_of, have_no_bill, in_one_account, includes, includes_all, is_only_held, is_well_paired,
-  only_held, paired_among_more, pointwise, same_include, times, times_among, times_in,
+  are_in_order, are_well_placed, has_counted_bill, is_ranked, is_run_of, is_well_placed,
+  is_whole_account, placed_among_all, placed_among_later, placed_among_same, precede_bills, rank,
+  run_of_same, slice_is_run, some_precede_bills, unbilled_are_placed, account, are_counted,
+  are_same, are_unpaired, are_well_paired, confirms, counts_fairly, has_amount_of, have_no_bill,
+  in_one_account, includes, includes_all, is_only_held, is_well_paired, only_held,
+  paired_among_more, pointwise, same_include, times, times_among, times_in,
 }
 import ./papers { Paper, Period }
 import ./verdicts { Matter }
@@ -25,6 +28,9 @@ pub fn gather(take all: List<Paper>) -> List<Matter> {
   // No matter mixes accounts, and every bill, payment, credit and refund counts as what it is.
   claim are_well_paired(result, old all)
 
+  // No paper is taken away from the bill that it follows, and none that's unclear from any bill.
+  claim are_well_placed(result, old all)
+
   policies = Set.of(all.filter(paper => paper.kind is :policy).flat_map(paper => paper.references))
   contested = Set.of(all.filter(paper => is_contesting(paper)).flat_map(paper => paper.references))
   (accounts, strays) = by_account(all)
@@ -39,23 +45,35 @@ pub fn gather(take all: List<Paper>) -> List<Matter> {
     invariant are_well_paired(matters, old all) and have_no_bill(loose)
     invariant every run in early { have_no_bill(run) and in_one_account(run) }
 
+    invariant are_well_placed(matters, old all) and precede_bills(loose, old all)
+    invariant every run in early { precede_bills(run, old all) }
+
+    prove is_whole_account(members, old all)
     if not has_bill(members) {
+      prove precede_bills(members, old all)
       loose.append(members)
       continue
     }
 
     marked = with_contested_held(members, contested)
     spec whole = marked
-    prove includes_all(old all, whole)
+    prove is_whole_account(whole, old all)
     (judged, start) = judge_account(marked)
     proof paired_among_more(judged, whole, old all)
+    prove every matter in judged { is_well_placed(matter.papers, old all) } by {
+      placed_among_all(matter.papers, whole, old all)
+    }
+
+    proof placed_among_all(start, whole, old all)
     matters.append(judged)
     early.push(start)
   }
 
   open_bills = OpenBills.among(matters)
+  spec (starts, singles) = (early, loose)
   unbilled = judge_early(early, policies, open_bills) + judge_loose(loose, policies, open_bills)
   proof paired_among_more(unbilled, [], old all)
+  proof unbilled_are_placed(unbilled, starts, singles, old all)
   matters.append(unbilled)
   matters
 }
@@ -71,6 +89,7 @@ fn by_account(take all: List<Paper>) -> (List<List<Paper>>, List<Paper>) {
     in_one_account(members) and every paper in members { (old all).has(paper) }
   }
 
+  claim every members in result.0 { is_whole_account(members, old all) }
   claim every paper in result.1 { account_of(paper) is none and (old all).has(paper) }
 
   var accounts = List<List<Paper>>(), positions = Map<Account, Size>(), strays = List<Paper>()
@@ -86,6 +105,14 @@ fn by_account(take all: List<Paper>) -> (List<List<Paper>>, List<Paper>) {
 
     invariant every members in accounts {
       in_one_account(members) and every one in members { (old all).has(one) }
+    }
+
+    invariant every at, members in accounts {
+      members.size > 0 and account(members[0]) is some(other) and positions.get(other) == at
+    }
+
+    invariant every one in (old all)[..done] {
+      if account(one) is some(other) { positions.get(other) is some(at) and accounts[at].has(one) }
     }
 
     key = account_of(paper) else {
@@ -119,7 +146,7 @@ fn judge_loose(
 ) -> List<Matter> {
   proved require have_no_bill(loose)
   claim every found: Paper { times_in(result, found) == times(old loose, found) }
-  claim are_well_paired(result, [])
+  claim are_well_paired(result, []) and every matter in result { have_no_bill(matter.papers) }
 
   for edit paper in loose {
     if needs_bill(paper, policies) { paper.add_hold(:no_bill) }
@@ -138,7 +165,7 @@ fn judge_early(
 ) -> List<Matter> {
   proved require every run in early { have_no_bill(run) and in_one_account(run) }
   claim every found: Paper { times_in(result, found) == times_among(old early, found) }
-  claim are_well_paired(result, [])
+  claim are_well_paired(result, []) and every matter in result { have_no_bill(matter.papers) }
 
   var matters = List<Matter>()
   for at, run in take early {
@@ -155,7 +182,7 @@ fn judge_early(
 fn judge_start(take run: List<Paper>, policies: Set<Text>, open_bills: OpenBills) -> List<Matter> {
   proved require have_no_bill(run) and in_one_account(run)
   claim every found: Paper { times_in(result, found) == times(old run, found) }
-  claim are_well_paired(result, [])
+  claim are_well_paired(result, []) and every matter in result { have_no_bill(matter.papers) }
 
   for edit paper in run {
     if needs_bill(paper, policies) or open_bills.may_own(paper) { paper.add_hold(:no_bill) }
@@ -177,7 +204,7 @@ fn judge_start(take run: List<Paper>, policies: Set<Text>, open_bills: OpenBills
 fn judge_each(take papers: List<Paper>) -> List<Matter> {
   proved require have_no_bill(papers)
   claim every found: Paper { times_in(result, found) == times(old papers, found) }
-  claim are_well_paired(result, [])
+  claim are_well_paired(result, []) and every matter in result { have_no_bill(matter.papers) }
 
   var matters = List<Matter>()
   for at, paper in take papers {
@@ -217,6 +244,9 @@ fn judge_account(take members: List<Paper>) -> (List<Matter>, List<Paper>) {
 
   claim are_well_paired(result.0, old members)
   claim have_no_bill(result.1) and in_one_account(result.1)
+  claim are_well_placed(result.0, old members) and precede_bills(result.1, old members)
+  claim includes_all(old members, result.1)
+    and every matter in result.0 { includes_all(old members, matter.papers) }
 
   if not has_bill(members) { return ([], members) }
   var judged = judge_runs(settle(members))
@@ -231,6 +261,13 @@ fn judge_account(take members: List<Paper>) -> (List<Matter>, List<Paper>) {
   proof same_include(start, old members)
   (earlier, rest) = judge_account(start)
   proof paired_among_more(earlier, before, old members)
+  prove includes_all(before, first.papers) and includes_all(first.papers, before)
+  prove every matter in earlier { is_well_placed(matter.papers, old members) } by {
+    placed_among_same(matter.papers, before, first.papers)
+    placed_among_later(matter.papers, first.papers, old members)
+  }
+
+  proof some_precede_bills(rest, first.papers, old members)
   judged.append(earlier)
   (judged, rest)
 }
@@ -255,9 +292,12 @@ fn judge_runs(take runs: List<List<Paper>>) -> List<Matter> {
 // Divides an account that has a bill into matters, so that one unpaid month doesn't hold back the
 // paid ones before it.
 fn settle(take members: List<Paper>) -> List<List<Paper>> {
-  proved require are_unpaired(members) and in_one_account(members)
+  proved require members.size > 0 and are_unpaired(members) and in_one_account(members)
   claim every found: Paper { times_among(result, found) == times(old members, found) }
   claim every run in result { is_well_paired(run, old members) }
+  claim every run in result {
+    is_run_of(run, old members) and includes_all(old members, run) and in_one_account(run)
+  }
 
   count_echoes(edit members)
   is_clear = members.all(paper => {
@@ -271,17 +311,27 @@ fn settle(take members: List<Paper>) -> List<List<Paper>> {
   if is_clear { hold_early_reminders(edit members) }
   prove are_counted(members, old members)
   spec counted = members
+  proof same_include(counted, old members)
+  proof same_include(old members, counted)
+  prove in_one_account(counted)
   runs: List<List<Paper>> = if not is_clear or is_one_invoice(members) {
     [members]
   } else {
     in_runs(members)
   }
 
-  proof same_include(counted, old members)
+  prove every run in runs { is_run_of(run, old members) } by {
+    run_of_same(run, counted, old members)
+  }
+
   runs
 }
 
 fn in_runs(take members: List<Paper>) -> List<List<Paper>> {
+  proved require members.size > 0
+    and in_one_account(members)
+    and every paper in members { is_ranked(paper) }
+  claim every run in result { is_run_of(run, old members) }
   claim every found: Paper { times_among(result, found) == times(old members, found) }
   claim every run in result {
     every paper in run {
@@ -290,8 +340,22 @@ fn in_runs(take members: List<Paper>) -> List<List<Paper>> {
   }
 
   members.sort_by(paper => (place_in_time(paper), paper.kind is not :bill))
+  prove are_in_order(members)
+  prove every paper in members { (old members).has(paper) }
   hold_before_first_bill(edit members)
-  split_at_bills(members)
+  prove every paper in members {
+    any before in old members { is_only_held(paper, before) }
+  }
+
+  spec sorted = members
+  proof same_include(sorted, old members)
+  proof same_include(old members, sorted)
+  runs = split_at_bills(members)
+  prove every run in runs { is_run_of(run, old members) } by {
+    run_of_same(run, sorted, old members)
+  }
+
+  runs
 }
 
 fn count_echoes(edit members: [Paper]) {
@@ -453,6 +517,9 @@ fn hold_before_first_bill(edit members: [Paper]) {
 // `members` are in order of date. A bill starts a new run unless an earlier one is still unpaid. So
 // an extra payment never pays for a later bill, since it may be for one that wasn't filed.
 fn split_at_bills(take members: List<Paper>) -> List<List<Paper>> {
+  proved require members.size > 0 and in_one_account(members) and are_in_order(members)
+  proved require every paper in members { is_ranked(paper) }
+  claim every run in result { is_run_of(run, old members) }
   claim every found: Paper { times_among(result, found) == times(old members, found) }
   claim every run in result {
     every paper in run { (old members).has(paper) }
@@ -464,8 +531,18 @@ fn split_at_bills(take members: List<Paper>) -> List<List<Paper>> {
       times_among(runs, found) + times(run, found) == times((old members)[..at], found)
     }
 
+    invariant run.size <= at
+      and run == (old members)[at - run.size..at]
+      and (at == 0 or run.size > 0)
+    invariant run.size == at or run[0].kind == :bill
+    invariant every done in runs { is_run_of(done, old members) }
+
     if paper.kind is :bill and not (is_billed and owed > 0) {
-      if not run.is_empty() { runs.push(replace(edit run, [])) }
+      if not run.is_empty() {
+        proof slice_is_run(old members, at - run.size, at)
+        runs.push(replace(edit run, []))
+      }
+
       (owed, is_billed) = (0, true)
     }
 
@@ -473,6 +550,7 @@ fn split_at_bills(take members: List<Paper>) -> List<List<Paper>> {
     run.push(paper)
   }
 
+  proof slice_is_run(old members, (old members).size - run.size, (old members).size)
   runs.push(run)
   runs
 }

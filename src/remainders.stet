@@ -3,14 +3,17 @@
 // the payment that it confirms had gone, or a stray payment pass for the last bill's deposit.
 import time { Year }
 import ./matters { Account, account_of }
-import ./pairing_terms { are_well_paired, is_well_paired, only_held, pointwise, times, times_in }
+import ./pairing_terms {
+  are_well_paired, are_well_placed, is_well_placed, is_well_paired, only_held, pointwise, times,
+  times_in,
+}
 import ./papers { Paper }
 import ./verdicts { Matter }
 
 // Pairs the papers for a close of this year.
 pub fn gather(take all: List<Paper>, year: Year) -> List<Matter> {
   claim every found: Paper { times_in(result, found) == times(old all, found) }
-  claim are_well_paired(result, old all)
+  claim are_well_paired(result, old all) and are_well_placed(result, old all)
 
   var paired = matters.gather(all)
   misread = misread_accounts(paired, year)
@@ -49,6 +52,10 @@ fn misread_accounts(paired: [Matter], year: Year) -> Set<Account> {
 fn held_back(matter: Matter) -> Matter {
   claim only_held(result.papers, matter.papers) and result.standing is :open(_)
   claim every found: Paper { times(result.papers, found) == times(matter.papers, found) }
+  claim every all: List<Paper> {
+    if is_well_placed(matter.papers, all) { is_well_placed(result.papers, all) }
+  }
+
   claim every all: List<Paper> {
     if is_well_paired(matter.papers, all) { is_well_paired(result.papers, all) }
   }
