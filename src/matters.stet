@@ -3,12 +3,14 @@ import time
 import ./kinds { Kind }
 import ./money { Cents }
 import ./pairing_terms {
-  are_in_order, are_well_placed, has_counted_bill, is_ranked, is_run_of, is_well_placed,
-  is_whole_account, placed_among_all, placed_among_later, placed_among_same, precede_bills, rank,
-  run_of_same, slice_is_run, some_precede_bills, unbilled_are_placed, account, are_counted,
-  are_same, are_unpaired, are_well_paired, confirms, counts_fairly, has_amount_of, have_no_bill,
-  in_one_account, includes, includes_all, is_only_held, is_well_paired, only_held,
-  paired_among_more, pointwise, same_include, times, times_among, times_in,
+  has_bill_for, held_repeat_bills, is_passed_over, reminders_repeat_bills, repeat_bills,
+  runs_repeat_bills, still_repeat_bills, are_in_order, are_well_placed, has_counted_bill, is_ranked,
+  is_run_of, is_well_placed, is_whole_account, placed_among_all, placed_among_later,
+  placed_among_same, precede_bills, rank, run_of_same, slice_is_run, split_repeat_bills,
+  some_precede_bills, unbilled_are_placed, account, are_counted, are_same, are_unpaired,
+  are_well_paired, confirms, counts_fairly, has_amount_of, have_no_bill, in_one_account, includes,
+  includes_all, is_only_held, is_well_paired, only_held, paired_among_more, pointwise, same_include,
+  times, times_among, times_in,
 }
 import ./papers { Paper, Period }
 import ./verdicts { Matter }
@@ -31,6 +33,9 @@ pub fn gather(take all: List<Paper>) -> List<Matter> {
   // No paper is taken away from the bill that it follows, and none that's unclear from any bill.
   claim are_well_placed(result, old all)
 
+  // No reminder leaves unpaid, unless a bill asks for its amount.
+  claim reminders_repeat_bills(result)
+
   policies = Set.of(all.filter(paper => paper.kind is :policy).flat_map(paper => paper.references))
   contested = Set.of(all.filter(paper => is_contesting(paper)).flat_map(paper => paper.references))
   (accounts, strays) = by_account(all)
@@ -47,6 +52,8 @@ pub fn gather(take all: List<Paper>) -> List<Matter> {
 
     invariant are_well_placed(matters, old all) and precede_bills(loose, old all)
     invariant every run in early { precede_bills(run, old all) }
+
+    invariant reminders_repeat_bills(matters)
 
     prove is_whole_account(members, old all)
     if not has_bill(members) {
@@ -65,6 +72,7 @@ pub fn gather(take all: List<Paper>) -> List<Matter> {
     }
 
     proof placed_among_all(start, whole, old all)
+    proof still_repeat_bills(matters, judged)
     matters.append(judged)
     early.push(start)
   }
@@ -74,6 +82,7 @@ pub fn gather(take all: List<Paper>) -> List<Matter> {
   unbilled = judge_early(early, policies, open_bills) + judge_loose(loose, policies, open_bills)
   proof paired_among_more(unbilled, [], old all)
   proof unbilled_are_placed(unbilled, starts, singles, old all)
+  proof still_repeat_bills(matters, unbilled)
   matters.append(unbilled)
   matters
 }
@@ -243,6 +252,7 @@ fn judge_account(take members: List<Paper>) -> (List<Matter>, List<Paper>) {
   }
 
   claim are_well_paired(result.0, old members)
+  claim reminders_repeat_bills(result.0)
   claim have_no_bill(result.1) and in_one_account(result.1)
   claim are_well_placed(result.0, old members) and precede_bills(result.1, old members)
   claim includes_all(old members, result.1)
@@ -250,11 +260,13 @@ fn judge_account(take members: List<Paper>) -> (List<Matter>, List<Paper>) {
 
   if not has_bill(members) { return ([], members) }
   var judged = judge_runs(settle(members))
+  prove reminders_repeat_bills(judged)
   is_start_free =
     not has_bill(judged[0].papers) and judged[1..].all(matter => matter.standing is :finished(_))
   if not is_start_free { return (judged, []) }
 
   first = judged.remove(0)
+  prove reminders_repeat_bills(judged)
   start = first.papers.map(paper => paper.unpaired())
   proof pointwise(start, first.papers)
   spec before = start
@@ -268,6 +280,7 @@ fn judge_account(take members: List<Paper>) -> (List<Matter>, List<Paper>) {
   }
 
   proof some_precede_bills(rest, first.papers, old members)
+  proof still_repeat_bills(judged, earlier)
   judged.append(earlier)
   (judged, rest)
 }
@@ -295,6 +308,7 @@ fn settle(take members: List<Paper>) -> List<List<Paper>> {
   proved require members.size > 0 and are_unpaired(members) and in_one_account(members)
   claim every found: Paper { times_among(result, found) == times(old members, found) }
   claim every run in result { is_well_paired(run, old members) }
+  claim runs_repeat_bills(result)
   claim every run in result {
     is_run_of(run, old members) and includes_all(old members, run) and in_one_account(run)
   }
@@ -308,7 +322,7 @@ fn settle(take members: List<Paper>) -> List<List<Paper>> {
   })
 
   hold_twins(edit members)
-  if is_clear { hold_early_reminders(edit members) }
+  hold_early_reminders(edit members)
   prove are_counted(members, old members)
   spec counted = members
   proof same_include(counted, old members)
@@ -331,6 +345,8 @@ fn in_runs(take members: List<Paper>) -> List<List<Paper>> {
   proved require members.size > 0
     and in_one_account(members)
     and every paper in members { is_ranked(paper) }
+  proved require repeat_bills(members)
+  claim runs_repeat_bills(result)
   claim every run in result { is_run_of(run, old members) }
   claim every found: Paper { times_among(result, found) == times(old members, found) }
   claim every run in result {
@@ -342,7 +358,11 @@ fn in_runs(take members: List<Paper>) -> List<List<Paper>> {
   members.sort_by(paper => (place_in_time(paper), paper.kind is not :bill))
   prove are_in_order(members)
   prove every paper in members { (old members).has(paper) }
+  prove every paper in old members { members.has(paper) }
+  prove repeat_bills(members)
+  spec unheld = members
   hold_before_first_bill(edit members)
+  proof held_repeat_bills(members, unheld)
   prove every paper in members {
     any before in old members { is_only_held(paper, before) }
   }
@@ -351,6 +371,7 @@ fn in_runs(take members: List<Paper>) -> List<List<Paper>> {
   proof same_include(sorted, old members)
   proof same_include(old members, sorted)
   runs = split_at_bills(members)
+  proof split_repeat_bills(runs, sorted)
   prove every run in runs { is_run_of(run, old members) } by {
     run_of_same(run, sorted, old members)
   }
@@ -457,32 +478,59 @@ fn hold_twins(edit members: [Paper]) {
 
 // A reminder can't repeat a bill that's issued well after it, so its own bill was never filed.
 fn hold_early_reminders(edit members: [Paper]) {
+  proved require in_one_account(members)
   claim only_held(members, old members) and are_same(members, old members)
+  claim repeat_bills(members)
 
   if not members.any(paper => paper.read_as == :reminder) { return }
   billed = first_billed(members)
   for edit paper in members {
-    if paper.read_as != :reminder { continue }
-    is_in_time = billed.get(paper.amount?.cents) is some(day)
-      and time.days_between(place_in_time(paper), day) <= days_to_issue_a_bill
-    if not is_in_time { paper.add_hold(:no_bill) }
+    if paper.read_as == :reminder and is_too_early(paper, billed) { paper.add_hold(:no_bill) }
+  }
+
+  prove every at, paper in members {
+    if is_passed_over(paper) { has_bill_for(old members, (old members)[at]) }
   }
 
   proof pointwise(members, old members)
 }
 
+fn is_too_early(reminder: Paper, billed: Map<Cents?, time.Date>) -> Bool {
+  period = reminder.period else return false
+  day = billed.get(reminder.amount?.cents) else return true
+  time.days_between(period.last, day) > days_to_issue_a_bill
+}
+
 // The day on which each amount was first billed. None stands for any amount.
 fn first_billed(members: [Paper]) -> Map<Cents?, time.Date> {
-  var billed = Map<Cents?, time.Date>()
-  for paper in members {
-    if paper.kind is not :bill { continue }
-    day = place_in_time(paper)
-    for cents in [paper.amount?.cents, none] {
-      billed[cents] = min(day, billed.get(cents) else day)
+  claim every cents, day in result {
+    any bill in members {
+      bill.kind == :bill
+        and bill.period?.first == day
+        and (cents is none or cents == bill.amount?.cents)
     }
   }
 
+  var billed = Map<Cents?, time.Date>()
+  for paper in members {
+    invariant every cents, day in billed {
+      any bill in members {
+        bill.kind == :bill
+          and bill.period?.first == day
+          and (cents is none or cents == bill.amount?.cents)
+      }
+    }
+
+    (:bill, some(period)) = (paper.kind, paper.period) else continue
+    keep_earlier(edit billed, paper.amount?.cents, period.first)
+    keep_earlier(edit billed, none, period.first)
+  }
+
   billed
+}
+
+fn keep_earlier(edit days: Map<Cents?, time.Date>, cents: Cents?, day: time.Date) {
+  days[cents] = min(day, days.get(cents) else day)
 }
 
 // A reference that only one bill has is an invoice's, and a deposit may come before that bill. But
@@ -519,6 +567,10 @@ fn hold_before_first_bill(edit members: [Paper]) {
 fn split_at_bills(take members: List<Paper>) -> List<List<Paper>> {
   proved require members.size > 0 and in_one_account(members) and are_in_order(members)
   proved require every paper in members { is_ranked(paper) }
+  claim every paper in old members {
+    any run in result { run.has(paper) }
+  }
+
   claim every run in result { is_run_of(run, old members) }
   claim every found: Paper { times_among(result, found) == times(old members, found) }
   claim every run in result {
@@ -534,6 +586,10 @@ fn split_at_bills(take members: List<Paper>) -> List<List<Paper>> {
     invariant run.size <= at
       and run == (old members)[at - run.size..at]
       and (at == 0 or run.size > 0)
+    invariant every one in (old members)[..at] {
+      run.has(one) or any done in runs { done.has(one) }
+    }
+
     invariant run.size == at or run[0].kind == :bill
     invariant every done in runs { is_run_of(done, old members) }
 

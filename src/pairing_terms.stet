@@ -219,6 +219,65 @@ pub spec fn are_in_order(papers: [Paper]) -> Bool {
   }
 }
 
+// Whether this is a reminder that counts for nothing, and that nothing keeps.
+pub spec fn is_passed_over(paper: Paper) -> Bool {
+  paper.read_as == :reminder
+    and paper.kind != :bill
+    and paper.hold is none
+    and paper.period is not none
+}
+
+pub spec fn is_reminder_of(reminder: Paper, bill: Paper) -> Bool {
+  bill.kind == :bill
+    and account(bill) == account(reminder)
+    and (reminder.amount is none or reminder.amount?.cents == bill.amount?.cents)
+    and reminder.period is some(sent)
+    and bill.period is some(issued)
+    and time.days_between(sent.last, issued.first) <= 7
+}
+
+pub spec fn has_bill_for(papers: [Paper], reminder: Paper) -> Bool {
+  any bill in papers { is_reminder_of(reminder, bill) }
+}
+
+pub spec fn repeat_bills(papers: [Paper]) -> Bool {
+  every paper in papers {
+    if is_passed_over(paper) { has_bill_for(papers, paper) }
+  }
+}
+
+pub spec fn runs_repeat_bills(runs: [List<Paper>]) -> Bool {
+  every run in runs {
+    every paper in run {
+      if is_passed_over(paper) {
+        any other in runs { has_bill_for(other, paper) }
+      }
+    }
+  }
+}
+
+// A reminder is only passed over if a paper of its account and amount counts as a bill, and is
+// dated at most a week after it.
+pub spec fn reminders_repeat_bills(matters: [Matter]) -> Bool {
+  every matter in matters {
+    every paper in matter.papers {
+      if is_passed_over(paper) {
+        any other in matters { has_bill_for(other.papers, paper) }
+      }
+    }
+  }
+}
+
+pub proof fn still_repeat_bills(first: [Matter], second: [Matter]) {
+  require reminders_repeat_bills(first), reminders_repeat_bills(second)
+  claim reminders_repeat_bills(first + second)
+}
+
+pub proof fn held_repeat_bills(papers: [Paper], before: [Paper]) {
+  require only_held(papers, before), repeat_bills(before)
+  claim repeat_bills(papers)
+}
+
 pub proof fn rank_and_day(paper: Paper) {
   require is_ranked(paper)
   claim if paper.kind == :bill {
@@ -381,4 +440,35 @@ pub proof fn unbilled_are_placed(
     prove times(matter.papers, as_read(paper)) > 0
     prove times_in(matters, as_read(paper)) > 0
   }
+}
+
+pub proof fn held_matters_repeat_bills(matters: [Matter], before: [Matter]) {
+  require matters.size == before.size, reminders_repeat_bills(before)
+  require every at, matter in matters { only_held(matter.papers, before[at].papers) }
+  claim reminders_repeat_bills(matters)
+
+  prove every at in 0..matters.size {
+    every paper: Paper {
+      if has_bill_for(before[at].papers, paper) { has_bill_for(matters[at].papers, paper) }
+    }
+  }
+
+  prove every at in 0..matters.size {
+    every paper in matters[at].papers {
+      if is_passed_over(paper) { before[at].papers.has(paper) }
+    }
+  }
+}
+
+pub proof fn split_repeat_bills(runs: [List<Paper>], members: [Paper]) {
+  require repeat_bills(members)
+  require every run in runs {
+    every paper in run { members.has(paper) }
+  }
+
+  require every paper in members {
+    any run in runs { run.has(paper) }
+  }
+
+  claim runs_repeat_bills(runs)
 }

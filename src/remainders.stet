@@ -4,8 +4,8 @@
 import time { Year }
 import ./matters { Account, account_of }
 import ./pairing_terms {
-  are_well_paired, are_well_placed, is_well_placed, is_well_paired, only_held, pointwise, times,
-  times_in,
+  held_matters_repeat_bills, reminders_repeat_bills, are_well_paired, are_well_placed,
+  is_well_placed, is_well_paired, only_held, pointwise, times, times_in,
 }
 import ./papers { Paper }
 import ./verdicts { Matter }
@@ -14,8 +14,10 @@ import ./verdicts { Matter }
 pub fn gather(take all: List<Paper>, year: Year) -> List<Matter> {
   claim every found: Paper { times_in(result, found) == times(old all, found) }
   claim are_well_paired(result, old all) and are_well_placed(result, old all)
+  claim reminders_repeat_bills(result)
 
   var paired = matters.gather(all)
+  spec before = paired
   misread = misread_accounts(paired, year)
   for edit matter in paired {
     if matter.leaves(year)
@@ -25,6 +27,9 @@ pub fn gather(take all: List<Paper>, year: Year) -> List<Matter> {
     }
   }
 
+  prove paired.size == before.size
+    and every at, matter in paired { only_held(matter.papers, before[at].papers) }
+  proof held_matters_repeat_bills(paired, before)
   paired
 }
 
