@@ -1,6 +1,6 @@
 // What closing a year will do: which year folders get each paper, and which matters leave.
 import time { Year }
-import ./pairing_terms { are_well_paired, are_well_placed, reminders_repeat_bills, times, times_in }
+import ./matters { are_well_paired, are_well_placed, reminders_repeat_bills, times, times_in }
 import ./papers { Paper }
 import ./remainders
 import ./verdicts { Matter }

@@ -2,10 +2,9 @@
 // This keeps an account whole if that would settle a bill by mistake: a receipt would count once
 // the payment that it confirms had gone, or a stray payment pass for the last bill's deposit.
 import time { Year }
-import ./matters { Account, account_of }
-import ./pairing_terms {
-  held_matters_repeat_bills, reminders_repeat_bills, are_well_paired, are_well_placed,
-  is_well_placed, is_well_paired, only_held, pointwise, times, times_in,
+import ./matters {
+  Account, account_of, held_matters_repeat_bills, reminders_repeat_bills, are_well_paired,
+  are_well_placed, is_well_placed, is_well_paired, only_held, pointwise, times, times_in,
 }
 import ./papers { Paper }
 import ./verdicts { Matter }
