@@ -150,10 +150,6 @@ fn remove_together(living: io.Folder, archive: io.Folder, steps: [Step]) -> Bool
 
   var verified = List<Text>()
   for step in steps {
-    invariant every path in verified {
-      any done in steps { done.aside == path and was_compared(living, archive, done) }
-    }
-
     if not living.exists(step.aside) { continue }
     if living.is_open_for_writing(step.aside) == true { return false }
     if not year_folders.is_copy(living, step.aside, archive, step.archived) { return false }

@@ -97,13 +97,8 @@ fn by_account(take all: List<Paper>) -> (List<List<Paper>>, List<Paper>) {
       times_among(accounts, found) + times(strays, found) == times((old all)[..done], found)
     }
 
-    invariant every one in strays { account_of(one) is none and (old all).has(one) }
     invariant every other, at in positions {
       at < accounts.size and accounts[at].size > 0 and account(accounts[at][0]) == other
-    }
-
-    invariant every members in accounts {
-      in_one_account(members) and every one in members { (old all).has(one) }
     }
 
     invariant every at, members in accounts {
@@ -133,7 +128,6 @@ fn with_contested_held(take members: List<Paper>, contested: Set<Text>) -> List<
     if paper.references.any(reference => contested.has(reference)) { paper.add_hold(:contested) }
   }
 
-  proof pointwise(members, old members)
   members
 }
 
@@ -167,13 +161,7 @@ fn judge_early(
   claim are_well_paired(result, []) and every matter in result { have_no_bill(matter.papers) }
 
   var matters = List<Matter>()
-  for at, run in take early {
-    invariant every found: Paper {
-      times_in(matters, found) == times_among((old early)[..at], found)
-    }
-
-    matters.append(judge_start(run, policies, open_bills))
-  }
+  for run in take early { matters.append(judge_start(run, policies, open_bills)) }
 
   matters
 }
@@ -256,7 +244,6 @@ fn judge_account(take members: List<Paper>) -> (List<Matter>, List<Paper>) {
   if not is_start_free { return (judged, []) }
 
   first = judged.remove(0)
-  prove reminders_repeat_bills(judged)
   start = first.papers.map(paper => paper.unpaired())
   proof pointwise(start, first.papers)
   spec before = start
@@ -270,7 +257,6 @@ fn judge_account(take members: List<Paper>) -> (List<Matter>, List<Paper>) {
   }
 
   proof some_precede_bills(rest, first.papers, old members)
-  proof still_repeat_bills(judged, earlier)
   judged.append(earlier)
   (judged, rest)
 }
@@ -281,13 +267,7 @@ fn judge_runs(take runs: List<List<Paper>>) -> List<Matter> {
     and every at, matter in result { matter.papers == (old runs)[at] }
 
   var matters = List<Matter>()
-  for at, run in take runs {
-    invariant every found: Paper {
-      times_in(matters, found) == times_among((old runs)[..at], found)
-    }
-
-    matters.push(verdicts.judge(run))
-  }
+  for run in take runs { matters.push(verdicts.judge(run)) }
 
   matters
 }

@@ -11,17 +11,6 @@ proof fn held_repeat_bills(papers: [Paper], before: [Paper]) {
   claim repeat_bills(papers)
 }
 
-proof fn rank_and_day(paper: Paper) {
-  require is_ranked(paper)
-  claim if paper.kind == :bill {
-    rank(paper) == 2 * day_of(paper)
-  } else {
-    rank(paper) >= 2 * day_of(paper) + 1
-  }
-
-  claim if not asks_for_money(paper) { rank(paper) == 2 * day_of(paper) + 1 }
-}
-
 proof fn slice_is_run(members: [Paper], from: Int, to: Int) {
   require 0 <= from < to <= members.size
   require are_in_order(members),
@@ -38,26 +27,9 @@ proof fn slice_is_run(members: [Paper], from: Int, to: Int) {
     } else {
       rank(paper) >= 2 * day_of(paper) + 1
     }) and (if not asks_for_money(paper) { rank(paper) == 2 * day_of(paper) + 1 })
-  } by {
-    rank_and_day(paper)
   }
 
-  prove every at in 0..from { asks_for_money(members[at]) or precedes(members[at], run) } by {
-    prove run[0] == members[from]
-  }
-
-  prove every at in from..to { includes(run, members[at]) } by {
-    prove run[at - from] == members[at]
-  }
-
-  if to < members.size {
-    prove is_next_bill(members[to], run)
-    prove every at in to..members.size {
-      asks_for_money(members[at]) or follows_next_bill(members[at], run, members)
-    }
-  }
-
-  prove lacks_nothing(run, members)
+  if to < members.size { prove is_next_bill(members[to], run) }
 }
 
 // The same papers, in another order or with other holds, have the same runs.
@@ -88,7 +60,6 @@ proof fn placed_among_all(papers: [Paper], members: [Paper], all: [Paper]) {
     is_whole_account(members, all)
   claim is_well_placed(papers, all)
 
-  prove every paper in papers { account(paper) == account(members[0]) }
   prove every other in members {
     every same in all {
       if as_read(same) == as_read(other) and may_leave_out(papers, other, members) {
@@ -134,10 +105,6 @@ proof fn some_precede_bills(some_of: [Paper], papers: [Paper], all: [Paper]) {
 proof fn same_include(papers: [Paper], before: [Paper]) {
   require every found: Paper { times(papers, found) <= times(before, found) }
   claim includes_all(before, papers)
-
-  prove every paper in papers { includes(before, paper) } by {
-    prove times(papers, as_read(paper)) > 0
-  }
 }
 
 proof fn paired_among_more(matters: [Matter], some_of: [Paper], all: [Paper]) {
@@ -169,9 +136,6 @@ proof fn unbilled_are_placed(
     every paper in matter.papers {
       includes(loose, paper) or any run in early { includes(run, paper) }
     }
-  } by {
-    prove times(matter.papers, as_read(paper)) > 0
-    prove times_in(matters, as_read(paper)) > 0
   }
 }
 
@@ -183,12 +147,6 @@ pub proof fn held_matters_repeat_bills(matters: [Matter], before: [Matter]) {
   prove every at in 0..matters.size {
     every paper: Paper {
       if has_bill_for(before[at].papers, paper) { has_bill_for(matters[at].papers, paper) }
-    }
-  }
-
-  prove every at in 0..matters.size {
-    every paper in matters[at].papers {
-      if is_passed_over(paper) { before[at].papers.has(paper) }
     }
   }
 }

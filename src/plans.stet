@@ -29,14 +29,7 @@ pub fn Plan.new(year: Year, take papers: List<Paper>, closed_years: [Year]) -> P
 
   all = remainders.gather(papers, year)
   var archived_years = Set.of(closed_years)
-  for at, matter in all {
-    invariant every other: Year {
-      archived_years.has(other)
-        == (closed_years.has(other) or any done in all[..at] { is_filed_under(done, other) })
-    }
-
-    add_years(edit archived_years, matter)
-  }
+  for matter in all { add_years(edit archived_years, matter) }
 
   Plan { year, matters: all, archived_years }
 }

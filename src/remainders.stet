@@ -26,8 +26,6 @@ pub fn gather(take all: List<Paper>, year: Year) -> List<Matter> {
     }
   }
 
-  prove paired.size == before.size
-    and every at, matter in paired { only_held(matter.papers, before[at].papers) }
   proof held_matters_repeat_bills(paired, before)
   paired
 }

@@ -173,8 +173,6 @@ fn hold_twins(edit members: [Paper]) {
     if seen.has(key) { paper.add_hold(:twin) }
     seen.add(key)
   }
-
-  proof pointwise(members, old members)
 }
 
 // A reminder can't repeat a bill that's issued well after it, so its own bill was never filed.
@@ -259,8 +257,6 @@ fn hold_before_first_bill(edit members: [Paper]) {
     if paper.kind is :bill { break }
     if verdicts.counts(paper) { paper.add_hold(:no_bill) }
   }
-
-  proof pointwise(members, old members)
 }
 
 // `members` are in order of date. A bill starts a new run unless an earlier one is still unpaid. So
@@ -290,9 +286,6 @@ fn split_at_bills(take members: List<Paper>) -> List<List<Paper>> {
     invariant every one in (old members)[..at] {
       run.has(one) or any done in runs { done.has(one) }
     }
-
-    invariant run.size == at or run[0].kind == :bill
-    invariant every done in runs { is_run_of(done, old members) }
 
     if paper.kind is :bill and not (is_billed and owed > 0) {
       if not run.is_empty() {
