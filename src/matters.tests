@@ -309,3 +309,50 @@ test "an unclear paper keeps its whole account open, even if its note says to ke
   ) + [paper("2026-04-12 {odd} {about}", note)]
   expect remaining(all) == all
 }
+
+test "a credit that's filed twice stays too, but a credit and a payment aren't twins" {
+  credit = "2026-03-09 credit #A1 40.00"
+  expect taken([bill, credit, "Bank/{credit}"]) == "---"
+  expect taken([bill, credit, "2026-03-09 payment #A1 40.00"]) == "+++"
+}
+
+test "two reminders for one amount are one bill, and two receipts are two payments" {
+  reminders = ["2026-03-01 reminder #A1 80.00", "2026-03-05 reminder #A1 80.00"]
+  expect taken([reminders[0], reminders[1], payment]) == "+++"
+  expect taken([bill, "2026-03-09 receipt #A1 40.00", "2026-04-09 receipt #A1 40.00"]) == "+++"
+}
+
+test "a reminder repeats the first bill of its amount, though a later one has it too" {
+  later = ["2026-06-01 bill #A1 80.00", "2026-06-09 payment #A1 80.00"]
+  expect taken([bill, "2026-03-05 reminder #A1 80.00", payment, later[0], later[1]]) == "+++++"
+}
+
+test "money of any kind stays while a later bill of its account is open" {
+  early = "2026-01-05 gas {each("payment", "credit", "refund", "receipt")} 1.00"
+  expect taken([early, "2026-03-01 gas bill 80.00"]) == "--"
+  expect taken([early]) == "+"
+}
+
+test "money of any kind stays if its reference has no bill" {
+  expect taken(["2026-01-05 {each("payment", "credit", "refund")} #A1 1.00"]) == "-"
+}
+
+test "money with no reference stays beside an open bill of its title or its amount" {
+  kind = each("payment", "credit", "refund", "receipt")
+  unpaid = "Gas/2026-03-01 gas bill #A1 80.00"
+  expect taken([unpaid, "Gas/2026-03-09 gas {kind} 1.00"]) == "--"
+  expect taken([unpaid, "Bank/2026-03-09 shop {kind} 80.00"]) == "--"
+  expect taken([unpaid, "Bank/2026-03-09 gas {kind} 1.00"]) == "-+"
+}
+
+test "no bill leaves with a payment or a credit that may be filed twice" (seed: u32) {
+  for pile in piles.from_seed(seed) {
+    all = pile.papers()
+    for matter in gather(copy all) {
+      if not matter.leaves(2026) or not has_bill(matter.papers) { continue }
+      for paid in matter.papers.filter(member => member.unpaired().kind is :payment | :credit) {
+        expect all.count(other => Paper { ..other, files: paid.files } == paid) == 1
+      }
+    }
+  }
+}

@@ -1,5 +1,6 @@
 import ./piles { Item, Pile, Small, Sort, When, names }
 import ./samples { paper }
+import ./verdicts
 
 // The papers that closing 2026 leaves in the everyday folders.
 fn remaining(all: [Paper]) -> List<Paper> {
@@ -109,4 +110,22 @@ test "a payment stays with an unpaid reminder of its amount at both closes" {
     "2027-01 bill #A 1.00",
     "2027-01 payment #A 1.00",
   ])
+}
+
+test "a matter that stays for the new year is still filed, though its account is kept whole" {
+  paths = [
+    bill,
+    payment,
+    "2026-02-01 bill 50.00",
+    "2026-02-03 receipt 50.00",
+    "2025-12-20 letter due 2027-01",
+    "2025-12-01 bill 9.00",
+    "2025-12-09 payment 9.00",
+  ]
+  paired = gather(paths.map(path => paper("{path} #A")), 2026)
+  expect paired.map(matter => matter.standing) == [
+    :finished(verdicts.Years { first: 2025, last: 2027 }),
+    :open(:held(0, :explains_rest)),
+    :open(:unpaid(5000)),
+  ]
 }
