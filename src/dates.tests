@@ -39,3 +39,14 @@ expect days(each("Jan 2026-03-14", "12_2026_03_14", "2 May 2026-03-14")) == "no 
 test "any day is read back" (date: Date) {
   if 1900 <= date.year <= 2099 { expect days("{date}") == "{date}" }
 }
+
+test "each month is known by its name, and by its first letters" {
+  month = each(1..=12)
+  name =
+    "January February March April May June July August September October November December".words()
+      .list()[month - 1]
+  expect days("5 {each(name, name[..3])} 2026") == "2026-{month.zero_pad(2)}-05"
+}
+
+expect days("5 Sept 2026") == "2026-09-05"
+expect days(each("2-03-2026-04-01", "March 2 2026-04-01")) == "no date"

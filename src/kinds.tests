@@ -23,3 +23,41 @@ expect of_folder(each("", "House")) is none
 expect title(words_of(each("city water bill", "payment to city water"))) == "city water"
 expect title(words_of("water payment bounced")) == "water"
 expect kind_of("payment plan") == :unclear and kind_of("health plan payment") == :known(:payment)
+
+// README.md's table of words, from the top.
+const telling_words: [(Str, Kind)] = [
+  ("credit_note credit_memo", :credit),
+  ("reminder reminders", :reminder),
+  ("refund refunds", :refund),
+  ("payment payments", :payment),
+  ("receipt receipts", :receipt),
+  ("bill bills invoice invoices unpaid overdue", :bill),
+  ("paid", :payment),
+  ("credit credits", :credit),
+  ("policy policies contract contracts lease leases warranty warranties", :policy),
+  ("statement statements letter letters payslip payslips return returns", :other),
+  ("insurance agreement mortgage subscription membership", :policy),
+]
+
+test "each word in the README gives its kind, and outranks those below it" {
+  at = each(0..telling_words.size)
+  (row, kind) = telling_words[at]
+  word = each(row.words().list()).replace("_", " ")
+  expect kind_of("acme {word}") == :known(kind)
+  for (lower, _) in telling_words[at + 1..] {
+    other = lower.cut(' ').0
+    expect kind_of("{other} acme {word}") == :known(kind)
+      and kind_of("{word} acme {other}") == :known(kind)
+  }
+}
+
+expect kind_of("credit " + each("card", "union", "report")) == :unknown
+expect kind_of("credit agreement") == :known(:policy)
+
+test "money that may not have moved is never counted" {
+  doubt = each(
+    "due overdue unpaid not failed declined bounced returned reversed canceled cancelled pending scheduled request".words()
+      .list()
+  )
+  expect kind_of("{each("payment", "receipt", "refund", "credit note")} {doubt}") == :unclear
+}

@@ -44,3 +44,6 @@ expect note_of(
     "k\0e\0e\0p\0:\0",
   )
 ).is_unclear
+
+expect note_of("keep: no") == Note { keep: false }
+expect note_of(each("keep: yes\nkeep: no", "covers: 2026-01 2026-03")).is_unclear

@@ -128,3 +128,6 @@ test "files that differ only in their endings are one paper" {
   expect papers.keys() == ["a", "b 1.20", "b 1.30", "c.com"]
   expect papers.values().map(names => names.size) == [4, 1, 1, 2]
 }
+
+expect is_note("a." + each("txt", "md", "note", "MD")) and not is_note(each("a.pdf", "txt"))
+expect paper("2026-03 deeds", "keep: no").hold is none
