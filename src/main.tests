@@ -4,7 +4,8 @@ import sim
 import system { FileTime }
 import time
 import server/scenarios {
-  CommandResult, check_concurrent, main_host, power_loss, read_file, run_command, write_file,
+  CommandResult, check_concurrent, main_host, move_clock, power_loss, read_file, run_command,
+  write_file,
 }
 
 // Each file holds its own path, unless a test writes something else.
@@ -596,5 +597,104 @@ test "a receipt doesn't pay the next bill at a second close" with scenarios {
     write_file("home/2026-02-02 gas receipt 50.00.txt", "kind: payment")
     close()
     expect files_in("home") == []
+  })
+}
+
+test "a year is over when it is by the local date, and can be planned before then" with scenarios {
+  with_papers(["2027-01 letter"], () => {
+    expect run_command("plan 2027 home old").exit_code == 0
+    new_year = time.parse("2028-01-01T02:00:00Z") else panic("that's a timestamp")
+    move_clock(new_year - Clock.now())
+    expect run_command("TZ=EST5 close 2027 home old") == refusal("that year isn't over yet")
+    expect files_in("old") == []
+    close("2027 home old")
+    expect files_in("old") == ["2027/2027-01 letter"]
+  })
+}
+
+test "an everyday folder inside an older year's folder is refused too" with scenarios {
+  with_papers(["2019/now/2019-01 a"], () => {
+    expect run_command("close 2026 home/2019/now home")
+      == refusal("the everyday folder is in a year folder of the archive")
+  })
+}
+
+test "a note or a folder that can't be read stops the close" with scenarios {
+  with_papers(["2026-01 letter", "Deeds/2026-01 deeds.pdf", "lost+found/2026-01 a"], () => {
+    write_file("home/Deeds/2026-01 deeds.txt", "keep: yes")
+    before = files_in("home")
+    locked: Path = if each(true, false) { "home/Deeds/2026-01 deeds.txt" } else { "home/Deeds" }
+    on_machine(() => file_details.chmod(locked, 0o200))
+    for command in ["plan", "close"] {
+      expect run_command("{command} 2026 home old").exit_code == 1
+    }
+
+    on_machine(() => file_details.chmod(locked, 0o700))
+    expect files_in("home") == before and files_in("old") == []
+
+    close()
+    expect files_in("old") == ["2026/2026-01 letter"]
+  })
+}
+
+test "a close makes read-only whatever was already in a year that it files into" with scenarios {
+  with_papers(["2026-01 letter"], () => {
+    write_file("old/2026/Put here by hand/scan", "")
+    close()
+    expect is_sealed_year("2026")
+  })
+}
+
+test "a plan leaves every file and folder as it was" with scenarios {
+  with_papers(household, () => {
+    close("2025 home old")
+    before = everything()
+    expect run_command("plan {each("", "--file-dates ")}2026 home old").exit_code == 0
+    expect everything() == before
+  })
+}
+
+fn everything() -> List<(Text, io.Stat, Int?)> {
+  on_machine(() => {
+    top = io.Folder.open_to_read(".")
+    top.walk(enter: _ => true).map(entry => {
+      (entry.name, entry.stat, file_details.metadata_in(top, entry.name)?.mode)
+    })
+  })
+}
+
+test "papers already filed for the next year show that a series went on" with scenarios {
+  with_papers(["2026-09 statement", "2026-10 statement", "2026-11 statement"], () => {
+    write_file("old/2027/2027-01 statement", "")
+    expect run_command("plan 2026 home old").stdout
+      .contains("  statement: nothing before 2026-09; missing 2026-12\n")
+  })
+}
+
+test "the report says why each open bill stays" with scenarios {
+  paths: [Str] = [
+    "2026-03 bill #1 5.00",
+    "2026-03 bill #2 $5",
+    "2026-04 payment #1 5.01",
+    "2026-04 payment #2 €5",
+  ]
+
+  with_papers(paths, () => {
+    expect run_command("plan 2026 home old").stdout.starts_with("""
+      Open, carried forward (4):
+        2026-03 bill #1 5.00: 0.01 is overpaid
+        2026-03 bill #2 $5: the amounts are in different currencies
+        2026-04 payment #1 5.01: 0.01 is overpaid
+        2026-04 payment #2 €5: the amounts are in different currencies
+      """)
+  })
+}
+
+test "a journal that can't be read stops the close, which says so" with scenarios {
+  with_papers(["2026-01 letter"], () => {
+    write_file("home/.yearend-journal", [each(u8('{'), u8(0xff))])
+    expect run_command("close 2026 home old")
+      == refusal("the everyday folder's .yearend-journal can't be read")
+    expect files_in("home") == [".yearend-journal", "2026-01 letter"]
   })
 }

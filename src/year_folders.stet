@@ -49,6 +49,11 @@ pub fn is_copy(living: io.Folder, path: Str, archive: io.Folder, copy_path: Str)
     }
   }
 
+  // A file that was written to while it was being read isn't taken to be copied.
+  claim if succeeds and result {
+    any io.Folder.stat(_, seen) returned some(was) { seen == path and io.File.stat returned was }
+  }
+
   (some(a), some(b)) = (living.stat(path), archive.stat(copy_path)) else return false
   if a.kind is not :file or b.kind is not :file or a.size != b.size { return false }
   (original, duplicate) = (living.open(path), archive.open(copy_path))

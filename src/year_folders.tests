@@ -84,3 +84,15 @@ test "a file is no copy of a longer one, and neither is a folder or a link" {
 
   expect is_copy(home(), "a", attic(), "same") and not is_copy(home(), "a", attic(), "a")
 }
+
+test "a copy that can't be given its original's group is private" {
+  _ = original("health/a.pdf", "scan")
+  for path in ["health", "health/a.pdf"] {
+    file_details.set_metadata(home(), path, mode: 0o750, group: 7)
+  }
+
+  was = home().stat("health/a.pdf") else panic("it's there")
+  Fs.user = 1000
+  _ = add([Original { path: "health/a.pdf", was }])
+  expect (mode("2026/health"), mode("2026/health/a.pdf")) == (0o500, 0o400)
+}
