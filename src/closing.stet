@@ -46,9 +46,27 @@ pub fn preview(year: Year, folder: Path, archive_path: Path, file_dates: Bool) -
 
 pub fn close(year: Year, folder: Path, archive_path: Path, file_dates: Bool) -> Outcome {
   // Only what the plan for this year lets go is handed over for removal, once the copies are made.
-  claim before departures.carry_out(_, _, groups) {
-    make_copies returned _
-      and any Plan.new(planned, _, _) returned plan { planned == year and is_leaving(plan, groups) }
+  claim before departures.carry_out(here, there, groups) {
+    any make_copies(from, to, plan, _) returned _ {
+      here.name == from.name
+        and there.name == to.name
+        and plan.year == year
+        and is_leaving(plan, groups)
+    }
+  }
+
+  // The copies go to the archive that was named.
+  claim before make_copies(_, to, _, _) {
+    any open_archive(path) returned opened {
+      identical(path, archive_path) and to.name == opened.name
+    }
+  }
+
+  // The plan is made from all that was found.
+  claim before Plan.new(_, all, closed_years) {
+    any look(_, _, _, _) returned found {
+      all == found.papers and closed_years == found.closed_years
+    }
   }
 
   claim before look(_, _, _, asked) { asked == file_dates }
