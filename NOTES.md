@@ -47,7 +47,8 @@ Pairing
   and an overpayment isn't carried on to the next.
 - A payment that's dated before its bill counts only if no other bill has their reference, and it's
   either a part of the amount or at most a week early.
-- An undated or unclear paper keeps its whole account open. One with two references keeps both open.
+- An undated or unclear paper keeps its whole account open, even with `keep: yes`. If it has two
+  references it keeps both open, and a bill or a payment that has two is unclear.
 - Folders named for a year are ignored in pairing, so Gas/2026 and Gas/2027 are one folder.
 - A refund undoes a payment. A bill that was paid in full and then partly refunded stays open until a
   credit note explains the refund.
@@ -58,13 +59,14 @@ Pairing
 - A reminder that's dated more than a week before every bill of its amount has no bill, and stays.
 - Two payments or credits with the same date and amount may be one filed twice, so they stay.
 - A payment, credit or refund with no bill goes with its year. It stays if it mentions a bill, has a
-  reference that's no policy's, or has the title or the amount of an open bill or its reminder. A receipt does the
-  same, though it may have any reference.
-- What comes before an account's first bill has no bill. While any bill of the account is open, money
-  among it keeps it all here. Otherwise it goes or stays as it would without those bills.
+  reference that's no policy's, or has the title or the amount of an open bill or its reminder. A
+  receipt does the same, though it may have any reference.
+- What comes before an account's first bill has no bill. While any bill of the account is open, a
+  payment, credit or refund among it keeps it all here. Otherwise it goes or stays as it would
+  without those bills.
 - An account stays whole if what's open in it would look settled once the rest had gone, as when an
-  unpaid bill has a receipt for the amount of an earlier payment. A note that says `kind: payment` or
-  `kind: other` clears that up.
+  unpaid bill has a receipt for the amount of an earlier payment. A note on the receipt that says
+  `kind: payment` or `kind: other` clears that up.
 - A policy is a matter by itself, so paid premiums leave while it runs.
 
 Filing

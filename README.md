@@ -98,23 +98,59 @@ paper with an amount and no kind stays, as unclear.
 
 ## How far it's checked
 
-**Proved,** of the papers as they were read and paired:
+The proofs begin with the papers as they were read, and end at the calls that copy and remove files.
+
+**Proved about pairing:**
+- Each paper is in exactly one matter, with its dates, amount and reference as they were read. No
+  matter mixes two accounts.
+- Only a reminder or a receipt ever counts as another kind. A reminder leaves uncounted only if its
+  account has a bill for its amount, dated no more than a week after it. That bill may be another
+  reminder. Beside a bill, a receipt is passed over only if its account has a payment of its amount,
+  and it never counts in a matter that has one. One that gives no amount matches any.
+- A bill's matter has every payment, credit, refund and receipt of its account from that bill's day
+  until the next bill or reminder, and every paper of the account that's undated or was marked as
+  unclear. A paper is judged without a bill only if it's dated before every bill of its account.
+
+**Proved about what leaves, and where it goes:**
 - A matter with a bill is due to leave only if its payments and credits, less refunds, match its
   bills to the cent, with no two currencies among them.
-- No matter is due to leave if one of its papers is undated, is held as unclear, reaches into a later
-  year, or is a policy with no end. Every other matter whose bills are matched is due to leave.
-- A settled matter of two years is planned for the folder of each year that's closed by then, and so
-  is a paper of two years in an open matter. Whatever leaves is planned for at least one folder.
+- No matter is due to leave if one of its papers is undated, is held for you to look at, reaches into
+  a later year, or is a policy with no end. Every other matter whose bills are matched is due to leave.
+- Of its years up to the one being closed, a settled matter is planned for the first, the last, and
+  just those in between that have a folder or get one. So is a paper of several years in an open
+  matter. Whatever leaves is planned for at least one folder.
 - The step that dates papers by file time runs only with `--file-dates`, and changes none that states
   a date.
-- The step that removes papers removes a file only after its comparison with a copy has succeeded.
+
+**Proved about files:**
+- A close hands each file to the copying of just the year folders that are planned for it. Only once
+  that has succeeded does it hand over, for removal, just the files of the matters that are due to leave.
+- A paper's file is removed only after it was compared with the copy in the archive that the journal
+  names for it. The comparison succeeds only if the two hold the same bytes, provided that neither
+  changes while it's being read.
+- All else that's ever removed is the journal and a folder of drafts. Nothing but the journal is saved
+  over, and no rename replaces a file.
 - `plan` only reads files and takes a lock.
 
-**Only tested:** reading names, notes and folders, which includes telling what's a bill and when a
-paper is due or ends. So are pairing, the middle years of a longer matter, gaps, the report, the
-byte comparison itself, and that the copying, removing and making read-only follow the plan. A close
-is tested under kills, power cuts, disk errors, edits and other runs on a simulated machine, and
-with some 16,000 files on a real disk.
+**Proved about gaps:** the months that are found missing are just those of the year that a monthly
+series lacks between two of its papers, and no such series is overlooked. A late start or an early
+stop that's found is the series' first or last month.
 
-**Checked at run time:** that it opens nothing but the two folders and the time zone, and that no
-file has changed between the plan and its copy.
+**Only tested:**
+- Reading names, notes and folders, which includes telling what's a bill and when a paper is due or
+  ends, and which years the archive has.
+- The rest of pairing: that a paid bill isn't held back without cause, which bills are settled
+  together, when an early payment counts, twins, papers with two references, and when a payment with
+  no bill stays.
+- That a second close takes nothing more. It's tried on drawn piles of papers, and on every account of
+  four steps, with seven to choose from.
+- That copies are written whole and synced, that year folders become read-only, that removal follows
+  the journal to its end, and that a resumed close reads back the journal that was saved.
+- The wording of the report, and that a series which only starts late or stops early is listed.
+
+A close is tested under kills, power cuts, disk errors, edits and other runs on a simulated machine,
+and with some 16,000 files on a real disk.
+
+**Checked at run time:** that it opens nothing but the two folders and the time zone, that the
+everyday folder isn't the archive, and that no file has changed between the plan and its copy or
+during its comparison.

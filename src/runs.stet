@@ -42,6 +42,7 @@ fn settle(take members: List<Paper>) -> List<List<Paper>> {
   runs
 }
 
+// Puts an account that's all dated and clear in order, and divides it.
 fn in_runs(take members: List<Paper>) -> List<List<Paper>> {
   proved require members.size > 0
     and in_one_account(members)
