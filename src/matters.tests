@@ -356,3 +356,8 @@ test "no bill leaves with a payment or a credit that may be filed twice" (seed: 
     }
   }
 }
+
+test "a bill or a policy stays, though its word is joined to a code" {
+  name = each("INVOICE-1042", "POLICY-12345", "Vet #unpaid", "#1042Invoice", "EDFBill")
+  expect taken(["2026-12-01 {name}"]) == "-"
+}
