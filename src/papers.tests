@@ -131,3 +131,25 @@ test "files that differ only in their endings are one paper" {
 
 expect is_note("a." + each("txt", "md", "note", "MD")) and not is_note(each("a.pdf", "txt"))
 expect paper("2026-03 deeds", "keep: no").hold is none
+
+// Ways to write a telling word, which stands for W.
+table Setting | pattern: Str | is_in_capitals: Bool {
+  prefix      | "W-1042"     | true
+  bare_prefix | "W1042"      | true
+  marked      | "#W-7"       | false
+  labeled     | "ref W-7"    | false
+  tag         | "Vet #W"     | false
+  suffix      | "#1042W"     | false
+  code_suffix | "AB-1042-W"  | true
+  initials    | "EDFW"       | false
+}
+
+test "a word tells the same kind wherever it stands in a name" {
+  word =
+    each("Bill Invoice Unpaid Reminder Payment Receipt Refund Credit Policy Lease".words().list())
+  setting = each(Setting.all)
+  name =
+    setting.pattern.replace("W", if setting.is_in_capitals { word.upper_ascii() } else { "{word}" })
+  rest = each("", "letter", "bill", "payment")
+  expect paper("2026-03-01 {name} {rest}").kind == paper("2026-03-01 {word} {rest}").kind
+}
