@@ -49,8 +49,9 @@ fn Reader.read_next(edit self, before: [Word], ahead: [Word]) -> Int {
   if word.text is "#" | "ref" | "reference" and ahead.size > 1 and ahead[1].shape is not :sign {
     size = code_size(ahead[1..])
     parts = ahead[1..1 + size]
-    if word.text == "#" or parts.any(part => part.shape is :number) {
-      @clues.references.push_unique(reference_of(parts))
+    is_tag = size == 1 and kinds.is_cue(parts[0].text)  // as "#unpaid" is
+    if (word.text == "#" and not is_tag) or parts.any(part => part.shape is :number) {
+      @clues.references.push_unique(@read_code(parts))
       return 1 + size
     }
   }
@@ -79,7 +80,7 @@ fn Reader.read_next(edit self, before: [Word], ahead: [Word]) -> Int {
 
   if starts_code(ahead) {
     size = code_size(ahead)
-    @codes.push_unique(reference_of(ahead[..size]))
+    @codes.push_unique(@read_code(ahead[..size]))
     return size
   }
 
@@ -90,6 +91,12 @@ fn Reader.read_next(edit self, before: [Word], ahead: [Word]) -> Int {
   }
 
   1
+}
+
+// Returns the code's reference. "INVOICE-1042" is one, and also says what the paper is.
+fn Reader.read_code(edit self, parts: [Word]) -> Text {
+  if kinds.is_cue(parts[0].text) { @clues.rest.push(parts[0].text) }
+  reference_of(parts)
 }
 
 fn Reader.add_date(edit self, stated: Stated, before: [Word]) {
@@ -195,11 +202,12 @@ fn code_size(ahead: [Word]) -> Int {
   for at in 1..ahead.size {
     word = ahead[at]
     if not word.is_attached() or word.shape is :sign or money.has_decimals(word.text) { return at }
+    if kinds.is_cue(word.text) { return at }
     if word.gap == "" { continue }
     is_ordinary =
       word.shape is :letters and word.text.size >= 3 and word.written != word.written.upper_ascii()
     is_whole_date = at > 1 and dates.find(ahead[at..]) is some(found) and found.size == 3
-    if is_ordinary or is_whole_date or kinds.is_cue(word.text) { return at }
+    if is_ordinary or is_whole_date { return at }
   }
 
   ahead.size

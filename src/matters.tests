@@ -361,3 +361,6 @@ test "a bill or a policy stays, though its word is joined to a code" {
   name = each("INVOICE-1042", "POLICY-12345", "Vet #unpaid", "#1042Invoice", "EDFBill")
   expect taken(["2026-12-01 {name}"]) == "-"
 }
+
+expect taken(["2026-03-01 INVOICE-1042 80.00", "Bank/2026-03-09 payment INVOICE-1042 80.00"])
+  == "++"

@@ -10,8 +10,8 @@ pub data Word {
   gap: Text,   // what parts it from the word before, which is nothing in "INV1042"
 }
 
-// A change from letters to digits, or from a small letter to a capital, also starts a word. A
-// number keeps the points, commas and apostrophes that stand between its digits.
+// A change from letters to digits also starts a word, and so can a capital. A number keeps the
+// points, commas and apostrophes that stand between its digits.
 pub fn split(line: Str) -> List<Word> {
   chars = unicode.nfc(line).char_list()
   var words = List<Word>(), gap = "", at = 0
@@ -44,12 +44,17 @@ fn shape_of(char: Char) -> Shape? {
 fn continues(shape: Shape, chars: [Char], at: Int) -> Bool {
   (before, char) = (chars[at - 1], chars[at])
   match shape {
-    :letters =>
-      unicode.is_letter(char) and not (unicode.is_lower(before) and unicode.is_upper(char))
+    :letters => unicode.is_letter(char) and not starts_word(before, chars[at..])
     :number => char.is_digit()
       or (char is '.' | ',' | '\'' and chars.get(at + 1) is some(next) and next.is_digit())
     :sign => false
   }
+}
+
+// The B of "WaterBill" or "EDFBill" does, but not the F of "PDFs".
+fn starts_word(before: Char, ahead: [Char]) -> Bool {
+  is_capitalized = ahead is [_, a, b, ..] and unicode.is_lower(a) and unicode.is_lower(b)
+  unicode.is_upper(ahead[0]) and (unicode.is_lower(before) or is_capitalized)
 }
 
 // Whether the word is part of the same code as the one before it, as in "A-17", "A17" or "4/17".
