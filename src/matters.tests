@@ -364,3 +364,15 @@ test "a bill or a policy stays, though its word is joined to a code" {
 
 expect taken(["2026-03-01 INVOICE-1042 80.00", "Bank/2026-03-09 payment INVOICE-1042 80.00"])
   == "++"
+
+test "a payment that wasn't made doesn't pay a bill" {
+  failed = each(
+    "Payments/2026-03-09 failed",
+    "Failed payments/2026-03-09 payment",
+    "2026-03-09 payment rejected",
+    "2026-03-09 missed payment",
+    "2026-03-09 to be paid",
+  )
+
+  expect taken([bill, "{failed} #A1 80.00"]) == "--"
+}
