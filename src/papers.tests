@@ -153,3 +153,42 @@ test "a word tells the same kind wherever it stands in a name" {
   rest = each("", "letter", "bill", "payment")
   expect paper("2026-03-01 {name} {rest}").kind == paper("2026-03-01 {word} {rest}").kind
 }
+
+// README.md's words of doubt.
+const doubts = """
+  due not failed failure declined rejected refused denied unsuccessful bounced returned reversed
+  reversal canceled cancelled void voided missed outstanding pending scheduled upcoming awaiting
+  expected request requested required
+  """
+
+test "money that's in doubt is unclear, wherever the kind and the doubt are shown" {
+  (kind, doubt) = (each("payment", "receipt", "credit", "refund"), each(doubts.words().list()))
+  path = each(
+    "2026-03-09 {kind} {doubt}",
+    "2026-03-09 {doubt} {kind}",
+    "2026-03-09 {kind} #{doubt}",
+    "2026-03-09 {kind} #A1-{doubt.upper_ascii()}",
+    "{kind}s/2026-03-09 {doubt}",
+    "{kind}s/{doubt}/2026-03-09",
+    "{doubt} {kind}s/2026/2026-03-09 {kind}",
+    "Bank/{doubt} 2026/2026-03-09 {kind}",
+  )
+
+  expect paper("{path} 5.00").hold == :unclear_kind
+  expect paper("{path} 5.00", "kind: {kind}").hold is none
+}
+
+test "nor does a paper that asks for a payment, or denies one, count as one" {
+  name = each(
+    "payment " + each("plan", "schedule", "notice", "demand", "slip"),
+    each("no payment", "non-payment", "never paid", "to be paid"),
+  )
+
+  expect paper("2026-03-09 {name} 5.00").hold == :unclear_kind
+}
+
+test "a doubt about something else leaves a payment as it is" {
+  folder = each("Unpaid", "Paid and unpaid bills", "Cancelled subscriptions", "Payment plan")
+  expect paper("{folder}/2026-03-09 payment no 2 5.00").hold is none
+  expect paper("Pending/2026-03-09 {each("bill 5.00", "letter", "policy")}").hold is none
+}
