@@ -39,8 +39,10 @@ Reading
   side don't.
 - Among bills, a statement or a letter is read as a bill even if its amount is unclear. So is an
   "overdue statement", or one whose note says `kind: bill`, and "Clinic payment" pairs with each.
-- "Invoice paid" is still a bill, and needs a payment. "Payment failed", "refund request" and the
-  like are unclear, and so is a negative amount, or an amount on a paper of no known kind.
+- "Invoice paid" is still a bill, and needs a payment. A negative amount is unclear, and so is an
+  amount on a paper of no known kind.
+- A folder puts the payments below it in doubt only if its name has nothing but words of doubt, words
+  for money that has moved, and numbers. So "Cancelled subscriptions" and "Unpaid" don't.
 - `$` is USD. An amount with no currency matches any.
 
 Pairing

@@ -92,6 +92,14 @@ Where the folder counts as Bills, a statement or a letter that has an amount, in
 is read as if it said bill. So "Clinic payment" pairs with "Clinic statement". A "payment letter" is
 still a payment, and a "policy statement" a policy.
 
+**Nor can a list tell every payment that wasn't made.** A payment, receipt, credit or refund is unclear,
+and pays nothing, if its name has one of these words: due, overdue, unpaid, not, failed, failure,
+declined, rejected, refused, denied, unsuccessful, bounced, returned, reversed, reversal, cancel(l)ed,
+void(ed), missed, outstanding, pending, scheduled, upcoming, awaiting, expected, request(ed) or
+required. So is one below a folder such as "Pending" or "Failed payments". So are "no payment",
+"non-payment", "never paid", "to be paid", and a payment plan, schedule, notice, demand or slip. Any
+other counts as money that has moved.
+
 An ordinary paper is one of the kind other, or one with no kind and no amount. It belongs to the year
 of its due date as well as its own, so one that's due in January is archived and stays here too. A
 paper with an amount and no kind stays, as unclear.

@@ -49,7 +49,7 @@ fn Reader.read_next(edit self, before: [Word], ahead: [Word]) -> Int {
   if word.text is "#" | "ref" | "reference" and ahead.size > 1 and ahead[1].shape is not :sign {
     size = code_size(ahead[1..])
     parts = ahead[1..1 + size]
-    is_tag = size == 1 and kinds.is_cue(parts[0].text)  // as "#unpaid" is
+    is_tag = size == 1 and kinds.is_telling(parts[0].text)  // as "#unpaid" is
     if (word.text == "#" and not is_tag) or parts.any(part => part.shape is :number) {
       @clues.references.push_unique(@read_code(parts))
       return 1 + size
@@ -95,7 +95,7 @@ fn Reader.read_next(edit self, before: [Word], ahead: [Word]) -> Int {
 
 // Returns the code's reference. "INVOICE-1042" is one, and also says what the paper is.
 fn Reader.read_code(edit self, parts: [Word]) -> Text {
-  if kinds.is_cue(parts[0].text) { @clues.rest.push(parts[0].text) }
+  if kinds.is_telling(parts[0].text) { @clues.rest.push(parts[0].text) }
   reference_of(parts)
 }
 
@@ -202,7 +202,7 @@ fn code_size(ahead: [Word]) -> Int {
   for at in 1..ahead.size {
     word = ahead[at]
     if not word.is_attached() or word.shape is :sign or money.has_decimals(word.text) { return at }
-    if kinds.is_cue(word.text) { return at }
+    if kinds.is_telling(word.text) { return at }
     if word.gap == "" { continue }
     is_ordinary =
       word.shape is :letters and word.text.size >= 3 and word.written != word.written.upper_ascii()

@@ -41,26 +41,54 @@ table cue_for(word: Str) -> Cue? {
 
 // Words that say that money may not have moved.
 fn is_hedge(word: Str) -> Bool {
-  word is "due" | "overdue" | "unpaid" | "not" | "failed" | "declined" | "bounced" | "returned"
-    | "reversed" | "canceled" | "cancelled" | "pending" | "scheduled" | "request"
+  word is "due" | "overdue" | "unpaid" | "not" | "failed" | "failure" | "declined" | "rejected"
+    | "refused" | "denied" | "unsuccessful" | "bounced" | "returned" | "reversed" | "reversal"
+    | "canceled" | "cancelled" | "void" | "voided" | "missed" | "outstanding" | "pending"
+    | "scheduled" | "upcoming" | "awaiting" | "expected" | "request" | "requested" | "required"
+}
+
+// Pairs of words that speak of a payment that hasn't been made.
+fn is_no_payment(word: Str, next: Str) -> Bool {
+  match (cue_for(word), cue_for(next)) {
+    (some(:payment), _) => next is "plan" | "schedule" | "notice" | "demand" | "slip"
+    (_, some(:payment | :paid)) => word is "no" | "non" | "never" | "be"
+    else => false
+  }
+}
+
+fn moves_money(kind: Kind) -> Bool { kind is :payment | :receipt | :credit | :refund }
+
+// Whether a paper of this kind mustn't count as money that has moved, by its words or its folder.
+pub fn is_in_doubt(kind: Kind, words: [Text], folder: Str = "") -> Bool {
+  moves_money(kind)
+    and (words.any(word => is_hedge(word)) or folder.split('/').any(name => casts_doubt(name)))
+}
+
+// "Pending" and "Failed payments" do. "Cancelled subscriptions" is about something else, and
+// "Unpaid" holds bills along with what's been paid toward them.
+fn casts_doubt(folder_name: Str) -> Bool {
+  parts = split(folder_name).filter(word => word.shape is :letters).map(word => word.text)
+  parts.any(word => is_hedge(word)) and parts.all(word => match cue_for(word) {
+    some(cue) => moves_money(cue.kind)
+    none => is_hedge(word)
+  })
 }
 
 // `words` are in lower case.
 pub fn guess(words: [Text]) -> Guess {
   var cues = List<Cue>(), is_credit_note = false
   for at, word in words {
-    cue = cue_for(word) else continue
     next = words.get(at + 1) else ""
+    if is_no_payment(word, next) { return :unclear }
+    cue = cue_for(word) else continue
     if cue is :credit and next is "card" | "union" | "report" | "agreement" { continue }
-    if cue is :payment and next == "plan" { return :unclear }
     if cue is :credit and next is "note" | "memo" { is_credit_note = true }
     cues.push(cue)
   }
 
   first = cues.min_by(cue => Int(cue)) else return :unknown
   kind = if is_credit_note { Kind.credit } else { first.kind }
-  is_money_moved = kind is :payment | :receipt | :credit | :refund
-  if is_money_moved and words.any(word => is_hedge(word)) { :unclear } else { :known(kind) }
+  if is_in_doubt(kind, words) { :unclear } else { :known(kind) }
 }
 
 // The kind of paper that the nearest folder with a name such as "Bills" holds.
@@ -93,7 +121,8 @@ pub fn statement_as_bill(take words: List<Text>) -> List<Text> {
   words
 }
 
-pub fn is_cue(word: Str) -> Bool { cue_for(word) is not none }
+// Whether the word bears on a paper's kind, and so mustn't be lost in a code or a file's ending.
+pub fn is_telling(word: Str) -> Bool { cue_for(word) is not none or is_hedge(word) }
 
 pub fn mentions_bill(words: [Text]) -> Bool { words.any(word => cue_for(word) is some(:bill)) }
 

@@ -65,7 +65,7 @@ fn without_ending(name: Str) -> Str {
   is_ending = 1 <= ending.size <= 7
     and ending[0].is_letter()
     and ending.bytes.all(byte => byte.is_letter() or byte.is_digit())
-  if is_ending and not kinds.is_cue(ending.lower_ascii()) { stem } else { name }
+  if is_ending and not kinds.is_telling(ending.lower_ascii()) { stem } else { name }
 }
 
 // "a.pdf" for 1, "a (2).pdf" for 2, and so on.
@@ -150,14 +150,14 @@ pub fn Paper.unpaired(take self) -> Paper {
 // Returns none if it's unclear.
 fn Paper.find_kind(self, folder: Str, named: Clues, note: Note) -> Kind? {
   if note.kind is some(kind) { return kind }
-  match kinds.guess(named.rest) {
-    :known(kind) => kind
-    :unclear => none
-    :unknown => {
-      may_be_bill = @amount is not none or named.has_unclear_amount
-      kinds.of_folder(folder) else if may_be_bill { none } else { :other }
-    }
+  may_be_bill = @amount is not none or named.has_unclear_amount
+  kind = match kinds.guess(named.rest) {
+    :known(told) => told
+    :unclear => return none
+    :unknown => kinds.of_folder(folder) else if may_be_bill { return none } else { Kind.other }
   }
+
+  if kinds.is_in_doubt(kind, named.rest, folder) { none } else { kind }
 }
 
 fn Paper.add_due_date(edit self, due: Stated) {
