@@ -376,3 +376,17 @@ test "a payment that wasn't made doesn't pay a bill" {
 
   expect taken([bill, "{failed} #A1 80.00"]) == "--"
 }
+
+test "a bill isn't paid by an amount that only begins or ends the same" {
+  (owed, paid) = each(
+    ("€1 500", "€1 200"),
+    ("1 500 €", "500 €"),
+    ("1’500.00", "500.00"),
+    ("$84-20", "$84-00"),
+    ("84€20", "84€"),
+    ("500 EUR 2026", "200 EUR 2026"),
+    ("EUR 84.20", "EUR -84.20"),
+  )
+
+  expect taken(["2026-03-01 bill #A1 {owed}", "2026-03-09 payment #A1 {paid}"]) == "--"
+}
