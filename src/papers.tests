@@ -192,3 +192,62 @@ test "a doubt about something else leaves a payment as it is" {
   expect paper("{folder}/2026-03-09 payment no 2 5.00").hold is none
   expect paper("Pending/2026-03-09 {each("bill 5.00", "letter", "policy")}").hold is none
 }
+
+type Units = Int where 1 <= it <= 99_999_999
+type Hundredths = Int where 0 <= it <= 99
+
+// Ways to write an amount, each with the cents that it means.
+fn spellings(units: Int, cents: Int) -> List<(Text, Int)> {
+  var all = List<(Text, Int)>()
+  for mark in ["", ",", ".", "'", "’", " ", "\u{a0}", "\u{202f}", "_"] {
+    (whole, part) = (units.with_commas().replace(",", mark), cents.zero_pad(2))
+    for written in ["EUR {whole}", "{whole} EUR", "{whole} € 2026"] {
+      all.push((written, 100 * units))
+    }
+
+    var exact: List<Text> = ["{whole}€{part}", "{whole},{part}"]
+    for point in [".", ",", "-", "_"] {
+      exact.push("€{whole}{point}{part}")
+
+      // "2 840.00" is taken for a number and an amount, as NOTES.md says.
+      if point != "." or mark is not " " | "_" { exact.push("{whole}{point}{part} EUR") }
+    }
+
+    for written in exact { all.push((written, 100 * units + cents)) }
+  }
+
+  all
+}
+
+test "an amount is read whole or not at all, however it's written" (
+  units: Units,
+  cents: Hundredths,
+) {
+  for (written, meant) in spellings(units, cents) {
+    if paper("2026-03-01 bill {written} gas").amount is some(amount) {
+      expect (written, amount.cents) == (written, meant)
+    }
+  }
+}
+
+test "an amount with a minus is unclear, on whichever side its currency is" {
+  minus = each("-", "−")
+  written = each("{minus}€5", "€{minus}5", "€ {minus}5", "EUR {minus}5.00", "{minus}5.00 EUR")
+  expect paper("2026-03-01 bill {written}").hold == :unclear_amount
+}
+
+test "a number or a date beside an amount leaves it clear" {
+  name = each(
+    "2026-03-01 bill flat 2 $840",
+    "2026-03-01 bill Q1 840.00",
+    "2026-03-01 bill flat 2 - 840,00€",
+    "2026-03-01 bill flat 2 EUR 840.00",
+    "bill 2026 EUR 840",
+    "bill-$840-14-03-2026",
+    "bill $840 14 March 2026",
+    "2026-03-01 bill $840 12 months",
+    "2026-03-01 bill #2 840.00",
+  )
+
+  expect paper(name).amount?.cents == 84000 and paper(name).period is not none
+}
