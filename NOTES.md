@@ -8,6 +8,9 @@
 - **Can a reminder repeat a bill that was already paid?** Here it can, since the two often cross in
   the post. So a reminder for a bill that was never filed leaves unpaid, if an earlier bill of its
   account has the same amount.
+- **Is "1 500.00" one amount?** With a plain space and a decimal point it's read as a number and
+  500.00, so that "Q1 840.00" and "flat 2 950.00" can be read. So a payment of 500.00 with its
+  reference pays that bill. The other choice is to hold all such names as unclear.
 
 ## What must always hold
 1. No paper is ever lost or overwritten, even if the power fails or I save it during the close.
@@ -43,6 +46,8 @@ Reading
   amount on a paper of no known kind.
 - A folder puts the payments below it in doubt only if its name has nothing but words of doubt, words
   for money that has moved, and numbers. So "Cancelled subscriptions" and "Unpaid" don't.
+- An amount that may run over two numbers is unclear, as "€1 500", "1 234,56", "$84-20" and "84€20"
+  are. So is a currency that could belong to either of two, as in "500 EUR 2026".
 - `$` is USD. An amount with no currency matches any.
 
 Pairing

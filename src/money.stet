@@ -24,21 +24,27 @@ pub fn find(words: [Word]) -> Found? {
   first = try words.first()
   if currency_named(first) is some(currency) {
     if not is_figure(words[1..]) { return none }
-    if words[1].gap == "-" and first.shape is :sign { return Found { amount: none, size: 2 } }
+    if is_split(words[1..]) { return unclear(3) }
+    if has_minus(words[1]) or (words[1].gap == "-" and first.shape is :sign) { return unclear(2) }
     return Found { amount: amount(first, words[1], currency), size: 2 }
   }
 
   if first.shape is not :number or is_time_of_day(first.text) { return none }
   if words is [_, next, ..] and currency_named(next) is some(currency) {
-    // In "flat 2 $84.20", the sign belongs to what follows it.
-    if next.gap == "" or not is_figure(words[2..]) {
-      return Found { amount: amount(first, first, currency), size: 2 }
+    whole = Found { amount: amount(first, first, currency), size: 2 }
+    if not is_figure(words[2..]) { return whole }
+
+    // In "84€20", the sign stands for the decimal point.
+    if next.gap == "" {
+      return if words[2].gap == "" { unclear(3) } else { whole }
     }
+
+    if not takes_currency(words[2], first) { return unclear(3) }
   }
 
-  // "1 234,56" may be one amount, or a number and an amount.
-  if words is [_, next, ..] and first.text.size <= 3 and is_last_group(next) {
-    return Found { amount: none, size: 2 }
+  if is_split(words) {
+    has_currency = words.get(2) is some(next) and currency_named(next) is not none
+    if has_currency or has_decimals(words[1].text) { return unclear(2) }
   }
 
   if has_decimals(first.text) {
@@ -77,8 +83,21 @@ pub fn text(cents: i128) -> Text {
 const separators = ascii_set(".,'")
 
 fn amount(start: Word, figure: Word, currency: Currency?) -> Amount? {
-  has_minus = start.gap.ends_with(" -") or start.gap.ends_with("_-") or start.gap.ends_with("−")
-  if has_minus { none } else { Amount { cents: try cents_in(figure.text), currency } }
+  if has_minus(start) { none } else { Amount { cents: try cents_in(figure.text), currency } }
+}
+
+fn unclear(size: Int) -> Found { Found { amount: none, size } }
+
+fn has_minus(word: Word) -> Bool {
+  word.gap.ends_with(" -") or word.gap.ends_with("_-") or word.gap.ends_with("−")
+}
+
+// Whether a currency between two numbers is the second's, as in "flat 2 $84", "flat 2 EUR 84.20"
+// and "2026 EUR 84". In "500 EUR 2026" it could be either's.
+fn takes_currency(figure: Word, before: Word) -> Bool {
+  figure.gap == ""
+    or has_decimals(figure.text)
+    or (dates.year_in(before.text) is not none and dates.year_in(figure.text) is none)
 }
 
 fn currency_named(word: Word) -> Currency? {
@@ -94,6 +113,15 @@ fn is_time_of_day(text: Str) -> Bool {
   text.split('.').list() is [hour, minute, _] and hour.size <= 2 and minute.size == 2
 }
 
-fn is_last_group(word: Word) -> Bool {
-  word.gap is " " | "\u{a0}" | "\u{202f}" and word.text.size == 6 and word.text[3] == ','
+// Whether the first two words may be one figure, as "1 500", "1 234,56" and "84-20" may.
+fn is_split(words: [Word]) -> Bool {
+  [first, next, ..] = words else return false
+  if has_decimals(first.text) or not is_figure(words[1..]) { return false }
+  if next.text.size == 2 { return next.gap is "-" | "_" }
+  is_group = next.text.size == 3 or (next.text.size == 6 and has_decimals(next.text))
+  is_group and first.text.size <= 3 and match next.gap {
+    "\u{a0}" | "\u{202f}" | "’" => true
+    " " | "_" => not next.text.has('.')  // "Q1 840.00" is far likelier than "1 840.00"
+    else => false
+  }
 }

@@ -193,7 +193,7 @@ test "a doubt about something else leaves a payment as it is" {
   expect paper("Pending/2026-03-09 {each("bill 5.00", "letter", "policy")}").hold is none
 }
 
-type Units = Int where 1 <= it <= 99_999_999
+type Units = Int where 1 <= it <= 9_999_999  // Eight digits can be a date.
 type Hundredths = Int where 0 <= it <= 99
 
 // Ways to write an amount, each with the cents that it means.
