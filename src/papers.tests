@@ -251,3 +251,14 @@ test "a number or a date beside an amount leaves it clear" {
 
   expect paper(name).amount?.cents == 84000 and paper(name).period is not none
 }
+
+test "a policy doesn't end on the day that its note says it starts" {
+  note = each(
+    "covers: from 2026-07-01",
+    "covers: 2026-07-01..",
+    "covers: 2026-07-01 to 30.06.27",
+    "ends: not before 2026-12",
+  )
+
+  expect not verdicts.judge([paper("policy", note)]).leaves(2026)
+}
