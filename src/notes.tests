@@ -47,3 +47,29 @@ expect note_of(
 
 expect note_of("keep: no") == Note { keep: false }
 expect note_of(each("keep: yes\nkeep: no", "covers: 2026-01 2026-03")).is_unclear
+
+table Extra | text: Str {
+  from      | "from"
+  onwards   | "onwards"
+  to        | "to"
+  never     | "not"
+  after     | "after"
+  number    | "30"
+  far_year  | "2031"
+  amount    | "30.06"
+  code      | "#7"
+  dots      | ".."
+  dash      | "-"
+  query     | "?"
+}
+
+type Extras = List<Extra> where it.size <= 2
+
+test "one date gives an end only if it's all that the line says" (before: Extras, after: Extras) {
+  parts = before.map(extra => extra.text)
+    + [each("2026-07-01", "July 2026")]
+    + after.map(extra => extra.text)
+  note = note_of("{each("covers", "ends")}: {parts.join(" ")}")
+  is_period = note.start is some(start) and note.end != start
+  if not is_period { expect note.is_unclear == (parts.size > 1) }
+}
