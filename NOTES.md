@@ -40,6 +40,7 @@ Reading
 - On any other paper, a date right after "due" counts only if there's no other date.
 - Only a period, or a word such as "until" or "expires on", gives a policy an end. Two dates side by
   side don't.
+- A `covers:` or `ends:` line that has one date and says anything more, such as "from", is unclear.
 - Among bills, a statement or a letter is read as a bill even if its amount is unclear. So is an
   "overdue statement", or one whose note says `kind: bill`, and "Clinic payment" pairs with each.
 - "Invoice paid" is still a bill, and needs a payment. A negative amount is unclear, and so is an

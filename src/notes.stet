@@ -43,12 +43,14 @@ fn Note.add_value(edit self, label: Str, value: Str) {
     "covers" => {
       found = @read_dates(value)
       [start] = found.dates else fail Unclear {}
+      if found.end is none and says_more(value, found) { fail Unclear {} }
       set_once(edit @start, start)
       set_once(edit @end, found.end else start)
     }
     "ends" => {
       found = @read_dates(value)
       ([end], none) = (found.dates, found.end) else fail Unclear {}
+      if says_more(value, found) { fail Unclear {} }
       set_once(edit @end, end)
     }
     "kind" => set_once(edit @kind, Kind.from_name(value.lower_ascii()) else fail Unclear {})
@@ -87,6 +89,18 @@ fn Note.read_dates(edit self, value: Str) -> clues.Clues {
   @due.extend(found.due)
   found
 }
+
+// Whether there's more to a value than its date. "From 2026-07-01" and "2026-07-01.." give no end.
+fn says_more(value: Str, found: clues.Clues) -> Bool {
+  found.rest.any(word => word is not "ends" | "ended" | "expires" | "expired" | "on")
+    or not found.references.is_empty()
+    or not found.amounts.is_empty()
+    or found.has_unclear_amount
+    or not is_in_word(value.bytes.first())
+    or not is_in_word(value.trim_suffix(".").bytes.last())
+}
+
+fn is_in_word(byte: u8?) -> Bool { byte is some('0'..='9' | 'a'..='z' | 'A'..='Z') }
 
 // The label says that it's money, so a plain "84" will do. There mustn't be anything else, or
 // "84.20 each" and "(84.20)" would be misread.

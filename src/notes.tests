@@ -54,7 +54,7 @@ table Extra | text: Str {
   to        | "to"
   never     | "not"
   after     | "after"
-  number    | "30"
+  number    | "30 days"
   far_year  | "2031"
   amount    | "30.06"
   code      | "#7"
