@@ -262,3 +262,8 @@ test "a policy doesn't end on the day that its note says it starts" {
 
   expect not verdicts.judge([paper("policy", note)]).leaves(2026)
 }
+
+test "a note that gives a paper's date doesn't take away its period" {
+  expect days("03-04-2026 permit until 2027-06", "date: 2026-04-03") == "2026-04-03..2027-06-30"
+  expect days("statement 2025-12..2026-01", "date: 2026-02-03") == "2025-12-01..2026-02-03"
+}
