@@ -267,3 +267,27 @@ test "a note that gives a paper's date doesn't take away its period" {
   expect days("03-04-2026 permit until 2027-06", "date: 2026-04-03") == "2026-04-03..2027-06-30"
   expect days("statement 2025-12..2026-01", "date: 2026-02-03") == "2025-12-01..2026-02-03"
 }
+
+test "a paper is in each year of its name's period, whatever date its note gives" (
+  one: NearYear,
+  other: NearYear,
+  noted: NearYear,
+) {
+  (first, last) = (min(one, other), max(one, other))
+  (name, from) = each(
+    ("{first}-02..{last}-11", first),
+    ("03-04-{noted} {first}-02 to {last}-11", first),
+    ("03-04-{noted} until {last}-11", noted),
+    ("{first}-02 expires on 10-11-{last}", noted),
+    ("03-04-{first}..10-11-{last}", noted),
+    ("03-04-{first} to 10-11-{last}", noted),
+  )
+
+  path = "{each("permit", "bill 5.00")} {name}"
+  period = paper(path, "date: {noted}-01-15").period else panic("its note dates it")
+  expect (period.first.year, period.last.year) == (min(from, noted), max(last, noted))
+
+  // Only a period of the note's own outranks it.
+  own = each("covers: {noted}-01", "date: {noted}-01..{noted}-01")
+  expect days(path, "{own}\ndate: {noted}-01") == "{noted}-01-01..{noted}-01-31"
+}
