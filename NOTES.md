@@ -37,6 +37,8 @@ Reading
   only if it's within a year of it, so "2027-03-10 tax return 2026" belongs to both years.
 - An ordinary paper also belongs to the year of a date after "due", "due on", "due by" or "due date",
   even if a note gives its own date or the day is unclear. That plays no part in pairing or gaps.
+- A note's `date:` leaves the name's period or end in force, even if only the end's year is clear.
+  A period in the note replaces it.
 - On any other paper, a date right after "due" counts only if there's no other date.
 - Only a period, or a word such as "until" or "expires on", gives a policy an end. Two dates side by
   side don't.

@@ -6,8 +6,10 @@ import ./words { Word }
 
 pub data Clues {
   dates: List<Stated> = [],
-  end: Stated? = none,     // the end of a period, which isn't among `dates`
-  due: List<Stated> = [],  // when it's due, or just the year if the day is unclear
+  start: Stated? = none,    // the start of a period, which is also among `dates`
+  end: Stated? = none,      // the end of a period, which isn't
+  ends: List<Stated> = [],  // all that may be its end, or just the year if the day is unclear
+  due: List<Stated> = [],   // when it's due, likewise
   has_unclear_date: Bool = false,
   references: List<Text> = [],
   amounts: List<Amount> = [],
@@ -60,10 +62,10 @@ fn Reader.read_next(edit self, before: [Word], ahead: [Word]) -> Int {
   if dates.find(ahead) is some(found) {
     match found.stated {
       none => {
+        for year in dates.years_among(ahead[..found.size]) { @add_deadline(year, before, word) }
         @clues.has_unclear_date = true
-        if says_due(before) { @clues.due.extend(dates.years_among(ahead[..found.size])) }
       }
-      some(stated) => @add_date(stated, before)
+      some(stated) => @add_date(stated, before, word)
     }
 
     return found.size
@@ -85,7 +87,7 @@ fn Reader.read_next(edit self, before: [Word], ahead: [Word]) -> Int {
   }
 
   if dates.bare_year(word) is some(year) and not is_counter(before, ahead) {
-    @add_date(year, before)
+    @add_date(year, before, word)
   } else if word.shape is not :sign and word.text is not "ref" | "reference" {
     @clues.rest.push(word.text)
   }
@@ -99,8 +101,23 @@ fn Reader.read_code(edit self, parts: [Word]) -> Text {
   reference_of(parts)
 }
 
-fn Reader.add_date(edit self, stated: Stated, before: [Word]) {
+// Keeps a date that says how long the paper is needed, even if a note is to give its own date.
+fn Reader.add_deadline(edit self, stated: Stated, before: [Word], word: Word) {
   if says_due(before) { @clues.due.push(stated) }
+  if says_end(before) or is_linked(before, word) { @clues.ends.push(stated) }
+}
+
+// Whether the word follows a date, as the end of a period would.
+fn is_linked(before: [Word], word: Word) -> Bool {
+  match before {
+    [.., last] if word.gap.trim() == ".." => last.shape is :number
+    [.., last, link] => link.text == "to" and last.shape is :number
+    else => false
+  }
+}
+
+fn Reader.add_date(edit self, stated: Stated, before: [Word], word: Word) {
+  @add_deadline(stated, before, word)
   if says_end(before) { return @add_end(stated) }
 
   // Right after "due", a date only stands in for a missing one. After "due on", it always counts.
@@ -108,10 +125,7 @@ fn Reader.add_date(edit self, stated: Stated, before: [Word]) {
   match stated.precision {
     :year => @years.push(stated)
     :day | :month => @clues.dates.push(stated)
-    :two_years => {
-      @clues.dates.push(stated)
-      @add_end(stated)
-    }
+    :two_years => @add_period(stated, stated)
   }
 }
 
@@ -142,9 +156,15 @@ fn Reader.read_period(edit self, ahead: [Word]) -> Int? {
   if not (link.text == "to" or link.gap.trim() == ".." or is_years) { return none }
 
   if end.last < start.first { @clues.has_unclear_date = true }
-  @clues.dates.push(start)
-  @add_end(end)
+  @add_period(start, end)
   at + end_size
+}
+
+fn Reader.add_period(edit self, start: Stated, end: Stated) {
+  @clues.start = @clues.start else start
+  @clues.dates.push(start)
+  @clues.ends.push(end)
+  @add_end(end)
 }
 
 fn date_or_year(ahead: [Word]) -> (Stated, Int)? {

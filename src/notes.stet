@@ -38,6 +38,7 @@ fn Note.add_value(edit self, label: Str, value: Str) {
     "date" => {
       found = @read_dates(value)
       set_once(edit @dates, found.dates)
+      if found.start is some(start) { set_once(edit @start, start) }
       if found.end is some(end) { set_once(edit @end, end) }
     }
     "covers" => {

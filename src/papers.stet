@@ -33,7 +33,7 @@ pub data Paper {
   read_as: Kind? = none,  // what the kind was, if pairing has changed it
   mentions_bill: Bool = false,
   period: Period? = none,      // from its earliest date to its latest, or none if it's undated
-  own_period: Period? = none,  // what the period was, if a due date has been added to it
+  own_period: Period? = none,  // what the period was, if it has been widened
   has_end: Bool = false,       // it says when it runs out
   month: YearMonth? = none,
   references: List<Text> = [],
@@ -98,10 +98,11 @@ pub fn describe(folder: Str, stem: Str, names: [Text], note: Note) -> Paper {
   if kind is some(clear) { paper.kind = clear } else { paper.add_hold(:unclear_kind) }
   paper.is_unclear = kind is none or note.is_unclear
   paper.find_period(named, note)
+  paper.keep_named_period(named, note)
 
   // A bill stays until it's paid, but only its due date can keep an ordinary paper at hand.
   if kind == :other {
-    for due in named.due + note.due { paper.add_due_date(due) }
+    for due in named.due + note.due { paper.widen(due.first, due.last) }
   }
 
   is_amount_unclear = note.amount is none and (named.has_unclear_amount or named.amounts.size > 1)
@@ -160,10 +161,21 @@ fn Paper.find_kind(self, folder: Str, named: Clues, note: Note) -> Kind? {
   if kinds.is_in_doubt(kind, named.rest, folder) { none } else { kind }
 }
 
-fn Paper.add_due_date(edit self, due: Stated) {
+// Has a dated paper belong to the years of these days too. That plays no part in pairing or gaps.
+fn Paper.widen(edit self, first: Date, last: Date) {
   period = @period else return
   @own_period = @own_period else period
-  @period = Period { first: min(period.first, due.first), last: max(period.last, due.last) }
+  @period = Period { first: min(period.first, first), last: max(period.last, last) }
+}
+
+// A note's date replaces the name's, but only its own start or end replaces the name's period.
+fn Paper.keep_named_period(edit self, named: Clues, note: Note) {
+  own = @period else return
+  if note.dates is none { return }
+  if note.start is none and named.start is some(start) { @widen(start.first, own.last) }
+  if note.end is none {
+    for end in named.ends { @widen(own.first, end.last) }
+  }
 }
 
 fn Paper.find_period(edit self, named: Clues, note: Note) {
