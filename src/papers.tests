@@ -291,3 +291,7 @@ test "a paper is in each year of its name's period, whatever date its note gives
   own = each("covers: {noted}-01", "date: {noted}-01..{noted}-01")
   expect days(path, "{own}\ndate: {noted}-01") == "{noted}-01-01..{noted}-01-31"
 }
+
+test "a paper of two years that's written with an en dash is in both" {
+  expect days("Council tax 2026–27") == "2026-01-01..2027-12-31"
+}
