@@ -75,3 +75,8 @@ test "any name can be read" (pieces: List<Piece>, tail: Text) {
   expect clues.dates.all(date => date.first <= date.last)
   expect clues.references.all(reference => not reference.is_empty())
 }
+
+test "a name reads the same with any dash" (pieces: List<Piece>) {
+  name = pieces.map(piece => piece.text).join("") + each("", " 2026-27", " #A-1", " -5.00")
+  expect read(name.replace("-", each("\u{2010}", "\u{2011}", "\u{2012}", "–", "—"))) == read(name)
+}
