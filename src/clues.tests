@@ -80,3 +80,5 @@ test "a name reads the same with any dash" (pieces: List<Piece>) {
   name = pieces.map(piece => piece.text).join("") + each("", " 2026-27", " #A-1", " -5.00")
   expect read(name.replace("-", each("\u{2010}", "\u{2011}", "\u{2012}", "–", "—"))) == read(name)
 }
+
+expect starts(each("14 Mar 2026–13 Apr 2026", "14-03-2026–13-04-2026")) == "2026-03-14 2026-04-13"

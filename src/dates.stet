@@ -96,6 +96,14 @@ fn starts_year_month(words: [Word]) -> Bool {
     and year_in(year.text) is not none
     and is_joined(month)
     and digits(month.text, 2, 2) is not none
+    and not starts_with_day(words[1..])
+}
+
+// The 13 of "14 Mar 2026-13 Apr 2026" or "14-03-2026-13-04-2026" begins a second date.
+fn starts_with_day(words: [Word]) -> Bool {
+  [_, month, year, ..] = words else return false
+  is_in_numbers = is_joined(month) and is_joined(year) and digits(month.text, 1, 2) is not none
+  year_in(year.text) is not none and (is_in_numbers or month_named(month) is not none)
 }
 
 // 2026-03, 03-2026, 2026-27 or 2026-2027

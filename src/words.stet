@@ -17,7 +17,7 @@ pub fn split(line: Str) -> List<Word> {
   var words = List<Word>(), gap = "", at = 0
   while at < chars.size {
     shape = shape_of(chars[at]) else {
-      gap.push_char(chars[at])
+      gap.push_char(if is_dash(chars[at]) { '-' } else { chars[at] })
       at += 1
       continue
     }
@@ -34,6 +34,9 @@ pub fn split(line: Str) -> List<Word> {
 
   words
 }
+
+// A gap has a plain hyphen for each of these.
+fn is_dash(char: Char) -> Bool { char is '\u{2010}'..='\u{2015}' }
 
 fn shape_of(char: Char) -> Shape? {
   if char.is_digit() { return :number }
