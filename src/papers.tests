@@ -295,3 +295,14 @@ test "a paper is in each year of its name's period, whatever date its note gives
 test "a paper of two years that's written with an en dash is in both" {
   expect days("Council tax 2026–27") == "2026-01-01..2027-12-31"
 }
+
+test "a paper stays if it's due or dated in the new year, with a short year or none" {
+  name = each(
+    "2026-12-20 Visa statement due 15 Jan",
+    "2026-12-20 Visa statement due 15.01.27",
+    "2026-07-01 permit until 30.06.27",
+    "05.01.27 letter about 2026",
+  )
+
+  expect not verdicts.judge([paper(name)]).leaves(2026)
+}
