@@ -306,3 +306,50 @@ test "a paper stays if it's due or dated in the new year, with a short year or n
 
   expect not verdicts.judge([paper(name)]).leaves(2026)
 }
+
+type Month = Int where 1 <= it <= 12
+type Day = Int where 1 <= it <= 28
+
+fn short_dates(year: Int, month: Month, day: Day) -> List<Text> {
+  (y, m, d) = (year % 100, month.zero_pad(2), day.zero_pad(2))
+  ["{d}.{m}.{y}", "{day}.{month}.{y}", "{m}-{d}-{y}", "{y}_{m}_{d}"]
+}
+
+test "an ordinary paper that's needed in the new year stays, however it says when" (
+  month: Month,
+  day: Day,
+) {
+  name = time.month_names[month - 1]
+  yearless: List<Text> = ["{day} {name}", "{name[..3]} {day}th", "{name}", "{month}-{day}"]
+  deadline = each("due", "due on", "due by", "until", "expires on")
+  for when in yearless + short_dates(2027, month, day) {
+    // It's dated after that day of 2026, so it means the next one.
+    for found in [
+      paper("2026-12-30 statement {deadline} {when}"),
+      paper("statement {deadline} {when}", "date: 2026-12-30"),
+      paper("statement", "date: 2026-12-30, {deadline} {when}"),
+    ] {
+      if month < 12 or when.ends_with("27") { expect not verdicts.judge([found]).leaves(2026) }
+    }
+  }
+}
+
+test "one that names a month of its own year still leaves, and so does a paid bill" (month: Month) {
+  due = "due 28 {time.month_names[month - 1]}"
+  expect verdicts.judge([paper("2026-{month.zero_pad(2)}-01 statement {due}")]).leaves(2026)
+  expect verdicts.judge([paper("2026-12 statement due 1-15", "ends: 2026-12")]).leaves(2026)
+  expect paper("2026-12-20 bill 5.00 {each(due, "due 15.01.27")}").hold is none
+}
+
+test "neither a bare year nor a file's time stands in for a date with a short year" (
+  month: Month,
+  day: Day,
+) {
+  for when in short_dates(2027, month, day) {
+    var found = paper("{when} letter {each("", "about 2026")}")
+    found.fall_back_on(Date.of(2026, 5, 1) else panic("that's a date"))
+    expect found.period is none
+  }
+
+  expect paper("2026-03-14 at 10.11.12").hold is none
+}
