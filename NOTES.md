@@ -38,6 +38,10 @@ Reading
   only if it's within a year of it, so "2027-03-10 tax return 2026" belongs to both years.
 - An ordinary paper also belongs to the year of a date after "due", "due on", "due by" or "due date",
   even if a note gives its own date or the day is unclear. That plays no part in pairing or gaps.
+- If an ordinary paper is due or ends in a month with no year, as in "due 15 Jan", that's the next such
+  month. With "due 1-15" or "until 30.06.27" it stays, unless its note has an `ends:` line.
+- A date with a two-digit year is unclear, unless the paper has a fuller one. Neither a bare year
+  nor a file's time stands in for it.
 - A note's `date:` leaves the name's period or end in force, even if only the end's year is clear.
   A period in the note replaces it.
 - On any other paper, a date right after "due" counts only if there's no other date.

@@ -1,15 +1,16 @@
 // Picks the dates, references and amounts out of a file's name, or out of a line of a note.
-import ./dates { Stated }
+import ./dates { Partial, Stated }
 import ./kinds
 import ./money { Amount }
 import ./words { Word }
 
 pub data Clues {
   dates: List<Stated> = [],
-  start: Stated? = none,    // the start of a period, which is also among `dates`
-  end: Stated? = none,      // the end of a period, which isn't
-  ends: List<Stated> = [],  // all that may be its end, or just the year if the day is unclear
-  due: List<Stated> = [],   // when it's due, likewise
+  start: Stated? = none,          // the start of a period, which is also among `dates`
+  end: Stated? = none,            // the end of a period, which isn't
+  ends: List<Stated> = [],        // all that may be its end, or just the year if the day is unclear
+  due: List<Stated> = [],         // when it's due, likewise
+  deadlines: List<Partial> = [],  // when it's due or ends, if that's said without a whole year
   has_unclear_date: Bool = false,
   references: List<Text> = [],
   amounts: List<Amount> = [],
@@ -23,6 +24,7 @@ type Reader {
   codes: List<Text> = [],
   due_dates: List<Stated> = [],
   years: List<Stated> = [],
+  has_short_date: Bool = false,
 }
 
 pub fn read(line: Str) -> Clues {
@@ -70,6 +72,9 @@ fn Reader.read_next(edit self, before: [Word], ahead: [Word]) -> Int {
 
     return found.size
   }
+
+  if dates.is_short(ahead) { @has_short_date = true }
+  if looks_ahead(before) and dates.partial(ahead) is some(when) { @clues.deadlines.push(when) }
 
   if money.find(ahead) is some(found) {
     match found.amount {
@@ -141,6 +146,11 @@ fn says_due(before: [Word]) -> Bool {
   before.last_items(2).map(word => word.text) is [.., "due"] | ["due", "on" | "by" | "date"]
 }
 
+fn looks_ahead(before: [Word]) -> Bool {
+  is_past = before.last_items(2).any(word => word.text is "ended" | "expired")
+  says_due(before) or (says_end(before) and not is_past)
+}
+
 fn Reader.add_end(edit self, end: Stated) {
   if @clues.end is some(other) and other != end { @clues.has_unclear_date = true }
   @clues.end = end
@@ -175,6 +185,9 @@ fn date_or_year(ahead: [Word]) -> (Stated, Int)? {
 fn Reader.finish(take self) -> Clues {
   var clues = take @clues
   if clues.references.is_empty() { clues.references = @codes }
+
+  // Beside a fuller date, 10.11.12 is likelier to be a time.
+  if @has_short_date and clues.dates.is_empty() { clues.has_unclear_date = true }
 
   // Beside a date in 2027, "2026" is the tax year, but "2019" is the model of a car.
   fuller = copy clues.dates

@@ -27,6 +27,41 @@ pub fn years_among(words: [Word]) -> List<Stated> {
   words.flat_map(word => word.text.split('.').filter_map(part => whole_year(part)))
 }
 
+// Whether the words begin with a date such as 05.01.27, in which any part could be the year.
+pub fn is_short(words: [Word]) -> Bool {
+  [a, b, c] = short_numbers(words) else return false
+  [(b, a), (a, b), (b, c)].any(((month, day)) => Date.of(2000, month, day) is not none)
+}
+
+// A date that doesn't give its year in full. It's `unclear` if its month is in doubt, as in 4-5, or
+// it may have a short year.
+pub type Partial = in_month(Int) | unclear
+
+pub fn partial(words: [Word]) -> Partial? {
+  if is_short(words) or (short_numbers(words).size == 2 and not words[0].text.has('.')) {
+    return :unclear
+  }
+
+  day_size = day_at(words)?.1 else 0
+  month = try month_named(try words.get(day_size))
+  after = words[day_size + 1..]
+  year_at = if day_size == 0 { day_at(after)?.1 else 0 } else { 0 }
+  has_year = after.get(year_at) is some(word) and digits(word.text, 2, 2) is not none
+  if has_year { :unclear } else { :in_month(month) }
+}
+
+// The numbers of one or two digits that the words begin with, joined in one way.
+fn short_numbers(words: [Word]) -> List<Int> {
+  first = words.first() else return []
+  var parts = first.text.split('.').map(part => digits(part, 1, 2))
+  for word in words[1..].first_items(2) {
+    if first.text.has('.') or not is_joined(word) or word.gap != words[1].gap { break }
+    if word.shape is :number { parts.push(digits(word.text, 1, 2)) } else { break }
+  }
+
+  if parts.has(none) { [] } else { parts.filter_map(part => part) }
+}
+
 fn whole_year(text: Str) -> Stated? {
   year = try year_in(text)
   Stated { first: try Date.of(year, 1, 1), last: try Date.of(year, 12, 31), precision: :year }

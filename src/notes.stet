@@ -2,7 +2,7 @@
 // household's own, and a date that they happen to mention doesn't date the paper.
 import unicode
 import ./clues
-import ./dates { Stated }
+import ./dates { Partial, Stated }
 import ./kinds { Kind }
 import ./money { Amount }
 import ./words
@@ -12,6 +12,7 @@ pub data Note {
   start: Stated? = none,
   end: Stated? = none,
   due: List<Stated> = [],
+  deadlines: List<Partial> = [],
   kind: Kind? = none,
   reference: Text? = none,
   amount: Amount? = none,
@@ -88,6 +89,7 @@ fn Note.read_dates(edit self, value: Str) -> clues.Clues {
 
   if found.has_unclear_date or found.dates.is_empty() { fail Unclear {} }
   @due.extend(found.due)
+  @deadlines.extend(found.deadlines)
   found
 }
 

@@ -2,7 +2,7 @@
 // scan and its note. This works out what's known of one.
 import time { Date, YearMonth }
 import ./clues { Clues }
-import ./dates { Stated }
+import ./dates { Partial, Stated }
 import ./kinds { Kind }
 import ./money { Amount }
 import ./notes { Note }
@@ -15,6 +15,7 @@ pub table Hold       | is_from_pairing: Bool | message: Str {
   read_only          | false                 | "its folder is read-only"
   unclear_note       | false                 | "a labeled line in its note can't be read"
   unclear_date       | false                 | "its date is unclear"
+  unclear_deadline   | false                 | "it's unclear when it's due or ends"
   unclear_kind       | false                 | "it's unclear whether it's a bill, a payment or neither"
   unclear_amount     | false                 | "its amount is unclear"
   several_references | false                 | "it has more than one reference"
@@ -103,6 +104,9 @@ pub fn describe(folder: Str, stem: Str, names: [Text], note: Note) -> Paper {
   // A bill stays until it's paid, but only its due date can keep an ordinary paper at hand.
   if kind == :other {
     for due in named.due + note.due { paper.widen(due.first, due.last) }
+    if note.end is none {
+      for when in named.deadlines + note.deadlines { paper.add_deadline(when) }
+    }
   }
 
   is_amount_unclear = note.amount is none and (named.has_unclear_amount or named.amounts.size > 1)
@@ -166,6 +170,15 @@ fn Paper.widen(edit self, first: Date, last: Date) {
   period = @period else return
   @own_period = @own_period else period
   @period = Period { first: min(period.first, first), last: max(period.last, last) }
+}
+
+// A month with no year is the first such month from the paper's own date on.
+fn Paper.add_deadline(edit self, when: Partial) {
+  (some(own), :in_month(month)) =
+    (@own_period else @period, when) else return @add_hold(:unclear_deadline)
+
+  year = own.last.year + if month < own.last.month { 1 } else { 0 }
+  @widen(own.first, Date.of(year, month, 1) else panic("a stated year is far below 9999"))
 }
 
 // A note's date replaces the name's, but only its own start or end replaces the name's period.

@@ -353,3 +353,6 @@ test "neither a bare year nor a file's time stands in for a date with a short ye
 
   expect paper("2026-03-14 at 10.11.12").hold is none
 }
+
+// Otherwise --file-dates could put it away with the year in which it was saved.
+expect paper("statement due 15 Jan").hold == :unclear_deadline
