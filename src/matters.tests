@@ -390,3 +390,9 @@ test "a bill isn't paid by an amount that only begins or ends the same" {
 
   expect taken(["2026-03-01 bill #A1 {owed}", "2026-03-09 payment #A1 {paid}"]) == "--"
 }
+
+test "half of a bill isn't paid again by its payment receipt, or by a copy with just the month" {
+  half = "2026-03-09 payment #A1 40.00"
+  expect taken([bill, half, "2026-03-10 payment receipt #A1 40.00"]) == "---"
+  expect taken([bill, half, "Bank/2026-03 payment #A1 40.00"]) == "---"
+}
