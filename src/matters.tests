@@ -396,3 +396,24 @@ test "half of a bill isn't paid again by its payment receipt, or by a copy with 
   expect taken([bill, half, "2026-03-10 payment receipt #A1 40.00"]) == "---"
   expect taken([bill, half, "Bank/2026-03 payment #A1 40.00"]) == "---"
 }
+
+test "a second paper about a payment adds nothing to what's been paid" (owed: Small, paid: Small) {
+  again = each(
+    each("2026-03-09", "2026-03-12", "2026-03")
+      + " "
+      + each("receipt", "payment receipt", "receipt for payment", "receipt, paid"),
+    each("2026-03-09", "2026-03", "March 2026") + " payment",
+  )
+
+  once =
+    ["2026-03-01 bill #A 0.0{owed}", "2026-03-09 payment #A 0.0{paid}"].map(path => paper(path))
+  all = once + [paper("Bank/{again} #A 0.0{paid}")]
+  if owed != paid {
+    expect remaining(all) == all and remaining(all.reversed()) == all.reversed()
+  } else if again.contains("receipt") {
+    expect remaining(all) == []
+  }
+}
+
+expect taken([bill, "2026-03 payment #A1 40.00", "2026-04-09 payment #A1 40.00"]) == "+++"
+expect taken([bill, "2026-03-02 payment #A1 40.00", "2026-03-09 payment #A1 40.00"]) == "+++"
