@@ -74,7 +74,8 @@ Pairing
   no bill has, the earliest is the bill.
 - A receipt or a reminder in another currency than its matter's keeps that matter open.
 - A reminder that's dated more than a week before every bill of its amount has no bill, and stays.
-- Two payments or credits with the same date and amount may be one filed twice, so they stay.
+- Two payments or credits with the same date and amount may be one filed twice, so they stay. That
+  includes one that gives a day and one that gives only its month.
 - A payment, credit or refund with no bill goes with its year. It stays if it mentions a bill, has a
   reference that's no policy's, or has the title or the amount of an open bill or its reminder. A
   receipt does the same, though it may have any reference.

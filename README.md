@@ -73,8 +73,8 @@ Of the words in a name, in upper or lower case, the one that's highest in this t
 | credit note, credit memo | credit |
 | reminder(s) | reminder |
 | refund(s) | refund |
-| payment(s) | payment |
 | receipt(s) | receipt |
+| payment(s) | payment |
 | bill(s), invoice(s), unpaid, overdue | bill |
 | paid | payment |
 | credit(s), but not credit card, union, report or agreement | credit |

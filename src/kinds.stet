@@ -11,8 +11,8 @@ pub type Guess = known(Kind) | unclear | unknown
 table Cue  | kind: Kind | is_in_title: Bool {
   reminder | :reminder  | false
   refund   | :refund    | false
-  payment  | :payment   | false
   receipt  | :receipt   | false
+  payment  | :payment   | false
   bill     | :bill      | false
   paid     | :payment   | false
   credit   | :credit    | false

@@ -29,8 +29,8 @@ const telling_words: [(Str, Kind)] = [
   ("credit_note credit_memo", :credit),
   ("reminder reminders", :reminder),
   ("refund refunds", :refund),
-  ("payment payments", :payment),
   ("receipt receipts", :receipt),
+  ("payment payments", :payment),
   ("bill bills invoice invoices unpaid overdue", :bill),
   ("paid", :payment),
   ("credit credits", :credit),

@@ -167,13 +167,33 @@ fn repeats(paper: Paper, amounts: Set<Cents?>) -> Bool {
 fn hold_twins(edit members: [Paper]) {
   claim only_held(members, old members) and are_same(members, old members)
 
-  var seen = Set<(Kind, Period?, Cents?)>()
+  in_months = Set.of(members.filter_map(paper => with_month_for_day(paper)))
+  var seen = Set<Likeness>()
   for edit paper in members {
     if paper.kind is not :payment | :credit { continue }
-    key = (paper.kind, paper.period, paper.amount?.cents)
-    if seen.has(key) { paper.add_hold(:twin) }
-    seen.add(key)
+    likeness = Likeness.of(paper)
+    if seen.has(likeness) or in_months.has(likeness) { paper.add_hold(:twin) }
+    seen.add(likeness)
   }
+}
+
+type Likeness { kind: Kind, period: Period?, cents: Cents? }
+
+fn Likeness.of(paper: Paper) -> Likeness {
+  Likeness {
+    kind: paper.kind,
+    period: paper.own_period else paper.period,
+    cents: paper.amount?.cents,
+  }
+}
+
+// How a paper of one day would look if a copy of it gave only the month.
+fn with_month_for_day(paper: Paper) -> Likeness? {
+  likeness = Likeness.of(paper)
+  day = try likeness.period
+  if day.first != day.last { return none }
+  month = day.first.year_month()
+  Likeness { ..likeness, period: Period { first: month.first_day(), last: month.last_day() } }
 }
 
 // A reminder can't repeat a bill that's issued well after it, so its own bill was never filed.
