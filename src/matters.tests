@@ -417,3 +417,8 @@ test "a second paper about a payment adds nothing to what's been paid" (owed: Sm
 
 expect taken([bill, "2026-03 payment #A1 40.00", "2026-04-09 payment #A1 40.00"]) == "+++"
 expect taken([bill, "2026-03-02 payment #A1 40.00", "2026-03-09 payment #A1 40.00"]) == "+++"
+
+test "a bill isn't paid by the payment for another invoice whose reference begins the same" {
+  (ours, other) = each(("#INV_1042", "#INV_1077"), ("#INV 1042", "#INV 1077"))
+  expect taken(["2026-03-01 bill {ours} 50.00", "2026-03-09 payment {other} 50.00"]) == "--"
+}
