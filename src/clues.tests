@@ -82,3 +82,20 @@ test "a name reads the same with any dash" (pieces: List<Piece>) {
 }
 
 expect starts(each("14 Mar 2026–13 Apr 2026", "14-03-2026–13-04-2026")) == "2026-03-14 2026-04-13"
+
+type Serial = Int where 100 <= it <= 999_999
+
+test "a name gives all of a reference, and nothing of what follows it" (serial: Serial) {
+  code = each("INV-{serial}", "INV_{serial}", "INV {serial}", "A1_{serial}", "INV_2026_{serial}")
+  after = each("84.20", "$84", "20260314", "14 March 2026", "2026-03", "gas").replace(" ", "_")
+  clues = read("bill {each("#", "ref ")}{code}{each(" ", "_")}{after}")
+
+  // A number that could be a year may begin a date.
+  if not dates.is_likely_year(serial) {
+    expect clues.references == [reference_of(words.split(code))]
+    expect clues.dates.size + clues.amounts.size + clues.rest.size == 2
+  }
+}
+
+expect read(each("#W1 120", "#W1_2", "#W1_2026")).references == ["W1"]
+expect read("reference letter 120").references == []
