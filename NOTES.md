@@ -32,6 +32,8 @@ Reading
   "Bills2026" all count as Bills.
 - A word tells a kind even at the start of a reference, as in "INVOICE-1042", or after initials, as in
   "EDFBill". By itself after a #, as in "#unpaid", it's no reference.
+- A reference ends at a space or an underscore, unless its number follows, as in "#INV 17" and
+  "#A1_1042". So "ref 4471 0012" is just 4471.
 - Any dash reads as a hyphen.
 - 14.03.2026 is day first. 03-04-2026 and 03/04/2026 could be either, so the paper stays.
 - A bare year is no date after a word such as IMG, scan or invoice. Beside a fuller date it counts

@@ -226,14 +226,17 @@ fn starts_code(ahead: [Word]) -> Bool {
   // "VAT-2026" and "HSBC-2026-03-14" hold dates, but "AB-2026-001" doesn't.
   is_date = dates.find(ahead[1..]) is not none
     or (dates.year_in(number.text) is not none and code_size(ahead) == 2)
-  prefix.written.bytes.all(byte => byte is 'A'..='Z') and number.text.size >= 3 and not is_date
+  is_in_capitals(prefix) and number.text.size >= 3 and not is_date
 }
+
+fn is_in_capitals(word: Word) -> Bool { word.written.bytes.all(byte => byte is 'A'..='Z') }
 
 // How many words make up the code that these begin with. In a name that's all hyphens, it ends at
 // an amount, a whole date or an ordinary word.
 fn code_size(ahead: [Word]) -> Int {
   for at in 1..ahead.size {
     word = ahead[at]
+    if carries_on(ahead[..at], ahead[at..]) { continue }
     if not word.is_attached() or word.shape is :sign or money.has_decimals(word.text) { return at }
     if kinds.is_telling(word.text) { return at }
     if word.gap == "" { continue }
@@ -244,4 +247,19 @@ fn code_size(ahead: [Word]) -> Int {
   }
 
   ahead.size
+}
+
+// Whether a number is more of a code, though it isn't attached, as in "INV 17" and "A1_1042".
+fn carries_on(code: [Word], ahead: [Word]) -> Bool {
+  word = ahead[0]
+  is_part = match code {
+    [prefix] if prefix.shape is :letters =>
+      word.gap == "_" or (word.gap == " " and is_in_capitals(prefix))
+    else => word.gap == "_" and word.text.size >= 3 and dates.bare_year(word) is none
+  }
+
+  is_part
+    and word.text.bytes.all(byte => byte.is_digit())
+    and dates.find(ahead) is none
+    and money.find(ahead) is none
 }
