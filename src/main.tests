@@ -698,3 +698,11 @@ test "a journal that can't be read stops the close, which says so" with scenario
     expect files_in("home") == [".yearend-journal", "2026-01 letter"]
   })
 }
+
+test "a read-only folder around this year's doesn't stop the close" with scenarios {
+  with_papers(["Taxes/2026/2026-01 letter"], () => {
+    on_machine(() => file_details.chmod("home/Taxes", 0o555))
+    expect run_command("close 2026 home old").stderr == ""
+    expect files_in("home") == []
+  })
+}
