@@ -706,3 +706,24 @@ test "a read-only folder around this year's doesn't stop the close" with scenari
     expect files_in("home") == []
   })
 }
+
+test "a close leaves alone whichever folders are read-only, and does the rest" with scenarios {
+  folders: [Str] = ["Taxes", "Taxes/2026", "Taxes/2026/Car", "Taxes/2026/Car/2026"]
+  locked = folders.filter(_ => each(false, true))
+  with_papers(["undated"], () => {
+    for folder in folders { write_file("home/{folder}/2026-01 letter", "") }
+    for folder in locked.reversed() {
+      on_machine(
+        () => file_details.set_metadata(io.Folder.open_to_edit("home"), folder, mode: 0o555)
+      )
+    }
+
+    close()
+    expect files_in("home")
+      == locked.map(folder => "{folder}/2026-01 letter").sorted() + ["undated"]
+    for parent in ["Taxes", "Taxes/2026/Car"] {
+      expect on_machine(() => io.Folder.open_to_read("home").exists("{parent}/2027"))
+        == not (locked.has(parent) or locked.has("{parent}/2026"))
+    }
+  })
+}
