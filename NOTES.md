@@ -103,7 +103,8 @@ Filing
   for writing or can't be moved.
 - A killed close can leave a matter's files under hidden names until the next close. The archive has
   their copies by then.
-- No everyday folder is removed. Each one named for the closed year gets one for the next beside it.
+- No everyday folder is removed. Each one named for the closed year gets one for the next beside it,
+  unless it or the folder around it is read-only.
 - Hidden files, links and papers in read-only folders stay. A link isn't mended if its target moves.
 - A folder or a file that has to be read and can't be stops the close, with nothing more removed.
 - The archive may be inside the everyday folder, around it or on another disk. It's made if it's

@@ -9,11 +9,13 @@ import ./year_folders
 pub data NewFolder { path: Text, model: Text }
 
 pub fn folders(found: Survey, year: Int) -> List<NewFolder> {
+  writable = Set.of(found.writable_folders)
   found.writable_folders.filter_map(model => {
     parent = try model.strip_suffix("{year}")
     path = "{parent}{year + 1}"
     is_named_for_year = parent.is_empty() or parent.ends_with("/")
-    if is_named_for_year and not found.entries.has(path) { NewFolder { path, model } } else { none }
+    has_room = writable.has(papers.folder_of(model)) and not found.entries.has(path)
+    if is_named_for_year and has_room { NewFolder { path, model } } else { none }
   })
 }
 
