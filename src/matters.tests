@@ -422,3 +422,8 @@ test "a bill isn't paid by the payment for another invoice whose reference begin
   (ours, other) = each(("#INV_1042", "#INV_1077"), ("#INV 1042", "#INV 1077"))
   expect taken(["2026-03-01 bill {ours} 50.00", "2026-03-09 payment {other} 50.00"]) == "--"
 }
+
+test "a reminder in November isn't put away with a bill that was paid in January" {
+  paid = ["2026-01-01 gas bill 50.00", "2026-01-09 gas payment 50.00"]
+  expect taken([paid[0], paid[1], "2026-11-25 gas reminder 50.00"]).ends_with("-")
+}
