@@ -5,9 +5,9 @@
   open in their account would look settled without them, which can be a whole year's. And a paper
   that's filed after a close isn't set against what has gone: a late receipt for an archived payment
   counts as a new one.
-- **Can a reminder repeat a bill that was already paid?** Here it can, since the two often cross in
-  the post. So a reminder for a bill that was never filed leaves unpaid, if an earlier bill of its
-  account has the same amount.
+- **Is two weeks right for a reminder to cross its payment?** One that's later keeps its matter here.
+  Within two weeks, a reminder for a bill that was never filed still leaves, if the last bill had the
+  same amount.
 - **Is "1 500.00" one amount?** With a plain space and a decimal point it's read as a number and
   500.00, so that "Q1 840.00" and "flat 2 950.00" can be read. So a payment of 500.00 with its
   reference pays that bill. The other choice is to hold all such names as unclear.
@@ -76,6 +76,8 @@ Pairing
   no bill has, the earliest is the bill.
 - A receipt or a reminder in another currency than its matter's keeps that matter open.
 - A reminder that's dated more than a week before every bill of its amount has no bill, and stays.
+- A reminder that's dated more than two weeks after the last bill of its amount was settled keeps its
+  matter open. A note on it that says `kind: other` clears that up.
 - Two payments or credits with the same date and amount may be one filed twice, so they stay. That
   includes one that gives a day and one that gives only its month.
 - A payment, credit or refund with no bill goes with its year. It stays if it mentions a bill, has a

@@ -1,10 +1,10 @@
 // Pairs bills with their payments, credits and refunds.
-part runs, pairing_terms, pairing_lemmas
+part runs, late_reminders, pairing_terms, pairing_lemmas
 
 import time { Date }
 import ./kinds { Kind }
 import ./money { Cents }
-import ./papers { Paper, Period }
+import ./papers { Hold, Paper, Period }
 import ./verdicts { Matter }
 
 // What papers must have in common to be set against each other. A reference holds across folders,
@@ -67,6 +67,7 @@ pub fn gather(take all: List<Paper>) -> List<Matter> {
     early.push(start)
   }
 
+  matters = with_late_reminders_held(matters)
   open_bills = OpenBills.among(matters)
   spec (starts, singles) = (early, loose)
   unbilled = judge_early(early, policies, open_bills) + judge_loose(loose, policies, open_bills)
@@ -270,6 +271,25 @@ fn judge_runs(take runs: List<List<Paper>>) -> List<Matter> {
   for run in take runs { matters.push(verdicts.judge(run)) }
 
   matters
+}
+
+// The matter, kept open by the paper at this position.
+pub fn held_back(matter: Matter, at: Size, hold: Hold) -> Matter {
+  require at < matter.papers.size and hold.is_from_pairing
+  claim only_held(result.papers, matter.papers) and result.standing is :open(_)
+  claim every found: Paper { times(result.papers, found) == times(matter.papers, found) }
+  claim every all: List<Paper> {
+    if is_well_placed(matter.papers, all) { is_well_placed(result.papers, all) }
+  }
+
+  claim every all: List<Paper> {
+    if is_well_paired(matter.papers, all) { is_well_paired(result.papers, all) }
+  }
+
+  var papers = copy matter.papers
+  papers[at].add_hold(hold)
+  proof pointwise(papers, matter.papers)
+  verdicts.judge(papers)
 }
 
 // Whether a paper that has no bill speaks of one. A shop's receipt has a number too, and a premium

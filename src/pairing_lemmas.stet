@@ -112,7 +112,7 @@ proof fn paired_among_more(matters: [Matter], some_of: [Paper], all: [Paper]) {
   claim are_well_paired(matters, all)
 }
 
-pub proof fn pointwise(papers: [Paper], before: [Paper]) {
+proof fn pointwise(papers: [Paper], before: [Paper]) {
   require papers.size == before.size
   require every at in 0..papers.size { as_read(papers[at]) == as_read(before[at]) }
   claim are_same(papers, before)

@@ -3,7 +3,8 @@ part of matters
 
 // The paper without what pairing may add to it: another kind to count as, and a cause to stay.
 spec fn as_read(paper: Paper) -> Paper {
-  is_added = paper.hold is some(:contested | :twin | :no_bill | :like_open_bill | :explains_rest)
+  is_added = paper.hold
+    is some(:contested | :twin | :no_bill | :late_reminder | :like_open_bill | :explains_rest)
   Paper {
     ..paper,
     kind: paper.read_as else paper.kind,
@@ -30,7 +31,7 @@ spec fn are_same(papers: [Paper], before: [Paper]) -> Bool {
 }
 
 // Each paper is as it was, unless it has been given a cause to stay.
-pub spec fn only_held(papers: [Paper], before: [Paper]) -> Bool {
+spec fn only_held(papers: [Paper], before: [Paper]) -> Bool {
   papers.size == before.size and every at in 0..papers.size { is_only_held(papers[at], before[at]) }
 }
 
@@ -101,7 +102,7 @@ spec fn have_no_bill(papers: [Paper]) -> Bool {
 }
 
 // What holds of the papers of each matter that's made from `all`.
-pub spec fn is_well_paired(papers: [Paper], all: [Paper]) -> Bool {
+spec fn is_well_paired(papers: [Paper], all: [Paper]) -> Bool {
   (papers.size == 1 or in_one_account(papers))
     and every paper in papers { counts_fairly(paper, papers, all) }
     and (have_no_bill(papers) or every paper in papers { paper.kind != :receipt })
@@ -175,7 +176,7 @@ spec fn precede_bills(papers: [Paper], all: [Paper]) -> Bool {
 
 // A bill is judged with all that followed it, up to the next bill. A paper is only judged without a
 // bill if it comes before all of those in its account.
-pub spec fn is_well_placed(papers: [Paper], all: [Paper]) -> Bool {
+spec fn is_well_placed(papers: [Paper], all: [Paper]) -> Bool {
   if has_counted_bill(papers) { lacks_nothing(papers, all) } else { precede_bills(papers, all) }
 }
 

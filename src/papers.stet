@@ -22,6 +22,7 @@ pub table Hold       | is_from_pairing: Bool | message: Str {
   contested          | true                  | "another paper has this reference together with a second one"
   twin               | true                  | "it has the date and amount of another, so it may be the same one filed twice"
   no_bill            | true                  | "its bill wasn't found"
+  late_reminder      | true                  | "it came well after its bill was paid, so it may be for another"
   like_open_bill     | true                  | "it may belong to an open bill"
   explains_rest      | true                  | "without it, what's open in its account would look settled"
 }

@@ -4,7 +4,7 @@
 import time { Year }
 import ./matters {
   Account, account_of, held_matters_repeat_bills, reminders_repeat_bills, are_well_paired,
-  are_well_placed, is_well_placed, is_well_paired, only_held, pointwise, times, times_in,
+  are_well_placed, times, times_in,
 }
 import ./papers { Paper }
 import ./verdicts { Matter }
@@ -22,7 +22,7 @@ pub fn gather(take all: List<Paper>, year: Year) -> List<Matter> {
     if matter.leaves(year)
         and account_of(matter.papers[0]) is some(account)
         and misread.has(account) {
-      matter = held_back(matter)
+      matter = matters.held_back(matter, 0, :explains_rest)
     }
   }
 
@@ -49,21 +49,4 @@ fn misread_accounts(paired: [Matter], year: Year) -> Set<Account> {
   }
 
   misread
-}
-
-fn held_back(matter: Matter) -> Matter {
-  claim only_held(result.papers, matter.papers) and result.standing is :open(_)
-  claim every found: Paper { times(result.papers, found) == times(matter.papers, found) }
-  claim every all: List<Paper> {
-    if is_well_placed(matter.papers, all) { is_well_placed(result.papers, all) }
-  }
-
-  claim every all: List<Paper> {
-    if is_well_paired(matter.papers, all) { is_well_paired(result.papers, all) }
-  }
-
-  var papers = copy matter.papers
-  papers[0].add_hold(:explains_rest)
-  proof pointwise(papers, matter.papers)
-  verdicts.judge(papers)
 }
