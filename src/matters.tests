@@ -144,7 +144,11 @@ fn path_of(at: Int, entry: Entry) -> Text {
   "{date} {entry.kind.name} {if entry.has_reference { "#A" } else { "" }} 0.0{entry.cents}"
 }
 
-test "each paper is in one matter, and a finished account owes nothing" (entries: List<Entry>) {
+test "each paper is in one matter, and a finished account owes nothing" (drawn: List<Entry>) {
+  // Drawn entries seldom settle a bill by themselves.
+  bills = drawn.filter(entry => entry.kind is :bill)
+  entries = drawn
+    + if each(false, true) { bills.map(entry => Entry { ..entry, kind: :payment }) } else { [] }
   paths = List.filled_by(entries.size, at => path_of(at, entries[at]))
   matters = gather(paths.map(path => paper(path)))
   expect matters.flat_map(matter => matter.papers.flat_map(member => member.files)).sorted()
