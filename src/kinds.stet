@@ -60,8 +60,12 @@ fn moves_money(kind: Kind) -> Bool { kind is :payment | :receipt | :credit | :re
 
 // Whether a paper of this kind mustn't count as money that has moved, by its words or its folder.
 pub fn is_in_doubt(kind: Kind, words: [Text], folder: Str = "") -> Bool {
-  moves_money(kind)
-    and (words.any(word => is_hedge(word)) or folder.split('/').any(name => casts_doubt(name)))
+  if not moves_money(kind) { return false }
+  for at, word in words {
+    if is_hedge(word) or is_no_payment(word, words.get(at + 1) else "") { return true }
+  }
+
+  folder.split('/').any(name => casts_doubt(name))
 }
 
 // "Pending" and "Failed payments" do. "Cancelled subscriptions" is about something else, and
@@ -78,9 +82,8 @@ fn casts_doubt(folder_name: Str) -> Bool {
 pub fn guess(words: [Text]) -> Guess {
   var cues = List<Cue>(), is_credit_note = false
   for at, word in words {
-    next = words.get(at + 1) else ""
-    if is_no_payment(word, next) { return :unclear }
     cue = cue_for(word) else continue
+    next = words.get(at + 1) else ""
     if cue is :credit and next is "card" | "union" | "report" | "agreement" { continue }
     if cue is :credit and next is "note" | "memo" { is_credit_note = true }
     cues.push(cue)

@@ -61,3 +61,6 @@ test "money that may not have moved is never counted" {
   )
   expect kind_of("{each("payment", "receipt", "refund", "credit note")} {doubt}") == :unclear
 }
+
+expect kind_of("invoice to be paid") == :known(:bill)
+expect kind_of("non payment reminder") == :known(:reminder)
