@@ -4,13 +4,28 @@
 - **Should pairing look at what's already in the archive?** It doesn't. So paid bills stay if what's
   open in their account would look settled without them, which can be a whole year's. And a paper
   that's filed after a close isn't set against what has gone: a late receipt for an archived payment
-  counts as a new one.
+  counts as a new one, and can pay the next bill of that amount.
 - **Is two weeks right for a reminder to cross its payment?** One that's later keeps its matter here.
   Within two weeks, a reminder for a bill that was never filed still leaves, if the last bill had the
   same amount.
 - **Is "1 500.00" one amount?** With a plain space and a decimal point it's read as a number and
   500.00, so that "Q1 840.00" and "flat 2 950.00" can be read. So a payment of 500.00 with its
   reference pays that bill. The other choice is to hold all such names as unclear.
+- **How early may a payment be?** A bill counts from the earliest date in its name, so January's
+  payment pays "2026-12-01 tax bill 2026". And part payments of any age count toward the only bill
+  with their reference. That suits installments, but lets a bill leave unpaid if the payments were
+  for one that was never filed.
+- **Should a folder of bills outrank a word in the name?** It doesn't, so "Bills/tax return 500.00" and
+  "Bills/Credit Suisse 500.00" leave unpaid. Likewise a "payment protection policy" is a payment, and
+  leaves while it runs.
+- **Should a bounced payment with no amount, or no reference, reopen a bill?** "Direct debit returned
+  #W1" is an ordinary paper, and "Bank/payment bounced 84.20" stays by itself. The bill leaves.
+- **Should a note be read more freely?** A line such as `due: 2027-01-15` or `- keep: yes` is ignored,
+  and so is a note that's a link, so its paper may leave.
+- **Should a paper and its note be renamed together in the archive?** Each file is numbered by itself,
+  so a second scan.pdf becomes "scan (2).pdf" while its note may keep a name that fits the first.
+- **Should a month's name be left out of a series' title?** It isn't, so "2026-01-28 statement January"
+  and its like make no series, and their gaps aren't listed.
 
 ## What must always hold
 1. No paper is ever lost or overwritten, even if the power fails or I save it during the close.
@@ -58,7 +73,8 @@ Reading
   for money that has moved, and numbers. So "Cancelled subscriptions" and "Unpaid" don't.
 - An amount that may run over two numbers is unclear, as "€1 500", "1 234,56", "$84-20" and "84€20"
   are. So is a currency that could belong to either of two, as in "500 EUR 2026".
-- `$` is USD. An amount with no currency matches any.
+- `$` is USD, even in "CAD $84". An amount with no currency matches any, and so does one in a currency
+  other than USD, EUR, GBP, AUD, CAD, CHF or NZD.
 
 Pairing
 - Bills with the same reference, or the same folder and title, are an account. A bill that comes
@@ -108,6 +124,7 @@ Filing
 - No everyday folder is removed. Each one named for the closed year gets one for the next beside it,
   unless it or the folder around it is read-only.
 - Hidden files, links and papers in read-only folders stay. A link isn't mended if its target moves.
+- If the everyday folder itself is read-only, a close that has anything to remove stops.
 - A folder or a file that has to be read and can't be stops the close, with nothing more removed.
 - The archive may be inside the everyday folder, around it or on another disk. It's made if it's
   missing, but the folders above it aren't.

@@ -117,7 +117,8 @@ The proofs begin with the papers as they were read, and end at the calls that co
   and it never counts in a matter that has one. One that gives no amount matches any.
 - A bill's matter has every payment, credit, refund and receipt of its account from that bill's day
   until the next bill or reminder, and every paper of the account that's undated or was marked as
-  unclear. A paper is judged without a bill only if it's dated before every bill of its account.
+  unclear. A paper is judged without a bill only if it's dated before every bill of its account. A
+  bill's day is the earliest that it states, so that of a "tax bill 2026" is 1 January.
 
 **Proved about what leaves, and where it goes:**
 - A matter with a bill is due to leave only if its payments and credits, less refunds, match its
@@ -145,11 +146,12 @@ series lacks between two of its papers, and no such series is overlooked. A late
 stop that's found is the series' first or last month.
 
 **Only tested:**
-- Reading names, notes and folders, which includes telling what's a bill and when a paper is due or
-  ends, and which years the archive has.
+- Reading names, notes and folders, which includes telling what's a bill, whether a payment was made,
+  what an amount, a currency or a reference is, when a paper is due or ends, and which years the
+  archive has.
 - The rest of pairing: that a paid bill isn't held back without cause, which bills are settled
-  together, when an early payment counts, twins, papers with two references, and when a payment with
-  no bill stays.
+  together, when an early payment counts, twins, papers with two references, when a payment with no
+  bill stays, and that a reminder stays if it comes well after its bill was paid.
 - That a second close takes nothing more. It's tried on drawn piles of papers, and on every account of
   four steps, with seven to choose from.
 - That copies are written whole and synced, that year folders become read-only, that removal follows
