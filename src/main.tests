@@ -727,3 +727,11 @@ test "a close leaves alone whichever folders are read-only, and does the rest" w
     }
   })
 }
+
+test "a read-only everyday folder stops the close, with nothing removed" with scenarios {
+  with_papers(["Post/2026-01 letter"], () => {
+    on_machine(() => file_details.chmod("home", 0o555))
+    expect run_command("close 2026 home old").exit_code == 1
+    expect files_in("home") == ["Post/2026-01 letter"]
+  })
+}
