@@ -735,3 +735,39 @@ test "a read-only everyday folder stops the close, with nothing removed" with sc
     expect files_in("home") == ["Post/2026-01 letter"]
   })
 }
+
+test "a bill stays if its payment may have bounced" with scenarios {
+  paths: [Str] = [
+    "Bank/2026-05-23 payment bounced 61.00.pdf",
+    "Gas/2026-05-01 bill #G1 61.00.pdf",
+    "Gas/2026-05-09 payment #G1 61.00.pdf",
+    "Power/2026-05-01 bill #P1 61.00.pdf",
+    "Power/2026-05-08 payment #P1 61.00.pdf",
+    "School/2026-06-02 library book returned.pdf",
+    "Water/2026-03-01 bill #W1 84.20.pdf",
+    "Water/2026-03-09 payment #W1 84.20.pdf",
+    "Water/2026-03-12 Direct debit returned #W1.pdf",
+  ]
+
+  with_papers(paths, () => {
+    expect run_command("plan 2026 home old") == CommandResult {
+      stdout: """
+        Finished, to the archive (3):
+          Power/2026-05-01 bill #P1 61.00.pdf -> 2026
+          Power/2026-05-08 payment #P1 61.00.pdf -> 2026
+          School/2026-06-02 library book returned.pdf -> 2026
+
+        Open, carried forward (6):
+          Bank/2026-05-23 payment bounced 61.00.pdf: it's unclear whether it's a bill, a payment or neither
+          Gas/2026-05-01 bill #G1 61.00.pdf: waits for Gas/2026-05-09 payment #G1 61.00.pdf
+          Gas/2026-05-09 payment #G1 61.00.pdf: it may have bounced
+          Water/2026-03-01 bill #W1 84.20.pdf: waits for Water/2026-03-12 Direct debit returned #W1.pdf
+          Water/2026-03-09 payment #W1 84.20.pdf: waits for Water/2026-03-12 Direct debit returned #W1.pdf
+          Water/2026-03-12 Direct debit returned #W1.pdf: it's unclear whether it's a bill, a payment or neither
+
+        This is only the plan for 2026. Nothing has changed.
+
+        """,
+    }
+  })
+}
