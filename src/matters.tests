@@ -468,3 +468,65 @@ test "a reminder may cross its payment by two weeks" {
   expect taken([bill, payment, "2026-03-23 reminder #A1 {amount}"]) == "+++"
   expect taken([bill, payment, "2026-03-24 reminder #A1 {amount}"]) == "---"
 }
+
+const bounce_words: [Str] = ["bounced", "returned", "failed", "declined", "rejected", "reversed"]
+
+test "an ordinary paper keeps a paid bill just if it has its reference and tells of a bounce" {
+  word = each(bounce_words + ["arranged", "pending"])
+  name = each("debit {word}", "{word.upper_ascii()} statement", "Letters/#{word} $80")
+  (in_name, note) =
+    each(("#A1", ""), ("", "ref: A1"), ("#B2", ""), ("#A1", "kind: other"), ("", ""))
+  notice = paper("{name} {each("2026-03-12", "2026-11")} {in_name}", note)
+  is_bounce = bounce_words.has(word) and notice.references != [] and note != "kind: other"
+  all = [paper(bill), paper(payment), notice]
+  expect remaining(all)
+    == all.last_items(if not is_bounce { 0 } else if in_name == "#B2" { 1 } else { 3 })
+}
+
+type Lag = Int where -3 <= it <= 17
+
+test "money stays, with its bill, just if its amount bounced within two weeks" (
+  lag: Lag,
+  cents: Small,
+) {
+  (about, kind) = (each("gas", "gas #A"), each("payment", "receipt"))
+  var matter: List<Paper> = [paper("Gas/{day(100)} {about} {kind} 0.02")]
+  if about != "gas" or each(true, false) { matter.push(paper("Gas/{day(95)} {about} bill 0.02")) }
+
+  // These are paid with other money, so they needn't wait.
+  others = [(10, "bill"), (15, kind), (200, "bill"), (205, kind)]
+    .map(((at, what)) => paper("Gas/{day(at)} {about} {what} 0.02"))
+    .filter(_ => matter.size == 2)
+
+  name = each("payment", "direct debit") + " " + bounce_words[(lag + cents + 3) % 6]
+  notice = paper("Bank/{day(100 + lag)} {name} 0.0{cents}")
+  may_have_bounced = cents == 2 and 0 <= lag <= 14
+  expect remaining(others + matter + [notice])
+    == if may_have_bounced { matter + [notice] } else { [notice] }
+}
+
+test "a date that's only a month may be any of its days, for a payment or its bounce" {
+  asked = "2026-01-01 bill #A1 80.00"
+  (paid, bounced, left) = each(
+    ("2026-03", "2026-03-01", "---"),
+    ("2026-03", "2026-04-14", "---"),
+    ("2026-03", "2026-04-15", "++-"),
+    ("2026-03-31", "2026-03", "---"),
+    ("2026-02-15", "2026-03", "---"),
+    ("2026-02-14", "2026-03", "++-"),
+  )
+
+  expect taken([asked, "{paid} payment #A1 80.00", "{bounced} debit failed 80.00"]) == left
+}
+
+test "only an unclear paper with no reference reaches other accounts, and only their payments" {
+  other = each("debit failed #B2 80.00", "payment pending 80.00", "debit failed")
+  expect taken([bill, payment, "2026-03-12 {other}"]).starts_with("++")
+  expect taken([bill, payment, "2026-03-12 statement returned 80.00"]) == "+++"
+
+  bounce = "2026-03-12 debit failed €80"
+  expect taken([bill, "2026-03-09 credit #A1 80.00", bounce]) == "++-"
+  expect taken([bill, "2026-03-09 payment #A1 $80", bounce]) == "++-"
+  expect taken([bill, "2026-03-09 payment #A1 {each("€80", "80.00")}", bounce]) == "---"
+  expect taken(["2026-03-09 debit payment 80.00", bounce]) == "+-"
+}

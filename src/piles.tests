@@ -14,6 +14,7 @@ pub table Sort | kind: Kind {
   credit       | :credit
   refund       | :refund
   letter       | :other
+  bounce       | :other  // from the bank, with no reference
 }
 
 pub table When | text: Str {
@@ -48,6 +49,12 @@ pub fn Pile.papers(self) -> List<Paper> {
     about = if quirk == :other_firm { "roofer" } else if @has_reference { "gas #A" } else { "gas" }
     date = if quirk == :undated { "" } else { item.when.text }
     amount = if quirk == :no_amount { "" } else { "0.0{item.cents}" }
+    if item.sort is :bounce {
+      name = "{date} debit returned {amount}"
+      all.push(Paper { ..paper(name), files: ["{name} ({at})"] })
+      continue
+    }
+
     var kinds: List<Kind> = [if quirk == :policy { :policy } else { item.sort.kind }]
     if item.sort is :paid { kinds.push(:payment) }
     for kind in kinds {
