@@ -18,8 +18,6 @@
 - **Should a folder of bills outrank a word in the name?** It doesn't, so "Bills/tax return 500.00" and
   "Bills/Credit Suisse 500.00" leave unpaid. Likewise a "payment protection policy" is a payment, and
   leaves while it runs.
-- **Should a bounced payment with no amount, or no reference, reopen a bill?** "Direct debit returned
-  #W1" is an ordinary paper, and "Bank/payment bounced 84.20" stays by itself. The bill leaves.
 - **Should a note be read more freely?** A line such as `due: 2027-01-15` or `- keep: yes` is ignored,
   and so is a note that's a link, so its paper may leave.
 - **Should a paper and its note be renamed together in the archive?** Each file is numbered by itself,
@@ -30,7 +28,8 @@
 ## What must always hold
 1. No paper is ever lost or overwritten, even if the power fails or I save it during the close.
 2. A bill is put away only when its payments and credits, less refunds, match it to the cent,
-   whether its name, its note or its folder shows that it's a bill.
+   whether its name, its note or its folder shows that it's a bill. That's money that really moved,
+   counted once.
 3. What I still need stays: undated papers, running policies, anything of the new year, and an
    ordinary paper that's due after the closed year.
 4. A paper that belongs to two years can be found in both.
@@ -96,6 +95,8 @@ Pairing
   matter open. A note on it that says `kind: other` clears that up.
 - Two payments or credits with the same date and amount may be one filed twice, so they stay. That
   includes one that gives a day and one that gives only its month.
+- For a bounce, a date that's only a month or a year may be any of its days. Two amounts differ if
+  they name different currencies. Only the payment's own matter waits, and not its whole account.
 - A payment, credit or refund with no bill goes with its year. It stays if it mentions a bill, has a
   reference that's no policy's, or has the title or the amount of an open bill or its reminder. A
   receipt does the same, though it may have any reference.

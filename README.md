@@ -100,6 +100,12 @@ required. So is one below a folder such as "Pending" or "Failed payments". So ar
 "non-payment", "never paid", "to be paid", and a payment plan, schedule, notice, demand or slip. Any
 other counts as money that has moved.
 
+**A bounce** is a name that says bounced, returned, failed, declined, rejected or reversed. With a
+reference, an otherwise ordinary paper such as "Direct debit returned #W1" is unclear, and keeps that
+account open. An unclear one with an amount and no reference, such as "Bank/payment bounced 84.20",
+keeps here each payment or receipt of that amount in another account that's dated that day or up to
+14 days before, and its matter waits.
+
 An ordinary paper is one of the kind other, or one with no kind and no amount. It belongs to the year
 of its due date as well as its own, so one that's due in January is archived and stays here too. A
 paper with an amount and no kind stays, as unclear.

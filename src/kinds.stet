@@ -39,12 +39,18 @@ table cue_for(word: Str) -> Cue? {
   else                                         => none
 }
 
+// Words that say that money came back, even if no payment is named.
+fn is_bounce(word: Str) -> Bool {
+  word is "bounced" | "returned" | "failed" | "declined" | "rejected" | "reversed"
+}
+
 // Words that say that money may not have moved.
 fn is_hedge(word: Str) -> Bool {
-  word is "due" | "overdue" | "unpaid" | "not" | "failed" | "failure" | "declined" | "rejected"
-    | "refused" | "denied" | "unsuccessful" | "bounced" | "returned" | "reversed" | "reversal"
-    | "canceled" | "cancelled" | "void" | "voided" | "missed" | "outstanding" | "pending"
-    | "scheduled" | "upcoming" | "awaiting" | "expected" | "request" | "requested" | "required"
+  is_bounce(word)
+    or word is "due" | "overdue" | "unpaid" | "not" | "failure" | "refused" | "denied"
+      | "unsuccessful" | "reversal" | "canceled" | "cancelled" | "void" | "voided" | "missed"
+      | "outstanding" | "pending" | "scheduled" | "upcoming" | "awaiting" | "expected" | "request"
+      | "requested" | "required"
 }
 
 // Pairs of words that speak of a payment that hasn't been made.
@@ -128,6 +134,8 @@ pub fn statement_as_bill(take words: List<Text>) -> List<Text> {
 pub fn is_telling(word: Str) -> Bool { cue_for(word) is not none or is_hedge(word) }
 
 pub fn mentions_bill(words: [Text]) -> Bool { words.any(word => cue_for(word) is some(:bill)) }
+
+pub fn tells_of_bounce(words: [Text]) -> Bool { words.any(word => is_bounce(word)) }
 
 // Says who or what a paper is about, in words that a bill and its payment have in common.
 pub fn title(words: [Text]) -> Text {

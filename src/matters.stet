@@ -1,5 +1,5 @@
 // Pairs bills with their payments, credits and refunds.
-part runs, late_reminders, pairing_terms, pairing_lemmas
+part runs, bounces, late_reminders, pairing_terms, pairing_lemmas
 
 import time { Date }
 import ./kinds { Kind }
@@ -28,6 +28,7 @@ pub fn gather(take all: List<Paper>) -> List<Matter> {
 
   policies = Set.of(all.filter(paper => paper.kind is :policy).flat_map(paper => paper.references))
   contested = Set.of(all.filter(paper => is_contesting(paper)).flat_map(paper => paper.references))
+  bounces = bounces_among(all)
   (accounts, strays) = by_account(all)
   spec (groups, single) = (accounts, strays)
   var matters = List<Matter>(), early = List<List<Paper>>(), loose = strays
@@ -55,7 +56,7 @@ pub fn gather(take all: List<Paper>) -> List<Matter> {
     marked = with_contested_held(members, contested)
     spec whole = marked
     prove is_whole_account(whole, old all)
-    (judged, start) = judge_account(marked)
+    (judged, start) = judge_account(marked, bounces)
     proof paired_among_more(judged, whole, old all)
     prove every matter in judged { is_well_placed(matter.papers, old all) } by {
       placed_among_all(matter.papers, whole, old all)
@@ -70,7 +71,8 @@ pub fn gather(take all: List<Paper>) -> List<Matter> {
   matters = with_late_reminders_held(matters)
   open_bills = OpenBills.among(matters)
   spec (starts, singles) = (early, loose)
-  unbilled = judge_early(early, policies, open_bills) + judge_loose(loose, policies, open_bills)
+  unbilled = judge_early(early, policies, open_bills, bounces)
+    + judge_loose(loose, policies, open_bills, bounces)
   proof paired_among_more(unbilled, [], old all)
   proof unbilled_are_placed(unbilled, starts, singles, old all)
   proof still_repeat_bills(matters, unbilled)
@@ -137,12 +139,14 @@ fn judge_loose(
   take loose: List<Paper>,
   policies: Set<Text>,
   open_bills: OpenBills,
+  bounces: Bounces,
 ) -> List<Matter> {
   proved require have_no_bill(loose)
   claim every found: Paper { times_in(result, found) == times(old loose, found) }
   claim are_well_paired(result, []) and every matter in result { have_no_bill(matter.papers) }
 
   for edit paper in loose {
+    if may_have_bounced(paper, bounces) { paper.add_hold(:bounced) }
     if needs_bill(paper, policies) { paper.add_hold(:no_bill) }
     if open_bills.may_own(paper) { paper.add_hold(:like_open_bill) }
   }
@@ -156,23 +160,32 @@ fn judge_early(
   take early: List<List<Paper>>,
   policies: Set<Text>,
   open_bills: OpenBills,
+  bounces: Bounces,
 ) -> List<Matter> {
   proved require every run in early { have_no_bill(run) and in_one_account(run) }
   claim every found: Paper { times_in(result, found) == times_among(old early, found) }
   claim are_well_paired(result, []) and every matter in result { have_no_bill(matter.papers) }
 
   var matters = List<Matter>()
-  for run in take early { matters.append(judge_start(run, policies, open_bills)) }
+  for run in take early {
+    matters.append(judge_start(run, policies, open_bills, bounces))
+  }
 
   matters
 }
 
-fn judge_start(take run: List<Paper>, policies: Set<Text>, open_bills: OpenBills) -> List<Matter> {
+fn judge_start(
+  take run: List<Paper>,
+  policies: Set<Text>,
+  open_bills: OpenBills,
+  bounces: Bounces,
+) -> List<Matter> {
   proved require have_no_bill(run) and in_one_account(run)
   claim every found: Paper { times_in(result, found) == times(old run, found) }
   claim are_well_paired(result, []) and every matter in result { have_no_bill(matter.papers) }
 
   for edit paper in run {
+    if may_have_bounced(paper, bounces) { paper.add_hold(:bounced) }
     if needs_bill(paper, policies) or open_bills.may_own(paper) { paper.add_hold(:no_bill) }
   }
 
@@ -224,7 +237,7 @@ fn has_bill(members: [Paper]) -> Bool { members.any(paper => paper.kind is :bill
 
 // Returns an account's matters. Bills that are all finished don't hold back what came before them,
 // so that's taken as it was read, as the next close would find it, and returned if it has no bill.
-fn judge_account(take members: List<Paper>) -> (List<Matter>, List<Paper>) {
+fn judge_account(take members: List<Paper>, bounces: Bounces) -> (List<Matter>, List<Paper>) {
   proved require are_unpaired(members) and in_one_account(members)
   claim every found: Paper {
     times_in(result.0, found) + times(result.1, found) == times(old members, found)
@@ -238,7 +251,7 @@ fn judge_account(take members: List<Paper>) -> (List<Matter>, List<Paper>) {
     and every matter in result.0 { includes_all(old members, matter.papers) }
 
   if not has_bill(members) { return ([], members) }
-  var judged = judge_runs(settle(members))
+  var judged = judge_runs(settle(members, bounces))
   prove reminders_repeat_bills(judged)
   is_start_free =
     not has_bill(judged[0].papers) and judged[1..].all(matter => matter.standing is :finished(_))
@@ -249,7 +262,7 @@ fn judge_account(take members: List<Paper>) -> (List<Matter>, List<Paper>) {
   proof pointwise(start, first.papers)
   spec before = start
   proof same_include(start, old members)
-  (earlier, rest) = judge_account(start)
+  (earlier, rest) = judge_account(start, bounces)
   proof paired_among_more(earlier, before, old members)
   prove includes_all(before, first.papers) and includes_all(first.papers, before)
   prove every matter in earlier { is_well_placed(matter.papers, old members) } by {

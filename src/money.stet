@@ -15,6 +15,12 @@ pub table Currency | sign: Str? {
 pub type Cents = Int where it >= 0
 pub data Amount { cents: Cents, currency: Currency? = none }
 
+// An amount that names no currency may be in any.
+pub fn Amount.matches(self, other: Amount) -> Bool {
+  @cents == other.cents
+    and (@currency is none or other.currency is none or @currency == other.currency)
+}
+
 // An amount at the start of some words, and how many of them it takes. `amount` is none if it's
 // written like money but can't be read with certainty, as "$84.5" or "-12.00".
 pub data Found { amount: Amount?, size: Int }

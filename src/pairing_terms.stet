@@ -3,8 +3,9 @@ part of matters
 
 // The paper without what pairing may add to it: another kind to count as, and a cause to stay.
 spec fn as_read(paper: Paper) -> Paper {
-  is_added = paper.hold
-    is some(:contested | :twin | :no_bill | :late_reminder | :like_open_bill | :explains_rest)
+  is_added = paper.hold is some(
+    :contested | :bounced | :twin | :no_bill | :late_reminder | :like_open_bill | :explains_rest
+  )
   Paper {
     ..paper,
     kind: paper.read_as else paper.kind,

@@ -20,6 +20,7 @@ pub table Hold       | is_from_pairing: Bool | message: Str {
   unclear_amount     | false                 | "its amount is unclear"
   several_references | false                 | "it has more than one reference"
   contested          | true                  | "another paper has this reference together with a second one"
+  bounced            | true                  | "it may have bounced"
   twin               | true                  | "it has the date and amount of another, so it may be the same one filed twice"
   no_bill            | true                  | "its bill wasn't found"
   late_reminder      | true                  | "it came well after its bill was paid, so it may be for another"
@@ -34,6 +35,7 @@ pub data Paper {
   kind: Kind = :other,
   read_as: Kind? = none,  // what the kind was, if pairing has changed it
   mentions_bill: Bool = false,
+  tells_of_bounce: Bool = false,
   period: Period? = none,      // from its earliest date to its latest, or none if it's undated
   own_period: Period? = none,  // what the period was, if it has been widened
   has_end: Bool = false,       // it says when it runs out
@@ -90,6 +92,7 @@ pub fn describe(folder: Str, stem: Str, names: [Text], note: Note) -> Paper {
     place: folder.split('/').filter(name => dates.year_in(name) is none).join("/"),
     title: kinds.title(named.rest),
     mentions_bill: kinds.mentions_bill(named.rest),
+    tells_of_bounce: kinds.tells_of_bounce(named.rest),
     references: if note.reference is some(reference) { [reference] } else { named.references },
     amount: note.amount else named.amounts.first(),
   }
@@ -142,6 +145,9 @@ pub fn Paper.fall_back_on(edit self, saved_on: Date) {
 
 pub fn Paper.is_money(self) -> Bool { @kind is not :policy | :other }
 
+// The days on which it may be dated.
+pub fn Paper.own_days(self) -> Period? { @own_period else @period }
+
 // Only the first hold is reported.
 pub fn Paper.add_hold(edit self, hold: Hold) { @hold = @hold else hold }
 
@@ -163,6 +169,8 @@ fn Paper.find_kind(self, folder: Str, named: Clues, note: Note) -> Kind? {
     :unknown => kinds.of_folder(folder) else if may_be_bill { return none } else { Kind.other }
   }
 
+  may_undo_payment = @tells_of_bounce and not @references.is_empty()
+  if kind is :other and may_undo_payment { return none }
   if kinds.is_in_doubt(kind, named.rest, folder) { none } else { kind }
 }
 

@@ -5,7 +5,7 @@ const days_to_issue_a_bill = 7
 
 // Divides an account that has a bill into matters, so that one unpaid month doesn't hold back the
 // paid ones before it.
-fn settle(take members: List<Paper>) -> List<List<Paper>> {
+fn settle(take members: List<Paper>, bounces: Bounces) -> List<List<Paper>> {
   proved require members.size > 0 and are_unpaired(members) and in_one_account(members)
   claim every found: Paper { times_among(result, found) == times(old members, found) }
   claim every run in result { is_well_paired(run, old members) }
@@ -22,6 +22,7 @@ fn settle(take members: List<Paper>) -> List<List<Paper>> {
       and (paper.amount is not none or not verdicts.counts(paper))
   })
 
+  hold_bounced(edit members, bounces)
   hold_twins(edit members)
   hold_early_reminders(edit members)
   prove are_counted(members, old members)
