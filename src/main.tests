@@ -771,3 +771,37 @@ test "a bill stays if its payment may have bounced" with scenarios {
     }
   })
 }
+
+test "a bill is paired from its own day" with scenarios {
+  paths: [Str] = [
+    "Club/2026-02-10 club payment 45.00.pdf",
+    "Club/club bill 2026 45.00.pdf",
+    "School/2026-09-01 fees bill 2026 300.00.pdf",
+    "School/2026-09-10 fees payment 300.00.pdf",
+    "Tax/2026-01-20 tax payment 500.00.pdf",
+    "Tax/2026-12-01 tax bill 2026 500.00.pdf",
+    "Water/2026-01-15 water payment 120.00.pdf",
+    "Water/2026-07-05 water bill 2026-01..2026-06 120.00.pdf",
+  ]
+
+  with_papers(paths, () => {
+    expect run_command("plan 2026 home old") == CommandResult {
+      stdout: """
+        Finished, to the archive (4):
+          Club/2026-02-10 club payment 45.00.pdf -> 2026
+          Club/club bill 2026 45.00.pdf -> 2026
+          School/2026-09-01 fees bill 2026 300.00.pdf -> 2026
+          School/2026-09-10 fees payment 300.00.pdf -> 2026
+
+        Open, carried forward (4):
+          Tax/2026-01-20 tax payment 500.00.pdf: its bill wasn't found
+          Tax/2026-12-01 tax bill 2026 500.00.pdf: 500.00 is unpaid
+          Water/2026-01-15 water payment 120.00.pdf: its bill wasn't found
+          Water/2026-07-05 water bill 2026-01..2026-06 120.00.pdf: 120.00 is unpaid
+
+        This is only the plan for 2026. Nothing has changed.
+
+        """,
+    }
+  })
+}
