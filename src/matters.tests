@@ -530,3 +530,46 @@ test "only an unclear paper with no reference reaches other accounts, and only t
   expect taken([bill, "2026-03-09 payment #A1 {each("€80", "80.00")}", bounce]) == "---"
   expect taken(["2026-03-09 debit payment 80.00", bounce]) == "+-"
 }
+
+// Ways for a bill to give its own day, which D stands for, beside an earlier date.
+table Dated  | path: Str                             | note: Str {
+  year       | "D gas bill 2026"                     | ""
+  last_year  | "gas bill 2025 of D"                  | ""
+  two_years  | "D gas bill 2025-26"                  | ""
+  month      | "D gas bill January 2026"             | ""
+  months     | "gas bill 2026-01..2026-06 D"         | ""
+  days       | "D gas bill 2026-01-01 to 2026-01-05" | ""
+  overdue    | "D gas bill due on 2026-01-05"        | ""
+  covers     | "D gas bill"                          | "covers: 2026"
+  noted      | "gas bill"                            | "date: D\ncovers: 2026-01-01..2026-01-05"
+  noted_year | "2026-01-01 gas bill"                 | "date: D, for 2026"
+  reminder   | "D gas reminder 2026"                 | ""
+}
+
+test "whatever else a bill names, it's paired as if it gave only its own day" (lag: i8) {
+  (dated, reference, issued) = (each(Dated.all), each("", "#A"), "{day(150)}")
+  asked =
+    paper("{dated.path.replace("D", issued)} {reference} 5.00", dated.note.replace("D", issued))
+  plain = paper("{issued} {asked.title} {asked.kind.name} {reference} 5.00")
+  others = each(["payment"][..], ["reminder", "payment"][..])
+    .map(kind => paper("{day(150 + lag)} {asked.title} {kind} {reference} 5.00"))
+
+  expect remaining(others + [asked]).map(one => one == asked)
+    == remaining(others + [plain]).map(one => one == plain)
+}
+
+test "a reminder isn't taken to repeat a later bill that names its year" {
+  later = ["2026-12-01 tax bill 2026 5.00", "2026-12-09 tax payment 5.00"]
+  expect taken(["2026-02-01 tax reminder 5.00", later[0], later[1]]) == "-++"
+}
+
+test "a bill with no day of its own counts from its earliest date" {
+  name = each("2026", "2026-01-01..2026-06-30", "2026 due 2026-12-01", "2026 due on 2026-12-01")
+  expect taken(["bill #A1 {name} 5.00", "2026-01-20 payment #A1 5.00"]) == "++"
+}
+
+test "a bill's own day doesn't narrow its years" {
+  all = ["2026-02-01 tax bill 2025 5.00", "2026-02-09 tax payment 5.00"].map(path => paper(path))
+  expect gather(all).map(matter => matter.standing)
+    == [:finished(verdicts.Years { first: 2025, last: 2026 })]
+}
