@@ -11,10 +11,6 @@
 - **Is "1 500.00" one amount?** With a plain space and a decimal point it's read as a number and
   500.00, so that "Q1 840.00" and "flat 2 950.00" can be read. So a payment of 500.00 with its
   reference pays that bill. The other choice is to hold all such names as unclear.
-- **How early may a payment be?** A bill counts from the earliest date in its name, so January's
-  payment pays "2026-12-01 tax bill 2026". And part payments of any age count toward the only bill
-  with their reference. That suits installments, but lets a bill leave unpaid if the payments were
-  for one that was never filed.
 - **Should a folder of bills outrank a word in the name?** It doesn't, so "Bills/tax return 500.00" and
   "Bills/Credit Suisse 500.00" leave unpaid. Likewise a "payment protection policy" is a payment, and
   leaves while it runs.
@@ -79,6 +75,8 @@ Pairing
 - Bills with the same reference, or the same folder and title, are an account. A bill that comes
   while an earlier one is unpaid is settled together with it. Otherwise each is settled by itself,
   and an overpayment isn't carried on to the next.
+- A bill's own day is the earliest day in its name, or in its note's `date:`, that's no due date and
+  no start or end of a period. A reminder that counts as a bill is paired from its own day too.
 - A payment that's dated before its bill counts only if no other bill has their reference, and it's
   either a part of the amount or at most a week early.
 - An undated or unclear paper keeps its whole account open, even with `keep: yes`. If it has two

@@ -57,8 +57,9 @@ A kind is bill, reminder, payment, receipt, credit, refund, policy or other. `ke
 paper in the everyday folders for good.
 
 Bills and payments are paired by their reference, in any folder. With no reference, they need the
-same folder and the same other words, as "Plumber bill" and "payment to plumber" have. Whatever is
-unclear stays, and the report says why. NOTES.md has the finer rules.
+same folder and the same other words, as "Plumber bill" and "payment to plumber" have. A bill that
+states a day of its own is paired from that day, so January's payment doesn't pay "2026-12-01 tax bill
+2026". Whatever is unclear stays, and the report says why. NOTES.md has the finer rules.
 
 ## Which words and folders count
 
@@ -124,7 +125,8 @@ The proofs begin with the papers as they were read, and end at the calls that co
 - A bill's matter has every payment, credit, refund and receipt of its account from that bill's day
   until the next bill or reminder, and every paper of the account that's undated or was marked as
   unclear. A paper is judged without a bill only if it's dated before every bill of its account. A
-  bill's day is the earliest that it states, so that of a "tax bill 2026" is 1 January.
+  bill's day is the one that was read as its own, or else the earliest that it names, so that of a
+  plain "tax bill 2026" is 1 January.
 
 **Proved about what leaves, and where it goes:**
 - A matter with a bill is due to leave only if its payments and credits, less refunds, match its

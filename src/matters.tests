@@ -551,7 +551,10 @@ test "whatever else a bill names, it's paired as if it gave only its own day" (l
   asked =
     paper("{dated.path.replace("D", issued)} {reference} 5.00", dated.note.replace("D", issued))
   plain = paper("{issued} {asked.title} {asked.kind.name} {reference} 5.00")
-  others = each(["payment"][..], ["reminder", "payment"][..])
+
+  // Of two reminders only one is a bill, and the other is placed as any paper is.
+  reminded = if asked.kind is :bill { each(0, 1) } else { 0 }
+  others = ["reminder", "payment"].last_items(1 + reminded)
     .map(kind => paper("{day(150 + lag)} {asked.title} {kind} {reference} 5.00"))
 
   expect remaining(others + [asked]).map(one => one == asked)

@@ -1,5 +1,6 @@
 // Reads the lines of a note that have a label, such as "amount: 84.20". The other lines are the
 // household's own, and a date that they happen to mention doesn't date the paper.
+import time { Date }
 import unicode
 import ./clues
 import ./dates { Partial, Stated }
@@ -9,6 +10,7 @@ import ./words
 
 pub data Note {
   dates: List<Stated>? = none,
+  day: Date? = none,
   start: Stated? = none,
   end: Stated? = none,
   due: List<Stated> = [],
@@ -39,6 +41,7 @@ fn Note.add_value(edit self, label: Str, value: Str) {
     "date" => {
       found = @read_dates(value)
       set_once(edit @dates, found.dates)
+      @day = @day else found.day
       if found.start is some(start) { set_once(edit @start, start) }
       if found.end is some(end) { set_once(edit @end, end) }
     }

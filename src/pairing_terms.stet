@@ -121,11 +121,14 @@ spec fn has_counted_bill(papers: [Paper]) -> Bool {
 
 spec fn ordinal(date: Date) -> Int { (12 * date.year + date.month) * 32 + date.day }
 
-// A bill counts from its first day, and any other paper from its last. A due date plays no part.
+// A bill counts from the day that it states as its own, or else from its first.
+spec fn billed_on(bill: Paper) -> Date? { bill.day else (bill.own_period else bill.period)?.first }
+
+// Any other paper counts from its last day. A due date plays no part.
 spec fn day_of(paper: Paper) -> Int {
-  stated = paper.own_period else paper.period
-  period = stated else return 0
-  ordinal(if asks_for_money(paper) { period.first } else { period.last })
+  (some(period), some(issued)) =
+    (paper.own_period else paper.period, billed_on(paper)) else return 0
+  ordinal(if asks_for_money(paper) { issued } else { period.last })
 }
 
 spec fn is_dated_and_clear(paper: Paper) -> Bool {
@@ -200,9 +203,9 @@ spec fn is_whole_account(members: [Paper], all: [Paper]) -> Bool {
 
 // Where a paper stands in its account, by the kind that it counts as. Bills come first on a day.
 spec fn rank(paper: Paper) -> Int {
-  stated = paper.own_period else paper.period
-  period = stated else return 0
-  if paper.kind == :bill { 2 * ordinal(period.first) } else { 2 * ordinal(period.last) + 1 }
+  (some(period), some(issued)) =
+    (paper.own_period else paper.period, billed_on(paper)) else return 0
+  if paper.kind == :bill { 2 * ordinal(issued) } else { 2 * ordinal(period.last) + 1 }
 }
 
 spec fn is_ranked(paper: Paper) -> Bool {
@@ -230,8 +233,8 @@ spec fn is_reminder_of(reminder: Paper, bill: Paper) -> Bool {
     and account(bill) == account(reminder)
     and (reminder.amount is none or reminder.amount?.cents == bill.amount?.cents)
     and reminder.period is some(sent)
-    and bill.period is some(issued)
-    and time.days_between(sent.last, issued.first) <= 7
+    and billed_on(bill) is some(issued)
+    and time.days_between(sent.last, issued) <= 7
 }
 
 spec fn has_bill_for(papers: [Paper], reminder: Paper) -> Bool {

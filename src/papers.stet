@@ -38,6 +38,7 @@ pub data Paper {
   tells_of_bounce: Bool = false,
   period: Period? = none,      // from its earliest date to its latest, or none if it's undated
   own_period: Period? = none,  // what the period was, if it has been widened
+  day: Date? = none,           // the day that it states as its own, whatever else it names
   has_end: Bool = false,       // it says when it runs out
   month: YearMonth? = none,
   references: List<Text> = [],
@@ -45,6 +46,8 @@ pub data Paper {
   hold: Hold? = none,
   is_unclear: Bool = false,  // its kind or its note is, whichever hold is reported
 }
+  where day is not some(own)
+    or ((own_period else period) is some(all) and all.first <= own <= all.last)
 
 pub fn is_note(name: Str) -> Bool {
   name.cut_last('.').1?.lower_ascii() is some("txt" | "md" | "note")
@@ -146,7 +149,9 @@ pub fn Paper.fall_back_on(edit self, saved_on: Date) {
 pub fn Paper.is_money(self) -> Bool { @kind is not :policy | :other }
 
 // The days on which it may be dated.
-pub fn Paper.own_days(self) -> Period? { @own_period else @period }
+pub fn Paper.own_days(self) -> Period? {
+  if @day is some(day) { Period { first: day, last: day } } else { @own_period else @period }
+}
 
 // Only the first hold is reported.
 pub fn Paper.add_hold(edit self, hold: Hold) { @hold = @hold else hold }
@@ -205,9 +210,12 @@ fn Paper.find_period(edit self, named: Clues, note: Note) {
     return @add_hold(:unclear_date)
   }
 
-  var starts = List<Stated>(), end = note.end
-  if not named.has_unclear_date { (starts, end) = (named.dates, end else named.end) }
-  if note.dates is some(given) { starts = given }
+  var starts = List<Stated>(), day: Date? = none, end = note.end
+  if not named.has_unclear_date {
+    (starts, day, end) = (named.dates, named.day, end else named.end)
+  }
+
+  if note.dates is some(given) { (starts, day) = (given, note.day) }
   if note.start is some(start) { starts.push(start) }
   if starts.is_empty() and end is some(only) { starts.push(only) }
 
@@ -223,6 +231,7 @@ fn Paper.find_period(edit self, named: Clues, note: Note) {
   }
 
   @period = Period { first: earliest.first, last }
+  @day = day
   @has_end = end is not none
   @month = starts
     .filter(date => date.precision is :day | :month)

@@ -95,8 +95,8 @@ fn count_echoes(edit members: [Paper]) {
 fn turn_to_count(paper: Paper) -> (Int, Int, Bool, List<Text>) {
   match paper.kind {
     :bill => (0, 0, false, [])
-    :reminder if paper.period is some(period) =>
-      (2, period.first.day_number(), paper.amount is none, paper.files)
+    :reminder if paper.own_days() is some(days) =>
+      (2, days.first.day_number(), paper.amount is none, paper.files)
     else => (1, 0, false, [])
   }
 }
@@ -227,7 +227,7 @@ fn first_billed(members: [Paper]) -> Map<Cents?, Date> {
   claim every cents, day in result {
     any bill in members {
       bill.kind == :bill
-        and bill.period?.first == day
+        and billed_on(bill) == day
         and (cents is none or cents == bill.amount?.cents)
     }
   }
@@ -237,14 +237,14 @@ fn first_billed(members: [Paper]) -> Map<Cents?, Date> {
     invariant every cents, day in billed {
       any bill in members {
         bill.kind == :bill
-          and bill.period?.first == day
+          and billed_on(bill) == day
           and (cents is none or cents == bill.amount?.cents)
       }
     }
 
-    (:bill, some(period)) = (paper.kind, paper.period) else continue
-    keep_earlier(edit billed, paper.amount?.cents, period.first)
-    keep_earlier(edit billed, none, period.first)
+    (:bill, some(days)) = (paper.kind, paper.own_days()) else continue
+    keep_earlier(edit billed, paper.amount?.cents, days.first)
+    keep_earlier(edit billed, none, days.first)
   }
 
   billed
@@ -266,10 +266,10 @@ fn is_one_invoice(members: [Paper]) -> Bool {
 }
 
 // A payment that only gives its month comes after that month's bill. A letter's due date doesn't
-// move it on to a later bill.
+// move it on to a later bill, and the year that a bill is for doesn't move it back.
 fn place_in_time(paper: Paper) -> Date {
   period = paper.own_period else paper.period else panic("a clear paper has a date")
-  if paper.kind is :bill { period.first } else { period.last }
+  if paper.kind is :bill { paper.day else period.first } else { period.last }
 }
 
 fn hold_before_first_bill(edit members: [Paper]) {
