@@ -805,3 +805,44 @@ test "a bill is paired from its own day" with scenarios {
     }
   })
 }
+
+test "nothing that may be owed leaves a folder of bills, and payment protection is no payment"
+    with scenarios {
+  paths: [Str] = [
+    "Bills/2026-03-01 water bill 60.00.pdf",
+    "Bills/2026-03-05 water credit 10.00.pdf",
+    "Bills/2026-03-09 water payment 50.00.pdf",
+    "Bills/2026-05-01 goodwill credit 15.00.pdf",
+    "Bills/2026-12-01 Credit Suisse 510.00.pdf",
+    "Bills/2026-12-01 tax return 500.00.pdf",
+    "Bills/Statements/2026-12-20 Vet 240.00.pdf",
+    "Insurance/2026-03-01 payment protection policy.pdf",
+    "Taxes/2026-04-01 tax return 520.00.pdf",
+  ]
+
+  with_papers(paths, () => {
+    write_file("home/Bills/2026-05-01 goodwill credit 15.00.txt", "kind: credit\n")
+    expect run_command("plan 2026 home old") == CommandResult {
+      stdout: """
+        Finished, to the archive (6):
+          Bills/2026-03-01 water bill 60.00.pdf -> 2026
+          Bills/2026-03-05 water credit 10.00.pdf -> 2026
+          Bills/2026-03-09 water payment 50.00.pdf -> 2026
+          Bills/2026-05-01 goodwill credit 15.00.pdf -> 2026
+          Bills/2026-05-01 goodwill credit 15.00.txt -> 2026
+          Taxes/2026-04-01 tax return 520.00.pdf -> 2026
+
+        Shared, in the archive and here too (1):
+          Insurance/2026-03-01 payment protection policy.pdf -> 2026: it states no end
+
+        Open, carried forward (3):
+          Bills/2026-12-01 Credit Suisse 510.00.pdf: its bill wasn't found
+          Bills/2026-12-01 tax return 500.00.pdf: it's unclear whether it's a bill, a payment or neither
+          Bills/Statements/2026-12-20 Vet 240.00.pdf: it's unclear whether it's a bill, a payment or neither
+
+        This is only the plan for 2026. Nothing has changed.
+
+        """,
+    }
+  })
+}
