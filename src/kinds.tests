@@ -64,3 +64,10 @@ test "money that may not have moved is never counted" {
 
 expect kind_of("invoice to be paid") == :known(:bill)
 expect kind_of("non payment reminder") == :known(:reminder)
+
+test "a product that's named for a payment or a credit tells no kind, whatever stands beside it" {
+  product = each("payment protection", "payments protection", "credit card")
+  beside = each(telling_words.flat_map(((row, _)) => row.words().list()) + ["", "failed"])
+    .replace("_", " ")
+  expect kind_of(each("{product} {beside}", "{beside} {product}")) == kind_of(beside)
+}

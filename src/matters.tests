@@ -576,3 +576,39 @@ test "a bill's own day doesn't narrow its years" {
   expect gather(all).map(matter => matter.standing)
     == [:finished(verdicts.Years { first: 2025, last: 2026 })]
 }
+
+table Shelf | path: Str          | holds_bills: Bool {
+  bills     | "Bills"            | true
+  medical   | "Medical invoices" | true
+  paid      | "Paid"             | true
+  letters   | "Letters"          | false
+  returns   | "Returns"          | false
+  credits   | "Credits"          | false
+  bank      | "Bank"             | false
+  year      | "2026"             | false
+}
+
+type Shelves = List<Shelf> where it.size <= 3
+
+test "below a folder of bills, only a note lets an amount leave with no payment" (
+  shelves: Shelves,
+) {
+  folder = shelves.map(shelf => "{shelf.path}/").join("")
+  name = each("tax return", "payslip", "statement", "Credit Suisse", "credit note", "Vet")
+  (amount, note) = each(("5.00", ""), ("$84.5", ""), ("5.00 6.00", ""), ("", "amount: 5"))
+  path = "{folder}2026-12-01 {name} {amount}"
+  if shelves.any(shelf => shelf.holds_bills) {
+    expect remaining([paper(path, note)]).size == 1
+  } else if amount == "5.00" and name != "Vet" {
+    expect remaining([paper(path, note)]) == []
+  }
+
+  expect remaining([paper(path, "kind: {each("other", "credit")}\namount: 5")]) == []
+}
+
+test "among bills, a credit leaves with its bill, and so do a lone payment and a plain letter" {
+  paid = ["03-01 gas bill 6.00", "03-05 gas credit 1.00", "03-09 gas payment 5.00"]
+  others = ["01-05 gas credit 2.00", "04-01 rent payment 9.00", "05-01 tax return"]
+  paths = (paid[..] + others).map(name => "Bills/2026-{name}")
+  expect taken(paths.map(path => path[..])) == "+++-++"
+}
