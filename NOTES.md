@@ -11,9 +11,6 @@
 - **Is "1 500.00" one amount?** With a plain space and a decimal point it's read as a number and
   500.00, so that "Q1 840.00" and "flat 2 950.00" can be read. So a payment of 500.00 with its
   reference pays that bill. The other choice is to hold all such names as unclear.
-- **Should a folder of bills outrank a word in the name?** It doesn't, so "Bills/tax return 500.00" and
-  "Bills/Credit Suisse 500.00" leave unpaid. Likewise a "payment protection policy" is a payment, and
-  leaves while it runs.
 - **Should a note be read more freely?** A line such as `due: 2027-01-15` or `- keep: yes` is ignored,
   and so is a note that's a link, so its paper may leave.
 - **Should a paper and its note be renamed together in the archive?** Each file is numbered by itself,
@@ -97,7 +94,8 @@ Pairing
   they name different currencies. Only the payment's own matter waits, and not its whole account.
 - A payment, credit or refund with no bill goes with its year. It stays if it mentions a bill, has a
   reference that's no policy's, or has the title or the amount of an open bill or its reminder. A
-  receipt does the same, though it may have any reference.
+  receipt does the same, though it may have any reference. README.md has the rule for credits among
+  bills.
 - What comes before an account's first bill has no bill. While any bill of the account is open, a
   payment, credit or refund among it keeps it all here. Otherwise it goes or stays as it would
   without those bills.

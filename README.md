@@ -75,7 +75,7 @@ Of the words in a name, in upper or lower case, the one that's highest in this t
 | reminder(s) | reminder |
 | refund(s) | refund |
 | receipt(s) | receipt |
-| payment(s) | payment |
+| payment(s), but not payment protection | payment |
 | bill(s), invoice(s), unpaid, overdue | bill |
 | paid | payment |
 | credit(s), but not credit card, union, report or agreement | credit |
@@ -92,6 +92,10 @@ If the name has none of them, the nearest folder that gives a kind decides.
 Where the folder counts as Bills, a statement or a letter that has an amount, in its name or its note,
 is read as if it said bill. So "Clinic payment" pairs with "Clinic statement". A "payment letter" is
 still a payment, and a "policy statement" a policy.
+
+Anywhere below a folder that counts as Bills, even in Bills/Statements, an otherwise ordinary paper
+with an amount is unclear, as "tax return 500.00" is. A credit there stays unless its bill is found,
+since "Credit Suisse 510.00" may be no credit. A `kind:` line clears up either.
 
 **Nor can a list tell every payment that wasn't made.** A payment, receipt, credit or refund is unclear,
 and pays nothing, if its name has one of these words: due, overdue, unpaid, not, failed, failure,

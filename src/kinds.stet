@@ -91,6 +91,7 @@ pub fn guess(words: [Text]) -> Guess {
     cue = cue_for(word) else continue
     next = words.get(at + 1) else ""
     if cue is :credit and next is "card" | "union" | "report" | "agreement" { continue }
+    if cue is :payment and next == "protection" { continue }
     if cue is :credit and next is "note" | "memo" { is_credit_note = true }
     cues.push(cue)
   }
@@ -103,6 +104,11 @@ pub fn guess(words: [Text]) -> Guess {
 // The kind of paper that the nearest folder with a name such as "Bills" holds.
 pub fn of_folder(folder: Str) -> Kind? {
   folder.split('/').filter_map(name => of_folder_name(name)).last()
+}
+
+// Whether any of the folders counts as Bills, even if a nearer one gives another kind.
+pub fn is_below_bills(folder: Str) -> Bool {
+  folder.split('/').any(name => of_folder_name(name) == :bill)
 }
 
 fn of_folder_name(name: Str) -> Kind? {

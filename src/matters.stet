@@ -308,7 +308,7 @@ pub fn held_back(matter: Matter, at: Size, hold: Hold) -> Matter {
 // Whether a paper that has no bill speaks of one. A shop's receipt has a number too, and a premium
 // has its policy's.
 fn needs_bill(paper: Paper, policies: Set<Text>) -> Bool {
-  if paper.is_money() and paper.mentions_bill { return true }
+  if paper.is_money() and paper.implies_bill { return true }
   verdicts.counts(paper) and paper.references.any(reference => not policies.has(reference))
 }
 

@@ -33,8 +33,8 @@ pub data Paper {
   place: Text = "",   // its folder, leaving out those named for a year
   title: Text = "",
   kind: Kind = :other,
-  read_as: Kind? = none,  // what the kind was, if pairing has changed it
-  mentions_bill: Bool = false,
+  read_as: Kind? = none,       // what the kind was, if pairing has changed it
+  implies_bill: Bool = false,  // by its words, or as a credit that's filed among bills
   tells_of_bounce: Bool = false,
   period: Period? = none,      // from its earliest date to its latest, or none if it's undated
   own_period: Period? = none,  // what the period was, if it has been widened
@@ -94,7 +94,7 @@ pub fn describe(folder: Str, stem: Str, names: [Text], note: Note) -> Paper {
     files: names.map(name => path_in(folder, name)),
     place: folder.split('/').filter(name => dates.year_in(name) is none).join("/"),
     title: kinds.title(named.rest),
-    mentions_bill: kinds.mentions_bill(named.rest),
+    implies_bill: kinds.mentions_bill(named.rest),
     tells_of_bounce: kinds.tells_of_bounce(named.rest),
     references: if note.reference is some(reference) { [reference] } else { named.references },
     amount: note.amount else named.amounts.first(),
@@ -105,6 +105,12 @@ pub fn describe(folder: Str, stem: Str, names: [Text], note: Note) -> Paper {
   kind = paper.find_kind(folder, named, note)
   if kind is some(clear) { paper.kind = clear } else { paper.add_hold(:unclear_kind) }
   paper.is_unclear = kind is none or note.is_unclear
+
+  // "Bills/Credit Suisse" may be no credit at all.
+  if kind == :credit and note.kind is none and kinds.is_below_bills(folder) {
+    paper.implies_bill = true
+  }
+
   paper.find_period(named, note)
   paper.keep_named_period(named, note)
 
@@ -126,12 +132,18 @@ pub fn describe(folder: Str, stem: Str, names: [Text], note: Note) -> Paper {
 // Among bills, a statement or a letter that has an amount is asking for it.
 fn read_name(folder: Str, stem: Str, note: Note) -> Clues {
   var named = clues.read(stem)
-  has_amount = note.states_amount or named.has_unclear_amount or not named.amounts.is_empty()
-  if has_amount and note.kind is none | some(:bill) and kinds.of_folder(folder) == :bill {
+  if has_amount(named, note)
+      and note.kind is none | some(:bill)
+      and kinds.of_folder(folder) == :bill {
     named.rest = kinds.statement_as_bill(named.rest)
   }
 
   named
+}
+
+// Even one that can't be read counts.
+fn has_amount(named: Clues, note: Note) -> Bool {
+  note.states_amount or named.has_unclear_amount or not named.amounts.is_empty()
 }
 
 // Lets the day on which a paper was last saved stand in for a date that it doesn't state.
@@ -174,8 +186,11 @@ fn Paper.find_kind(self, folder: Str, named: Clues, note: Note) -> Kind? {
     :unknown => kinds.of_folder(folder) else if may_be_bill { return none } else { Kind.other }
   }
 
-  may_undo_payment = @tells_of_bounce and not @references.is_empty()
-  if kind is :other and may_undo_payment { return none }
+  if kind is :other {
+    if @tells_of_bounce and not @references.is_empty() { return none }
+    if has_amount(named, note) and kinds.is_below_bills(folder) { return none }
+  }
+
   if kinds.is_in_doubt(kind, named.rest, folder) { none } else { kind }
 }
 

@@ -100,14 +100,16 @@ test "among bills, a statement with an amount is read as if it said bill" {
     == Paper { ..paper("Bills/2026-12 {who} bill {amount}", note), files: [] }
 }
 
-test "any other statement or letter keeps its kind" {
+test "no other statement or letter is read as a bill" {
   expect paper(each("Bank", "Bills/Statements", "Insurance") + "/2026-12 statement 5.00").kind
     == :other
   expect paper("Bills/2026-12 " + each("statement", "payslip 5.00", "return 5.00")).kind == :other
+  expect paper("Bills/" + each("Statements/2026-12 statement", "2026-12 payslip") + " 5.00").hold
+    == :unclear_kind
   expect paper("Bills/2026-12 statement 5.00", "kind: other").kind == :other
   expect paper("Bills/2026-12 policy statement 5.00").kind == :policy
   payment = paper("Bills/2026-12 payment letter 5.00")
-  expect (payment.kind, payment.title, payment.mentions_bill) == (:payment, "letter", false)
+  expect (payment.kind, payment.title, payment.implies_bill) == (:payment, "letter", false)
 }
 
 test "what's unclear is held" {
