@@ -846,3 +846,43 @@ test "nothing that may be owed leaves a folder of bills, and payment protection 
     }
   })
 }
+
+test "an amount that may be split by a space is unclear" with scenarios {
+  paths: [Str] = [
+    "Fence/bill 2026-06-01 950.00.pdf",
+    "Fence/payment 2026-06-09 950.00.pdf",
+    "Roof/2026-03-01 bill #R1 1 500.00.pdf",
+    "Roof/2026-03-09 payment #R1 500.00.pdf",
+    "Roof/2026-07-01 bill #R2 2 500.00.pdf",
+    "Roof/2026-07-09 payment #R2 2,500.00.pdf",
+    "Vet/2026-08-01 bill #7 120.00.pdf",
+    "Vet/2026-08-09 payment #7 120.00.pdf",
+    "Water/2026-04-01 bill Q1 840.00.pdf",
+    "Water/2026-04-09 payment Q1 840.00.pdf",
+  ]
+
+  with_papers(paths, () => {
+    write_file("home/Roof/2026-07-01 bill #R2 2 500.00.txt", "amount: 2500.00\n")
+    expect run_command("plan 2026 home old") == CommandResult {
+      stdout: """
+        Finished, to the archive (9):
+          Fence/bill 2026-06-01 950.00.pdf -> 2026
+          Fence/payment 2026-06-09 950.00.pdf -> 2026
+          Roof/2026-07-01 bill #R2 2 500.00.pdf -> 2026
+          Roof/2026-07-01 bill #R2 2 500.00.txt -> 2026
+          Roof/2026-07-09 payment #R2 2,500.00.pdf -> 2026
+          Vet/2026-08-01 bill #7 120.00.pdf -> 2026
+          Vet/2026-08-09 payment #7 120.00.pdf -> 2026
+          Water/2026-04-01 bill Q1 840.00.pdf -> 2026
+          Water/2026-04-09 payment Q1 840.00.pdf -> 2026
+
+        Open, carried forward (2):
+          Roof/2026-03-01 bill #R1 1 500.00.pdf: its amount is unclear
+          Roof/2026-03-09 payment #R1 500.00.pdf: waits for Roof/2026-03-01 bill #R1 1 500.00.pdf
+
+        This is only the plan for 2026. Nothing has changed.
+
+        """,
+    }
+  })
+}
