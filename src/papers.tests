@@ -207,12 +207,10 @@ fn spellings(units: Int, cents: Int) -> List<(Text, Int)> {
       all.push((written, 100 * units))
     }
 
-    var exact: List<Text> = ["{whole}€{part}", "{whole},{part}"]
+    var exact: List<Text> = ["{whole}€{part}", "{whole},{part}", "{whole}.{part}"]
     for point in [".", ",", "-", "_"] {
       exact.push("€{whole}{point}{part}")
-
-      // "2 840.00" is taken for a number and an amount, as NOTES.md says.
-      if point != "." or mark is not " " | "_" { exact.push("{whole}{point}{part} EUR") }
+      exact.push("{whole}{point}{part} EUR")
     }
 
     for written in exact { all.push((written, 100 * units + cents)) }
@@ -253,6 +251,37 @@ test "a number or a date beside an amount leaves it clear" {
 
   expect paper(name).amount?.cents == 84000 and paper(name).period is not none
 }
+
+// What may stand before an amount, where @ is a number from 1 to 28.
+table Lead    | pattern: Str      | is_by_itself: Bool {
+  first       | "@"               | true
+  after_word  | "flat @"          | true
+  hyphenated  | "roof-@"          | true
+  after_date  | "2026-02-03 @"    | true
+  after_code  | "#R1 @"           | true
+  after_due   | "due 15 Jan 27 @" | true
+  quarter     | "Q@"              | false
+  date        | "2026-02-@"       | false
+  short_date  | "26-02-@"         | false
+  due_day     | "due Feb @"       | false
+  due_numbers | "due on 2-@"      | false
+  due_year    | "due 15 Jan 27"   | false
+  marked      | "#@"              | false
+  labeled     | "ref @"           | false
+  code        | "INV-@"           | false
+  spaced_code | "#INV @"          | false
+}
+
+test "digits before an amount put it in doubt just if they stand by themselves" (number: Day) {
+  lead = each(Lead.all)
+  name = "{lead.pattern.replace("@", "{number}")}{each(" ", "_")}840.00 bill 2026-03-01"
+  expect paper(name).amount?.cents == if lead.is_by_itself { none } else { 84000 }
+  expect paper(name).hold == if lead.is_by_itself { :unclear_amount } else { none }
+  expect paper(name, "amount: 840").hold is none
+}
+
+expect paper("2026-03-01 bill " + each("2 84.20", "2 8400.20", "1234 840.20", "2 - 840.20")).hold
+  is none
 
 test "a policy doesn't end on the day that its note says it starts" {
   note = each(
