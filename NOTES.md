@@ -8,9 +8,6 @@
 - **Is two weeks right for a reminder to cross its payment?** One that's later keeps its matter here.
   Within two weeks, a reminder for a bill that was never filed still leaves, if the last bill had the
   same amount.
-- **Is "1 500.00" one amount?** With a plain space and a decimal point it's read as a number and
-  500.00, so that "Q1 840.00" and "flat 2 950.00" can be read. So a payment of 500.00 with its
-  reference pays that bill. The other choice is to hold all such names as unclear.
 - **Should a note be read more freely?** A line such as `due: 2027-01-15` or `- keep: yes` is ignored,
   and so is a note that's a link, so its paper may leave.
 - **Should a paper and its note be renamed together in the archive?** Each file is numbered by itself,
@@ -65,6 +62,10 @@ Reading
   for money that has moved, and numbers. So "Cancelled subscriptions" and "Unpaid" don't.
 - An amount that may run over two numbers is unclear, as "€1 500", "1 234,56", "$84-20" and "84€20"
   are. So is a currency that could belong to either of two, as in "500 EUR 2026".
+- One to three digits by themselves, a space or an underscore, and three digits with decimals are an
+  unclear amount, as in "1 500.00" and "flat 2 950.00". Digits that end a date, a reference or a word
+  aren't by themselves, as in "due Jan 15 840.00", "#7 840.00" and "Q1 840.00". Those after a hyphen
+  are, as in "roof-1 500.00".
 - `$` is USD, even in "CAD $84". An amount with no currency matches any, and so does one in a currency
   other than USD, EUR, GBP, AUD, CAD, CHF or NZD.
 

@@ -27,6 +27,7 @@ type Reader {
   due_dates: List<Stated> = [],
   years: List<Stated> = [],
   has_short_date: Bool = false,
+  partial_end: Int = 0,  // where the last date with a short year or none ends
 }
 
 pub fn read(line: Str) -> Clues {
@@ -75,8 +76,14 @@ fn Reader.read_next(edit self, before: [Word], ahead: [Word]) -> Int {
     return found.size
   }
 
-  if dates.is_short(ahead) { @has_short_date = true }
-  if looks_ahead(before) and dates.partial(ahead) is some(when) { @clues.deadlines.push(when) }
+  @note_partial(before, ahead)
+
+  // The digits of "Q1" or "due Jan 15" begin no amount.
+  is_by_itself = before.is_empty() or (word.gap != "" and before.size >= @partial_end)
+  if is_by_itself and money.may_be_thousands(ahead) {
+    @clues.has_unclear_amount = true
+    return 2
+  }
 
   if money.find(ahead) is some(found) {
     match found.amount {
@@ -100,6 +107,16 @@ fn Reader.read_next(edit self, before: [Word], ahead: [Word]) -> Int {
   }
 
   1
+}
+
+// The words of a date that has a short year or none are still read one by one.
+fn Reader.note_partial(edit self, before: [Word], ahead: [Word]) {
+  (is_short, is_deadline) = (dates.is_short(ahead), looks_ahead(before))
+  if not is_short and not is_deadline { return }
+  (when, size) = dates.partial(ahead) else return
+  @partial_end = before.size + size
+  if is_short { @has_short_date = true }
+  if is_deadline { @clues.deadlines.push(when) }
 }
 
 // Returns the code's reference. "INVOICE-1042" is one, and also says what the paper is.

@@ -37,9 +37,11 @@ pub fn is_short(words: [Word]) -> Bool {
 // it may have a short year.
 pub type Partial = in_month(Int) | unclear
 
-pub fn partial(words: [Word]) -> Partial? {
-  if is_short(words) or (short_numbers(words).size == 2 and not words[0].text.has('.')) {
-    return :unclear
+// Returns the one that the words begin with, and how many of them it takes.
+pub fn partial(words: [Word]) -> (Partial, Int)? {
+  (count, is_dotted) = (short_numbers(words).size, (try words.first()).text.has('.'))
+  if is_short(words) or (count == 2 and not is_dotted) {
+    return (:unclear, if is_dotted { 1 } else { count })
   }
 
   day_size = day_at(words)?.1 else 0
@@ -47,7 +49,8 @@ pub fn partial(words: [Word]) -> Partial? {
   after = words[day_size + 1..]
   year_at = if day_size == 0 { day_at(after)?.1 else 0 } else { 0 }
   has_year = after.get(year_at) is some(word) and digits(word.text, 2, 2) is not none
-  if has_year { :unclear } else { :in_month(month) }
+  size = day_size + 1 + year_at
+  if has_year { (:unclear, size + 1) } else { (:in_month(month), size) }
 }
 
 // The numbers of one or two digits that the words begin with, joined in one way.

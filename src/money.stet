@@ -60,6 +60,17 @@ pub fn find(words: [Word]) -> Found? {
   }
 }
 
+// Whether the words begin as "1 500.00" does. `find` passes over that, since only the words before
+// can tell it from "Q1 500.00".
+pub fn may_be_thousands(words: [Word]) -> Bool {
+  [first, next, ..] = words else return false
+  next.gap is " " | "_"
+    and next.text.size == 6
+    and has_decimals(next.text)
+    and first.text.size <= 3
+    and [first.text[..], next.text.first_bytes(3)].all(part => part.parse_digits(10) is not none)
+}
+
 pub fn has_decimals(text: Str) -> Bool { text.get(text.size - 3) is some('.' | ',') }
 
 // Reads "84", "84.20", "84,20", "1,234.56", "1.234,56" or "1'234.56".
@@ -127,7 +138,7 @@ fn is_split(words: [Word]) -> Bool {
   is_group = next.text.size == 3 or (next.text.size == 6 and has_decimals(next.text))
   is_group and first.text.size <= 3 and match next.gap {
     "\u{a0}" | "\u{202f}" | "’" => true
-    " " | "_" => not next.text.has('.')  // "Q1 840.00" is far likelier than "1 840.00"
+    " " | "_" => not next.text.has('.')  // See `may_be_thousands`.
     else => false
   }
 }
