@@ -886,3 +886,40 @@ test "an amount that may be split by a space is unclear" with scenarios {
     }
   })
 }
+
+test "a receipt for a payment in the archive doesn't pay the next bill" with scenarios {
+  paths: [Str] = [
+    "Gym/2026-11-01 bill 30.00.pdf",
+    "Gym/2026-11-25 payment 30.00.pdf",
+    "Gym/2026-12-01 bill 30.00.pdf",
+    "Pool/2026-11-01 bill 20.00.pdf",
+    "Pool/2026-11-17 payment 20.00.pdf",
+    "Pool/2026-12-01 bill 20.00.pdf",
+  ]
+
+  with_papers(paths, () => {
+    close()
+    write_file("home/Gym/2026-12-02 receipt 30.00.pdf", "scan")
+    write_file("home/Pool/2026-12-02 receipt 20.00.pdf", "scan")
+    expect run_command("close 2026 home old") == CommandResult {
+      stdout: """
+        Finished, to the archive (2):
+          Pool/2026-12-01 bill 20.00.pdf -> 2026
+          Pool/2026-12-02 receipt 20.00.pdf -> 2026
+
+        Open, carried forward (2):
+          Gym/2026-12-01 bill 30.00.pdf: waits for Gym/2026-12-02 receipt 30.00.pdf
+          Gym/2026-12-02 receipt 30.00.pdf: it may be for a payment in the archive
+
+        2026 is closed.
+
+        """,
+    }
+
+    kind = each("payment", "other")
+    write_file("home/Gym/2026-12-02 receipt 30.00.txt", "kind: {kind}")
+    close()
+    expect files_in("home")
+      == ["Gym/2026-12-01 bill 30.00.pdf"].filter(_ => kind == "other").map(path => "{path}")
+  })
+}
