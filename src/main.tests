@@ -923,3 +923,85 @@ test "a receipt for a payment in the archive doesn't pay the next bill" with sce
       == ["Gym/2026-12-01 bill 30.00.pdf"].filter(_ => kind == "other").map(path => "{path}")
   })
 }
+
+// How a later bill and its receipt compare with a payment of $30 for the gym.
+table Later | text: Str   | is_alike: Bool {
+  alike     | "gym 30.00" | true
+  amount    | "gym $31"   | false
+  currency  | "gym €30"   | false
+  title     | "pool $30"  | false
+}
+
+test "money is counted once, whenever its receipt is filed" with scenarios {
+  set_time_limit(120s)
+  (year, month, later) = (each(2021, 2025), each(6, 12), each(Later.all))
+  paid_on = time.Date.of(year, month, 25) else panic("that's a date")
+  lags = [-1, 0, 1, 7, 14, 15]
+  with_papers([], () => {
+    for lag in lags {
+      write_file("home/Lag {lag}/{year}-{month}-01 bill gym $30", "")
+      write_file("home/Lag {lag}/{paid_on} payment gym $30", "")
+    }
+
+    close()
+    var staying = List<Text>()
+    for lag in lags {
+      told_on = paid_on.plus_days(lag) else panic("that's a date")
+      for name in ["{year}-{month}-20 bill", "{told_on} receipt"] {
+        write_file("home/Lag {lag}/{name} {later.text}", "")
+        if later.is_alike and 0 <= lag <= 14 { staying.push("Lag {lag}/{name} {later.text}") }
+      }
+    }
+
+    for _ in 0..2 {
+      close()
+      expect files_in("home") == staying.sorted()
+    }
+  })
+}
+
+test "a payment in the archive counts, whatever dates it and whatever it's called there"
+    with scenarios {
+  (name, note, option) = each(
+    ("payment 30 EUR", "date: 2026-11-25", ""),
+    ("scan", "date: 2026-11-25\nkind: payment\namount: 30", ""),
+    ("2026-11 payment 30.00", "", ""),
+    ("payment 30.00", "", "--file-dates"),
+  )
+
+  with_papers([], () => {
+    if each(false, true) {
+      for ending in ["pdf", "txt"] { write_file("old/2026/{name}.{ending}", "another") }
+    }
+
+    write_file("home/{name}.pdf", "scan")
+    write_file("home/{name}.txt", note)
+    set_file_time("home/{name}.pdf", "2026-11-25T12:00:00Z")
+    close("{option} 2026 home old")
+    about = if name == "scan" { "scan" } else { "" }
+    write_file("home/2026-12-01 {about} bill 30.00", "")
+    write_file("home/2026-12-02 {about} receipt 30.00", "")
+    expect run_command("plan {option} 2026 home old").stdout
+      .contains("receipt 30.00: it may be for a payment in the archive\n")
+  })
+}
+
+test "the archive holds back nothing but a receipt that would pay a bill" with scenarios {
+  paths: [Str] = [
+    "Gym/2026-12-02 receipt 30.00",
+    "Pool/2026-12-01 bill 30.00",
+    "Pool/2026-12-02 payment 30.00",
+    "Pool/2026-12-03 receipt 30.00",
+    "Spa/2026-12-01 bill 30.00",
+    "Spa/2026-12-02 receipt 30.00",
+  ]
+
+  with_papers(paths, () => {
+    for path in ["Gym/payment", "Pool/payment", "Spa/receipt", "Spa/credit", "Spa/bill"] {
+      write_file("old/2026/{path} 2026-11-25 30.00", "")
+    }
+
+    close()
+    expect files_in("home") == []
+  })
+}
