@@ -1,10 +1,6 @@
 # Notes
 
 ## Open questions
-- **Should pairing look at what's already in the archive?** It doesn't. So paid bills stay if what's
-  open in their account would look settled without them, which can be a whole year's. And a paper
-  that's filed after a close isn't set against what has gone: a late receipt for an archived payment
-  counts as a new one, and can pay the next bill of that amount.
 - **Is two weeks right for a reminder to cross its payment?** One that's later keeps its matter here.
   Within two weeks, a reminder for a bill that was never filed still leaves, if the last bill had the
   same amount.
@@ -91,8 +87,10 @@ Pairing
   matter open. A note on it that says `kind: other` clears that up.
 - Two payments or credits with the same date and amount may be one filed twice, so they stay. That
   includes one that gives a day and one that gives only its month.
-- For a bounce, a date that's only a month or a year may be any of its days. Two amounts differ if
-  they name different currencies. Only the payment's own matter waits, and not its whole account.
+- For a bounce or a late receipt, a date that's only a month or a year may be any of its days, and
+  two amounts differ if they name different currencies. Just that matter waits, not its whole account.
+- A late receipt is set against the archive's payments, and not its receipts. One that's called
+  "payment (2).pdf" there counts with and without its number, and `--file-dates` dates them too.
 - A payment, credit or refund with no bill goes with its year. It stays if it mentions a bill, has a
   reference that's no policy's, or has the title or the amount of an open bill or its reminder. A
   receipt does the same, though it may have any reference. README.md has the rule for credits among

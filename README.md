@@ -61,6 +61,10 @@ same folder and the same other words, as "Plumber bill" and "payment to plumber"
 states a day of its own is paired from that day, so January's payment doesn't pay "2026-12-01 tax bill
 2026". Whatever is unclear stays, and the report says why. NOTES.md has the finer rules.
 
+A receipt that would pay a bill stays, with its matter, if the archive has a payment of its account and
+amount that's dated that day or up to 14 days before. A note that says `kind: payment` or `kind: other`
+clears that up. Pairing otherwise ignores the archive.
+
 ## Which words and folders count
 
 **No list of words can tell every bill.** One that shows none of these words, and is in none of these

@@ -2,6 +2,7 @@
 // payment it's about.
 part of matters
 
+// A bounce or a receipt comes this soon after its payment.
 const days_to_hear_of_a_payment = 14
 
 // The notices that have no reference, by their amount.

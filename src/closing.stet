@@ -38,7 +38,7 @@ pub fn preview(year: Year, folder: Path, archive_path: Path, file_dates: Bool) -
   var archive: io.Folder? = none
   if io.exists(archive_path) { archive = io.Folder.open_to_read(archive_path) }
   found = look(living, archive, year, file_dates)
-  plan = Plan(year, found.papers, found.closed_years)
+  plan = Plan(year, found.papers, found.closed_years, found.archived_payments)
   Outcome {
     report: report.text(plan, found) + "This is only the plan for {year}. Nothing has changed.\n",
   }
@@ -63,9 +63,11 @@ pub fn close(year: Year, folder: Path, archive_path: Path, file_dates: Bool) -> 
   }
 
   // The plan is made from all that was found.
-  claim before Plan.new(_, all, closed_years) {
+  claim before Plan.new(_, all, closed_years, payments) {
     any look(_, _, _, _) returned found {
-      all == found.papers and closed_years == found.closed_years
+      all == found.papers
+        and closed_years == found.closed_years
+        and payments == found.archived_payments
     }
   }
 
@@ -83,7 +85,7 @@ pub fn close(year: Year, folder: Path, archive_path: Path, file_dates: Bool) -> 
 
   has_resumed = departures.resume(living, archive)
   found = look(living, archive, year, file_dates)
-  plan = Plan(year, found.papers, found.closed_years)
+  plan = Plan(year, found.papers, found.closed_years, found.archived_payments)
   copies = make_copies(living, archive, plan, found)
   new_year.make_folders(living, new_year.folders(found, year))
   stayed = departures.carry_out(living, archive, leaving(plan, copies))
@@ -102,11 +104,13 @@ fn look(living: io.Folder, archive: read io.Folder?, year: Year, file_dates: Boo
   // Unless they're asked for, file times date nothing.
   claim if not file_dates { papers.Paper.fall_back_on never called }
   claim if succeeds and not file_dates {
-    any survey.of(_, _, _) returned seen { result.papers == seen.papers }
+    any survey.of(_, _) returned seen { result.papers == seen.papers }
   }
 
-  var found = survey.of(living, archive, year)
-  if file_dates { found.fall_back_on_file_times(local_zone()) }
+  var found = survey.of(living, archive)
+  local: zone.Zone? = if file_dates { local_zone() } else { none }
+  if local is some(here) { found.fall_back_on_file_times(here) }
+  if archive is some(opened) { found.read_archive(opened, year, local) }
   found
 }
 

@@ -1,5 +1,5 @@
 // Pairs bills with their payments, credits and refunds.
-part runs, bounces, late_reminders, pairing_terms, pairing_lemmas
+part runs, bounces, late_receipts, late_reminders, pairing_terms, pairing_lemmas
 
 import time { Date }
 import ./kinds { Kind }
@@ -11,7 +11,7 @@ import ./verdicts { Matter }
 // since a payment is often filed under the bank. Without one, they need the same folder and title.
 pub type Account = reference(Text) | title(place: Text, title: Text)
 
-pub fn gather(take all: List<Paper>) -> List<Matter> {
+pub fn gather(take all: List<Paper>, archived_payments: [Paper] = []) -> List<Matter> {
   require all.all(paper => paper.read_as is none)
 
   // Each paper is in exactly one matter, with its dates, its amount and all else as they were read.
@@ -29,6 +29,7 @@ pub fn gather(take all: List<Paper>) -> List<Matter> {
   policies = Set.of(all.filter(paper => paper.kind is :policy).flat_map(paper => paper.references))
   contested = Set.of(all.filter(paper => is_contesting(paper)).flat_map(paper => paper.references))
   bounces = bounces_among(all)
+  archived = by_account_and_amount(archived_payments)
   (accounts, strays) = by_account(all)
   spec (groups, single) = (accounts, strays)
   var matters = List<Matter>(), early = List<List<Paper>>(), loose = strays
@@ -56,7 +57,7 @@ pub fn gather(take all: List<Paper>) -> List<Matter> {
     marked = with_contested_held(members, contested)
     spec whole = marked
     prove is_whole_account(whole, old all)
-    (judged, start) = judge_account(marked, bounces)
+    (judged, start) = judge_account(marked, bounces, archived)
     proof paired_among_more(judged, whole, old all)
     prove every matter in judged { is_well_placed(matter.papers, old all) } by {
       placed_among_all(matter.papers, whole, old all)
@@ -237,7 +238,11 @@ fn has_bill(members: [Paper]) -> Bool { members.any(paper => paper.kind is :bill
 
 // Returns an account's matters. Bills that are all finished don't hold back what came before them,
 // so that's taken as it was read, as the next close would find it, and returned if it has no bill.
-fn judge_account(take members: List<Paper>, bounces: Bounces) -> (List<Matter>, List<Paper>) {
+fn judge_account(
+  take members: List<Paper>,
+  bounces: Bounces,
+  archived: Archived,
+) -> (List<Matter>, List<Paper>) {
   proved require are_unpaired(members) and in_one_account(members)
   claim every found: Paper {
     times_in(result.0, found) + times(result.1, found) == times(old members, found)
@@ -251,7 +256,7 @@ fn judge_account(take members: List<Paper>, bounces: Bounces) -> (List<Matter>, 
     and every matter in result.0 { includes_all(old members, matter.papers) }
 
   if not has_bill(members) { return ([], members) }
-  var judged = judge_runs(settle(members, bounces))
+  var judged = judge_runs(settle(members, bounces), archived)
   prove reminders_repeat_bills(judged)
   is_start_free =
     not has_bill(judged[0].papers) and judged[1..].all(matter => matter.standing is :finished(_))
@@ -262,7 +267,7 @@ fn judge_account(take members: List<Paper>, bounces: Bounces) -> (List<Matter>, 
   proof pointwise(start, first.papers)
   spec before = start
   proof same_include(start, old members)
-  (earlier, rest) = judge_account(start, bounces)
+  (earlier, rest) = judge_account(start, bounces, archived)
   proof paired_among_more(earlier, before, old members)
   prove includes_all(before, first.papers) and includes_all(first.papers, before)
   prove every matter in earlier { is_well_placed(matter.papers, old members) } by {
@@ -275,12 +280,13 @@ fn judge_account(take members: List<Paper>, bounces: Bounces) -> (List<Matter>, 
   (judged, rest)
 }
 
-fn judge_runs(take runs: List<List<Paper>>) -> List<Matter> {
+fn judge_runs(take runs: List<List<Paper>>, archived: Archived) -> List<Matter> {
   claim every found: Paper { times_in(result, found) == times_among(old runs, found) }
   claim result.size == (old runs).size
-    and every at, matter in result { matter.papers == (old runs)[at] }
+    and every at, matter in result { only_held(matter.papers, (old runs)[at]) }
 
   var matters = List<Matter>()
+  for edit run in runs { hold_late_receipts(edit run, archived) }
   for run in take runs { matters.push(verdicts.judge(run)) }
 
   matters

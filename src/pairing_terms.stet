@@ -4,7 +4,8 @@ part of matters
 // The paper without what pairing may add to it: another kind to count as, and a cause to stay.
 spec fn as_read(paper: Paper) -> Paper {
   is_added = paper.hold is some(
-    :contested | :bounced | :twin | :no_bill | :late_reminder | :like_open_bill | :explains_rest
+    :contested | :bounced | :twin | :no_bill | :late_receipt | :late_reminder | :like_open_bill
+      | :explains_rest
   )
   Paper {
     ..paper,

@@ -23,6 +23,7 @@ pub table Hold       | is_from_pairing: Bool | message: Str {
   bounced            | true                  | "it may have bounced"
   twin               | true                  | "it has the date and amount of another, so it may be the same one filed twice"
   no_bill            | true                  | "its bill wasn't found"
+  late_receipt       | true                  | "it may be for a payment in the archive"
   late_reminder      | true                  | "it came well after its bill was paid, so it may be for another"
   like_open_bill     | true                  | "it may belong to an open bill"
   explains_rest      | true                  | "without it, what's open in its account would look settled"
@@ -81,7 +82,16 @@ pub fn numbered(path: Str, number: Int) -> Text {
   if number == 1 { path } else { "{stem} ({number}){path[stem.size..]}" }
 }
 
+// "a" for the stem "a (2)", or none if it has no such number.
+pub fn unnumbered(stem: Str) -> Str? {
+  (before, number) = (try stem.strip_suffix(")")).cut_last('(')
+  _ = try (try number).parse_digits(10)
+  before.strip_suffix(" ")
+}
+
 pub fn folder_of(path: Str) -> Str { path[..path.find_last('/') else 0] }
+
+pub fn name_of(path: Str) -> Text { path.cut_last('/').1 else path }
 
 pub fn path_in(folder: Str, name: Str) -> Text {
   if folder.is_empty() { name } else { "{folder}/{name}" }

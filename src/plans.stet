@@ -17,7 +17,12 @@ pub type Plan {
   }
 
 // `closed_years` are those that the archive already has.
-pub fn Plan.new(year: Year, take papers: List<Paper>, closed_years: [Year]) -> Plan {
+pub fn Plan.new(
+  year: Year,
+  take papers: List<Paper>,
+  closed_years: [Year],
+  archived_payments: [Paper] = [],
+) -> Plan {
   claim result.year == year
   claim every found: Paper { times_in(result.matters, found) == times(old papers, found) }
   claim are_well_paired(result.matters, old papers) and are_well_placed(result.matters, old papers)
@@ -27,7 +32,7 @@ pub fn Plan.new(year: Year, take papers: List<Paper>, closed_years: [Year]) -> P
       == (closed_years.has(other) or any matter in result.matters { is_filed_under(matter, other) })
   }
 
-  all = remainders.gather(papers, year)
+  all = remainders.gather(papers, year, archived_payments)
   var archived_years = Set.of(closed_years)
   for matter in all { add_years(edit archived_years, matter) }
 

@@ -1,4 +1,4 @@
-// Pairing doesn't look in the archive, so the next close only sees what this one leaves behind.
+// Pairing hardly looks in the archive, so the next close goes by what this one leaves behind.
 // This keeps an account whole if that would settle a bill by mistake: a receipt would count once
 // the payment that it confirms had gone, or a stray payment pass for the last bill's deposit.
 import time { Year }
@@ -10,14 +10,14 @@ import ./papers { Paper }
 import ./verdicts { Matter }
 
 // Pairs the papers for a close of this year.
-pub fn gather(take all: List<Paper>, year: Year) -> List<Matter> {
+pub fn gather(take all: List<Paper>, year: Year, archived_payments: [Paper] = []) -> List<Matter> {
   claim every found: Paper { times_in(result, found) == times(old all, found) }
   claim are_well_paired(result, old all) and are_well_placed(result, old all)
   claim reminders_repeat_bills(result)
 
-  var paired = matters.gather(all)
+  var paired = matters.gather(all, archived_payments)
   spec before = paired
-  misread = misread_accounts(paired, year)
+  misread = misread_accounts(paired, year, archived_payments)
   for edit matter in paired {
     if matter.leaves(year)
         and account_of(matter.papers[0]) is some(account)
@@ -31,7 +31,7 @@ pub fn gather(take all: List<Paper>, year: Year) -> List<Matter> {
 }
 
 // The accounts in which something that stays would fare better without the papers that leave.
-fn misread_accounts(paired: [Matter], year: Year) -> Set<Account> {
+fn misread_accounts(paired: [Matter], year: Year, archived_payments: [Paper]) -> Set<Account> {
   var staying = List<Paper>(), open = Set<List<Text>>()
   for matter in paired {
     if matter.leaves(year) { continue }
@@ -42,7 +42,7 @@ fn misread_accounts(paired: [Matter], year: Year) -> Set<Account> {
   }
 
   var misread = Set<Account>()
-  for matter in matters.gather(staying) {
+  for matter in matters.gather(staying, archived_payments) {
     is_settled = matter.leaves(year)
       or (matter.standing is not :open(_) and matter.papers.any(paper => open.has(paper.files)))
     if is_settled and account_of(matter.papers[0]) is some(account) { misread.add(account) }

@@ -30,6 +30,26 @@ test "nor does it from a larger pile" (seed: u32) {
   for pile in piles.from_seed(seed) { expect_two_closes(pile.papers()) }
 }
 
+test "nor does it once the archive has more payments" (seed: u32) {
+  for pile in piles.from_seed(seed) {
+    all = pile.papers()
+    var archive = all
+      .filter(one => one.kind is :receipt)
+      .first_items(2)
+      .map(one => Paper { ..one, kind: :payment })
+
+    plan = gather(copy all, 2026, archive)
+    left = plan
+      .filter(matter => not matter.leaves(2026))
+      .flat_map(matter => matter.papers.map(one => one.unpaired()))
+    for matter in plan.filter(matter => matter.standing is not :open(_)) {
+      archive.extend(matter.papers.filter(one => one.unpaired().kind is :payment))
+    }
+
+    expect taken_by(2026, gather(left, 2026, archive)) == []
+  }
+}
+
 // A drawn pile seldom has the few papers in a row that it takes, so this tries them all.
 test "nor does it after any four steps in an account" {
   set_time_limit(120s)

@@ -4,6 +4,7 @@ import io
 import time { Year }
 import zone
 import ./dates
+import ./matters
 import ./notes { Note }
 import ./papers { Paper }
 
@@ -14,18 +15,35 @@ pub data Survey {
   oddities: List<Text> = [],  // links, pipes and the like
   closed_years: List<Year> = [],
   archived: List<Paper> = [],  // those already filed for the year, and for the years beside it
+  archived_payments: List<Paper> = [],
 }
 
-// `archive` is none if there isn't one yet.
-pub fn of(living: io.Folder, archive: read io.Folder?, year: Year) -> Survey {
-  opened = archive else return of_tree(living, none)
-  var survey = of_tree(living, opened.stat())
-  survey.closed_years = closed_years(opened)
-  for closed in survey.closed_years.filter(closed => (closed - year).abs() <= 1) {
-    survey.archived.append(of_tree(opened.subfolder("{closed}"), none).papers)
+// Surveys the everyday folder. `archive` is none if there isn't one yet.
+pub fn of(living: io.Folder, archive: read io.Folder?) -> Survey {
+  var survey = of_tree(living, archive?.stat())
+  writable = Set.of(survey.writable_folders)
+  for edit paper in survey.papers {
+    if not writable.has(papers.folder_of(paper.files[0])) { paper.add_hold(:read_only) }
   }
 
   survey
+}
+
+// Reads just the year folders that bear on gaps or on a receipt. If there's a time zone, file times
+// date the payments in them.
+pub fn Survey.read_archive(edit self, archive: io.Folder, year: Year, local: zone.Zone?) {
+  @closed_years = closed_years(archive)
+  paid_in = matters.years_of_payments_for(@papers)
+  for closed in @closed_years {
+    is_near = (closed - year).abs() <= 1
+    if not is_near and not paid_in.has(closed) { continue }
+    top = archive.subfolder("{closed}")
+    Survey { papers: filed, entries, .. } = take of_tree(top, none)
+    var paid = Survey { papers: payments_among(filed, top), entries }
+    if local is some(here) { paid.fall_back_on_file_times(here) }
+    @archived_payments.append(paid.papers)
+    if is_near { @archived.append(filed) }
+  }
 }
 
 // `archive` is left out, since it may be inside the folder.
@@ -46,17 +64,29 @@ fn of_tree(top: io.Folder, archive: io.Stat?) -> Survey {
       }
     }
 
-    is_writable = (mode_of(top, folder) & 0o200) != 0
-    if is_writable { survey.writable_folders.push(folder) }
-    var found = papers_in(top, folder, names)
-    for edit paper in found {
-      if not is_writable { paper.add_hold(:read_only) }
+    if (mode_of(top, folder) & 0o200) != 0 { survey.writable_folders.push(folder) }
+    for stem, members in papers.by_stem(names) {
+      survey.papers.push(read_paper(top, folder, stem, members))
     }
-
-    survey.papers.append(found)
   }
 
   survey
+}
+
+// A close may have added the "(2)" in a name, so such a paper is also read without it.
+fn payments_among(filed: [Paper], top: io.Folder) -> List<Paper> {
+  var payments = List<Paper>()
+  for paper in filed {
+    if paper.kind is :payment { payments.push(paper) }
+    if not paper.files[0].has(')') { continue }
+    for stem, names in papers.by_stem(paper.files.map(path => papers.name_of(path))) {
+      was = papers.unnumbered(stem) else continue
+      original = read_paper(top, papers.folder_of(paper.files[0]), was, names)
+      if original.kind is :payment { payments.push(original) }
+    }
+  }
+
+  payments
 }
 
 // Dates each undated paper by the time of its newest file. A note's time only counts if there's
@@ -93,17 +123,12 @@ pub fn mode_of(top: io.Folder, folder: Str) -> Int {
   file_details.metadata_of(top.subfolder(folder)).mode
 }
 
-fn papers_in(top: io.Folder, folder: Str, names: [Text]) -> List<Paper> {
-  var found = List<Paper>()
-  for stem, members in papers.by_stem(names) {
-    var note = Note {}
-    for name in members {
-      if not papers.is_note(name) { continue }
-      top.open(papers.path_in(folder, name)).each_line(line => note.add_line(line))
-    }
-
-    found.push(papers.describe(folder, stem, members, note))
+fn read_paper(top: io.Folder, folder: Str, stem: Str, names: [Text]) -> Paper {
+  var note = Note {}
+  for name in names {
+    if not papers.is_note(name) { continue }
+    top.open(papers.path_in(folder, name)).each_line(line => note.add_line(line))
   }
 
-  found
+  papers.describe(folder, stem, names, note)
 }
