@@ -1005,3 +1005,43 @@ test "the archive holds back nothing but a receipt that would pay a bill" with s
     expect files_in("home") == []
   })
 }
+
+test "a note's lines may be a list, and may say when a paper is due" with scenarios {
+  paths: [Str] = [
+    "Home/scan.pdf",
+    "ID/2026-02-20 will.pdf",
+    "School/2026-09-01 form.pdf",
+    "Tax/2026-06-20 parking demand.pdf",
+    "Tax/2026-12-20 council demand.pdf",
+  ]
+
+  with_papers(paths, () => {
+    write_file("home/Home/scan.md", "* date: 2026-05-02\n* kind: bill\n* amount: 75.00\n")
+    write_file("home/ID/2026-02-20 will.md", "# Will\n- signed copy\n- keep: yes\n")
+    write_file("home/School/2026-09-01 form.txt", "due: soon\n")
+    write_file("home/Tax/2026-06-20 parking demand.txt", "due: 2026-07-15\n")
+    write_file("home/Tax/2026-12-20 council demand.txt", "due: 2027-01-15\n")
+    expect run_command("plan 2026 home old") == CommandResult {
+      stdout: """
+        Finished, to the archive (2):
+          Tax/2026-06-20 parking demand.pdf -> 2026
+          Tax/2026-06-20 parking demand.txt -> 2026
+
+        Shared, in the archive and here too (2):
+          Tax/2026-12-20 council demand.pdf -> 2026
+          Tax/2026-12-20 council demand.txt -> 2026
+
+        Open, carried forward (6):
+          Home/scan.md: 75.00 is unpaid
+          Home/scan.pdf: 75.00 is unpaid
+          ID/2026-02-20 will.md: its note says to keep it
+          ID/2026-02-20 will.pdf: its note says to keep it
+          School/2026-09-01 form.pdf: a labeled line in its note can't be read
+          School/2026-09-01 form.txt: a labeled line in its note can't be read
+
+        This is only the plan for 2026. Nothing has changed.
+
+        """,
+    }
+  })
+}
