@@ -73,3 +73,31 @@ test "one date gives an end only if it's all that the line says" (before: Extras
   is_period = note.start is some(start) and note.end != start
   if not is_period { expect note.is_unclear == (parts.size > 1) }
 }
+
+table Line | text: Str {
+  date     | "date: 2026-03-14"
+  covers   | "Covers: 2026-07..2027-06"
+  ends     | "ends: 2027-06"
+  due      | "due: 2027-01-15"
+  kind     | "kind: bill"
+  ref      | "ref: P-77"
+  amount   | "amount: 84.20"
+  keep     | "keep: yes"
+  unclear  | "keep: maybe"
+  prose    | "rang them: no answer"
+}
+
+table Bullet | text: Str {
+  plain      | ""
+  dash       | "- "
+  star       | "* "
+  indented   | "  - "
+  wide       | "*   "
+}
+
+test "a note says the same as a list" (lines: List<(Bullet, Line)>) {
+  expect note_of(lines.map(((bullet, line)) => "{bullet.text}{line.text}\n").join(""))
+    == note_of(lines.map(((_, line)) => "{line.text}\n").join(""))
+}
+
+expect note_of(each("-keep: yes", "- - keep: yes", "due:")) == Note {}

@@ -387,3 +387,27 @@ test "neither a bare year nor a file's time stands in for a date with a short ye
 
 // Otherwise --file-dates could put it away with the year in which it was saved.
 expect paper("statement due 15 Jan").hold == :unclear_deadline
+
+test "a note's due date counts as a name's does" (year: NearYear, month: Month) {
+  name = each("2026-12-20 ", "2026 ", "") + each("demand", "bill 5.00", "policy")
+  word = time.month_names[month - 1]
+  when = each("{year}-{month}-15", "15 {word} {year}", "{year}", "15 {word}", "{month}-15")
+  other = each("", "date: 2026-03-01", "ends: 2026-12")
+  (noted, named) = (paper(name, "due: {when}\n{other}"), paper("{name} due {when}", other))
+
+  // A name keeps its words for its title.
+  expect Paper { ..noted, files: [], title: "" } == Paper { ..named, files: [], title: "" }
+}
+
+test "a due date that can't be read keeps a paper of any kind" {
+  when = each(
+    "soon",
+    "30 days",
+    "03-04-2026",
+    "2026-02-30",
+    "15.01.27",
+    "2026-07-15 or 2027-01-15",
+    "2026-07-15 until 2027",
+  )
+  expect paper("2026-03 {each("demand", "bill 5.00")}", "due: {when}").hold == :unclear_note
+}
