@@ -4,8 +4,6 @@
 - **Is two weeks right for a reminder to cross its payment?** One that's later keeps its matter here.
   Within two weeks, a reminder for a bill that was never filed still leaves, if the last bill had the
   same amount.
-- **Should a note be read more freely?** A line such as `due: 2027-01-15` or `- keep: yes` is ignored,
-  and so is a note that's a link, so its paper may leave.
 - **Should a paper and its note be renamed together in the archive?** Each file is numbered by itself,
   so a second scan.pdf becomes "scan (2).pdf" while its note may keep a name that fits the first.
 - **Should a month's name be left out of a series' title?** It isn't, so "2026-01-28 statement January"
@@ -49,6 +47,7 @@ Reading
 - On any other paper, a date right after "due" counts only if there's no other date.
 - Only a period, or a word such as "until" or "expires on", gives a policy an end. Two dates side by
   side don't.
+- A `due:` line is unclear if it has no date, one with a two-digit year, or a second one.
 - A `covers:` or `ends:` line that has one date and says anything more, such as "from", is unclear.
 - Among bills, a statement or a letter is read as a bill even if its amount is unclear. So is an
   "overdue statement", or one whose note says `kind: bill`, and "Clinic payment" pairs with each.

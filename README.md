@@ -48,13 +48,15 @@ ignored:
     date: 2026-03-14
     covers: 2026-07-01..2027-06-30
     ends: 2027-06-30
+    due: 2027-01-15
     kind: policy
     ref: P-77
     amount: 84.20
     keep: yes
 
 A kind is bill, reminder, payment, receipt, credit, refund, policy or other. `keep: yes` keeps a
-paper in the everyday folders for good.
+paper in the everyday folders for good. A `due:` line counts as "due" and its date do in a name. Any
+of these lines may begin with "- " or "* ".
 
 Bills and payments are paired by their reference, in any folder. With no reference, they need the
 same folder and the same other words, as "Plumber bill" and "payment to plumber" have. A bill that

@@ -30,10 +30,12 @@ pub fn Note.add_line(edit self, line: [u8]) {
   if line.has(0) { @is_unclear = true }
 
   text = line.utf8_lossy()
-  (label, some(rest)) = text.cut(':') else return
+  (start, some(rest)) = text.cut(':') else return
+  label = start.trim()
+  unlisted = label.strip_prefix("- ") else label.strip_prefix("* ") else label
   value = unicode.trim(rest)
   if value.is_empty() { return }
-  @add_value(label.trim().lower_ascii(), value) catch _ { @is_unclear = true }
+  @add_value(unlisted.trim().lower_ascii(), value) catch _ { @is_unclear = true }
 }
 
 fn Note.add_value(edit self, label: Str, value: Str) {
@@ -57,6 +59,14 @@ fn Note.add_value(edit self, label: Str, value: Str) {
       ([end], none) = (found.dates, found.end) else fail Unclear {}
       if says_more(value, found) { fail Unclear {} }
       set_once(edit @end, end)
+    }
+    "due" => {
+      found = clues.read("due {value}")
+      has_other_date = found.end is not none or found.dates.any(date => not found.due.has(date))
+      has_due_date = not found.due.is_empty() or not found.deadlines.is_empty()
+      if found.has_unclear_date or has_other_date or not has_due_date { fail Unclear {} }
+      @due.extend(found.due)
+      @deadlines.extend(found.deadlines)
     }
     "kind" => set_once(edit @kind, Kind.from_name(value.lower_ascii()) else fail Unclear {})
     "ref" | "reference" => {

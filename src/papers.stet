@@ -242,6 +242,7 @@ fn Paper.find_period(edit self, named: Clues, note: Note) {
 
   if note.dates is some(given) { (starts, day) = (given, note.day) }
   if note.start is some(start) { starts.push(start) }
+  if starts.is_empty() { starts = note.due }
   if starts.is_empty() and end is some(only) { starts.push(only) }
 
   earliest = starts.min_by(date => date.first) else return
