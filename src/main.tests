@@ -1045,3 +1045,22 @@ test "a note's lines may be a list, and may say when a paper is due" with scenar
     }
   })
 }
+
+test "a scan and its note get one number in the archive" with scenarios {
+  filed = [
+    ("scan", "one", "date: 2026-03-01"),
+    ("scan (2)", "two", "date: 2026-03-01"),
+    ("scan (3)", "three", "date: 2026-04-01"),
+  ]
+
+  with_papers([], () => {
+    for at, (name, scan, note) in filed {
+      write_file("home/Scans/scan.pdf", scan)
+      write_file("home/Scans/scan.txt", note)
+      close()
+      expect read_file("old/2026/Scans/{name}.pdf") == scan
+      expect read_file("old/2026/Scans/{name}.txt") == note
+      expect files_in("home") == [] and files_in("old").size == 2 * (at + 1)
+    }
+  })
+}
