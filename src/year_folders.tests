@@ -96,3 +96,65 @@ test "a copy that can't be given its original's group is private" {
   _ = add([Original { path: "health/a.pdf", was }])
   expect (mode("2026/health"), mode("2026/health/a.pdf")) == (0o500, 0o400)
 }
+
+table Ending | text: Str {
+  pdf        | ".pdf"
+  jpg        | ".jpg"
+  txt        | ".txt"
+  pdf_note   | ".pdf.md"
+}
+
+// A paper's files, each with one of two contents.
+type Files = List<(Ending, Bool)> where 1 <= it.size <= 3
+type Closes = List<(Files, Files?)> where it.size <= 4
+
+fn save_paper(stem: Str, files: Files) -> List<Original> {
+  Map.of_pairs(files).map((ending, is_other) => original("a/{stem}{ending.text}", "{is_other}"))
+}
+
+// The second paper of a close has the name that the first may need.
+test "in the archive, a note speaks for just the files that it came with" (closes: Closes) {
+  var came_with = Set<(Text, Text)>()
+  for (first, second) in closes {
+    var originals = save_paper("scan", first)
+    if second is some(files) { originals.append(save_paper("scan (2)", files)) }
+    copies = add_to_year(home(), attic(), 2026, originals)
+    filed = archived()
+    for _, paths in papers.by_stem(copies.keys()) {
+      places = paths.filter_map(path => copies.get(path))
+      expect papers.by_stem(filed).any((_, together) => places.all(place => together.has(place)))
+      for a in places {
+        for b in places { came_with.add((a, b)) }
+      }
+    }
+
+    expect copies.all((path, place) => is_copy(home(), path, attic(), place))
+    if second is none { expect add(originals) == copies.values() and archived() == filed }
+  }
+
+  // Two scans that each came with the very same note may share it.
+  for _, together in papers.by_stem(archived()) {
+    for note in together.filter(place => papers.is_note(place)) {
+      expect together.all(place => came_with.has((note, place)))
+    }
+  }
+}
+
+test "a paper gets the lowest number at which its names are free or hold its contents" (
+  versions: List<(Bool, Bool)>,
+) {
+  note = each(".txt", ".pdf.txt")
+  var seen = List<(Bool, Bool)>()
+  for version in versions.first_items(6) {
+    seen.push_unique(version)
+    stem = ["a", "a (2)", "a (3)", "a (4)"][seen.find(version) else panic("it was just added")]
+    expect add([original("a.pdf", "{version.0}"), original("a{note}", "{version.1}")])
+      == ["2026/{stem}.pdf", "2026/{stem}{note}"]
+  }
+}
+
+test "a note that's written later joins its paper, and a scan in another format needs no number" {
+  _ = add([original("a.pdf", "one"), original("b.pdf", "one")])
+  expect add([original("a.pdf", "one"), original("a.txt", "note"), original("b.jpg", "two")])
+    == ["2026/a.pdf", "2026/a.txt", "2026/b.jpg"]
+}
