@@ -4,8 +4,6 @@
 - **Is two weeks right for a reminder to cross its payment?** One that's later keeps its matter here.
   Within two weeks, a reminder for a bill that was never filed still leaves, if the last bill had the
   same amount.
-- **Should a paper and its note be renamed together in the archive?** Each file is numbered by itself,
-  so a second scan.pdf becomes "scan (2).pdf" while its note may keep a name that fits the first.
 - **Should a month's name be left out of a series' title?** It isn't, so "2026-01-28 statement January"
   and its like make no series, and their gaps aren't listed.
 
@@ -21,6 +19,7 @@
 6. A closed year is read-only, and is laid out like my everyday folders.
 7. Looking at the plan changes nothing.
 8. Closing a year again, with nothing changed, takes nothing more.
+9. In the archive, a note speaks for the paper that it came with.
 
 ## Other rules
 Reading
@@ -109,7 +108,9 @@ Filing
   apart from a copy of any paper in it that itself covers more than one year.
 - A paper of many years goes to its first year, to the last that's closed, and to those in between
   that have a folder.
-- If a name in the archive is taken by other contents, the copy is called "name (2).pdf".
+- All of a paper's files get one number in a year folder, as "scan (2).pdf" and "scan (2).pdf.txt"
+  do. It's the lowest, or none, at which none of their names is taken by other contents, and at which
+  no note would come to speak for a file that it didn't come with.
 - A copy keeps its time, its readers and its `user.` attributes, if the archive's disk can hold
   them. Everything in a year folder that a close files into loses its write permission.
 - A matter stays whole, and the exit code is 1, if one of its files changes during the close, is open

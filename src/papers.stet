@@ -76,9 +76,19 @@ fn without_ending(name: Str) -> Str {
   if is_ending and not kinds.is_telling(ending.lower_ascii()) { stem } else { name }
 }
 
+// Files can only be of one paper if they have this in common.
+pub fn without_endings(name: Str) -> Str {
+  stem = without_ending(name)
+  if stem.size == name.size { name } else { without_endings(stem) }
+}
+
 // "a.pdf" for 1, "a (2).pdf" for 2, and so on.
 pub fn numbered(path: Str, number: Int) -> Text {
-  stem = without_ending(path)
+  numbered_after(without_ending(path), path, number)
+}
+
+// The number follows the paper's stem, so "a.pdf.txt" still speaks for "a.pdf".
+pub fn numbered_after(stem: Str, path: Str, number: Int) -> Text {
   if number == 1 { path } else { "{stem} ({number}){path[stem.size..]}" }
 }
 

@@ -111,47 +111,101 @@ fn fill(
   remove_drafts(archive, root)
   archive.make_folders(drafts, mode: 0o700, durable: false)
 
-  var copies = Map<Text, Text>(), draft_for = Map<Text, Text>(), unsealed = Set<Text>()
-  for number, original in originals {
-    for at, byte in original.path.bytes {
-      folder = if byte == '/' { original.path[..at] } else { continue }
+  var copies = Map<Text, Text>(), contents = Contents {}, unsealed = Set<Text>()
+  for stem, paths in papers.by_stem(originals.map(original => original.path)) {
+    for at, byte in stem.bytes {
+      folder = if byte == '/' { stem[..at] } else { continue }
       if unsealed.has(folder) { continue }
       unseal_folder(living, folder, archive, "{root}/{folder}")
       unsealed.add(folder)
     }
 
-    place = place_for(living, original.path, archive, root, draft_for)
-    if not archive.exists(place) {
-      draft_for[place] = "{drafts}/{number}"
-      write_draft(living.open(original.path), archive, "{drafts}/{number}")
-    }
+    contents.look_in(archive, papers.folder_of("{root}/{stem}"))
+    for at, place in places_for(living, stem, paths, archive, root, contents) {
+      if not contents.draft_for.has(place) and not archive.exists(place) {
+        draft = "{drafts}/{copies.size}"
+        write_draft(living.open(paths[at]), archive, draft)
+        contents.promise(place, draft)
+      }
 
-    // The plan may not hold for what the file says now.
-    if living.stat(original.path) != original.was { fail living.error(original.path, :changed) }
-    copies[original.path] = place
+      copies[paths[at]] = place
+    }
   }
 
-  archive.sync_all(draft_for.values())
-  for place, draft in draft_for { archive.rename_new(draft, place, durable: false) }
+  // The plan may not hold for what a file says now.
+  for original in originals {
+    if living.stat(original.path) != original.was { fail living.error(original.path, :changed) }
+  }
+
+  archive.sync_all(contents.draft_for.values())
+  for place, draft in contents.draft_for { archive.rename_new(draft, place, durable: false) }
   copies
 }
 
-// The first of "a.pdf", "a (2).pdf" and so on that's free, or already holds this file's bytes.
-fn place_for(
+// The files of a year's folder, as far as it has been listed, and those that are on their way.
+type Contents {
+  listed: Set<Text> = Set(),
+  namesakes: Map<Text, List<Text>> = Map(),  // by their path without its endings
+  draft_for: Map<Text, Text> = Map(),
+}
+
+fn Contents.look_in(edit self, archive: io.Folder, folder: Str) {
+  if @listed.has(folder) { return }
+  @listed.add(folder)
+  for entry in archive.list(folder) {
+    if entry.stat.kind is :file { @add("{folder}/{entry.name}") }
+  }
+}
+
+fn Contents.add(edit self, place: Str) {
+  @namesakes.get_or_insert(papers.without_endings(place), []).push(place)
+}
+
+fn Contents.promise(edit self, place: Str, draft: Str) {
+  @add(place)
+  @draft_for[place] = draft
+}
+
+// Whether filing a paper in these places would make one paper of a note and a file that didn't come
+// with it, as it would to put "a.jpg" beside another's "a.txt".
+fn Contents.would_mix_up(self, places: [Text]) -> Bool {
+  present = @namesakes.get(papers.without_endings(places[0])) else return false
+  before = papers.by_stem(present)
+  after = papers.by_stem(present + places.filter(place => not present.has(place)))
+  places.any(ours => present.any(other => {
+    not places.has(other)
+      and (papers.is_note(ours) or papers.is_note(other))
+      and are_one_paper(after, ours, other)
+      and not are_one_paper(before, ours, other)
+  }))
+}
+
+fn are_one_paper(by_stem: Map<Text, List<Text>>, one: Text, other: Text) -> Bool {
+  by_stem.any((_, files) => files.has(one) and files.has(other))
+}
+
+// A paper's files get one number: the first of "a.pdf", "a (2).pdf" and so on at which each name is
+// free, or already holds that file's bytes.
+fn places_for(
   living: io.Folder,
-  path: Str,
+  stem: Str,
+  paths: [Text],
   archive: io.Folder,
   root: Str,
-  promised: Map<Text, Text>,
-) -> Text {
-  var place = "{root}/{path}", number = 1
-  while promised.has(place)
-      or (archive.exists(place) and not is_copy(living, path, archive, place)) {
-    number += 1
-    place = "{root}/{papers.numbered(path, number)}"
-  }
+  contents: Contents,
+) -> List<Text> {
+  var number = 1
+  loop {
+    places = paths.map(path => "{root}/{papers.numbered_after(stem, path, number)}")
+    var fits = not contents.would_mix_up(places)
+    for at, place in places {
+      held = contents.draft_for.get(place) else place
+      fits = fits and (not archive.exists(held) or is_copy(living, paths[at], archive, held))
+    }
 
-  place
+    if fits { return places }
+    number += 1
+  }
 }
 
 fn write_draft(original: io.File, archive: io.Folder, path: Str) {

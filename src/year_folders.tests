@@ -129,7 +129,9 @@ test "in the archive, a note speaks for just the files that it came with" (close
     }
 
     expect copies.all((path, place) => is_copy(home(), path, attic(), place))
-    if second is none { expect add(originals) == copies.values() and archived() == filed }
+    if second is none {
+      expect add(originals) == copies.values() and archived() == filed
+    }
   }
 
   // Two scans that each came with the very same note may share it.
@@ -151,6 +153,12 @@ test "a paper gets the lowest number at which its names are free or hold its con
     expect add([original("a.pdf", "{version.0}"), original("a{note}", "{version.1}")])
       == ["2026/{stem}.pdf", "2026/{stem}{note}"]
   }
+}
+
+test "a note that's named for a missing scan isn't led to another by that scan" {
+  _ = add([original("a.jpg", "one"), original("a.pdf.md", "note")])
+  expect add([original("a.pdf", "two"), original("a.pdf.md", "note")])
+    == ["2026/a (2).pdf", "2026/a (2).pdf.md"]
 }
 
 test "a note that's written later joins its paper, and a scan in another format needs no number" {
