@@ -1064,3 +1064,52 @@ test "a scan and its note get one number in the archive" with scenarios {
     }
   })
 }
+
+test "a series has gaps though each of its papers names its month" with scenarios {
+  paths: [Str] = [
+    "Bank/2026-01-28 statement January.pdf",
+    "Bank/2026-02-28 statement February.pdf",
+    "Bank/2026-03-28 statement March.pdf",
+    "Bank/2026-04-28 statement April.pdf",
+    "Bank/2026-05-28 statement May.pdf",
+    "Bank/2026-07-28 statement July.pdf",
+    "Bank/2026-08-28 statement August.pdf",
+    "Bank/2026-09-28 statement Sep.pdf",
+    "Bank/2026-10-28 statement Oct.pdf",
+    "Bank/2026-11-28 statement Nov.pdf",
+    "Bank/2026-12-28 statement Dec.pdf",
+    "Gas/2026-01-05 January bill 40.00.pdf",
+    "Gas/2026-02-05 February bill 40.00.pdf",
+    "Gas/2026-02-10 February payment 40.00.pdf",
+  ]
+
+  with_papers(paths, () => {
+    expect run_command("plan 2026 home old") == CommandResult {
+      stdout: """
+        Finished, to the archive (13):
+          Bank/2026-01-28 statement January.pdf -> 2026
+          Bank/2026-02-28 statement February.pdf -> 2026
+          Bank/2026-03-28 statement March.pdf -> 2026
+          Bank/2026-04-28 statement April.pdf -> 2026
+          Bank/2026-05-28 statement May.pdf -> 2026
+          Bank/2026-07-28 statement July.pdf -> 2026
+          Bank/2026-08-28 statement August.pdf -> 2026
+          Bank/2026-09-28 statement Sep.pdf -> 2026
+          Bank/2026-10-28 statement Oct.pdf -> 2026
+          Bank/2026-11-28 statement Nov.pdf -> 2026
+          Bank/2026-12-28 statement Dec.pdf -> 2026
+          Gas/2026-02-05 February bill 40.00.pdf -> 2026
+          Gas/2026-02-10 February payment 40.00.pdf -> 2026
+
+        Open, carried forward (1):
+          Gas/2026-01-05 January bill 40.00.pdf: 40.00 is unpaid
+
+        Gaps in monthly series (1):
+          Bank/statement: missing 2026-06
+
+        This is only the plan for 2026. Nothing has changed.
+
+        """,
+    }
+  })
+}
