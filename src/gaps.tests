@@ -130,3 +130,29 @@ test "a reference makes a series of its own once it's in three months" {
   months = each([1, 2], [1, 2, 2], [1, 2, 3], [-12, 1, 2], [-11, 1, 2], [1, 2, 24], [1, 2, 25])
   expect_plain_gaps(months.map(at => (Sort.first, at)) + [4, 5, 7].map(at => (Sort.plain, at)))
 }
+
+// How a paper names a month, which needn't be its own.
+type Naming = unnamed | full(MonthNumber) | short(MonthNumber) | sept
+type Named = List<(Stride, Naming)> where it.size <= 12
+
+test "the months that papers name make no difference to their gaps" (named: Named) {
+  pattern = each("statement @", "@ Visa bill", "Mayfair @ payslip", "@")
+  var plain = List<Paper>(), worded = List<Paper>(), month = 0
+  for (stride, naming) in named {
+    month += 1 + stride / 3
+    word = match naming {
+      :unnamed => ""
+      :full(at) => "{time.month_names[month_of(at).month - 1]}"
+      :short(at) => time.month_names[month_of(at).month - 1][..3].upper_ascii()
+      :sept => "Sept"
+    }
+
+    plain.append(monthly(pattern.replace("@", ""), [month]))
+    worded.append(monthly(pattern.replace("@", word), [month]))
+  }
+
+  expect find(worded, 2026) == find(plain, 2026)
+}
+
+expect find(monthly("Mayfair statement", [1, 2, 4]), 2026).map(gaps => gaps.series.title)
+  == ["mayfair statement"]
