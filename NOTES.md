@@ -4,8 +4,6 @@
 - **Is two weeks right for a reminder to cross its payment?** One that's later keeps its matter here.
   Within two weeks, a reminder for a bill that was never filed still leaves, if the last bill had the
   same amount.
-- **Should a month's name be left out of a series' title?** It isn't, so "2026-01-28 statement January"
-  and its like make no series, and their gaps aren't listed.
 
 ## What must always hold
 1. No paper is ever lost or overwritten, even if the power fails or I save it during the close.
@@ -129,5 +127,6 @@ Filing
 Gaps
 - A series is papers of one folder, title and kind, and of one reference if that recurs. It's monthly
   if it has three months or more, and at least half of its steps are of one month.
+- A month's name, full or short, is left out of a series' title. Pairing still uses it.
 - A paper counts for the month of its own earliest date. Those already filed for the year, and for
   the years on either side, count too.

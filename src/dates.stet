@@ -45,7 +45,7 @@ pub fn partial(words: [Word]) -> (Partial, Int)? {
   }
 
   day_size = day_at(words)?.1 else 0
-  month = try month_named(try words.get(day_size))
+  month = try month_named((try words.get(day_size)).text)
   after = words[day_size + 1..]
   year_at = if day_size == 0 { day_at(after)?.1 else 0 } else { 0 }
   has_year = after.get(year_at) is some(word) and digits(word.text, 2, 2) is not none
@@ -141,7 +141,7 @@ fn starts_year_month(words: [Word]) -> Bool {
 fn starts_with_day(words: [Word]) -> Bool {
   [_, month, year, ..] = words else return false
   is_in_numbers = is_joined(month) and is_joined(year) and digits(month.text, 1, 2) is not none
-  year_in(year.text) is not none and (is_in_numbers or month_named(month) is not none)
+  year_in(year.text) is not none and (is_in_numbers or month_named(month.text) is not none)
 }
 
 // 2026-03, 03-2026, 2026-27 or 2026-2027
@@ -165,10 +165,11 @@ fn in_two_numbers(words: [Word]) -> Found? {
   if digits(b.text, 2, 2) is none { none } else { Found { stated: none, size: 2 } }
 }
 
-fn month_named(word: Word) -> Int? {
-  if word.text == "sept" { return 9 }
+// `word` is in lower case.
+pub fn month_named(word: Str) -> Int? {
+  if word == "sept" { return 9 }
   position = try time.month_names.find_where(name => {
-    name.equals_no_case_ascii(word.text) or name.first_bytes(3).equals_no_case_ascii(word.text)
+    name.equals_no_case_ascii(word) or name.first_bytes(3).equals_no_case_ascii(word)
   })
 
   position + 1
@@ -180,16 +181,16 @@ fn with_month_name(words: [Word]) -> Found? {
   if day_at(words) is some((day, size)) {
     [month, year, ..] = words[size..] else return none
     if starts_year_month(words[size + 1..]) { return none }
-    stated = one_day(try year_in(year.text), try month_named(month), day)
+    stated = one_day(try year_in(year.text), try month_named(month.text), day)
     return Found { stated, size: size + 2 }
   }
 
   if year_in(a.text) is some(year) {
-    return Found { stated: whole_month(year, try month_named(b)), size: 2 }
+    return Found { stated: whole_month(year, try month_named(b.text)), size: 2 }
   }
 
   // In "Jan 2026-03-14", Jan is a person.
-  month = try month_named(a)
+  month = try month_named(a.text)
   if starts_year_month(words[1..]) { return none }
   if year_in(b.text) is some(year) { return Found { stated: whole_month(year, month), size: 2 } }
   (day, size) = try day_at(words[1..])

@@ -100,7 +100,7 @@ fn months_by_reference(all: [Paper], year: Year) -> Months {
     if (month.year - year).abs() > 1 { continue }
     series = Series {
       place: paper.place,
-      title: paper.title,
+      title: paper.series_title,
       kind: paper.kind,
       reference: paper.references.first(),
     }
@@ -236,7 +236,7 @@ spec fn has_paper(all: [Paper], year: Year, series: Series, month: YearMonth) ->
   year - 1 <= month.year <= year + 1 and any paper in all {
     paper.month == month
       and paper.place == series.place
-      and paper.title == series.title
+      and paper.series_title == series.title
       and paper.kind == series.kind
       and paper.references.first() == series.reference
   }

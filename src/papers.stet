@@ -33,6 +33,7 @@ pub data Paper {
   files: List<Text>,  // their paths in the everyday folder
   place: Text = "",   // its folder, leaving out those named for a year
   title: Text = "",
+  series_title: Text = "",  // the title without the names of months
   kind: Kind = :other,
   read_as: Kind? = none,       // what the kind was, if pairing has changed it
   implies_bill: Bool = false,  // by its words, or as a credit that's filed among bills
@@ -114,6 +115,7 @@ pub fn describe(folder: Str, stem: Str, names: [Text], note: Note) -> Paper {
     files: names.map(name => path_in(folder, name)),
     place: folder.split('/').filter(name => dates.year_in(name) is none).join("/"),
     title: kinds.title(named.rest),
+    series_title: kinds.title(named.rest.filter(word => dates.month_named(word) is none)),
     implies_bill: kinds.mentions_bill(named.rest),
     tells_of_bounce: kinds.tells_of_bounce(named.rest),
     references: if note.reference is some(reference) { [reference] } else { named.references },

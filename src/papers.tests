@@ -396,7 +396,8 @@ test "a note's due date counts as a name's does" (year: NearYear, month: Month) 
   (noted, named) = (paper(name, "due: {when}\n{other}"), paper("{name} due {when}", other))
 
   // A name keeps its words for its title.
-  expect Paper { ..noted, files: [], title: "" } == Paper { ..named, files: [], title: "" }
+  expect Paper { ..noted, files: [], title: "", series_title: "" }
+    == Paper { ..named, files: [], title: "", series_title: "" }
 }
 
 test "a due date that can't be read keeps a paper of any kind" {
