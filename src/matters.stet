@@ -256,8 +256,14 @@ fn judge_account(
     and every matter in result.0 { includes_all(old members, matter.papers) }
 
   if not has_bill(members) { return ([], members) }
-  var judged = judge_runs(settle(members, bounces), archived)
-  prove reminders_repeat_bills(judged)
+  runs = settle(members, bounces)
+  spec settled = runs
+  var judged = judge_runs(runs, archived)
+  proof held_runs_repeat_bills(judged, settled)
+  prove every at, matter in judged { is_fair_run(matter.papers, old members) } by {
+    held_run_is_fair(matter.papers, settled[at], old members)
+  }
+
   is_start_free =
     not has_bill(judged[0].papers) and judged[1..].all(matter => matter.standing is :finished(_))
   if not is_start_free { return (judged, []) }

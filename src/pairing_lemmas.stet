@@ -163,3 +163,20 @@ proof fn split_repeat_bills(runs: [List<Paper>], members: [Paper]) {
 
   claim runs_repeat_bills(runs)
 }
+
+proof fn held_run_is_fair(papers: [Paper], run: [Paper], members: [Paper]) {
+  require only_held(papers, run), is_fair_run(run, members)
+  claim is_fair_run(papers, members)
+}
+
+proof fn held_runs_repeat_bills(matters: [Matter], runs: [List<Paper>]) {
+  require matters.size == runs.size, runs_repeat_bills(runs)
+  require every at, matter in matters { only_held(matter.papers, runs[at]) }
+  claim reminders_repeat_bills(matters)
+
+  prove every at in 0..matters.size {
+    every paper: Paper {
+      if has_bill_for(runs[at], paper) { has_bill_for(matters[at].papers, paper) }
+    }
+  }
+}

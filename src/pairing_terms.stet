@@ -193,6 +193,13 @@ spec fn is_run_of(run: [Paper], members: [Paper]) -> Bool {
   lacks_nothing(run, members) and is_well_placed(run, members)
 }
 
+spec fn is_fair_run(run: [Paper], members: [Paper]) -> Bool {
+  is_well_paired(run, members)
+    and is_run_of(run, members)
+    and includes_all(members, run)
+    and in_one_account(run)
+}
+
 spec fn is_whole_account(members: [Paper], all: [Paper]) -> Bool {
   members.size > 0
     and in_one_account(members)
