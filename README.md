@@ -137,6 +137,10 @@ The proofs begin with the papers as they were read, and end at the calls that co
   unclear. A paper is judged without a bill only if it's dated before every bill of its account. A
   bill's day is the one that was read as its own, or else the earliest that it names, so that of a
   plain "tax bill 2026" is 1 January.
+- A payment or a receipt is held if an unclear paper of another account, with no reference, tells of
+  a bounce of its amount on its day or in the 14 days after. So is a receipt that counts toward a bill,
+  if a payment of its account and amount, of that day or the 14 before, was found in the archive.
+  Telling a bounce by its words, and finding the archive's payments, are only tested.
 
 **Proved about what leaves, and where it goes:**
 - A matter with a bill is due to leave only if its payments and credits, less refunds, match its

@@ -9,6 +9,8 @@ const days_to_hear_of_a_payment = 14
 type Bounces = Map<Cents?, List<Paper>>
 
 fn bounces_among(all: [Paper]) -> Bounces {
+  claim lists_bounces(result, all)
+
   all
     .filter(paper => paper.is_unclear and paper.tells_of_bounce and paper.references.is_empty())
     .group_by(paper => paper.amount?.cents)
@@ -16,6 +18,7 @@ fn bounces_among(all: [Paper]) -> Bounces {
 
 fn hold_bounced(edit members: [Paper], bounces: Bounces) {
   claim only_held(members, old members) and are_same(members, old members)
+  claim bounced_are_held(members, bounces)
 
   for edit paper in members {
     if may_have_bounced(paper, bounces) { paper.add_hold(:bounced) }

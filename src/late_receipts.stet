@@ -6,11 +6,14 @@ part of matters
 type Archived = Map<(Account?, Cents?), List<Paper>>
 
 fn by_account_and_amount(payments: [Paper]) -> Archived {
+  claim lists_payments(result, payments)
+
   payments.group_by(payment => (account_of(payment), payment.amount?.cents))
 }
 
 fn hold_late_receipts(edit run: [Paper], archived: Archived) {
   claim only_held(run, old run) and are_same(run, old run)
+  claim late_are_held(run, archived)
 
   if not run.any(paper => paper.kind is :bill) { return }
   for edit paper in run {

@@ -17,6 +17,8 @@ fn with_late_reminders_held(take matters: List<Matter>) -> List<Matter> {
   }
 
   claim reminders_repeat_bills(result)
+  claim result.size == (old matters).size
+    and every at, matter in result { only_held(matter.papers, (old matters)[at].papers) }
 
   var settled: Settled = Map()
   for edit matter in matters {

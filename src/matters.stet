@@ -13,6 +13,7 @@ pub type Account = reference(Text) | title(place: Text, title: Text)
 
 pub fn gather(take all: List<Paper>, archived_payments: [Paper] = []) -> List<Matter> {
   require all.all(paper => paper.read_as is none)
+  require archived_payments.all(paper => paper.read_as is none)
 
   // Each paper is in exactly one matter, with its dates, its amount and all else as they were read.
   claim every found: Paper { times_in(result, found) == times(old all, found) }
@@ -25,6 +26,9 @@ pub fn gather(take all: List<Paper>, archived_payments: [Paper] = []) -> List<Ma
 
   // No reminder leaves unpaid, unless a bill asks for its amount.
   claim reminders_repeat_bills(result)
+
+  // No money leaves if it may have bounced, and no receipt pays with money that's in the archive.
+  claim doubts_are_held(result, old all, archived_payments)
 
   policies = Set.of(all.filter(paper => paper.kind is :policy).flat_map(paper => paper.references))
   contested = Set.of(all.filter(paper => is_contesting(paper)).flat_map(paper => paper.references))
@@ -46,6 +50,7 @@ pub fn gather(take all: List<Paper>, archived_payments: [Paper] = []) -> List<Ma
     invariant every run in early { precede_bills(run, old all) }
 
     invariant reminders_repeat_bills(matters)
+    invariant all_doubts_held(matters, bounces, archived)
 
     prove is_whole_account(members, old all)
     if not has_bill(members) {
@@ -78,6 +83,8 @@ pub fn gather(take all: List<Paper>, archived_payments: [Paper] = []) -> List<Ma
   proof unbilled_are_placed(unbilled, starts, singles, old all)
   proof still_repeat_bills(matters, unbilled)
   matters.append(unbilled)
+  prove all_doubts_held(matters, bounces, archived)
+  proof indexes_miss_nothing(matters, old all, bounces, archived_payments, archived)
   matters
 }
 
@@ -145,6 +152,7 @@ fn judge_loose(
   proved require have_no_bill(loose)
   claim every found: Paper { times_in(result, found) == times(old loose, found) }
   claim are_well_paired(result, []) and every matter in result { have_no_bill(matter.papers) }
+  claim every matter in result { bounced_are_held(matter.papers, bounces) }
 
   for edit paper in loose {
     if may_have_bounced(paper, bounces) { paper.add_hold(:bounced) }
@@ -166,6 +174,7 @@ fn judge_early(
   proved require every run in early { have_no_bill(run) and in_one_account(run) }
   claim every found: Paper { times_in(result, found) == times_among(old early, found) }
   claim are_well_paired(result, []) and every matter in result { have_no_bill(matter.papers) }
+  claim every matter in result { bounced_are_held(matter.papers, bounces) }
 
   var matters = List<Matter>()
   for run in take early {
@@ -184,6 +193,7 @@ fn judge_start(
   proved require have_no_bill(run) and in_one_account(run)
   claim every found: Paper { times_in(result, found) == times(old run, found) }
   claim are_well_paired(result, []) and every matter in result { have_no_bill(matter.papers) }
+  claim every matter in result { bounced_are_held(matter.papers, bounces) }
 
   for edit paper in run {
     if may_have_bounced(paper, bounces) { paper.add_hold(:bounced) }
@@ -191,6 +201,7 @@ fn judge_start(
   }
 
   proof pointwise(run, old run)
+  prove bounced_are_held(run, bounces)
   held = run.filter(paper => paper.hold is not none)
   free = run.filter(paper => paper.hold is none)
   prove every found: Paper { times(held, found) + times(free, found) == times(run, found) }
@@ -198,7 +209,9 @@ fn judge_start(
   prove in_one_account(run) and have_no_bill(run)
   prove every paper in held { run.has(paper) }
   prove in_one_account(held) and have_no_bill(held)
+  prove bounced_are_held(free, bounces) and bounced_are_held(held, bounces)
   var matters = judge_each(free)
+  prove every matter in matters { bounced_are_held(matter.papers, bounces) }
   if not held.is_empty() { matters.push(verdicts.judge(held)) }
   matters
 }
@@ -207,6 +220,9 @@ fn judge_each(take papers: List<Paper>) -> List<Matter> {
   proved require have_no_bill(papers)
   claim every found: Paper { times_in(result, found) == times(old papers, found) }
   claim are_well_paired(result, []) and every matter in result { have_no_bill(matter.papers) }
+  claim every matter in result {
+    every paper in matter.papers { (old papers).has(paper) }
+  }
 
   var matters = List<Matter>()
   for at, paper in take papers {
@@ -250,6 +266,7 @@ fn judge_account(
 
   claim are_well_paired(result.0, old members)
   claim reminders_repeat_bills(result.0)
+  claim all_doubts_held(result.0, bounces, archived)
   claim have_no_bill(result.1) and in_one_account(result.1)
   claim are_well_placed(result.0, old members) and precede_bills(result.1, old members)
   claim includes_all(old members, result.1)
@@ -264,6 +281,11 @@ fn judge_account(
     held_run_is_fair(matter.papers, settled[at], old members)
   }
 
+  prove every at, matter in judged { bounced_are_held(matter.papers, bounces) } by {
+    bounced_stay_held(matter.papers, settled[at], bounces)
+  }
+
+  prove all_doubts_held(judged, bounces, archived)
   is_start_free =
     not has_bill(judged[0].papers) and judged[1..].all(matter => matter.standing is :finished(_))
   if not is_start_free { return (judged, []) }
@@ -290,6 +312,7 @@ fn judge_runs(take runs: List<List<Paper>>, archived: Archived) -> List<Matter> 
   claim every found: Paper { times_in(result, found) == times_among(old runs, found) }
   claim result.size == (old runs).size
     and every at, matter in result { only_held(matter.papers, (old runs)[at]) }
+  claim every matter in result { late_are_held(matter.papers, archived) }
 
   var matters = List<Matter>()
   for edit run in runs { hold_late_receipts(edit run, archived) }

@@ -180,3 +180,34 @@ proof fn held_runs_repeat_bills(matters: [Matter], runs: [List<Paper>]) {
     }
   }
 }
+
+proof fn indexes_miss_nothing(
+  matters: [Matter],
+  all: [Paper],
+  bounces: Bounces,
+  payments: [Paper],
+  archived: Archived,
+) {
+  require all_doubts_held(matters, bounces, archived), are_well_paired(matters, all)
+  require lists_bounces(bounces, all), lists_payments(archived, payments)
+  require are_unpaired(all), are_unpaired(payments)
+  claim doubts_are_held(matters, all, payments)
+}
+
+proof fn bounced_stay_held(papers: [Paper], before: [Paper], bounces: Bounces) {
+  require bounced_are_held(before, bounces)
+  require every paper in papers {
+    any other in before { is_only_held(paper, other) }
+  }
+
+  claim bounced_are_held(papers, bounces)
+
+  prove every paper in papers {
+    if paper.hold is none { before.has(paper) }
+  }
+}
+
+proof fn held_in_one_account(papers: [Paper], before: [Paper]) {
+  require only_held(papers, before), in_one_account(before)
+  claim in_one_account(papers)
+}

@@ -276,3 +276,83 @@ pub spec fn reminders_repeat_bills(matters: [Matter]) -> Bool {
     }
   }
 }
+
+spec fn may_be_dated(paper: Paper) -> (Date, Date)? {
+  period = try (paper.own_period else paper.period)
+  (paper.day else period.first, paper.day else period.last)
+}
+
+// The payment has the amount of the news, and may be dated that day or up to 14 days before.
+spec fn is_soon_after(news: Paper, payment: Paper) -> Bool {
+  news.amount is some(told)
+    and payment.amount is some(paid)
+    and told.cents == paid.cents
+    and (if told.currency is some(x) and paid.currency is some(y) { x == y })
+    and may_be_dated(news) is some((told_from, told_to))
+    and may_be_dated(payment) is some((paid_from, paid_to))
+    and paid_from <= told_to
+    and time.days_between(paid_to, told_from) <= 14
+}
+
+spec fn is_bounce_of(notice: Paper, paper: Paper) -> Bool {
+  notice.is_unclear
+    and notice.tells_of_bounce
+    and notice.references.size == 0
+    and as_read(paper).kind is :payment | :receipt
+    and account(notice) != account(paper)
+    and is_soon_after(notice, paper)
+}
+
+spec fn counts_again(receipt: Paper, payment: Paper) -> Bool {
+  receipt.read_as == :receipt
+    and receipt.kind == :payment
+    and account(payment) == account(receipt)
+    and is_soon_after(receipt, payment)
+}
+
+// Money is held if it may have bounced, or if it pays a bill and may have been counted before.
+pub spec fn doubts_are_held(matters: [Matter], all: [Paper], archived: [Paper]) -> Bool {
+  every matter in matters {
+    every paper in matter.papers {
+      if paper.hold is none {
+        every notice in all { not is_bounce_of(notice, paper) }
+          and (if has_counted_bill(matter.papers) {
+            every payment in archived { not counts_again(paper, payment) }
+          })
+      }
+    }
+  }
+}
+
+// The same, by the indexes that pairing uses.
+spec fn bounced_are_held(papers: [Paper], bounces: Bounces) -> Bool {
+  every paper in papers {
+    if paper.hold is none { not may_have_bounced(paper, bounces) }
+  }
+}
+
+spec fn late_are_held(papers: [Paper], archived: Archived) -> Bool {
+  every paper in papers {
+    if paper.hold is none and has_counted_bill(papers) { not may_be_for_archived(paper, archived) }
+  }
+}
+
+spec fn all_doubts_held(matters: [Matter], bounces: Bounces, archived: Archived) -> Bool {
+  every matter in matters {
+    bounced_are_held(matter.papers, bounces) and late_are_held(matter.papers, archived)
+  }
+}
+
+spec fn lists_bounces(bounces: Bounces, all: [Paper]) -> Bool {
+  every notice in all {
+    if notice.is_unclear and notice.tells_of_bounce and notice.references.size == 0 {
+      bounces.get(notice.amount?.cents) is some(notices) and notices.has(notice)
+    }
+  }
+}
+
+spec fn lists_payments(archived: Archived, payments: [Paper]) -> Bool {
+  every payment in payments {
+    archived.get((account_of(payment), payment.amount?.cents)) is some(alike) and alike.has(payment)
+  }
+}

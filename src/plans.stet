@@ -1,6 +1,8 @@
 // What closing a year will do: which year folders get each paper, and which matters leave.
 import time { Year }
-import ./matters { are_well_paired, are_well_placed, reminders_repeat_bills, times, times_in }
+import ./matters {
+  are_well_paired, are_well_placed, doubts_are_held, reminders_repeat_bills, times, times_in,
+}
 import ./papers { Paper }
 import ./remainders
 import ./verdicts { Matter }
@@ -27,6 +29,7 @@ pub fn Plan.new(
   claim every found: Paper { times_in(result.matters, found) == times(old papers, found) }
   claim are_well_paired(result.matters, old papers) and are_well_placed(result.matters, old papers)
   claim reminders_repeat_bills(result.matters)
+  claim doubts_are_held(result.matters, old papers, archived_payments)
   claim every other: Year {
     result.archived_years.has(other)
       == (closed_years.has(other) or any matter in result.matters { is_filed_under(matter, other) })

@@ -4,7 +4,7 @@
 import time { Year }
 import ./matters {
   Account, account_of, held_matters_repeat_bills, reminders_repeat_bills, are_well_paired,
-  are_well_placed, times, times_in,
+  are_well_placed, doubts_are_held, times, times_in,
 }
 import ./papers { Paper }
 import ./verdicts { Matter }
@@ -14,6 +14,7 @@ pub fn gather(take all: List<Paper>, year: Year, archived_payments: [Paper] = []
   claim every found: Paper { times_in(result, found) == times(old all, found) }
   claim are_well_paired(result, old all) and are_well_placed(result, old all)
   claim reminders_repeat_bills(result)
+  claim doubts_are_held(result, old all, archived_payments)
 
   var paired = matters.gather(all, archived_payments)
   spec before = paired

@@ -10,6 +10,7 @@ fn settle(take members: List<Paper>, bounces: Bounces) -> List<List<Paper>> {
   claim every found: Paper { times_among(result, found) == times(old members, found) }
   claim every run in result { is_well_paired(run, old members) }
   claim runs_repeat_bills(result)
+  claim every run in result { bounced_are_held(run, bounces) }
   claim every run in result {
     is_run_of(run, old members) and includes_all(old members, run) and in_one_account(run)
   }
@@ -22,9 +23,16 @@ fn settle(take members: List<Paper>, bounces: Bounces) -> List<List<Paper>> {
       and (paper.amount is not none or not verdicts.counts(paper))
   })
 
+  spec unheld = members
   hold_bounced(edit members, bounces)
+  proof held_in_one_account(members, unheld)
+  spec doubted = members
   hold_twins(edit members)
+  proof held_in_one_account(members, doubted)
+  proof bounced_stay_held(members, doubted, bounces)
+  spec twinned = members
   hold_early_reminders(edit members)
+  proof bounced_stay_held(members, twinned, bounces)
   prove are_counted(members, old members)
   spec counted = members
   proof same_include(counted, old members)
@@ -38,6 +46,10 @@ fn settle(take members: List<Paper>, bounces: Bounces) -> List<List<Paper>> {
 
   prove every run in runs { is_run_of(run, old members) } by {
     run_of_same(run, counted, old members)
+  }
+
+  prove every run in runs { bounced_are_held(run, bounces) } by {
+    bounced_stay_held(run, counted, bounces)
   }
 
   runs
@@ -85,10 +97,12 @@ fn in_runs(take members: List<Paper>) -> List<List<Paper>> {
 fn count_echoes(edit members: [Paper]) {
   proved require are_unpaired(members) and in_one_account(members)
   claim are_same(members, old members) and are_counted(members, old members)
+  claim in_one_account(members)
 
   members.sort_by(paper => turn_to_count(paper))
   count_reminders(edit members)
   count_receipts(edit members)
+  proof same_include(members, old members)
 }
 
 // Bills come first. Of reminders for one amount the earliest is the bill, however they're listed.
