@@ -209,7 +209,6 @@ fn judge_start(
   prove in_one_account(run) and have_no_bill(run)
   prove every paper in held { run.has(paper) }
   prove in_one_account(held) and have_no_bill(held)
-  prove bounced_are_held(free, bounces) and bounced_are_held(held, bounces)
   var matters = judge_each(free)
   prove every matter in matters { bounced_are_held(matter.papers, bounces) }
   if not held.is_empty() { matters.push(verdicts.judge(held)) }
@@ -285,7 +284,6 @@ fn judge_account(
     bounced_stay_held(matter.papers, settled[at], bounces)
   }
 
-  prove all_doubts_held(judged, bounces, archived)
   is_start_free =
     not has_bill(judged[0].papers) and judged[1..].all(matter => matter.standing is :finished(_))
   if not is_start_free { return (judged, []) }
@@ -297,7 +295,6 @@ fn judge_account(
   proof same_include(start, old members)
   (earlier, rest) = judge_account(start, bounces, archived)
   proof paired_among_more(earlier, before, old members)
-  prove includes_all(before, first.papers) and includes_all(first.papers, before)
   prove every matter in earlier { is_well_placed(matter.papers, old members) } by {
     placed_among_same(matter.papers, before, first.papers)
     placed_among_later(matter.papers, first.papers, old members)
@@ -336,7 +333,6 @@ pub fn held_back(matter: Matter, at: Size, hold: Hold) -> Matter {
 
   var papers = copy matter.papers
   papers[at].add_hold(hold)
-  proof pointwise(papers, matter.papers)
   verdicts.judge(papers)
 }
 

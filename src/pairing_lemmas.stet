@@ -201,13 +201,18 @@ proof fn bounced_stay_held(papers: [Paper], before: [Paper], bounces: Bounces) {
   }
 
   claim bounced_are_held(papers, bounces)
-
-  prove every paper in papers {
-    if paper.hold is none { before.has(paper) }
-  }
 }
 
 proof fn held_in_one_account(papers: [Paper], before: [Paper]) {
   require only_held(papers, before), in_one_account(before)
   claim in_one_account(papers)
+}
+
+proof fn held_stay_paired(papers: [Paper], before: [Paper], all: [Paper]) {
+  require are_counted(before, all), includes_all(all, before), in_one_account(before)
+  require every paper in papers {
+    any other in before { is_only_held(paper, other) }
+  }
+
+  claim is_well_paired(papers, all)
 }

@@ -48,6 +48,11 @@ fn settle(take members: List<Paper>, bounces: Bounces) -> List<List<Paper>> {
     run_of_same(run, counted, old members)
   }
 
+  // This step keeps the proof quick.
+  prove every run in runs { is_well_paired(run, old members) } by {
+    held_stay_paired(run, counted, old members)
+  }
+
   prove every run in runs { bounced_are_held(run, bounces) } by {
     bounced_stay_held(run, counted, bounces)
   }
@@ -73,7 +78,6 @@ fn in_runs(take members: List<Paper>) -> List<List<Paper>> {
   members.sort_by(paper => (place_in_time(paper), paper.kind is not :bill))
   prove are_in_order(members)
   prove every paper in members { (old members).has(paper) }
-  prove every paper in old members { members.has(paper) }
   prove repeat_bills(members)
   spec unheld = members
   hold_before_first_bill(edit members)
@@ -161,8 +165,6 @@ fn count_receipts(edit members: [Paper]) {
       paper.count_as(if repeats(paper, paid) { :other } else { :payment })
     }
   }
-
-  proof pointwise(members, old members)
 }
 
 fn amounts_of(members: [Paper], kind: Kind) -> Set<Cents?> {
