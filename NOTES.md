@@ -1,9 +1,16 @@
 # Notes
 
 ## Open questions
-- **Is two weeks right for a reminder to cross its payment?** One that's later keeps its matter here.
-  Within two weeks, a reminder for a bill that was never filed still leaves, if the last bill had the
-  same amount.
+- **Should a payment be paired from its own day, as a bill is?** It counts from the last day that it
+  names, so "2026-01-20 tax payment 2026" still pays "2026-12-01 tax bill 2026". That suits a payment
+  in advance. A repeating reminder counts from its last day too, so one that names its year may stay
+  as late.
+- **Should a bounce count if its folder gives it another kind?** It doesn't. "Insurance/Direct debit
+  returned #P1" is a policy, and "Bills/debit returned 84.20" a bill. Each stays, but the bill whose
+  payment bounced leaves.
+- **Should a paper be numbered though its names are free?** It is if it would otherwise share a note
+  by mistake, as a new scan.jpg would beside another's scan.pdf and scan.txt. I let rule 9 outrank
+  "the lowest number at which no name is taken".
 
 ## What must always hold
 1. No paper is ever lost or overwritten, even if the power fails or I save it during the close.
@@ -28,7 +35,7 @@ Reading
 - A word tells a kind even at the start of a reference, as in "INVOICE-1042", or after initials, as in
   "EDFBill". By itself after a #, as in "#unpaid", it's no reference.
 - A reference ends at a space or an underscore, unless its number follows, as in "#INV 17" and
-  "#A1_1042". So "ref 4471 0012" is just 4471.
+  "#A1_1042".
 - Any dash reads as a hyphen.
 - 14.03.2026 is day first. 03-04-2026 and 03/04/2026 could be either, so the paper stays.
 - A bare year is no date after a word such as IMG, scan or invoice. Beside a fuller date it counts
@@ -89,8 +96,7 @@ Pairing
   "payment (2).pdf" there counts with and without its number, and `--file-dates` dates them too.
 - A payment, credit or refund with no bill goes with its year. It stays if it mentions a bill, has a
   reference that's no policy's, or has the title or the amount of an open bill or its reminder. A
-  receipt does the same, though it may have any reference. README.md has the rule for credits among
-  bills.
+  receipt does the same, though it may have any reference.
 - What comes before an account's first bill has no bill. While any bill of the account is open, a
   payment, credit or refund among it keeps it all here. Otherwise it goes or stays as it would
   without those bills.

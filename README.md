@@ -121,6 +121,19 @@ An ordinary paper is one of the kind other, or one with no kind and no amount. I
 of its due date as well as its own, so one that's due in January is archived and stays here too. A
 paper with an amount and no kind stays, as unclear.
 
+## Limits
+
+Each of these can let a paper leave that you still need, so look for them in `plan`.
+- A reminder has two weeks to cross its payment. In that time, one for a bill that was never filed
+  leaves, if the last bill had the same amount.
+- Part payments of any age count toward the only bill with their reference. That suits installments,
+  but they may have been for a bill that was never filed.
+- A bounce with neither an amount nor a reference can't be traced, so the bill leaves. Nor can one
+  with no reference and no clear date. An unclear paper still keeps open the account of its own
+  folder and title.
+- A note that's a link isn't read, so its paper goes by its name alone.
+- A reference ends at a space, so "ref 4471 0012" is just 4471, and pairs with "ref 4471 0013".
+
 ## How far it's checked
 
 The proofs begin with the papers as they were read, and end at the calls that copy and remove files.
@@ -169,13 +182,14 @@ stop that's found is the series' first or last month.
 
 **Only tested:**
 - Reading names, notes and folders, which includes telling what's a bill, whether a payment was made,
-  what an amount, a currency or a reference is, when a paper is due or ends, and which years the
-  archive has.
+  what an amount, a currency or a reference is, which day is a bill's own, when a paper is due or
+  ends, what a series' title is, and which years the archive has.
 - The rest of pairing: that a paid bill isn't held back without cause, which bills are settled
   together, when an early payment counts, twins, papers with two references, when a payment with no
   bill stays, and that a reminder stays if it comes well after its bill was paid.
 - That a second close takes nothing more. It's tried on drawn piles of papers, and on every account of
   four steps, with seven to choose from.
+- That a paper's files get one number in a year folder, and a note there speaks for no other paper.
 - That copies are written whole and synced, that year folders become read-only, that removal follows
   the journal to its end, and that a resumed close reads back the journal that was saved.
 - The wording of the report, and that a series which only starts late or stops early is listed.
