@@ -1,16 +1,14 @@
 # Notes
 
 ## Open questions
-- **Should a payment be paired from its own day, as a bill is?** It counts from the last day that it
-  names, so "2026-01-20 tax payment 2026" still pays "2026-12-01 tax bill 2026". That suits a payment
-  in advance. A repeating reminder counts from its last day too, so one that names its year may stay
-  as late.
-- **Should a bounce count if its folder gives it another kind?** It doesn't. "Insurance/Direct debit
-  returned #P1" is a policy, and "Bills/debit returned 84.20" a bill. Each stays, but the bill whose
-  payment bounced leaves.
-- **Should a paper be numbered though its names are free?** It is if it would otherwise share a note
-  by mistake, as a new scan.jpg would beside another's scan.pdf and scan.txt. I let rule 9 outrank
-  "the lowest number at which no name is taken".
+- **Should what's left of a group of bills be divided again?** The ticket says that it stays one
+  matter. But with a paid bill gone, a second close may find another of them paid, as when two equal
+  bills no longer overlap. Rule 8 outranks that, so the whole account stays, until a `paid:` line or
+  the last payment clears it up.
+- **Should a line in the archive hold a payment if it has its own payment there?** It does, since the
+  one that it took may have been a neighbor's.
+- **Should a reminder that repeats two bills stay when both are set apart?** It stays with the rest,
+  as the ticket says. Once they've gone it has no bill, so the next plan counts it as one.
 
 ## What must always hold
 1. No paper is ever lost or overwritten, even if the power fails or I save it during the close.
@@ -25,6 +23,9 @@
 7. Looking at the plan changes nothing.
 8. Closing a year again, with nothing changed, takes nothing more.
 9. In the archive, a note speaks for the paper that it came with.
+10. Money that a note tells of counts once, toward that bill alone, even if its payment or receipt is
+    filed after a close.
+11. Setting bills apart never changes what an account owes.
 
 ## Other rules
 Reading
@@ -55,6 +56,11 @@ Reading
 - A `covers:` or `ends:` line that has one date and says anything more, such as "from", is unclear.
 - Among bills, a statement or a letter is read as a bill even if its amount is unclear. So is an
   "overdue statement", or one whose note says `kind: bill`, and "Clinic payment" pairs with each.
+- A bounce with a reference or an amount takes no kind from its folder, so among bills a "letter,
+  debit returned 84.20" is unclear too. A word such as "insurance" in its own name still gives it one.
+- A `paid:` or `credited:` line is one full day, then at most an amount. A comma may part them, and a
+  full stop end them. An empty one is ignored, as any empty line is, and two that are the same both
+  count. They don't date their bill, and a reminder ignores them even if it counts as a bill.
 - "Invoice paid" is still a bill, and needs a payment. A negative amount is unclear, and so is an
   amount on a paper of no known kind.
 - A folder puts the payments below it in doubt only if its name has nothing but words of doubt, words
@@ -71,7 +77,13 @@ Reading
 Pairing
 - Bills with the same reference, or the same folder and title, are an account. A bill that comes
   while an earlier one is unpaid is settled together with it. Otherwise each is settled by itself,
-  and an overpayment isn't carried on to the next.
+  and an overpayment isn't carried on to the next. A bill's lines count from the bill's own day.
+- A payment counts from the last day that it names, so "2026-01-20 tax payment 2026" pays
+  "2026-12-01 tax bill 2026". So does a reminder that repeats a bill.
+- A receipt that's too far from a line still confirms a payment of its amount, even the line's own.
+- A payment that's the same money as a line doesn't keep another of its amount from setting a bill
+  apart. A credit sets none apart, and nor does money in another currency than the bill's.
+- A reminder doesn't go along with a bill that's dated more than a week after it.
 - A bill's own day is the earliest day in its name, or in its note's `date:`, that's no due date and
   no start or end of a period. A reminder that counts as a bill is paired from its own day too.
 - A payment that's dated before its bill counts only if no other bill has their reference, and it's
@@ -87,13 +99,16 @@ Pairing
 - A receipt or a reminder in another currency than its matter's keeps that matter open.
 - A reminder that's dated more than a week before every bill of its amount has no bill, and stays.
 - A reminder that's dated more than two weeks after the last bill of its amount was settled keeps its
-  matter open. A note on it that says `kind: other` clears that up.
+  matter open. A line settles on its own day. A note on the reminder that says `kind: other` clears
+  that up.
 - Two payments or credits with the same date and amount may be one filed twice, so they stay. That
-  includes one that gives a day and one that gives only its month.
-- For a bounce or a late receipt, a date that's only a month or a year may be any of its days, and
-  two amounts differ if they name different currencies. Just that matter waits, not its whole account.
-- A late receipt is set against the archive's payments, and not its receipts. One that's called
-  "payment (2).pdf" there counts with and without its number, and `--file-dates` dates them too.
+  includes one that gives a day and one that gives only its month, and one that a line has taken.
+- For a line, a bounce or a late receipt, a date that's only a month or a year may be any of its days,
+  and two amounts differ if they name different currencies. Just that matter waits, not its whole
+  account.
+- A late receipt is set against the archive's payments and lines, and not its receipts. A paper that's
+  called "payment (2).pdf" there counts with and without its number, and `--file-dates` dates them
+  too. The archive's copy of a bill that's still here, with the same lines, holds nothing.
 - A payment, credit or refund with no bill goes with its year. It stays if it mentions a bill, has a
   reference that's no policy's, or has the title or the amount of an open bill or its reminder. A
   receipt does the same, though it may have any reference.
