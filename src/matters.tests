@@ -471,16 +471,19 @@ test "a reminder may cross its payment by two weeks" {
 
 const bounce_words: [Str] = ["bounced", "returned", "failed", "declined", "rejected", "reversed"]
 
-test "an ordinary paper keeps a paid bill just if it has its reference and tells of a bounce" {
+test "an ordinary paper keeps a paid bill just if it tells of a bounce that can be traced" {
   word = each(bounce_words + ["arranged", "pending"])
   name = each("debit {word}", "{word.upper_ascii()} statement", "Letters/#{word} $80")
   (in_name, note) =
     each(("#A1", ""), ("", "ref: A1"), ("#B2", ""), ("#A1", "kind: other"), ("", ""))
-  notice = paper("{name} {each("2026-03-12", "2026-11")} {in_name}", note)
-  is_bounce = bounce_words.has(word) and notice.references != [] and note != "kind: other"
+  date = each("2026-03-12", "2026-11")
+  notice = paper("{name} {date} {in_name}", note)
+  is_bounce = bounce_words.has(word)
+    and (notice.references != [] or notice.amount is not none)
+    and note != "kind: other"
+  is_ours = if notice.references == [] { date == "2026-03-12" } else { in_name != "#B2" }
   all = [paper(bill), paper(payment), notice]
-  expect remaining(all)
-    == all.last_items(if not is_bounce { 0 } else if in_name == "#B2" { 1 } else { 3 })
+  expect remaining(all) == all.last_items(if not is_bounce { 0 } else if is_ours { 3 } else { 1 })
 }
 
 type Lag = Int where -3 <= it <= 17

@@ -156,11 +156,19 @@ fn read_name(folder: Str, stem: Str, note: Note) -> Clues {
   var named = clues.read(stem)
   if has_amount(named, note)
       and note.kind is none | some(:bill)
-      and kinds.of_folder(folder) == :bill {
+      and kinds.of_folder(folder) == :bill
+      and not is_letter_of_bounce(named, note) {
     named.rest = kinds.statement_as_bill(named.rest)
   }
 
   named
+}
+
+// Nothing but its folder would make such a paper a bill.
+fn is_letter_of_bounce(named: Clues, note: Note) -> Bool {
+  note.kind is none
+    and kinds.tells_of_bounce(named.rest)
+    and kinds.guess(named.rest) is :known(:other)
 }
 
 // Even one that can't be read counts.
@@ -205,6 +213,7 @@ fn Paper.find_kind(self, folder: Str, named: Clues, note: Note) -> Kind? {
   kind = match kinds.guess(named.rest) {
     :known(told) => told
     :unclear => return none
+    :unknown if @tells_of_bounce and (may_be_bill or not @references.is_empty()) => return none
     :unknown => kinds.of_folder(folder) else if may_be_bill { return none } else { Kind.other }
   }
 

@@ -412,3 +412,21 @@ test "a due date that can't be read keeps a paper of any kind" {
   )
   expect paper("2026-03 {each("demand", "bill 5.00")}", "due: {when}").hold == :unclear_note
 }
+
+test "a bounce with a reference or an amount takes no kind from its folder" {
+  folder = each("Insurance", "Bills", "Unpaid bills/2026", "Letters", "Reminders", "Payments")
+  name = "{folder}/2026-03-09 debit {each("returned", "bounced")}"
+  (in_name, note) =
+    each(("#P1", ""), ("84.20", ""), ("$84.5", ""), ("", "ref: P1"), ("", "amount: 5"))
+  expect paper("{name} {in_name}", note).hold == :unclear_kind
+  expect paper("{name} {in_name}", "{note}\nkind: policy").kind == :policy
+}
+
+test "nor is a letter that tells of a bounce read as a bill" {
+  name = "Bills/2026-03-09 {each("letter", "statement")} debit returned 84.20"
+  expect paper(name).hold == :unclear_kind
+  expect paper(name, "kind: bill").title == "debit" and paper("{name} overdue").title == "debit"
+}
+
+expect paper("Insurance/2026-03-09 form returned").kind == :policy
+expect paper("Insurance/2026-03-09 bill returned #P1 84.20").kind == :bill
