@@ -35,7 +35,7 @@ fn with_late_reminders_held(take matters: List<Matter>) -> List<Matter> {
 
 fn note_bills(edit settled: Settled, matter: Matter) {
   settled_on = if matter.standing is :finished(_) {
-    matter.papers.filter(paper => verdicts.counts(paper)).map(paper => place_in_time(paper)).max()
+    matter.papers.filter(paper => verdicts.counts(paper)).map(paper => last_counted_on(paper)).max()
   } else {
     none
   }
@@ -47,6 +47,12 @@ fn note_bills(edit settled: Settled, matter: Matter) {
       if settled_on is some(day) { settled[key] = day } else { _ = settled.swap_remove(key) }
     }
   }
+}
+
+fn last_counted_on(paper: Paper) -> Date {
+  var last = place_in_time(paper)
+  for line in paper.lines { last = max(last, line.day) }
+  last
 }
 
 fn is_late(paper: Paper, settled: Settled) -> Bool {

@@ -1113,3 +1113,49 @@ test "a series has gaps though each of its papers names its month" with scenario
     }
   })
 }
+
+test "a bill is unclear if its lines can't be read, or come to too much" with scenarios {
+  paths: [Str] = [
+    "Club/2026-03-01 bill 45.00.pdf",
+    "Fence/2026-03-01 bill 95.00.pdf",
+    "Gas/2026-03-01 bill 61.00.pdf",
+    "Hotel/2026-03-01 bill $40.00.pdf",
+    "Vet/2026-03-01 bill 50.00.pdf",
+    "Vet/2026-04-01 bill 20.00.pdf",
+  ]
+
+  with_papers(paths, () => {
+    write_file("home/Club/2026-03-01 bill 45.00.txt", "paid: yes\n")
+    write_file("home/Fence/2026-03-01 bill 95.00.txt", "paid: 2026-03\n")
+    write_file("home/Gas/2026-03-01 bill 61.00.txt", "paid: 2026-03-05 declined\n")
+    write_file("home/Hotel/2026-03-01 bill $40.00.txt", "paid: 2026-03-05 40.00 EUR\n")
+    write_file("home/Vet/2026-04-01 bill 20.00.txt", "paid: 2026-04-05 70.00\n")
+    expect run_command("plan 2026 home old") == CommandResult {
+      stdout: """
+        Open, carried forward (11):
+          Club/2026-03-01 bill 45.00.pdf: a labeled line in its note can't be read
+          Club/2026-03-01 bill 45.00.txt: a labeled line in its note can't be read
+          Fence/2026-03-01 bill 95.00.pdf: a labeled line in its note can't be read
+          Fence/2026-03-01 bill 95.00.txt: a labeled line in its note can't be read
+          Gas/2026-03-01 bill 61.00.pdf: a labeled line in its note can't be read
+          Gas/2026-03-01 bill 61.00.txt: a labeled line in its note can't be read
+          Hotel/2026-03-01 bill $40.00.pdf: the amounts are in different currencies
+          Hotel/2026-03-01 bill $40.00.txt: the amounts are in different currencies
+          Vet/2026-03-01 bill 50.00.pdf: waits for Vet/2026-04-01 bill 20.00.pdf
+          Vet/2026-04-01 bill 20.00.pdf: its note comes to more than its amount
+          Vet/2026-04-01 bill 20.00.txt: its note comes to more than its amount
+
+        This is only the plan for 2026. Nothing has changed.
+
+        """,
+    }
+  })
+}
+
+test "a bill of the new year is reported if a line pays it in the old" with scenarios {
+  with_papers(["2027-01-05 bill 5.00.pdf"], () => {
+    write_file("home/2027-01-05 bill 5.00.txt", "paid: 2026-12-20")
+    expect run_command("close 2026 home old").stdout.starts_with("Shared, in the archive and here")
+    expect files_in("home").size == 2 and files_in("old/2026").size == 2
+  })
+}

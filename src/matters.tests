@@ -1,12 +1,13 @@
 import ./piles { Pile, names }
-import ./samples { paper }
+import ./samples { noted, paper }
 
 // For each paper in turn, whether closing 2026 takes it (+) or leaves it (-).
 fn taken(paths: [Str]) -> Text {
-  gone = gather(paths.map(path => paper(path)))
+  all = paths.map(path => noted(path))
+  gone = gather(copy all)
     .filter(matter => matter.leaves(2026))
     .flat_map(matter => matter.papers.flat_map(member => member.files))
-  paths.map(path => if gone.any(file => file == path) { "+" } else { "-" }).join("")
+  all.map(one => if gone.has(one.files[0]) { "+" } else { "-" }).join("")
 }
 
 const bill = "Water/2026-03-01 bill #A1 80.00"
@@ -614,4 +615,16 @@ test "among bills, a credit leaves with its bill, and so do a lone payment and a
   others = ["01-05 gas credit 2.00", "04-01 rent payment 9.00", "05-01 tax return"]
   paths = (paid[..] + others).map(name => "Bills/2026-{name}")
   expect taken(paths.map(path => path[..])) == "+++-++"
+}
+
+test "a line pays its own bill and no other, whatever its date" {
+  paid = "{bill} | paid: {each("2025-06-01", "2026-03-09", "2026-04-09")}"
+  expect taken([paid, "2026-04-01 bill #A1 80.00"]) == "+-"
+  expect taken(["{bill} | paid: 2026-06-01 30.00", "2026-03-09 payment #A1 50.00"]) == "++"
+}
+
+test "a reminder is late by the day of its bill's last line" {
+  paid = "{bill} | paid: 2026-05-01 30.00 | credited: 2026-03-02 50.00"
+  expect taken([paid, "2026-05-15 reminder #A1 80.00"]) == "++"
+  expect taken([paid, "2026-05-16 reminder #A1 80.00"]) == "--"
 }

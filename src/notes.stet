@@ -8,6 +8,9 @@ import ./kinds { Kind }
 import ./money { Amount }
 import ./words
 
+// A `paid:` line tells of a payment, and a `credited:` line of a credit.
+pub data Told { kind: Kind, day: Date, amount: Amount? }
+
 pub data Note {
   dates: List<Stated>? = none,
   day: Date? = none,
@@ -21,6 +24,8 @@ pub data Note {
   states_amount: Bool = false,  // even if it can't be read
   keep: Bool? = none,
   is_unclear: Bool = false,  // a value can't be read, or two lines disagree
+  told: List<Told> = [],
+  has_unclear_told: Bool = false,  // which only matters to a bill
 }
 
 type Unclear {}
@@ -78,6 +83,8 @@ fn Note.add_value(edit self, label: Str, value: Str) {
       @states_amount = true
       set_once(edit @amount, amount_in(value) else fail Unclear {})
     }
+    "paid" => @add_told(:payment, value)
+    "credited" => @add_told(:credit, value)
     "keep" => match value.lower_ascii() {
       "yes" => set_once(edit @keep, true)
       "no" => set_once(edit @keep, false)
@@ -85,6 +92,24 @@ fn Note.add_value(edit self, label: Str, value: Str) {
     }
     else => {}
   }
+}
+
+fn Note.add_told(edit self, kind: Kind, value: Str) {
+  if told_in(kind, value) is some(told) { @told.push(told) } else { @has_unclear_told = true }
+}
+
+// Reads one full day, then at most an amount. Anything more may be a doubt, even a "?".
+fn told_in(kind: Kind, value: Str) -> Told? {
+  parts = words.split(value)
+  found = try dates.find(parts)
+  date = try found.stated
+  is_whole =
+    parts[0].gap.is_empty() and value.trim_suffix(".").ends_with((try parts.last()).written)
+  if date.precision is not :day or not is_whole { return none }
+  if found.size == parts.size { return Told { kind, day: date.first, amount: none } }
+
+  rest = parts[found.size..].map(word => word.gap + word.written).join("")
+  Told { kind, day: date.first, amount: try amount_in(unicode.trim(rest.trim_prefix(","))) }
 }
 
 fn set_once<T: Equal + Owned>(edit slot: T?, take value: T) {

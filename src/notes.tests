@@ -101,3 +101,41 @@ test "a note says the same as a list" (lines: List<(Bullet, Line)>) {
 }
 
 expect note_of(each("-keep: yes", "- - keep: yes", "due:")) == Note {}
+
+test "a paid: or credited: line gives a day, and may give an amount" {
+  (label, kind) = each(("paid", Kind.payment), ("- Credited", Kind.credit))
+  date = each("2026-11-05", "20261105", "05.11.2026", "5 November 2026", "Nov 5th, 2026")
+  (written, amount): (Str, Amount?) = each(
+    ("", none),
+    (".", none),
+    (" 40", Amount { cents: 4000 }),
+    (", 1,040.20", Amount { cents: 104_020 }),
+    (" $40.", Amount { cents: 4000, currency: :usd }),
+    (" 0,02 €", Amount { cents: 2, currency: :eur }),
+  )
+
+  day = Date { year: 2026, month: 11, day: 5 }
+  expect note_of("{label}: {date}{written}") == Note { told: [Told { kind, day, amount }] }
+}
+
+test "any other can't be read" {
+  value = each(
+    each(
+      "yes",
+      "40.00",
+      "2026",
+      "2026-11",
+      "2026-11 40.00",
+      "05-11-2026",
+      "05.11.26",
+      "2026-02-30",
+    ),
+    each("not ", "? ", "40.00 ", "due ") + "2026-11-05",
+    "2026-11-05" + each("?", "..", "-40.00", "..2026-11-06", " 2026-11-06", " declined", " #7"),
+    "2026-11-05 " + each("-40.00", "−40", "(40.00)", "40.00-", "40.00?", "40.5", "1 500.00", "4 5"),
+  )
+
+  expect note_of("paid: {value}") == Note { has_unclear_told: true }
+}
+
+expect note_of("paid:\ncredited: ") == Note {}

@@ -5,9 +5,12 @@ import ./clues { Clues }
 import ./dates { Partial, Stated }
 import ./kinds { Kind }
 import ./money { Amount }
-import ./notes { Note }
+import ./notes { Note, Told }
 
 pub data Period { first: Date, last: Date } where first <= last
+
+// A payment or a credit that a bill's note tells of.
+pub data Line { kind: Kind, day: Date, amount: Amount }
 
 // Why a paper needs a person to look at it before it can go anywhere.
 pub table Hold       | is_from_pairing: Bool | message: Str {
@@ -18,6 +21,7 @@ pub table Hold       | is_from_pairing: Bool | message: Str {
   unclear_deadline   | false                 | "it's unclear when it's due or ends"
   unclear_kind       | false                 | "it's unclear whether it's a bill, a payment or neither"
   unclear_amount     | false                 | "its amount is unclear"
+  note_over_amount   | false                 | "its note comes to more than its amount"
   several_references | false                 | "it has more than one reference"
   contested          | true                  | "another paper has this reference together with a second one"
   bounced            | true                  | "it may have bounced"
@@ -45,6 +49,7 @@ pub data Paper {
   month: YearMonth? = none,
   references: List<Text> = [],
   amount: Amount? = none,
+  lines: List<Line> = [],  // only a bill has any
   hold: Hold? = none,
   is_unclear: Bool = false,  // its kind or its note is, whichever hold is reported
 }
@@ -123,10 +128,11 @@ pub fn describe(folder: Str, stem: Str, names: [Text], note: Note) -> Paper {
   }
 
   if note.keep == true { paper.add_hold(:kept) }
-  if note.is_unclear { paper.add_hold(:unclear_note) }
   kind = paper.find_kind(folder, named, note)
+  is_note_unclear = note.is_unclear or (kind == :bill and note.has_unclear_told)
+  if is_note_unclear { paper.add_hold(:unclear_note) }
   if kind is some(clear) { paper.kind = clear } else { paper.add_hold(:unclear_kind) }
-  paper.is_unclear = kind is none or note.is_unclear
+  paper.is_unclear = kind is none or is_note_unclear
 
   // "Bills/Credit Suisse" may be no credit at all.
   if kind == :credit and note.kind is none and kinds.is_below_bills(folder) {
@@ -148,7 +154,29 @@ pub fn describe(folder: Str, stem: Str, names: [Text], note: Note) -> Paper {
   if is_amount_unclear { paper.amount = none }
   if paper.is_money() and is_amount_unclear { paper.add_hold(:unclear_amount) }
   if paper.is_money() and paper.references.size > 1 { paper.add_hold(:several_references) }
+  if kind == :bill { paper.add_lines(note.told) }
   paper
+}
+
+// A line with no amount is for the whole bill. A bill that has none can't be settled anyway.
+fn Paper.add_lines(edit self, told: [Told]) {
+  whole = @amount else return
+  @lines = told.map(one => Line { kind: one.kind, day: one.day, amount: one.amount else whole })
+
+  // What's over would otherwise pay another bill.
+  if @noted_cents() > whole.cents {
+    @add_hold(:note_over_amount)
+    @is_unclear = true
+  }
+}
+
+// What its lines come to.
+pub fn Paper.noted_cents(self) -> i128 {
+  claim result == @lines.sum(line => line.amount.cents)
+
+  var cents: i128 = 0
+  for line in @lines { cents += line.amount.cents }
+  cents
 }
 
 // Among bills, a statement or a letter that has an amount is asking for it.

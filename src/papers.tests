@@ -430,3 +430,29 @@ test "nor is a letter that tells of a bounce read as a bill" {
 
 expect paper("Insurance/2026-03-09 form returned").kind == :policy
 expect paper("Insurance/2026-03-09 bill returned #P1 84.20").kind == :bill
+
+test "only a bill heeds a paid: or credited: line" {
+  name =
+    "2026-03-01 {each("reminder", "payment", "receipt", "credit", "policy", "letter", "")} 5.00"
+  note = each("paid", "credited") + ": " + each("2027-01-05", "2026-03-05 9.00", "by card")
+  expect paper(name, note) == paper(name)
+}
+
+test "a line dates neither a bill nor its month" {
+  name = each("2026-03-01 bill 5.00", "bill 5.00")
+  expect Paper { ..paper(name, "paid: 2027-01-05"), lines: [] } == paper(name)
+}
+
+test "lines that come to more than their bill make it unclear" {
+  (first, second, is_over) = each(
+    ("4.00", "1.00", false),
+    ("4.00", "1.01", true),
+    ("", "0.01", true),
+    ("", "", true),
+    ("92233720368547758.07", "92233720368547758.07", true),
+  )
+
+  note = "paid: 2026-03-05 {first}\ncredited: 2026-03-09 {second}"
+  expect paper("2026-03-01 bill 5.00", note).hold == if is_over { :note_over_amount } else { none }
+  expect paper("2026-03-01 bill 5.00", "{note}\nkeep: yes").is_unclear == is_over
+}

@@ -5,7 +5,7 @@ import ./matters {
 }
 import ./papers { Paper }
 import ./remainders
-import ./verdicts { Matter }
+import ./verdicts { Matter, has_line_in }
 
 pub type Plan {
   pub readonly year: Year,
@@ -56,6 +56,7 @@ fn add_years(edit years: Set<Year>, matter: Matter) {
     if matter.years_for(at) is not none and paper.period is some(period) {
       years.add(period.first.year)
       years.add(period.last.year)
+      if matter.standing is not :open(_) { years.extend(paper.lines.map(line => line.day.year)) }
     }
   }
 }
@@ -64,12 +65,15 @@ spec fn is_filed_under(matter: Matter, year: Int) -> Bool {
   any at in 0..matter.papers.size { bounds_filed(matter, at, year) }
 }
 
-// Whether the paper at this position is filed at all, and begins or ends in this year.
+// Whether the paper at this position is filed at all, and begins or ends in this year. A line's day
+// counts as a payment's does, so only once its matter is settled.
 spec fn bounds_filed(matter: Matter, at: Size, year: Int) -> Bool {
   at < matter.papers.size
     and matter.years_for(at) is not none
     and matter.papers[at].period is some(period)
-    and (period.first.year == year or period.last.year == year)
+    and (period.first.year == year
+      or period.last.year == year
+      or (matter.standing is not :open(_) and has_line_in(matter.papers[at], year)))
 }
 
 // The year folders that the paper at this position goes to, earliest first. A policy that has run

@@ -71,3 +71,14 @@ test "the due date of any other paper doesn't add to its own" (own: NearYear, du
   expect paper("{sort.path} {own}-12-20 due {due}-01-15", sort.note).period
     == paper("{sort.path} {own}-12-20", sort.note).period
 }
+
+type FarYear = Int where 2021 <= it <= 2028
+
+test "a line's day counts for the years as a payment's does" (a: FarYear, b: FarYear, c: FarYear) {
+  (bill, rest) = ("{a}-03-01 bill #1 5.00", each("3.00", "2.99"))
+  noted = Plan(2026, [paper(bill, "paid: {b}-04-01 2.00\ncredited: {c}-05-01 {rest}")], [])
+  paths: List<Text> = [bill, "{b}-04-01 payment #1 2.00", "{c}-05-01 credit #1 {rest}"]
+  filed = Plan(2026, paths.map(path => paper(path)), [])
+  expect noted.matters[0].standing == filed.matters[0].standing
+  expect noted.folders_for(noted.matters[0], 0) == filed.folders_for(filed.matters[0], 0)
+}

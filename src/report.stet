@@ -3,7 +3,7 @@ import printf
 import ./gaps { Gaps }
 import ./money
 import ./new_year
-import ./papers
+import ./papers { Paper }
 import ./plans { Plan }
 import ./survey { Survey }
 import ./verdicts { Matter, Obstacle }
@@ -23,7 +23,7 @@ data Line { section: Section, path: Text, remark: Text = "" }
 pub fn text(plan: Plan, found: Survey, stayed: Set<Text> = Set()) -> Text {
   var lines = found.oddities.map(path => Line { section: :oddities, path }), later = 0
   for matter in plan.matters {
-    if matter.papers.all(paper => paper.period is some(period) and period.first.year > plan.year) {
+    if matter.papers.all(paper => is_after(paper, plan.year)) {
       later += matter.papers.sum(paper => paper.files.size)
       continue
     }
@@ -56,6 +56,12 @@ pub fn text(plan: Plan, found: Survey, stayed: Set<Text> = Set()) -> Text {
   }
 
   report
+}
+
+fn is_after(paper: Paper, year: Int) -> Bool {
+  paper.period is some(period)
+    and period.first.year > year
+    and paper.lines.all(line => line.day.year > year)
 }
 
 fn add_section(edit report: Text, heading: Str, rows: [Text]) {

@@ -75,7 +75,7 @@ fn in_runs(take members: List<Paper>) -> List<List<Paper>> {
     }
   }
 
-  members.sort_by(paper => (place_in_time(paper), paper.kind is not :bill))
+  members.sort_by(paper => (place_in_time(paper), paper.kind is not :bill, turn_in_day(paper)))
   prove are_in_order(members)
   prove every paper in members { (old members).has(paper) }
   prove repeat_bills(members)
@@ -96,6 +96,11 @@ fn in_runs(take members: List<Paper>) -> List<List<Paper>> {
   }
 
   runs
+}
+
+// A bill that its lines settle can end a run, so it mustn't matter how a day's bills are listed.
+fn turn_in_day(paper: Paper) -> List<Text> {
+  if paper.lines.is_empty() { [] } else { paper.files }
 }
 
 fn count_echoes(edit members: [Paper]) {

@@ -10,3 +10,9 @@ pub fn paper(path: Str, note_text: Str = "") -> Paper {
   name = "{tail else head}"
   papers.describe(if tail is none { "" } else { head }, name, [name], note)
 }
+
+// The lines of its note follow its path, as in "2026-03-14 bill 84.20 | paid: 2026-03-20".
+pub fn noted(text: Str) -> Paper {
+  (path, note_text) = text.cut('|')
+  paper(path.trim(), (note_text else "").replace("|", "\n"))
+}

@@ -23,15 +23,17 @@ pub type Matter { pub readonly papers: List<Paper>, pub readonly standing: Stand
   claim (@standing is not :open(_)) == (all_clear(@papers) and bills_matched(@papers))
   claim if @standing is :running(since) {
     any paper in @papers { is_endless(paper) }
-      and any paper in @papers { starts_in(paper, since) }
-      and every paper in @papers { is_within(paper, since, 9999) }
+      and any paper in @papers { starts_in(paper, since) or has_line_in(paper, since) }
+      and every paper in @papers { is_all_within(paper, since, 9999) }
   }
   claim if @standing is :finished(years) {
     every paper in @papers {
-      not is_endless(paper) and is_within(paper, years.first, years.last)
+      not is_endless(paper) and is_all_within(paper, years.first, years.last)
     }
-      and any paper in @papers { starts_in(paper, years.first) }
-      and any paper in @papers { ends_in(paper, years.last) }
+      and any paper in @papers {
+        starts_in(paper, years.first) or has_line_in(paper, years.first)
+      }
+      and any paper in @papers { ends_in(paper, years.last) or has_line_in(paper, years.last) }
   }
 
 spec fn all_clear(papers: [Paper]) -> Bool {
@@ -44,12 +46,29 @@ spec fn is_within(paper: Paper, first: Int, last: Int) -> Bool {
   paper.period is some(period) and first <= period.first.year and period.last.year <= last
 }
 
+// The days of its lines count too.
+spec fn is_all_within(paper: Paper, first: Int, last: Int) -> Bool {
+  is_within(paper, first, last) and every line in paper.lines { first <= line.day.year <= last }
+}
+
+pub spec fn has_line_in(paper: Paper, year: Int) -> Bool {
+  any line in paper.lines { line.day.year == year }
+}
+
 spec fn starts_in(paper: Paper, year: Int) -> Bool { paper.period?.first.year == year }
 spec fn ends_in(paper: Paper, year: Int) -> Bool { paper.period?.last.year == year }
 
 spec fn total(papers: [Paper], kind: Kind) -> Int {
   papers.sum(paper => if paper.kind == kind and paper.amount is some(amount) {
     amount.cents
+  } else {
+    0
+  })
+}
+
+spec fn total_of_lines(papers: [Paper]) -> Int {
+  papers.sum(paper => if paper.kind == :bill and paper.amount is not none {
+    paper.lines.sum(line => line.amount.cents)
   } else {
     0
   })
@@ -64,7 +83,10 @@ spec fn bills_matched(papers: [Paper]) -> Bool {
       if is_counted(paper) { paper.amount is not none }
     }
       and in_one_currency(papers)
-      and total(papers, :payment) + total(papers, :credit) - total(papers, :refund)
+      and total(papers, :payment)
+          + total(papers, :credit)
+          + total_of_lines(papers)
+          - total(papers, :refund)
         == total(papers, :bill)
   }
 }
@@ -73,14 +95,19 @@ spec fn bills_matched(papers: [Paper]) -> Bool {
 spec fn in_one_currency(papers: [Paper]) -> Bool {
   every a in papers {
     every b in papers {
-      if (is_counted(a) or a.read_as is not none)
-          and (is_counted(b) or b.read_as is not none)
-          and a.amount?.currency is some(x)
-          and b.amount?.currency is some(y) {
-        x == y
+      every x: Currency {
+        every y: Currency {
+          if names_currency(a, x) and names_currency(b, y) { x == y }
+        }
       }
     }
   }
+}
+
+spec fn names_currency(paper: Paper, currency: Currency) -> Bool {
+  (is_counted(paper) or paper.read_as is not none)
+    and (paper.amount?.currency == currency
+      or any line in paper.lines { line.amount.currency == currency })
 }
 
 pub fn judge(take papers: List<Paper>) -> Matter {
@@ -104,7 +131,7 @@ pub fn Matter.leaves(self, year: Year) -> Bool {
   claim result
     == (all_clear(@papers)
       and bills_matched(@papers)
-      and every paper in @papers { not is_endless(paper) and is_within(paper, 0, year) })
+      and every paper in @papers { not is_endless(paper) and is_all_within(paper, 0, year) })
 
   @standing is :finished(years) and years.last <= year
 }
@@ -122,7 +149,8 @@ pub fn Matter.years_for(self, at: Size) -> Years? {
 
   // A bill that's paid in the next year is in both years, and so is the payment.
   claim if @standing is not :open(_) {
-    result is some(years) and every paper in @papers { is_within(paper, years.first, years.last) }
+    result is some(years)
+      and every paper in @papers { is_all_within(paper, years.first, years.last) }
   }
 
   // The years are no wider than they have to be.
@@ -148,10 +176,11 @@ pub fn Matter.years_for(self, at: Size) -> Years? {
 }
 
 // What the paper adds to the amount that the household owes.
-pub fn owed_by(paper: Paper) -> Int {
+pub fn owed_by(paper: Paper) -> i128 {
   amount = paper.amount else return 0
   match paper.kind {
-    :bill | :refund => amount.cents
+    :bill => amount.cents - paper.noted_cents()
+    :refund => amount.cents
     :payment | :credit => -amount.cents
     :reminder | :receipt | :policy | :other => 0
   }
@@ -183,6 +212,7 @@ fn balance(papers: [Paper]) -> i128 {
       + total(papers, :refund)
       - total(papers, :payment)
       - total(papers, :credit)
+      - total_of_lines(papers)
 
   var owed: i128 = 0
   for paper in papers { owed += owed_by(paper) }
@@ -193,36 +223,57 @@ fn balance(papers: [Paper]) -> i128 {
 fn mixes_currencies(papers: [Paper]) -> Bool {
   claim result == not in_one_currency(papers)
 
-  first = papers.first_where(paper => currency_of(paper) is not none) else return false
-  papers.any(paper => currency_of(paper) is some(currency) and currency_of(first) != currency)
+  named = Currency.all.filter(currency => papers.any(paper => is_in(paper, currency)))
+  named.any(currency => currency != named[0])
 }
 
-fn currency_of(paper: Paper) -> Currency? {
-  if counts(paper) or paper.read_as is not none { paper.amount?.currency } else { none }
+fn is_in(paper: Paper, currency: Currency) -> Bool {
+  (counts(paper) or paper.read_as is not none)
+    and (paper.amount?.currency == currency
+      or paper.lines.any(line => line.amount.currency == currency))
 }
 
 fn years_of(papers: [Paper]) -> Years {
   proved require papers.size > 0 and all_clear(papers)
-  claim every paper in papers { is_within(paper, result.first, result.last) }
-  claim any paper in papers { starts_in(paper, result.first) }
-  claim any paper in papers { ends_in(paper, result.last) }
+  claim every paper in papers { is_all_within(paper, result.first, result.last) }
+  claim any paper in papers {
+    starts_in(paper, result.first) or has_line_in(paper, result.first)
+  }
+
+  claim any paper in papers {
+    ends_in(paper, result.last) or has_line_in(paper, result.last)
+  }
 
   var first: Year = 9999, last: Year = 0
   for at, paper in papers {
     invariant if at == 0 {
       first == 9999
     } else {
-      any done in papers[..at] { starts_in(done, first) }
+      any done in papers[..at] { starts_in(done, first) or has_line_in(done, first) }
     }
 
     invariant if at == 0 {
       last == 0
     } else {
-      any done in papers[..at] { ends_in(done, last) }
+      any done in papers[..at] { ends_in(done, last) or has_line_in(done, last) }
     }
 
-    period = paper.period else panic("an undated paper keeps its matter open")
-    (first, last) = (min(first, period.first.year), max(last, period.last.year))
+    own = years_with_lines(paper)
+    (first, last) = (min(first, own.first), max(last, own.last))
+  }
+
+  Years { first, last }
+}
+
+fn years_with_lines(paper: Paper) -> Years {
+  claim is_all_within(paper, result.first, result.last)
+  claim starts_in(paper, result.first) or has_line_in(paper, result.first)
+  claim ends_in(paper, result.last) or has_line_in(paper, result.last)
+
+  period = paper.period else panic("an undated paper keeps its matter open")
+  var first = period.first.year, last = period.last.year
+  for line in paper.lines {
+    (first, last) = (min(first, line.day.year), max(last, line.day.year))
   }
 
   Years { first, last }

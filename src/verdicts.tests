@@ -44,3 +44,16 @@ test "an open matter shares only a paper that covers two years" {
   expect matter([bill]).years_for(0) is none
   expect matter(["2026-12..2027-01 bill 5.00"]).years_for(0) == Years { first: 2026, last: 2027 }
 }
+
+test "a bill's lines count toward it, in its currency" {
+  (note, standing): (Str, Standing) = each(
+    ("paid: 2026-03-09", in_2026),
+    ("paid: 2026-01-09 50\npaid: 2026-01-09 50", in_2026),
+    ("paid: 2026-03-09 99.98\ncredited: 2026-12-30 $0.02", in_2026),
+    ("paid: 2026-03-09 99.99", :open(:unpaid(1))),
+    ("paid: 2026-03-09 $50\npaid: 2026-04-09 €50", :open(:mixed_currencies)),
+  )
+
+  expect judge([paper(bill, note)]).standing == standing
+  expect judge([paper("2026-03 bill", note)]).standing == :open(:no_amount(0))
+}
