@@ -1159,3 +1159,45 @@ test "a bill of the new year is reported if a line pays it in the old" with scen
     expect files_in("home").size == 2 and files_in("old/2026").size == 2
   })
 }
+
+test "a payment or a receipt near a line is the same money" with scenarios {
+  paths: [Str] = [
+    "Gym/2026-11-01 bill 30.00.pdf",
+    "Gym/2026-12-01 bill 30.00.pdf",
+    "Gym/2026-12-09 payment 30.00.pdf",
+    "Pool/2026-11-01 bill 20.00.pdf",
+    "Pool/2026-12-01 bill 20.00.pdf",
+    "Pool/2026-12-10 receipt 20.00.pdf",
+    "Vet/2026-05-01 bill 60.00.pdf",
+    "Vet/2026-05-05 payment 60.00.pdf",
+    "Vet/2026-05-08 payment 60.00.pdf",
+  ]
+
+  with_papers(paths, () => {
+    write_file("home/Gym/2026-11-01 bill 30.00.txt", "paid: 2026-11-25\n")
+    write_file("home/Pool/2026-11-01 bill 20.00.txt", "paid: 2026-11-25\n")
+    write_file("home/Vet/2026-05-01 bill 60.00.txt", "paid: 2026-05-05\n")
+    expect run_command("plan 2026 home old") == CommandResult {
+      stdout: """
+        Finished, to the archive (7):
+          Gym/2026-11-01 bill 30.00.pdf -> 2026
+          Gym/2026-11-01 bill 30.00.txt -> 2026
+          Gym/2026-12-09 payment 30.00.pdf -> 2026
+          Pool/2026-11-01 bill 20.00.pdf -> 2026
+          Pool/2026-11-01 bill 20.00.txt -> 2026
+          Pool/2026-12-01 bill 20.00.pdf -> 2026
+          Pool/2026-12-10 receipt 20.00.pdf -> 2026
+
+        Open, carried forward (5):
+          Gym/2026-12-01 bill 30.00.pdf: 30.00 is unpaid
+          Vet/2026-05-01 bill 60.00.pdf: 60.00 is overpaid
+          Vet/2026-05-01 bill 60.00.txt: 60.00 is overpaid
+          Vet/2026-05-05 payment 60.00.pdf: 60.00 is overpaid
+          Vet/2026-05-08 payment 60.00.pdf: 60.00 is overpaid
+
+        This is only the plan for 2026. Nothing has changed.
+
+        """,
+    }
+  })
+}

@@ -1,10 +1,10 @@
 // Pairs bills with their payments, credits and refunds.
-part runs, bounces, late_receipts, late_reminders, pairing_terms, pairing_lemmas
+part runs, noted_money, bounces, late_receipts, late_reminders, pairing_terms, pairing_lemmas
 
 import time { Date }
 import ./kinds { Kind }
 import ./money { Cents }
-import ./papers { Hold, Paper, Period }
+import ./papers { Hold, Line, Paper, Period }
 import ./verdicts { Matter }
 
 // What papers must have in common to be set against each other. A reference holds across folders,

@@ -11,6 +11,7 @@ spec fn as_read(paper: Paper) -> Paper {
     ..paper,
     kind: paper.read_as else paper.kind,
     read_as: none,
+    noted_on: none,
     hold: if is_added { none } else { paper.hold },
   }
 }

@@ -39,8 +39,9 @@ pub data Paper {
   title: Text = "",
   series_title: Text = "",  // the title without the names of months
   kind: Kind = :other,
-  read_as: Kind? = none,       // what the kind was, if pairing has changed it
-  implies_bill: Bool = false,  // by its words, or as a credit that's filed among bills
+  read_as: Kind? = none,         // what the kind was, if pairing has changed it
+  noted_on: List<Text>? = none,  // the files of the bill whose line is the same money, once paired
+  implies_bill: Bool = false,    // by its words, or as a credit that's filed among bills
   tells_of_bounce: Bool = false,
   period: Period? = none,      // from its earliest date to its latest, or none if it's undated
   own_period: Period? = none,  // what the period was, if it has been widened
@@ -228,10 +229,15 @@ pub fn Paper.add_hold(edit self, hold: Hold) { @hold = @hold else hold }
 
 pub fn Paper.count_as(edit self, kind: Kind) { (@read_as, @kind) = (@read_as else @kind, kind) }
 
+pub fn Paper.count_as_noted(edit self, take bill: List<Text>) {
+  @count_as(:other)
+  @noted_on = bill
+}
+
 // The paper as it was before it was paired, which is how the next close would find it.
 pub fn Paper.unpaired(take self) -> Paper {
   hold = if @hold?.is_from_pairing == true { none } else { @hold }
-  Paper { ..self, kind: @read_as else @kind, read_as: none, hold }
+  Paper { ..self, kind: @read_as else @kind, read_as: none, noted_on: none, hold }
 }
 
 // Returns none if it's unclear.

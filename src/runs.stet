@@ -16,6 +16,7 @@ fn settle(take members: List<Paper>, bounces: Bounces) -> List<List<Paper>> {
   }
 
   count_echoes(edit members)
+  count_noted(edit members)
   is_clear = members.all(paper => {
     paper.period is not none
       and paper.hold is none | some(:kept)
@@ -41,7 +42,7 @@ fn settle(take members: List<Paper>, bounces: Bounces) -> List<List<Paper>> {
   runs: List<List<Paper>> = if not is_clear or is_one_invoice(members) {
     [members]
   } else {
-    in_runs(members)
+    in_runs_with_noted(members)
   }
 
   prove every run in runs { is_run_of(run, old members) } by {
@@ -192,18 +193,25 @@ fn hold_twins(edit members: [Paper]) {
   in_months = Set.of(members.filter_map(paper => with_month_for_day(paper)))
   var seen = Set<Likeness>()
   for edit paper in members {
-    if paper.kind is not :payment | :credit { continue }
+    if not may_be_twin(paper) { continue }
     likeness = Likeness.of(paper)
     if seen.has(likeness) or in_months.has(likeness) { paper.add_hold(:twin) }
     seen.add(likeness)
   }
 }
 
+fn may_be_twin(paper: Paper) -> Bool { kind_as_twin(paper) is :payment | :credit }
+
+// A line takes any number of receipts, but the payment that it takes may have been filed twice.
+fn kind_as_twin(paper: Paper) -> Kind {
+  if paper.read_as is some(kind) and kind is :payment | :credit { kind } else { paper.kind }
+}
+
 type Likeness { kind: Kind, period: Period?, cents: Cents? }
 
 fn Likeness.of(paper: Paper) -> Likeness {
   Likeness {
-    kind: paper.kind,
+    kind: kind_as_twin(paper),
     period: paper.own_period else paper.period,
     cents: paper.amount?.cents,
   }
