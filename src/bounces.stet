@@ -25,19 +25,28 @@ fn hold_bounced(edit members: [Paper], bounces: Bounces) {
   }
 }
 
-// A bill in the notice's own account waits for it already, as for any unclear paper.
+// A bill is held for any of its `paid:` lines.
 fn may_have_bounced(paper: Paper, bounces: Bounces) -> Bool {
-  (paper.read_as else paper.kind) is :payment | :receipt
-    and bounces.get(paper.amount?.cents) is some(notices)
+  is_paid = (paper.read_as else paper.kind) is :payment | :receipt
+  (is_paid and has_bounce(paper, paper.amount, paper.own_days(), bounces))
+    or paper.lines.any(line => {
+      line.kind is :payment
+        and has_bounce(paper, line.amount, Period { first: line.day, last: line.day }, bounces)
+    })
+}
+
+// A bill in the notice's own account waits for it already, as for any unclear paper.
+fn has_bounce(paper: Paper, amount: Amount?, days: Period?, bounces: Bounces) -> Bool {
+  bounces.get(amount?.cents) is some(notices)
     and notices.any(
-      notice => may_be_about(notice, paper) and account_of(notice) != account_of(paper)
+      notice => may_be_about(notice, amount, days) and account_of(notice) != account_of(paper)
     )
 }
 
-// Whether the news has the payment's amount, and may be of its day or the two weeks after.
-fn may_be_about(news: Paper, payment: Paper) -> Bool {
-  (some(told), some(paid)) = (news.amount, payment.amount) else return false
-  (some(told_on), some(paid_on)) = (news.own_days(), payment.own_days()) else return false
+// Whether the news has a payment's amount, and may be of its day or the two weeks after.
+fn may_be_about(news: Paper, amount: Amount?, days: Period?) -> Bool {
+  (some(told), some(paid)) = (news.amount, amount) else return false
+  (some(told_on), some(paid_on)) = (news.own_days(), days) else return false
   told.matches(paid)
     and paid_on.first <= told_on.last
     and time.days_between(paid_on.last, told_on.first) <= days_to_hear_of_a_payment

@@ -25,7 +25,7 @@ fn may_be_for_archived(paper: Paper, archived: Archived) -> Bool {
   paper.read_as == :receipt
     and paper.kind is :payment
     and archived.get((account_of(paper), paper.amount?.cents)) is some(payments)
-    and payments.any(payment => may_be_about(paper, payment))
+    and payments.any(payment => may_be_about(paper, payment.amount, payment.own_days()))
 }
 
 // The years in which a payment may be dated, if one of these papers is its receipt.

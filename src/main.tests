@@ -1201,3 +1201,37 @@ test "a payment or a receipt near a line is the same money" with scenarios {
     }
   })
 }
+
+test "a bounce holds a line, and takes no kind from its folder" with scenarios {
+  paths: [Str] = [
+    "Bank/2026-07-12 payment bounced 33.00.pdf",
+    "Bills/2026-05-01 gas bill 61.00.pdf",
+    "Bills/2026-05-05 gas payment 61.00.pdf",
+    "Bills/2026-05-09 debit returned 61.00.pdf",
+    "Insurance/2026-03-01 premium bill #P1 84.20.pdf",
+    "Insurance/2026-03-05 premium payment #P1 84.20.pdf",
+    "Insurance/2026-03-09 Direct debit returned #P1.pdf",
+    "Phone/2026-07-01 bill 33.00.pdf",
+  ]
+
+  with_papers(paths, () => {
+    write_file("home/Phone/2026-07-01 bill 33.00.txt", "paid: 2026-07-09\n")
+    expect run_command("plan 2026 home old") == CommandResult {
+      stdout: """
+        Open, carried forward (9):
+          Bank/2026-07-12 payment bounced 33.00.pdf: it's unclear whether it's a bill, a payment or neither
+          Bills/2026-05-01 gas bill 61.00.pdf: waits for Bills/2026-05-05 gas payment 61.00.pdf
+          Bills/2026-05-05 gas payment 61.00.pdf: it may have bounced
+          Bills/2026-05-09 debit returned 61.00.pdf: it's unclear whether it's a bill, a payment or neither
+          Insurance/2026-03-01 premium bill #P1 84.20.pdf: waits for Insurance/2026-03-09 Direct debit returned #P1.pdf
+          Insurance/2026-03-05 premium payment #P1 84.20.pdf: waits for Insurance/2026-03-09 Direct debit returned #P1.pdf
+          Insurance/2026-03-09 Direct debit returned #P1.pdf: it's unclear whether it's a bill, a payment or neither
+          Phone/2026-07-01 bill 33.00.pdf: it may have bounced
+          Phone/2026-07-01 bill 33.00.txt: it may have bounced
+
+        This is only the plan for 2026. Nothing has changed.
+
+        """,
+    }
+  })
+}

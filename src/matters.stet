@@ -3,7 +3,7 @@ part runs, noted_money, bounces, late_receipts, late_reminders, pairing_terms, p
 
 import time { Date }
 import ./kinds { Kind }
-import ./money { Cents }
+import ./money { Amount, Cents }
 import ./papers { Hold, Line, Paper, Period }
 import ./verdicts { Matter }
 

@@ -742,3 +742,20 @@ fn dealings(edit rng: random.Rng) -> List<Dealing> {
     on: rng.below(41),
   })
 }
+
+test "a bounce holds a paid: line as it does a payment" (lag: Lag, cents: Small) {
+  (label, amount) = (each("paid", "credited"), each("", "0.02", "0.01"))
+  rest = if amount == "0.01" { "| credited: {day(90)} 0.01" } else { "" }
+  asked = noted("Gas/{day(20)} bill 0.02 | {label}: {day(100)} {amount} {rest}")
+  later = noted("Gas/{day(50)} bill 0.02 | paid: {day(60)}")
+  notice = paper("Bank/{day(100 + lag)} debit returned 0.0{cents}")
+  may_have_bounced =
+    label == "paid" and cents == (if amount == "0.01" { 1 } else { 2 }) and 0 <= lag <= 14
+  expect remaining([asked, later, notice])
+    == if may_have_bounced { [asked, notice][..] } else { [notice][..] }
+}
+
+test "a bill stays if the payment that its line took may have bounced" {
+  expect taken([noted_bill, "2026-04-20 payment #A1 80.00", "2026-05-01 debit returned 80.00"])
+    == "---"
+}
