@@ -1,14 +1,28 @@
 // A receipt only confirms a payment that's beside it. If a close has already taken that payment,
-// the receipt would count as new money, and pay the next bill.
+// the receipt would count as new money, and pay the next bill. So would any paper for a line whose
+// bill has gone.
 part of matters
 
-// The archive's payments, by their account and amount.
-type Archived = Map<(Account?, Cents?), List<Paper>>
+// The archive's payments and lines, by their account and amount.
+type Archived {
+  payments: Map<(Account?, Cents?), List<Paper>>,
+  lines: Map<(Account?, Cents?), List<Line>>,
+}
 
-fn by_account_and_amount(payments: [Paper]) -> Archived {
-  claim lists_payments(result, payments)
+fn by_account_and_amount(filed: [Paper]) -> Archived {
+  claim lists_payments(result, filed) and lists_lines(result.lines, filed)
 
-  payments.group_by(payment => (account_of(payment), payment.amount?.cents))
+  var lines = Map<(Account?, Cents?), List<Line>>()
+  for bill in filed {
+    for line in bill.lines {
+      lines.get_or_insert((account_of(bill), line.amount.cents), []).push(line)
+    }
+  }
+
+  payments = filed
+    .filter(paper => paper.kind is not :bill)
+    .group_by(payment => (account_of(payment), payment.amount?.cents))
+  Archived { payments, lines }
 }
 
 fn hold_late_receipts(edit run: [Paper], archived: Archived) {
@@ -22,19 +36,35 @@ fn hold_late_receipts(edit run: [Paper], archived: Archived) {
 }
 
 fn may_be_for_archived(paper: Paper, archived: Archived) -> Bool {
+  if paper.kind is not :payment | :credit { return false }
+  key = (account_of(paper), paper.amount?.cents)
+  if archived.lines.get(key) is some(lines) and lines.any(line => is_near(paper, line)) {
+    return true
+  }
+
   paper.read_as == :receipt
-    and paper.kind is :payment
-    and archived.get((account_of(paper), paper.amount?.cents)) is some(payments)
+    and archived.payments.get(key) is some(payments)
     and payments.any(payment => may_be_about(paper, payment.amount, payment.own_days()))
 }
 
-// The years in which a payment may be dated, if one of these papers is its receipt.
+// Whether the line has the paper's kind and amount, and a day that's close enough.
+fn is_near(paper: Paper, line: Line) -> Bool {
+  (some(amount), some(days)) = (paper.amount, paper.own_days()) else return false
+  line_kind(paper) == line.kind
+    and amount.matches(line.amount)
+    and time.days_between(days.last, line.day) <= days_from_a_line
+    and time.days_between(line.day, days.first) <= days_from_a_line
+}
+
+// The years in which a payment or a line may be dated, if one of these papers is for it.
 pub fn years_of_payments_for(all: [Paper]) -> Set<Int> {
+  reach = max(days_to_hear_of_a_payment, days_from_a_line)
   var years = Set<Int>()
   for paper in all {
-    (:receipt, some(days)) = (paper.kind, paper.own_days()) else continue
-    earliest = days.first.plus_days(-days_to_hear_of_a_payment) else panic("years begin at 1900")
-    for year in earliest.year..=days.last.year { years.add(year) }
+    (some(_), some(days)) = (line_kind(paper), paper.own_days()) else continue
+    earliest = days.first.plus_days(-reach) else panic("years begin at 1900")
+    latest = days.last.plus_days(reach) else panic("years end at 2100")
+    for year in earliest.year..=latest.year { years.add(year) }
   }
 
   years

@@ -1235,3 +1235,79 @@ test "a bounce holds a line, and takes no kind from its folder" with scenarios {
     }
   })
 }
+
+test "a line's money is counted once, whenever its paper is filed" with scenarios {
+  set_time_limit(120s)
+  (year, (month, day)) = (each(2021, 2025), each((1, 5), (12, 25)))
+  (label, kind) = each(("paid", "payment"), ("paid", "receipt"), ("credited", "credit"))
+  paid_on = time.Date.of(year, month, day) else panic("that's a date")
+  lags = [-15, -14, 0, 14, 15]
+  with_papers([], () => {
+    for lag in lags {
+      write_file("home/Lag {lag}/{year}-01-01 bill $30.txt", "{label}: {paid_on}")
+    }
+
+    close()
+    var staying = List<Text>()
+    for lag in lags {
+      filed_on = paid_on.plus_days(lag) else panic("that's a date")
+      for name in ["Lag {lag}/{filed_on} bill 30.00", "Lag {lag}/{filed_on} {kind} 30.00"] {
+        write_file("home/{name}", "")
+        if lag.abs() <= 14 { staying.push(name) }
+      }
+    }
+
+    for _ in 0..2 {
+      close()
+      expect files_in("home") == staying.sorted()
+    }
+  })
+}
+
+test "a line on the open bill clears up a payment that may be the archive's" with scenarios {
+  with_papers(["Gym/2026-12-01 bill 30.00.pdf", "Gym/2026-12-02 payment 30.00.pdf"], () => {
+    write_file("old/2026/Gym/2026-11-01 bill 30.00{each("", " (2)")}.txt", "paid: 2026-11-25")
+    expect run_command("plan 2026 home old").stdout
+      .contains("payment 30.00.pdf: it may be for a payment in the archive\n")
+    write_file("home/Gym/2026-12-01 bill 30.00.txt", "paid: 2026-12-10")
+    close()
+    expect files_in("home") == []
+  })
+}
+
+test "a line in the archive holds no other money, and none that pays no bill" with scenarios {
+  folders = ["Credit", "Euro", "Less", "Lone", "Title"]
+  paths: [Str] = [
+    "Credit/2026-12-01 bill 30.00",
+    "Credit/2026-12-02 credit 30.00",
+    "Euro/2026-12-01 bill 30.00",
+    "Euro/2026-12-02 payment €30",
+    "Less/2026-12-01 bill 29.99",
+    "Less/2026-12-02 payment 29.99",
+    "Lone/2026-12-02 payment 30.00",
+    "Title/2026-12-01 pool bill 30.00",
+    "Title/2026-12-02 pool payment 30.00",
+  ]
+
+  with_papers(paths, () => {
+    for folder in folders {
+      write_file("old/2026/{folder}/2026-11-01 bill $30.txt", "paid: 2026-11-25")
+    }
+
+    close()
+    expect files_in("home") == []
+  })
+}
+
+test "the archive's copy of a bill that's still here holds nothing" with scenarios {
+  paths: [Str] = ["2026-12-20 payment 30.00", "2026-12-21 bill 30.00", "2026-12-28 payment 30.00"]
+
+  with_papers([], () => {
+    if each(false, true) { write_file("old/2026/2026-12-01 bill 35.00.txt", "another") }
+    write_file("home/2026-12-01 bill 35.00.txt", "paid: 2026-12-20 30\ncredited: 2027-01-02 5")
+    close()
+    for path in paths { write_file("home/{path}", "") }
+    close()
+    expect files_in("home") == ["2026-12-01 bill 35.00.txt", "2026-12-20 payment 30.00"]
+  })
+}

@@ -354,6 +354,17 @@ spec fn lists_bounces(bounces: Bounces, all: [Paper]) -> Bool {
 
 spec fn lists_payments(archived: Archived, payments: [Paper]) -> Bool {
   every payment in payments {
-    archived.get((account_of(payment), payment.amount?.cents)) is some(alike) and alike.has(payment)
+    if payment.kind != :bill {
+      archived.payments.get((account_of(payment), payment.amount?.cents)) is some(alike)
+        and alike.has(payment)
+    }
+  }
+}
+
+spec fn lists_lines(lines: Map<(Account?, Cents?), List<Line>>, bills: [Paper]) -> Bool {
+  every bill in bills {
+    every line in bill.lines {
+      lines.get((account_of(bill), line.amount.cents)) is some(alike) and alike.has(line)
+    }
   }
 }

@@ -15,7 +15,7 @@ pub data Survey {
   oddities: List<Text> = [],  // links, pipes and the like
   closed_years: List<Year> = [],
   archived: List<Paper> = [],  // those already filed for the year, and for the years beside it
-  archived_payments: List<Paper> = [],
+  archived_payments: List<Paper> = [],  // and bills whose lines tell of payments or credits
 }
 
 // Surveys the everyday folder. `archive` is none if there isn't one yet.
@@ -29,17 +29,22 @@ pub fn of(living: io.Folder, archive: read io.Folder?) -> Survey {
   survey
 }
 
-// Reads just the year folders that bear on gaps or on a receipt. If there's a time zone, file times
-// date the payments in them.
+// Reads just the year folders that bear on gaps or on money that's here. If there's a time zone,
+// file times date the payments in them.
 pub fn Survey.read_archive(edit self, archive: io.Folder, year: Year, local: zone.Zone?) {
   @closed_years = closed_years(archive)
   paid_in = matters.years_of_payments_for(@papers)
+  noted_here = @papers
+    .filter(paper => not paper.lines.is_empty())
+    .group_by(bill => "{papers.without_endings(bill.files[0])}")
+
   for closed in @closed_years {
     is_near = (closed - year).abs() <= 1
     if not is_near and not paid_in.has(closed) { continue }
     top = archive.subfolder("{closed}")
     Survey { papers: filed, entries, .. } = take of_tree(top, none)
-    var paid = Survey { papers: payments_among(filed, top), entries }
+    gone = payments_among(filed, top).filter(paper => not is_still_here(paper, noted_here))
+    var paid = Survey { papers: gone, entries }
     if local is some(here) { paid.fall_back_on_file_times(here) }
     @archived_payments.append(paid.papers)
     if is_near { @archived.append(filed) }
@@ -77,16 +82,28 @@ fn of_tree(top: io.Folder, archive: io.Stat?) -> Survey {
 fn payments_among(filed: [Paper], top: io.Folder) -> List<Paper> {
   var payments = List<Paper>()
   for paper in filed {
-    if paper.kind is :payment { payments.push(paper) }
+    if tells_of_payment(paper) { payments.push(paper) }
     if not paper.files[0].has(')') { continue }
     for stem, names in papers.by_stem(paper.files.map(path => papers.name_of(path))) {
       was = papers.unnumbered(stem) else continue
       original = read_paper(top, papers.folder_of(paper.files[0]), was, names)
-      if original.kind is :payment { payments.push(original) }
+      if tells_of_payment(original) { payments.push(original) }
     }
   }
 
   payments
+}
+
+fn tells_of_payment(paper: Paper) -> Bool { paper.kind is :payment or not paper.lines.is_empty() }
+
+// A bill of two years is in the archive and here too, where its lines take their own papers. Its
+// copy mustn't make the next close pair differently.
+fn is_still_here(filed: Paper, noted_here: Map<Text, List<Paper>>) -> Bool {
+  stem = papers.without_endings(filed.files[0])
+  [stem, papers.without_endings(papers.unnumbered(stem) else stem)].any(name => {
+    noted_here.get(name) is some(bills)
+      and bills.any(bill => bill.lines == filed.lines and bill.references == filed.references)
+  })
 }
 
 // Dates each undated paper by the time of its newest file. A note's time only counts if there's
