@@ -83,7 +83,8 @@ Pairing
 - A receipt that's too far from a line still confirms a payment of its amount, even the line's own.
 - A payment that's the same money as a line doesn't keep another of its amount from setting a bill
   apart. A credit sets none apart, and nor does money in another currency than the bill's.
-- A reminder doesn't go along with a bill that's dated more than a week after it.
+- A reminder that counts as a bill is one among the others, and either may be set apart. One that
+  doesn't won't go along with a bill that's dated more than a week after it.
 - A bill's own day is the earliest day in its name, or in its note's `date:`, that's no due date and
   no start or end of a period. A reminder that counts as a bill is paired from its own day too.
 - A payment that's dated before its bill counts only if no other bill has their reference, and it's

@@ -1311,3 +1311,210 @@ test "the archive's copy of a bill that's still here holds nothing" with scenari
     expect files_in("home") == ["2026-12-01 bill 35.00.txt", "2026-12-20 payment 30.00"]
   })
 }
+
+test "a bill's note can settle it" with scenarios {
+  paths: [Str] = [
+    "Phone/2026-10-01 bill 30.00.pdf",
+    "Phone/2026-11-01 bill 30.00.pdf",
+    "Phone/2026-12-01 bill 30.00.pdf",
+    "Roof/2026-05-01 bill #R1 900.00.pdf",
+    "Shop/2026-03-02 invoice #S1 80.00.pdf",
+    "Shop/2026-03-02 payment #S1 80.00.pdf",
+    "Shop/2026-03-20 refund #S1 30.00.pdf",
+    "Shop/2026-08-01 lamp receipt 25.00.pdf",
+    "Water/2026-12-20 bill 55.00.pdf",
+  ]
+
+  with_papers(paths, () => {
+    write_file("home/Phone/2026-10-01 bill 30.00.txt", "paid: 2026-10-15\n")
+    write_file(
+      "home/Phone/2026-12-01 bill 30.00.txt",
+      "By direct debit.\n- paid: 15 December 2026\n",
+    )
+    write_file(
+      "home/Roof/2026-05-01 bill #R1 900.00.txt",
+      "paid: 2026-03-20 300.00\npaid: 2026-06-01 500.00\n",
+    )
+    write_file("home/Shop/2026-03-02 invoice #S1 80.00.txt", "credited: 2026-03-20 30.00\n")
+    write_file("home/Shop/2026-08-01 lamp receipt 25.00.txt", "paid: by card\n")
+    write_file("home/Water/2026-12-20 bill 55.00.txt", "paid: 2027-01-04\n")
+    expect run_command("plan 2026 home old") == CommandResult {
+      stdout: """
+        Finished, to the archive (10):
+          Phone/2026-10-01 bill 30.00.pdf -> 2026
+          Phone/2026-10-01 bill 30.00.txt -> 2026
+          Phone/2026-12-01 bill 30.00.pdf -> 2026
+          Phone/2026-12-01 bill 30.00.txt -> 2026
+          Shop/2026-03-02 invoice #S1 80.00.pdf -> 2026
+          Shop/2026-03-02 invoice #S1 80.00.txt -> 2026
+          Shop/2026-03-02 payment #S1 80.00.pdf -> 2026
+          Shop/2026-03-20 refund #S1 30.00.pdf -> 2026
+          Shop/2026-08-01 lamp receipt 25.00.pdf -> 2026
+          Shop/2026-08-01 lamp receipt 25.00.txt -> 2026
+
+        Shared, in the archive and here too (2):
+          Water/2026-12-20 bill 55.00.pdf -> 2026
+          Water/2026-12-20 bill 55.00.txt -> 2026
+
+        Open, carried forward (3):
+          Phone/2026-11-01 bill 30.00.pdf: 30.00 is unpaid
+          Roof/2026-05-01 bill #R1 900.00.pdf: 100.00 is unpaid
+          Roof/2026-05-01 bill #R1 900.00.txt: 100.00 is unpaid
+
+        Gaps in monthly series (1):
+          Phone/bill: nothing before 2026-10
+
+        This is only the plan for 2026. Nothing has changed.
+
+        """,
+    }
+  })
+}
+
+test "a paid bill leaves, and its late payment pays no other" with scenarios {
+  paths: [Str] = [
+    "Gym/2026-11-01 bill 30.00.pdf",
+    "Gym/2026-12-01 bill 30.00.pdf",
+    "Power/2026-03-05 bill 87.02.pdf",
+    "Power/2026-03-20 payment 87.00.pdf",
+    "Power/2026-06-05 bill 70.55.pdf",
+    "Power/2026-06-20 payment 70.55.pdf",
+    "Power/2026-09-05 bill 66.10.pdf",
+    "Power/2026-09-20 payment 66.10.pdf",
+  ]
+
+  with_papers(paths, () => {
+    write_file("home/Gym/2026-11-01 bill 30.00.txt", "paid: 2026-11-25\n")
+    expect run_command("close 2026 home old") == CommandResult {
+      stdout: """
+        Finished, to the archive (6):
+          Gym/2026-11-01 bill 30.00.pdf -> 2026
+          Gym/2026-11-01 bill 30.00.txt -> 2026
+          Power/2026-06-05 bill 70.55.pdf -> 2026
+          Power/2026-06-20 payment 70.55.pdf -> 2026
+          Power/2026-09-05 bill 66.10.pdf -> 2026
+          Power/2026-09-20 payment 66.10.pdf -> 2026
+
+        Open, carried forward (3):
+          Gym/2026-12-01 bill 30.00.pdf: 30.00 is unpaid
+          Power/2026-03-05 bill 87.02.pdf: 0.02 is unpaid
+          Power/2026-03-20 payment 87.00.pdf: 0.02 is unpaid
+
+        2026 is closed.
+
+        """,
+    }
+
+    write_file("home/Gym/2026-12-02 payment 30.00.pdf", "scan\n")
+    write_file("home/Power/2026-03-05 bill 87.02.txt", "credited: 2026-12-30 0.02\n")
+    expect run_command("close 2026 home old") == CommandResult {
+      stdout: """
+        Finished, to the archive (3):
+          Power/2026-03-05 bill 87.02.pdf -> 2026
+          Power/2026-03-05 bill 87.02.txt -> 2026
+          Power/2026-03-20 payment 87.00.pdf -> 2026
+
+        Open, carried forward (2):
+          Gym/2026-12-01 bill 30.00.pdf: waits for Gym/2026-12-02 payment 30.00.pdf
+          Gym/2026-12-02 payment 30.00.pdf: it may be for a payment in the archive
+
+        2026 is closed.
+
+        """,
+    }
+  })
+}
+
+test "a bill with a payment of its own amount doesn't wait" with scenarios {
+  paths: [Str] = [
+    "Gas/2026-10-01 bill 50.00.pdf",
+    "Gas/2026-11-01 bill 51.00.pdf",
+    "Gas/2026-11-04 payment 50.00.pdf",
+    "Gas/2026-12-01 bill 52.00.pdf",
+    "Gas/2026-12-04 payment 51.00.pdf",
+    "Gas/2027-01-04 payment 52.00.pdf",
+    "Internet/2026-05-03 bill #88123 59.99.pdf",
+    "Internet/2026-06-03 bill #88123 59.99.pdf",
+    "Internet/2026-06-20 payment #88123 59.99.pdf",
+  ]
+
+  with_papers(paths, () => {
+    expect run_command("plan 2026 home old") == CommandResult {
+      stdout: """
+        Finished, to the archive (4):
+          Gas/2026-10-01 bill 50.00.pdf -> 2026
+          Gas/2026-11-01 bill 51.00.pdf -> 2026
+          Gas/2026-11-04 payment 50.00.pdf -> 2026
+          Gas/2026-12-04 payment 51.00.pdf -> 2026
+
+        Shared, in the archive and here too (2):
+          Gas/2026-12-01 bill 52.00.pdf -> 2026
+          Gas/2027-01-04 payment 52.00.pdf -> 2026
+
+        Open, carried forward (3):
+          Internet/2026-05-03 bill #88123 59.99.pdf: 59.99 is unpaid
+          Internet/2026-06-03 bill #88123 59.99.pdf: 59.99 is unpaid
+          Internet/2026-06-20 payment #88123 59.99.pdf: 59.99 is unpaid
+
+        Gaps in monthly series (2):
+          Gas/bill: nothing before 2026-10
+          Gas/payment: nothing before 2026-11
+
+        This is only the plan for 2026. Nothing has changed.
+
+        """,
+    }
+  })
+}
+
+test "a bill is set apart only if it's plainly paid" with scenarios {
+  paths: [Str] = [
+    "Clinic/2026-02-01 bill 55.00.pdf",
+    "Clinic/2026-03-01 bill 40.00.pdf",
+    "Clinic/2026-03-20 reminder 40.00.pdf",
+    "Clinic/2026-03-25 payment 40.00.pdf",
+    "Clinic/2026-03-26 receipt 40.00.pdf",
+    "Roof/2026-02-01 bill 100.00.pdf",
+    "Roof/2026-02-10 payment 50.00.pdf",
+    "Roof/2026-03-01 bill 50.00.pdf",
+    "Roof/2026-03-10 payment 50.00.pdf",
+    "Shop/2026-02-01 bill 51.00.pdf",
+    "Shop/2026-03-01 bill 41.00.pdf",
+    "Shop/2026-03-09 payment 41.00.pdf",
+    "Shop/2026-03-20 refund 10.00.pdf",
+    "Vet/2026-02-01 bill 52.00.pdf",
+    "Vet/2026-03-01 bill 42.00.pdf",
+    "Vet/2026-03-09 payment 42.00.pdf",
+    "Vet/2026-03-20 payment 60.00.pdf",
+  ]
+
+  with_papers(paths, () => {
+    expect run_command("plan 2026 home old") == CommandResult {
+      stdout: """
+        Finished, to the archive (4):
+          Clinic/2026-03-01 bill 40.00.pdf -> 2026
+          Clinic/2026-03-20 reminder 40.00.pdf -> 2026
+          Clinic/2026-03-25 payment 40.00.pdf -> 2026
+          Clinic/2026-03-26 receipt 40.00.pdf -> 2026
+
+        Open, carried forward (13):
+          Clinic/2026-02-01 bill 55.00.pdf: 55.00 is unpaid
+          Roof/2026-02-01 bill 100.00.pdf: 50.00 is unpaid
+          Roof/2026-02-10 payment 50.00.pdf: 50.00 is unpaid
+          Roof/2026-03-01 bill 50.00.pdf: 50.00 is unpaid
+          Roof/2026-03-10 payment 50.00.pdf: 50.00 is unpaid
+          Shop/2026-02-01 bill 51.00.pdf: 61.00 is unpaid
+          Shop/2026-03-01 bill 41.00.pdf: 61.00 is unpaid
+          Shop/2026-03-09 payment 41.00.pdf: 61.00 is unpaid
+          Shop/2026-03-20 refund 10.00.pdf: 61.00 is unpaid
+          Vet/2026-02-01 bill 52.00.pdf: 8.00 is overpaid
+          Vet/2026-03-01 bill 42.00.pdf: 8.00 is overpaid
+          Vet/2026-03-09 payment 42.00.pdf: 8.00 is overpaid
+          Vet/2026-03-20 payment 60.00.pdf: 8.00 is overpaid
+
+        This is only the plan for 2026. Nothing has changed.
+
+        """,
+    }
+  })
+}

@@ -1,5 +1,12 @@
 // Pairs bills with their payments, credits and refunds.
-part runs, noted_money, bounces, late_receipts, late_reminders, pairing_terms, pairing_lemmas
+part runs
+part noted_money
+part paid_bills
+part bounces
+part late_receipts
+part late_reminders
+part pairing_terms
+part pairing_lemmas
 
 import time { Date }
 import ./kinds { Kind }
@@ -74,7 +81,7 @@ pub fn gather(take all: List<Paper>, archived_payments: [Paper] = []) -> List<Ma
     early.push(start)
   }
 
-  matters = with_late_reminders_held(matters)
+  matters = with_late_reminders_held(with_paid_bills_apart(matters))
   open_bills = OpenBills.among(matters)
   spec (starts, singles) = (early, loose)
   unbilled = judge_early(early, policies, open_bills, bounces)
@@ -284,8 +291,8 @@ fn judge_account(
     bounced_stay_held(matter.papers, settled[at], bounces)
   }
 
-  is_start_free =
-    not has_bill(judged[0].papers) and judged[1..].all(matter => matter.standing is :finished(_))
+  is_start_free = not has_bill(judged[0].papers)
+    and with_paid_bills_apart(judged[1..]).all(matter => matter.standing is :finished(_))
   if not is_start_free { return (judged, []) }
 
   first = judged.remove(0)

@@ -149,3 +149,10 @@ test "a matter that stays for the new year is still filed, though its account is
     :open(:unpaid(5000)),
   ]
 }
+
+test "a paid bill stays if the rest would be divided anew without it" {
+  paths = ["01-01 bill 9.00", "02-01 bill 3.00", "02-09 payment 4.00", "02-10 payment 5.00"]
+  later = ["03-01 bill 2.00", "03-09 payment 3.00"]
+  all = (paths[..] + later).map(path => paper("2026-{path}"))
+  expect remaining(all) == all
+}

@@ -17,13 +17,7 @@ fn settle(take members: List<Paper>, bounces: Bounces) -> List<List<Paper>> {
 
   count_echoes(edit members)
   count_noted(edit members)
-  is_clear = members.all(paper => {
-    paper.period is not none
-      and paper.hold is none | some(:kept)
-      and not paper.is_unclear
-      and (paper.amount is not none or not verdicts.counts(paper))
-  })
-
+  are_clear = members.all(paper => is_clear(paper))
   spec unheld = members
   hold_bounced(edit members, bounces)
   proof held_in_one_account(members, unheld)
@@ -39,7 +33,7 @@ fn settle(take members: List<Paper>, bounces: Bounces) -> List<List<Paper>> {
   proof same_include(counted, old members)
   proof same_include(old members, counted)
   prove in_one_account(counted)
-  runs: List<List<Paper>> = if not is_clear or is_one_invoice(members) {
+  runs: List<List<Paper>> = if not are_clear or is_one_invoice(members) {
     [members]
   } else {
     in_runs_with_noted(members)
@@ -59,6 +53,14 @@ fn settle(take members: List<Paper>, bounces: Bounces) -> List<List<Paper>> {
   }
 
   runs
+}
+
+// Any other paper keeps its whole account open. These holds only keep the paper's own matter.
+fn is_clear(paper: Paper) -> Bool {
+  paper.period is not none
+    and paper.hold is none | some(:kept | :bounced | :twin | :no_bill | :late_receipt)
+    and not paper.is_unclear
+    and (paper.amount is not none or not verdicts.counts(paper))
 }
 
 // Puts an account that's all dated and clear in order, and divides it.
@@ -246,9 +248,12 @@ fn hold_early_reminders(edit members: [Paper]) {
 }
 
 fn is_too_early(reminder: Paper, billed: Map<Cents?, Date>) -> Bool {
-  period = reminder.period else return false
-  day = billed.get(reminder.amount?.cents) else return true
-  time.days_between(period.last, day) > days_to_issue_a_bill
+  day = billed.get(reminder.amount?.cents) else return reminder.period is not none
+  is_well_before(reminder, day)
+}
+
+fn is_well_before(reminder: Paper, billed_on: Date) -> Bool {
+  reminder.period is some(sent) and time.days_between(sent.last, billed_on) > days_to_issue_a_bill
 }
 
 // The day on which each amount was first billed. None stands for any amount.

@@ -206,7 +206,7 @@ fn obstacle(papers: [Paper]) -> Obstacle? {
   if owed > 0 { :unpaid(owed) } else if owed < 0 { :overpaid(-owed) } else { none }
 }
 
-fn balance(papers: [Paper]) -> i128 {
+pub fn balance(papers: [Paper]) -> i128 {
   claim result
     == total(papers, :bill)
       + total(papers, :refund)
@@ -220,7 +220,7 @@ fn balance(papers: [Paper]) -> i128 {
 }
 
 // An amount that names no currency is taken to be in that of the others.
-fn mixes_currencies(papers: [Paper]) -> Bool {
+pub fn mixes_currencies(papers: [Paper]) -> Bool {
   claim result == not in_one_currency(papers)
 
   named = Currency.all.filter(currency => papers.any(paper => is_in(paper, currency)))
