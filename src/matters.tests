@@ -357,7 +357,7 @@ test "no bill leaves with a payment or a credit that may be filed twice" (seed: 
     for matter in gather(copy all) {
       if not matter.leaves(2026) or not has_bill(matter.papers) { continue }
       for paid in matter.papers.filter(member => member.unpaired().kind is :payment | :credit) {
-        expect all.count(other => Paper { ..other, files: paid.files } == paid) == 1
+        expect all.count(other => Paper { ..other, files: paid.files } == paid.unpaired()) == 1
       }
     }
   }
@@ -842,4 +842,55 @@ test "paid bills in two currencies don't hold back what came before them" {
     paths[2],
     paths[3],
   ]) == "0 1 24 35"
+}
+
+// What the account owes by the ticket's words, if its papers are all bills, payments and credits.
+fn owed_in(all: [Paper]) -> Int {
+  paired = gather(copy all).flat_map(matter => matter.papers)
+  all.sum(one => {
+    cents = one.amount?.cents else 0
+    is_noted = paired.any(other => other.files == one.files and other.noted_on is not none)
+    if one.kind is :bill {
+      cents - one.lines.sum(line => line.amount.cents)
+    } else if is_noted {
+      0
+    } else {
+      -cents
+    }
+  })
+}
+
+test "what's left of an account after a close owes what the whole of it did" (seed: u32) {
+  for pile in piles.from_seed(seed) {
+    all = pile.papers().filter(one => one.title == "gas" and one.kind is :bill | :payment | :credit)
+    with_bills = gather(copy all).filter(matter => has_bill(matter.papers))
+    gone = with_bills.filter(matter => matter.leaves(2026)).flat_map(matter => matter.papers)
+    left = all.filter(one => not gone.any(other => other.files == one.files))
+    expect owed_in(left) == owed_in(all)
+  }
+}
+
+test "filing the paper for a line lets no more bills leave" (seed: u32) {
+  for pile in piles.from_seed(seed) {
+    all = pile.papers().filter(one => one.kind is not :receipt)
+    asked = all.first_where(one => not one.lines.is_empty()) else continue
+    line = asked.lines[0]
+    if all.any(one => one.kind == line.kind and one.amount == line.amount) { continue }
+    about = "{asked.title} {asked.references.map(reference => "#{reference}").join("")}"
+    kind = if line.kind is :payment { each("payment", "receipt") } else { "credit" }
+    filed = paper("{line.day} {about} {kind} {money.text(line.amount.cents)}")
+    left = remaining(all + [filed])
+    expect remaining(all).all(one => one.kind is not :bill or left.has(one))
+  }
+}
+
+test "which of a day's bills is the last doesn't depend on how they're listed" {
+  all = [
+    "2026-06-20 bill #A 3.00",
+    "2026-06-20 bill #A 1.00 | keep: yes",
+    "2026-06-21 payment #A 3.00",
+    "2026-06-21 payment #A 1.00",
+    "2026-07-01 letter #A",
+  ].map(path => noted(path))
+  expect names(remaining(all.reversed())) == names(remaining(all))
 }

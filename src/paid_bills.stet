@@ -23,10 +23,10 @@ fn may_be_divided(run: [Paper]) -> Bool {
 fn divide(run: [Paper]) -> List<List<Paper>> {
   ledger = Ledger.of(run)
   var parts = List<List<Paper>>(), positions = Map<List<Text>, Size>(), has_rest = false
-  for paper in run {
-    if paper.kind is not :bill { continue }
-    if ledger.is_paid(paper) {
-      positions[paper.files] = parts.size
+  bills = run.filter(paper => paper.kind is :bill)
+  for bill in bills.sorted_by(bill => (place_in_time(bill), bill.files)) {
+    if ledger.is_paid(bill) {
+      positions[bill.files] = parts.size
       parts.push([])
     } else {
       has_rest = true

@@ -8,6 +8,8 @@ import ./samples { paper }
 pub table Sort | kind: Kind {
   bill         | :bill
   paid         | :bill  // with a payment of its amount
+  noted        | :bill  // with a line for all of it
+  part_noted   | :bill  // with a line for a cent, which may be a credit
   payment      | :payment
   receipt      | :receipt
   reminder     | :reminder
@@ -37,7 +39,7 @@ pub table Quirk | note: Str {
 }
 
 pub type Small = Int where 1 <= it <= 3
-pub data Item { sort: Sort, when: When, cents: Small }
+pub data Item { sort: Sort, when: When, cents: Small, noted_on: When = :march }
 pub type Items = List<Item> where it.size <= 9
 pub type Quirks = List<(Size, Quirk)> where it.size <= 2
 pub data Pile { items: Items, quirks: Quirks, has_reference: Bool }
@@ -59,12 +61,21 @@ pub fn Pile.papers(self) -> List<Paper> {
     if item.sort is :paid { kinds.push(:payment) }
     for kind in kinds {
       name = "{date} {about} {amount}"
-      found = paper(name, "kind: {kind.name}\n{quirk?.note else ""}")
+      found = paper(name, "kind: {kind.name}\n{item.line()}\n{quirk?.note else ""}")
       all.push(Paper { ..found, files: ["{name} {kind.name} ({at})"] })
     }
   }
 
   all
+}
+
+fn Item.line(self) -> Text {
+  day = if @noted_on is :in_march { "2026-03-20" } else { @noted_on.text }
+  match @sort {
+    :noted => "paid: {day}"
+    :part_noted => "{if @noted_on is :a_week_on { "credited" } else { "paid" }}: {day} 0.01"
+    else => ""
+  }
 }
 
 pub fn names(all: [Paper]) -> List<Text> { all.flat_map(member => member.files).sorted() }
@@ -80,6 +91,7 @@ pub fn from_seed(seed: Int) -> List<Pile> {
       sort: pick(edit rng, sorts),
       when: pick(edit rng, When.all),
       cents: pick(edit rng, amounts),
+      noted_on: pick(edit rng, When.all),
     }),
     quirks: List.filled_by(rng.below(3), _ => (Size(rng.below(9)), pick(edit rng, quirks))),
     has_reference: rng.below(2) == 0,

@@ -43,7 +43,11 @@ test "nor does it once the archive has more payments" (seed: u32) {
       .filter(matter => not matter.leaves(2026))
       .flat_map(matter => matter.papers.map(one => one.unpaired()))
     for matter in plan.filter(matter => matter.standing is not :open(_)) {
-      archive.extend(matter.papers.filter(one => one.unpaired().kind is :payment))
+      filed = matter.papers.map(one => one.unpaired())
+      archive.extend(filed.filter(one => one.kind is :payment))
+      if matter.leaves(2026) {
+        archive.extend(filed.filter(one => not one.lines.is_empty()))
+      }
     }
 
     expect taken_by(2026, gather(left, 2026, archive)) == []
@@ -55,6 +59,7 @@ test "nor does it after any four steps in an account" {
   set_time_limit(120s)
   steps: [(Sort, Small)] = [
     (:paid, 1),
+    (:noted, 1),
     (:bill, 1),
     (:bill, 2),
     (:payment, 1),
