@@ -4,18 +4,18 @@
 part of matters
 
 // The archive's payments and lines, by their account and amount.
-type Archived {
-  payments: Map<(Account?, Cents?), List<Paper>>,
-  lines: Map<(Account?, Cents?), List<Line>>,
-}
+type Archived { payments: Map<(Account?, Cents?), List<Paper>>, lines: ArchivedLines }
+
+// There's at most one of a kind for each day and currency, however many bills there are.
+type ArchivedLines = Map<(Account?, Cents?), Set<Line>>
 
 fn by_account_and_amount(filed: [Paper]) -> Archived {
   claim lists_payments(result, filed) and lists_lines(result.lines, filed)
 
-  var lines = Map<(Account?, Cents?), List<Line>>()
+  var lines: ArchivedLines = Map()
   for bill in filed {
     for line in bill.lines {
-      lines.get_or_insert((account_of(bill), line.amount.cents), []).push(line)
+      lines.get_or_insert((account_of(bill), line.amount.cents), Set()).add(line)
     }
   }
 

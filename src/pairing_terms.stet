@@ -361,7 +361,7 @@ spec fn lists_payments(archived: Archived, payments: [Paper]) -> Bool {
   }
 }
 
-spec fn lists_lines(lines: Map<(Account?, Cents?), List<Line>>, bills: [Paper]) -> Bool {
+spec fn lists_lines(lines: ArchivedLines, bills: [Paper]) -> Bool {
   every bill in bills {
     every line in bill.lines {
       lines.get((account_of(bill), line.amount.cents)) is some(alike) and alike.has(line)

@@ -13,9 +13,9 @@ rng = random.Random(1)
 contents, stays, archived = {}, set(), set()
 
 
-def add(path, years, is_finished=True):
+def add(path, years, is_finished=True, text=None):
     """Writes a paper whose matter spans these years."""
-    contents[path] = path.encode() * rng.randrange(1, 40)
+    contents[path] = text.encode() if text else path.encode() * rng.randrange(1, 40)
     os.makedirs(os.path.dirname(f"home/{path}"), exist_ok=True)
     with open(f"home/{path}", "wb") as file:
         file.write(contents[path])
@@ -46,6 +46,17 @@ def add_bill(number):
         add(path, [billed, paid], is_finished=error == 0)
 
 
+def add_overlapping_bills(count):
+    """One account, whose first bill is never paid. Each of the others has a line, a payment or both."""
+    add("Rent/2025-01-01 bill 0.01.pdf", [2025], is_finished=False)
+    for number in range(count):
+        amount, day = money(1000 + number), f"{rng.randrange(1, 13):02}-{rng.randrange(1, 20):02}"
+        bill, way = f"Rent/2025-{day} bill {amount}.txt", rng.choice(["line", "payment", "both"])
+        add(bill, [2025], text=None if way == "payment" else f"paid: 2025-12-20 {amount}")
+        if way != "line":
+            add(f"Rent/2025-12-{rng.randrange(20, 32)} payment {amount}.pdf", [2025])
+
+
 def files_in(top):
     return {
         os.path.relpath(os.path.join(folder, name), top)
@@ -64,6 +75,7 @@ def kill_when(is_time):
 
 for number in range(5000):
     add_bill(number)
+add_overlapping_bills(2000)
 for number in range(500):
     start = rng.choice([2024, 2025])
     add(f"Insurance/policy {number} {start}-07-01..{start + 1}-06-30.pdf", [start, start + 1])
