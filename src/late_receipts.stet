@@ -47,15 +47,6 @@ fn may_be_for_archived(paper: Paper, archived: Archived) -> Bool {
     and payments.any(payment => may_be_about(paper, payment.amount, payment.own_days()))
 }
 
-// Whether the line has the paper's kind and amount, and a day that's close enough.
-fn is_near(paper: Paper, line: Line) -> Bool {
-  (some(amount), some(days)) = (paper.amount, paper.own_days()) else return false
-  line_kind(paper) == line.kind
-    and amount.matches(line.amount)
-    and time.days_between(days.last, line.day) <= days_from_a_line
-    and time.days_between(line.day, days.first) <= days_from_a_line
-}
-
 // The years in which a payment or a line may be dated, if one of these papers is for it.
 pub fn years_of_payments_for(all: [Paper]) -> Set<Int> {
   reach = max(days_to_hear_of_a_payment, days_from_a_line)

@@ -13,7 +13,7 @@ fn with_late_reminders_held(take matters: List<Matter>) -> List<Matter> {
   claim every found: Paper { times_in(result, found) == times_in(old matters, found) }
   claim every all: List<Paper> {
     (if are_well_paired(old matters, all) { are_well_paired(result, all) })
-      and (if are_well_placed(old matters, all) { are_well_placed(result, all) })
+      and (if are_fairly_placed(old matters, all) { are_fairly_placed(result, all) })
   }
 
   claim reminders_repeat_bills(result)

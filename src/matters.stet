@@ -6,7 +6,7 @@ part bounces
 part late_receipts
 part late_reminders
 part pairing_terms
-part pairing_lemmas
+part pairing_lemmas, noted_money_lemmas, paid_bills_lemmas
 
 import time { Date }
 import ./kinds { Kind }
@@ -19,22 +19,24 @@ import ./verdicts { Matter }
 pub type Account = reference(Text) | title(place: Text, title: Text)
 
 pub fn gather(take all: List<Paper>, archived_payments: [Paper] = []) -> List<Matter> {
-  require all.all(paper => paper.read_as is none)
-  require archived_payments.all(paper => paper.read_as is none)
+  require all.all(paper => paper.read_as is none and paper.noted_on is none)
+  require archived_payments.all(paper => paper.read_as is none and paper.noted_on is none)
 
   // Each paper is in exactly one matter, with its dates, its amount and all else as they were read.
   claim every found: Paper { times_in(result, found) == times(old all, found) }
 
-  // No matter mixes accounts, and every bill, payment, credit and refund counts as what it is.
+  // No matter mixes accounts, and every bill, payment, credit and refund counts as what it is,
+  // unless a line tells of it.
   claim are_well_paired(result, old all)
 
-  // No paper is taken away from the bill that it follows, and none that's unclear from any bill.
-  claim are_well_placed(result, old all)
+  // No paper is taken away from the bill that it follows, but for a line or to set a bill apart,
+  // and none that's unclear from any bill.
+  claim are_fairly_placed(result, old all)
 
   // No reminder leaves unpaid, unless a bill asks for its amount.
   claim reminders_repeat_bills(result)
 
-  // No money leaves if it may have bounced, and no receipt pays with money that's in the archive.
+  // No money leaves if it may have bounced, and nothing pays with money that's in the archive.
   claim doubts_are_held(result, old all, archived_payments)
 
   policies = Set.of(all.filter(paper => paper.kind is :policy).flat_map(paper => paper.references))
@@ -56,6 +58,7 @@ pub fn gather(take all: List<Paper>, archived_payments: [Paper] = []) -> List<Ma
     invariant are_well_placed(matters, old all) and precede_bills(loose, old all)
     invariant every run in early { precede_bills(run, old all) }
 
+    invariant every matter in matters { includes_all(old all, matter.papers) }
     invariant reminders_repeat_bills(matters)
     invariant all_doubts_held(matters, bounces, archived)
 
@@ -81,7 +84,13 @@ pub fn gather(take all: List<Paper>, archived_payments: [Paper] = []) -> List<Ma
     early.push(start)
   }
 
-  matters = with_late_reminders_held(with_paid_bills_apart(matters))
+  spec together = matters
+  matters = with_paid_bills_apart(matters)
+  proof parts_are_fair(matters, together, old all)
+  proof parts_keep_holds(matters, together, bounces, archived)
+  spec divided = matters
+  matters = with_late_reminders_held(matters)
+  proof held_keep_doubts(matters, divided, bounces, archived)
   open_bills = OpenBills.among(matters)
   spec (starts, singles) = (early, loose)
   unbilled = judge_early(early, policies, open_bills, bounces)
@@ -331,7 +340,7 @@ pub fn held_back(matter: Matter, at: Size, hold: Hold) -> Matter {
   claim only_held(result.papers, matter.papers) and result.standing is :open(_)
   claim every found: Paper { times(result.papers, found) == times(matter.papers, found) }
   claim every all: List<Paper> {
-    if is_well_placed(matter.papers, all) { is_well_placed(result.papers, all) }
+    if is_fairly_placed(matter.papers, all) { is_fairly_placed(result.papers, all) }
   }
 
   claim every all: List<Paper> {
@@ -340,6 +349,7 @@ pub fn held_back(matter: Matter, at: Size, hold: Hold) -> Matter {
 
   var papers = copy matter.papers
   papers[at].add_hold(hold)
+  proof held_stay_placed(papers, matter.papers)
   verdicts.judge(papers)
 }
 

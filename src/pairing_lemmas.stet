@@ -16,6 +16,7 @@ proof fn slice_is_run(members: [Paper], from: Int, to: Int) {
   require are_in_order(members),
     in_one_account(members),
     every paper in members { is_ranked(paper) }
+  require none_are_noted(members)
   require from == 0 or members[from].kind == :bill
   require to == members.size or members[to].kind == :bill
   claim is_run_of(members[from..to], members)
@@ -190,8 +191,23 @@ proof fn indexes_miss_nothing(
 ) {
   require all_doubts_held(matters, bounces, archived), are_well_paired(matters, all)
   require lists_bounces(bounces, all), lists_payments(archived, payments)
+  require lists_lines(archived.lines, payments)
   require are_unpaired(all), are_unpaired(payments)
   claim doubts_are_held(matters, all, payments)
+
+  prove every matter in matters {
+    every paper in matter.papers { account_of(paper) == account(paper) }
+  }
+
+  prove every matter in matters {
+    every paper in matter.papers {
+      every notice in all {
+        if is_bounce_of(notice, paper) { may_have_bounced(paper, bounces) }
+      }
+    }
+  } by {
+    bounce_is_found(notice, paper, bounces, all)
+  }
 }
 
 proof fn bounced_stay_held(papers: [Paper], before: [Paper], bounces: Bounces) {
@@ -215,4 +231,51 @@ proof fn held_stay_paired(papers: [Paper], before: [Paper], all: [Paper]) {
   }
 
   claim is_well_paired(papers, all)
+}
+
+proof fn held_stay_placed(papers: [Paper], before: [Paper]) {
+  require only_held(papers, before)
+  claim every all: List<Paper> {
+    if is_fairly_placed(before, all) { is_fairly_placed(papers, all) }
+  }
+
+  prove has_counted_bill(papers) == has_counted_bill(before)
+  prove if is_paid_alone(before) { is_paid_alone(papers) }
+  prove every other: Paper {
+    (if includes(before, other) { includes(papers, other) })
+      and (if precedes(other, before) { precedes(other, papers) })
+      and (if is_next_bill(other, before) { is_next_bill(other, papers) })
+  }
+}
+
+proof fn held_keep_doubts(
+  matters: [Matter],
+  before: [Matter],
+  bounces: Bounces,
+  archived: Archived,
+) {
+  require matters.size == before.size, all_doubts_held(before, bounces, archived)
+  require every at, matter in matters { only_held(matter.papers, before[at].papers) }
+  claim all_doubts_held(matters, bounces, archived)
+}
+
+proof fn bounce_is_found(notice: Paper, paper: Paper, bounces: Bounces, all: [Paper]) {
+  require lists_bounces(bounces, all), all.has(notice), notice.read_as is none
+  require account_of(paper) == account(paper)
+  claim if is_bounce_of(notice, paper) { may_have_bounced(paper, bounces) }
+
+  prove every line in paper.lines {
+    if is_bounce_of(notice, paper) and is_soon_after_line(notice, line) {
+      has_bounce(paper, line.amount, Period { first: line.day, last: line.day }, bounces)
+    }
+  }
+}
+
+proof fn some_in_one_account(some_of: [Paper], papers: [Paper]) {
+  require in_one_account(papers)
+  require every paper in some_of {
+    any other in papers { is_only_held(paper, other) }
+  }
+
+  claim in_one_account(some_of)
 }

@@ -52,7 +52,7 @@ spec fn includes_all(papers: [Paper], some_of: [Paper]) -> Bool {
 }
 
 spec fn are_unpaired(papers: [Paper]) -> Bool {
-  every paper in papers { paper.read_as is none }
+  every paper in papers { paper.read_as is none and paper.noted_on is none }
 }
 
 // Papers of money are of one account if they have the same reference, or else folder and title.
@@ -82,9 +82,36 @@ spec fn confirms(receipt: Paper, paper: Paper) -> Bool {
     and (receipt.amount is none or receipt.amount?.cents == paper.amount?.cents)
 }
 
-// Only a reminder or a receipt counts as another kind. A receipt is passed over only if there's a
-// payment for it to confirm, and never counts beside one.
+spec fn is_same_amount(a: Amount?, b: Amount?) -> Bool {
+  a is some(one)
+    and b is some(other)
+    and one.cents == other.cents
+    and (if one.currency is some(x) and other.currency is some(y) { x == y })
+}
+
+// The paper has the line's kind and amount, and may be dated within 14 days of it.
+spec fn is_same_money(paper: Paper, line: Line) -> Bool {
+  ((line.kind == :payment and as_read(paper).kind is :payment | :receipt)
+      or (line.kind == :credit and as_read(paper).kind == :credit))
+    and is_same_amount(paper.amount, line.amount)
+    and may_be_dated(paper) is some((from, to))
+    and time.days_between(to, line.day) <= 14
+    and time.days_between(line.day, from) <= 14
+}
+
+spec fn tells_of(bill: Paper, paper: Paper) -> Bool {
+  account(bill) == account(paper) and any line in bill.lines { is_same_money(paper, line) }
+}
+
+spec fn has_line_for(papers: [Paper], paper: Paper) -> Bool {
+  any bill in papers { tells_of(as_read(bill), as_read(paper)) }
+}
+
+// Money is passed over if there's a line for it. Otherwise only a reminder or a receipt counts as
+// another kind. A receipt is passed over only if there's a payment for it to confirm, and never
+// counts beside one.
 spec fn counts_fairly(paper: Paper, beside: [Paper], all: [Paper]) -> Bool {
+  if paper.noted_on is not none { return paper.kind == :other and has_line_for(all, paper) }
   match (paper.read_as, paper.kind) {
     (none, kind) => kind != :reminder
     (some(:reminder), :bill | :other) => true
@@ -100,7 +127,7 @@ spec fn are_counted(papers: [Paper], all: [Paper]) -> Bool {
 
 spec fn have_no_bill(papers: [Paper]) -> Bool {
   every paper in papers {
-    paper.read_as is none and paper.kind is not :bill | :reminder
+    paper.read_as is none and paper.noted_on is none and paper.kind is not :bill | :reminder
   }
 }
 
@@ -143,9 +170,12 @@ spec fn precedes(paper: Paper, papers: [Paper]) -> Bool {
   }
 }
 
+// What a line has taken may be of any date.
 spec fn is_next_bill(bill: Paper, papers: [Paper]) -> Bool {
   asks_for_money(bill) and every paper in papers {
-    day_of(paper) < day_of(bill) or (day_of(paper) == day_of(bill) and asks_for_money(paper))
+    paper.noted_on is not none
+      or day_of(paper) < day_of(bill)
+      or (day_of(paper) == day_of(bill) and asks_for_money(paper))
   }
 }
 
@@ -156,10 +186,13 @@ spec fn follows_next_bill(paper: Paper, papers: [Paper], all: [Paper]) -> Bool {
 }
 
 // A paper of the same account is only left out of these if it's dated and clear, and is itself a
-// bill, or comes before their bills, or comes after the next one.
+// bill, or comes before their bills, or comes after the next one, or has a line.
 spec fn may_leave_out(papers: [Paper], other: Paper, all: [Paper]) -> Bool {
   is_dated_and_clear(other)
-    and (asks_for_money(other) or precedes(other, papers) or follows_next_bill(other, papers, all))
+    and (asks_for_money(other)
+      or precedes(other, papers)
+      or follows_next_bill(other, papers, all)
+      or has_line_for(all, other))
 }
 
 spec fn lacks_nothing(papers: [Paper], all: [Paper]) -> Bool {
@@ -186,12 +219,79 @@ spec fn is_well_placed(papers: [Paper], all: [Paper]) -> Bool {
   if has_counted_bill(papers) { lacks_nothing(papers, all) } else { precede_bills(papers, all) }
 }
 
-pub spec fn are_well_placed(matters: [Matter], all: [Paper]) -> Bool {
+spec fn are_well_placed(matters: [Matter], all: [Paper]) -> Bool {
   every matter in matters { is_well_placed(matter.papers, all) }
 }
 
+spec fn left_to_pay(bill: Paper) -> Int {
+  (bill.amount?.cents else 0) - bill.lines.sum(line => line.amount.cents)
+}
+
+spec fn pays_rest_of(payment: Paper, bill: Paper) -> Bool {
+  payment.amount is some(amount)
+    and amount.cents == left_to_pay(bill)
+    and billed_on(bill) is some(issued)
+    and (payment.own_period else payment.period) is some(paid)
+    and issued <= paid.last
+}
+
+spec fn is_paid_in(papers: [Paper], bill: Paper) -> Bool {
+  (bill.lines.size > 0 and left_to_pay(bill) == 0)
+    or any payment in papers { payment.kind == :payment and pays_rest_of(payment, bill) }
+}
+
+// There's one bill, and it's settled by its lines or by one payment.
+spec fn is_paid_alone(papers: [Paper]) -> Bool {
+  any bill in papers {
+    bill.kind == :bill and is_paid_in(papers, bill) and every other in papers {
+      if other.kind == :bill { other.files == bill.files }
+    }
+  }
+}
+
+spec fn may_go_along(paper: Paper, all: [Paper]) -> Bool {
+  as_read(paper).kind is :payment | :receipt and any other in all {
+    (asks_for_money(other) and account(other) == account(paper) and pays_rest_of(paper, other))
+      or (as_read(paper).kind == :receipt and confirms(paper, other))
+  }
+}
+
+// Setting bills apart takes no refund and nothing unclear from a bill. From one that isn't paid by
+// itself, it takes only a payment of just what some bill has left to pay, or a payment's receipt.
+spec fn may_part_with(papers: [Paper], other: Paper, all: [Paper]) -> Bool {
+  is_dated_and_clear(other)
+    and as_read(other).kind != :refund
+    and (is_paid_alone(papers) or may_go_along(other, all))
+}
+
+spec fn is_fair_part(papers: [Paper], all: [Paper]) -> Bool {
+  has_counted_bill(papers) and every other in all {
+    if account(other) == account(papers[0]) {
+      includes(papers, other)
+        or may_leave_out(papers, other, all)
+        or may_part_with(papers, other, all)
+    }
+  }
+}
+
+spec fn is_fairly_placed(papers: [Paper], all: [Paper]) -> Bool {
+  is_well_placed(papers, all) or is_fair_part(papers, all)
+}
+
+pub spec fn are_fairly_placed(matters: [Matter], all: [Paper]) -> Bool {
+  every matter in matters { is_fairly_placed(matter.papers, all) }
+}
+
+spec fn owed_in(papers: [Paper]) -> Int { papers.sum(paper => verdicts.owing(paper)) }
+
+spec fn none_are_noted(papers: [Paper]) -> Bool {
+  every paper in papers { paper.noted_on is none }
+}
+
 spec fn is_run_of(run: [Paper], members: [Paper]) -> Bool {
-  lacks_nothing(run, members) and is_well_placed(run, members)
+  lacks_nothing(run, members)
+    and is_well_placed(run, members)
+    and (has_counted_bill(run) or none_are_noted(run))
 }
 
 spec fn is_fair_run(run: [Paper], members: [Paper]) -> Bool {
@@ -285,30 +385,38 @@ spec fn may_be_dated(paper: Paper) -> (Date, Date)? {
 
 // The payment has the amount of the news, and may be dated that day or up to 14 days before.
 spec fn is_soon_after(news: Paper, payment: Paper) -> Bool {
-  news.amount is some(told)
-    and payment.amount is some(paid)
-    and told.cents == paid.cents
-    and (if told.currency is some(x) and paid.currency is some(y) { x == y })
+  is_same_amount(news.amount, payment.amount)
     and may_be_dated(news) is some((told_from, told_to))
     and may_be_dated(payment) is some((paid_from, paid_to))
     and paid_from <= told_to
     and time.days_between(paid_to, told_from) <= 14
 }
 
+spec fn is_soon_after_line(news: Paper, line: Line) -> Bool {
+  line.kind == :payment
+    and is_same_amount(news.amount, line.amount)
+    and may_be_dated(news) is some((told_from, told_to))
+    and line.day <= told_to
+    and time.days_between(line.day, told_from) <= 14
+}
+
 spec fn is_bounce_of(notice: Paper, paper: Paper) -> Bool {
   notice.is_unclear
     and notice.tells_of_bounce
     and notice.references.size == 0
-    and as_read(paper).kind is :payment | :receipt
     and account(notice) != account(paper)
-    and is_soon_after(notice, paper)
+    and ((as_read(paper).kind is :payment | :receipt and is_soon_after(notice, paper))
+      or any line in paper.lines { is_soon_after_line(notice, line) })
 }
 
-spec fn counts_again(receipt: Paper, payment: Paper) -> Bool {
-  receipt.read_as == :receipt
-    and receipt.kind == :payment
-    and account(payment) == account(receipt)
-    and is_soon_after(receipt, payment)
+// What's filed in the archive is a payment, or a bill with lines.
+spec fn counts_again(paper: Paper, filed: Paper) -> Bool {
+  (paper.kind is :payment | :credit and tells_of(filed, paper))
+    or (paper.read_as == :receipt
+      and paper.kind == :payment
+      and filed.kind != :bill
+      and account(filed) == account(paper)
+      and is_soon_after(paper, filed))
 }
 
 // Money is held if it may have bounced, or if it pays a bill and may have been counted before.
@@ -366,5 +474,11 @@ spec fn lists_lines(lines: ArchivedLines, bills: [Paper]) -> Bool {
     every line in bill.lines {
       lines.get((account_of(bill), line.amount.cents)) is some(alike) and alike.has(line)
     }
+  }
+}
+
+spec fn has_taken(bill: List<Text>, line: Line, papers: [Paper]) -> Bool {
+  any paper in papers {
+    paper.noted_on == bill and paper.read_as != :receipt and is_same_money(paper, line)
   }
 }

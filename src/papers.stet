@@ -161,6 +161,10 @@ pub fn describe(folder: Str, stem: Str, names: [Text], note: Note) -> Paper {
 
 // A line with no amount is for the whole bill. A bill that has none can't be settled anyway.
 fn Paper.add_lines(edit self, told: [Told]) {
+  claim if @amount is some(billed) and @lines.sum(line => line.amount.cents) > billed.cents {
+    @is_unclear and @hold is not none
+  }
+
   whole = @amount else return
   @lines = told.map(one => Line { kind: one.kind, day: one.day, amount: one.amount else whole })
 

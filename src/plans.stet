@@ -1,7 +1,7 @@
 // What closing a year will do: which year folders get each paper, and which matters leave.
 import time { Year }
 import ./matters {
-  are_well_paired, are_well_placed, doubts_are_held, reminders_repeat_bills, times, times_in,
+  are_well_paired, are_fairly_placed, doubts_are_held, reminders_repeat_bills, times, times_in,
 }
 import ./papers { Paper }
 import ./remainders
@@ -27,7 +27,8 @@ pub fn Plan.new(
 ) -> Plan {
   claim result.year == year
   claim every found: Paper { times_in(result.matters, found) == times(old papers, found) }
-  claim are_well_paired(result.matters, old papers) and are_well_placed(result.matters, old papers)
+  claim are_well_paired(result.matters, old papers)
+    and are_fairly_placed(result.matters, old papers)
   claim reminders_repeat_bills(result.matters)
   claim doubts_are_held(result.matters, old papers, archived_payments)
   claim every other: Year {

@@ -4,7 +4,7 @@
 import time { Year }
 import ./matters {
   Account, account_of, held_matters_repeat_bills, reminders_repeat_bills, are_well_paired,
-  are_well_placed, doubts_are_held, times, times_in,
+  are_fairly_placed, doubts_are_held, times, times_in,
 }
 import ./papers { Paper }
 import ./verdicts { Matter }
@@ -12,7 +12,7 @@ import ./verdicts { Matter }
 // Pairs the papers for a close of this year.
 pub fn gather(take all: List<Paper>, year: Year, archived_payments: [Paper] = []) -> List<Matter> {
   claim every found: Paper { times_in(result, found) == times(old all, found) }
-  claim are_well_paired(result, old all) and are_well_placed(result, old all)
+  claim are_well_paired(result, old all) and are_fairly_placed(result, old all)
   claim reminders_repeat_bills(result)
   claim doubts_are_held(result, old all, archived_payments)
 

@@ -16,7 +16,9 @@ fn settle(take members: List<Paper>, bounces: Bounces) -> List<List<Paper>> {
   }
 
   count_echoes(edit members)
+  spec echoed = members
   count_noted(edit members)
+  proof noted_are_counted(members, echoed, old members)
   are_clear = members.all(paper => is_clear(paper))
   spec unheld = members
   hold_bounced(edit members, bounces)
@@ -33,6 +35,9 @@ fn settle(take members: List<Paper>, bounces: Bounces) -> List<List<Paper>> {
   proof same_include(counted, old members)
   proof same_include(old members, counted)
   prove in_one_account(counted)
+  proof lines_among_more(old members, counted)
+  prove has_counted_bill(counted) or none_are_noted(counted)
+  prove is_run_of(counted, counted)
   runs: List<List<Paper>> = if not are_clear or is_one_invoice(members) {
     [members]
   } else {
@@ -42,6 +47,8 @@ fn settle(take members: List<Paper>, bounces: Bounces) -> List<List<Paper>> {
   prove every run in runs { is_run_of(run, old members) } by {
     run_of_same(run, counted, old members)
   }
+
+  prove every run in runs { in_one_account(run) } by { some_in_one_account(run, counted) }
 
   // This step keeps the proof quick.
   prove every run in runs { is_well_paired(run, old members) } by {
@@ -68,7 +75,7 @@ fn in_runs(take members: List<Paper>) -> List<List<Paper>> {
   proved require members.size > 0
     and in_one_account(members)
     and every paper in members { is_ranked(paper) }
-  proved require repeat_bills(members)
+  proved require repeat_bills(members) and none_are_noted(members)
   claim runs_repeat_bills(result)
   claim every run in result { is_run_of(run, old members) }
   claim every found: Paper { times_among(result, found) == times(old members, found) }
@@ -78,7 +85,8 @@ fn in_runs(take members: List<Paper>) -> List<List<Paper>> {
     }
   }
 
-  members.sort_by(paper => (place_in_time(paper), paper.kind is not :bill, turn_in_day(paper)))
+  members.sort_by(paper => turn_in_day(paper))
+  members.sort_by(paper => (place_in_time(paper), paper.kind is not :bill))
   prove are_in_order(members)
   prove every paper in members { (old members).has(paper) }
   prove repeat_bills(members)
@@ -109,7 +117,7 @@ fn turn_in_day(paper: Paper) -> List<Text> {
 fn count_echoes(edit members: [Paper]) {
   proved require are_unpaired(members) and in_one_account(members)
   claim are_same(members, old members) and are_counted(members, old members)
-  claim in_one_account(members)
+  claim in_one_account(members) and none_are_noted(members)
 
   members.sort_by(paper => turn_to_count(paper))
   count_reminders(edit members)
@@ -319,7 +327,7 @@ fn hold_before_first_bill(edit members: [Paper]) {
 // an extra payment never pays for a later bill, since it may be for one that wasn't filed.
 fn split_at_bills(take members: List<Paper>) -> List<List<Paper>> {
   proved require members.size > 0 and in_one_account(members) and are_in_order(members)
-  proved require every paper in members { is_ranked(paper) }
+  proved require none_are_noted(members) and every paper in members { is_ranked(paper) }
   claim every paper in old members {
     any run in result { run.has(paper) }
   }

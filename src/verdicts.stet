@@ -74,6 +74,17 @@ spec fn total_of_lines(papers: [Paper]) -> Int {
   })
 }
 
+// What the paper adds to the amount that's owed.
+pub spec fn owing(paper: Paper) -> Int {
+  amount = paper.amount else return 0
+  match paper.kind {
+    :bill => amount.cents - paper.lines.sum(line => line.amount.cents)
+    :refund => amount.cents
+    :payment | :credit => -amount.cents
+    else => 0
+  }
+}
+
 spec fn is_counted(paper: Paper) -> Bool { paper.kind is :bill | :payment | :credit | :refund }
 
 // If there's a bill, then every amount is known, and they match to the cent in one currency.
@@ -177,6 +188,8 @@ pub fn Matter.years_for(self, at: Size) -> Years? {
 
 // What the paper adds to the amount that the household owes.
 pub fn owed_by(paper: Paper) -> i128 {
+  claim result == owing(paper)
+
   amount = paper.amount else return 0
   match paper.kind {
     :bill => amount.cents - paper.noted_cents()
@@ -213,6 +226,7 @@ pub fn balance(papers: [Paper]) -> i128 {
       - total(papers, :payment)
       - total(papers, :credit)
       - total_of_lines(papers)
+  claim result == papers.sum(paper => owing(paper))
 
   var owed: i128 = 0
   for paper in papers { owed += owed_by(paper) }
@@ -224,10 +238,16 @@ pub fn mixes_currencies(papers: [Paper]) -> Bool {
   claim result == not in_one_currency(papers)
 
   named = Currency.all.filter(currency => papers.any(paper => is_in(paper, currency)))
+  prove every currency in named {
+    any paper in papers { names_currency(paper, currency) }
+  }
+
   named.any(currency => currency != named[0])
 }
 
 fn is_in(paper: Paper, currency: Currency) -> Bool {
+  claim result == names_currency(paper, currency)
+
   (counts(paper) or paper.read_as is not none)
     and (paper.amount?.currency == currency
       or paper.lines.any(line => line.amount.currency == currency))
