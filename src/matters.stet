@@ -177,6 +177,9 @@ fn judge_loose(
   }
 
   proof pointwise(loose, old loose)
+
+  // This step keeps the proof quick.
+  prove bounced_are_held(loose, bounces)
   judge_each(loose)
 }
 
@@ -220,13 +223,9 @@ fn judge_start(
   prove bounced_are_held(run, bounces)
   held = run.filter(paper => paper.hold is not none)
   free = run.filter(paper => paper.hold is none)
-  prove every found: Paper { times(held, found) + times(free, found) == times(run, found) }
-  prove every at, paper in run { account(paper) == account((old run)[at]) }
   prove in_one_account(run) and have_no_bill(run)
-  prove every paper in held { run.has(paper) }
   prove in_one_account(held) and have_no_bill(held)
   var matters = judge_each(free)
-  prove every matter in matters { bounced_are_held(matter.papers, bounces) }
   if not held.is_empty() { matters.push(verdicts.judge(held)) }
   matters
 }

@@ -89,14 +89,11 @@ fn match_lines(members: [Paper], slots: [Slot]) -> List<Size?> {
   var found: List<Size?> = List.filled(members.size, none), is_full = List.filled(slots.size, false)
   for distance in 0..days_from_a_line + 1 {
     invariant is_matching(found, members, slots) and are_filled(is_full, found, members)
-    invariant is_full.size == slots.size
     invariant every at in 0..members.size {
       found[at] is not none or has_none_within(distance - 1, members[at], slots, is_full)
     }
 
     for done, at in in_order {
-      invariant is_matching(found, members, slots) and are_filled(is_full, found, members)
-      invariant is_full.size == slots.size
       invariant every other in 0..members.size {
         found[other] is not none or has_none_within(distance - 1, members[other], slots, is_full)
       }
@@ -221,12 +218,8 @@ fn in_runs_with_noted(take members: List<Paper>) -> List<List<Paper>> {
   proof held_stay_ranked(members, old members)
   unnoted = members.filter(paper => paper.noted_on is none)
   noted = members.filter(paper => paper.noted_on is not none)
-  prove every found: Paper {
-    times(unnoted, found) + times(noted, found) == times(members, found)
-  }
 
   prove every paper in unnoted { members.has(paper) }
-  prove every paper in members { unnoted.has(paper) or paper.noted_on is not none }
   prove unnoted.size > 0 and in_one_account(unnoted) and repeat_bills(unnoted)
   spec kept = unnoted
   bare = in_runs(unnoted)
@@ -243,8 +236,6 @@ fn in_runs_with_noted(take members: List<Paper>) -> List<List<Paper>> {
     run_with_noted(run, before[at], kept, members)
   }
 
-  proof same_include(members, old members)
-  proof same_include(old members, members)
   prove every run in runs { is_run_of(run, old members) } by {
     run_of_same(run, members, old members)
   }

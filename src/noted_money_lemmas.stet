@@ -97,7 +97,6 @@ proof fn noted_are_counted(papers: [Paper], before: [Paper], all: [Paper]) {
 
   pointwise(papers, before)
   same_include(before, all)
-  lines_among_more(before, all)
 }
 
 proof fn held_stay_ranked(papers: [Paper], before: [Paper]) {
@@ -106,11 +105,7 @@ proof fn held_stay_ranked(papers: [Paper], before: [Paper]) {
   claim are_ranked(papers)
   claim in_one_account(papers) and repeat_bills(papers)
 
-  held_in_one_account(papers, before)
   held_repeat_bills(papers, before)
-  prove every paper in papers {
-    if paper.noted_on is not none { has_line_for(before, paper) }
-  }
 }
 
 // A run takes in what its bills' lines have taken.
@@ -120,8 +115,6 @@ proof fn run_with_noted(run: [Paper], before: [Paper], unnoted: [Paper], members
   require every paper in members { unnoted.has(paper) or paper.noted_on is not none }
   claim is_run_of(run, members)
 
-  prove every paper in before { run.has(paper) }
-  prove run[0] == before[0] and has_counted_bill(run) == has_counted_bill(before)
   prove every other: Paper {
     (if precedes(other, before) { precedes(other, run) })
       and (if is_next_bill(other, before) { is_next_bill(other, run) })
@@ -130,24 +123,10 @@ proof fn run_with_noted(run: [Paper], before: [Paper], unnoted: [Paper], members
   prove every other in unnoted {
     if may_leave_out(before, other, unnoted) { may_leave_out(run, other, members) }
   }
-
-  prove lacks_nothing(run, members)
-
-  if not has_counted_bill(before) { prove run == before }
 }
 
 proof fn noted_runs_repeat_bills(runs: [List<Paper>], before: [List<Paper>]) {
   require runs.size == before.size, runs_repeat_bills(before)
   require every at, run in runs { adds_noted(run, before[at]) }
   claim runs_repeat_bills(runs)
-
-  prove every at, run in runs {
-    every paper in run { is_noted(paper) or before[at].has(paper) }
-  }
-
-  prove every at in 0..runs.size {
-    every paper: Paper {
-      if has_bill_for(before[at], paper) { has_bill_for(runs[at], paper) }
-    }
-  }
 }

@@ -7,10 +7,6 @@ fn with_paid_bills_apart(take matters: List<Matter>) -> List<Matter> {
 
   var divided = List<Matter>()
   for at, matter in take matters {
-    invariant every found: Paper {
-      times_in(divided, found) == times_in((old matters)[..at], found)
-    }
-
     invariant are_parts_of(divided, (old matters)[..at])
 
     divided.append(parts_of(matter))
@@ -35,8 +31,6 @@ fn parts_of(take matter: Matter) -> List<Matter> {
   var judged = List<Matter>()
   for at, part in parts {
     invariant judged.size == at and every done, one in judged { one.papers == parts[done] }
-    invariant every found: Paper { times_in(judged, found) == times_among(parts[..at], found) }
-    invariant judged.sum(one => owed_in(one.papers)) == parts[..at].sum(one => owed_in(one))
 
     judged.push(verdicts.judge(part))
   }
@@ -119,7 +113,6 @@ fn places_of(run: [Paper], owners: [List<Text>?], paid: [Paper]) -> (List<Size>,
   places = owners.map(
     owner => Size(if owner is some(bill) { positions.get(bill) else last } else { last })
   )
-  prove every at, place in places { place == last or may_follow_bill(run[at], run) }
   prove every bill in paid {
     if positions.get(bill.files) is some(number) { is_paid_place(number, bill, places, run) }
   }
@@ -139,19 +132,7 @@ fn positions_of(bills: [Paper]) -> Map<List<Text>, Size> {
   }
 
   var positions = Map<List<Text>, Size>()
-  for bill in bills {
-    invariant every files, at in positions {
-      at < positions.size and every other, same in positions {
-        if same == at { other == files }
-      }
-    }
-
-    invariant every at in 0..positions.size {
-      any one in bills { positions.get(one.files) == at }
-    }
-
-    _ = positions.get_or_insert(bill.files, positions.size)
-  }
+  for bill in bills { _ = positions.get_or_insert(bill.files, positions.size) }
 
   positions
 }
