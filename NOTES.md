@@ -3,7 +3,7 @@
 ## Open questions
 - **Should what's left of a group of bills be divided again?** The ticket says that it stays one
   matter. But with a paid bill gone, a second close may find another of them paid, as when two equal
-  bills no longer overlap. Rule 8 outranks that, so the whole account stays, until a `paid:` line or
+  bills no longer overlap. That a second close takes nothing outranks it, so the whole account stays, until a `paid:` line or
   the last payment clears it up.
 - **Should a line in the archive hold a payment if it has its own payment there?** It does, since the
   one that it took may have been a neighbor's.
@@ -12,7 +12,7 @@
 
 ## What must always hold
 1. No paper is ever lost or overwritten, even if the power fails or I save it during the close.
-2. A bill is put away only when its payments and credits, less refunds, match it to the cent,
+2. A bill is put away only when its payments, credits and lines, less refunds, match it to the cent,
    whether its name, its note or its folder shows that it's a bill. That's money that really moved,
    counted once.
 3. What I still need stays: undated papers, running policies, anything of the new year, and an

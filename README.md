@@ -53,6 +53,8 @@ ignored:
     ref: P-77
     amount: 84.20
     keep: yes
+    paid: 2026-11-05 40.00
+    credited: 2026-11-05 0.02
 
 A kind is bill, reminder, payment, receipt, credit, refund, policy or other. `keep: yes` keeps a
 paper in the everyday folders for good. A `due:` line counts as "due" and its date do in a name. Any
@@ -65,7 +67,33 @@ states a day of its own is paired from that day, so January's payment doesn't pa
 
 A receipt that would pay a bill stays, with its matter, if the archive has a payment of its account and
 amount that's dated that day or up to 14 days before. A note that says `kind: payment` or `kind: other`
-clears that up. Pairing otherwise ignores the archive.
+clears that up. Pairing otherwise reads the archive only for `paid:` and `credited:` lines.
+
+## Settling a bill by itself
+
+**A bill's note can settle it,** as for a direct debit or a write-off. `paid:` is a payment, and
+`credited:` a credit. Each gives one full day and then at most an amount, or it can't be read. With no
+amount, it's for the whole bill.
+- There may be several lines. Each counts toward that bill and no other, whatever its date, and its day
+  counts for the matter's years. Lines that come to more than the bill make it unclear. Gaps ignore
+  them, and so does any other kind of paper.
+- A payment or a receipt of the account is the same money as a `paid:` line if it has its amount and is
+  dated within 14 days of it, either way. So is a credit for `credited:`. It goes with that bill, and
+  pays nothing more. A line takes any receipts, but one payment or credit at most: the closest pairs
+  first, then the earlier.
+- If that line is in the archive, such a paper that would pay a bill stays, with its matter. A line for
+  it on the open bill clears that up.
+- A bounce holds a `paid:` line as it does a payment.
+
+**A paid bill doesn't wait for the others.** A bill that comes while an earlier one is unpaid would be
+settled together with it. Among such bills, one is set apart as a matter of its own if its lines settle
+it, or if a payment, dated on or after it, is just what they leave to pay. Then no other of those bills
+may have that much to pay, and no other of those payments that amount. A receipt that counts as a
+payment will do.
+
+A reminder or a receipt goes along if it repeats that bill or payment, and no other among them. The rest
+stay one matter, or go with the last bill if every bill was set apart. Nothing is set apart if there's a
+refund among them, if they're overpaid in all, or if the account has an undated or unclear paper.
 
 ## Which words and folders count
 
@@ -115,7 +143,8 @@ other counts as money that has moved.
 reference, an otherwise ordinary paper such as "Direct debit returned #W1" is unclear, and keeps that
 account open. An unclear one with an amount and no reference, such as "Bank/payment bounced 84.20",
 keeps here each payment or receipt of that amount in another account that's dated that day or up to
-14 days before, and its matter waits.
+14 days before, and its matter waits. A bounce with a reference or an amount takes no kind from its
+folder, so "Insurance/Direct debit returned #P1" and "Bills/debit returned 84.20" are unclear too.
 
 An ordinary paper is one of the kind other, or one with no kind and no amount. It belongs to the year
 of its due date as well as its own, so one that's due in January is archived and stays here too. A
@@ -123,7 +152,11 @@ paper with an amount and no kind stays, as unclear.
 
 ## Limits
 
-Each of these can let a paper leave that you still need, so look for them in `plan`.
+Each of these can let a paper leave that you still need, or keep a bill that's paid, so look for them
+in `plan`.
+- Equal bills can't be told apart without a line. If one of two is paid, both stay.
+- A payment of a bill's exact amount is taken for that bill's, though it may be the rest of another's.
+- The 14 days around a line can take a neighboring bill's payment, and that bill then looks unpaid.
 - A reminder has two weeks to cross its payment. In that time, one for a bill that was never filed
   leaves, if the last bill had the same amount.
 - Part payments of any age count toward the only bill with their reference. That suits installments,
@@ -141,25 +174,40 @@ The proofs begin with the papers as they were read, and end at the calls that co
 **Proved about pairing:**
 - Each paper is in exactly one matter, with its dates, amount and reference as they were read. No
   matter mixes two accounts.
-- Only a reminder or a receipt ever counts as another kind. A reminder leaves uncounted only if its
-  account has a bill for its amount, dated no more than a week after it. That bill may be another
-  reminder. Beside a bill, a receipt is passed over only if its account has a payment of its amount,
-  and it never counts in a matter that has one. One that gives no amount matches any.
-- A bill's matter has every payment, credit, refund and receipt of its account from that bill's day
-  until the next bill or reminder, and every paper of the account that's undated or was marked as
-  unclear. A paper is judged without a bill only if it's dated before every bill of its account. A
-  bill's day is the one that was read as its own, or else the earliest that it names, so that of a
-  plain "tax bill 2026" is 1 January.
-- A payment or a receipt is held if an unclear paper of another account, with no reference, tells of
-  a bounce of its amount on its day or in the 14 days after. So is a receipt that counts toward a bill,
-  if a payment of its account and amount, of that day or the 14 before, was found in the archive.
-  Telling a bounce by its words, and finding the archive's payments, are only tested.
+- A payment or a credit is passed over only if its account has a line of its kind and amount within 14
+  days. Otherwise only a reminder or a receipt ever counts as another kind. A reminder leaves uncounted
+  only if its account has a bill for its amount, dated no more than a week after it. That bill may be
+  another reminder. Beside a bill, a receipt is passed over only if its account has such a line, or a
+  payment of its amount, and it never counts in a matter that has such a payment.
+  One that gives no amount matches any payment.
+- The step that matches an account's lines passes over every receipt that's within 14 days of a `paid:`
+  line of its amount. It does the same for a payment or a credit, unless that line's bill has taken
+  another within those days. That the closest is taken, and goes with that bill, is only tested.
+- A bill's matter has every paper of its account that's undated or was marked as unclear, and every
+  refund from that bill's day until the next bill or reminder. It has every payment, credit and receipt
+  of that time too, with three exceptions: one that's within 14 days of a line for it, any if the
+  matter is one bill that its lines or one payment settle, and one that may have gone with another
+  bill. That's a payment or a receipt of just what such a bill had left to pay, dated on or after it,
+  or a receipt for a payment.
+- A paper is judged without a bill only if it's dated before every bill of its account. A bill's day is
+  the one that was read as its own, or else the earliest that it names, so that of a plain "tax bill
+  2026" is 1 January.
+- When bills are set apart, the parts owe in all what the whole did. Nothing is set apart beside a
+  refund, or if the whole is overpaid.
+- A payment, a receipt or a bill with a `paid:` line is held if an unclear paper of another account,
+  with no reference, tells of a bounce of that amount on that day or in the 14 days after. So is a
+  receipt that counts toward a bill, if a payment of its account and amount, of that day or the 14
+  before, was found in the archive. So is any payment, receipt or credit that counts toward a bill, if
+  a line for it was found there. Telling a bounce by its words, and finding the archive's payments and
+  lines, are only tested.
 
 **Proved about what leaves, and where it goes:**
-- A matter with a bill is due to leave only if its payments and credits, less refunds, match its
-  bills to the cent, with no two currencies among them.
+- A matter with a bill is due to leave only if its payments, credits and lines, less refunds, match its
+  bills to the cent, with no two currencies among them. The step that gives a bill its lines holds it if
+  they come to more than its amount.
 - No matter is due to leave if one of its papers is undated, is held for you to look at, reaches into
-  a later year, or is a policy with no end. Every other matter whose bills are matched is due to leave.
+  a later year by its dates or its lines, or is a policy with no end. Every other matter whose bills
+  are matched is due to leave.
 - Of its years up to the one being closed, a settled matter is planned for the first, the last, and
   just those in between that have a folder or get one. So is a paper of several years in an open
   matter. Whatever leaves is planned for at least one folder.
@@ -185,17 +233,18 @@ stop that's found is the series' first or last month.
   what an amount, a currency or a reference is, which day is a bill's own, when a paper is due or
   ends, what a series' title is, and which years the archive has.
 - The rest of pairing: that a paid bill isn't held back without cause, which bills are settled
-  together, when an early payment counts, twins, papers with two references, when a payment with no
-  bill stays, and that a reminder stays if it comes well after its bill was paid.
+  together, which are set apart and what goes along, when an early payment counts, twins, papers with
+  two references, when a payment with no bill stays, and that a reminder stays if it comes well after
+  its bill was paid.
 - That a second close takes nothing more. It's tried on drawn piles of papers, and on every account of
-  four steps, with seven to choose from.
+  four steps, with eight to choose from.
 - That a paper's files get one number in a year folder, and a note there speaks for no other paper.
 - That copies are written whole and synced, that year folders become read-only, that removal follows
   the journal to its end, and that a resumed close reads back the journal that was saved.
 - The wording of the report, and that a series which only starts late or stops early is listed.
 
 A close is tested under kills, power cuts, disk errors, edits and other runs on a simulated machine,
-and with some 16,000 files on a real disk.
+and with some 19,000 files on a real disk.
 
 **Checked at run time:** that it opens nothing but the two folders and the time zone, that the
 everyday folder isn't the archive, and that no file has changed between the plan and its copy or
