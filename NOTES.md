@@ -3,12 +3,13 @@
 ## Open questions
 - **Should what's left of a group of bills be divided again?** The ticket says that it stays one
   matter. But with a paid bill gone, a second close may find another of them paid, as when two equal
-  bills no longer overlap. That a second close takes nothing outranks it, so the whole account stays, until a `paid:` line or
-  the last payment clears it up.
+  bills no longer overlap. A second close must take nothing, so the whole account stays, until a
+  `paid:` line or the last payment clears it up.
 - **Should a line in the archive hold a payment if it has its own payment there?** It does, since the
   one that it took may have been a neighbor's.
 - **Should a reminder that repeats two bills stay when both are set apart?** It stays with the rest,
-  as the ticket says. Once they've gone it has no bill, so the next plan counts it as one.
+  as the ticket says. Once they've gone it has no bill, so the next plan counts it as one, and says that
+  more is owed.
 
 ## What must always hold
 1. No paper is ever lost or overwritten, even if the power fails or I save it during the close.
