@@ -1,15 +1,11 @@
 # Notes
 
 ## Open questions
-- **Should what's left of a group of bills be divided again?** The ticket says that it stays one
-  matter. But with a paid bill gone, a second close may find another of them paid, as when two equal
-  bills no longer overlap. A second close must take nothing, so the whole account stays, until a
-  `paid:` line or the last payment clears it up.
-- **Should a line in the archive hold a payment if it has its own payment there?** It does, since the
-  one that it took may have been a neighbor's.
-- **Should a reminder that repeats two bills stay when both are set apart?** It stays with the rest,
-  as the ticket says. Once they've gone it has no bill, so the next plan counts it as one, and says that
-  more is owed.
+- **Should a matter that's partly in a skipped folder wait whole?** It does, so skipping Bank keeps
+  here each bill that was paid from there. If the bill left alone, its payment could later pay another.
+  Skipped folders are still read for that, so one that can't be read stops the close.
+- **Should a close be refused if the archive is in a skipped folder, or the other way around?** It is,
+  as is a plan, since a close couldn't leave that folder as it was.
 
 ## What must always hold
 1. No paper is ever lost or overwritten, even if the power fails or I save it during the close.
@@ -27,6 +23,7 @@
 10. Money that a note tells of counts once, toward that bill alone, even if its payment or receipt is
     filed after a close.
 11. Setting bills apart never changes what an account owes.
+12. Whatever is in a skipped folder is just as I left it, and the archive gets none of it.
 
 ## Other rules
 Reading
@@ -85,7 +82,8 @@ Pairing
 - A payment that's the same money as a line doesn't keep another of its amount from setting a bill
   apart. A credit sets none apart, and nor does money in another currency than the bill's.
 - A reminder that counts as a bill is one among the others, and either may be set apart. One that
-  doesn't won't go along with a bill that's dated more than a week after it.
+  doesn't repeats each of them that has its amount, or all if it has none. If those are all set apart,
+  it goes with the last that's dated no more than a week after it. Otherwise it stays with the rest.
 - A bill's own day is the earliest day in its name, or in its note's `date:`, that's no due date and
   no start or end of a period. A reminder that counts as a bill is paired from its own day too.
 - A payment that's dated before its bill counts only if no other bill has their reference, and it's
@@ -120,6 +118,9 @@ Pairing
 - An account stays whole if what's open in it would look settled once the rest had gone, as when an
   unpaid bill has a receipt for the amount of an earlier payment. A note on the receipt that says
   `kind: payment` or `kind: other` clears that up.
+- An account also stays whole if the rest of a group would be divided anew once a paid bill had gone,
+  until a `paid:` line or the last payment clears it up.
+- A line in the archive holds a nearby payment even if it has its own payment there.
 - A policy is a matter by itself, so paid premiums leave while it runs.
 
 Filing
@@ -146,6 +147,21 @@ Filing
 - The archive may be inside the everyday folder, around it or on another disk. It's made if it's
   missing, but the folders above it aren't.
 - A second close of the same folders is refused while one is at work.
+
+Skipping
+- A folder has to be spelled just as it's listed, so `./ID`, `id`, a full path and a link are refused.
+  A hidden or an empty folder will do. One that's given inside another is listed too.
+- Skipped papers are paired as any others are. A settled matter that has one is carried forward as
+  open, and its other papers say which file they wait for. One that's open anyway gives its own reason.
+- The other matters of that account leave, unless the next close would then judge what stays
+  differently, as when a skipped reminder would lose its bill. Then they wait too. So does a policy
+  that has ended, if a skipped payment, credit or refund has its reference and no bill.
+- A skipped paper starts no year folder, so no long policy is copied to a year on its account.
+- In finishing an interrupted close, a matter with a skipped paper stays, and its files get their names
+  back if they were hidden. If part of it has gone already, the close is refused, with nothing changed.
+- Skipped papers still count for a series that runs through several folders, such as Bank/2025 and
+  Bank/2026. It's left out if all of its papers of the year are skipped, or, if it has none of the
+  year, all of those beside it. A paper in the archive is skipped if the folder that it came from is.
 
 Gaps
 - A series is papers of one folder, title and kind, and of one reference if that recurs. It's monthly
