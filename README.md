@@ -91,7 +91,8 @@ it, or if a payment, dated on or after it, is just what they leave to pay. Then 
 may have that much to pay, and no other of those payments that amount. A receipt that counts as a
 payment will do.
 
-A reminder or a receipt goes along if it repeats that bill or payment, and no other among them. The rest
+A receipt goes along if it repeats that payment, and no other among them. If all the bills that a
+reminder repeats are set apart, it goes with the last that's dated no more than a week after it. The rest
 stay one matter, or go with the last bill if every bill was set apart. Nothing is set apart if there's a
 refund among them, if they're overpaid in all, or if the account has an undated or unclear paper.
 

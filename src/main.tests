@@ -1518,3 +1518,30 @@ test "a bill is set apart only if it's plainly paid" with scenarios {
     }
   })
 }
+
+test "a reminder leaves with the last of the paid bills that it repeats" with scenarios {
+  paths: [Str] = ["Vet/2026-01-10 vet bill 40.00.pdf", "Vet/2026-03-15 vet reminder 60.00.pdf"]
+  with_papers(paths, () => {
+    write_file("home/Vet/2026-02-01 vet bill 60.00.txt", "paid: 2026-03-05\n")
+    write_file("home/Vet/2026-02-20 vet bill 60.00.txt", "paid: 2026-03-20\n")
+    expect run_command("plan 2026 home old") == CommandResult {
+      stdout: """
+        Finished, to the archive (3):
+          Vet/2026-02-01 vet bill 60.00.txt -> 2026
+          Vet/2026-02-20 vet bill 60.00.txt -> 2026
+          Vet/2026-03-15 vet reminder 60.00.pdf -> 2026
+
+        Open, carried forward (1):
+          Vet/2026-01-10 vet bill 40.00.pdf: 40.00 is unpaid
+
+        This is only the plan for 2026. Nothing has changed.
+
+        """,
+    }
+
+    close()
+    expect run_command("plan 2026 home old").stdout.starts_with(
+      "Open, carried forward (1):\n  Vet/2026-01-10 vet bill 40.00.pdf: 40.00 is unpaid\n"
+    )
+  })
+}

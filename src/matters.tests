@@ -793,7 +793,7 @@ test "a payment that a line has taken goes along, and is no rival to another" {
   expect grouped([open_bill, by_line, "02-06 payment 40.00", later[0], later[1]]) == "0 12 34"
 }
 
-test "a reminder or a receipt goes along only if it repeats no other" {
+test "a reminder or a receipt goes along only if it repeats none that stays" {
   paid = "02-06 payment 40.00"
   expect grouped([open_bill, by_line, "02-03 reminder 40.00"]) == "0 12"
   expect grouped([open_bill, by_line, each("02-03 reminder", "01-20 reminder 40.00")]) == "02 1"
@@ -803,6 +803,43 @@ test "a reminder or a receipt goes along only if it repeats no other" {
   expect grouped([open_bill, each(by_line, "02-01 bill 40.00"), paid, receipt]) == "0 123"
   expect grouped([open_bill, "02-01 bill 40.00", paid, "03-01 payment 1.00", "06-01 receipt"])
     == "034 12"
+}
+
+test "a reminder whose bills are all set apart goes with the last that it can be for" {
+  (second, third) = ("03-01 bill 40.00 | paid: 2026-03-05", "04-01 bill 40.00 | paid: 2026-04-05")
+  (sent, parts) = each(
+    ("01-24", "04 1 2 3"),
+    ("01-25", "0 14 2 3"),
+    ("02-21", "0 14 2 3"),
+    ("02-22", "0 1 24 3"),
+    ("12-01", "0 1 2 34"),
+  )
+
+  reminder = "{sent} reminder 40.00"
+  expect grouped([open_bill, by_line, second, third, reminder]) == parts
+  expect grouped([open_bill, by_line, second, "04-01 bill 40.00", reminder]) == "034 1 2"
+}
+
+test "it does so when every bill is set apart, and with no amount it repeats them all" {
+  (paid, later) = ("06-01 payment 55.00", "04-01 bill 7.00 | paid: 2026-04-02")
+  (second, reminder) = ("03-01 bill 40.00 | paid: 2026-03-05", "03-02 reminder {each("40.00", "")}")
+  expect grouped([open_bill, paid, by_line, second, later, reminder]) == "01 2 35 4"
+}
+
+test "a bill that's settled twice over is still one of those that a reminder repeats" {
+  (nothing, reminder) = ("02-02 payment 0.00", "02-03 reminder 40.00")
+  expect grouped([open_bill, by_line, nothing, reminder]) == "0 123"
+}
+
+test "beside bills that their lines settle, a reminder adds nothing to what's owed" (seed: u32) {
+  var rng = random.new(seed)
+  paid = List.filled_by(1 + rng.below(4), at => {
+    noted("{at}/{day(10 + rng.below(41))} bill #A 60.00 | paid: {day(60)}")
+  })
+
+  unpaid = paper("{day(0)} bill #A 40.00")
+  left = remaining(paid + [unpaid, paper("{day(43 + rng.below(40))} reminder #A 60.00")])
+  expect gather(left).sum(matter => verdicts.balance(matter.papers)) == 4000
 }
 
 test "the rest stay one matter, or go with the last bill" {

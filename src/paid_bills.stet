@@ -91,6 +91,16 @@ fn owners_in(run: [Paper]) -> (List<List<Text>?>, List<Paper>) {
   }
 
   paid.sort_by(bill => (place_in_time(bill), bill.files))
+  paid.dedup()
+  apart = by_amount(paid)
+  for at, paper in run {
+    invariant owners.size == run.size and are_owners(owners, run, paid)
+
+    if paper.kind is :other and paper.read_as == :reminder {
+      owners[at] = ledger.bill_repeated_by(paper, apart)
+    }
+  }
+
   (owners, paid)
 }
 
@@ -194,7 +204,7 @@ fn the_only<K: Key>(groups: Map<K, List<Paper>>, key: K) -> read Paper? {
   if group.size == 1 { group[0] } else { none }
 }
 
-// The files of the one bill that the paper is or repeats, or whose payment it repeats.
+// The files of the one bill that the paper is, or whose line or payment it repeats.
 fn Ledger.bill_of(self, paper: Paper) -> List<Text>? {
   claim if paper.kind == :bill { result == paper.files } else { result is none or is_repeat(paper) }
 
@@ -202,15 +212,21 @@ fn Ledger.bill_of(self, paper: Paper) -> List<Text>? {
   match (paper.kind, paper.read_as) {
     (:bill, _) => paper.files
     (:other, _) if paper.noted_on is not none => paper.noted_on
-    (:other, some(:reminder)) => {
-      bill = try the_only(@bills, cents)
-      if is_well_before(paper, place_in_time(bill)) { none } else { bill.files }
-    }
     (:other, some(:receipt)) if @payments.has(cents) =>
       @paid_by(try the_only(@payments, cents))?.files
     (:other, some(:receipt)) => (try the_only(@noted_payments, cents)).noted_on
     else => none
   }
+}
+
+// If all the bills that a reminder repeats are set apart, the files of the last that isn't dated
+// well after it. Those in `apart` are in order of date.
+fn Ledger.bill_repeated_by(self, reminder: Paper, apart: ByAmount) -> List<Text>? {
+  cents = reminder.amount?.cents
+  bills = try apart.get(cents)
+  if bills.size != @bills.get(cents)?.size { return none }
+  issued = bills.partition_point(bill => not is_well_before(reminder, place_in_time(bill)))
+  bills[..issued].last()?.files
 }
 
 // The bill that has just this much left to pay, unless another bill or payment could be meant.
