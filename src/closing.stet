@@ -9,6 +9,7 @@ import ./new_year
 import ./papers
 import ./plans { Plan }
 import ./report
+import ./skips { Skipped }
 import ./survey { Survey }
 import ./verdicts { Matter }
 import ./year_folders { Original }
@@ -23,28 +24,42 @@ pub table Refusal | message: LogLine {
   interrupted     | "a close was interrupted, so run it again first"
 }
 
+pub data NoFolderToSkip { given: Text }
+
 // `is_complete` is false if a finished matter had to stay.
 pub data Outcome { report: Text, is_complete: Bool = true }
 
-pub fn preview(year: Year, folder: Path, archive_path: Path, file_dates: Bool) -> Outcome {
+pub fn preview(
+  year: Year,
+  folder: Path,
+  archive_path: Path,
+  file_dates: Bool,
+  skip: [Text],
+) -> Outcome {
   claim never uses files except [files.read, io.Folder.lock]
   claim before look(_, _, _, asked) { asked == file_dates }
 
   refuse_overlap(year, folder, archive_path)
   living = io.Folder.open_to_read(folder)
   _lock = lock(living, shared: true)
+  skipped = find_skipped(living, skip)
   if living.exists(departures.journal_name) { fail Refusal.interrupted }
 
   var archive: io.Folder? = none
   if io.exists(archive_path) { archive = io.Folder.open_to_read(archive_path) }
   found = look(living, archive, year, file_dates)
-  plan = Plan(year, found.papers, found.closed_years, found.archived_payments)
-  Outcome {
-    report: report.text(plan, found) + "This is only the plan for {year}. Nothing has changed.\n",
-  }
+  plan = Plan(year, found.papers, found.closed_years, found.archived_payments, skipped)
+  ending = "This is only the plan for {year}. Nothing has changed.\n"
+  Outcome { report: report.skipped_folders(skipped) + report.text(plan, found) + ending }
 }
 
-pub fn close(year: Year, folder: Path, archive_path: Path, file_dates: Bool) -> Outcome {
+pub fn close(
+  year: Year,
+  folder: Path,
+  archive_path: Path,
+  file_dates: Bool,
+  skip: [Text],
+) -> Outcome {
   // Only what the plan for this year lets go is handed over for removal, once the copies are made.
   claim before departures.carry_out(here, there, groups) {
     any make_copies(from, to, plan, _) returned _ {
@@ -63,7 +78,7 @@ pub fn close(year: Year, folder: Path, archive_path: Path, file_dates: Bool) -> 
   }
 
   // The plan is made from all that was found.
-  claim before Plan.new(_, all, closed_years, payments) {
+  claim before Plan.new(_, all, closed_years, payments, _) {
     any look(_, _, _, _) returned found {
       all == found.papers
         and closed_years == found.closed_years
@@ -80,17 +95,19 @@ pub fn close(year: Year, folder: Path, archive_path: Path, file_dates: Bool) -> 
 
   living = io.Folder.open_to_edit(folder)
   _living_lock = lock(living)
+  skipped = find_skipped(living, skip)
   archive = open_archive(archive_path)
   _archive_lock = lock(archive)
 
   has_resumed = departures.resume(living, archive)
   found = look(living, archive, year, file_dates)
-  plan = Plan(year, found.papers, found.closed_years, found.archived_payments)
+  plan = Plan(year, found.papers, found.closed_years, found.archived_payments, skipped)
   copies = make_copies(living, archive, plan, found)
-  new_year.make_folders(living, new_year.folders(found, year))
+  new_year.make_folders(living, new_year.folders(found, year, skipped))
   stayed = departures.carry_out(living, archive, leaving(plan, copies))
 
-  opening = if has_resumed { "Finished a close that was interrupted.\n\n" } else { "" }
+  var opening = report.skipped_folders(skipped)
+  if has_resumed { opening.add("Finished a close that was interrupted.\n\n") }
   ending = if stayed.is_empty() { "is closed" } else { "isn't fully closed, so run this again" }
   Outcome {
     report: "{opening}{report.text(plan, found, Set.of(stayed))}{year} {ending}.\n",
@@ -121,6 +138,17 @@ fn refuse_overlap(year: Year, folder: Path, archive: Path) {
   for closed in 1900..=year {
     if io.is_within(folder, "{archive}/{closed}") { fail Refusal.inside_archive }
   }
+}
+
+fn find_skipped(living: io.Folder, skip: [Text]) -> Skipped {
+  var folders = Set<Text>()
+  for given in skip {
+    folder = given.strip_suffix("/") else given
+    if not survey.has_folder(living, folder) { fail NoFolderToSkip { given } }
+    folders.add("{folder}/")
+  }
+
+  Skipped { folders }
 }
 
 fn lock(folder: io.Folder, shared: Bool = false) -> io.Lock {

@@ -1,4 +1,4 @@
-// yearend plan|close [--file-dates] YEAR FOLDER ARCHIVE
+// yearend plan|close [--file-dates] [--skip FOLDER]... YEAR FOLDER ARCHIVE
 //
 // Exits with 0 if all went well, with 1 if it didn't, and with 2 for a wrong command line.
 import cli
@@ -50,13 +50,17 @@ type Command =
 
 data Options {
   year: closing.Year,  // the year to close
-  folder: cli.File,    // the everyday folder of papers
-  archive: cli.File,   // where the year folders are kept
-  file_dates: Bool,    // date a paper that states no date by when its file was last saved
+  folder: cli.File,  // the everyday folder of papers
+  archive: cli.File,  // where the year folders are kept
+  file_dates: Bool,  // date a paper that states no date by when its file was last saved
+  skip: List<Text>,  // leave alone this folder inside the everyday one; may be given several times
 }
 
 Command is cli.Cli
-Options is cli.Cli { year as "YEAR", folder as "FOLDER", archive as "ARCHIVE" }
+
+Options is cli.Cli {
+  year as "YEAR", folder as "FOLDER", archive as "ARCHIVE", skip as "--skip FOLDER"
+}
 
 fn run(command: Command) -> Outcome {
   match command {
@@ -65,9 +69,15 @@ fn run(command: Command) -> Outcome {
       options.folder.path(),
       options.archive.path(),
       options.file_dates,
+      options.skip,
     )
-    :close(options) =>
-      closing.close(options.year, options.folder.path(), options.archive.path(), options.file_dates)
+    :close(options) => closing.close(
+      options.year,
+      options.folder.path(),
+      options.archive.path(),
+      options.file_dates,
+      options.skip,
+    )
   }
 }
 
@@ -76,6 +86,10 @@ fn main() -> u8 {
   outcome = run(command) catch e {
     return match e {
       closing.Refusal(refusal) => io.report(1, "yearend: {refusal.message}")
+      closing.NoFolderToSkip(slip) => io.report(
+        1,
+        "yearend: can't skip {slip.given}: there's no such folder inside the everyday one",
+      )
       departures.Problem(problem) => io.report(1, "yearend: {problem}")
       io.Error(error) => io.report(1, "yearend: {error}")
       zone.UnknownZone(unknown) => io.report(1, "yearend: {unknown}")

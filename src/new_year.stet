@@ -2,20 +2,25 @@
 // that's closed, such as Taxes/2026, it makes one for the next.
 import io
 import ./papers
+import ./skips { Skipped }
 import ./survey { Survey }
 import ./year_folders
 
 // A folder to make, and the one whose permissions it gets.
 pub data NewFolder { path: Text, model: Text }
 
-pub fn folders(found: Survey, year: Int) -> List<NewFolder> {
+pub fn folders(found: Survey, year: Int, skipped: Skipped) -> List<NewFolder> {
   writable = Set.of(found.writable_folders)
   found.writable_folders.filter_map(model => {
     parent = try model.strip_suffix("{year}")
     path = "{parent}{year + 1}"
     is_named_for_year = parent.is_empty() or parent.ends_with("/")
     has_room = writable.has(papers.folder_of(model)) and not found.entries.has(path)
-    if is_named_for_year and has_room { NewFolder { path, model } } else { none }
+    if is_named_for_year and has_room and not skipped.has("{model}/") {
+      NewFolder { path, model }
+    } else {
+      none
+    }
   })
 }
 

@@ -7,20 +7,30 @@ import ./matters {
   are_fairly_placed, doubts_are_held, times, times_in,
 }
 import ./papers { Paper }
+import ./skips { Skipped }
 import ./verdicts { Matter }
 
 // Pairs the papers for a close of this year.
-pub fn gather(take all: List<Paper>, year: Year, archived_payments: [Paper] = []) -> List<Matter> {
+pub fn gather(
+  take all: List<Paper>,
+  year: Year,
+  archived_payments: [Paper] = [],
+  skipped: Skipped = Skipped {},
+) -> List<Matter> {
   claim every found: Paper { times_in(result, found) == times(old all, found) }
   claim are_well_paired(result, old all) and are_fairly_placed(result, old all)
   claim reminders_repeat_bills(result)
   claim doubts_are_held(result, old all, archived_payments)
+  claim every matter in result { waits_if_skipped(matter, skipped) }
 
   var paired = matters.gather(all, archived_payments)
   spec before = paired
   misread = misread_accounts(paired, year, archived_payments)
   for edit matter in paired {
-    if matter.leaves(year)
+    if matter.standing is :open(_) { continue }
+    if matter.papers.find_where(paper => skipped.has_paper(paper)) is some(at) {
+      matter = matters.held_back(matter, at, :skipped)
+    } else if matter.leaves(year)
         and account_of(matter.papers[0]) is some(account)
         and misread.has(account) {
       matter = matters.held_back(matter, 0, :explains_rest)
@@ -29,6 +39,10 @@ pub fn gather(take all: List<Paper>, year: Year, archived_payments: [Paper] = []
 
   proof held_matters_repeat_bills(paired, before)
   paired
+}
+
+pub spec fn waits_if_skipped(matter: Matter, skipped: Skipped) -> Bool {
+  matter.standing is :open(_) or every paper in matter.papers { not skipped.has_paper(paper) }
 }
 
 // The accounts in which something that stays would fare better without the papers that leave.

@@ -5,6 +5,7 @@ import ./money
 import ./new_year
 import ./papers { Paper }
 import ./plans { Plan }
+import ./skips { Skipped }
 import ./survey { Survey }
 import ./verdicts { Matter, Obstacle }
 
@@ -19,12 +20,18 @@ table Section | heading: Str {
 
 data Line { section: Section, path: Text, remark: Text = "" }
 
+pub fn skipped_folders(skipped: Skipped) -> Text {
+  var report = ""
+  add_section(edit report, "Skipped folders", skipped.folders.keys().sorted())
+  report
+}
+
 // `stayed` has the files that should have left, and couldn't.
 pub fn text(plan: Plan, found: Survey, stayed: Set<Text> = Set()) -> Text {
   var lines = found.oddities.map(path => Line { section: :oddities, path }), later = 0
   for matter in plan.matters {
     if matter.papers.all(paper => is_after(paper, plan.year)) {
-      later += matter.papers.sum(paper => paper.files.size)
+      later += matter.papers.sum(paper => paper.files.count(path => not plan.skipped.has(path)))
       continue
     }
 
@@ -36,6 +43,7 @@ pub fn text(plan: Plan, found: Survey, stayed: Set<Text> = Set()) -> Text {
     }
   }
 
+  lines.retain(line => not plan.skipped.has(line.path))
   lines.sort_by(line => line.path[..])
   var report = ""
   for section in Section.all {
@@ -43,7 +51,8 @@ pub fn text(plan: Plan, found: Survey, stayed: Set<Text> = Set()) -> Text {
     add_section(edit report, section.heading, rows)
   }
 
-  new_folders = new_year.folders(found, plan.year).map(folder => "{folder.path}/").sorted()
+  new_folders =
+    new_year.folders(found, plan.year, plan.skipped).map(folder => "{folder.path}/").sorted()
   add_section(edit report, "New folders for {plan.year + 1}", new_folders)
   monthly = gaps.find(found.papers + found.archived, plan.year)
   add_section(

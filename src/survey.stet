@@ -134,6 +134,19 @@ fn closed_years(archive: io.Folder) -> List<Year> {
   })
 }
 
+// Whether a folder below `top` has just this path. It goes by the listed names, since a disk that
+// ignores case would find "id", though no paper's path begins that way.
+pub fn has_folder(top: io.Folder, path: Str) -> Bool {
+  var folder = ""
+  for name in path.split('/') {
+    if not top.list_names(folder).has(name) { return false }
+    folder = papers.path_in(folder, name)
+    if top.stat(folder)?.kind != :folder { return false }
+  }
+
+  not folder.is_empty()
+}
+
 // The permissions of a folder below `top`, or of `top` itself if the path is empty.
 pub fn mode_of(top: io.Folder, folder: Str) -> Int {
   if folder.is_empty() { return file_details.metadata_of(top).mode }
