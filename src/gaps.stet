@@ -2,6 +2,7 @@
 import time { Year, YearMonth }
 import ./kinds { Kind }
 import ./papers { Paper }
+import ./skips { Skipped }
 
 // `reference` is only set if it recurs, as the number of an account does and an invoice's doesn't.
 pub data Series { place: Text, title: Text, kind: Kind, reference: Text? = none }
@@ -51,6 +52,38 @@ pub fn find(all: [Paper], year: Year) -> List<Gaps> {
   found
 }
 
+// Leaves out the series of skipped folders. One may run through several, such as Bank/2025 and
+// Bank/2026, so all of its papers count, and it goes by those of the year if it has any.
+pub fn find_unskipped(all: [Paper], year: Year, skipped: Skipped) -> List<Gaps> {
+  found = find(all, year)
+  if skipped.folders.is_empty() { return found }
+
+  by_reference = months_by_reference(all, year)
+  var in_year = Map<Series, Bool>(), beside = Map<Series, Bool>()  // whether any paper is unskipped
+  for paper in all {
+    month = paper.month else continue
+    if (month.year - year).abs() > 1 { continue }
+    var series = Series.of(paper)
+    if by_reference.get(series) is some(months) and months.size < fewest_months {
+      series.reference = none
+    }
+
+    edit seen = if month.year == year { in_year } else { beside }
+    seen[series] = seen.get(series) == true or not skipped.has_paper(paper)
+  }
+
+  found.filter(gaps => (in_year.get(gaps.series) else beside.get(gaps.series)) == true)
+}
+
+fn Series.of(paper: Paper) -> Series {
+  Series {
+    place: paper.place,
+    title: paper.series_title,
+    kind: paper.kind,
+    reference: paper.references.first(),
+  }
+}
+
 fn months_by_series(all: [Paper], year: Year) -> Months {
   claim every series: Series {
     every month: YearMonth {
@@ -98,14 +131,7 @@ fn months_by_reference(all: [Paper], year: Year) -> Months {
 
     month = paper.month else continue
     if (month.year - year).abs() > 1 { continue }
-    series = Series {
-      place: paper.place,
-      title: paper.series_title,
-      kind: paper.kind,
-      reference: paper.references.first(),
-    }
-
-    by_reference.get_or_insert(series, Set()).add(month)
+    by_reference.get_or_insert(Series.of(paper), Set()).add(month)
   }
 
   by_reference

@@ -156,3 +156,30 @@ test "the months that papers name make no difference to their gaps" (named: Name
 
 expect find(monthly("Mayfair statement", [1, 2, 4]), 2026).map(gaps => gaps.series.title)
   == ["mayfair statement"]
+
+test "a series that runs through year folders is left out with the year's own" {
+  sort = each(0..3)
+  all = ["2025-10", "2025-11", "2025-12", "2026-02", "2026-03", "2027-01"].map(month => {
+    reference = if sort == 0 {
+      ""
+    } else if sort == 1 {
+      "#A"
+    } else {
+      "#A{month.replace("-", "X")}"
+    }
+
+    paper("Bank/{month[..4]}/{month} statement {reference}")
+  })
+
+  folders = ["Bank/", "Bank/2025/", "Bank/2026/", "Bank/2027/"].filter(_ => each(false, true))
+  skipped = Skipped { folders: Set.of(folders.map(folder => "{folder}")) }
+  is_left_out = folders.has("Bank/") or folders.has("Bank/2026/")
+  expect find(all, 2026).size == 1
+  expect find_unskipped(all, 2026, skipped) == if is_left_out { [] } else { find(all, 2026) }
+}
+
+test "a series with no paper of the year goes by those beside it" {
+  all = [10, 11, 12].map(month => paper("Bank/2025/2025-{month} statement"))
+  (folder, listed) = each(("Bank/2025/", 0), ("Bank/2026/", 1))
+  expect find_unskipped(all, 2026, Skipped { folders: Set.of(["{folder}"]) }).size == listed
+}

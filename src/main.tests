@@ -1705,3 +1705,48 @@ test "a matter that's partly in a skipped folder waits whole" with scenarios {
       .starts_with(household_report.cut_text("Open").0)
   })
 }
+
+test "the report has nothing on a skipped folder's gaps or later files" with scenarios {
+  paths: [Str] = [
+    "Work/2026-01 payslip.pdf",
+    "Work/2026-02 payslip.pdf",
+    "Work/2026-04 payslip.pdf",
+    "Work/2026-05 payslip.pdf",
+    "Work/2027-01-04 letter.pdf",
+    "Bank/2026-01 Chase statement.pdf",
+    "Bank/2026-02 Chase statement.pdf",
+    "Bank/2026-04 Chase statement.pdf",
+    "Car/2027-01-03 letter.pdf",
+    "Taxes/2026/W-2 2026.pdf",
+    "Taxes/2026-02-01 letter.pdf",
+  ]
+
+  with_papers(paths, () => {
+    // Nor does the archive bring those gaps back.
+    if each(false, true) {
+      for month in 10..=12 { write_file("old/2025/Work/2025-{month} overtime.pdf", "") }
+    }
+
+    expect run_command("plan --skip Work --skip Taxes/2026 2026 home old") == CommandResult {
+      stdout: """
+        Skipped folders (2):
+          Taxes/2026/
+          Work/
+
+        Finished, to the archive (4):
+          Bank/2026-01 Chase statement.pdf -> 2026
+          Bank/2026-02 Chase statement.pdf -> 2026
+          Bank/2026-04 Chase statement.pdf -> 2026
+          Taxes/2026-02-01 letter.pdf -> 2026
+
+        Gaps in monthly series (1):
+          Bank/chase statement: missing 2026-03; nothing after 2026-04
+
+        1 file from after 2026 left in place.
+
+        This is only the plan for 2026. Nothing has changed.
+
+        """,
+    }
+  })
+}

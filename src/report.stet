@@ -54,7 +54,7 @@ pub fn text(plan: Plan, found: Survey, stayed: Set<Text> = Set()) -> Text {
   new_folders =
     new_year.folders(found, plan.year, plan.skipped).map(folder => "{folder.path}/").sorted()
   add_section(edit report, "New folders for {plan.year + 1}", new_folders)
-  monthly = gaps.find(found.papers + found.archived, plan.year)
+  monthly = gaps.find_unskipped(found.papers + found.archived, plan.year, plan.skipped)
   add_section(
     edit report,
     "Gaps in monthly series",
