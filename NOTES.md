@@ -155,7 +155,8 @@ Skipping
   open, and its other papers say which file they wait for. One that's open anyway gives its own reason.
 - The other matters of that account leave, unless the next close would then judge what stays
   differently, as when a skipped reminder would lose its bill. Then they wait too. So does a policy
-  that has ended, if a skipped payment, credit or refund has its reference and no bill.
+  that has ended, if a skipped payment, credit or refund has its reference and no bill. Other money with
+  no bill goes by the bills that are open when it's no longer skipped.
 - A skipped paper starts no year folder, so no long policy is copied to a year on its account.
 - In finishing an interrupted close, a matter with a skipped paper stays, and its files get their names
   back if they were hidden. If part of it has gone already, the close is refused, with nothing changed.

@@ -32,6 +32,7 @@ pub table Hold       | is_from_pairing: Bool | message: Str {
   like_open_bill     | true                  | "it may belong to an open bill"
   explains_rest      | true                  | "without it, what's open in its account would look settled"
   skipped            | true                  | "its folder is skipped"
+  explains_skipped   | true                  | "a paper in a skipped folder may still need it"
 }
 
 pub data Paper {
@@ -223,6 +224,8 @@ pub fn Paper.fall_back_on(edit self, saved_on: Date) {
 }
 
 pub fn Paper.is_money(self) -> Bool { @kind is not :policy | :other }
+
+pub fn Paper.tells_of_payment(self) -> Bool { @kind is :payment or not @lines.is_empty() }
 
 // The days on which it may be dated.
 pub fn Paper.own_days(self) -> Period? {

@@ -1,6 +1,7 @@
 // Pairing hardly looks in the archive, so the next close goes by what this one leaves behind.
 // This keeps an account whole if that would settle a bill by mistake: a receipt would count once
 // the payment that it confirms had gone, or a stray payment pass for the last bill's deposit.
+// It also keeps each matter that has a skipped paper, and whatever that will need.
 import time { Year }
 import ./matters {
   Account, account_of, held_matters_repeat_bills, reminders_repeat_bills, are_well_paired,
@@ -26,6 +27,7 @@ pub fn gather(
   var paired = matters.gather(all, archived_payments)
   spec before = paired
   misread = misread_accounts(paired, year, archived_payments)
+  needed = Needed.by(skipped, paired, year, archived_payments)
   for edit matter in paired {
     if matter.standing is :open(_) { continue }
     if matter.papers.find_where(paper => skipped.has_paper(paper)) is some(at) {
@@ -34,6 +36,8 @@ pub fn gather(
         and account_of(matter.papers[0]) is some(account)
         and misread.has(account) {
       matter = matters.held_back(matter, 0, :explains_rest)
+    } else if matter.leaves(year) and needed.has(matter.papers[0]) {
+      matter = matters.held_back(matter, 0, :explains_skipped)
     }
   }
 
@@ -64,4 +68,67 @@ fn misread_accounts(paired: [Matter], year: Year, archived_payments: [Paper]) ->
   }
 
   misread
+}
+
+// What has to stay, so that a later close judges the skipped papers as this one would have.
+type Needed { accounts: Set<Account> = Set(), policies: Set<Text> = Set() }
+
+fn Needed.by(skipped: Skipped, paired: [Matter], year: Year, archived_payments: [Paper]) -> Needed {
+  var needed = Needed {}
+  if skipped.folders.is_empty() { return needed }
+
+  var touched = Set<Account>(), staying = List<Paper>(), archive = copy archived_payments
+  var settled = Map<List<Text>, Size>()  // the position of each settled paper's matter
+  for at, matter in paired {
+    unpaired = matter.papers.map(paper => paper.unpaired())
+    if is_taken(matter, year, skipped) {
+      archive.extend(unpaired.filter(paper => paper.tells_of_payment()))
+      continue
+    }
+
+    has_no_bill = is_loose(matter)
+    for paper in unpaired {
+      if matter.standing is not :open(_) { settled[paper.files] = at }
+      if not skipped.has_paper(paper) { continue }
+      if account_of(paper) is some(account) { touched.add(account) }
+
+      // A premium with no bill only leaves beside its policy.
+      if has_no_bill and verdicts.counts(paper) { needed.policies.extend(paper.references) }
+    }
+
+    staying.append(unpaired)
+  }
+
+  for matter in matters.gather(staying, archive) {
+    account = account_of(matter.papers[0]) else continue
+    if not touched.has(account) { continue }
+    if is_taken(matter, year, skipped) or has_changed(matter, paired, settled) {
+      needed.accounts.add(account)
+    }
+  }
+
+  needed
+}
+
+// Money with no bill may be held for an open bill of any account, so that doesn't count.
+fn has_changed(matter: Matter, before: [Matter], settled: Map<List<Text>, Size>) -> Bool {
+  matter.papers.any(paper => {
+    at = settled.get(paper.files) else return matter.standing is not :open(_)
+    is_stray = paper.hold is not none and is_loose(before[at]) and is_loose(matter)
+    before[at].standing != matter.standing and not is_stray
+  })
+}
+
+// Whether it has no bill, and nothing that was set against one.
+fn is_loose(matter: Matter) -> Bool {
+  matter.papers.all(paper => paper.kind is not :bill and paper.read_as is none)
+}
+
+fn is_taken(matter: Matter, year: Year, skipped: Skipped) -> Bool {
+  matter.leaves(year) and not matter.papers.any(paper => skipped.has_paper(paper))
+}
+
+fn Needed.has(self, paper: Paper) -> Bool {
+  if account_of(paper) is some(account) { return @accounts.has(account) }
+  paper.references.any(reference => @policies.has(reference))
 }

@@ -1,5 +1,6 @@
+import random
 import ./piles { Item, Pile, Small, Sort, When, names }
-import ./samples { paper }
+import ./samples { noted, paper }
 import ./verdicts
 
 // The papers that closing 2026 leaves in the everyday folders.
@@ -160,4 +161,106 @@ test "a paid bill stays if the rest would be divided anew without it" {
   later = ["03-01 bill 2.00", "03-09 payment 3.00"]
   all = (paths[..] + later).map(path => paper("2026-{path}"))
   expect remaining(all) == all
+}
+
+fn skipping_bank() -> Skipped { Skipped { folders: Set.of(["Bank/"]) } }
+
+// What a close of 2026 leaves here. It adds to the archive what pairing will read there.
+fn after_close(all: [Paper], edit archive: List<Paper>, skipped: Skipped) -> List<Paper> {
+  taken = Set.of(taken_by(2026, gather(copy all, 2026, archive, skipped)))
+  archive.extend(all.filter(one => taken.has(one.files[0]) and one.tells_of_payment()))
+  all.filter(one => not taken.has(one.files[0]))
+}
+
+fn expect_only_put_off(all: [Paper]) {
+  var at_once = List<Paper>(), archive = List<Paper>()
+  plainly_left = after_close(all, edit at_once, Skipped {})
+  left = after_close(all, edit archive, skipping_bank())
+  expect all.filter(one => one.files[0].starts_with("Bank/")).all(one => left.has(one))
+  expect plainly_left.all(one => left.has(one))
+  expect names(after_close(left, edit archive, skipping_bank())) == names(left)
+
+  // A close can leave a bill open that wasn't, and any later one keeps money that may be for it.
+  later = gather(copy left, 2026, archive)
+  open_bills = later
+    .filter(matter => matter.standing is :open(_))
+    .flat_map(matter => matter.papers.filter(one => one.kind is :bill))
+  strays = later
+    .filter(matter => is_loose(matter) and not open_bills.is_empty())
+    .flat_map(matter => matter.papers.filter(one => one.hold is some(:no_bill | :like_open_bill)))
+  expect Set.of(names(after_close(left, edit archive, Skipped {})))
+    == Set.of(names(plainly_left + strays))
+}
+
+test "skipping only puts off what a close would take, and a second one takes nothing" (seed: u32) {
+  var rng = random.new(seed)
+  for pile in piles.from_seed(seed) {
+    var all = pile.papers()
+    for edit one in all {
+      if rng.below(4) == 0 { one.files = ["Bank/{one.files[0]}"] }
+    }
+
+    expect_only_put_off(all)
+  }
+}
+
+// For each paper in turn, whether a close that skips Bank takes it (+) or leaves it (-).
+fn taken_beside_bank(paths: [Str]) -> Text {
+  all = paths.map(path => noted(path))
+  expect_only_put_off(all)
+  taken = taken_by(2026, gather(copy all, 2026, [], skipping_bank()))
+  all.map(one => if taken.has(one.files[0]) { "+" } else { "-" }).join("")
+}
+
+test "an account's other matters leave, unless a skipped paper needs them" {
+  (first, next) = ("2026-01-01 bill #A 50.00", "2026-01-12 bill #A 70.00")
+  paid = [first, "2026-01-09 payment #A 50.00", next, "2026-01-14 payment #A 70.00"]
+  (skipped, taken) = each(
+    ("Bank/2026-01-15 letter #A", "++---"),
+    ("Bank/2026-01-15 receipt #A 70.00", "++---"),
+    ("Bank/2026-01-15 receipt #A 50.00", "-----"),
+    ("Bank/2026-01-15 reminder #A 50.00", "-----"),
+  )
+
+  expect taken_beside_bank(paid[..] + [skipped]) == taken
+}
+
+test "a paid bill stays while a skipped letter would join the next one without it" {
+  paid = ["2026-02-01 bill #A 50.00", "2026-02-09 payment #A 50.00"]
+  expect taken_beside_bank(["Bank/2026-01-10 letter #A", paid[0], paid[1], "2026-03 bill #A 7.00"])
+    == "----"
+}
+
+test "a paid bill stays while an early receipt that's skipped would be held without it" {
+  paid = ["2026-06-01 bill 2.00", "2026-06-09 payment 2.00"]
+  paths = ["Bank/2026-01-10 receipt 2.00", "2026-03-01 bill 1.00", paid[0], paid[1]]
+  all = paths.map(path => "{path} #A")
+  expect taken_beside_bank(all.map(path => path[..])) == "----"
+}
+
+test "skipped money with no bill later stays, if the close leaves a bill of its amount open" {
+  paths: [Str] = [
+    "2026-01-10 credit #A 2.00",
+    "2026-03-08 bill #A 3.00",
+    "2026-03-08 payment #A 3.00",
+    "2027-01-05 bill #A 2.00 | paid: 2027-01-06",
+    "Bank/2026-06-20 roofer receipt 2.00",
+  ]
+
+  expect taken_beside_bank(paths) == "-++--"
+}
+
+test "a line stays out of the archive while it would hold a skipped payment there" {
+  expect taken_beside_bank([
+    "2026-01-01 bill #A 50.00 | paid: 2026-01-09",
+    "2026-01-09 payment #A 50.00",
+    "2026-01-12 bill #A 50.00",
+    "Bank/2026-01-14 payment #A 50.00",
+  ]) == "----"
+}
+
+test "a policy that has ended waits for a skipped premium that has no bill" {
+  (policy, premium) = ("policy #P 2025-07..2026-06", "Bank/2026-01-09 payment #P 5.00")
+  expect taken_beside_bank([policy, premium]) == "--"
+  expect taken_beside_bank([policy, premium, "2026-01-01 bill #P 5.00"]) == "+--"
 }

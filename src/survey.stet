@@ -82,19 +82,17 @@ fn of_tree(top: io.Folder, archive: io.Stat?) -> Survey {
 fn payments_among(filed: [Paper], top: io.Folder) -> List<Paper> {
   var payments = List<Paper>()
   for paper in filed {
-    if tells_of_payment(paper) { payments.push(paper) }
+    if paper.tells_of_payment() { payments.push(paper) }
     if not paper.files[0].has(')') { continue }
     for stem, names in papers.by_stem(paper.files.map(path => papers.name_of(path))) {
       was = papers.unnumbered(stem) else continue
       original = read_paper(top, papers.folder_of(paper.files[0]), was, names)
-      if tells_of_payment(original) { payments.push(original) }
+      if original.tells_of_payment() { payments.push(original) }
     }
   }
 
   payments
 }
-
-fn tells_of_payment(paper: Paper) -> Bool { paper.kind is :payment or not paper.lines.is_empty() }
 
 // A bill of two years is in the archive and here too, where its lines take their own papers. Its
 // copy mustn't make the next close pair differently.
