@@ -99,7 +99,7 @@ pub fn close(
   archive = open_archive(archive_path)
   _archive_lock = lock(archive)
 
-  has_resumed = departures.resume(living, archive)
+  has_resumed = departures.resume(living, archive, skipped)
   found = look(living, archive, year, file_dates)
   plan = Plan(year, found.papers, found.closed_years, found.archived_payments, skipped)
   copies = make_copies(living, archive, plan, found)

@@ -7,6 +7,7 @@ import codec
 import io
 import json { Json }
 import ./papers
+import ./skips { Skipped }
 import ./year_folders
 
 // A file in the everyday folder, and its copy in the archive.
@@ -19,13 +20,14 @@ Journal is Json { is_saved = true }
 
 pub const journal_name = ".yearend-journal"
 
-pub type Problem = damaged_journal | missing_copy(Text)
+pub type Problem = damaged_journal | missing_copy(Text) | partly_taken(Text)
 
 pub Problem is Shown {
   fn text(self) -> LogLine {
     match self {
       :damaged_journal => "the everyday folder's .yearend-journal can't be read"
       :missing_copy(path) => "the archive lacks {path}. Use the archive that this close began with, or delete .yearend-journal from the everyday folder"
+      :partly_taken(path) => "an interrupted close has taken part of the matter of {path}, so run it again without skipping that"
     }
   }
 }
@@ -37,7 +39,7 @@ pub fn carry_out(
   take matters: List<List<Departure>>,
 ) -> List<Text> {
   // Nothing is touched until the journal lists it.
-  claim before follow(here, there, journal) {
+  claim before follow(here, there, journal, _) {
     here.name == living.name
       and there.name == archive.name
       and journal.matters == old matters
@@ -47,12 +49,14 @@ pub fn carry_out(
   if matters.is_empty() { return [] }
   journal = Journal { token: codec.hex(Random.bytes(8)), matters }
   save_journal(living, journal)
-  follow(living, archive, journal)
+  follow(living, archive, journal, Skipped {})
 }
 
 // Finishes what an earlier run began, and returns whether there was any such thing. A matter that
 // has to stay is simply planned again.
-pub fn resume(living: io.Folder, archive: io.Folder) -> Bool {
+pub fn resume(living: io.Folder, archive: io.Folder, skipped: Skipped = Skipped {}) -> Bool {
+  claim before follow(_, _, _, spared) { spared == skipped }
+
   // That run may have failed just after saving or removing its journal, before that was durable.
   living.sync()
 
@@ -61,15 +65,35 @@ pub fn resume(living: io.Folder, archive: io.Folder) -> Bool {
     fail Problem.damaged_journal
   }
 
-  _ = follow(living, archive, journal)
+  refuse_partly_taken(living, journal, skipped)
+  _ = follow(living, archive, journal, skipped)
   true
+}
+
+// A matter with a skipped paper can't be finished, and half of one mustn't be left to be paired.
+fn refuse_partly_taken(living: io.Folder, journal: Journal, skipped: Skipped) {
+  for number, departures in journal.matters {
+    spared = departures.first_where(departure => skipped.has(departure.path)) else continue
+    left =
+      journal.steps(number).count(step => living.exists(step.path) or living.exists(step.aside))
+    if 0 < left < departures.size { fail Problem.partly_taken(spared.path) }
+  }
 }
 
 // A file on its way out. It's renamed to `aside` before it's compared with its copy, so that
 // nobody can save over it between the comparison and the removal.
 data Step { path: Text, aside: Text, archived: Text }
 
-fn follow(living: io.Folder, archive: io.Folder, journal: Journal) -> List<Text> {
+fn Journal.steps(self, number: Size) -> List<Step> {
+  departures = @matters[number]
+  List.filled_by(departures.size, at => {
+    Departure { path, archived } = departures[at]
+    name = ".yearend-aside-{@token}-{number}-{at}"
+    Step { path, archived, aside: papers.path_in(papers.folder_of(path), name) }
+  })
+}
+
+fn follow(living: io.Folder, archive: io.Folder, journal: Journal, skipped: Skipped) -> List<Text> {
   // The files of one matter go together, each by the copy that the journal gives for it.
   claim before remove_together(here, there, steps) {
     here.name == living.name and there.name == archive.name and any departures in journal.matters {
@@ -79,19 +103,21 @@ fn follow(living: io.Folder, archive: io.Folder, journal: Journal) -> List<Text>
     }
   }
 
-  var stayed = List<Text>(), folders = Set<Text>()
-  for number, departures in journal.matters {
-    steps = List.filled_by(departures.size, at => {
-      Departure { path, archived } = departures[at]
-      name = ".yearend-aside-{journal.token}-{number}-{at}"
-      Step { path, archived, aside: papers.path_in(papers.folder_of(path), name) }
-    })
+  // Whatever an earlier run meant to do, nothing is taken from a skipped folder.
+  claim before remove_together(_, _, steps) {
+    every step in steps { not skipped.has(step.path) }
+  }
 
-    has_left = remove_together(living, archive, steps) catch e {
-      // The journal stays, so the next run sees to whatever can't be put back now.
-      _ = put_back(living, steps) catch _ {}
-      fail e
-    }
+  var stayed = List<Text>(), folders = Set<Text>()
+  for number in 0..journal.matters.size {
+    steps = journal.steps(number)
+    is_skipped = steps.any(step => skipped.has(step.path))
+    has_left = not is_skipped
+      and (remove_together(living, archive, steps) catch e {
+        // The journal stays, so the next run sees to whatever can't be put back now.
+        _ = put_back(living, steps) catch _ {}
+        fail e
+      })
 
     if not has_left {
       put_back(living, steps)

@@ -71,3 +71,22 @@ test "a damaged journal removes nothing" {
   expect resume(home(), attic()) fails Problem.damaged_journal
   expect at_home().size == 5
 }
+
+fn skipping_bank() -> Skipped { Skipped { folders: Set.of(["bank/"]) } }
+
+test "an interrupted run leaves whole a matter that's now skipped" {
+  interrupt()
+  if each(false, true) { home().rename("bank/payment", "bank/.yearend-aside-t-0-1") }
+  expect resume(home(), attic(), skipping_bank())
+  expect at_home() == ["bank", "bank/payment", "bill"]
+}
+
+test "it's refused if part of that matter has gone" {
+  interrupt()
+  home().remove(".yearend-aside-t-0-0")
+  expect resume(home(), attic(), skipping_bank()) fails Problem.partly_taken("bank/payment")
+  expect at_home() == [journal_name, "bank", "bank/payment", "letter"]
+
+  home().remove("bank/payment")
+  expect resume(home(), attic(), skipping_bank()) and at_home() == ["bank"]
+}

@@ -1750,3 +1750,32 @@ test "the report has nothing on a skipped folder's gaps or later files" with sce
     }
   })
 }
+
+test "a close that finishes an interrupted one skips what it's told to" with scenarios {
+  with_papers(["ID/2015 will", "2026-01 letter"], () => {
+    close("--skip ID 2026 home old")
+    write_file("old/2015/ID/2015 will", "ID/2015 will")
+    departure = `{"path": "ID/2015 will", "archived": "2015/ID/2015 will"}`
+    write_file("home/.yearend-journal", `{"token": "t", "matters": [[` + departure + "]]}")
+    before = everything()
+    expect run_command("close --skip IF 2026 home old").exit_code == 1 and everything() == before
+
+    kept = state_of("home/ID")
+    expect run_command("close --skip ID 2026 home old") == CommandResult {
+      stdout: "Skipped folders (1):\n  ID/\n\nFinished a close that was interrupted.\n\n2026 is closed.\n",
+    }
+
+    expect state_of("home/ID") == kept and files_in("home") == ["ID/2015 will"]
+  })
+}
+
+test "whatever fails, a skipped folder is as it was" with scenarios {
+  set_time_limit(120s)
+  with_papers([bill, payment, "2026-01 letter"], () => {
+    before = state_of("home/Bank")
+    first = simulate(() => run_command("close --skip Bank 2026 home old"))
+    if first.exit_code != 0 { close("--skip Bank 2026 home old") }
+    expect state_of("home/Bank") == before and files_in("home") == [payment, bill]
+    expect files_in("old") == ["2026/2026-01 letter"]
+  })
+}
