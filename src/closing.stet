@@ -20,6 +20,7 @@ pub table Refusal | message: LogLine {
   year_not_over   | "that year isn't over yet"
   same_folder     | "the archive can't be the everyday folder itself"
   inside_archive  | "the everyday folder is in a year folder of the archive"
+  skipped_archive | "a skipped folder can't hold the archive, or be in it"
   busy            | "another run is at work in these folders"
   interrupted     | "a close was interrupted, so run it again first"
 }
@@ -43,6 +44,7 @@ pub fn preview(
   living = io.Folder.open_to_read(folder)
   _lock = lock(living, shared: true)
   skipped = find_skipped(living, skip)
+  refuse_skipped_archive(skipped, folder, archive_path)
   if living.exists(departures.journal_name) { fail Refusal.interrupted }
 
   var archive: io.Folder? = none
@@ -96,6 +98,7 @@ pub fn close(
   living = io.Folder.open_to_edit(folder)
   _living_lock = lock(living)
   skipped = find_skipped(living, skip)
+  refuse_skipped_archive(skipped, folder, archive_path)
   archive = open_archive(archive_path)
   _archive_lock = lock(archive)
 
@@ -149,6 +152,15 @@ fn find_skipped(living: io.Folder, skip: [Text]) -> Skipped {
   }
 
   Skipped { folders }
+}
+
+// Filing would change such a folder. An archive that's around the everyday folder does no harm.
+fn refuse_skipped_archive(skipped: Skipped, folder: Path, archive: Path) {
+  for name in skipped.folders {
+    path = folder.inside(name.trim_suffix("/")) else panic("it was found in the everyday folder")
+    is_in_archive = io.is_within(path, archive) and io.is_within(archive, folder)
+    if is_in_archive or io.is_within(archive, path) { fail Refusal.skipped_archive }
+  }
 }
 
 fn lock(folder: io.Folder, shared: Bool = false) -> io.Lock {

@@ -1779,3 +1779,22 @@ test "whatever fails, a skipped folder is as it was" with scenarios {
     expect files_in("old") == ["2026/2026-01 letter"]
   })
 }
+
+test "a skipped folder can't hold the archive, or be in it" with scenarios {
+  with_papers(["now/2026-01 a", "now/Attic/old/2025/2025-01 b"], () => {
+    before = everything()
+    (skip, archive) = each(
+      ("Attic", "Attic/old"),
+      ("Attic", "Attic/new"),
+      ("Attic/old", "Attic/old"),
+      ("Attic/old/2025", "Attic/old"),
+    )
+
+    expect run_command("{each("plan", "close")} --skip {skip} 2026 home/now home/now/{archive}")
+      == refusal("a skipped folder can't hold the archive, or be in it")
+    expect everything() == before
+
+    close("--skip Attic 2026 home/now home")
+    expect files_in("home") == ["2026/2026-01 a", "now/Attic/old/2025/2025-01 b"]
+  })
+}
