@@ -5,10 +5,12 @@ What should become of each file is worked out from how it was made, in the spec'
 """
 import os
 import random
+import shutil
 import subprocess
 import time
 
 COMMAND = [os.environ["PROGRAM"], "close", "2025", "home", "old"]
+SKIPPED = ["Insurance/", "Firm 7/", "Firm 12/"]
 rng = random.Random(1)
 contents, stays, archived = {}, set(), set()
 
@@ -81,6 +83,7 @@ for number in range(500):
     add(f"Insurance/policy {number} {start}-07-01..{start + 1}-06-30.pdf", [start, start + 1])
     add(f"Loose/scan_{number + 1800}.jpg", [], is_finished=False)
 
+shutil.copytree("home", "twin")
 try:
     leaving = [path for path in contents if path not in stays and path.startswith("Firm")]
     kill_when(lambda: os.path.exists("old/2024/.yearend-drafts/200"))
@@ -91,6 +94,17 @@ try:
 
     assert files_in("home") == stays, files_in("home") ^ stays
     assert files_in("old") == archived, files_in("old") ^ archived
+
+    # A close that skips some folders only puts off their matters.
+    skipped = {path for path in contents if path.startswith(tuple(SKIPPED))}
+    numbers = {path.split("#")[1].split()[0] for path in skipped if "#" in path}
+    waiting = skipped | {path for path in contents if path.partition("#")[2].split(" ")[0] in numbers}
+    options = [f"--skip={folder}" for folder in SKIPPED]
+    for skips, held in [(options, waiting), ([], set())]:
+        subprocess.run(COMMAND[:3] + skips + ["twin", "twin old"], stdout=subprocess.DEVNULL, check=True)
+        assert files_in("twin") == stays | held
+        assert files_in("twin old") == {path for path in archived if path[5:] not in held}
+
     for path in archived:
         with open(f"old/{path}", "rb") as file:
             assert file.read() == contents[path[5:]], path
