@@ -72,6 +72,21 @@ pub fn close(
     }
   }
 
+  // Nothing is changed until the skipped folders are found, and every step is told of them.
+  claim before open_archive(_) { find_skipped(_, skip) returned _ }
+  claim before departures.resume(_, _, spared) { find_skipped(_, skip) returned spared }
+  claim before new_year.folders(_, _, spared) { find_skipped(_, skip) returned spared }
+  claim before make_copies(_, _, plan, _) { find_skipped(_, skip) returned plan.skipped }
+
+  // No file in one of them is handed over for removal.
+  claim before departures.carry_out(_, _, groups) {
+    any find_skipped(_, _) returned spared {
+      every group in groups {
+        every departure in group { not spared.has(departure.path) }
+      }
+    }
+  }
+
   // The copies go to the archive that was named.
   claim before make_copies(_, to, _, _) {
     any open_archive(path) returned opened {
@@ -201,6 +216,11 @@ fn make_copies(
     every original in originals { is_planned(plan, plan.matters, year, original.path) }
   }
 
+  // The archive gets nothing from a skipped folder.
+  claim before year_folders.add_to_year(_, _, _, originals) {
+    every original in originals { not plan.skipped.has(original.path) }
+  }
+
   var copies = Map<Text, Text>()
   entries = originals_by_year(plan, found).entry_list().sorted_by(entry => entry.key)
   for at, entry in entries {
@@ -304,6 +324,9 @@ spec fn is_leaving(plan: Plan, groups: [List<Departure>]) -> Bool {
 
 fn leaving(plan: Plan, copies: Map<Text, Text>) -> List<List<Departure>> {
   claim is_leaving(plan, result)
+  claim every group in result {
+    every departure in group { not plan.skipped.has(departure.path) }
+  }
 
   plan.matters.filter(matter => matter.leaves(plan.year)).map(matter => {
     matter.papers.flat_map(paper => paper.files).map(path => {

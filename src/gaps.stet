@@ -55,6 +55,9 @@ pub fn find(all: [Paper], year: Year) -> List<Gaps> {
 // Leaves out the series of skipped folders. One may run through several, such as Bank/2025 and
 // Bank/2026, so all of its papers count, and it goes by those of the year if it has any.
 pub fn find_unskipped(all: [Paper], year: Year, skipped: Skipped) -> List<Gaps> {
+  claim every gaps in result { is_true_of(gaps, months_of(all, year, gaps.series), year) }
+  claim if skipped.folders.is_empty() { result == find(all, year) }
+
   found = find(all, year)
   if skipped.folders.is_empty() { return found }
 

@@ -29,7 +29,7 @@ pub fn Plan.new(
   archived_payments: [Paper] = [],
   skipped: Skipped = Skipped {},
 ) -> Plan {
-  claim result.year == year
+  claim result.year == year and result.skipped == skipped
   claim every found: Paper { times_in(result.matters, found) == times(old papers, found) }
   claim are_well_paired(result.matters, old papers)
     and are_fairly_placed(result.matters, old papers)
