@@ -9,10 +9,6 @@ pub fn Skipped.has(self, path: Str) -> Bool {
   claim result == any folder in @folders { folder.ends_with("/") and path.starts_with(folder) }
 
   for at, byte in path.bytes {
-    invariant every folder in @folders {
-      if folder.ends_with("/") and path.starts_with(folder) { folder.size > at }
-    }
-
     if byte == '/' and @folders.has(path[..at + 1]) { return true }
   }
 
