@@ -30,6 +30,20 @@ It's safe to close a year again, and that's how to finish a close that was inter
 `--file-dates` to date undated papers by when they were last saved. The exit code is 0 if all went
 well, 1 if it didn't, and 2 for a wrong command line.
 
+## Skipping a folder
+
+    yearend close --skip ID --skip Home/Deeds 2026 Papers Archive
+
+`--skip FOLDER` leaves a folder alone, with everything below it. It works for `plan` too, and may be
+given several times. Write the folder as the report does, from the top of the everyday folder, with or
+without a last slash. Skipping `ID` doesn't skip `IDEAS` or `Kids/ID`.
+- Nothing in it is moved or copied, not even a paper of two years, and no folder for the new year is
+  made in it or for it. All that waits for a close that doesn't skip it, so give the option each time.
+- The report begins with the skipped folders, and leaves out their files and their gaps.
+- If there's no such folder, nothing is changed, and the exit code is 1.
+- Its papers are still read and paired. A matter that's partly in it waits whole, so with `--skip Bank`
+  a bill stays if its payment is there.
+
 ## Names and notes
 
 | A name can give | As in |
@@ -207,17 +221,19 @@ The proofs begin with the papers as they were read, and end at the calls that co
   bills to the cent, with no two currencies among them. The step that gives a bill its lines holds it if
   they come to more than its amount.
 - No matter is due to leave if one of its papers is undated, is held for you to look at, reaches into
-  a later year by its dates or its lines, or is a policy with no end. Every other matter whose bills
-  are matched is due to leave.
+  a later year by its dates or its lines, is a policy with no end, or is in a skipped folder. Every
+  other matter whose bills are matched is due to leave.
 - Of its years up to the one being closed, a settled matter is planned for the first, the last, and
   just those in between that have a folder or get one. So is a paper of several years in an open
-  matter. Whatever leaves is planned for at least one folder.
+  matter, unless it's skipped. Whatever leaves is planned for at least one folder.
 - The step that dates papers by file time runs only with `--file-dates`, and changes none that states
   a date.
 
 **Proved about files:**
 - A close hands each file to the copying of just the year folders that are planned for it. Only once
   that has succeeded does it hand over, for removal, just the files of the matters that are due to leave.
+- No file whose path begins with a skipped folder is handed over for copying or removal, even in
+  finishing an interrupted close. The archive isn't opened until those folders have been looked up.
 - A paper's file is removed only after it was compared with the copy in the archive that the journal
   names for it. The comparison succeeds only if the two hold the same bytes, provided that neither
   changes while it's being read.
@@ -226,8 +242,8 @@ The proofs begin with the papers as they were read, and end at the calls that co
 - `plan` only reads files and takes a lock.
 
 **Proved about gaps:** the months that are found missing are just those of the year that a monthly
-series lacks between two of its papers, and no such series is overlooked. A late start or an early
-stop that's found is the series' first or last month.
+series lacks between two of its papers, and without `--skip` no such series is overlooked. A late start
+or an early stop that's found is the series' first or last month.
 
 **Only tested:**
 - Reading names, notes and folders, which includes telling what's a bill, whether a payment was made,
@@ -239,6 +255,8 @@ stop that's found is the series' first or last month.
   its bill was paid.
 - That a second close takes nothing more. It's tried on drawn piles of papers, and on every account of
   four steps, with eight to choose from.
+- The rest of skipping: looking up the folders that were given, that no new folder is made in one,
+  which gaps are left out, and which other matters wait so that a later close can finish the job.
 - That a paper's files get one number in a year folder, and a note there speaks for no other paper.
 - That copies are written whole and synced, that year folders become read-only, that removal follows
   the journal to its end, and that a resumed close reads back the journal that was saved.

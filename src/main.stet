@@ -50,10 +50,10 @@ type Command =
 
 data Options {
   year: closing.Year,  // the year to close
-  folder: cli.File,  // the everyday folder of papers
-  archive: cli.File,  // where the year folders are kept
-  file_dates: Bool,  // date a paper that states no date by when its file was last saved
-  skip: List<Text>,  // leave alone this folder inside the everyday one; may be given several times
+  folder: cli.File,    // the everyday folder of papers
+  archive: cli.File,   // where the year folders are kept
+  file_dates: Bool,    // date a paper that states no date by when its file was last saved
+  skip: List<Text>,    // leave alone this folder inside the everyday one
 }
 
 Command is cli.Cli
