@@ -186,75 +186,87 @@ in `plan`.
 
 The proofs begin with the papers as they were read, and end at the calls that copy and remove files.
 
+**They cover one close at a time.** It isn't proved that money counts only once from one close to the
+next, or that an account owes the same after a close as before. Neither always holds today, and
+REVIEWS.md has the cases.
+
+Below, a *matter* is papers that stay or leave together, and it stays if one of them is *held*. An
+*account* is the papers with one reference, or else with one folder and title. A *line* is a `paid:` or
+`credited:` line in a bill's note.
+
 **Proved about pairing:**
 - Each paper is in exactly one matter, with its dates, amount and reference as they were read. No
   matter mixes two accounts.
-- A payment or a credit is passed over only if its account has a line of its kind and amount within 14
-  days. Otherwise only a reminder or a receipt ever counts as another kind. A reminder leaves uncounted
-  only if its account has a bill for its amount, dated no more than a week after it. That bill may be
-  another reminder. Beside a bill, a receipt is passed over only if its account has such a line, or a
-  payment of its amount, and it never counts in a matter that has such a payment.
-  One that gives no amount matches any payment.
-- The step that matches an account's lines passes over every receipt that's within 14 days of a `paid:`
-  line of its amount. It does the same for a payment or a credit, unless that line's bill has taken
-  another within those days. That the closest is taken, and goes with that bill, is only tested.
-- A bill's matter has every paper of its account that's undated or was marked as unclear, and every
-  refund from that bill's day until the next bill or reminder. It has every payment, credit and receipt
-  of that time too, with three exceptions: one that's within 14 days of a line for it, any if the
-  matter is one bill that its lines or one payment settle, and one that may have gone with another
-  bill. That's a payment or a receipt of just what such a bill had left to pay, dated on or after it,
-  or a receipt for a payment.
+- A payment or a credit goes uncounted only if its account has a line of its kind and amount within 14
+  days. Apart from that, only a reminder or a receipt is ever taken for another kind of paper.
+- A reminder leaves uncounted only if its account has a bill for its amount, dated no more than a week
+  after it. That bill may be another reminder. A reminder with no amount matches any bill.
+- A receipt in a bill's matter counts as a payment, unless its account has a payment of its amount, or
+  a `paid:` line for it within 14 days. It never counts if that payment is in the same matter. A
+  receipt with no amount matches any payment.
+- In the step that matches lines to papers, a receipt that's within 14 days of a `paid:` line of its
+  amount isn't counted as well. Nor is a payment or a credit that's as near a line for it, unless that
+  bill has taken another one in those days. That the closest is taken, and goes with that bill, is only
+  tested.
+- A bill's matter has every undated or unclear paper of its account, and every refund from the bill's
+  day until the next bill or reminder.
+- It has every payment, credit and receipt of that time too, unless it's one bill that its lines or one
+  payment settle. These may also be left out:
+  - one that's within 14 days of a line for it
+  - a payment or a receipt of just what a bill had left to pay, dated on or after that bill
+  - a receipt that repeats a payment
 - A paper is judged without a bill only if it's dated before every bill of its account. A bill's day is
-  the one that was read as its own, or else the earliest that it names, so that of a plain "tax bill
+  the one that it states as its own, or else the earliest that it names, so that of a plain "tax bill
   2026" is 1 January.
-- When bills are set apart, the parts owe in all what the whole did. Nothing is set apart beside a
-  refund, or if the whole is overpaid.
-- A payment, a receipt or a bill with a `paid:` line is held if an unclear paper of another account,
-  with no reference, tells of a bounce of that amount on that day or in the 14 days after. So is a
-  receipt that counts toward a bill, if a payment of its account and amount, of that day or the 14
-  before, was found in the archive. So is any payment, receipt or credit that counts toward a bill, if
-  a line for it was found there. Telling a bounce by its words, and finding the archive's payments and
-  lines, are only tested.
+- When paid bills are set apart from others, the parts owe in all what the whole did. Nothing is set
+  apart beside a refund, or if the whole is overpaid.
+- A payment, a receipt or a bill's `paid:` line is held if a bounce of that amount is dated that day or
+  in the 14 days after. This is for a bounce in another account that was read as unclear, with one
+  clear amount and no reference. So one that also names a fee isn't covered.
+- A receipt that would pay a bill is held if a payment of its account and amount was found in the
+  archive, dated that day or in the 14 before. So is a payment, receipt or credit that would pay a bill,
+  if a line for it was found there. A second copy of an archived payment isn't covered.
 
 **Proved about what leaves, and where it goes:**
 - A matter with a bill is due to leave only if its payments, credits and lines, less refunds, match its
-  bills to the cent, with no two currencies among them. The step that gives a bill its lines holds it if
-  they come to more than its amount.
-- No matter is due to leave if one of its papers is undated, is held for you to look at, reaches into
-  a later year by its dates or its lines, is a policy with no end, or is in a skipped folder. Every
-  other matter whose bills are matched is due to leave.
-- Of its years up to the one being closed, a settled matter is planned for the first, the last, and
-  just those in between that have a folder or get one. So is a paper of several years in an open
-  matter, unless it's skipped. Whatever leaves is planned for at least one folder.
-- The step that dates papers by file time runs only with `--file-dates`, and changes none that states
-  a date.
+  bills to the cent, with no two currencies among them.
+- A bill is held as it's read if its lines come to more than its amount.
+- No matter is due to leave if one of its papers is undated, is held, reaches into a later year by its
+  dates or its lines, is a policy with no end, or is in a skipped folder. Every other matter whose
+  bills are matched is due to leave.
+- A settled matter is planned for its first year, for its last up to the one being closed, and for just
+  those in between that have a folder or get one. So is a paper of several years in an open matter,
+  unless it's skipped. Whatever leaves is planned for at least one year folder.
+- The step that dates papers by file time runs only with `--file-dates`, and changes no paper in which
+  a date was read.
 
 **Proved about files:**
-- A close hands each file to the copying of just the year folders that are planned for it. Only once
-  that has succeeded does it hand over, for removal, just the files of the matters that are due to leave.
-- No file whose path begins with a skipped folder is handed over for copying or removal, even in
-  finishing an interrupted close. The archive isn't opened until those folders have been looked up.
-- A paper's file is removed only after it was compared with the copy in the archive that the journal
-  names for it. The comparison succeeds only if the two hold the same bytes, provided that neither
-  changes while it's being read.
-- All else that's ever removed is the journal and a folder of drafts. Nothing but the journal is saved
-  over, and no rename replaces a file.
+- A close sends each file to be copied to just the year folders that are planned for it. Only once that
+  has succeeded does it send files to be removed, and just those of the matters that are due to leave.
+  **But it first finishes an interrupted close, by that close's plan.** A note or a bounce that you've
+  added since then keeps nothing on that plan from leaving.
+- No file in a skipped folder is sent to be copied or removed, even in finishing an interrupted close.
+  The archive isn't opened until the skipped folders have been looked up.
+- A paper's file is removed only after a comparison with its copy in the archive has succeeded. That
+  happens only if the two hold the same bytes, provided that neither changes while it's being read.
+- All else that's ever removed is the program's own: the journal, which lists what a close is about to
+  remove, and a folder of drafts. Nothing but the journal is saved over, and no rename replaces a file.
 - `plan` only reads files and takes a lock.
 
-**Proved about gaps:** the months that are found missing are just those of the year that a monthly
-series lacks between two of its papers, and without `--skip` no such series is overlooked. A late start
-or an early stop that's found is the series' first or last month.
+**Proved about gaps:** a month of the year is found missing just if a monthly series has no paper for
+it, and has one before it and one after. Without `--skip`, no such series is overlooked. If a series is
+found to start late or stop early, the month that's given is its first or its last.
 
 **Only tested:**
-- Reading names, notes and folders, which includes telling what's a bill, whether a payment was made,
-  what an amount, a currency or a reference is, which day is a bill's own, when a paper is due or
-  ends, what a series' title is, and which years the archive has.
+- Reading names, notes and folders, which includes telling what's a bill or a bounce, whether a payment
+  was made, what an amount, a currency or a reference is, which day is a bill's own, when a paper is due
+  or ends, what a series' title is, and which years, payments and lines the archive has.
 - The rest of pairing: that a paid bill isn't held back without cause, which bills are settled
-  together, which are set apart and what goes along, when an early payment counts, twins, papers with
-  two references, when a payment with no bill stays, and that a reminder stays if it comes well after
-  its bill was paid.
-- That a second close takes nothing more. It's tried on drawn piles of papers, and on every account of
-  four steps, with eight to choose from.
+  together, which are set apart and what goes along, when an early payment counts, that a payment or
+  a credit stays if it's here twice, papers with two references, when a payment with no bill stays, and
+  that a reminder stays if it comes well after its bill was paid.
+- That a second close takes nothing more. It's tried on random piles of papers, and on every account
+  of four entries, where each entry is one of eight samples.
 - The rest of skipping: looking up the folders that were given, that no new folder is made in one,
   which gaps are left out, and which other matters wait so that a later close can finish the job.
 - That a paper's files get one number in a year folder, and a note there speaks for no other paper.
