@@ -1798,3 +1798,45 @@ test "a skipped folder can't hold the archive, or be in it" with scenarios {
     expect files_in("home") == ["2026/2026-01 a", "now/Attic/old/2025/2025-01 b"]
   })
 }
+
+const new_scan = "W/2026-12-30 scan.pdf"
+const its_note = "W/2026-12-30 scan.txt"
+
+// The close runs as a user who isn't root and doesn't own the scan, so it can't see who has it
+// open.
+fn with_another_users_scan(age: Duration, scene: fn()) {
+  with_papers([], () => {
+    main_host().edit_disk(disk => { disk.user = 77 })
+    for path in [new_scan, its_note, "W/2026 letter"] { write_file("home/{path}", "page one") }
+    main_host().edit_disk(disk => { disk.user = 0 })
+    theirs: Path = "home/W/2026-12-30 scan.pdf"
+    set_file_time(theirs, time.format(Clock.now() - age))
+    on_machine(() => file_details.chown(theirs, 1234, none))
+    main_host().edit_disk(disk => { disk.user = 77 })
+    scene()
+  })
+}
+
+test "another user's scan stays while it may still be being written" with scenarios {
+  with_another_users_scan(5s, () => {
+    expect run_command("close 2026 home old") == CommandResult {
+      exit_code: 1,
+      stdout: """
+        Finished, to the archive (1):
+          W/2026 letter -> 2026
+
+        Copied but not removed, since a file was changed, in use or couldn't be moved (2):
+          W/2026-12-30 scan.pdf -> 2026
+          W/2026-12-30 scan.txt -> 2026
+
+        2026 isn't fully closed, so run this again.
+
+        """,
+    }
+
+    expect files_in("home") == [new_scan, its_note]
+    move_clock(1h)
+    close()
+    expect files_in("home") == []
+  })
+}
