@@ -158,6 +158,9 @@ fn remove_together(living: io.Folder, archive: io.Folder, steps: [Step]) -> Bool
     }
   }
 
+  // And only once it was found that nobody is writing it.
+  claim before io.Folder.remove(_, removed, _) { had_no_writer(living, removed) }
+
   // What's set aside under a step's name is that step's file.
   claim before io.Folder.rename_new(folder, from, to, _, into) {
     folder.name == living.name
@@ -192,6 +195,25 @@ spec fn was_compared(living: io.Folder, archive: io.Folder, step: Step) -> Bool 
       and path == step.aside
       and there.name == archive.name
       and copy_path == step.archived
+  }
+}
+
+// The system said so, or it couldn't tell and the file's time was over an hour from the clock's.
+spec fn had_no_writer(living: io.Folder, path: Text) -> Bool {
+  any io.Folder.is_open_for_writing(folder, asked) returned answer {
+    folder.name == living.name
+      and asked == path
+      and (answer == false or (answer is none and was_untouched(living, path)))
+  }
+}
+
+spec fn was_untouched(living: io.Folder, path: Text) -> Bool {
+  any io.Folder.stat(folder, seen) returned some(stat) {
+    folder.name == living.name
+      and seen == path
+      and any Clock.now() returned now {
+        now - stat.modified.moment() > 1h or stat.modified.moment() - now > 1h
+      }
   }
 }
 
