@@ -8,7 +8,8 @@
   as is a plan, since a close couldn't leave that folder as it was.
 
 ## What must always hold
-1. No paper is ever lost or overwritten, even if the power fails or I save it during the close.
+1. No paper is ever lost or overwritten, even if the power fails or anyone saves it during the close,
+   within README.md's limit on files that may be open for writing.
 2. A bill is put away only when its payments, credits and lines, less refunds, match it to the cent,
    whether its name, its note or its folder shows that it's a bill. That's money that really moved,
    counted once.

@@ -179,6 +179,9 @@ in `plan`.
 - A bounce with neither an amount nor a reference can't be traced, so the bill leaves. Nor can one
   with no reference and no clear date. An unclear paper still keeps open the account of its own
   folder and title.
+- There's no telling whether a file is open for writing if it's another user's, or on a network disk.
+  It then counts as open if its file time is within an hour of now, either way, so its matter stays and
+  the exit code is 1. Any other leaves, so what's written after a pause of over an hour can be lost.
 - A note that's a link isn't read, so its paper goes by its name alone.
 - A reference ends at a space, so "ref 4471 0012" is just 4471, and pairs with "ref 4471 0013".
 
@@ -249,6 +252,8 @@ Below, a *matter* is papers that stay or leave together, and it stays if one of 
   The archive isn't opened until the skipped folders have been looked up.
 - A paper's file is removed only after a comparison with its copy in the archive has succeeded. That
   happens only if the two hold the same bytes, provided that neither changes while it's being read.
+- A paper's file is removed only after the system has said that nobody has it open for writing, or else
+  couldn't tell, and the file's time was found to be over an hour from now.
 - All else that's ever removed is the program's own: the journal, which lists what a close is about to
   remove, and a folder of drafts. Nothing but the journal is saved over, and no rename replaces a file.
 - `plan` only reads files and takes a lock.

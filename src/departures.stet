@@ -20,6 +20,8 @@ Journal is Json { is_saved = true }
 
 pub const journal_name = ".yearend-journal"
 
+const time_to_finish_writing = 1h
+
 pub type Problem = damaged_journal | missing_copy(Text) | partly_taken(Text)
 
 pub Problem is Shown {
@@ -148,8 +150,8 @@ fn remove_journal(living: io.Folder) {
   living.remove(journal_name)
 }
 
-// Returns false, and removes nothing, if a file differs from its copy, is being written, or can't
-// be moved. A file that's already gone was removed by an earlier run.
+// Returns false, and removes nothing, if a file differs from its copy, may be being written, or
+// can't be moved. A file that's already gone was removed by an earlier run.
 fn remove_together(living: io.Folder, archive: io.Folder, steps: [Step]) -> Bool {
   // A file is only removed after its own copy, in the archive, was found to hold the same bytes.
   claim before io.Folder.remove(folder, removed, _) {
@@ -180,13 +182,21 @@ fn remove_together(living: io.Folder, archive: io.Folder, steps: [Step]) -> Bool
   var verified = List<Text>()
   for step in steps {
     if not living.exists(step.aside) { continue }
-    if living.is_open_for_writing(step.aside) == true { return false }
+    if may_have_writer(living, step.aside) { return false }
     if not year_folders.is_copy(living, step.aside, archive, step.archived) { return false }
     verified.push(step.aside)
   }
 
   for path in verified { living.remove(path, durable: false) }
   true
+}
+
+// Linux only tells a file's owner or root, and only of a local disk. Otherwise the file's time has
+// to do, which may come from another machine's clock.
+fn may_have_writer(living: io.Folder, path: Str) -> Bool {
+  if living.is_open_for_writing(path) is some(is_open) { return is_open }
+  stat = living.stat(path) else return true
+  (Clock.now() - stat.modified.moment()).abs() <= time_to_finish_writing
 }
 
 spec fn was_compared(living: io.Folder, archive: io.Folder, step: Step) -> Bool {

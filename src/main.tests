@@ -1840,3 +1840,11 @@ test "another user's scan stays while it may still be being written" with scenar
     expect files_in("home") == []
   })
 }
+
+test "it leaves once its time is over an hour from now, either way" with scenarios {
+  (age, stays) = each((59m, true), (-59m, true), (61m, false), (-61m, false))
+  with_another_users_scan(age, () => {
+    expect run_command("close 2026 home old").exit_code == if stays { 1 } else { 0 }
+    expect files_in("home") == if stays { [new_scan, its_note] } else { [] }
+  })
+}
