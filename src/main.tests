@@ -1848,3 +1848,73 @@ test "it leaves once its time is over an hour from now, either way" with scenari
     expect files_in("home") == if stays { [new_scan, its_note] } else { [] }
   })
 }
+
+test "an account stays whole if it would owe another amount" with scenarios {
+  paths: [Str] = [
+    "Water/2025-11-01 bill #W 60.00.pdf",
+    "Water/2025-11-10 payment #W 60.00.pdf",
+    "Water/2025-12-01 bill #W 100.00.pdf",
+    "Water/2025-12-02 receipt #W 60.00.pdf",
+    "Gas/2025-11-01 bill #G 35.00.pdf",
+    "Gas/2025-11-10 payment #G 35.00.pdf",
+    "Gas/2025-12-01 bill #G 80.00.pdf",
+    "Gas/2025-12-02 receipt #G 35.00.pdf",
+    "Heat/2025-11-01 bill #H 45.00.pdf",
+    "Heat/2025-11-10 payment #H 45.00.pdf",
+    "Heat/2025-12-01 bill #H 70.00.pdf",
+    "Heat/2025-12-02 receipt #H 45.00.pdf",
+  ]
+
+  with_papers(paths, () => {
+    write_file("home/Heat/2025-12-02 receipt #H 45.00.txt", "kind: other\n")
+    expect run_command("close 2025 home old") == CommandResult {
+      stdout: """
+        Finished, to the archive (2):
+          Heat/2025-11-01 bill #H 45.00.pdf -> 2025
+          Heat/2025-11-10 payment #H 45.00.pdf -> 2025
+
+        Open, carried forward (11):
+          Gas/2025-11-01 bill #G 35.00.pdf: without it, its account would owe another amount
+          Gas/2025-11-10 payment #G 35.00.pdf: waits for Gas/2025-11-01 bill #G 35.00.pdf
+          Gas/2025-12-01 bill #G 80.00.pdf: 80.00 is unpaid
+          Gas/2025-12-02 receipt #G 35.00.pdf: 80.00 is unpaid
+          Heat/2025-12-01 bill #H 70.00.pdf: 70.00 is unpaid
+          Heat/2025-12-02 receipt #H 45.00.pdf: 70.00 is unpaid
+          Heat/2025-12-02 receipt #H 45.00.txt: 70.00 is unpaid
+          Water/2025-11-01 bill #W 60.00.pdf: without it, its account would owe another amount
+          Water/2025-11-10 payment #W 60.00.pdf: waits for Water/2025-11-01 bill #W 60.00.pdf
+          Water/2025-12-01 bill #W 100.00.pdf: 100.00 is unpaid
+          Water/2025-12-02 receipt #W 60.00.pdf: 100.00 is unpaid
+
+        2025 is closed.
+
+        """,
+    }
+
+    write_file("home/Water/2026-01-05 payment #W 40.00.pdf", "scan")
+    write_file("home/Gas/2026-01-05 payment #G 80.00.pdf", "scan")
+    expect run_command("close 2026 home old") == CommandResult {
+      stdout: """
+        Finished, to the archive (5):
+          Gas/2025-11-01 bill #G 35.00.pdf -> 2025
+          Gas/2025-11-10 payment #G 35.00.pdf -> 2025
+          Gas/2025-12-01 bill #G 80.00.pdf -> 2025, 2026
+          Gas/2025-12-02 receipt #G 35.00.pdf -> 2025, 2026
+          Gas/2026-01-05 payment #G 80.00.pdf -> 2025, 2026
+
+        Open, carried forward (8):
+          Heat/2025-12-01 bill #H 70.00.pdf: 70.00 is unpaid
+          Heat/2025-12-02 receipt #H 45.00.pdf: 70.00 is unpaid
+          Heat/2025-12-02 receipt #H 45.00.txt: 70.00 is unpaid
+          Water/2025-11-01 bill #W 60.00.pdf: without it, what's open in its account would look settled
+          Water/2025-11-10 payment #W 60.00.pdf: waits for Water/2025-11-01 bill #W 60.00.pdf
+          Water/2025-12-01 bill #W 100.00.pdf: 60.00 is unpaid
+          Water/2025-12-02 receipt #W 60.00.pdf: 60.00 is unpaid
+          Water/2026-01-05 payment #W 40.00.pdf: 60.00 is unpaid
+
+        2026 is closed.
+
+        """,
+    }
+  })
+}
