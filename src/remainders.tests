@@ -194,14 +194,16 @@ fn expect_only_put_off(all: [Paper]) {
 
 test "skipping only puts off what a close would take, and a second one takes nothing" (seed: u32) {
   var rng = random.new(seed)
-  for pile in piles.from_seed(seed) {
-    var all = pile.papers()
-    for edit one in all {
-      if rng.below(4) == 0 { one.files = ["Bank/{one.files[0]}"] }
-    }
+  for pile in piles.from_seed(seed) { expect_only_put_off(with_some_in_bank(pile, edit rng)) }
+}
 
-    expect_only_put_off(all)
+fn with_some_in_bank(pile: Pile, edit rng: random.Rng) -> List<Paper> {
+  var all = pile.papers()
+  for edit one in all {
+    if rng.below(4) == 0 { one.files = ["Bank/{one.files[0]}"] }
   }
+
+  all
 }
 
 // For each paper in turn, whether a close that skips Bank takes it (+) or leaves it (-).
@@ -263,4 +265,30 @@ test "a policy that has ended waits for a skipped premium that has no bill" {
   (policy, premium) = ("policy #P 2025-07..2026-06", "Bank/2026-01-09 payment #P 5.00")
   expect taken_beside_bank([policy, premium]) == "--"
   expect taken_beside_bank([policy, premium, "2026-01-01 bill #P 5.00"]) == "+--"
+}
+
+// What each account's bills still lack, and what they have too much, as a plan would find it.
+fn debts(all: [Paper], archive: [Paper]) -> Map<(Account?, Bool), i128> {
+  var found = Map<(Account?, Bool), i128>()
+  for matter in matters.gather(copy all, archive) {
+    billed = matter.papers.first_where(one => one.kind is :bill) else continue
+    cents = matter.papers.sum(one => verdicts.owed_by(one))
+    if cents != 0 {
+      found.get_or_insert((account_of(billed), cents > 0), 0) += cents
+    }
+  }
+
+  found
+}
+
+test "every account owes the same after a close, whatever it skips" (seed: u32) {
+  var rng = random.new(seed)
+  for pile in piles.from_seed(seed) {
+    all = with_some_in_bank(pile, edit rng)
+    for skipped in [Skipped {}, skipping_bank()] {
+      var archive = List<Paper>()
+      left = after_close(all, edit archive, skipped)
+      expect debts(left, archive) == debts(all, [])
+    }
+  }
 }
