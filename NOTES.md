@@ -25,6 +25,7 @@
     filed after a close.
 11. Setting bills apart never changes what an account owes.
 12. Whatever is in a skipped folder is just as I left it, and the archive gets none of it.
+13. With nothing changed, every account owes the same after a close as before.
 
 ## Other rules
 Reading
@@ -119,6 +120,8 @@ Pairing
 - An account stays whole if what's open in it would look settled once the rest had gone, as when an
   unpaid bill has a receipt for the amount of an earlier payment. A note on the receipt that says
   `kind: payment` or `kind: other` clears that up.
+- What an account owes is what its bills lack and, apart from that, what they're overpaid, even in a
+  matter that stays for another reason. Money with no bill doesn't count.
 - An account also stays whole if the rest of a group would be divided anew once a paid bill had gone,
   until a `paid:` line or the last payment clears it up.
 - A line in the archive holds a nearby payment even if it has its own payment there.

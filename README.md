@@ -79,6 +79,10 @@ same folder and the same other words, as "Plumber bill" and "payment to plumber"
 states a day of its own is paired from that day, so January's payment doesn't pay "2026-12-01 tax bill
 2026". Whatever is unclear stays, and the report says why. NOTES.md has the finer rules.
 
+An account stays whole if it would owe another amount once its finished matters had gone, as when the
+receipt for November's payment is dated after December's bill. A note on the receipt that says
+`kind: other` clears that up.
+
 A receipt that would pay a bill stays, with its matter, if the archive has a payment of its account and
 amount that's dated that day or up to 14 days before. A note that says `kind: payment` or `kind: other`
 clears that up. Pairing otherwise reads the archive only for `paid:` and `credited:` lines.

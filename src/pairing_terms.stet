@@ -5,7 +5,7 @@ part of matters
 spec fn as_read(paper: Paper) -> Paper {
   is_added = paper.hold is some(
     :contested | :bounced | :twin | :no_bill | :late_receipt | :late_reminder | :like_open_bill
-      | :explains_rest | :skipped | :explains_skipped
+      | :explains_rest | :explains_debt | :skipped | :explains_skipped
   )
   Paper {
     ..paper,

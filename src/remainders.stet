@@ -1,7 +1,8 @@
 // Pairing hardly looks in the archive, so the next close goes by what this one leaves behind.
-// This keeps an account whole if that would settle a bill by mistake: a receipt would count once
-// the payment that it confirms had gone, or a stray payment pass for the last bill's deposit.
-// It also keeps each matter that has a skipped paper, and whatever that will need.
+// This keeps an account whole if that would settle a bill by mistake, or change what's owed: a
+// receipt would count once the payment that it confirms had gone, or a stray payment pass for the
+// last bill's deposit. It also keeps each matter that has a skipped paper, and whatever that will
+// need.
 import time { Year }
 import ./matters {
   Account, account_of, held_matters_repeat_bills, reminders_repeat_bills, are_well_paired,
@@ -27,7 +28,15 @@ pub fn gather(
   var paired = matters.gather(all, archived_payments)
   spec before = paired
   misread = misread_accounts(paired, year, archived_payments)
-  needed = Needed.by(skipped, paired, year, archived_payments)
+  next = after_taking(paired, year, archived_payments, skipped)
+  needed = Needed.by(skipped, paired, next, year)
+  var misstated = owing_otherwise(paired, next)
+
+  // Skipping mustn't let more leave than a plain close would.
+  if not skipped.folders.is_empty() {
+    misstated.add_all(owing_otherwise(paired, after_taking(paired, year, archived_payments)))
+  }
+
   for edit matter in paired {
     if matter.standing is :open(_) { continue }
     if matter.papers.find_where(paper => skipped.has_paper(paper)) is some(at) {
@@ -38,6 +47,8 @@ pub fn gather(
       matter = matters.held_back(matter, 0, :explains_rest)
     } else if matter.leaves(year) and needed.has(matter.papers[0]) {
       matter = matters.held_back(matter, 0, :explains_skipped)
+    } else if matter.leaves(year) and misstated.has(account_of(matter.papers[0])) {
+      matter = matters.held_back(matter, 0, :explains_debt)
     }
   }
 
@@ -70,24 +81,60 @@ fn misread_accounts(paired: [Matter], year: Year, archived_payments: [Paper]) ->
   misread
 }
 
-// What has to stay, so that a later close judges the skipped papers as this one would have.
-type Needed { accounts: Set<Account> = Set(), policies: Set<Text> = Set() }
-
-fn Needed.by(skipped: Skipped, paired: [Matter], year: Year, archived_payments: [Paper]) -> Needed {
-  var needed = Needed {}
-  if skipped.folders.is_empty() { return needed }
-
-  var touched = Set<Account>(), staying = List<Paper>(), archive = copy archived_payments
-  var settled = Map<List<Text>, Size>()  // the position of each settled paper's matter
-  for at, matter in paired {
+// The matters that the next close would find, if this one took all that it could.
+fn after_taking(
+  paired: [Matter],
+  year: Year,
+  archived_payments: [Paper],
+  skipped: Skipped = Skipped {},
+) -> List<Matter> {
+  var staying = List<Paper>(), archive = copy archived_payments
+  for matter in paired {
     unpaired = matter.papers.map(paper => paper.unpaired())
     if is_taken(matter, year, skipped) {
       archive.extend(unpaired.filter(paper => paper.tells_of_payment()))
-      continue
+    } else {
+      staying.append(unpaired)
     }
+  }
 
+  matters.gather(staying, archive)
+}
+
+// What's overpaid on one bill doesn't pay another, so the two are kept apart.
+type Debt { unpaid: i128 = 0, overpaid: i128 = 0 }
+
+fn debts_in(paired: [Matter]) -> Map<Account?, Debt> {
+  var debts = Map<Account?, Debt>()
+  for matter in paired {
+    owed = verdicts.balance(matter.papers)
+    if owed == 0 or not matter.papers.any(paper => paper.kind is :bill) { continue }
+    edit debt = debts.get_or_insert(account_of(matter.papers[0]), Debt {})
+    if owed > 0 { debt.unpaid += owed } else { debt.overpaid -= owed }
+  }
+
+  debts
+}
+
+fn owing_otherwise(paired: [Matter], next: [Matter]) -> Set<Account?> {
+  (before, after) = (debts_in(paired), debts_in(next))
+  accounts = before.keys() + after.keys()
+  Set.of(accounts.filter(account => before.get(account) != after.get(account)))
+}
+
+// What has to stay, so that a later close judges the skipped papers as this one would have.
+type Needed { accounts: Set<Account> = Set(), policies: Set<Text> = Set() }
+
+fn Needed.by(skipped: Skipped, paired: [Matter], next: [Matter], year: Year) -> Needed {
+  var needed = Needed {}
+  if skipped.folders.is_empty() { return needed }
+
+  var touched = Set<Account>()
+  var settled = Map<List<Text>, Size>()  // the position of each settled paper's matter
+  for at, matter in paired {
+    if is_taken(matter, year, skipped) { continue }
     has_no_bill = is_loose(matter)
-    for paper in unpaired {
+    for paper in matter.papers {
       if matter.standing is not :open(_) { settled[paper.files] = at }
       if not skipped.has_paper(paper) { continue }
       if account_of(paper) is some(account) { touched.add(account) }
@@ -95,11 +142,9 @@ fn Needed.by(skipped: Skipped, paired: [Matter], year: Year, archived_payments: 
       // A premium with no bill only leaves beside its policy.
       if has_no_bill and verdicts.counts(paper) { needed.policies.extend(paper.references) }
     }
-
-    staying.append(unpaired)
   }
 
-  for matter in matters.gather(staying, archive) {
+  for matter in next {
     account = account_of(matter.papers[0]) else continue
     if not touched.has(account) { continue }
     if is_taken(matter, year, skipped) or has_changed(matter, paired, settled) {

@@ -13,10 +13,11 @@ fn expect_two_closes(all: [Paper]) {
   left = remaining(all)
   expect names(remaining(left)) == names(left)
 
-  // Nothing is held back unless a close of what would have stayed, now or later, settles a bill.
+  // Nothing is held back unless a close of what would have stayed, now or later, settles a bill
+  // or finds another amount owed.
   stays = matters.gather(copy all).filter(matter => not matter.leaves(2026))
   unpaired = stays.flat_map(matter => matter.papers.map(one => one.unpaired()))
-  if names(left) == names(unpaired) { return }
+  if names(left) == names(unpaired) or debts(unpaired, []) != debts(all, []) { return }
   expect [2026, 2027].any(year => taken_by(year, matters.gather(copy unpaired))
     .any(name => { not taken_by(year, stays).has(name) }))
 }
@@ -92,14 +93,15 @@ test "a paid bill stays while the receipt for its payment could pay the next" {
     "2026-02-01 bill 50.00",
     each("2026", "2027") + "-02-03 receipt 50.00",
   ]) == 0
-  expect gone([bill, payment, "2026-02-01 bill 70.00", "2026-02-03 receipt 50.00"]) == 2
+  expect gone([bill, payment, "2026-02-01 bill 70.00", "2026-02-03 receipt 50.00"]) == 0
   expect gone([bill, payment, "2026-02-01 bill 50.00", "2026-01-10 receipt 50.00"]) == 3
 }
 
 test "a paid bill stays while a stray payment could pass for the next one's deposit" {
   (stray, next) = ("2025-11-01 payment 30.00", "2026-02-01 bill 80.00")
   expect gone([stray, bill, payment, next, "2026-02-09 payment 50.00"]) == 0
-  expect gone([stray, bill, payment, next]) == 2
+  expect gone([stray, bill, payment, next]) == 0
+  expect gone(["2025-11-01 payment 80.00", bill, payment, next]) == 2
 }
 
 fn expect_one_close_enough(paths: [Str]) { expect_two_closes(paths.map(path => paper(path))) }
@@ -240,7 +242,7 @@ test "a paid bill stays while an early receipt that's skipped would be held with
   expect taken_beside_bank(all.map(path => path[..])) == "----"
 }
 
-test "skipped money with no bill later stays, if the close leaves a bill of its amount open" {
+test "a paid bill stays while an early credit would overpay the next one without it" {
   paths: [Str] = [
     "2026-01-10 credit #A 2.00",
     "2026-03-08 bill #A 3.00",
@@ -249,7 +251,19 @@ test "skipped money with no bill later stays, if the close leaves a bill of its 
     "Bank/2026-06-20 roofer receipt 2.00",
   ]
 
-  expect taken_beside_bank(paths) == "-++--"
+  expect taken_beside_bank(paths) == "-----"
+}
+
+test "skipped money with no bill later stays, if the close leaves a bill of its amount open" {
+  paths: [Str] = [
+    "2026-12-01 bill #A 2.00 | paid: 2026-12-25",
+    "2026-12-25 payment #A 2.00",
+    "2026-12-26 bill #A 2.00",
+    "2027-01-05 payment #A 2.00",
+    "Bank/2026-06-20 roofer receipt 2.00",
+  ]
+
+  expect taken_beside_bank(paths) == "++---"
 }
 
 test "a line stays out of the archive while it would hold a skipped payment there" {
@@ -291,4 +305,10 @@ test "every account owes the same after a close, whatever it skips" (seed: u32) 
       expect debts(left, archive) == debts(all, [])
     }
   }
+}
+
+test "a paid bill stays while a reminder of it would be a bill once it had gone" {
+  paid = ["2026-11-01 bill 60.00", "2026-11-25 payment 60.00", "2026-12-01 bill 40.00"]
+  expect gone([paid[0], paid[1], paid[2], "2026-12-02 reminder 60.00"]) == 0
+  expect gone([paid[0], paid[1], paid[2], "2026-12-02 reminder 40.00"]) == 2
 }
