@@ -1918,3 +1918,49 @@ test "an account stays whole if it would owe another amount" with scenarios {
     }
   })
 }
+
+test "a payment that's filed twice stays, though one copy names another date too" with scenarios {
+  paths: [Str] = [
+    "Rent/2026-03-01 bill #R 900.00.pdf",
+    "Rent/2026-04-01 bill #R 900.00.pdf",
+    "Rent/2026-04-02 payment for March 2026 #R 900.00.pdf",
+    "Bank/2026-04-02 payment #R 900.00.pdf",
+    "Shop/2026-03-01 bill #9 100.00.pdf",
+    "Shop/2026-03-02 payment #9 50.00 (conflicted copy 2026-03-05).pdf",
+    "Shop/2026-03-02 payment #9 50.00.pdf",
+    "Flat/2026-03-01 bill #F 700.00.pdf",
+    "Flat/2026-04-01 bill #F 700.00.pdf",
+    "Flat/2026-04-02 payment for March 2026 #F 700.00.pdf",
+    "Flat/2026-04-02 payment for April 2026 #F 700.00.pdf",
+    "Roof/2026-03-01 bill #7 600.00.pdf",
+    "Roof/2026-04-02 payment #7 300.00 for 2026-03-01.pdf",
+    "Roof/2026-05-02 payment #7 300.00 for 2026-03-01.pdf",
+  ]
+
+  with_papers(paths, () => {
+    expect run_command("plan 2026 home old") == CommandResult {
+      stdout: """
+        Finished, to the archive (7):
+          Flat/2026-03-01 bill #F 700.00.pdf -> 2026
+          Flat/2026-04-01 bill #F 700.00.pdf -> 2026
+          Flat/2026-04-02 payment for April 2026 #F 700.00.pdf -> 2026
+          Flat/2026-04-02 payment for March 2026 #F 700.00.pdf -> 2026
+          Roof/2026-03-01 bill #7 600.00.pdf -> 2026
+          Roof/2026-04-02 payment #7 300.00 for 2026-03-01.pdf -> 2026
+          Roof/2026-05-02 payment #7 300.00 for 2026-03-01.pdf -> 2026
+
+        Open, carried forward (7):
+          Bank/2026-04-02 payment #R 900.00.pdf: it has the date and amount of another, so it may be the same one filed twice
+          Rent/2026-03-01 bill #R 900.00.pdf: waits for Bank/2026-04-02 payment #R 900.00.pdf
+          Rent/2026-04-01 bill #R 900.00.pdf: waits for Bank/2026-04-02 payment #R 900.00.pdf
+          Rent/2026-04-02 payment for March 2026 #R 900.00.pdf: waits for Bank/2026-04-02 payment #R 900.00.pdf
+          Shop/2026-03-01 bill #9 100.00.pdf: waits for Shop/2026-03-02 payment #9 50.00.pdf
+          Shop/2026-03-02 payment #9 50.00 (conflicted copy 2026-03-05).pdf: waits for Shop/2026-03-02 payment #9 50.00.pdf
+          Shop/2026-03-02 payment #9 50.00.pdf: it has the date and amount of another, so it may be the same one filed twice
+
+        This is only the plan for 2026. Nothing has changed.
+
+        """,
+    }
+  })
+}
