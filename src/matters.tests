@@ -931,3 +931,37 @@ test "which of a day's bills is the last doesn't depend on how they're listed" {
   ].map(path => noted(path))
   expect names(remaining(all.reversed())) == names(remaining(all))
 }
+
+// What a payment of 9 March may name besides, in its name or its note.
+table Mention | name: Str                | note: Str {
+  own_month   | "for March 2026"         | ""
+  other_month | "for February 2026"      | ""
+  earlier_day | "for 2026-01-20"         | ""
+  later_day   | "2026-05-05"             | ""
+  year        | "for 2026"               | ""
+  period      | "2026-04-01..2026-04-30" | ""
+  due_date    | ""                       | "due: 2026-06-01"
+}
+
+type Mentions = List<Mention> where it.size <= 3
+
+fn mentioning(folder: Str, kind: Str, mentions: [Mention]) -> Paper {
+  once = Mention.all.filter(mention => mentions.has(mention))
+  more = once.map(mention => mention.name).join(" ")
+  paper("{folder}/2026-03-09 {kind} #A 40.00 {more}", once.map(mention => mention.note).join("\n"))
+}
+
+test "money that's filed twice counts once, whatever else its copies name" (
+  in_both: Mentions,
+  in_one: Mentions,
+) {
+  kind = each("payment", "credit", "receipt")
+  (short, long) = (mentioning("Bank", kind, in_both), mentioning("Rent", kind, in_both + in_one))
+  count = each(1, 2)
+  bills = List.filled_by(count, at => paper("2026-01-0{at + 1} bill #A {80 / count}.00"))
+  paired = gather(bills + each([short, long], [long, short]))
+  expect paired.size == 1 and paired[0].standing is :open(:held(_, :twin))
+  if in_one.any(mention => not in_both.has(mention)) {
+    expect paired[0].papers.first_where(one => one.hold is not none)?.files == short.files
+  }
+}
