@@ -105,6 +105,9 @@ Pairing
   that up.
 - Two payments or credits with the same date and amount may be one filed twice, so they stay. That
   includes one that gives a day and one that gives only its month, and one that a line has taken.
+- So do two that name the same day, other than as a due date or in a period, unless each names a date
+  that the other doesn't. The one that names fewer gets the reason. Due dates, the ends of a period and
+  bare years count among their dates, but not those that a note's `date:` replaces, nor a file's time.
 - For a line, a bounce or a late receipt, a date that's only a month or a year may be any of its days,
   and two amounts differ if they name different currencies. Just that matter waits, not its whole
   account.

@@ -7,7 +7,7 @@ import ./words { Word }
 
 pub data Clues {
   dates: List<Stated> = [],
-  day: Date? = none,              // the earliest day that's no due date, nor part of a period
+  days: List<Date> = [],          // those that are no due date, nor part of a period
   start: Stated? = none,          // the start of a period, which is also among `dates`
   end: Stated? = none,            // the end of a period, which isn't
   ends: List<Stated> = [],        // all that may be its end, or just the year if the day is unclear
@@ -146,9 +146,7 @@ fn Reader.add_date(edit self, stated: Stated, before: [Word], word: Word) {
 
   // Right after "due", a date only stands in for a missing one. After "due on", it always counts.
   if before.last()?.text == "due" { return @due_dates.push(stated) }
-  if stated.precision is :day and not says_due(before) {
-    @clues.day = min(stated.first, @clues.day else stated.first)
-  }
+  if stated.precision is :day and not says_due(before) { @clues.days.push(stated.first) }
 
   match stated.precision {
     :year => @years.push(stated)

@@ -1,5 +1,6 @@
 // Pairs bills with their payments, credits and refunds.
 part runs
+part twins
 part noted_money
 part paid_bills
 part bounces
@@ -8,7 +9,7 @@ part late_reminders
 part pairing_terms
 part pairing_lemmas, noted_money_lemmas, paid_bills_lemmas
 
-import time { Date }
+import time { Date, YearMonth }
 import ./kinds { Kind }
 import ./money { Amount, Cents }
 import ./papers { Hold, Line, Paper, Period }

@@ -965,3 +965,26 @@ test "money that's filed twice counts once, whatever else its copies name" (
     expect paired[0].papers.first_where(one => one.hold is not none)?.files == short.files
   }
 }
+
+test "two payments are two if each names a date that the other doesn't" {
+  (one, other) = each(
+    ("2026-04-02 for March 2026", "2026-04-02 for April 2026"),
+    ("2026-04-02 for 2026-03-01", "2026-05-02 for 2026-03-01"),
+    ("2026-04-02 2026-02-01..2026-02-28", "2026-04-02 2026-03-01..2026-03-31"),
+    ("2026-04-02 until 2026-06", "2026-04-02 for March 2026"),
+  )
+
+  expect taken([bill, "payment #A1 40.00 {one}", "payment #A1 40.00 {other}"]) == "+++"
+}
+
+test "a due date, a period or a day that a note replaces isn't a day that two payments share" {
+  other = each(
+    "2026-05-02 | due: 2026-04-02",
+    "2026-05-02 due on 2026-04-02 | kind: payment",
+    "2026-05-02 2026-04-02..2026-05-01",
+    "2026-03-09 until 2026-04-02",
+    "2026-04-02 | date: 2026-05-02",
+  )
+
+  expect taken([bill, "2026-04-02 payment #A1 40.00", "payment #A1 40.00 {other}"]) == "+++"
+}

@@ -293,22 +293,3 @@ fn runs_of_bills(runs: [List<Paper>]) -> Map<List<Text>, Size> {
 
   positions
 }
-
-// A line can take one of two twins to another matter, so the first must stay for a cause of its
-// own.
-fn hold_parted_twins(edit members: [Paper]) {
-  claim only_held(members, old members) and are_same(members, old members)
-
-  var counts = Map<Likeness, Int>(), noted_amounts = Set<Cents?>()
-  for paper in members {
-    if paper.noted_on is not none { noted_amounts.add(paper.amount?.cents) }
-    if may_be_twin(paper) { counts.increment(Likeness.of(paper)) }
-  }
-
-  for edit paper in members {
-    if not may_be_twin(paper) or not noted_amounts.has(paper.amount?.cents) { continue }
-    has_twin = counts.get(Likeness.of(paper)) != 1
-      or (with_month_for_day(paper) is some(in_month) and counts.has(in_month))
-    if has_twin { paper.add_hold(:twin) }
-  }
-}

@@ -13,7 +13,7 @@ pub data Told { kind: Kind, day: Date, amount: Amount? }
 
 pub data Note {
   dates: List<Stated>? = none,
-  day: Date? = none,
+  days: List<Date> = [],
   start: Stated? = none,
   end: Stated? = none,
   due: List<Stated> = [],
@@ -48,7 +48,7 @@ fn Note.add_value(edit self, label: Str, value: Str) {
     "date" => {
       found = @read_dates(value)
       set_once(edit @dates, found.dates)
-      @day = @day else found.day
+      if @days.is_empty() { @days = found.days }
       if found.start is some(start) { set_once(edit @start, start) }
       if found.end is some(end) { set_once(edit @end, end) }
     }

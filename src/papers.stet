@@ -49,6 +49,8 @@ pub data Paper {
   period: Period? = none,      // from its earliest date to its latest, or none if it's undated
   own_period: Period? = none,  // what the period was, if it has been widened
   day: Date? = none,           // the day that it states as its own, whatever else it names
+  days: List<Date> = [],       // all that it names, other than as a due date or in a period
+  dates: List<Stated> = [],    // all that it names in any way
   has_end: Bool = false,       // it says when it runs out
   month: YearMonth? = none,
   references: List<Text> = [],
@@ -288,9 +290,14 @@ fn Paper.add_deadline(edit self, when: Partial) {
 fn Paper.keep_named_period(edit self, named: Clues, note: Note) {
   own = @period else return
   if note.dates is none { return }
-  if note.start is none and named.start is some(start) { @widen(start.first, own.last) }
+  if note.start is none and named.start is some(start) {
+    @widen(start.first, own.last)
+    @dates.push(start)
+  }
+
   if note.end is none {
     for end in named.ends { @widen(own.first, end.last) }
+    @dates.extend(named.ends)
   }
 }
 
@@ -299,12 +306,12 @@ fn Paper.find_period(edit self, named: Clues, note: Note) {
     return @add_hold(:unclear_date)
   }
 
-  var starts = List<Stated>(), day: Date? = none, end = note.end
+  var starts = List<Stated>(), days = List<Date>(), end = note.end
   if not named.has_unclear_date {
-    (starts, day, end) = (named.dates, named.day, end else named.end)
+    (starts, days, end) = (named.dates, named.days, end else named.end)
   }
 
-  if note.dates is some(given) { (starts, day) = (given, note.day) }
+  if note.dates is some(given) { (starts, days) = (given, note.days) }
   if note.start is some(start) { starts.push(start) }
   if starts.is_empty() { starts = note.due }
   if starts.is_empty() and end is some(only) { starts.push(only) }
@@ -321,7 +328,10 @@ fn Paper.find_period(edit self, named: Clues, note: Note) {
   }
 
   @period = Period { first: earliest.first, last }
-  @day = day
+  @day = days.min()
+  @days = days
+  @dates = starts + named.due + note.due
+  if end is some(stated) { @dates.push(stated) }
   @has_end = end is not none
   @month = starts
     .filter(date => date.precision is :day | :month)

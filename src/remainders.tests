@@ -312,3 +312,8 @@ test "a paid bill stays while a reminder of it would be a bill once it had gone"
   expect gone([paid[0], paid[1], paid[2], "2026-12-02 reminder 60.00"]) == 0
   expect gone([paid[0], paid[1], paid[2], "2026-12-02 reminder 40.00"]) == 2
 }
+
+test "two bills stay if each has a copy of one payment" {
+  (one, other) = ("2026-01-09 payment 50.00", "2026-01-09 payment for February 2026 50.00")
+  expect gone([bill, one, "2026-02-01 bill 50.00", other]) == 0
+}

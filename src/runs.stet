@@ -196,46 +196,6 @@ fn repeats(paper: Paper, amounts: Set<Cents?>) -> Bool {
   amounts.has(paper.amount?.cents) or (paper.amount is none and not amounts.is_empty())
 }
 
-// A payment that's filed in two folders mustn't pay off twice as much.
-fn hold_twins(edit members: [Paper]) {
-  claim only_held(members, old members) and are_same(members, old members)
-
-  in_months = Set.of(members.filter_map(paper => with_month_for_day(paper)))
-  var seen = Set<Likeness>()
-  for edit paper in members {
-    if not may_be_twin(paper) { continue }
-    likeness = Likeness.of(paper)
-    if seen.has(likeness) or in_months.has(likeness) { paper.add_hold(:twin) }
-    seen.add(likeness)
-  }
-}
-
-fn may_be_twin(paper: Paper) -> Bool { kind_as_twin(paper) is :payment | :credit }
-
-// A line takes any number of receipts, but the payment that it takes may have been filed twice.
-fn kind_as_twin(paper: Paper) -> Kind {
-  if paper.read_as is some(kind) and kind is :payment | :credit { kind } else { paper.kind }
-}
-
-type Likeness { kind: Kind, period: Period?, cents: Cents? }
-
-fn Likeness.of(paper: Paper) -> Likeness {
-  Likeness {
-    kind: kind_as_twin(paper),
-    period: paper.own_period else paper.period,
-    cents: paper.amount?.cents,
-  }
-}
-
-// How a paper of one day would look if a copy of it gave only the month.
-fn with_month_for_day(paper: Paper) -> Likeness? {
-  likeness = Likeness.of(paper)
-  day = try likeness.period
-  if day.first != day.last { return none }
-  month = day.first.year_month()
-  Likeness { ..likeness, period: Period { first: month.first_day(), last: month.last_day() } }
-}
-
 // A reminder can't repeat a bill that's issued well after it, so its own bill was never filed.
 fn hold_early_reminders(edit members: [Paper]) {
   proved require in_one_account(members)

@@ -1,0 +1,107 @@
+// Money that's filed in two folders mustn't count twice. Only its amount and its dates can tell.
+part of matters
+
+// Of any two that may be one, at least one is held.
+fn hold_twins(edit members: [Paper]) {
+  claim only_held(members, old members) and are_same(members, old members)
+
+  buckets = in_buckets(members)
+  for at in 0..members.size {
+    if has_twin_at(at, members, buckets, other => takes_blame(at, other, members)) {
+      members[at].add_hold(:twin)
+    }
+  }
+}
+
+// A line can take one of two twins to another matter, so each must stay for a cause of its own.
+fn hold_parted_twins(edit members: [Paper]) {
+  claim only_held(members, old members) and are_same(members, old members)
+
+  buckets = in_buckets(members)
+  noted_amounts =
+    Set.of(members.filter(paper => paper.noted_on is not none).map(paper => paper.amount?.cents))
+  for at in 0..members.size {
+    if noted_amounts.has(members[at].amount?.cents)
+        and has_twin_at(at, members, buckets, _ => true) {
+      members[at].add_hold(:twin)
+    }
+  }
+}
+
+// Whether the paper at this position has a twin, at a position that passes the test.
+fn has_twin_at(at: Size, members: [Paper], buckets: Buckets, passes: fn(Size) -> Bool) -> Bool {
+  paper = members[at]
+  may_be_twin(paper) and any_beside(paper, buckets, other => {
+    other != at
+      and kind_as_twin(members[other]) == kind_as_twin(paper)
+      and are_dated_alike(paper, members[other])
+      and passes(other)
+  })
+}
+
+// Of two twins, it's the one that names fewer dates beside their day, or else the one that gives
+// just the month, or else the second.
+fn takes_blame(at: Size, other: Size, members: [Paper]) -> Bool {
+  (ours, theirs) = (members[at], members[other])
+  if abridges(ours, theirs) != abridges(theirs, ours) { return abridges(ours, theirs) }
+  if is_in_month_of(ours, theirs) != is_in_month_of(theirs, ours) {
+    return is_in_month_of(theirs, ours)
+  }
+
+  other < at
+}
+
+fn may_be_twin(paper: Paper) -> Bool { kind_as_twin(paper) is :payment | :credit }
+
+// A line takes any number of receipts, but the payment that it takes may have been filed twice.
+fn kind_as_twin(paper: Paper) -> Kind {
+  if paper.read_as is some(kind) and kind is :payment | :credit { kind } else { paper.kind }
+}
+
+fn are_dated_alike(a: Paper, b: Paper) -> Bool {
+  span_of(a) == span_of(b)
+    or is_in_month_of(a, b)
+    or is_in_month_of(b, a)
+    or abridges(a, b)
+    or abridges(b, a)
+}
+
+fn span_of(paper: Paper) -> Period? { paper.own_period else paper.period }
+
+// Whether the first is of one day, and the second of just that day's month.
+fn is_in_month_of(a: Paper, b: Paper) -> Bool {
+  (some(day), some(span)) = (span_of(a), span_of(b)) else return false
+  month = day.first.year_month()
+  day.first == day.last and span.first == month.first_day() and span.last == month.last_day()
+}
+
+// Whether the two name the same day, and the first names no date that the second doesn't.
+fn abridges(a: Paper, b: Paper) -> Bool {
+  a.days.any(day => b.days.has(day)) and a.dates.all(date => b.dates.has(date))
+}
+
+// Positions in a list of papers, by account, amount and month. Twins always share a bucket.
+type Bucket = (Account?, Cents?, YearMonth?)
+type Buckets = Map<Bucket, List<Size>>
+
+fn buckets_for(paper: Paper) -> List<Bucket> {
+  var months: List<YearMonth?> = [span_of(paper)?.first.year_month()]
+  for day in paper.days { months.push_unique(day.year_month()) }
+  months.map(month => (account_of(paper), paper.amount?.cents, month))
+}
+
+fn in_buckets(all: [Paper]) -> Buckets {
+  var buckets: Buckets = Map()
+  for at, paper in all {
+    if not may_be_twin(paper) { continue }
+    for bucket in buckets_for(paper) { buckets.get_or_insert(bucket, []).push(at) }
+  }
+
+  buckets
+}
+
+fn any_beside(paper: Paper, buckets: Buckets, passes: fn(Size) -> Bool) -> Bool {
+  buckets_for(paper).any(bucket => {
+    buckets.get(bucket) is some(positions) and positions.any(at => passes(at))
+  })
+}
