@@ -955,7 +955,7 @@ test "money that's filed twice counts once, whatever else its copies name" (
   in_both: Mentions,
   in_one: Mentions,
 ) {
-  kind = each("payment", "credit", "receipt")
+  kind = each("payment", "credit", "receipt", "refund")
   (short, long) = (mentioning("Bank", kind, in_both), mentioning("Rent", kind, in_both + in_one))
   count = each(1, 2)
   bills = List.filled_by(count, at => paper("2026-01-0{at + 1} bill #A {80 / count}.00"))
@@ -987,4 +987,11 @@ test "a due date, a period or a day that a note replaces isn't a day that two pa
   )
 
   expect taken([bill, "2026-04-02 payment #A1 40.00", "payment #A1 40.00 {other}"]) == "+++"
+}
+
+test "a refund that's filed twice doesn't make up for what was overpaid" {
+  (overpaid, refund) = ("2026-03-09 payment #A1 180.00", "2026-03-20 refund #A1 50.00")
+  again = "Bank/{refund}{each("", " for February 2026")}"
+  expect taken([bill, overpaid, refund, again]) == "----"
+  expect taken([bill, overpaid, refund, "2026-03-21 refund #A1 50.00"]) == "++++"
 }
