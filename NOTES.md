@@ -103,8 +103,8 @@ Pairing
 - A reminder that's dated more than two weeks after the last bill of its amount was settled keeps its
   matter open. A line settles on its own day. A note on the reminder that says `kind: other` clears
   that up.
-- Two payments or credits with the same date and amount may be one filed twice, so they stay. That
-  includes one that gives a day and one that gives only its month, and one that a line has taken.
+- Two payments, credits or refunds with the same date and amount may be one filed twice, so they stay.
+  That includes one that gives a day and one that gives only its month, and one that a line has taken.
 - So do two that name the same day, other than as a due date or in a period, unless each names a date
   that the other doesn't. The one that names fewer gets the reason. Due dates, the ends of a period and
   bare years count among their dates, but not those that a note's `date:` replaces, nor a file's time.

@@ -51,7 +51,7 @@ fn takes_blame(at: Size, other: Size, members: [Paper]) -> Bool {
   other < at
 }
 
-fn may_be_twin(paper: Paper) -> Bool { kind_as_twin(paper) is :payment | :credit }
+fn may_be_twin(paper: Paper) -> Bool { kind_as_twin(paper) is :payment | :credit | :refund }
 
 // A line takes any number of receipts, but the payment that it takes may have been filed twice.
 fn kind_as_twin(paper: Paper) -> Kind {
