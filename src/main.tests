@@ -1964,3 +1964,86 @@ test "a payment that's filed twice stays, though one copy names another date too
     }
   })
 }
+
+test "a payment that's filed again after a close pays no second bill" with scenarios {
+  paths: [Str] = [
+    "Gym/2025-11-01 bill #G 50.00.pdf",
+    "Gym/2025-11-28 payment #G 50.00.pdf",
+    "Gym/2025-12-01 bill #G 50.00.pdf",
+    "Club/2025-11-01 bill #C 15.00.pdf",
+    "Club/2025-11-28 payment #C 15.00.pdf",
+    "Club/2025-12-01 bill #C 15.00.pdf",
+    "Pool/2025-11-01 bill #P 20.00.pdf",
+    "Pool/2025-11-28 payment #P 20.00.pdf",
+    "Pool/2025-12-01 bill #P 20.00.pdf",
+    "Water/2025-12-20 bill #W 55.00.pdf",
+    "Water/2026-01-04 payment #W 55.00.pdf",
+  ]
+
+  with_papers(paths, () => {
+    expect run_command("close 2025 home old") == CommandResult {
+      stdout: """
+        Finished, to the archive (6):
+          Club/2025-11-01 bill #C 15.00.pdf -> 2025
+          Club/2025-11-28 payment #C 15.00.pdf -> 2025
+          Gym/2025-11-01 bill #G 50.00.pdf -> 2025
+          Gym/2025-11-28 payment #G 50.00.pdf -> 2025
+          Pool/2025-11-01 bill #P 20.00.pdf -> 2025
+          Pool/2025-11-28 payment #P 20.00.pdf -> 2025
+
+        Shared, in the archive and here too (2):
+          Water/2025-12-20 bill #W 55.00.pdf -> 2025
+          Water/2026-01-04 payment #W 55.00.pdf -> 2025
+
+        Open, carried forward (3):
+          Club/2025-12-01 bill #C 15.00.pdf: 15.00 is unpaid
+          Gym/2025-12-01 bill #G 50.00.pdf: 50.00 is unpaid
+          Pool/2025-12-01 bill #P 20.00.pdf: 20.00 is unpaid
+
+        2025 is closed.
+
+        """,
+    }
+
+    write_file("home/Gym/2025-11-28 payment #G 50.00.pdf", "scan")
+    write_file("home/Bank/2025-11-28 payment for November 2025 #C 15.00.pdf", "scan")
+    write_file("home/Pool/2025-12-02 payment #P 20.00.pdf", "scan")
+    expect run_command("close 2025 home old") == CommandResult {
+      stdout: """
+        Finished, to the archive (2):
+          Pool/2025-12-01 bill #P 20.00.pdf -> 2025
+          Pool/2025-12-02 payment #P 20.00.pdf -> 2025
+
+        Shared, in the archive and here too (2):
+          Water/2025-12-20 bill #W 55.00.pdf -> 2025
+          Water/2026-01-04 payment #W 55.00.pdf -> 2025
+
+        Open, carried forward (4):
+          Bank/2025-11-28 payment for November 2025 #C 15.00.pdf: it may be for a payment in the archive
+          Club/2025-12-01 bill #C 15.00.pdf: waits for Bank/2025-11-28 payment for November 2025 #C 15.00.pdf
+          Gym/2025-11-28 payment #G 50.00.pdf: it may be for a payment in the archive
+          Gym/2025-12-01 bill #G 50.00.pdf: waits for Gym/2025-11-28 payment #G 50.00.pdf
+
+        2025 is closed.
+
+        """,
+    }
+
+    expect run_command("close 2026 home old") == CommandResult {
+      stdout: """
+        Finished, to the archive (2):
+          Water/2025-12-20 bill #W 55.00.pdf -> 2025, 2026
+          Water/2026-01-04 payment #W 55.00.pdf -> 2025, 2026
+
+        Open, carried forward (4):
+          Bank/2025-11-28 payment for November 2025 #C 15.00.pdf: it may be for a payment in the archive
+          Club/2025-12-01 bill #C 15.00.pdf: waits for Bank/2025-11-28 payment for November 2025 #C 15.00.pdf
+          Gym/2025-11-28 payment #G 50.00.pdf: it may be for a payment in the archive
+          Gym/2025-12-01 bill #G 50.00.pdf: waits for Gym/2025-11-28 payment #G 50.00.pdf
+
+        2026 is closed.
+
+        """,
+    }
+  })
+}
