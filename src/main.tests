@@ -2047,3 +2047,44 @@ test "a payment that's filed again after a close pays no second bill" with scena
     }
   })
 }
+
+// Each leaves at a first close, and has 30.00 on 28 November among its money.
+const settlements: [[Str]] = [
+  ["11-01 bill 30.00", "11-28 @ 30.00"],
+  ["11-01 bill 30.00", "11-28 @ 30.00 for 2025-11-01"],
+  ["11-01 bill 60.00", "11-10 @ 30.00", "11-28 @ 30.00"],
+  ["10-01 bill 10.00", "11-01 bill 20.00", "11-28 @ 30.00"],
+  ["10-01 bill 30.00", "10-09 payment 30.00", "11-01 bill 30.00", "11-28 @ 30.00"],
+  ["11-01 reminder 30.00", "11-28 @ 30.00"],
+  ["11-28 @ 30.00", "12-10 bill 50.00", "12-20 payment 20.00"],
+]
+
+test "money that has paid a bill pays no other, however it's filed again" with scenarios {
+  set_time_limit(120s)
+  kind = each("payment", "credit", "receipt")
+  (folder, more) = each(("Gym", ""), ("Bank", ""), ("Bank", " for 2025-11-01"))
+
+  // A bill of two years has a copy in the archive even while it's unpaid.
+  covered = each("", " 2025-11..2026-01")
+  with_papers([], () => {
+    for at, names in settlements {
+      for name in names {
+        write_file("home/Gym/2025-{name.replace("@", kind)} #{at}", "")
+      }
+    }
+
+    close("2025 home old")
+    expect files_in("home") == []
+    for at in 0..settlements.size {
+      write_file("home/Gym/2025-11-20 bill 30.00{covered} #{at}", "")
+      write_file("home/{folder}/2025-11-28 {kind} 30.00{more} #{at}", "")
+    }
+
+    filed = files_in("home")
+    for year in [2025, 2026] {
+      report = run_command("close {year} home old").stdout
+      expect report.count("it may be for a payment in the archive") == settlements.size
+      expect files_in("home") == filed
+    }
+  })
+}
