@@ -12,7 +12,7 @@
    within README.md's limit on files that may be open for writing.
 2. A bill is put away only when its payments, credits and lines, less refunds, match it to the cent,
    whether its name, its note or its folder shows that it's a bill. That's money that really moved,
-   counted once.
+   counted once, however often it's filed, before a close or after.
 3. What I still need stays: undated papers, running policies, anything of the new year, and an
    ordinary paper that's due after the closed year.
 4. A paper that belongs to two years can be found in both.
@@ -114,6 +114,13 @@ Pairing
 - A late receipt is set against the archive's payments and lines, and not its receipts. A paper that's
   called "payment (2).pdf" there counts with and without its number, and `--file-dates` dates them
   too. The archive's copy of a bill that's still here, with the same lines, holds nothing.
+- A refund, or a receipt that counts as a payment, is held like a payment if it may be a second copy of
+  one in the archive. A receipt there that only confirmed a payment holds just a receipt. Amounts that
+  name different currencies aren't copies.
+- A bill is still here if one has its account, dates and amount, and either its path, apart from endings
+  and a "(2)", or a file of its size and time. So it may be moved or renamed.
+- Which bill a payment in the archive paid is found by pairing its year folder again. If that leaves a
+  doubt, the payment holds its copy.
 - A payment, credit or refund with no bill goes with its year. It stays if it mentions a bill, has a
   reference that's no policy's, or has the title or the amount of an open bill or its reminder. A
   receipt does the same, though it may have any reference.

@@ -85,7 +85,14 @@ receipt for November's payment is dated after December's bill. A note on the rec
 
 A receipt that would pay a bill stays, with its matter, if the archive has a payment of its account and
 amount that's dated that day or up to 14 days before. A note that says `kind: payment` or `kind: other`
-clears that up. Pairing otherwise reads the archive only for `paid:` and `credited:` lines.
+clears that up.
+
+Two payments of one account and amount stay if they may be one filed twice: if they have the same date,
+or name the same day and one only names more dates, as "2026-04-02 payment for March 2026" does beside
+"2026-04-02 payment". One that would pay a bill also stays, with its matter, if it may be a second copy
+of one in the archive that paid a bill that's no longer here. A note that says `kind: other` clears up
+either, and the same goes for credits and refunds. The archive's copies of a matter that's still here
+hold nothing. Pairing otherwise reads the archive only for `paid:` and `credited:` lines.
 
 ## Settling a bill by itself
 

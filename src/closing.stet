@@ -50,7 +50,7 @@ pub fn preview(
   var archive: io.Folder? = none
   if io.exists(archive_path) { archive = io.Folder.open_to_read(archive_path) }
   found = look(living, archive, year, file_dates)
-  plan = Plan(year, found.papers, found.closed_years, found.archived_payments, skipped)
+  plan = Plan(year, found.papers, found.closed_years, found.filed_money, skipped)
   ending = "This is only the plan for {year}. Nothing has changed.\n"
   Outcome { report: report.skipped_folders(skipped) + report.text(plan, found) + ending }
 }
@@ -95,11 +95,9 @@ pub fn close(
   }
 
   // The plan is made from all that was found.
-  claim before Plan.new(_, all, closed_years, payments, _) {
+  claim before Plan.new(_, all, closed_years, filed, _) {
     any look(_, _, _, _) returned found {
-      all == found.papers
-        and closed_years == found.closed_years
-        and payments == found.archived_payments
+      all == found.papers and closed_years == found.closed_years and filed == found.filed_money
     }
   }
 
@@ -119,7 +117,7 @@ pub fn close(
 
   has_resumed = departures.resume(living, archive, skipped)
   found = look(living, archive, year, file_dates)
-  plan = Plan(year, found.papers, found.closed_years, found.archived_payments, skipped)
+  plan = Plan(year, found.papers, found.closed_years, found.filed_money, skipped)
   copies = make_copies(living, archive, plan, found)
   new_year.make_folders(living, new_year.folders(found, year, skipped))
   stayed = departures.carry_out(living, archive, leaving(plan, copies))

@@ -2054,7 +2054,7 @@ const settlements: [[Str]] = [
   ["11-01 bill 30.00", "11-28 @ 30.00 for 2025-11-01"],
   ["11-01 bill 60.00", "11-10 @ 30.00", "11-28 @ 30.00"],
   ["10-01 bill 10.00", "11-01 bill 20.00", "11-28 @ 30.00"],
-  ["10-01 bill 30.00", "10-09 payment 30.00", "11-01 bill 30.00", "11-28 @ 30.00"],
+  ["10-01 bill 30.00", "10-09 @ 30.00", "11-01 bill 30.00", "11-28 @ 30.00"],
   ["11-01 reminder 30.00", "11-28 @ 30.00"],
   ["11-28 @ 30.00", "12-10 bill 50.00", "12-20 payment 20.00"],
 ]
@@ -2086,5 +2086,100 @@ test "money that has paid a bill pays no other, however it's filed again" with s
       expect report.count("it may be for a payment in the archive") == settlements.size
       expect files_in("home") == filed
     }
+  })
+}
+
+// Files each list of papers in turn, all of 2025, and closes that year after each.
+fn files_left_after(filings: [[Str]]) -> Int {
+  for names in filings {
+    for name in names { write_file("home/2025-{name}", name) }
+    close("2025 home old")
+  }
+
+  files_in("home").size
+}
+
+const november: [Str] = ["11-01 bill 30.00.pdf", "11-28 payment 30.00.pdf"]
+
+test "a payment in the archive holds nothing if it paid no bill" with scenarios {
+  earlier: [Str] = each(
+    ["01-01 letter"],
+    ["10-01 bill 30.00", "10-09 payment 30.00"],
+    ["12-01 bill 9.00", "12-09 payment 9.00"],
+  )
+  with_papers([], () => {
+    expect files_left_after([earlier, november[1..], november]) == 0
+  })
+}
+
+test "but one that paid still holds, though another with no bill has followed it" with scenarios {
+  with_papers([], () => {
+    stray = "12-28 payment {each("30.00", "9.00")}"
+    expect files_left_after([november, [stray], ["11-20 bill 30.00", november[1]]]) == 2
+  })
+}
+
+test "a payment may come back with the bills that it paid, but with no others" with scenarios {
+  october: [Str] = ["10-01 bill 30.00", "10-09 payment 30.00"]
+  with_papers([], () => {
+    expect files_left_after([october, november, november]) == 0
+    expect files_left_after([[october[0], november[1]]]) == 2
+  })
+}
+
+test "a payment for two bills is held if just one of them is back" with scenarios {
+  paid: [Str] = ["10-01 bill 10.00", "11-28 payment 30.00", "11-01 bill 20.00"]
+  with_papers([], () => {
+    expect files_left_after([paid, [paid[0], paid[1], "11-20 bill 20.00"]]) == 3
+  })
+}
+
+test "a receipt that only confirmed a payment holds its own copy, and no payment" with scenarios {
+  paid: [Str] = ["11-01 bill 30.00", "11-02 payment 30.00", "11-28 receipt 30.00"]
+  (kind, left) = each(("receipt", 2), ("payment", 0))
+  with_papers([], () => {
+    expect files_left_after([paid, ["11-20 bill 30.00", "11-28 {kind} 30.00"]]) == left
+  })
+}
+
+test "a note that says kind: other clears up a payment that's filed again" with scenarios {
+  with_papers([], () => {
+    expect files_left_after([november, ["11-20 bill 30.00", november[1]]]) == 2
+    write_file("home/2025-11-28 payment 30.00.txt", "kind: other")
+    expect run_command("close 2025 home old").stdout.contains("bill 30.00: 30.00 is unpaid")
+    expect files_in("home") == ["2025-11-20 bill 30.00"]
+  })
+}
+
+test "a payment is found in the archive, though a close numbered it or its bill" with scenarios {
+  with_papers([], () => {
+    write_file("old/2025/2025-{each(november)}", "an unfinished copy")
+    expect files_left_after([november, ["11-20 bill 30.00", november[1]]]) == 2
+  })
+}
+
+test "or its copy names a day of an earlier year too" with scenarios {
+  with_papers(["2023-06-01 bill 30.00", "2023-06-09 payment 30.00"], () => {
+    close()
+    write_file("home/2023-06-05 bill 30.00", "")
+    write_file("home/2023-06-09 payment for 2022-06-01 30.00", "")
+    close()
+    expect files_in("home").size == 2
+  })
+}
+
+test "a bill that's paid in January leaves at the next close, whatever else the archive has"
+    with scenarios {
+  with_papers([], () => {
+    for name in ["2025-11-01 bill", "2025-11-28 payment", "2025-12-20 bill", "2026-01-04 payment"] {
+      write_file("home/Water/{name} #W 55.00", name)
+    }
+
+    other = each("", "2025-10-01 bill", "2025-12-20 bill", "2026-01-04 payment")
+    write_file("old/2025/Water/{other} #W 55.00", "put here by hand")
+    close("2025 home old")
+    if each(false, true) { on_machine(() => io.rename("home/Water", "home/Paid")) }
+    close()
+    expect files_in("home") == []
   })
 }

@@ -5,6 +5,7 @@ part noted_money
 part paid_bills
 part bounces
 part late_receipts
+part spent_money
 part late_reminders
 part pairing_terms
 part pairing_lemmas, noted_money_lemmas, paid_bills_lemmas
@@ -19,9 +20,9 @@ import ./verdicts { Matter }
 // since a payment is often filed under the bank. Without one, they need the same folder and title.
 pub type Account = reference(Text) | title(place: Text, title: Text)
 
-pub fn gather(take all: List<Paper>, archived_payments: [Paper] = []) -> List<Matter> {
+pub fn gather(take all: List<Paper>, filed: FiledMoney = FiledMoney {}) -> List<Matter> {
   require all.all(paper => paper.read_as is none and paper.noted_on is none)
-  require archived_payments.all(paper => paper.read_as is none and paper.noted_on is none)
+  require filed.payments.all(paper => paper.read_as is none and paper.noted_on is none)
 
   // Each paper is in exactly one matter, with its dates, its amount and all else as they were read.
   claim every found: Paper { times_in(result, found) == times(old all, found) }
@@ -38,12 +39,12 @@ pub fn gather(take all: List<Paper>, archived_payments: [Paper] = []) -> List<Ma
   claim reminders_repeat_bills(result)
 
   // No money leaves if it may have bounced, and nothing pays with money that's in the archive.
-  claim doubts_are_held(result, old all, archived_payments)
+  claim doubts_are_held(result, old all, filed)
 
   policies = Set.of(all.filter(paper => paper.kind is :policy).flat_map(paper => paper.references))
   contested = Set.of(all.filter(paper => is_contesting(paper)).flat_map(paper => paper.references))
   bounces = bounces_among(all)
-  archived = by_account_and_amount(archived_payments)
+  archived = by_account_and_amount(filed)
   (accounts, strays) = by_account(all)
   spec (groups, single) = (accounts, strays)
   var matters = List<Matter>(), early = List<List<Paper>>(), loose = strays
@@ -101,7 +102,7 @@ pub fn gather(take all: List<Paper>, archived_payments: [Paper] = []) -> List<Ma
   proof still_repeat_bills(matters, unbilled)
   matters.append(unbilled)
   prove all_doubts_held(matters, bounces, archived)
-  proof indexes_miss_nothing(matters, old all, bounces, archived_payments, archived)
+  proof indexes_miss_nothing(matters, old all, bounces, filed, archived)
   matters
 }
 

@@ -186,14 +186,14 @@ proof fn indexes_miss_nothing(
   matters: [Matter],
   all: [Paper],
   bounces: Bounces,
-  payments: [Paper],
+  filed: FiledMoney,
   archived: Archived,
 ) {
   require all_doubts_held(matters, bounces, archived), are_well_paired(matters, all)
-  require lists_bounces(bounces, all), lists_payments(archived, payments)
-  require lists_lines(archived.lines, payments)
-  require are_unpaired(all), are_unpaired(payments)
-  claim doubts_are_held(matters, all, payments)
+  require lists_bounces(bounces, all), lists_payments(archived, filed.payments)
+  require lists_lines(archived.lines, filed.payments)
+  require are_unpaired(all), are_unpaired(filed.payments)
+  claim doubts_are_held(matters, all, filed)
 
   prove every matter in matters {
     every paper in matter.papers { account_of(paper) == account(paper) }

@@ -420,13 +420,13 @@ spec fn counts_again(paper: Paper, filed: Paper) -> Bool {
 }
 
 // Money is held if it may have bounced, or if it pays a bill and may have been counted before.
-pub spec fn doubts_are_held(matters: [Matter], all: [Paper], archived: [Paper]) -> Bool {
+pub spec fn doubts_are_held(matters: [Matter], all: [Paper], filed: FiledMoney) -> Bool {
   every matter in matters {
     every paper in matter.papers {
       if paper.hold is none {
         every notice in all { not is_bounce_of(notice, paper) }
           and (if has_counted_bill(matter.papers) {
-            every payment in archived { not counts_again(paper, payment) }
+            every payment in filed.payments { not counts_again(paper, payment) }
           })
       }
     }

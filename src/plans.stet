@@ -1,7 +1,8 @@
 // What closing a year will do: which year folders get each paper, and which matters leave.
 import time { Year }
 import ./matters {
-  are_well_paired, are_fairly_placed, doubts_are_held, reminders_repeat_bills, times, times_in,
+  FiledMoney, are_well_paired, are_fairly_placed, doubts_are_held, reminders_repeat_bills, times,
+  times_in,
 }
 import ./papers { Paper }
 import ./remainders
@@ -26,7 +27,7 @@ pub fn Plan.new(
   year: Year,
   take papers: List<Paper>,
   closed_years: [Year],
-  archived_payments: [Paper] = [],
+  filed: FiledMoney = FiledMoney {},
   skipped: Skipped = Skipped {},
 ) -> Plan {
   claim result.year == year and result.skipped == skipped
@@ -34,14 +35,14 @@ pub fn Plan.new(
   claim are_well_paired(result.matters, old papers)
     and are_fairly_placed(result.matters, old papers)
   claim reminders_repeat_bills(result.matters)
-  claim doubts_are_held(result.matters, old papers, archived_payments)
+  claim doubts_are_held(result.matters, old papers, filed)
   claim every other: Year {
     result.archived_years.has(other)
       == (closed_years.has(other)
         or any matter in result.matters { is_filed_under(matter, other, skipped) })
   }
 
-  all = remainders.gather(papers, year, archived_payments, skipped)
+  all = remainders.gather(papers, year, filed, skipped)
   var archived_years = Set.of(closed_years)
   for matter in all { add_years(edit archived_years, matter, skipped) }
 

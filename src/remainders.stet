@@ -5,8 +5,8 @@
 // need.
 import time { Year }
 import ./matters {
-  Account, account_of, held_matters_repeat_bills, reminders_repeat_bills, are_well_paired,
-  are_fairly_placed, doubts_are_held, times, times_in,
+  Account, FiledMoney, account_of, held_matters_repeat_bills, reminders_repeat_bills,
+  are_well_paired, are_fairly_placed, doubts_are_held, times, times_in,
 }
 import ./papers { Paper }
 import ./skips { Skipped }
@@ -16,25 +16,25 @@ import ./verdicts { Matter }
 pub fn gather(
   take all: List<Paper>,
   year: Year,
-  archived_payments: [Paper] = [],
+  filed: FiledMoney = FiledMoney {},
   skipped: Skipped = Skipped {},
 ) -> List<Matter> {
   claim every found: Paper { times_in(result, found) == times(old all, found) }
   claim are_well_paired(result, old all) and are_fairly_placed(result, old all)
   claim reminders_repeat_bills(result)
-  claim doubts_are_held(result, old all, archived_payments)
+  claim doubts_are_held(result, old all, filed)
   claim every matter in result { waits_if_skipped(matter, skipped) }
 
-  var paired = matters.gather(all, archived_payments)
+  var paired = matters.gather(all, filed)
   spec before = paired
-  misread = misread_accounts(paired, year, archived_payments)
-  next = after_taking(paired, year, archived_payments, skipped)
+  misread = misread_accounts(paired, year, filed)
+  next = after_taking(paired, year, filed, skipped)
   needed = Needed.by(skipped, paired, next, year)
   var misstated = owing_otherwise(paired, next)
 
   // Skipping mustn't let more leave than a plain close would.
   if not skipped.folders.is_empty() {
-    misstated.add_all(owing_otherwise(paired, after_taking(paired, year, archived_payments)))
+    misstated.add_all(owing_otherwise(paired, after_taking(paired, year, filed)))
   }
 
   for edit matter in paired {
@@ -61,7 +61,7 @@ pub spec fn waits_if_skipped(matter: Matter, skipped: Skipped) -> Bool {
 }
 
 // The accounts in which something that stays would fare better without the papers that leave.
-fn misread_accounts(paired: [Matter], year: Year, archived_payments: [Paper]) -> Set<Account> {
+fn misread_accounts(paired: [Matter], year: Year, filed: FiledMoney) -> Set<Account> {
   var staying = List<Paper>(), open = Set<List<Text>>()
   for matter in paired {
     if matter.leaves(year) { continue }
@@ -72,7 +72,7 @@ fn misread_accounts(paired: [Matter], year: Year, archived_payments: [Paper]) ->
   }
 
   var misread = Set<Account>()
-  for matter in matters.gather(staying, archived_payments) {
+  for matter in matters.gather(staying, filed) {
     is_settled = matter.leaves(year)
       or (matter.standing is not :open(_) and matter.papers.any(paper => open.has(paper.files)))
     if is_settled and account_of(matter.papers[0]) is some(account) { misread.add(account) }
@@ -85,14 +85,14 @@ fn misread_accounts(paired: [Matter], year: Year, archived_payments: [Paper]) ->
 fn after_taking(
   paired: [Matter],
   year: Year,
-  archived_payments: [Paper],
+  filed: FiledMoney,
   skipped: Skipped = Skipped {},
 ) -> List<Matter> {
-  var staying = List<Paper>(), archive = copy archived_payments
+  var staying = List<Paper>(), archive = copy filed
   for matter in paired {
     unpaired = matter.papers.map(paper => paper.unpaired())
     if is_taken(matter, year, skipped) {
-      archive.extend(unpaired.filter(paper => paper.tells_of_payment()))
+      archive.payments.extend(unpaired.filter(paper => paper.tells_of_payment()))
     } else {
       staying.append(unpaired)
     }

@@ -17,7 +17,7 @@ fn expect_two_closes(all: [Paper]) {
   // or finds another amount owed.
   stays = matters.gather(copy all).filter(matter => not matter.leaves(2026))
   unpaired = stays.flat_map(matter => matter.papers.map(one => one.unpaired()))
-  if names(left) == names(unpaired) or debts(unpaired, []) != debts(all, []) { return }
+  if names(left) == names(unpaired) or debts(unpaired) != debts(all) { return }
   expect [2026, 2027].any(year => taken_by(year, matters.gather(copy unpaired))
     .any(name => { not taken_by(year, stays).has(name) }))
 }
@@ -35,20 +35,21 @@ test "nor does it from a larger pile" (seed: u32) {
 test "nor does it once the archive has more payments" (seed: u32) {
   for pile in piles.from_seed(seed) {
     all = pile.papers()
-    var archive = all
+    payments = all
       .filter(one => one.kind is :receipt)
       .first_items(2)
       .map(one => Paper { ..one, kind: :payment })
 
+    var archive = FiledMoney { payments }
     plan = gather(copy all, 2026, archive)
     left = plan
       .filter(matter => not matter.leaves(2026))
       .flat_map(matter => matter.papers.map(one => one.unpaired()))
     for matter in plan.filter(matter => matter.standing is not :open(_)) {
       filed = matter.papers.map(one => one.unpaired())
-      archive.extend(filed.filter(one => one.kind is :payment))
+      archive.payments.extend(filed.filter(one => one.kind is :payment))
       if matter.leaves(2026) {
-        archive.extend(filed.filter(one => not one.lines.is_empty()))
+        archive.payments.extend(filed.filter(one => not one.lines.is_empty()))
       }
     }
 
@@ -168,14 +169,14 @@ test "a paid bill stays if the rest would be divided anew without it" {
 fn skipping_bank() -> Skipped { Skipped { folders: Set.of(["Bank/"]) } }
 
 // What a close of 2026 leaves here. It adds to the archive what pairing will read there.
-fn after_close(all: [Paper], edit archive: List<Paper>, skipped: Skipped) -> List<Paper> {
+fn after_close(all: [Paper], edit archive: FiledMoney, skipped: Skipped) -> List<Paper> {
   taken = Set.of(taken_by(2026, gather(copy all, 2026, archive, skipped)))
-  archive.extend(all.filter(one => taken.has(one.files[0]) and one.tells_of_payment()))
+  archive.payments.extend(all.filter(one => taken.has(one.files[0]) and one.tells_of_payment()))
   all.filter(one => not taken.has(one.files[0]))
 }
 
 fn expect_only_put_off(all: [Paper]) {
-  var at_once = List<Paper>(), archive = List<Paper>()
+  var at_once = FiledMoney {}, archive = FiledMoney {}
   plainly_left = after_close(all, edit at_once, Skipped {})
   left = after_close(all, edit archive, skipping_bank())
   expect all.filter(one => one.files[0].starts_with("Bank/")).all(one => left.has(one))
@@ -212,7 +213,7 @@ fn with_some_in_bank(pile: Pile, edit rng: random.Rng) -> List<Paper> {
 fn taken_beside_bank(paths: [Str]) -> Text {
   all = paths.map(path => noted(path))
   expect_only_put_off(all)
-  taken = taken_by(2026, gather(copy all, 2026, [], skipping_bank()))
+  taken = taken_by(2026, gather(copy all, 2026, skipped: skipping_bank()))
   all.map(one => if taken.has(one.files[0]) { "+" } else { "-" }).join("")
 }
 
@@ -282,7 +283,7 @@ test "a policy that has ended waits for a skipped premium that has no bill" {
 }
 
 // What each account's bills still lack, and what they have too much, as a plan would find it.
-fn debts(all: [Paper], archive: [Paper]) -> Map<(Account?, Bool), i128> {
+fn debts(all: [Paper], archive: FiledMoney = FiledMoney {}) -> Map<(Account?, Bool), i128> {
   var found = Map<(Account?, Bool), i128>()
   for matter in matters.gather(copy all, archive) {
     billed = matter.papers.first_where(one => one.kind is :bill) else continue
@@ -300,9 +301,9 @@ test "every account owes the same after a close, whatever it skips" (seed: u32) 
   for pile in piles.from_seed(seed) {
     all = with_some_in_bank(pile, edit rng)
     for skipped in [Skipped {}, skipping_bank()] {
-      var archive = List<Paper>()
+      var archive = FiledMoney {}
       left = after_close(all, edit archive, skipped)
-      expect debts(left, archive) == debts(all, [])
+      expect debts(left, archive) == debts(all)
     }
   }
 }
@@ -316,4 +317,43 @@ test "a paid bill stays while a reminder of it would be a bill once it had gone"
 test "two bills stay if each has a copy of one payment" {
   (one, other) = ("2026-01-09 payment 50.00", "2026-01-09 payment for February 2026 50.00")
   expect gone([bill, one, "2026-02-01 bill 50.00", other]) == 0
+}
+
+// Pairs what's here, beside an archive of one year folder.
+fn gather_beside(here: [Paper], filed: [Paper]) -> List<Matter> {
+  spent = matters.spent_among(filed, here, one => here.has(one.unpaired()))
+  gather(copy here, 2026, FiledMoney { spent })
+}
+
+fn copies_from(paired: [Matter]) -> List<Paper> {
+  settled = paired.filter(matter => matter.standing is not :open(_))
+  settled.flat_map(matter => matter.papers.map(one => one.unpaired()))
+}
+
+test "whatever counted toward a bill that has left is held if it's filed again" (seed: u32) {
+  for pile in piles.from_seed(seed) {
+    paired = gather(pile.papers(), 2026)
+    for matter in paired.filter(matter => matter.leaves(2026)) {
+      if not matter.papers.any(one => one.kind is :bill) { continue }
+      for counted in matter.papers.filter(one => one.kind is :payment | :credit | :refund) {
+        again = counted.unpaired()
+        other = Paper {
+          ..paper("2026-01-01 bill 0.01"),
+          title: again.title,
+          references: again.references,
+        }
+
+        expect gather_beside([other, again], copies_from(paired)).map(next => next.standing)
+          == [:open(:held(1, :late_receipt))]
+      }
+    }
+  }
+}
+
+test "copies that were made before a close was interrupted hold nothing" (seed: u32) {
+  for pile in piles.from_seed(seed) {
+    all = pile.papers()
+    paired = gather(copy all, 2026)
+    expect gather_beside(all, copies_from(paired)) == paired
+  }
 }

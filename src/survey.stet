@@ -1,12 +1,14 @@
 // Finds the papers in a folder and in those below it. It changes nothing, and follows no link.
 import file_details
 import io
+import system { FileTime }
 import time { Year }
 import zone
 import ./dates
-import ./matters
+import ./matters { Account, FiledMoney }
+import ./money { Amount }
 import ./notes { Note }
-import ./papers { Paper }
+import ./papers { Paper, Period }
 
 pub data Survey {
   papers: List<Paper> = [],
@@ -15,7 +17,7 @@ pub data Survey {
   oddities: List<Text> = [],  // links, pipes and the like
   closed_years: List<Year> = [],
   archived: List<Paper> = [],  // those already filed for the year, and for the years beside it
-  archived_payments: List<Paper> = [],  // and bills whose lines tell of payments or credits
+  filed_money: FiledMoney = FiledMoney {},
 }
 
 // Surveys the everyday folder. `archive` is none if there isn't one yet.
@@ -30,13 +32,16 @@ pub fn of(living: io.Folder, archive: read io.Folder?) -> Survey {
 }
 
 // Reads just the year folders that bear on gaps or on money that's here. If there's a time zone,
-// file times date the payments in them.
+// file times date the money in them.
 pub fn Survey.read_archive(edit self, archive: io.Folder, year: Year, local: zone.Zone?) {
   @closed_years = closed_years(archive)
   paid_in = matters.years_of_payments_for(@papers)
   noted_here = @papers
     .filter(paper => not paper.lines.is_empty())
     .group_by(bill => "{papers.without_endings(bill.files[0])}")
+  bills_here = Set.of(
+    @papers.filter(paper => paper.kind is :bill | :reminder).flat_map(bill => @marks_of(bill))
+  )
 
   for closed in @closed_years {
     is_near = (closed - year).abs() <= 1
@@ -46,7 +51,14 @@ pub fn Survey.read_archive(edit self, archive: io.Folder, year: Year, local: zon
     gone = payments_among(filed, top).filter(paper => not is_still_here(paper, noted_here))
     var paid = Survey { papers: gone, entries }
     if local is some(here) { paid.fall_back_on_file_times(here) }
-    @archived_payments.append(paid.papers)
+    @filed_money.payments.append(paid.papers)
+    var whole = Survey { papers: as_they_came(filed, top), entries: take paid.entries }
+    if local is some(here) { whole.fall_back_on_file_times(here) }
+    spent = matters.spent_among(whole.papers, @papers, bill => {
+      whole.marks_of(bill).any(mark => bills_here.has(mark))
+    })
+
+    @filed_money.spent.append(spent)
     if is_near { @archived.append(filed) }
   }
 }
@@ -83,25 +95,60 @@ fn payments_among(filed: [Paper], top: io.Folder) -> List<Paper> {
   var payments = List<Paper>()
   for paper in filed {
     if paper.tells_of_payment() { payments.push(paper) }
-    if not paper.files[0].has(')') { continue }
-    for stem, names in papers.by_stem(paper.files.map(path => papers.name_of(path))) {
-      was = papers.unnumbered(stem) else continue
-      original = read_paper(top, papers.folder_of(paper.files[0]), was, names)
-      if original.tells_of_payment() { payments.push(original) }
-    }
+    payments.append(without_number(paper, top).filter(original => original.tells_of_payment()))
   }
 
   payments
 }
 
+// For pairing, it has to be in its account just once.
+fn as_they_came(filed: [Paper], top: io.Folder) -> List<Paper> {
+  var all = List<Paper>()
+  for paper in filed {
+    originals = without_number(paper, top)
+    account = matters.account_of(paper)
+    if originals.all(original => matters.account_of(original) != account) { all.push(paper) }
+    all.append(originals)
+  }
+
+  all
+}
+
+// It's empty unless the paper has a number.
+fn without_number(paper: Paper, top: io.Folder) -> List<Paper> {
+  if not paper.files[0].has(')') { return [] }
+  papers.by_stem(paper.files.map(path => papers.name_of(path))).filter_map((stem, names) => {
+    read_paper(top, papers.folder_of(paper.files[0]), try papers.unnumbered(stem), names)
+  })
+}
+
 // A bill of two years is in the archive and here too, where its lines take their own papers. Its
 // copy mustn't make the next close pair differently.
 fn is_still_here(filed: Paper, noted_here: Map<Text, List<Paper>>) -> Bool {
-  stem = papers.without_endings(filed.files[0])
-  [stem, papers.without_endings(papers.unnumbered(stem) else stem)].any(name => {
+  stems_of(filed).any(name => {
     noted_here.get(name) is some(bills)
       and bills.any(bill => bill.lines == filed.lines and bill.references == filed.references)
   })
+}
+
+// The paper's path without its endings, with and without any number.
+fn stems_of(paper: Paper) -> List<Text> {
+  stem = papers.without_endings(paper.files[0])
+  [stem, papers.without_endings(papers.unnumbered(stem) else stem)]
+}
+
+// A bill and its copy read the same. They also have one path or, if the bill has been moved or
+// renamed, a file of one size and time.
+type Likeness = path(Text) | file(Int, FileTime)
+type Mark = (Likeness, Account?, Period?, Amount?)
+
+fn Survey.marks_of(self, bill: Paper) -> List<Mark> {
+  var found = stems_of(bill).map(stem => Likeness.path(stem))
+  for path in bill.files {
+    found.push(:file(@stat_of(path).size, @stat_of(path).modified))
+  }
+
+  found.map(likeness => (likeness, matters.account_of(bill), bill.period, bill.amount))
 }
 
 // Dates each undated paper by the time of its newest file. A note's time only counts if there's

@@ -93,7 +93,7 @@ fn buckets_for(paper: Paper) -> List<Bucket> {
 fn in_buckets(all: [Paper]) -> Buckets {
   var buckets: Buckets = Map()
   for at, paper in all {
-    if not may_be_twin(paper) { continue }
+    if paper.kind is :bill { continue }
     for bucket in buckets_for(paper) { buckets.get_or_insert(bucket, []).push(at) }
   }
 
