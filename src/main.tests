@@ -2183,3 +2183,63 @@ test "a bill that's paid in January leaves at the next close, whatever else the 
     expect files_in("home") == []
   })
 }
+
+test "a month goes with the later of the years around it" with scenarios {
+  paths: [Str] = [
+    "Visa 2004 January 2027 statement.pdf",
+    "Golf 2019 March 14, 2027 inspection.pdf",
+    "tax return 2025 January 2027.pdf",
+    "Golf 2019 May 14, 2026 inspection.pdf",
+    "2026 March 2000 Main Street survey.pdf",
+    "2026 March letter.pdf",
+    "tax return 2025 March 2026.pdf",
+    "tax return 2026 January 2027.pdf",
+    "pass 2024 July - 2027 June.pdf",
+  ]
+
+  with_papers(paths, () => {
+    expect run_command("plan 2026 home old") == CommandResult {
+      stdout: """
+        Finished, to the archive (4):
+          2026 March 2000 Main Street survey.pdf -> 2026
+          2026 March letter.pdf -> 2026
+          Golf 2019 May 14, 2026 inspection.pdf -> 2026
+          tax return 2025 March 2026.pdf -> 2025, 2026
+
+        Shared, in the archive and here too (2):
+          pass 2024 July - 2027 June.pdf -> 2024, 2025, 2026
+          tax return 2026 January 2027.pdf -> 2026
+
+        3 files from after 2026 left in place.
+
+        This is only the plan for 2026. Nothing has changed.
+
+        """,
+    }
+  })
+}
+
+test "a series has gaps though a number like a year comes before its months" with scenarios {
+  paths: [Str] = [
+    "Bank/Visa 2004 September 2026 statement.pdf",
+    "Bank/Visa 2004 October 2026 statement.pdf",
+    "Bank/Visa 2004 December 2026 statement.pdf",
+  ]
+
+  with_papers(paths, () => {
+    expect run_command("plan 2026 home old") == CommandResult {
+      stdout: """
+        Finished, to the archive (3):
+          Bank/Visa 2004 December 2026 statement.pdf -> 2026
+          Bank/Visa 2004 October 2026 statement.pdf -> 2026
+          Bank/Visa 2004 September 2026 statement.pdf -> 2026
+
+        Gaps in monthly series (1):
+          Bank/visa statement 2004: nothing before 2026-09; missing 2026-11
+
+        This is only the plan for 2026. Nothing has changed.
+
+        """,
+    }
+  })
+}
