@@ -99,3 +99,21 @@ test "a name gives all of a reference, and nothing of what follows it" (serial: 
 
 expect read(each("#W1 120", "#W1_2", "#W1_2026")).references == ["W1"]
 expect read("reference letter 120").references == []
+
+type LikelyYear = Int where 1900 <= it <= 2099
+
+test "a month between two years takes the later, and the other is a bare year" (
+  one: LikelyYear,
+  other: LikelyYear,
+) {
+  month = each("January", "sept", "March 14,", "May 2nd")
+  gap = each(" ", "_", "-")
+  for after in [other, min(one + 1, 2099)] {
+    found = read("Visa {one} {month} {after} statement".replace(" ", gap))
+    if one < after {
+      expect found == read("Visa {one} statement {month} {after}")
+    } else {
+      expect found.dates[0].first.year == one and found.dates[0].precision is :month
+    }
+  }
+}
