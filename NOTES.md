@@ -41,6 +41,9 @@ Reading
 - 14.03.2026 is day first. 03-04-2026 and 03/04/2026 could be either, so the paper stays.
 - A bare year is no date after a word such as IMG, scan or invoice. Beside a fuller date it counts
   only if it's within a year of it, so "2027-03-10 tax return 2026" belongs to both years.
+- A month's name between two years takes the later, as in "Visa 2004 January 2027", and the other is a
+  bare year. If they're the same it takes the first. It takes no year that has its own month, or that
+  begins a period of bare years, and the end of a period keeps its month.
 - An ordinary paper also belongs to the year of a date after "due", "due on", "due by" or "due date",
   even if a note gives its own date or the day is unclear. That plays no part in pairing or gaps.
 - If an ordinary paper is due or ends in a month with no year, as in "due 15 Jan", that's the next such

@@ -179,10 +179,10 @@ fn Reader.add_end(edit self, end: Stated) {
 
 // Reads "A..B", "A to B" or "2024-2028", and returns how many words that took.
 fn Reader.read_period(edit self, ahead: [Word]) -> Int? {
-  (start, start_size) = try date_or_year(ahead)
+  (start, start_size) = try date_or_year(dates.find(ahead), ahead)
   link = try ahead.get(start_size)
   at = start_size + if link.text == "to" { 1 } else { 0 }
-  (end, end_size) = try date_or_year(ahead[at..])
+  (end, end_size) = try date_or_year(dates.find_nearest(ahead[at..]), ahead[at..])
   is_years = link.gap == "-" and start.precision is :year and end.precision is :year
   if not (link.text == "to" or link.gap.trim() == ".." or is_years) { return none }
 
@@ -198,8 +198,8 @@ fn Reader.add_period(edit self, start: Stated, end: Stated) {
   @add_end(end)
 }
 
-fn date_or_year(ahead: [Word]) -> (Stated, Int)? {
-  if dates.find(ahead) is some(found) { return (try found.stated, found.size) }
+fn date_or_year(date: dates.Found?, ahead: [Word]) -> (Stated, Int)? {
+  if date is some(found) { return (try found.stated, found.size) }
   (try dates.bare_year(try ahead.first()), 1)
 }
 
@@ -245,7 +245,7 @@ fn starts_code(ahead: [Word]) -> Bool {
   if prefix.text == "inv" { return true }
 
   // "VAT-2026" and "HSBC-2026-03-14" hold dates, but "AB-2026-001" doesn't.
-  is_date = dates.find(ahead[1..]) is not none
+  is_date = dates.find_nearest(ahead[1..]) is not none
     or (dates.year_in(number.text) is not none and code_size(ahead) == 2)
   is_in_capitals(prefix) and number.text.size >= 3 and not is_date
 }

@@ -117,3 +117,26 @@ test "a month between two years takes the later, and the other is a bare year" (
     }
   }
 }
+
+test "two dates that each have their month are still two" {
+  second = each("2027 June", "2027-06", "2027-6", "06-2027", "2027 June 2000")
+  expect starts("2024 July{each(" - ", " ")}{second}") == "2024-07-01 2027-06-01"
+  expect starts("Visa 2004 December 2026 - January 2027") == "2026-12-01 2027-01-01"
+}
+
+test "a period keeps its months and its years" {
+  (line, start, end) = each(
+    ("2024 July..2027", "2024-07-01", "2027-12-31"),
+    ("2024 July .. 06-2027", "2024-07-01", "2027-06-30"),
+    ("2024 July to 2027 June", "2024-07-01", "2027-06-30"),
+    ("2024 July..2027 June 2090 Main Street", "2024-07-01", "2027-06-30"),
+    ("2024 July 2026{each("-", "..", " to ")}2028", "2024-07-01 2026-01-01", "2028-12-31"),
+    ("2024..June 2027", "2024-01-01", "2027-06-30"),
+    ("Visa 2004 December 2026 to {each("January 2027", "2027-01")}", "2026-12-01", "2027-01-31"),
+  )
+
+  expect starts(line) == start and end_of(line) == end
+}
+
+expect starts(each("VISA-2004-JAN-2027", "Golf-2019-Jan-01-2027")) == "2027-01-01"
+expect read("bill $2000 January 2027").amounts == [Amount { cents: 200_000, currency: :usd }]

@@ -13,6 +13,11 @@ pub data Found { stated: Stated?, size: Int }
 
 // Finds a date that's more than a bare year at the start of the words.
 pub fn find(words: [Word]) -> Found? {
+  if gives_up_its_month(words) { none } else { find_nearest(words) }
+}
+
+// The same, but a year keeps the month after it, whatever follows.
+pub fn find_nearest(words: [Word]) -> Found? {
   in_one_word(words)
     else in_three_numbers(words)
     else with_month_name(words)
@@ -197,6 +202,31 @@ fn with_month_name(words: [Word]) -> Found? {
   if starts_year_month(words[1 + size..]) { return none }
   year = try year_in((try words.get(1 + size)).text)
   Found { stated: one_day(year, month, day), size: size + 2 }
+}
+
+// In "2004 January 2027" and "2019 March 14, 2027", the month goes with the later year. It doesn't
+// reach into a period, or take what has a month of its own.
+fn gives_up_its_month(words: [Word]) -> Bool {
+  [first, month, next, ..] = words else return false
+  year = year_in(first.text) else return false
+  if month_named(month.text) is none { return false }
+  year_at = with_month_name(words[1..])?.size else return false
+  is_day_a_month = next.gap != words[year_at].gap and in_two_numbers(words[2..]) is not none
+  (year_in(words[year_at].text) else panic("that date ends in its year")) > year
+    and not words[2..year_at + 1].any(word => word.gap.trim() == "..")
+    and not is_day_a_month
+    and not starts_years(words[year_at..])
+    and find(words[year_at..]) is none
+}
+
+// Whether the words begin with a period of bare years, such as "2026-2028" or "2026 to 2028".
+fn starts_years(words: [Word]) -> Bool {
+  [_, link, ..] = words else return false
+  end = words[if link.text == "to" { 2 } else { 1 }..]
+  (link.text == "to" or link.gap == "-" or link.gap.trim() == "..")
+    and end.first() is some(last)
+    and year_in(last.text) is not none
+    and find_nearest(end) is none
 }
 
 // Returns the day in "14" or "14th", and how many words it takes.
