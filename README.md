@@ -239,7 +239,9 @@ Below, a *matter* is papers that stay or leave together, and it stays if one of 
   clear amount and no reference. So one that also names a fee isn't covered.
 - A receipt that would pay a bill is held if a payment of its account and amount was found in the
   archive, dated that day or in the 14 before. So is a payment, receipt or credit that would pay a bill,
-  if a line for it was found there. A second copy of an archived payment isn't covered.
+  if a line for it was found there.
+- A payment, credit or refund that would count toward a bill is held if it may be a second copy of one
+  that was found to have paid a bill that's no longer here. Finding those is only tested.
 
 **Proved about what leaves, and where it goes:**
 - A matter with a bill is due to leave only if its payments, credits and lines, less refunds, match its

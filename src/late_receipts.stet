@@ -22,6 +22,7 @@ type ArchivedLines = Map<(Account?, Cents?), Set<Line>>
 
 fn by_account_and_amount(filed: FiledMoney) -> Archived {
   claim lists_payments(result, filed.payments) and lists_lines(result.lines, filed.payments)
+  claim result.spent == filed.spent and lists_money(result.spent_buckets, filed.spent)
 
   var lines: ArchivedLines = Map()
   for bill in filed.payments {
@@ -47,7 +48,11 @@ fn hold_late_receipts(edit run: [Paper], archived: Archived) {
 }
 
 fn may_be_for_archived(paper: Paper, archived: Archived) -> Bool {
-  if is_spent(paper, archived.spent, archived.spent_buckets) { return true }
+  may_be_told_of(paper, archived) or is_spent(paper, archived.spent, archived.spent_buckets)
+}
+
+// Whether it's the paper for a line or the receipt for a payment.
+fn may_be_told_of(paper: Paper, archived: Archived) -> Bool {
   if paper.kind is not :payment | :credit { return false }
   key = (account_of(paper), paper.amount?.cents)
   if archived.lines.get(key) is some(lines) and lines.any(line => is_near(paper, line)) {

@@ -23,6 +23,7 @@ pub type Account = reference(Text) | title(place: Text, title: Text)
 pub fn gather(take all: List<Paper>, filed: FiledMoney = FiledMoney {}) -> List<Matter> {
   require all.all(paper => paper.read_as is none and paper.noted_on is none)
   require filed.payments.all(paper => paper.read_as is none and paper.noted_on is none)
+  require filed.spent.all(paper => paper.read_as is none and paper.noted_on is none)
 
   // Each paper is in exactly one matter, with its dates, its amount and all else as they were read.
   claim every found: Paper { times_in(result, found) == times(old all, found) }

@@ -192,7 +192,8 @@ proof fn indexes_miss_nothing(
   require all_doubts_held(matters, bounces, archived), are_well_paired(matters, all)
   require lists_bounces(bounces, all), lists_payments(archived, filed.payments)
   require lists_lines(archived.lines, filed.payments)
-  require are_unpaired(all), are_unpaired(filed.payments)
+  require archived.spent == filed.spent, lists_money(archived.spent_buckets, filed.spent)
+  require are_unpaired(all), are_unpaired(filed.payments), are_unpaired(filed.spent)
   claim doubts_are_held(matters, all, filed)
 
   prove every matter in matters {
@@ -207,6 +208,26 @@ proof fn indexes_miss_nothing(
     }
   } by {
     bounce_is_found(notice, paper, bounces, all)
+  }
+
+  prove every matter in matters {
+    every paper in matter.papers {
+      every payment in filed.payments {
+        if counts_again(paper, payment) { may_be_for_archived(paper, archived) }
+      }
+    }
+  } by {
+    payment_is_found(paper, payment, filed.payments, archived)
+  }
+
+  prove every matter in matters {
+    every paper in matter.papers {
+      every at, spent in filed.spent {
+        if is_second_copy(paper, spent) { is_spent(paper, filed.spent, archived.spent_buckets) }
+      }
+    }
+  } by {
+    copy_is_found(paper, at, filed.spent, archived.spent_buckets)
   }
 }
 
@@ -268,6 +289,26 @@ proof fn bounce_is_found(notice: Paper, paper: Paper, bounces: Bounces, all: [Pa
     if is_bounce_of(notice, paper) and is_soon_after_line(notice, line) {
       has_bounce(paper, line.amount, Period { first: line.day, last: line.day }, bounces)
     }
+  }
+}
+
+proof fn payment_is_found(paper: Paper, payment: Paper, payments: [Paper], archived: Archived) {
+  require lists_payments(archived, payments), lists_lines(archived.lines, payments)
+  require payments.has(payment), payment.read_as is none, account_of(paper) == account(paper)
+  claim if counts_again(paper, payment) { may_be_for_archived(paper, archived) }
+}
+
+proof fn copy_is_found(paper: Paper, at: Size, spent: [Paper], buckets: Buckets) {
+  require at < spent.size, lists_money(buckets, spent), spent[at].read_as is none
+  require account_of(paper) == account(paper)
+  claim if is_second_copy(paper, spent[at]) { is_spent(paper, spent, buckets) }
+
+  if is_second_copy(paper, spent[at]) {
+    prove look_alike(paper, spent[at])
+    prove span_of(paper)?.first.year_month() == span_of(spent[at])?.first.year_month()
+      or any day in paper.days { spent[at].days.has(day) }
+    prove is_in(buckets, bucket_for(paper, first_month(paper)), at)
+      or any day in paper.days { is_in(buckets, bucket_for(paper, day.year_month()), at) }
   }
 }
 

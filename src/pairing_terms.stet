@@ -419,6 +419,34 @@ spec fn counts_again(paper: Paper, filed: Paper) -> Bool {
       and is_soon_after(paper, filed))
 }
 
+spec fn is_day_and_its_month(day: Paper, month: Paper) -> Bool {
+  (day.own_period else day.period) is some(one)
+    and (month.own_period else month.period) is some(whole)
+    and one.first == one.last
+    and whole.first == one.first.year_month().first_day()
+    and whole.last == one.first.year_month().last_day()
+}
+
+spec fn names_no_more_than(paper: Paper, other: Paper) -> Bool {
+  every date in paper.dates { other.dates.has(date) }
+}
+
+spec fn may_be_one(a: Paper, b: Paper) -> Bool {
+  account(a) == account(b)
+    and is_same_amount(a.amount, b.amount)
+    and ((a.own_period else a.period) == (b.own_period else b.period)
+      or is_day_and_its_month(a, b)
+      or is_day_and_its_month(b, a)
+      or (any day in a.days { b.days.has(day) }
+        and (names_no_more_than(a, b) or names_no_more_than(b, a))))
+}
+
+spec fn is_second_copy(paper: Paper, spent: Paper) -> Bool {
+  paper.kind is :payment | :credit | :refund
+    and (spent.kind == paper.kind or (spent.kind == :receipt and paper.read_as == :receipt))
+    and may_be_one(paper, spent)
+}
+
 // Money is held if it may have bounced, or if it pays a bill and may have been counted before.
 pub spec fn doubts_are_held(matters: [Matter], all: [Paper], filed: FiledMoney) -> Bool {
   every matter in matters {
@@ -427,6 +455,7 @@ pub spec fn doubts_are_held(matters: [Matter], all: [Paper], filed: FiledMoney) 
         every notice in all { not is_bounce_of(notice, paper) }
           and (if has_counted_bill(matter.papers) {
             every payment in filed.payments { not counts_again(paper, payment) }
+              and every spent in filed.spent { not is_second_copy(paper, spent) }
           })
       }
     }
@@ -467,6 +496,29 @@ spec fn lists_payments(archived: Archived, payments: [Paper]) -> Bool {
         and alike.has(payment)
     }
   }
+}
+
+spec fn is_in(buckets: Buckets, bucket: Bucket, at: Size) -> Bool {
+  buckets.get(bucket) is some(positions) and positions.has(at)
+}
+
+spec fn is_listed(buckets: Buckets, paper: Paper, at: Size) -> Bool {
+  is_in(buckets, bucket_for(paper, first_month(paper)), at)
+    and every day in paper.days { is_in(buckets, bucket_for(paper, day.year_month()), at) }
+}
+
+spec fn only_adds(buckets: Buckets, before: Buckets, added: Size) -> Bool {
+  every bucket: Bucket {
+    every at: Size {
+      if at != added { is_in(buckets, bucket, at) == is_in(before, bucket, at) }
+    }
+  }
+}
+
+spec fn lists_money(buckets: Buckets, all: [Paper]) -> Bool {
+  every _, positions in buckets {
+    every at in positions { at < all.size }
+  } and every at, paper in all { paper.kind == :bill or is_listed(buckets, paper, at) }
 }
 
 spec fn lists_lines(lines: ArchivedLines, bills: [Paper]) -> Bool {

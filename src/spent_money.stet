@@ -91,7 +91,8 @@ fn as_spent(paper: Paper) -> Paper {
 // Whether the paper counts, and may be a second copy of money that's spent.
 fn is_spent(paper: Paper, spent: [Paper], buckets: Buckets) -> Bool {
   paper.kind is :payment | :credit | :refund and any_beside(paper, buckets, at => {
-    (spent[at].kind == paper.kind or spent[at].kind == paper.read_as)
-      and look_alike(paper, spent[at])
+    spent.get(at) is some(other)
+      and (other.kind == paper.kind or other.kind == paper.read_as)
+      and look_alike(paper, other)
   })
 }

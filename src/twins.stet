@@ -80,28 +80,53 @@ fn abridges(a: Paper, b: Paper) -> Bool {
   a.days.any(day => b.days.has(day)) and a.dates.all(date => b.dates.has(date))
 }
 
-// Positions in a list of papers, by account, amount and month. Twins always share a bucket.
+// Positions in a list of papers, by account, amount and month. A paper is under its first month and
+// under that of each of its days, so twins always share a bucket.
 type Bucket = (Account?, Cents?, YearMonth?)
 type Buckets = Map<Bucket, List<Size>>
 
-fn buckets_for(paper: Paper) -> List<Bucket> {
-  var months: List<YearMonth?> = [span_of(paper)?.first.year_month()]
-  for day in paper.days { months.push_unique(day.year_month()) }
-  months.map(month => (account_of(paper), paper.amount?.cents, month))
+fn first_month(paper: Paper) -> YearMonth? { span_of(paper)?.first.year_month() }
+
+fn bucket_for(paper: Paper, month: YearMonth?) -> Bucket {
+  (account_of(paper), paper.amount?.cents, month)
 }
 
 fn in_buckets(all: [Paper]) -> Buckets {
+  claim lists_money(result, all)
+
   var buckets: Buckets = Map()
   for at, paper in all {
-    if paper.kind is :bill { continue }
-    for bucket in buckets_for(paper) { buckets.get_or_insert(bucket, []).push(at) }
+    invariant lists_money(buckets, all[..at])
+
+    if paper.kind is not :bill { put_in_buckets(edit buckets, paper, at) }
   }
 
   buckets
 }
 
+fn put_in_buckets(edit buckets: Buckets, paper: Paper, at: Size) {
+  claim only_adds(buckets, old buckets, at) and is_listed(buckets, paper, at)
+
+  first = first_month(paper)
+  buckets.get_or_insert(bucket_for(paper, first), []).push(at)
+  for done, day in paper.days {
+    invariant only_adds(buckets, old buckets, at) and is_in(buckets, bucket_for(paper, first), at)
+    invariant every other in paper.days[..done] {
+      is_in(buckets, bucket_for(paper, other.year_month()), at)
+    }
+
+    if day.year_month() == first { continue }
+    buckets.get_or_insert(bucket_for(paper, day.year_month()), []).push(at)
+  }
+}
+
 fn any_beside(paper: Paper, buckets: Buckets, passes: fn(Size) -> Bool) -> Bool {
-  buckets_for(paper).any(bucket => {
-    buckets.get(bucket) is some(positions) and positions.any(at => passes(at))
+  first = first_month(paper)
+  any_in(buckets, bucket_for(paper, first), passes) or paper.days.any(day => {
+    day.year_month() != first and any_in(buckets, bucket_for(paper, day.year_month()), passes)
   })
+}
+
+fn any_in(buckets: Buckets, bucket: Bucket, passes: fn(Size) -> Bool) -> Bool {
+  buckets.get(bucket) is some(positions) and positions.any(at => passes(at))
 }
