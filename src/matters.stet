@@ -11,6 +11,7 @@ part pairing_terms
 part pairing_lemmas, noted_money_lemmas, paid_bills_lemmas
 
 import time { Date, YearMonth }
+import ./dates { Stated }
 import ./kinds { Kind }
 import ./money { Amount, Cents }
 import ./papers { Hold, Line, Paper, Period }

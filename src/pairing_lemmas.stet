@@ -305,10 +305,9 @@ proof fn copy_is_found(paper: Paper, at: Size, spent: [Paper], buckets: Buckets)
 
   if is_second_copy(paper, spent[at]) {
     prove look_alike(paper, spent[at])
-    prove span_of(paper)?.first.year_month() == span_of(spent[at])?.first.year_month()
-      or any day in paper.days { spent[at].days.has(day) }
-    prove is_in(buckets, bucket_for(paper, first_month(paper)), at)
-      or any day in paper.days { is_in(buckets, bucket_for(paper, day.year_month()), at) }
+    prove months_spanned(paper) == months_spanned(spent[at])
+      or names_no_more_than(paper, spent[at])
+      or names_no_more_than(spent[at], paper)
   }
 }
 

@@ -428,7 +428,7 @@ spec fn is_day_and_its_month(day: Paper, month: Paper) -> Bool {
 }
 
 spec fn names_no_more_than(paper: Paper, other: Paper) -> Bool {
-  every date in paper.dates { other.dates.has(date) }
+  paper.dates.size > 0 and every date in paper.dates { other.dates.has(date) }
 }
 
 spec fn may_be_one(a: Paper, b: Paper) -> Bool {
@@ -502,23 +502,28 @@ spec fn is_in(buckets: Buckets, bucket: Bucket, at: Size) -> Bool {
   buckets.get(bucket) is some(positions) and positions.has(at)
 }
 
-spec fn is_listed(buckets: Buckets, paper: Paper, at: Size) -> Bool {
-  is_in(buckets, bucket_for(paper, first_month(paper)), at)
-    and every day in paper.days { is_in(buckets, bucket_for(paper, day.year_month()), at) }
-}
-
-spec fn only_adds(buckets: Buckets, before: Buckets, added: Size) -> Bool {
+spec fn has_all_of(buckets: Buckets, before: Buckets) -> Bool {
   every bucket: Bucket {
     every at: Size {
-      if at != added { is_in(buckets, bucket, at) == is_in(before, bucket, at) }
+      if is_in(before, bucket, at) { is_in(buckets, bucket, at) }
     }
   }
 }
 
+spec fn is_listed(buckets: Buckets, paper: Paper, at: Size) -> Bool {
+  is_in(buckets, bucket_for(paper, months_spanned(paper)), at)
+    and every date in paper.dates { is_in(buckets, bucket_for(paper, :names(date)), at) }
+}
+
+spec fn has_rarest(buckets: Buckets, paper: Paper, at: Size) -> Bool {
+  paper.dates.is_empty()
+    or any date in paper.dates { is_in(buckets, bucket_for(paper, :rarest(date)), at) }
+}
+
 spec fn lists_money(buckets: Buckets, all: [Paper]) -> Bool {
-  every _, positions in buckets {
-    every at in positions { at < all.size }
-  } and every at, paper in all { paper.kind == :bill or is_listed(buckets, paper, at) }
+  every at, paper in all {
+    paper.kind == :bill or (is_listed(buckets, paper, at) and has_rarest(buckets, paper, at))
+  }
 }
 
 spec fn lists_lines(lines: ArchivedLines, bills: [Paper]) -> Bool {

@@ -5,6 +5,7 @@ part of matters
 fn hold_twins(edit members: [Paper]) {
   claim only_held(members, old members) and are_same(members, old members)
 
+  if members.count(paper => may_be_twin(paper)) < 2 { return }
   buckets = in_buckets(members)
   for at in 0..members.size {
     if has_twin_at(at, members, buckets, other => takes_blame(at, other, members)) {
@@ -80,15 +81,25 @@ fn abridges(a: Paper, b: Paper) -> Bool {
   a.days.any(day => b.days.has(day)) and a.dates.all(date => b.dates.has(date))
 }
 
-// Positions in a list of papers, by account, amount and month. A paper is under its first month and
-// under that of each of its days, so twins always share a bucket.
-type Bucket = (Account?, Cents?, YearMonth?)
+// Positions in a list of papers, by account and amount, so that twins are found without comparing
+// every pair. A paper is under the months that it spans, under each date that it names, and once
+// more under the rarest of those, since thousands may name one day.
+type Label = spans(YearMonth?, YearMonth?) | names(Stated) | rarest(Stated)
+type Bucket = (Account?, Cents?, Label)
 type Buckets = Map<Bucket, List<Size>>
 
-fn first_month(paper: Paper) -> YearMonth? { span_of(paper)?.first.year_month() }
+fn bucket_for(paper: Paper, label: Label) -> Bucket {
+  (account_of(paper), paper.amount?.cents, label)
+}
 
-fn bucket_for(paper: Paper, month: YearMonth?) -> Bucket {
-  (account_of(paper), paper.amount?.cents, month)
+fn months_spanned(paper: Paper) -> Label {
+  :spans(span_of(paper)?.first.year_month(), span_of(paper)?.last.year_month())
+}
+
+fn rarest_date(paper: Paper, buckets: Buckets) -> Stated? {
+  claim if result is some(date) { paper.dates.has(date) } else { paper.dates.is_empty() }
+
+  paper.dates.min_by(date => buckets.get(bucket_for(paper, :names(date)))?.size else 0)
 }
 
 fn in_buckets(all: [Paper]) -> Buckets {
@@ -96,35 +107,50 @@ fn in_buckets(all: [Paper]) -> Buckets {
 
   var buckets: Buckets = Map()
   for at, paper in all {
-    invariant lists_money(buckets, all[..at])
+    invariant every done, one in all[..at] { one.kind == :bill or is_listed(buckets, one, done) }
 
-    if paper.kind is not :bill { put_in_buckets(edit buckets, paper, at) }
+    if paper.kind is not :bill { list_by_dates(edit buckets, paper, at) }
+  }
+
+  spec listed = buckets
+  for at, paper in all {
+    invariant has_all_of(buckets, listed) and lists_money(buckets, all[..at])
+
+    if paper.kind is not :bill and rarest_date(paper, buckets) is some(date) {
+      put(edit buckets, bucket_for(paper, :rarest(date)), at)
+    }
   }
 
   buckets
 }
 
-fn put_in_buckets(edit buckets: Buckets, paper: Paper, at: Size) {
-  claim only_adds(buckets, old buckets, at) and is_listed(buckets, paper, at)
+fn list_by_dates(edit buckets: Buckets, paper: Paper, at: Size) {
+  claim has_all_of(buckets, old buckets) and is_listed(buckets, paper, at)
 
-  first = first_month(paper)
-  buckets.get_or_insert(bucket_for(paper, first), []).push(at)
-  for done, day in paper.days {
-    invariant only_adds(buckets, old buckets, at) and is_in(buckets, bucket_for(paper, first), at)
-    invariant every other in paper.days[..done] {
-      is_in(buckets, bucket_for(paper, other.year_month()), at)
+  put(edit buckets, bucket_for(paper, months_spanned(paper)), at)
+  spec spanned = buckets
+  for done, date in paper.dates {
+    invariant has_all_of(buckets, spanned) and every other in paper.dates[..done] {
+      is_in(buckets, bucket_for(paper, :names(other)), at)
     }
 
-    if day.year_month() == first { continue }
-    buckets.get_or_insert(bucket_for(paper, day.year_month()), []).push(at)
+    put(edit buckets, bucket_for(paper, :names(date)), at)
   }
 }
 
+fn put(edit buckets: Buckets, bucket: Bucket, at: Size) {
+  claim has_all_of(buckets, old buckets) and is_in(buckets, bucket, at)
+
+  buckets.get_or_insert(bucket, []).push(at)
+}
+
+// Tries those of the same months, those that may name all of its dates, and those that may name
+// only some of them.
 fn any_beside(paper: Paper, buckets: Buckets, passes: fn(Size) -> Bool) -> Bool {
-  first = first_month(paper)
-  any_in(buckets, bucket_for(paper, first), passes) or paper.days.any(day => {
-    day.year_month() != first and any_in(buckets, bucket_for(paper, day.year_month()), passes)
-  })
+  any_in(buckets, bucket_for(paper, months_spanned(paper)), passes)
+    or (rarest_date(paper, buckets) is some(rare)
+      and any_in(buckets, bucket_for(paper, :names(rare)), passes))
+    or paper.dates.any(date => any_in(buckets, bucket_for(paper, :rarest(date)), passes))
 }
 
 fn any_in(buckets: Buckets, bucket: Bucket, passes: fn(Size) -> Bool) -> Bool {
