@@ -105,6 +105,14 @@ try:
         assert files_in("twin") == stays | held
         assert files_in("twin old") == {path for path in archived if path[5:] not in held}
 
+    # Payments that are filed again, beside new bills of their amounts, pay none of them.
+    gone = sorted(path for path in contents if path not in stays and " payment #" in path)
+    for path in gone:
+        add(path, [2025], is_finished=False, text=contents[path].decode())
+        add(path.replace("06-20 payment", "06-15 bill"), [2025], is_finished=False)
+    subprocess.run(COMMAND, stdout=subprocess.DEVNULL, check=True)
+    assert gone and files_in("home") == stays and files_in("old") == archived
+
     for path in archived:
         with open(f"old/{path}", "rb") as file:
             assert file.read() == contents[path[5:]], path
