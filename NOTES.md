@@ -1,11 +1,11 @@
 # Notes
 
 ## Open questions
-- **Should a matter that's partly in a skipped folder wait whole?** It does, so skipping Bank keeps
-  here each bill that was paid from there. If the bill left alone, its payment could later pay another.
-  Skipped folders are still read for that, so one that can't be read stops the close.
-- **Should a close be refused if the archive is in a skipped folder, or the other way around?** It is,
-  as is a plan, since a close couldn't leave that folder as it was.
+- **Should a refund that's filed twice stay, as a payment does?** It does, before a close or after,
+  since money has to count once. So do two real refunds of one day, account and amount.
+- **What if the archive doesn't show which bill a payment paid?** It doesn't record that, so its year
+  folder is paired again. If papers were added by hand or out of order, and that leaves a doubt, the
+  payment holds its copy. That can keep a paid bill of several years here until it has a `paid:` line.
 
 ## What must always hold
 1. No paper is ever lost or overwritten, even if the power fails or anyone saves it during the close,
@@ -122,8 +122,6 @@ Pairing
   name different currencies aren't copies.
 - A bill is still here if one has its account, dates and amount, and either its path, apart from endings
   and a "(2)", or a file of its size and time. So it may be moved or renamed.
-- Which bill a payment in the archive paid is found by pairing its year folder again. If that leaves a
-  doubt, the payment holds its copy.
 - A payment, credit or refund with no bill goes with its year. It stays if it mentions a bill, has a
   reference that's no policy's, or has the title or the amount of an open bill or its reminder. A
   receipt does the same, though it may have any reference.
@@ -168,6 +166,8 @@ Filing
 Skipping
 - A folder has to be spelled just as it's listed, so `./ID`, `id`, a full path and a link are refused.
   A hidden or an empty folder will do. One that's given inside another is listed too.
+- Skipped folders are still read, so one that can't be read stops the close.
+- A close or a plan is refused if the archive is in a skipped folder, or the other way around.
 - Skipped papers are paired as any others are. A settled matter that has one is carried forward as
   open, and its other papers say which file they wait for. One that's open anyway gives its own reason.
 - The other matters of that account leave, unless the next close would then judge what stays

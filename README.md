@@ -193,6 +193,10 @@ in `plan`.
 - There's no telling whether a file is open for writing if it's another user's, or on a network disk.
   It then counts as open if its file time is within an hour of now, either way, so its matter stays and
   the exit code is 1. Any other leaves, so what's written after a pause of over an hour can be lost.
+- Money that's filed again is only known by its account, amount and dates. A copy with another date pays
+  a second bill, and so does a receipt that's filed after a close, over 14 days after its payment.
+- The archive doesn't record which bill a payment paid, so its year folder is paired again. If bills
+  there don't add up, a copy may be held without cause. A `paid:` line on its bill clears that up.
 - A note that's a link isn't read, so its paper goes by its name alone.
 - A reference ends at a space, so "ref 4471 0012" is just 4471, and pairs with "ref 4471 0013".
 
@@ -201,8 +205,9 @@ in `plan`.
 The proofs begin with the papers as they were read, and end at the calls that copy and remove files.
 
 **They cover one close at a time.** It isn't proved that money counts only once from one close to the
-next, or that an account owes the same after a close as before. Neither always holds today, and
-REVIEWS.md has the cases.
+next, or that an account owes the same after a close as before. Both are tested, within the
+limits above. REVIEWS.md has cases that still fail, where papers are renamed or added after a close was
+interrupted. Nor is what's owed compared again if a matter has to stay because a file is in use.
 
 Below, a *matter* is papers that stay or leave together, and it stays if one of them is *held*. An
 *account* is the papers with one reference, or else with one folder and title. A *line* is a `paid:` or
@@ -278,13 +283,15 @@ found to start late or stop early, the month that's given is its first or its la
 **Only tested:**
 - Reading names, notes and folders, which includes telling what's a bill or a bounce, whether a payment
   was made, what an amount, a currency or a reference is, which day is a bill's own, when a paper is due
-  or ends, what a series' title is, and which years, payments and lines the archive has.
+  or ends, which year a month's name goes with, what a series' title is, which years, payments and
+  lines the archive has, and which of its payments paid a bill that's no longer here.
 - The rest of pairing: that a paid bill isn't held back without cause, which bills are settled
-  together, which are set apart and what goes along, when an early payment counts, that a payment or
-  a credit stays if it's here twice, papers with two references, when a payment with no bill stays, and
-  that a reminder stays if it comes well after its bill was paid.
+  together, which are set apart and what goes along, when an early payment counts, that a payment,
+  a credit or a refund stays if it's here twice, papers with two references, when a payment with no
+  bill stays, and that a reminder stays if it comes well after its bill was paid.
 - That a second close takes nothing more. It's tried on random piles of papers, and on every account
   of four entries, where each entry is one of eight samples.
+- That every account owes the same after a close as before, on random piles too.
 - The rest of skipping: looking up the folders that were given, that no new folder is made in one,
   which gaps are left out, and which other matters wait so that a later close can finish the job.
 - That a paper's files get one number in a year folder, and a note there speaks for no other paper.

@@ -1,5 +1,8 @@
 # Reviews
 
+Since fixed: bugs 1, 2, 4 and 6 of the first review below, and 1, 2 and 3 of the second, apart from an
+undated payment that's downloaded again on another day.
+
 ## 2027-01-09, of ed0733b
 
 I ran the built program on a real disk: odd names, dates and notes, links in and to the archive, slips
