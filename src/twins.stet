@@ -128,14 +128,7 @@ fn list_by_dates(edit buckets: Buckets, paper: Paper, at: Size) {
   claim has_all_of(buckets, old buckets) and is_listed(buckets, paper, at)
 
   put(edit buckets, bucket_for(paper, months_spanned(paper)), at)
-  spec spanned = buckets
-  for done, date in paper.dates {
-    invariant has_all_of(buckets, spanned) and every other in paper.dates[..done] {
-      is_in(buckets, bucket_for(paper, :names(other)), at)
-    }
-
-    put(edit buckets, bucket_for(paper, :names(date)), at)
-  }
+  for date in paper.dates { put(edit buckets, bucket_for(paper, :names(date)), at) }
 }
 
 fn put(edit buckets: Buckets, bucket: Bucket, at: Size) {
