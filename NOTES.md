@@ -1,31 +1,22 @@
 # Notes
 
-## Open questions
-- **Should a refund that's filed twice stay, as a payment does?** It does, before a close or after,
-  since money has to count once. So do two real refunds of one day, account and amount.
-- **What if the archive doesn't show which bill a payment paid?** It doesn't record that, so its year
-  folder is paired again. If papers were added by hand or out of order, and that leaves a doubt, the
-  payment holds its copy. That can keep a paid bill of several years here until it has a `paid:` line.
-
 ## What must always hold
 1. No paper is ever lost or overwritten, even if the power fails or anyone saves it during the close,
    within README.md's limit on files that may be open for writing.
 2. A bill is put away only when its payments, credits and lines, less refunds, match it to the cent,
    whether its name, its note or its folder shows that it's a bill. That's money that really moved,
-   counted once, however often it's filed, before a close or after.
+   counted once, however often it's filed or told of in a note, before a close or after. A line counts
+   toward its own bill alone.
 3. What I still need stays: undated papers, running policies, anything of the new year, and an
    ordinary paper that's due after the closed year.
 4. A paper that belongs to two years can be found in both.
 5. The date that a paper states decides its year, whatever its file time is.
-6. A closed year is read-only, and is laid out like my everyday folders.
+6. A closed year is read-only, and is laid out like my everyday folders. A note there speaks for the
+   paper that it came with.
 7. Looking at the plan changes nothing.
 8. Closing a year again, with nothing changed, takes nothing more.
-9. In the archive, a note speaks for the paper that it came with.
-10. Money that a note tells of counts once, toward that bill alone, even if its payment or receipt is
-    filed after a close.
-11. Setting bills apart never changes what an account owes.
-12. Whatever is in a skipped folder is just as I left it, and the archive gets none of it.
-13. With nothing changed, every account owes the same after a close as before.
+9. Neither a close nor setting bills apart changes what an account owes.
+10. Whatever is in a skipped folder is just as I left it, and the archive gets none of it.
 
 ## Other rules
 Reading
@@ -107,7 +98,8 @@ Pairing
   matter open. A line settles on its own day. A note on the reminder that says `kind: other` clears
   that up.
 - Two payments, credits or refunds with the same date and amount may be one filed twice, so they stay.
-  That includes one that gives a day and one that gives only its month, and one that a line has taken.
+  That includes one that gives a day and one that gives only its month, one that a line has taken, and
+  two real refunds of one day, account and amount.
 - So do two that name the same day, other than as a due date or in a period, unless each names a date
   that the other doesn't. The one that names fewer gets the reason. Due dates, the ends of a period and
   bare years count among their dates, but not those that a note's `date:` replaces, nor a file's time.
@@ -120,6 +112,9 @@ Pairing
 - A refund, or a receipt that counts as a payment, is held like a payment if it may be a second copy of
   one in the archive. A receipt there that only confirmed a payment holds just a receipt. Amounts that
   name different currencies aren't copies.
+- If a year folder was filled by hand or out of order, and that leaves a doubt about which bill a
+  payment there paid, the payment holds its copy. That can keep a paid bill of several years here until
+  it has a `paid:` line.
 - A bill is still here if one has its account, dates and amount, and either its path, apart from endings
   and a "(2)", or a file of its size and time. So it may be moved or renamed.
 - A payment, credit or refund with no bill goes with its year. It stays if it mentions a bill, has a
