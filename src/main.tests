@@ -8,12 +8,42 @@ import server/scenarios {
   write_file,
 }
 
-// Each file holds its own path, unless a test writes something else.
-fn with_papers(paths: [Str], scene: fn()) {
+// Each file holds its own path, unless lines follow that, as in "scan.txt | kind: bill | ref: 7".
+fn write_files(folder: Str, files: [Str]) {
+  for file in files {
+    (path, lines) = file.cut_text(" | ")
+    contents = if lines is some(text) { text.replace(" | ", "\n") + "\n" } else { path }
+    write_file("{folder}/{path}", contents)
+  }
+}
+
+// Starts a machine whose everyday folder, home, has these files. Tests call the archive old.
+fn with_papers(files: [Str], scene: fn()) {
   scenarios.run(main, autostart: false, () => {
-    for path in paths { write_file("home/{path}", path) }
+    write_files("home", files)
     scene()
   })
+}
+
+// Expects the command to succeed and to end with this line, and returns what it printed before.
+fn report_of(command: Str, last_line: Str) -> Text {
+  result = run_command(command)
+  ending = "\n\n{last_line}\n"
+  expect result == CommandResult { stdout: result.stdout } and result.stdout.ends_with(ending)
+  result.stdout.trim_suffix(ending)
+}
+
+fn plan_report(options: Str = "") -> Text {
+  report_of("plan {options} 2026 home old", "This is only the plan for 2026. Nothing has changed.")
+}
+
+fn close_report(year: Int, options: Str = "") -> Text {
+  report_of("close {options} {year} home old", "{year} is closed.")
+}
+
+// Plans 2026 on a new machine that has just these files.
+fn expect_plan(files: [Str], report: Str) {
+  with_papers(files, () => { expect plan_report() == report })
 }
 
 fn on_machine<R: Owned>(f: fn() -> R fails io.Error) -> R {
@@ -65,10 +95,7 @@ const household_report = """
 
 test "a plan says what would happen to each paper, and changes nothing" with scenarios {
   with_papers(household, () => {
-    expect run_command("plan 2026 home old") == CommandResult {
-      stdout: "{household_report}\n\nThis is only the plan for 2026. Nothing has changed.\n",
-    }
-
+    expect plan_report() == household_report
     expect files_in("home").size == household.size and files_in("old") == []
   })
 }
@@ -118,8 +145,7 @@ fn refusal(message: Str) -> CommandResult {
 
 test "a close does what the plan said, and a second one changes nothing" with scenarios {
   with_papers(household, () => {
-    expect run_command("close 2026 home old")
-      == CommandResult { stdout: "{household_report}\n\n2026 is closed.\n" }
+    expect close_report(2026) == household_report
     for _ in 0..2 {
       expect files_in("home")
         == household.filter(path => not path.contains("#W1")).map(path => "{path}").sorted()
@@ -321,24 +347,17 @@ test "bills stay in a folder that's named in several words" with scenarios {
     "Utility Bills/Letters/2026-04-01 new tariff.pdf",
   ]
 
-  with_papers(paths, () => {
-    expect run_command("plan 2026 home old") == CommandResult {
-      stdout: """
-        Finished, to the archive (3):
-          Utility Bills/2026-11-02 water 40.00.pdf -> 2026
-          Utility Bills/2026-11-09 water payment 40.00.pdf -> 2026
-          Utility Bills/Letters/2026-04-01 new tariff.pdf -> 2026
+  expect_plan(paths, """
+    Finished, to the archive (3):
+      Utility Bills/2026-11-02 water 40.00.pdf -> 2026
+      Utility Bills/2026-11-09 water payment 40.00.pdf -> 2026
+      Utility Bills/Letters/2026-04-01 new tariff.pdf -> 2026
 
-        Open, carried forward (3):
-          Bills and receipts/2026-10-05 roofer 300.00.pdf: 300.00 is unpaid
-          Unpaid bills/2026-12-21 Vet.pdf: it has no amount
-          Utility Bills/2026-12-02 water 41.00.pdf: 41.00 is unpaid
-
-        This is only the plan for 2026. Nothing has changed.
-
-        """,
-    }
-  })
+    Open, carried forward (3):
+      Bills and receipts/2026-10-05 roofer 300.00.pdf: 300.00 is unpaid
+      Unpaid bills/2026-12-21 Vet.pdf: it has no amount
+      Utility Bills/2026-12-02 water 41.00.pdf: 41.00 is unpaid
+    """)
 }
 
 test "policies stay in a folder that's named in several words" with scenarios {
@@ -350,25 +369,18 @@ test "policies stay in a folder that's named in several words" with scenarios {
     "Insurance bills/2026-06-20 Geico 640.00.pdf",
   ]
 
-  with_papers(paths, () => {
-    expect run_command("plan 2026 home old") == CommandResult {
-      stdout: """
-        Finished, to the archive (3):
-          Bill's school/2026-06-15 report.pdf -> 2026
-          Car Insurance/Geico 2025-07-01 to 2026-06-30.pdf -> 2025, 2026
-          Credit card/2026-03-01 terms.pdf -> 2026
+  expect_plan(paths, """
+    Finished, to the archive (3):
+      Bill's school/2026-06-15 report.pdf -> 2026
+      Car Insurance/Geico 2025-07-01 to 2026-06-30.pdf -> 2025, 2026
+      Credit card/2026-03-01 terms.pdf -> 2026
 
-        Shared, in the archive and here too (1):
-          Car Insurance/2026-07-01 Geico.pdf -> 2026: it states no end
+    Shared, in the archive and here too (1):
+      Car Insurance/2026-07-01 Geico.pdf -> 2026: it states no end
 
-        Open, carried forward (1):
-          Insurance bills/2026-06-20 Geico 640.00.pdf: 640.00 is unpaid
-
-        This is only the plan for 2026. Nothing has changed.
-
-        """,
-    }
-  })
+    Open, carried forward (1):
+      Insurance bills/2026-06-20 Geico 640.00.pdf: 640.00 is unpaid
+    """)
 }
 
 test "a statement or a letter that asks for money is a bill" with scenarios {
@@ -378,33 +390,26 @@ test "a statement or a letter that asks for money is a bill" with scenarios {
     "Bills/2026-05-20 Hospital payment $1,240.00.pdf",
     "Bills/2026-06-01 Hospital letter.pdf",
     "Bills/2026-07-01 annual statement 700.00.pdf",
+    "Bills/2026-07-01 annual statement 700.00.txt | kind: other",
     "Bills/2026-12-20 Clinic statement $240.00 due 2027-01-20.pdf",
     "Medical bills/2026-09-01 Dentist letter.pdf",
+    "Medical bills/2026-09-01 Dentist letter.txt | amount: 75",
   ]
 
-  with_papers(paths, () => {
-    write_file("home/Bills/2026-07-01 annual statement 700.00.txt", "kind: other\n")
-    write_file("home/Medical bills/2026-09-01 Dentist letter.txt", "amount: 75\n")
-    expect run_command("plan 2026 home old") == CommandResult {
-      stdout: """
-        Finished, to the archive (6):
-          Bank/2026-06-30 statement 900.00.pdf -> 2026
-          Bills/2026-05-02 Hospital statement $1,240.00.pdf -> 2026
-          Bills/2026-05-20 Hospital payment $1,240.00.pdf -> 2026
-          Bills/2026-06-01 Hospital letter.pdf -> 2026
-          Bills/2026-07-01 annual statement 700.00.pdf -> 2026
-          Bills/2026-07-01 annual statement 700.00.txt -> 2026
+  expect_plan(paths, """
+    Finished, to the archive (6):
+      Bank/2026-06-30 statement 900.00.pdf -> 2026
+      Bills/2026-05-02 Hospital statement $1,240.00.pdf -> 2026
+      Bills/2026-05-20 Hospital payment $1,240.00.pdf -> 2026
+      Bills/2026-06-01 Hospital letter.pdf -> 2026
+      Bills/2026-07-01 annual statement 700.00.pdf -> 2026
+      Bills/2026-07-01 annual statement 700.00.txt -> 2026
 
-        Open, carried forward (3):
-          Bills/2026-12-20 Clinic statement $240.00 due 2027-01-20.pdf: 240.00 is unpaid
-          Medical bills/2026-09-01 Dentist letter.pdf: 75.00 is unpaid
-          Medical bills/2026-09-01 Dentist letter.txt: 75.00 is unpaid
-
-        This is only the plan for 2026. Nothing has changed.
-
-        """,
-    }
-  })
+    Open, carried forward (3):
+      Bills/2026-12-20 Clinic statement $240.00 due 2027-01-20.pdf: 240.00 is unpaid
+      Medical bills/2026-09-01 Dentist letter.pdf: 75.00 is unpaid
+      Medical bills/2026-09-01 Dentist letter.txt: 75.00 is unpaid
+    """)
 }
 
 test "an ordinary paper that's due in the new year is in both" with scenarios {
@@ -416,23 +421,16 @@ test "an ordinary paper that's due in the new year is in both" with scenarios {
     "Water/2026-12-28 payment 55.00.pdf",
   ]
 
-  with_papers(paths, () => {
-    expect run_command("plan 2026 home old") == CommandResult {
-      stdout: """
-        Finished, to the archive (3):
-          Bank/2026-11-20 Visa statement $810.00 due 2026-12-15.pdf -> 2026
-          Water/2026-12-20 bill 55.00 due 2027-01-15.pdf -> 2026
-          Water/2026-12-28 payment 55.00.pdf -> 2026
+  expect_plan(paths, """
+    Finished, to the archive (3):
+      Bank/2026-11-20 Visa statement $810.00 due 2026-12-15.pdf -> 2026
+      Water/2026-12-20 bill 55.00 due 2027-01-15.pdf -> 2026
+      Water/2026-12-28 payment 55.00.pdf -> 2026
 
-        Shared, in the archive and here too (2):
-          Bank/2026-12-20 Visa statement $900.00 due 2027-01-15.pdf -> 2026
-          Tax/2026-12-20 council demand due 2027-01-15.pdf -> 2026
-
-        This is only the plan for 2026. Nothing has changed.
-
-        """,
-    }
-  })
+    Shared, in the archive and here too (2):
+      Bank/2026-12-20 Visa statement $900.00 due 2027-01-15.pdf -> 2026
+      Tax/2026-12-20 council demand due 2027-01-15.pdf -> 2026
+    """)
 }
 
 test "a policy that expires on a date has an end" with scenarios {
@@ -443,22 +441,15 @@ test "a policy that expires on a date has an end" with scenarios {
     "2026-04-01 policy signed on 2026-04-02.pdf",
   ]
 
-  with_papers(paths, () => {
-    expect run_command("plan 2026 home old") == CommandResult {
-      stdout: """
-        Finished, to the archive (2):
-          2025-03-01 policy expires on 2026-03-01.pdf -> 2025, 2026
-          2026-01-01 lease ended on 30 June 2026.pdf -> 2026
+  expect_plan(paths, """
+    Finished, to the archive (2):
+      2025-03-01 policy expires on 2026-03-01.pdf -> 2025, 2026
+      2026-01-01 lease ended on 30 June 2026.pdf -> 2026
 
-        Shared, in the archive and here too (2):
-          2026-03-01 policy expires on 2027-03-01.pdf -> 2026
-          2026-04-01 policy signed on 2026-04-02.pdf -> 2026: it states no end
-
-        This is only the plan for 2026. Nothing has changed.
-
-        """,
-    }
-  })
+    Shared, in the archive and here too (2):
+      2026-03-01 policy expires on 2027-03-01.pdf -> 2026
+      2026-04-01 policy signed on 2026-04-02.pdf -> 2026: it states no end
+    """)
 }
 
 test "a payment whose bill was never filed leaves at the first close" with scenarios {
@@ -471,32 +462,22 @@ test "a payment whose bill was never filed leaves at the first close" with scena
   ]
 
   with_papers(paths, () => {
-    expect run_command("close 2026 home old") == CommandResult {
-      stdout: """
-        Finished, to the archive (3):
-          Gas/2026-01-05 gas payment 48.00.pdf -> 2026
-          Gas/2026-01-28 gas bill 50.00.pdf -> 2026
-          Gas/2026-02-05 gas payment 50.00.pdf -> 2026
+    expect close_report(2026) == """
+      Finished, to the archive (3):
+        Gas/2026-01-05 gas payment 48.00.pdf -> 2026
+        Gas/2026-01-28 gas bill 50.00.pdf -> 2026
+        Gas/2026-02-05 gas payment 50.00.pdf -> 2026
 
-        Open, carried forward (2):
-          Power/2026-01-05 power payment 38.00.pdf: its bill wasn't found
-          Power/2026-01-28 power bill 40.00.pdf: 40.00 is unpaid
+      Open, carried forward (2):
+        Power/2026-01-05 power payment 38.00.pdf: its bill wasn't found
+        Power/2026-01-28 power bill 40.00.pdf: 40.00 is unpaid
+      """
 
-        2026 is closed.
-
-        """,
-    }
-
-    expect run_command("close 2026 home old") == CommandResult {
-      stdout: """
-        Open, carried forward (2):
-          Power/2026-01-05 power payment 38.00.pdf: its bill wasn't found
-          Power/2026-01-28 power bill 40.00.pdf: 40.00 is unpaid
-
-        2026 is closed.
-
-        """,
-    }
+    expect close_report(2026) == """
+      Open, carried forward (2):
+        Power/2026-01-05 power payment 38.00.pdf: its bill wasn't found
+        Power/2026-01-28 power bill 40.00.pdf: 40.00 is unpaid
+      """
   })
 }
 
@@ -580,18 +561,13 @@ test "a receipt doesn't pay the next bill at a second close" with scenarios {
 
   with_papers(paths, () => {
     for _ in 0..2 {
-      expect run_command("close 2026 home old") == CommandResult {
-        stdout: """
-          Open, carried forward (4):
-            2026-01-01 gas bill 50.00: without it, what's open in its account would look settled
-            2026-01-30 gas payment 50.00: waits for 2026-01-01 gas bill 50.00
-            2026-02-01 gas bill 50.00: 50.00 is unpaid
-            2026-02-02 gas receipt 50.00: 50.00 is unpaid
-
-          2026 is closed.
-
-          """,
-      }
+      expect close_report(2026) == """
+        Open, carried forward (4):
+          2026-01-01 gas bill 50.00: without it, what's open in its account would look settled
+          2026-01-30 gas payment 50.00: waits for 2026-01-01 gas bill 50.00
+          2026-02-01 gas bill 50.00: 50.00 is unpaid
+          2026-02-02 gas receipt 50.00: 50.00 is unpaid
+        """
     }
 
     write_file("home/2026-02-02 gas receipt 50.00.txt", "kind: payment")
@@ -749,27 +725,20 @@ test "a bill stays if its payment may have bounced" with scenarios {
     "Water/2026-03-12 Direct debit returned #W1.pdf",
   ]
 
-  with_papers(paths, () => {
-    expect run_command("plan 2026 home old") == CommandResult {
-      stdout: """
-        Finished, to the archive (3):
-          Power/2026-05-01 bill #P1 61.00.pdf -> 2026
-          Power/2026-05-08 payment #P1 61.00.pdf -> 2026
-          School/2026-06-02 library book returned.pdf -> 2026
+  expect_plan(paths, """
+    Finished, to the archive (3):
+      Power/2026-05-01 bill #P1 61.00.pdf -> 2026
+      Power/2026-05-08 payment #P1 61.00.pdf -> 2026
+      School/2026-06-02 library book returned.pdf -> 2026
 
-        Open, carried forward (6):
-          Bank/2026-05-23 payment bounced 61.00.pdf: it's unclear whether it's a bill, a payment or neither
-          Gas/2026-05-01 bill #G1 61.00.pdf: waits for Gas/2026-05-09 payment #G1 61.00.pdf
-          Gas/2026-05-09 payment #G1 61.00.pdf: it may have bounced
-          Water/2026-03-01 bill #W1 84.20.pdf: waits for Water/2026-03-12 Direct debit returned #W1.pdf
-          Water/2026-03-09 payment #W1 84.20.pdf: waits for Water/2026-03-12 Direct debit returned #W1.pdf
-          Water/2026-03-12 Direct debit returned #W1.pdf: it's unclear whether it's a bill, a payment or neither
-
-        This is only the plan for 2026. Nothing has changed.
-
-        """,
-    }
-  })
+    Open, carried forward (6):
+      Bank/2026-05-23 payment bounced 61.00.pdf: it's unclear whether it's a bill, a payment or neither
+      Gas/2026-05-01 bill #G1 61.00.pdf: waits for Gas/2026-05-09 payment #G1 61.00.pdf
+      Gas/2026-05-09 payment #G1 61.00.pdf: it may have bounced
+      Water/2026-03-01 bill #W1 84.20.pdf: waits for Water/2026-03-12 Direct debit returned #W1.pdf
+      Water/2026-03-09 payment #W1 84.20.pdf: waits for Water/2026-03-12 Direct debit returned #W1.pdf
+      Water/2026-03-12 Direct debit returned #W1.pdf: it's unclear whether it's a bill, a payment or neither
+    """)
 }
 
 test "a bill is paired from its own day" with scenarios {
@@ -784,26 +753,19 @@ test "a bill is paired from its own day" with scenarios {
     "Water/2026-07-05 water bill 2026-01..2026-06 120.00.pdf",
   ]
 
-  with_papers(paths, () => {
-    expect run_command("plan 2026 home old") == CommandResult {
-      stdout: """
-        Finished, to the archive (4):
-          Club/2026-02-10 club payment 45.00.pdf -> 2026
-          Club/club bill 2026 45.00.pdf -> 2026
-          School/2026-09-01 fees bill 2026 300.00.pdf -> 2026
-          School/2026-09-10 fees payment 300.00.pdf -> 2026
+  expect_plan(paths, """
+    Finished, to the archive (4):
+      Club/2026-02-10 club payment 45.00.pdf -> 2026
+      Club/club bill 2026 45.00.pdf -> 2026
+      School/2026-09-01 fees bill 2026 300.00.pdf -> 2026
+      School/2026-09-10 fees payment 300.00.pdf -> 2026
 
-        Open, carried forward (4):
-          Tax/2026-01-20 tax payment 500.00.pdf: its bill wasn't found
-          Tax/2026-12-01 tax bill 2026 500.00.pdf: 500.00 is unpaid
-          Water/2026-01-15 water payment 120.00.pdf: its bill wasn't found
-          Water/2026-07-05 water bill 2026-01..2026-06 120.00.pdf: 120.00 is unpaid
-
-        This is only the plan for 2026. Nothing has changed.
-
-        """,
-    }
-  })
+    Open, carried forward (4):
+      Tax/2026-01-20 tax payment 500.00.pdf: its bill wasn't found
+      Tax/2026-12-01 tax bill 2026 500.00.pdf: 500.00 is unpaid
+      Water/2026-01-15 water payment 120.00.pdf: its bill wasn't found
+      Water/2026-07-05 water bill 2026-01..2026-06 120.00.pdf: 120.00 is unpaid
+    """)
 }
 
 test "nothing that may be owed leaves a folder of bills, and payment protection is no payment"
@@ -813,6 +775,7 @@ test "nothing that may be owed leaves a folder of bills, and payment protection 
     "Bills/2026-03-05 water credit 10.00.pdf",
     "Bills/2026-03-09 water payment 50.00.pdf",
     "Bills/2026-05-01 goodwill credit 15.00.pdf",
+    "Bills/2026-05-01 goodwill credit 15.00.txt | kind: credit",
     "Bills/2026-12-01 Credit Suisse 510.00.pdf",
     "Bills/2026-12-01 tax return 500.00.pdf",
     "Bills/Statements/2026-12-20 Vet 240.00.pdf",
@@ -820,31 +783,23 @@ test "nothing that may be owed leaves a folder of bills, and payment protection 
     "Taxes/2026-04-01 tax return 520.00.pdf",
   ]
 
-  with_papers(paths, () => {
-    write_file("home/Bills/2026-05-01 goodwill credit 15.00.txt", "kind: credit\n")
-    expect run_command("plan 2026 home old") == CommandResult {
-      stdout: """
-        Finished, to the archive (6):
-          Bills/2026-03-01 water bill 60.00.pdf -> 2026
-          Bills/2026-03-05 water credit 10.00.pdf -> 2026
-          Bills/2026-03-09 water payment 50.00.pdf -> 2026
-          Bills/2026-05-01 goodwill credit 15.00.pdf -> 2026
-          Bills/2026-05-01 goodwill credit 15.00.txt -> 2026
-          Taxes/2026-04-01 tax return 520.00.pdf -> 2026
+  expect_plan(paths, """
+    Finished, to the archive (6):
+      Bills/2026-03-01 water bill 60.00.pdf -> 2026
+      Bills/2026-03-05 water credit 10.00.pdf -> 2026
+      Bills/2026-03-09 water payment 50.00.pdf -> 2026
+      Bills/2026-05-01 goodwill credit 15.00.pdf -> 2026
+      Bills/2026-05-01 goodwill credit 15.00.txt -> 2026
+      Taxes/2026-04-01 tax return 520.00.pdf -> 2026
 
-        Shared, in the archive and here too (1):
-          Insurance/2026-03-01 payment protection policy.pdf -> 2026: it states no end
+    Shared, in the archive and here too (1):
+      Insurance/2026-03-01 payment protection policy.pdf -> 2026: it states no end
 
-        Open, carried forward (3):
-          Bills/2026-12-01 Credit Suisse 510.00.pdf: its bill wasn't found
-          Bills/2026-12-01 tax return 500.00.pdf: it's unclear whether it's a bill, a payment or neither
-          Bills/Statements/2026-12-20 Vet 240.00.pdf: it's unclear whether it's a bill, a payment or neither
-
-        This is only the plan for 2026. Nothing has changed.
-
-        """,
-    }
-  })
+    Open, carried forward (3):
+      Bills/2026-12-01 Credit Suisse 510.00.pdf: its bill wasn't found
+      Bills/2026-12-01 tax return 500.00.pdf: it's unclear whether it's a bill, a payment or neither
+      Bills/Statements/2026-12-20 Vet 240.00.pdf: it's unclear whether it's a bill, a payment or neither
+    """)
 }
 
 test "an amount that may be split by a space is unclear" with scenarios {
@@ -854,6 +809,7 @@ test "an amount that may be split by a space is unclear" with scenarios {
     "Roof/2026-03-01 bill #R1 1 500.00.pdf",
     "Roof/2026-03-09 payment #R1 500.00.pdf",
     "Roof/2026-07-01 bill #R2 2 500.00.pdf",
+    "Roof/2026-07-01 bill #R2 2 500.00.txt | amount: 2500.00",
     "Roof/2026-07-09 payment #R2 2,500.00.pdf",
     "Vet/2026-08-01 bill #7 120.00.pdf",
     "Vet/2026-08-09 payment #7 120.00.pdf",
@@ -861,30 +817,22 @@ test "an amount that may be split by a space is unclear" with scenarios {
     "Water/2026-04-09 payment Q1 840.00.pdf",
   ]
 
-  with_papers(paths, () => {
-    write_file("home/Roof/2026-07-01 bill #R2 2 500.00.txt", "amount: 2500.00\n")
-    expect run_command("plan 2026 home old") == CommandResult {
-      stdout: """
-        Finished, to the archive (9):
-          Fence/bill 2026-06-01 950.00.pdf -> 2026
-          Fence/payment 2026-06-09 950.00.pdf -> 2026
-          Roof/2026-07-01 bill #R2 2 500.00.pdf -> 2026
-          Roof/2026-07-01 bill #R2 2 500.00.txt -> 2026
-          Roof/2026-07-09 payment #R2 2,500.00.pdf -> 2026
-          Vet/2026-08-01 bill #7 120.00.pdf -> 2026
-          Vet/2026-08-09 payment #7 120.00.pdf -> 2026
-          Water/2026-04-01 bill Q1 840.00.pdf -> 2026
-          Water/2026-04-09 payment Q1 840.00.pdf -> 2026
+  expect_plan(paths, """
+    Finished, to the archive (9):
+      Fence/bill 2026-06-01 950.00.pdf -> 2026
+      Fence/payment 2026-06-09 950.00.pdf -> 2026
+      Roof/2026-07-01 bill #R2 2 500.00.pdf -> 2026
+      Roof/2026-07-01 bill #R2 2 500.00.txt -> 2026
+      Roof/2026-07-09 payment #R2 2,500.00.pdf -> 2026
+      Vet/2026-08-01 bill #7 120.00.pdf -> 2026
+      Vet/2026-08-09 payment #7 120.00.pdf -> 2026
+      Water/2026-04-01 bill Q1 840.00.pdf -> 2026
+      Water/2026-04-09 payment Q1 840.00.pdf -> 2026
 
-        Open, carried forward (2):
-          Roof/2026-03-01 bill #R1 1 500.00.pdf: its amount is unclear
-          Roof/2026-03-09 payment #R1 500.00.pdf: waits for Roof/2026-03-01 bill #R1 1 500.00.pdf
-
-        This is only the plan for 2026. Nothing has changed.
-
-        """,
-    }
-  })
+    Open, carried forward (2):
+      Roof/2026-03-01 bill #R1 1 500.00.pdf: its amount is unclear
+      Roof/2026-03-09 payment #R1 500.00.pdf: waits for Roof/2026-03-01 bill #R1 1 500.00.pdf
+    """)
 }
 
 test "a receipt for a payment in the archive doesn't pay the next bill" with scenarios {
@@ -901,20 +849,15 @@ test "a receipt for a payment in the archive doesn't pay the next bill" with sce
     close()
     write_file("home/Gym/2026-12-02 receipt 30.00.pdf", "scan")
     write_file("home/Pool/2026-12-02 receipt 20.00.pdf", "scan")
-    expect run_command("close 2026 home old") == CommandResult {
-      stdout: """
-        Finished, to the archive (2):
-          Pool/2026-12-01 bill 20.00.pdf -> 2026
-          Pool/2026-12-02 receipt 20.00.pdf -> 2026
+    expect close_report(2026) == """
+      Finished, to the archive (2):
+        Pool/2026-12-01 bill 20.00.pdf -> 2026
+        Pool/2026-12-02 receipt 20.00.pdf -> 2026
 
-        Open, carried forward (2):
-          Gym/2026-12-01 bill 30.00.pdf: waits for Gym/2026-12-02 receipt 30.00.pdf
-          Gym/2026-12-02 receipt 30.00.pdf: it may be for a payment in the archive
-
-        2026 is closed.
-
-        """,
-    }
+      Open, carried forward (2):
+        Gym/2026-12-01 bill 30.00.pdf: waits for Gym/2026-12-02 receipt 30.00.pdf
+        Gym/2026-12-02 receipt 30.00.pdf: it may be for a payment in the archive
+      """
 
     kind = each("payment", "other")
     write_file("home/Gym/2026-12-02 receipt 30.00.txt", "kind: {kind}")
@@ -1009,41 +952,34 @@ test "the archive holds back nothing but a receipt that would pay a bill" with s
 test "a note's lines may be a list, and may say when a paper is due" with scenarios {
   paths: [Str] = [
     "Home/scan.pdf",
+    "Home/scan.md | * date: 2026-05-02 | * kind: bill | * amount: 75.00",
     "ID/2026-02-20 will.pdf",
+    "ID/2026-02-20 will.md | # Will | - signed copy | - keep: yes",
     "School/2026-09-01 form.pdf",
+    "School/2026-09-01 form.txt | due: soon",
     "Tax/2026-06-20 parking demand.pdf",
+    "Tax/2026-06-20 parking demand.txt | due: 2026-07-15",
     "Tax/2026-12-20 council demand.pdf",
+    "Tax/2026-12-20 council demand.txt | due: 2027-01-15",
   ]
 
-  with_papers(paths, () => {
-    write_file("home/Home/scan.md", "* date: 2026-05-02\n* kind: bill\n* amount: 75.00\n")
-    write_file("home/ID/2026-02-20 will.md", "# Will\n- signed copy\n- keep: yes\n")
-    write_file("home/School/2026-09-01 form.txt", "due: soon\n")
-    write_file("home/Tax/2026-06-20 parking demand.txt", "due: 2026-07-15\n")
-    write_file("home/Tax/2026-12-20 council demand.txt", "due: 2027-01-15\n")
-    expect run_command("plan 2026 home old") == CommandResult {
-      stdout: """
-        Finished, to the archive (2):
-          Tax/2026-06-20 parking demand.pdf -> 2026
-          Tax/2026-06-20 parking demand.txt -> 2026
+  expect_plan(paths, """
+    Finished, to the archive (2):
+      Tax/2026-06-20 parking demand.pdf -> 2026
+      Tax/2026-06-20 parking demand.txt -> 2026
 
-        Shared, in the archive and here too (2):
-          Tax/2026-12-20 council demand.pdf -> 2026
-          Tax/2026-12-20 council demand.txt -> 2026
+    Shared, in the archive and here too (2):
+      Tax/2026-12-20 council demand.pdf -> 2026
+      Tax/2026-12-20 council demand.txt -> 2026
 
-        Open, carried forward (6):
-          Home/scan.md: 75.00 is unpaid
-          Home/scan.pdf: 75.00 is unpaid
-          ID/2026-02-20 will.md: its note says to keep it
-          ID/2026-02-20 will.pdf: its note says to keep it
-          School/2026-09-01 form.pdf: a labeled line in its note can't be read
-          School/2026-09-01 form.txt: a labeled line in its note can't be read
-
-        This is only the plan for 2026. Nothing has changed.
-
-        """,
-    }
-  })
+    Open, carried forward (6):
+      Home/scan.md: 75.00 is unpaid
+      Home/scan.pdf: 75.00 is unpaid
+      ID/2026-02-20 will.md: its note says to keep it
+      ID/2026-02-20 will.pdf: its note says to keep it
+      School/2026-09-01 form.pdf: a labeled line in its note can't be read
+      School/2026-09-01 form.txt: a labeled line in its note can't be read
+    """)
 }
 
 test "a scan and its note get one number in the archive" with scenarios {
@@ -1083,73 +1019,59 @@ test "a series has gaps though each of its papers names its month" with scenario
     "Gas/2026-02-10 February payment 40.00.pdf",
   ]
 
-  with_papers(paths, () => {
-    expect run_command("plan 2026 home old") == CommandResult {
-      stdout: """
-        Finished, to the archive (13):
-          Bank/2026-01-28 statement January.pdf -> 2026
-          Bank/2026-02-28 statement February.pdf -> 2026
-          Bank/2026-03-28 statement March.pdf -> 2026
-          Bank/2026-04-28 statement April.pdf -> 2026
-          Bank/2026-05-28 statement May.pdf -> 2026
-          Bank/2026-07-28 statement July.pdf -> 2026
-          Bank/2026-08-28 statement August.pdf -> 2026
-          Bank/2026-09-28 statement Sep.pdf -> 2026
-          Bank/2026-10-28 statement Oct.pdf -> 2026
-          Bank/2026-11-28 statement Nov.pdf -> 2026
-          Bank/2026-12-28 statement Dec.pdf -> 2026
-          Gas/2026-02-05 February bill 40.00.pdf -> 2026
-          Gas/2026-02-10 February payment 40.00.pdf -> 2026
+  expect_plan(paths, """
+    Finished, to the archive (13):
+      Bank/2026-01-28 statement January.pdf -> 2026
+      Bank/2026-02-28 statement February.pdf -> 2026
+      Bank/2026-03-28 statement March.pdf -> 2026
+      Bank/2026-04-28 statement April.pdf -> 2026
+      Bank/2026-05-28 statement May.pdf -> 2026
+      Bank/2026-07-28 statement July.pdf -> 2026
+      Bank/2026-08-28 statement August.pdf -> 2026
+      Bank/2026-09-28 statement Sep.pdf -> 2026
+      Bank/2026-10-28 statement Oct.pdf -> 2026
+      Bank/2026-11-28 statement Nov.pdf -> 2026
+      Bank/2026-12-28 statement Dec.pdf -> 2026
+      Gas/2026-02-05 February bill 40.00.pdf -> 2026
+      Gas/2026-02-10 February payment 40.00.pdf -> 2026
 
-        Open, carried forward (1):
-          Gas/2026-01-05 January bill 40.00.pdf: 40.00 is unpaid
+    Open, carried forward (1):
+      Gas/2026-01-05 January bill 40.00.pdf: 40.00 is unpaid
 
-        Gaps in monthly series (1):
-          Bank/statement: missing 2026-06
-
-        This is only the plan for 2026. Nothing has changed.
-
-        """,
-    }
-  })
+    Gaps in monthly series (1):
+      Bank/statement: missing 2026-06
+    """)
 }
 
 test "a bill is unclear if its lines can't be read, or come to too much" with scenarios {
   paths: [Str] = [
     "Club/2026-03-01 bill 45.00.pdf",
+    "Club/2026-03-01 bill 45.00.txt | paid: yes",
     "Fence/2026-03-01 bill 95.00.pdf",
+    "Fence/2026-03-01 bill 95.00.txt | paid: 2026-03",
     "Gas/2026-03-01 bill 61.00.pdf",
+    "Gas/2026-03-01 bill 61.00.txt | paid: 2026-03-05 declined",
     "Hotel/2026-03-01 bill $40.00.pdf",
+    "Hotel/2026-03-01 bill $40.00.txt | paid: 2026-03-05 40.00 EUR",
     "Vet/2026-03-01 bill 50.00.pdf",
     "Vet/2026-04-01 bill 20.00.pdf",
+    "Vet/2026-04-01 bill 20.00.txt | paid: 2026-04-05 70.00",
   ]
 
-  with_papers(paths, () => {
-    write_file("home/Club/2026-03-01 bill 45.00.txt", "paid: yes\n")
-    write_file("home/Fence/2026-03-01 bill 95.00.txt", "paid: 2026-03\n")
-    write_file("home/Gas/2026-03-01 bill 61.00.txt", "paid: 2026-03-05 declined\n")
-    write_file("home/Hotel/2026-03-01 bill $40.00.txt", "paid: 2026-03-05 40.00 EUR\n")
-    write_file("home/Vet/2026-04-01 bill 20.00.txt", "paid: 2026-04-05 70.00\n")
-    expect run_command("plan 2026 home old") == CommandResult {
-      stdout: """
-        Open, carried forward (11):
-          Club/2026-03-01 bill 45.00.pdf: a labeled line in its note can't be read
-          Club/2026-03-01 bill 45.00.txt: a labeled line in its note can't be read
-          Fence/2026-03-01 bill 95.00.pdf: a labeled line in its note can't be read
-          Fence/2026-03-01 bill 95.00.txt: a labeled line in its note can't be read
-          Gas/2026-03-01 bill 61.00.pdf: a labeled line in its note can't be read
-          Gas/2026-03-01 bill 61.00.txt: a labeled line in its note can't be read
-          Hotel/2026-03-01 bill $40.00.pdf: the amounts are in different currencies
-          Hotel/2026-03-01 bill $40.00.txt: the amounts are in different currencies
-          Vet/2026-03-01 bill 50.00.pdf: waits for Vet/2026-04-01 bill 20.00.pdf
-          Vet/2026-04-01 bill 20.00.pdf: its note comes to more than its amount
-          Vet/2026-04-01 bill 20.00.txt: its note comes to more than its amount
-
-        This is only the plan for 2026. Nothing has changed.
-
-        """,
-    }
-  })
+  expect_plan(paths, """
+    Open, carried forward (11):
+      Club/2026-03-01 bill 45.00.pdf: a labeled line in its note can't be read
+      Club/2026-03-01 bill 45.00.txt: a labeled line in its note can't be read
+      Fence/2026-03-01 bill 95.00.pdf: a labeled line in its note can't be read
+      Fence/2026-03-01 bill 95.00.txt: a labeled line in its note can't be read
+      Gas/2026-03-01 bill 61.00.pdf: a labeled line in its note can't be read
+      Gas/2026-03-01 bill 61.00.txt: a labeled line in its note can't be read
+      Hotel/2026-03-01 bill $40.00.pdf: the amounts are in different currencies
+      Hotel/2026-03-01 bill $40.00.txt: the amounts are in different currencies
+      Vet/2026-03-01 bill 50.00.pdf: waits for Vet/2026-04-01 bill 20.00.pdf
+      Vet/2026-04-01 bill 20.00.pdf: its note comes to more than its amount
+      Vet/2026-04-01 bill 20.00.txt: its note comes to more than its amount
+    """)
 }
 
 test "a bill of the new year is reported if a line pays it in the old" with scenarios {
@@ -1163,43 +1085,36 @@ test "a bill of the new year is reported if a line pays it in the old" with scen
 test "a payment or a receipt near a line is the same money" with scenarios {
   paths: [Str] = [
     "Gym/2026-11-01 bill 30.00.pdf",
+    "Gym/2026-11-01 bill 30.00.txt | paid: 2026-11-25",
     "Gym/2026-12-01 bill 30.00.pdf",
     "Gym/2026-12-09 payment 30.00.pdf",
     "Pool/2026-11-01 bill 20.00.pdf",
+    "Pool/2026-11-01 bill 20.00.txt | paid: 2026-11-25",
     "Pool/2026-12-01 bill 20.00.pdf",
     "Pool/2026-12-10 receipt 20.00.pdf",
     "Vet/2026-05-01 bill 60.00.pdf",
+    "Vet/2026-05-01 bill 60.00.txt | paid: 2026-05-05",
     "Vet/2026-05-05 payment 60.00.pdf",
     "Vet/2026-05-08 payment 60.00.pdf",
   ]
 
-  with_papers(paths, () => {
-    write_file("home/Gym/2026-11-01 bill 30.00.txt", "paid: 2026-11-25\n")
-    write_file("home/Pool/2026-11-01 bill 20.00.txt", "paid: 2026-11-25\n")
-    write_file("home/Vet/2026-05-01 bill 60.00.txt", "paid: 2026-05-05\n")
-    expect run_command("plan 2026 home old") == CommandResult {
-      stdout: """
-        Finished, to the archive (7):
-          Gym/2026-11-01 bill 30.00.pdf -> 2026
-          Gym/2026-11-01 bill 30.00.txt -> 2026
-          Gym/2026-12-09 payment 30.00.pdf -> 2026
-          Pool/2026-11-01 bill 20.00.pdf -> 2026
-          Pool/2026-11-01 bill 20.00.txt -> 2026
-          Pool/2026-12-01 bill 20.00.pdf -> 2026
-          Pool/2026-12-10 receipt 20.00.pdf -> 2026
+  expect_plan(paths, """
+    Finished, to the archive (7):
+      Gym/2026-11-01 bill 30.00.pdf -> 2026
+      Gym/2026-11-01 bill 30.00.txt -> 2026
+      Gym/2026-12-09 payment 30.00.pdf -> 2026
+      Pool/2026-11-01 bill 20.00.pdf -> 2026
+      Pool/2026-11-01 bill 20.00.txt -> 2026
+      Pool/2026-12-01 bill 20.00.pdf -> 2026
+      Pool/2026-12-10 receipt 20.00.pdf -> 2026
 
-        Open, carried forward (5):
-          Gym/2026-12-01 bill 30.00.pdf: 30.00 is unpaid
-          Vet/2026-05-01 bill 60.00.pdf: 60.00 is overpaid
-          Vet/2026-05-01 bill 60.00.txt: 60.00 is overpaid
-          Vet/2026-05-05 payment 60.00.pdf: 60.00 is overpaid
-          Vet/2026-05-08 payment 60.00.pdf: 60.00 is overpaid
-
-        This is only the plan for 2026. Nothing has changed.
-
-        """,
-    }
-  })
+    Open, carried forward (5):
+      Gym/2026-12-01 bill 30.00.pdf: 30.00 is unpaid
+      Vet/2026-05-01 bill 60.00.pdf: 60.00 is overpaid
+      Vet/2026-05-01 bill 60.00.txt: 60.00 is overpaid
+      Vet/2026-05-05 payment 60.00.pdf: 60.00 is overpaid
+      Vet/2026-05-08 payment 60.00.pdf: 60.00 is overpaid
+    """)
 }
 
 test "a bounce holds a line, and takes no kind from its folder" with scenarios {
@@ -1212,28 +1127,21 @@ test "a bounce holds a line, and takes no kind from its folder" with scenarios {
     "Insurance/2026-03-05 premium payment #P1 84.20.pdf",
     "Insurance/2026-03-09 Direct debit returned #P1.pdf",
     "Phone/2026-07-01 bill 33.00.pdf",
+    "Phone/2026-07-01 bill 33.00.txt | paid: 2026-07-09",
   ]
 
-  with_papers(paths, () => {
-    write_file("home/Phone/2026-07-01 bill 33.00.txt", "paid: 2026-07-09\n")
-    expect run_command("plan 2026 home old") == CommandResult {
-      stdout: """
-        Open, carried forward (9):
-          Bank/2026-07-12 payment bounced 33.00.pdf: it's unclear whether it's a bill, a payment or neither
-          Bills/2026-05-01 gas bill 61.00.pdf: waits for Bills/2026-05-05 gas payment 61.00.pdf
-          Bills/2026-05-05 gas payment 61.00.pdf: it may have bounced
-          Bills/2026-05-09 debit returned 61.00.pdf: it's unclear whether it's a bill, a payment or neither
-          Insurance/2026-03-01 premium bill #P1 84.20.pdf: waits for Insurance/2026-03-09 Direct debit returned #P1.pdf
-          Insurance/2026-03-05 premium payment #P1 84.20.pdf: waits for Insurance/2026-03-09 Direct debit returned #P1.pdf
-          Insurance/2026-03-09 Direct debit returned #P1.pdf: it's unclear whether it's a bill, a payment or neither
-          Phone/2026-07-01 bill 33.00.pdf: it may have bounced
-          Phone/2026-07-01 bill 33.00.txt: it may have bounced
-
-        This is only the plan for 2026. Nothing has changed.
-
-        """,
-    }
-  })
+  expect_plan(paths, """
+    Open, carried forward (9):
+      Bank/2026-07-12 payment bounced 33.00.pdf: it's unclear whether it's a bill, a payment or neither
+      Bills/2026-05-01 gas bill 61.00.pdf: waits for Bills/2026-05-05 gas payment 61.00.pdf
+      Bills/2026-05-05 gas payment 61.00.pdf: it may have bounced
+      Bills/2026-05-09 debit returned 61.00.pdf: it's unclear whether it's a bill, a payment or neither
+      Insurance/2026-03-01 premium bill #P1 84.20.pdf: waits for Insurance/2026-03-09 Direct debit returned #P1.pdf
+      Insurance/2026-03-05 premium payment #P1 84.20.pdf: waits for Insurance/2026-03-09 Direct debit returned #P1.pdf
+      Insurance/2026-03-09 Direct debit returned #P1.pdf: it's unclear whether it's a bill, a payment or neither
+      Phone/2026-07-01 bill 33.00.pdf: it may have bounced
+      Phone/2026-07-01 bill 33.00.txt: it may have bounced
+    """)
 }
 
 test "a line's money is counted once, whenever its paper is filed" with scenarios {
@@ -1315,60 +1223,47 @@ test "the archive's copy of a bill that's still here holds nothing" with scenari
 test "a bill's note can settle it" with scenarios {
   paths: [Str] = [
     "Phone/2026-10-01 bill 30.00.pdf",
+    "Phone/2026-10-01 bill 30.00.txt | paid: 2026-10-15",
     "Phone/2026-11-01 bill 30.00.pdf",
     "Phone/2026-12-01 bill 30.00.pdf",
+    "Phone/2026-12-01 bill 30.00.txt | By direct debit. | - paid: 15 December 2026",
     "Roof/2026-05-01 bill #R1 900.00.pdf",
+    "Roof/2026-05-01 bill #R1 900.00.txt | paid: 2026-03-20 300.00 | paid: 2026-06-01 500.00",
     "Shop/2026-03-02 invoice #S1 80.00.pdf",
+    "Shop/2026-03-02 invoice #S1 80.00.txt | credited: 2026-03-20 30.00",
     "Shop/2026-03-02 payment #S1 80.00.pdf",
     "Shop/2026-03-20 refund #S1 30.00.pdf",
     "Shop/2026-08-01 lamp receipt 25.00.pdf",
+    "Shop/2026-08-01 lamp receipt 25.00.txt | paid: by card",
     "Water/2026-12-20 bill 55.00.pdf",
+    "Water/2026-12-20 bill 55.00.txt | paid: 2027-01-04",
   ]
 
-  with_papers(paths, () => {
-    write_file("home/Phone/2026-10-01 bill 30.00.txt", "paid: 2026-10-15\n")
-    write_file(
-      "home/Phone/2026-12-01 bill 30.00.txt",
-      "By direct debit.\n- paid: 15 December 2026\n",
-    )
-    write_file(
-      "home/Roof/2026-05-01 bill #R1 900.00.txt",
-      "paid: 2026-03-20 300.00\npaid: 2026-06-01 500.00\n",
-    )
-    write_file("home/Shop/2026-03-02 invoice #S1 80.00.txt", "credited: 2026-03-20 30.00\n")
-    write_file("home/Shop/2026-08-01 lamp receipt 25.00.txt", "paid: by card\n")
-    write_file("home/Water/2026-12-20 bill 55.00.txt", "paid: 2027-01-04\n")
-    expect run_command("plan 2026 home old") == CommandResult {
-      stdout: """
-        Finished, to the archive (10):
-          Phone/2026-10-01 bill 30.00.pdf -> 2026
-          Phone/2026-10-01 bill 30.00.txt -> 2026
-          Phone/2026-12-01 bill 30.00.pdf -> 2026
-          Phone/2026-12-01 bill 30.00.txt -> 2026
-          Shop/2026-03-02 invoice #S1 80.00.pdf -> 2026
-          Shop/2026-03-02 invoice #S1 80.00.txt -> 2026
-          Shop/2026-03-02 payment #S1 80.00.pdf -> 2026
-          Shop/2026-03-20 refund #S1 30.00.pdf -> 2026
-          Shop/2026-08-01 lamp receipt 25.00.pdf -> 2026
-          Shop/2026-08-01 lamp receipt 25.00.txt -> 2026
+  expect_plan(paths, """
+    Finished, to the archive (10):
+      Phone/2026-10-01 bill 30.00.pdf -> 2026
+      Phone/2026-10-01 bill 30.00.txt -> 2026
+      Phone/2026-12-01 bill 30.00.pdf -> 2026
+      Phone/2026-12-01 bill 30.00.txt -> 2026
+      Shop/2026-03-02 invoice #S1 80.00.pdf -> 2026
+      Shop/2026-03-02 invoice #S1 80.00.txt -> 2026
+      Shop/2026-03-02 payment #S1 80.00.pdf -> 2026
+      Shop/2026-03-20 refund #S1 30.00.pdf -> 2026
+      Shop/2026-08-01 lamp receipt 25.00.pdf -> 2026
+      Shop/2026-08-01 lamp receipt 25.00.txt -> 2026
 
-        Shared, in the archive and here too (2):
-          Water/2026-12-20 bill 55.00.pdf -> 2026
-          Water/2026-12-20 bill 55.00.txt -> 2026
+    Shared, in the archive and here too (2):
+      Water/2026-12-20 bill 55.00.pdf -> 2026
+      Water/2026-12-20 bill 55.00.txt -> 2026
 
-        Open, carried forward (3):
-          Phone/2026-11-01 bill 30.00.pdf: 30.00 is unpaid
-          Roof/2026-05-01 bill #R1 900.00.pdf: 100.00 is unpaid
-          Roof/2026-05-01 bill #R1 900.00.txt: 100.00 is unpaid
+    Open, carried forward (3):
+      Phone/2026-11-01 bill 30.00.pdf: 30.00 is unpaid
+      Roof/2026-05-01 bill #R1 900.00.pdf: 100.00 is unpaid
+      Roof/2026-05-01 bill #R1 900.00.txt: 100.00 is unpaid
 
-        Gaps in monthly series (1):
-          Phone/bill: nothing before 2026-10
-
-        This is only the plan for 2026. Nothing has changed.
-
-        """,
-    }
-  })
+    Gaps in monthly series (1):
+      Phone/bill: nothing before 2026-10
+    """)
 }
 
 test "a paid bill leaves, and its late payment pays no other" with scenarios {
@@ -1385,43 +1280,33 @@ test "a paid bill leaves, and its late payment pays no other" with scenarios {
 
   with_papers(paths, () => {
     write_file("home/Gym/2026-11-01 bill 30.00.txt", "paid: 2026-11-25\n")
-    expect run_command("close 2026 home old") == CommandResult {
-      stdout: """
-        Finished, to the archive (6):
-          Gym/2026-11-01 bill 30.00.pdf -> 2026
-          Gym/2026-11-01 bill 30.00.txt -> 2026
-          Power/2026-06-05 bill 70.55.pdf -> 2026
-          Power/2026-06-20 payment 70.55.pdf -> 2026
-          Power/2026-09-05 bill 66.10.pdf -> 2026
-          Power/2026-09-20 payment 66.10.pdf -> 2026
+    expect close_report(2026) == """
+      Finished, to the archive (6):
+        Gym/2026-11-01 bill 30.00.pdf -> 2026
+        Gym/2026-11-01 bill 30.00.txt -> 2026
+        Power/2026-06-05 bill 70.55.pdf -> 2026
+        Power/2026-06-20 payment 70.55.pdf -> 2026
+        Power/2026-09-05 bill 66.10.pdf -> 2026
+        Power/2026-09-20 payment 66.10.pdf -> 2026
 
-        Open, carried forward (3):
-          Gym/2026-12-01 bill 30.00.pdf: 30.00 is unpaid
-          Power/2026-03-05 bill 87.02.pdf: 0.02 is unpaid
-          Power/2026-03-20 payment 87.00.pdf: 0.02 is unpaid
-
-        2026 is closed.
-
-        """,
-    }
+      Open, carried forward (3):
+        Gym/2026-12-01 bill 30.00.pdf: 30.00 is unpaid
+        Power/2026-03-05 bill 87.02.pdf: 0.02 is unpaid
+        Power/2026-03-20 payment 87.00.pdf: 0.02 is unpaid
+      """
 
     write_file("home/Gym/2026-12-02 payment 30.00.pdf", "scan\n")
     write_file("home/Power/2026-03-05 bill 87.02.txt", "credited: 2026-12-30 0.02\n")
-    expect run_command("close 2026 home old") == CommandResult {
-      stdout: """
-        Finished, to the archive (3):
-          Power/2026-03-05 bill 87.02.pdf -> 2026
-          Power/2026-03-05 bill 87.02.txt -> 2026
-          Power/2026-03-20 payment 87.00.pdf -> 2026
+    expect close_report(2026) == """
+      Finished, to the archive (3):
+        Power/2026-03-05 bill 87.02.pdf -> 2026
+        Power/2026-03-05 bill 87.02.txt -> 2026
+        Power/2026-03-20 payment 87.00.pdf -> 2026
 
-        Open, carried forward (2):
-          Gym/2026-12-01 bill 30.00.pdf: waits for Gym/2026-12-02 payment 30.00.pdf
-          Gym/2026-12-02 payment 30.00.pdf: it may be for a payment in the archive
-
-        2026 is closed.
-
-        """,
-    }
+      Open, carried forward (2):
+        Gym/2026-12-01 bill 30.00.pdf: waits for Gym/2026-12-02 payment 30.00.pdf
+        Gym/2026-12-02 payment 30.00.pdf: it may be for a payment in the archive
+      """
   })
 }
 
@@ -1438,33 +1323,26 @@ test "a bill with a payment of its own amount doesn't wait" with scenarios {
     "Internet/2026-06-20 payment #88123 59.99.pdf",
   ]
 
-  with_papers(paths, () => {
-    expect run_command("plan 2026 home old") == CommandResult {
-      stdout: """
-        Finished, to the archive (4):
-          Gas/2026-10-01 bill 50.00.pdf -> 2026
-          Gas/2026-11-01 bill 51.00.pdf -> 2026
-          Gas/2026-11-04 payment 50.00.pdf -> 2026
-          Gas/2026-12-04 payment 51.00.pdf -> 2026
+  expect_plan(paths, """
+    Finished, to the archive (4):
+      Gas/2026-10-01 bill 50.00.pdf -> 2026
+      Gas/2026-11-01 bill 51.00.pdf -> 2026
+      Gas/2026-11-04 payment 50.00.pdf -> 2026
+      Gas/2026-12-04 payment 51.00.pdf -> 2026
 
-        Shared, in the archive and here too (2):
-          Gas/2026-12-01 bill 52.00.pdf -> 2026
-          Gas/2027-01-04 payment 52.00.pdf -> 2026
+    Shared, in the archive and here too (2):
+      Gas/2026-12-01 bill 52.00.pdf -> 2026
+      Gas/2027-01-04 payment 52.00.pdf -> 2026
 
-        Open, carried forward (3):
-          Internet/2026-05-03 bill #88123 59.99.pdf: 59.99 is unpaid
-          Internet/2026-06-03 bill #88123 59.99.pdf: 59.99 is unpaid
-          Internet/2026-06-20 payment #88123 59.99.pdf: 59.99 is unpaid
+    Open, carried forward (3):
+      Internet/2026-05-03 bill #88123 59.99.pdf: 59.99 is unpaid
+      Internet/2026-06-03 bill #88123 59.99.pdf: 59.99 is unpaid
+      Internet/2026-06-20 payment #88123 59.99.pdf: 59.99 is unpaid
 
-        Gaps in monthly series (2):
-          Gas/bill: nothing before 2026-10
-          Gas/payment: nothing before 2026-11
-
-        This is only the plan for 2026. Nothing has changed.
-
-        """,
-    }
-  })
+    Gaps in monthly series (2):
+      Gas/bill: nothing before 2026-10
+      Gas/payment: nothing before 2026-11
+    """)
 }
 
 test "a bill is set apart only if it's plainly paid" with scenarios {
@@ -1488,35 +1366,28 @@ test "a bill is set apart only if it's plainly paid" with scenarios {
     "Vet/2026-03-20 payment 60.00.pdf",
   ]
 
-  with_papers(paths, () => {
-    expect run_command("plan 2026 home old") == CommandResult {
-      stdout: """
-        Finished, to the archive (4):
-          Clinic/2026-03-01 bill 40.00.pdf -> 2026
-          Clinic/2026-03-20 reminder 40.00.pdf -> 2026
-          Clinic/2026-03-25 payment 40.00.pdf -> 2026
-          Clinic/2026-03-26 receipt 40.00.pdf -> 2026
+  expect_plan(paths, """
+    Finished, to the archive (4):
+      Clinic/2026-03-01 bill 40.00.pdf -> 2026
+      Clinic/2026-03-20 reminder 40.00.pdf -> 2026
+      Clinic/2026-03-25 payment 40.00.pdf -> 2026
+      Clinic/2026-03-26 receipt 40.00.pdf -> 2026
 
-        Open, carried forward (13):
-          Clinic/2026-02-01 bill 55.00.pdf: 55.00 is unpaid
-          Roof/2026-02-01 bill 100.00.pdf: 50.00 is unpaid
-          Roof/2026-02-10 payment 50.00.pdf: 50.00 is unpaid
-          Roof/2026-03-01 bill 50.00.pdf: 50.00 is unpaid
-          Roof/2026-03-10 payment 50.00.pdf: 50.00 is unpaid
-          Shop/2026-02-01 bill 51.00.pdf: 61.00 is unpaid
-          Shop/2026-03-01 bill 41.00.pdf: 61.00 is unpaid
-          Shop/2026-03-09 payment 41.00.pdf: 61.00 is unpaid
-          Shop/2026-03-20 refund 10.00.pdf: 61.00 is unpaid
-          Vet/2026-02-01 bill 52.00.pdf: 8.00 is overpaid
-          Vet/2026-03-01 bill 42.00.pdf: 8.00 is overpaid
-          Vet/2026-03-09 payment 42.00.pdf: 8.00 is overpaid
-          Vet/2026-03-20 payment 60.00.pdf: 8.00 is overpaid
-
-        This is only the plan for 2026. Nothing has changed.
-
-        """,
-    }
-  })
+    Open, carried forward (13):
+      Clinic/2026-02-01 bill 55.00.pdf: 55.00 is unpaid
+      Roof/2026-02-01 bill 100.00.pdf: 50.00 is unpaid
+      Roof/2026-02-10 payment 50.00.pdf: 50.00 is unpaid
+      Roof/2026-03-01 bill 50.00.pdf: 50.00 is unpaid
+      Roof/2026-03-10 payment 50.00.pdf: 50.00 is unpaid
+      Shop/2026-02-01 bill 51.00.pdf: 61.00 is unpaid
+      Shop/2026-03-01 bill 41.00.pdf: 61.00 is unpaid
+      Shop/2026-03-09 payment 41.00.pdf: 61.00 is unpaid
+      Shop/2026-03-20 refund 10.00.pdf: 61.00 is unpaid
+      Vet/2026-02-01 bill 52.00.pdf: 8.00 is overpaid
+      Vet/2026-03-01 bill 42.00.pdf: 8.00 is overpaid
+      Vet/2026-03-09 payment 42.00.pdf: 8.00 is overpaid
+      Vet/2026-03-20 payment 60.00.pdf: 8.00 is overpaid
+    """)
 }
 
 test "a reminder leaves with the last of the paid bills that it repeats" with scenarios {
@@ -1524,20 +1395,15 @@ test "a reminder leaves with the last of the paid bills that it repeats" with sc
   with_papers(paths, () => {
     write_file("home/Vet/2026-02-01 vet bill 60.00.txt", "paid: 2026-03-05\n")
     write_file("home/Vet/2026-02-20 vet bill 60.00.txt", "paid: 2026-03-20\n")
-    expect run_command("plan 2026 home old") == CommandResult {
-      stdout: """
-        Finished, to the archive (3):
-          Vet/2026-02-01 vet bill 60.00.txt -> 2026
-          Vet/2026-02-20 vet bill 60.00.txt -> 2026
-          Vet/2026-03-15 vet reminder 60.00.pdf -> 2026
+    expect plan_report() == """
+      Finished, to the archive (3):
+        Vet/2026-02-01 vet bill 60.00.txt -> 2026
+        Vet/2026-02-20 vet bill 60.00.txt -> 2026
+        Vet/2026-03-15 vet reminder 60.00.pdf -> 2026
 
-        Open, carried forward (1):
-          Vet/2026-01-10 vet bill 40.00.pdf: 40.00 is unpaid
-
-        This is only the plan for 2026. Nothing has changed.
-
-        """,
-    }
+      Open, carried forward (1):
+        Vet/2026-01-10 vet bill 40.00.pdf: 40.00 is unpaid
+      """
 
     close()
     expect run_command("plan 2026 home old").stdout.starts_with(
@@ -1561,24 +1427,19 @@ test "a skipped folder takes in what's below it, and no folder that's named like
 
   with_papers(paths, () => {
     on_machine(() => file_details.make_symlink("passport.pdf", "home/ID/link"))
-    expect run_command("plan --skip ID 2026 home old") == CommandResult {
-      stdout: """
-        Skipped folders (1):
-          ID/
+    expect plan_report("--skip ID") == """
+      Skipped folders (1):
+        ID/
 
-        Finished, to the archive (4):
-          IDEAS/2026-02-01 kitchen sketch.pdf -> 2026
-          Kids/ID/2026-03-01 school pass.pdf -> 2026
-          Water/2026-03-01 bill #W1 84.20.pdf -> 2026
-          Water/2026-03-09 payment #W1 84.20.pdf -> 2026
+      Finished, to the archive (4):
+        IDEAS/2026-02-01 kitchen sketch.pdf -> 2026
+        Kids/ID/2026-03-01 school pass.pdf -> 2026
+        Water/2026-03-01 bill #W1 84.20.pdf -> 2026
+        Water/2026-03-09 payment #W1 84.20.pdf -> 2026
 
-        Open, carried forward (1):
-          Water/2026-12-01 bill #W2 90.00.pdf: 90.00 is unpaid
-
-        This is only the plan for 2026. Nothing has changed.
-
-        """,
-    }
+      Open, carried forward (1):
+        Water/2026-12-01 bill #W2 90.00.pdf: 90.00 is unpaid
+      """
   })
 }
 
@@ -1599,46 +1460,35 @@ test "what's skipped waits for a close that doesn't skip it" with scenarios {
 
   with_papers(paths, () => {
     before = (state_of("home/Taxes"), state_of("home/Home/Deeds"))
-    expect run_command("close --skip Taxes --skip Home/Deeds/ --skip Taxes/ 2026 home old")
-      == CommandResult {
-        stdout: """
-          Skipped folders (2):
-            Home/Deeds/
-            Taxes/
+    expect close_report(2026, "--skip Taxes --skip Home/Deeds/ --skip Taxes/") == """
+      Skipped folders (2):
+        Home/Deeds/
+        Taxes/
 
-          Finished, to the archive (2):
-            Bank/2026/2026-06-30 statement.pdf -> 2026
-            Home/2026-05-01 boiler report.pdf -> 2026
+      Finished, to the archive (2):
+        Bank/2026/2026-06-30 statement.pdf -> 2026
+        Home/2026-05-01 boiler report.pdf -> 2026
 
-          New folders for 2027 (1):
-            Bank/2027/
-
-          2026 is closed.
-
-          """,
-      }
+      New folders for 2027 (1):
+        Bank/2027/
+      """
 
     expect (state_of("home/Taxes"), state_of("home/Home/Deeds")) == before
     expect files_in("old") == ["2026/{paths[5]}", "2026/{paths[4]}"]
-    expect run_command("close --skip Home/Deeds 2026 home old") == CommandResult {
-      stdout: """
-        Skipped folders (1):
-          Home/Deeds/
+    expect close_report(2026, "--skip Home/Deeds") == """
+      Skipped folders (1):
+        Home/Deeds/
 
-        Finished, to the archive (2):
-          Taxes/2026/2026-04-01 adviser bill #T1 300.00.pdf -> 2026
-          Taxes/2026/2026-04-10 adviser payment #T1 300.00.pdf -> 2026
+      Finished, to the archive (2):
+        Taxes/2026/2026-04-01 adviser bill #T1 300.00.pdf -> 2026
+        Taxes/2026/2026-04-10 adviser payment #T1 300.00.pdf -> 2026
 
-        Shared, in the archive and here too (1):
-          Taxes/2026/2027-01-05 tax return 2026.pdf -> 2026
+      Shared, in the archive and here too (1):
+        Taxes/2026/2027-01-05 tax return 2026.pdf -> 2026
 
-        New folders for 2027 (1):
-          Taxes/2027/
-
-        2026 is closed.
-
-        """,
-    }
+      New folders for 2027 (1):
+        Taxes/2027/
+      """
   })
 }
 
@@ -1674,8 +1524,8 @@ test "a slip in a skipped folder's name changes nothing" with scenarios {
 test "any folder may be skipped, even a hidden one or one inside another" with scenarios {
   with_papers([".git/a", "Home/2026/2026-01 a", "Home office/2027-01 b"], () => {
     skips = "--skip Home/2026 --skip Home --skip 'Home office' --skip .git"
-    expect run_command("close {skips} 2026 home old").stdout
-      == "Skipped folders (4):\n  .git/\n  Home office/\n  Home/\n  Home/2026/\n\n2026 is closed.\n"
+    expect close_report(2026, skips)
+      == "Skipped folders (4):\n  .git/\n  Home office/\n  Home/\n  Home/2026/"
   })
 }
 
@@ -1727,27 +1577,22 @@ test "the report has nothing on a skipped folder's gaps or later files" with sce
       for month in 10..=12 { write_file("old/2025/Work/2025-{month} overtime.pdf", "") }
     }
 
-    expect run_command("plan --skip Work --skip Taxes/2026 2026 home old") == CommandResult {
-      stdout: """
-        Skipped folders (2):
-          Taxes/2026/
-          Work/
+    expect plan_report("--skip Work --skip Taxes/2026") == """
+      Skipped folders (2):
+        Taxes/2026/
+        Work/
 
-        Finished, to the archive (4):
-          Bank/2026-01 Chase statement.pdf -> 2026
-          Bank/2026-02 Chase statement.pdf -> 2026
-          Bank/2026-04 Chase statement.pdf -> 2026
-          Taxes/2026-02-01 letter.pdf -> 2026
+      Finished, to the archive (4):
+        Bank/2026-01 Chase statement.pdf -> 2026
+        Bank/2026-02 Chase statement.pdf -> 2026
+        Bank/2026-04 Chase statement.pdf -> 2026
+        Taxes/2026-02-01 letter.pdf -> 2026
 
-        Gaps in monthly series (1):
-          Bank/chase statement: missing 2026-03; nothing after 2026-04
+      Gaps in monthly series (1):
+        Bank/chase statement: missing 2026-03; nothing after 2026-04
 
-        1 file from after 2026 left in place.
-
-        This is only the plan for 2026. Nothing has changed.
-
-        """,
-    }
+      1 file from after 2026 left in place.
+      """
   })
 }
 
@@ -1761,10 +1606,8 @@ test "a close that finishes an interrupted one skips what it's told to" with sce
     expect run_command("close --skip IF 2026 home old").exit_code == 1 and everything() == before
 
     kept = state_of("home/ID")
-    expect run_command("close --skip ID 2026 home old") == CommandResult {
-      stdout: "Skipped folders (1):\n  ID/\n\nFinished a close that was interrupted.\n\n2026 is closed.\n",
-    }
-
+    expect close_report(2026, "--skip ID")
+      == "Skipped folders (1):\n  ID/\n\nFinished a close that was interrupted."
     expect state_of("home/ID") == kept and files_in("home") == ["ID/2015 will"]
   })
 }
@@ -1867,55 +1710,45 @@ test "an account stays whole if it would owe another amount" with scenarios {
 
   with_papers(paths, () => {
     write_file("home/Heat/2025-12-02 receipt #H 45.00.txt", "kind: other\n")
-    expect run_command("close 2025 home old") == CommandResult {
-      stdout: """
-        Finished, to the archive (2):
-          Heat/2025-11-01 bill #H 45.00.pdf -> 2025
-          Heat/2025-11-10 payment #H 45.00.pdf -> 2025
+    expect close_report(2025) == """
+      Finished, to the archive (2):
+        Heat/2025-11-01 bill #H 45.00.pdf -> 2025
+        Heat/2025-11-10 payment #H 45.00.pdf -> 2025
 
-        Open, carried forward (11):
-          Gas/2025-11-01 bill #G 35.00.pdf: without it, its account would owe another amount
-          Gas/2025-11-10 payment #G 35.00.pdf: waits for Gas/2025-11-01 bill #G 35.00.pdf
-          Gas/2025-12-01 bill #G 80.00.pdf: 80.00 is unpaid
-          Gas/2025-12-02 receipt #G 35.00.pdf: 80.00 is unpaid
-          Heat/2025-12-01 bill #H 70.00.pdf: 70.00 is unpaid
-          Heat/2025-12-02 receipt #H 45.00.pdf: 70.00 is unpaid
-          Heat/2025-12-02 receipt #H 45.00.txt: 70.00 is unpaid
-          Water/2025-11-01 bill #W 60.00.pdf: without it, its account would owe another amount
-          Water/2025-11-10 payment #W 60.00.pdf: waits for Water/2025-11-01 bill #W 60.00.pdf
-          Water/2025-12-01 bill #W 100.00.pdf: 100.00 is unpaid
-          Water/2025-12-02 receipt #W 60.00.pdf: 100.00 is unpaid
-
-        2025 is closed.
-
-        """,
-    }
+      Open, carried forward (11):
+        Gas/2025-11-01 bill #G 35.00.pdf: without it, its account would owe another amount
+        Gas/2025-11-10 payment #G 35.00.pdf: waits for Gas/2025-11-01 bill #G 35.00.pdf
+        Gas/2025-12-01 bill #G 80.00.pdf: 80.00 is unpaid
+        Gas/2025-12-02 receipt #G 35.00.pdf: 80.00 is unpaid
+        Heat/2025-12-01 bill #H 70.00.pdf: 70.00 is unpaid
+        Heat/2025-12-02 receipt #H 45.00.pdf: 70.00 is unpaid
+        Heat/2025-12-02 receipt #H 45.00.txt: 70.00 is unpaid
+        Water/2025-11-01 bill #W 60.00.pdf: without it, its account would owe another amount
+        Water/2025-11-10 payment #W 60.00.pdf: waits for Water/2025-11-01 bill #W 60.00.pdf
+        Water/2025-12-01 bill #W 100.00.pdf: 100.00 is unpaid
+        Water/2025-12-02 receipt #W 60.00.pdf: 100.00 is unpaid
+      """
 
     write_file("home/Water/2026-01-05 payment #W 40.00.pdf", "scan")
     write_file("home/Gas/2026-01-05 payment #G 80.00.pdf", "scan")
-    expect run_command("close 2026 home old") == CommandResult {
-      stdout: """
-        Finished, to the archive (5):
-          Gas/2025-11-01 bill #G 35.00.pdf -> 2025
-          Gas/2025-11-10 payment #G 35.00.pdf -> 2025
-          Gas/2025-12-01 bill #G 80.00.pdf -> 2025, 2026
-          Gas/2025-12-02 receipt #G 35.00.pdf -> 2025, 2026
-          Gas/2026-01-05 payment #G 80.00.pdf -> 2025, 2026
+    expect close_report(2026) == """
+      Finished, to the archive (5):
+        Gas/2025-11-01 bill #G 35.00.pdf -> 2025
+        Gas/2025-11-10 payment #G 35.00.pdf -> 2025
+        Gas/2025-12-01 bill #G 80.00.pdf -> 2025, 2026
+        Gas/2025-12-02 receipt #G 35.00.pdf -> 2025, 2026
+        Gas/2026-01-05 payment #G 80.00.pdf -> 2025, 2026
 
-        Open, carried forward (8):
-          Heat/2025-12-01 bill #H 70.00.pdf: 70.00 is unpaid
-          Heat/2025-12-02 receipt #H 45.00.pdf: 70.00 is unpaid
-          Heat/2025-12-02 receipt #H 45.00.txt: 70.00 is unpaid
-          Water/2025-11-01 bill #W 60.00.pdf: without it, what's open in its account would look settled
-          Water/2025-11-10 payment #W 60.00.pdf: waits for Water/2025-11-01 bill #W 60.00.pdf
-          Water/2025-12-01 bill #W 100.00.pdf: 60.00 is unpaid
-          Water/2025-12-02 receipt #W 60.00.pdf: 60.00 is unpaid
-          Water/2026-01-05 payment #W 40.00.pdf: 60.00 is unpaid
-
-        2026 is closed.
-
-        """,
-    }
+      Open, carried forward (8):
+        Heat/2025-12-01 bill #H 70.00.pdf: 70.00 is unpaid
+        Heat/2025-12-02 receipt #H 45.00.pdf: 70.00 is unpaid
+        Heat/2025-12-02 receipt #H 45.00.txt: 70.00 is unpaid
+        Water/2025-11-01 bill #W 60.00.pdf: without it, what's open in its account would look settled
+        Water/2025-11-10 payment #W 60.00.pdf: waits for Water/2025-11-01 bill #W 60.00.pdf
+        Water/2025-12-01 bill #W 100.00.pdf: 60.00 is unpaid
+        Water/2025-12-02 receipt #W 60.00.pdf: 60.00 is unpaid
+        Water/2026-01-05 payment #W 40.00.pdf: 60.00 is unpaid
+      """
   })
 }
 
@@ -1937,32 +1770,25 @@ test "a payment that's filed twice stays, though one copy names another date too
     "Roof/2026-05-02 payment #7 300.00 for 2026-03-01.pdf",
   ]
 
-  with_papers(paths, () => {
-    expect run_command("plan 2026 home old") == CommandResult {
-      stdout: """
-        Finished, to the archive (7):
-          Flat/2026-03-01 bill #F 700.00.pdf -> 2026
-          Flat/2026-04-01 bill #F 700.00.pdf -> 2026
-          Flat/2026-04-02 payment for April 2026 #F 700.00.pdf -> 2026
-          Flat/2026-04-02 payment for March 2026 #F 700.00.pdf -> 2026
-          Roof/2026-03-01 bill #7 600.00.pdf -> 2026
-          Roof/2026-04-02 payment #7 300.00 for 2026-03-01.pdf -> 2026
-          Roof/2026-05-02 payment #7 300.00 for 2026-03-01.pdf -> 2026
+  expect_plan(paths, """
+    Finished, to the archive (7):
+      Flat/2026-03-01 bill #F 700.00.pdf -> 2026
+      Flat/2026-04-01 bill #F 700.00.pdf -> 2026
+      Flat/2026-04-02 payment for April 2026 #F 700.00.pdf -> 2026
+      Flat/2026-04-02 payment for March 2026 #F 700.00.pdf -> 2026
+      Roof/2026-03-01 bill #7 600.00.pdf -> 2026
+      Roof/2026-04-02 payment #7 300.00 for 2026-03-01.pdf -> 2026
+      Roof/2026-05-02 payment #7 300.00 for 2026-03-01.pdf -> 2026
 
-        Open, carried forward (7):
-          Bank/2026-04-02 payment #R 900.00.pdf: it has the date and amount of another, so it may be the same one filed twice
-          Rent/2026-03-01 bill #R 900.00.pdf: waits for Bank/2026-04-02 payment #R 900.00.pdf
-          Rent/2026-04-01 bill #R 900.00.pdf: waits for Bank/2026-04-02 payment #R 900.00.pdf
-          Rent/2026-04-02 payment for March 2026 #R 900.00.pdf: waits for Bank/2026-04-02 payment #R 900.00.pdf
-          Shop/2026-03-01 bill #9 100.00.pdf: waits for Shop/2026-03-02 payment #9 50.00.pdf
-          Shop/2026-03-02 payment #9 50.00 (conflicted copy 2026-03-05).pdf: waits for Shop/2026-03-02 payment #9 50.00.pdf
-          Shop/2026-03-02 payment #9 50.00.pdf: it has the date and amount of another, so it may be the same one filed twice
-
-        This is only the plan for 2026. Nothing has changed.
-
-        """,
-    }
-  })
+    Open, carried forward (7):
+      Bank/2026-04-02 payment #R 900.00.pdf: it has the date and amount of another, so it may be the same one filed twice
+      Rent/2026-03-01 bill #R 900.00.pdf: waits for Bank/2026-04-02 payment #R 900.00.pdf
+      Rent/2026-04-01 bill #R 900.00.pdf: waits for Bank/2026-04-02 payment #R 900.00.pdf
+      Rent/2026-04-02 payment for March 2026 #R 900.00.pdf: waits for Bank/2026-04-02 payment #R 900.00.pdf
+      Shop/2026-03-01 bill #9 100.00.pdf: waits for Shop/2026-03-02 payment #9 50.00.pdf
+      Shop/2026-03-02 payment #9 50.00 (conflicted copy 2026-03-05).pdf: waits for Shop/2026-03-02 payment #9 50.00.pdf
+      Shop/2026-03-02 payment #9 50.00.pdf: it has the date and amount of another, so it may be the same one filed twice
+    """)
 }
 
 test "a payment that's filed again after a close pays no second bill" with scenarios {
@@ -1981,70 +1807,55 @@ test "a payment that's filed again after a close pays no second bill" with scena
   ]
 
   with_papers(paths, () => {
-    expect run_command("close 2025 home old") == CommandResult {
-      stdout: """
-        Finished, to the archive (6):
-          Club/2025-11-01 bill #C 15.00.pdf -> 2025
-          Club/2025-11-28 payment #C 15.00.pdf -> 2025
-          Gym/2025-11-01 bill #G 50.00.pdf -> 2025
-          Gym/2025-11-28 payment #G 50.00.pdf -> 2025
-          Pool/2025-11-01 bill #P 20.00.pdf -> 2025
-          Pool/2025-11-28 payment #P 20.00.pdf -> 2025
+    expect close_report(2025) == """
+      Finished, to the archive (6):
+        Club/2025-11-01 bill #C 15.00.pdf -> 2025
+        Club/2025-11-28 payment #C 15.00.pdf -> 2025
+        Gym/2025-11-01 bill #G 50.00.pdf -> 2025
+        Gym/2025-11-28 payment #G 50.00.pdf -> 2025
+        Pool/2025-11-01 bill #P 20.00.pdf -> 2025
+        Pool/2025-11-28 payment #P 20.00.pdf -> 2025
 
-        Shared, in the archive and here too (2):
-          Water/2025-12-20 bill #W 55.00.pdf -> 2025
-          Water/2026-01-04 payment #W 55.00.pdf -> 2025
+      Shared, in the archive and here too (2):
+        Water/2025-12-20 bill #W 55.00.pdf -> 2025
+        Water/2026-01-04 payment #W 55.00.pdf -> 2025
 
-        Open, carried forward (3):
-          Club/2025-12-01 bill #C 15.00.pdf: 15.00 is unpaid
-          Gym/2025-12-01 bill #G 50.00.pdf: 50.00 is unpaid
-          Pool/2025-12-01 bill #P 20.00.pdf: 20.00 is unpaid
-
-        2025 is closed.
-
-        """,
-    }
+      Open, carried forward (3):
+        Club/2025-12-01 bill #C 15.00.pdf: 15.00 is unpaid
+        Gym/2025-12-01 bill #G 50.00.pdf: 50.00 is unpaid
+        Pool/2025-12-01 bill #P 20.00.pdf: 20.00 is unpaid
+      """
 
     write_file("home/Gym/2025-11-28 payment #G 50.00.pdf", "scan")
     write_file("home/Bank/2025-11-28 payment for November 2025 #C 15.00.pdf", "scan")
     write_file("home/Pool/2025-12-02 payment #P 20.00.pdf", "scan")
-    expect run_command("close 2025 home old") == CommandResult {
-      stdout: """
-        Finished, to the archive (2):
-          Pool/2025-12-01 bill #P 20.00.pdf -> 2025
-          Pool/2025-12-02 payment #P 20.00.pdf -> 2025
+    expect close_report(2025) == """
+      Finished, to the archive (2):
+        Pool/2025-12-01 bill #P 20.00.pdf -> 2025
+        Pool/2025-12-02 payment #P 20.00.pdf -> 2025
 
-        Shared, in the archive and here too (2):
-          Water/2025-12-20 bill #W 55.00.pdf -> 2025
-          Water/2026-01-04 payment #W 55.00.pdf -> 2025
+      Shared, in the archive and here too (2):
+        Water/2025-12-20 bill #W 55.00.pdf -> 2025
+        Water/2026-01-04 payment #W 55.00.pdf -> 2025
 
-        Open, carried forward (4):
-          Bank/2025-11-28 payment for November 2025 #C 15.00.pdf: it may be for a payment in the archive
-          Club/2025-12-01 bill #C 15.00.pdf: waits for Bank/2025-11-28 payment for November 2025 #C 15.00.pdf
-          Gym/2025-11-28 payment #G 50.00.pdf: it may be for a payment in the archive
-          Gym/2025-12-01 bill #G 50.00.pdf: waits for Gym/2025-11-28 payment #G 50.00.pdf
+      Open, carried forward (4):
+        Bank/2025-11-28 payment for November 2025 #C 15.00.pdf: it may be for a payment in the archive
+        Club/2025-12-01 bill #C 15.00.pdf: waits for Bank/2025-11-28 payment for November 2025 #C 15.00.pdf
+        Gym/2025-11-28 payment #G 50.00.pdf: it may be for a payment in the archive
+        Gym/2025-12-01 bill #G 50.00.pdf: waits for Gym/2025-11-28 payment #G 50.00.pdf
+      """
 
-        2025 is closed.
+    expect close_report(2026) == """
+      Finished, to the archive (2):
+        Water/2025-12-20 bill #W 55.00.pdf -> 2025, 2026
+        Water/2026-01-04 payment #W 55.00.pdf -> 2025, 2026
 
-        """,
-    }
-
-    expect run_command("close 2026 home old") == CommandResult {
-      stdout: """
-        Finished, to the archive (2):
-          Water/2025-12-20 bill #W 55.00.pdf -> 2025, 2026
-          Water/2026-01-04 payment #W 55.00.pdf -> 2025, 2026
-
-        Open, carried forward (4):
-          Bank/2025-11-28 payment for November 2025 #C 15.00.pdf: it may be for a payment in the archive
-          Club/2025-12-01 bill #C 15.00.pdf: waits for Bank/2025-11-28 payment for November 2025 #C 15.00.pdf
-          Gym/2025-11-28 payment #G 50.00.pdf: it may be for a payment in the archive
-          Gym/2025-12-01 bill #G 50.00.pdf: waits for Gym/2025-11-28 payment #G 50.00.pdf
-
-        2026 is closed.
-
-        """,
-    }
+      Open, carried forward (4):
+        Bank/2025-11-28 payment for November 2025 #C 15.00.pdf: it may be for a payment in the archive
+        Club/2025-12-01 bill #C 15.00.pdf: waits for Bank/2025-11-28 payment for November 2025 #C 15.00.pdf
+        Gym/2025-11-28 payment #G 50.00.pdf: it may be for a payment in the archive
+        Gym/2025-12-01 bill #G 50.00.pdf: waits for Gym/2025-11-28 payment #G 50.00.pdf
+      """
   })
 }
 
@@ -2197,26 +2008,19 @@ test "a month goes with the later of the years around it" with scenarios {
     "pass 2024 July - 2027 June.pdf",
   ]
 
-  with_papers(paths, () => {
-    expect run_command("plan 2026 home old") == CommandResult {
-      stdout: """
-        Finished, to the archive (4):
-          2026 March 2000 Main Street survey.pdf -> 2026
-          2026 March letter.pdf -> 2026
-          Golf 2019 May 14, 2026 inspection.pdf -> 2026
-          tax return 2025 March 2026.pdf -> 2025, 2026
+  expect_plan(paths, """
+    Finished, to the archive (4):
+      2026 March 2000 Main Street survey.pdf -> 2026
+      2026 March letter.pdf -> 2026
+      Golf 2019 May 14, 2026 inspection.pdf -> 2026
+      tax return 2025 March 2026.pdf -> 2025, 2026
 
-        Shared, in the archive and here too (2):
-          pass 2024 July - 2027 June.pdf -> 2024, 2025, 2026
-          tax return 2026 January 2027.pdf -> 2026
+    Shared, in the archive and here too (2):
+      pass 2024 July - 2027 June.pdf -> 2024, 2025, 2026
+      tax return 2026 January 2027.pdf -> 2026
 
-        3 files from after 2026 left in place.
-
-        This is only the plan for 2026. Nothing has changed.
-
-        """,
-    }
-  })
+    3 files from after 2026 left in place.
+    """)
 }
 
 test "a series has gaps though a number like a year comes before its months" with scenarios {
@@ -2226,20 +2030,13 @@ test "a series has gaps though a number like a year comes before its months" wit
     "Bank/Visa 2004 December 2026 statement.pdf",
   ]
 
-  with_papers(paths, () => {
-    expect run_command("plan 2026 home old") == CommandResult {
-      stdout: """
-        Finished, to the archive (3):
-          Bank/Visa 2004 December 2026 statement.pdf -> 2026
-          Bank/Visa 2004 October 2026 statement.pdf -> 2026
-          Bank/Visa 2004 September 2026 statement.pdf -> 2026
+  expect_plan(paths, """
+    Finished, to the archive (3):
+      Bank/Visa 2004 December 2026 statement.pdf -> 2026
+      Bank/Visa 2004 October 2026 statement.pdf -> 2026
+      Bank/Visa 2004 September 2026 statement.pdf -> 2026
 
-        Gaps in monthly series (1):
-          Bank/visa statement 2004: nothing before 2026-09; missing 2026-11
-
-        This is only the plan for 2026. Nothing has changed.
-
-        """,
-    }
-  })
+    Gaps in monthly series (1):
+      Bank/visa statement 2004: nothing before 2026-09; missing 2026-11
+    """)
 }
