@@ -81,7 +81,7 @@ test "an interrupted run leaves whole a matter that's now skipped" {
   expect at_home() == ["bank", "bank/payment", "bill"]
 }
 
-test "it's refused if part of that matter has gone" {
+test "an interrupted run is refused if part of a matter that's now skipped has gone" {
   interrupt()
   home().remove(".yearend-aside-t-0-0")
   expect resume(home(), attic(), skipping_bank()) fails Problem.partly_taken("bank/payment")

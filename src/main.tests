@@ -588,7 +588,7 @@ test "a year is over when it is by the local date, and can be planned before the
   })
 }
 
-test "an everyday folder inside an older year's folder is refused too" with scenarios {
+test "an everyday folder inside an older year's folder is refused" with scenarios {
   with_papers(["2019/now/2019-01 a"], () => {
     expect run_command("close 2026 home/2019/now home")
       == refusal("the everyday folder is in a year folder of the archive")
@@ -1684,7 +1684,8 @@ test "another user's scan stays while it may still be being written" with scenar
   })
 }
 
-test "it leaves once its time is over an hour from now, either way" with scenarios {
+test "another user's scan leaves once its time is over an hour from now, either way"
+    with scenarios {
   (age, stays) = each((59m, true), (-59m, true), (61m, false), (-61m, false))
   with_another_users_scan(age, () => {
     expect run_command("close 2026 home old").exit_code == if stays { 1 } else { 0 }
@@ -1923,7 +1924,8 @@ test "a payment in the archive holds nothing if it paid no bill" with scenarios 
   })
 }
 
-test "but one that paid still holds, though another with no bill has followed it" with scenarios {
+test "a payment that paid a bill holds its copy, though one with no bill came later"
+    with scenarios {
   with_papers([], () => {
     stray = "12-28 payment {each("30.00", "9.00")}"
     expect files_left_after([november, [stray], ["11-20 bill 30.00", november[1]]]) == 2
@@ -1969,7 +1971,7 @@ test "a payment is found in the archive, though a close numbered it or its bill"
   })
 }
 
-test "or its copy names a day of an earlier year too" with scenarios {
+test "a payment is found in the archive, though its copy names an earlier year too" with scenarios {
   with_papers(["2023-06-01 bill 30.00", "2023-06-09 payment 30.00"], () => {
     close()
     write_file("home/2023-06-05 bill 30.00", "")

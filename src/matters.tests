@@ -188,7 +188,7 @@ table Shown         | path: Str                           | note: Str {
 
 type Payments = List<Small> where it.size <= 3
 
-test "whatever shows that it's a bill, it leaves just when it's paid" (
+test "a bill leaves just when it's paid, whatever shows that it's a bill" (
   owed: Small,
   paid: Payments,
 ) {
@@ -252,7 +252,7 @@ test "the order in which papers are listed doesn't decide what leaves" (pile: Pi
   }
 }
 
-test "nor does it decide which of two reminders that begin on one day is the bill" {
+test "of two reminders that begin on one day, the same one is the bill however they're listed" {
   all = [
     "2026-03 reminder 2.00",
     "2026-03-01 reminder 2.00",
@@ -289,7 +289,7 @@ test "a reminder may be dated a week before the invoice that it repeats" {
   expect taken(["2026-02-21 reminder #A1 80.00", bill, payment]) == "---"
 }
 
-test "such a reminder keeps the bill that it's set against" {
+test "a reminder from well before the bill of its amount keeps that bill here" {
   expect taken(["2026-01-05 reminder #A1 80.00", bill, payment]) == "---"
   expect taken([bill, payment, "2026-04-05 reminder #A1 5.00", "2026-06-01 bill #A1 5.00"])
     == "----"
@@ -316,7 +316,7 @@ test "an unclear paper keeps its whole account open, even if its note says to ke
   expect remaining(all) == all
 }
 
-test "a credit that's filed twice stays too, but a credit and a payment aren't twins" {
+test "a credit that's filed twice stays, but a credit and a payment aren't twins" {
   credit = "2026-03-09 credit #A1 40.00"
   expect taken([bill, credit, "Bank/{credit}"]) == "---"
   expect taken([bill, credit, "2026-03-09 payment #A1 40.00"]) == "+++"
@@ -680,7 +680,8 @@ test "a payment that's filed twice pays no second bill, though a line takes one 
 type Soon = Int where 0 <= it <= 40
 data Dealing { is_credit: Bool, cents: Small, on: Soon }
 
-// The ticket's rule 3, by trying every pair. Returns the line that each paper is the same money as.
+// README.md's rule on papers near a line, worked out by trying every pair. Returns the line that
+// each paper is the same money as.
 fn lines_by_model(lines: [Dealing], filed: [Dealing], receipts_from: Int) -> List<Int?> {
   var pairs = List<(Int, Int, Int, Int, Int)>()
   for l, line in lines {
@@ -783,7 +784,7 @@ test "a bill is set apart with a payment of just what its lines leave" {
   expect grouped(["01-01 bill 40.00", part_paid, "02-09 payment 30.00"]) == "0 12"
 }
 
-test "nor is it set apart by money in another currency" {
+test "no bill is set apart by money in another currency" {
   expect grouped([open_bill, "02-01 bill $40", "02-09 payment €40"]) == "012"
   expect grouped([open_bill, "02-01 bill $40 | paid: 2026-02-09 €40"]) == "01"
 }
@@ -820,7 +821,7 @@ test "a reminder whose bills are all set apart goes with the last that it can be
   expect grouped([open_bill, by_line, second, "04-01 bill 40.00", reminder]) == "034 1 2"
 }
 
-test "it does so when every bill is set apart, and with no amount it repeats them all" {
+test "when every bill is set apart, a reminder goes with the last that it can be for, amount or none" {
   (paid, later) = ("06-01 payment 55.00", "04-01 bill 7.00 | paid: 2026-04-02")
   (second, reminder) = ("03-01 bill 40.00 | paid: 2026-03-05", "03-02 reminder {each("40.00", "")}")
   expect grouped([open_bill, paid, by_line, second, later, reminder]) == "01 2 35 4"
@@ -842,7 +843,7 @@ test "beside bills that their lines settle, a reminder adds nothing to what's ow
   expect gather(left).sum(matter => verdicts.balance(matter.papers)) == 4000
 }
 
-test "the rest stay one matter, or go with the last bill" {
+test "what isn't set apart stays one matter, or goes with the last bill if all of them are" {
   paths = ["01-01 bill #A 55.00", "01-05 letter #A", "02-01 bill #A 40.00"]
   paid = ["02-09 payment #A 40.00", "03-01 payment #A 55.00"]
   expect grouped([paths[0], paths[1], paths[2], paid[0]]) == "01 23"
@@ -881,7 +882,7 @@ test "paid bills in two currencies don't hold back what came before them" {
   ]) == "0 1 24 35"
 }
 
-// What the account owes by the ticket's words, if its papers are all bills, payments and credits.
+// What an account of bills, payments and credits owes, if a paper for a line counts for nothing.
 fn owed_in(all: [Paper]) -> Int {
   paired = gather(copy all).flat_map(matter => matter.papers)
   all.sum(one => {

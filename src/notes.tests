@@ -118,7 +118,7 @@ test "a paid: or credited: line gives a day, and may give an amount" {
   expect note_of("{label}: {date}{written}") == Note { told: [Told { kind, day, amount }] }
 }
 
-test "any other can't be read" {
+test "a paid: line can't be read unless it's one full day and at most an amount" {
   value = each(
     each(
       "yes",

@@ -100,7 +100,7 @@ test "among bills, a statement with an amount is read as if it said bill" {
     == Paper { ..paper("Bills/2026-12 {who} bill {amount}", note), files: [] }
 }
 
-test "no other statement or letter is read as a bill" {
+test "a statement or a letter is no bill outside Bills, with no amount, or with another kind" {
   expect paper(each("Bank", "Bills/Statements", "Insurance") + "/2026-12 statement 5.00").kind
     == :other
   expect paper("Bills/2026-12 " + each("statement", "payslip 5.00", "return 5.00")).kind == :other
@@ -180,7 +180,7 @@ test "money that's in doubt is unclear, wherever the kind and the doubt are show
   expect paper("{path} 5.00", "kind: {kind}").hold is none
 }
 
-test "nor does a paper that asks for a payment, or denies one, count as one" {
+test "a paper that asks for a payment, or denies one, doesn't count as one" {
   name = each(
     "payment " + each("plan", "schedule", "notice", "demand", "slip"),
     each("no payment", "non-payment", "never paid", "to be paid"),
@@ -365,7 +365,7 @@ test "an ordinary paper that's needed in the new year stays, however it says whe
   }
 }
 
-test "one that names a month of its own year still leaves, and so does a paid bill" (month: Month) {
+test "a deadline in its own year keeps no ordinary paper, and none holds a bill" (month: Month) {
   due = "due 28 {time.month_names[month - 1]}"
   expect verdicts.judge([paper("2026-{month.zero_pad(2)}-01 statement {due}")]).leaves(2026)
   expect verdicts.judge([paper("2026-12 statement due 1-15", "ends: 2026-12")]).leaves(2026)
@@ -422,7 +422,7 @@ test "a bounce with a reference or an amount takes no kind from its folder" {
   expect paper("{name} {in_name}", "{note}\nkind: policy").kind == :policy
 }
 
-test "nor is a letter that tells of a bounce read as a bill" {
+test "among bills, a letter that tells of a bounce isn't read as a bill" {
   name = "Bills/2026-03-09 {each("letter", "statement")} debit returned 84.20"
   expect paper(name).hold == :unclear_kind
   expect paper(name, "kind: bill").title == "debit" and paper("{name} overdue").title == "debit"

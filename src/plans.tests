@@ -66,7 +66,7 @@ test "an ordinary paper belongs to its own year and its due date's" (own: NearYe
     == [2025, 2026].filter(year => min(own, due) <= year <= max(own, due))
 }
 
-test "the due date of any other paper doesn't add to its own" (own: NearYear, due: NearYear) {
+test "a due date adds no year to a paper that isn't ordinary" (own: NearYear, due: NearYear) {
   sort = each(Sort.all.filter(one => not one.is_ordinary))
   expect paper("{sort.path} {own}-12-20 due {due}-01-15", sort.note).period
     == paper("{sort.path} {own}-12-20", sort.note).period

@@ -28,11 +28,11 @@ fn taken_by(year: Year, paired: [Matter]) -> List<Text> {
 
 test "a second close takes nothing" (pile: Pile) { expect_two_closes(pile.papers()) }
 
-test "nor does it from a larger pile" (seed: u32) {
+test "a second close takes nothing from a larger pile" (seed: u32) {
   for pile in piles.from_seed(seed) { expect_two_closes(pile.papers()) }
 }
 
-test "nor does it once the archive has more payments" (seed: u32) {
+test "a second close takes nothing once the archive has more payments" (seed: u32) {
   for pile in piles.from_seed(seed) {
     all = pile.papers()
     payments = all
@@ -58,7 +58,7 @@ test "nor does it once the archive has more payments" (seed: u32) {
 }
 
 // A drawn pile seldom has the few papers in a row that it takes, so this tries them all.
-test "nor does it after any four steps in an account" {
+test "a second close takes nothing after any four steps in an account" {
   set_time_limit(120s)
   steps: [(Sort, Small)] = [
     (:paid, 1),
