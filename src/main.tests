@@ -44,7 +44,7 @@ pub const bill = "Water/2026-03 bill #1 5.00"
 pub const payment = "Bank/2026-04 payment #1 5.00"
 
 // Each file holds its own path, unless lines follow that, as in "scan.txt | kind: bill | ref: 7".
-fn write_files(folder: Str, files: [Str]) {
+pub fn write_files(folder: Str, files: [Str]) {
   for file in files {
     (path, lines) = file.cut_text(" | ")
     contents = if lines is some(text) { text.replace(" | ", "\n") + "\n" } else { path }
@@ -180,7 +180,7 @@ test "a wrong command line or a missing folder is reported" with scenarios {
 test "a close that would do harm is refused" with scenarios {
   with_papers(["2026/2026-01 a"], () => {
     expect run_command("close 2027 home old") == refusal("that year isn't over yet")
-    expect run_command("close 2026 home home/.")
+    expect run_command("close 2026 home {each("home", "home/.")}")
       == refusal("the archive can't be the everyday folder itself")
     expect run_command("close 2026 home/2026 home")
       == refusal("the everyday folder is in a year folder of the archive")

@@ -2,7 +2,9 @@
 import io
 import time
 import server/scenarios { run_command, write_file }
-import ../main { close, close_report, files_in, on_machine, set_file_time, with_papers }
+import ../main {
+  close, close_report, files_in, on_machine, plan_report, set_file_time, with_papers, write_files,
+}
 
 // How a later bill and its receipt compare with a payment of $30 for the gym.
 table Later | text: Str   | is_alike: Bool {
@@ -440,5 +442,92 @@ test "a bill that's paid in January leaves at the next close, whatever else the 
     if each(false, true) { on_machine(() => io.rename("home/Water", "home/Paid")) }
     close()
     expect files_in("home") == []
+  })
+}
+
+test "a refund that's filed twice stays, whether its copy is here or in the archive"
+    with scenarios {
+  paths: [Str] = [
+    "Shop/2026-03-01 bill #9 100.00.pdf",
+    "Shop/2026-03-02 payment #9 200.00.pdf",
+    "Shop/2026-03-20 refund #9 50.00.pdf",
+    "Bank/2026-03-20 refund #9 50.00 for February 2026.pdf",
+    "Tools/2026-03-01 bill #8 100.00.pdf",
+    "Tools/2026-03-02 payment #8 200.00.pdf",
+    "Tools/2026-03-20 refund #8 50.00.pdf",
+    "Tools/2026-03-21 refund #8 50.00.pdf",
+    "Vet/2026-06-10 bill #V 30.00.pdf",
+    "Vet/2026-06-12 payment #V 50.00.pdf",
+    "Vet/2026-06-20 refund #V 20.00.pdf",
+  ]
+
+  filed: [Str] = [
+    "2026/Vet/2026-05-01 bill #V 70.00.pdf",
+    "2026/Vet/2026-05-02 payment #V 90.00.pdf",
+    "2026/Vet/2026-06-20 refund #V 20.00.pdf",
+  ]
+
+  with_papers(paths, () => {
+    write_files("old", filed)
+    expect plan_report() == """
+      Finished, to the archive (4):
+        Tools/2026-03-01 bill #8 100.00.pdf -> 2026
+        Tools/2026-03-02 payment #8 200.00.pdf -> 2026
+        Tools/2026-03-20 refund #8 50.00.pdf -> 2026
+        Tools/2026-03-21 refund #8 50.00.pdf -> 2026
+
+      Open, carried forward (7):
+        Bank/2026-03-20 refund #9 50.00 for February 2026.pdf: waits for Shop/2026-03-20 refund #9 50.00.pdf
+        Shop/2026-03-01 bill #9 100.00.pdf: waits for Shop/2026-03-20 refund #9 50.00.pdf
+        Shop/2026-03-02 payment #9 200.00.pdf: waits for Shop/2026-03-20 refund #9 50.00.pdf
+        Shop/2026-03-20 refund #9 50.00.pdf: it has the date and amount of another, so it may be the same one filed twice
+        Vet/2026-06-10 bill #V 30.00.pdf: waits for Vet/2026-06-20 refund #V 20.00.pdf
+        Vet/2026-06-12 payment #V 50.00.pdf: waits for Vet/2026-06-20 refund #V 20.00.pdf
+        Vet/2026-06-20 refund #V 20.00.pdf: it may be for a payment in the archive
+      """
+  })
+}
+
+test "a numbered paper in the archive holds money, unless its bill is still here" with scenarios {
+  paths: [Str] = [
+    "Gym/2026-11-20 bill 30.00.pdf",
+    "Gym/2026-11-28 payment 30.00.pdf",
+    "Pool/2026-11-20 bill 20.00.pdf",
+    "Pool/2026-11-28 payment 20.00.pdf",
+    "Club/2026-12-01 bill 15.00.pdf",
+    "Club/2026-12-02 receipt 15.00.pdf",
+    "Spa/2026-12-01 bill 35.00.txt | paid: 2026-12-20 30.00 | credited: 2027-01-02 5.00",
+    "Spa/2026-12-20 payment 30.00.pdf",
+    "Spa/2026-12-21 bill 30.00.pdf",
+    "Spa/2026-12-28 payment 30.00.pdf",
+  ]
+
+  filed: [Str] = [
+    "2026/Gym/2026-11-01 bill 30.00.pdf",
+    "2026/Gym/2026-11-28 payment 30.00 (2).pdf",
+    "2026/Pool/2026-11-28 payment 20.00.pdf",
+    "2026/Club/2026-11-25 payment 15.00 (2).pdf",
+    "2026/Spa/2026-12-01 bill 35.00 (2).txt | paid: 2026-12-20 30.00 | credited: 2027-01-02 5.00",
+  ]
+
+  with_papers(paths, () => {
+    write_files("old", filed)
+    expect plan_report() == """
+      Finished, to the archive (4):
+        Pool/2026-11-20 bill 20.00.pdf -> 2026
+        Pool/2026-11-28 payment 20.00.pdf -> 2026
+        Spa/2026-12-21 bill 30.00.pdf -> 2026
+        Spa/2026-12-28 payment 30.00.pdf -> 2026
+
+      Shared, in the archive and here too (2):
+        Spa/2026-12-01 bill 35.00.txt -> 2026
+        Spa/2026-12-20 payment 30.00.pdf -> 2026
+
+      Open, carried forward (4):
+        Club/2026-12-01 bill 15.00.pdf: waits for Club/2026-12-02 receipt 15.00.pdf
+        Club/2026-12-02 receipt 15.00.pdf: it may be for a payment in the archive
+        Gym/2026-11-20 bill 30.00.pdf: waits for Gym/2026-11-28 payment 30.00.pdf
+        Gym/2026-11-28 payment 30.00.pdf: it may be for a payment in the archive
+      """
   })
 }

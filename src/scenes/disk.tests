@@ -8,7 +8,8 @@ import server/scenarios {
   write_file,
 }
 import ../main {
-  bill, close, files_in, is_sealed, on_machine, payment, refusal, set_file_time, with_papers,
+  bill, close, close_report, files_in, is_sealed, on_machine, payment, refusal, set_file_time,
+  with_papers,
 }
 
 const policy = "policy 2026-27"
@@ -78,6 +79,36 @@ test "two runs at once act as if one ran after the other" with scenarios {
     write_file("other/{payment}", "another")
     second = each("close 2026 home old", "plan 2026 home old", "close 2026 other old")
     check_concurrent("close 2026 home old", second, busy: ["another run is at work"])
+  })
+}
+
+test "an interrupted close refuses a plan, and the next close finishes it" with scenarios {
+  (paid_bill, its_payment, unpaid_bill) = (
+    "Water/2026-03-01 bill #W1 84.20.pdf",
+    "Water/2026-03-09 payment #W1 84.20.pdf",
+    "Water/2026-12-01 bill #W2 90.00.pdf",
+  )
+
+  with_papers([its_payment, unpaid_bill], () => {
+    write_file("home/Water/.yearend-aside-t-0-0", paid_bill)
+    var departures = List<Text>()
+    for path in [paid_bill, its_payment] {
+      write_file("old/2026/{path}", path)
+      departures.push(`{"path": "` + path + `", "archived": "2026/` + path + `"}`)
+    }
+
+    journal = `{"token": "t", "matters": [[` + departures.join(", ") + "]]}"
+    write_file("home/.yearend-journal", journal)
+    expect run_command("plan 2026 home old")
+      == refusal("a close was interrupted, so run it again first")
+    expect close_report(2026) == """
+      Finished a close that was interrupted.
+
+      Open, carried forward (1):
+        Water/2026-12-01 bill #W2 90.00.pdf: 90.00 is unpaid
+      """
+
+    expect files_in("home") == [unpaid_bill]
   })
 }
 

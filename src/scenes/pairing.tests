@@ -331,3 +331,36 @@ test "an account stays whole if it would owe another amount" with scenarios {
       """
   })
 }
+
+test "two references, a late reminder and a likely payment each give their reason" with scenarios {
+  paths: [Str] = [
+    "Bank/2026-05-09 payment #A1 #B2 250.00.pdf",
+    "Roof/2026-05-01 bill #B2 150.00.pdf",
+    "Gas/2026-01-01 bill 50.00.pdf",
+    "Gas/2026-01-09 payment 50.00.pdf",
+    "Gas/2026-01-24 reminder 50.00.pdf",
+    "Heat/2026-01-01 bill 45.00.pdf",
+    "Heat/2026-01-09 payment 45.00.pdf",
+    "Heat/2026-01-23 reminder 45.00.pdf",
+    "Vet/2026-08-01 bill #V7 80.00.pdf",
+    "Bank/2026-08-09 card payment 80.00.pdf",
+    "Bank/2026-08-10 shop payment 81.00.pdf",
+  ]
+
+  expect_plan(paths, """
+    Finished, to the archive (4):
+      Bank/2026-08-10 shop payment 81.00.pdf -> 2026
+      Heat/2026-01-01 bill 45.00.pdf -> 2026
+      Heat/2026-01-09 payment 45.00.pdf -> 2026
+      Heat/2026-01-23 reminder 45.00.pdf -> 2026
+
+    Open, carried forward (7):
+      Bank/2026-05-09 payment #A1 #B2 250.00.pdf: it has more than one reference
+      Bank/2026-08-09 card payment 80.00.pdf: it may belong to an open bill
+      Gas/2026-01-01 bill 50.00.pdf: waits for Gas/2026-01-24 reminder 50.00.pdf
+      Gas/2026-01-09 payment 50.00.pdf: waits for Gas/2026-01-24 reminder 50.00.pdf
+      Gas/2026-01-24 reminder 50.00.pdf: it came well after its bill was paid, so it may be for another
+      Roof/2026-05-01 bill #B2 150.00.pdf: another paper has this reference together with a second one
+      Vet/2026-08-01 bill #V7 80.00.pdf: 80.00 is unpaid
+    """)
+}

@@ -298,3 +298,36 @@ test "an absurd file time dates nothing" with scenarios {
     expect files_in("home") == ["scan"]
   })
 }
+
+test "the report says which date is missing or unclear" with scenarios {
+  paths: [Str] = [
+    "Car/03-04-2026 permit until 2027-06.pdf",
+    "Car/03-04-2026 permit until 2027-06.txt | date: 2026-04-03",
+    "Gas/2026-03-01 bill #G1 50.00.pdf",
+    "Gas/payment #G1 50.00.pdf",
+    "ID/passport.pdf",
+    "Post/03-04-2026 letter.pdf",
+    "Tax/2026-12-20 demand due 1-15.pdf",
+    "Tax/2026-12-20 form due 15 Jan.pdf",
+    "Tax/2026-06-20 form due 15 Jul.pdf",
+  ]
+
+  expect_plan(paths, """
+    Finished, to the archive (1):
+      Tax/2026-06-20 form due 15 Jul.pdf -> 2026
+
+    Shared, in the archive and here too (3):
+      Car/03-04-2026 permit until 2027-06.pdf -> 2026
+      Car/03-04-2026 permit until 2027-06.txt -> 2026
+      Tax/2026-12-20 form due 15 Jan.pdf -> 2026
+
+    Open, carried forward (4):
+      Gas/2026-03-01 bill #G1 50.00.pdf: waits for Gas/payment #G1 50.00.pdf
+      Gas/payment #G1 50.00.pdf: it has no date
+      Post/03-04-2026 letter.pdf: its date is unclear
+      Tax/2026-12-20 demand due 1-15.pdf: it's unclear when it's due or ends
+
+    Undated, left in place (1):
+      ID/passport.pdf
+    """)
+}

@@ -236,3 +236,47 @@ test "whatever fails, a skipped folder is as it was" with scenarios {
     expect files_in("old") == ["2026/2026-01 letter"]
   })
 }
+
+test "the report says which matters wait for a skipped paper, and why" with scenarios {
+  paths: [Str] = [
+    "Car/policy #P 2025-07..2026-06.pdf",
+    "Bank/2026-01-09 payment #P 5.00.pdf",
+    "Gas/2026-01-01 bill #G 50.00.pdf",
+    "Gas/2026-01-09 payment #G 50.00.pdf",
+    "Gas/2026-01-12 bill #G 70.00.pdf",
+    "Gas/2026-01-14 payment #G 70.00.pdf",
+    "Bank/2026-01-15 receipt #G 50.00.pdf",
+    "Heat/2026-01-01 bill #H 40.00.pdf",
+    "Heat/2026-01-09 payment #H 40.00.pdf",
+    "Heat/2026-01-12 bill #H 60.00.pdf",
+    "Heat/2026-01-14 payment #H 60.00.pdf",
+    "Bank/2026-01-15 receipt #H 60.00.pdf",
+    "Water/2026-01-01 bill #W 30.00.pdf",
+    "Water/2026-01-09 payment #W 30.00.pdf",
+    "Water/2026-02-01 bill #W 30.00.pdf",
+    "Bank/2026-02-03 receipt #W 30.00.pdf",
+  ]
+
+  with_papers(paths, () => {
+    expect plan_report("--skip Bank") == """
+      Skipped folders (1):
+        Bank/
+
+      Finished, to the archive (2):
+        Heat/2026-01-01 bill #H 40.00.pdf -> 2026
+        Heat/2026-01-09 payment #H 40.00.pdf -> 2026
+
+      Open, carried forward (10):
+        Car/policy #P 2025-07..2026-06.pdf -> 2025, 2026: a paper in a skipped folder may still need it
+        Gas/2026-01-01 bill #G 50.00.pdf: a paper in a skipped folder may still need it
+        Gas/2026-01-09 payment #G 50.00.pdf: waits for Gas/2026-01-01 bill #G 50.00.pdf
+        Gas/2026-01-12 bill #G 70.00.pdf: waits for Bank/2026-01-15 receipt #G 50.00.pdf
+        Gas/2026-01-14 payment #G 70.00.pdf: waits for Bank/2026-01-15 receipt #G 50.00.pdf
+        Heat/2026-01-12 bill #H 60.00.pdf: waits for Bank/2026-01-15 receipt #H 60.00.pdf
+        Heat/2026-01-14 payment #H 60.00.pdf: waits for Bank/2026-01-15 receipt #H 60.00.pdf
+        Water/2026-01-01 bill #W 30.00.pdf: without it, what's open in its account would look settled
+        Water/2026-01-09 payment #W 30.00.pdf: waits for Water/2026-01-01 bill #W 30.00.pdf
+        Water/2026-02-01 bill #W 30.00.pdf: 30.00 is unpaid
+      """
+  })
+}
