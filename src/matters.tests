@@ -1,15 +1,15 @@
 import random
+import ./outcomes { papers_left, signs }
 import ./piles { Pile, names }
 import ./samples { noted, paper }
 
-// For each paper in turn, whether closing 2026 takes it (+) or leaves it (-).
+// For each paper in turn, whether pairing lets a close of 2026 take it (+) or not (-).
 fn taken(paths: [Str]) -> Text {
   all = paths.map(path => noted(path))
-  gone = gather(copy all)
-    .filter(matter => matter.leaves(2026))
-    .flat_map(matter => matter.papers.flat_map(member => member.files))
-  all.map(one => if gone.has(one.files[0]) { "+" } else { "-" }).join("")
+  signs(all, gather(copy all))
 }
+
+fn left_by_pairing(all: [Paper]) -> List<Paper> { papers_left(all, gather(copy all)) }
 
 const bill = "Water/2026-03-01 bill #A1 80.00"
 const payment = "Bank/2026-03-09 payment #A1 80.00"
@@ -204,12 +204,6 @@ test "a bill leaves just when it's paid, whatever shows that it's a bill" (
   expect gather(all).all(matter => matter.leaves(2026) == is_paid)
 }
 
-// The papers that closing 2026 leaves in the everyday folders, in the order that they had.
-fn remaining(all: [Paper]) -> List<Paper> {
-  gone = gather(all).filter(matter => matter.leaves(2026)).flat_map(matter => matter.papers)
-  all.filter(member => not gone.any(other => other.files == member.files))
-}
-
 table Wording | text: Str  | note: Str {
   plain       | ""         | ""
   of_bill     | "for bill" | ""
@@ -243,12 +237,12 @@ test "a payment before paid bills, and all beside it, fare as they would alone" 
     others.push(Paper { ..found, files: ["{name} ({at})"] })
   }
 
-  expect remaining(others + paid) == remaining(others)
+  expect left_by_pairing(others + paid) == left_by_pairing(others)
 }
 
 test "the order in which papers are listed doesn't decide what leaves" (pile: Pile, seed: u32) {
   for all in (piles.from_seed(seed) + [pile]).map(one => one.papers()) {
-    expect names(remaining(all.reversed())) == names(remaining(all))
+    expect names(left_by_pairing(all.reversed())) == names(left_by_pairing(all))
   }
 }
 
@@ -259,7 +253,7 @@ test "of two reminders that begin on one day, the same one is the bill however t
     "2026-03-02 payment 2.00",
     "2026-03-08 bill 1.00",
   ].map(path => paper(path))
-  expect names(remaining(all.reversed())) == names(remaining(all))
+  expect names(left_by_pairing(all.reversed())) == names(left_by_pairing(all))
 }
 
 test "a payment that's filed twice stays, though a reminder of its day is listed in between" {
@@ -313,7 +307,7 @@ test "an unclear paper keeps its whole account open, even if its note says to ke
   all = ["03-01 bill", "03-09 payment", "04-01 bill", "04-09 payment"].map(
     name => paper("2026-{name} {about} 5.00")
   ) + [paper("2026-04-12 {odd} {about}", note)]
-  expect remaining(all) == all
+  expect left_by_pairing(all) == all
 }
 
 test "a credit that's filed twice stays, but a credit and a payment aren't twins" {
@@ -415,9 +409,9 @@ test "a second paper about a payment adds nothing to what's been paid" (owed: Sm
     ["2026-03-01 bill #A 0.0{owed}", "2026-03-09 payment #A 0.0{paid}"].map(path => paper(path))
   all = once + [paper("Bank/{again} #A 0.0{paid}")]
   if owed != paid {
-    expect remaining(all) == all and remaining(all.reversed()) == all.reversed()
+    expect left_by_pairing(all) == all and left_by_pairing(all.reversed()) == all.reversed()
   } else if again.contains("receipt") {
-    expect remaining(all) == []
+    expect left_by_pairing(all) == []
   }
 }
 
@@ -461,7 +455,7 @@ test "a reminder leaves just if a bill of its amount was owed within the last tw
   }
 
   reminder = paper("{day(sent)} gas reminder {reference} 0.0{asked}")
-  left = remaining(all + [reminder])
+  left = left_by_pairing(all + [reminder])
   if was_owed { expect left == [] } else { expect left.has(reminder) }
 }
 
@@ -485,7 +479,8 @@ test "an ordinary paper keeps a paid bill just if it tells of a bounce that can 
     and note != "kind: other"
   is_ours = if notice.references == [] { date == "2026-03-12" } else { in_name != "#B2" }
   all = [paper(bill), paper(payment), notice]
-  expect remaining(all) == all.last_items(if not is_bounce { 0 } else if is_ours { 3 } else { 1 })
+  expect left_by_pairing(all)
+    == all.last_items(if not is_bounce { 0 } else if is_ours { 3 } else { 1 })
 }
 
 type Lag = Int where -3 <= it <= 17
@@ -506,7 +501,7 @@ test "money stays, with its bill, just if its amount bounced within two weeks" (
   name = each("payment", "direct debit") + " " + bounce_words[(lag + cents + 3) % 6]
   notice = paper("Bank/{day(100 + lag)} {name} 0.0{cents}")
   may_have_bounced = cents == 2 and 0 <= lag <= 14
-  expect remaining(others + matter + [notice])
+  expect left_by_pairing(others + matter + [notice])
     == if may_have_bounced { matter + [notice] } else { [notice] }
 }
 
@@ -562,8 +557,8 @@ test "whatever else a bill names, it's paired as if it gave only its own day" (l
   others = ["reminder", "payment"].last_items(1 + reminded)
     .map(kind => paper("{day(150 + lag)} {asked.title} {kind} {reference} 5.00"))
 
-  expect remaining(others + [asked]).map(one => one == asked)
-    == remaining(others + [plain]).map(one => one == plain)
+  expect left_by_pairing(others + [asked]).map(one => one == asked)
+    == left_by_pairing(others + [plain]).map(one => one == plain)
 }
 
 test "a reminder isn't taken to repeat a later bill that names its year" {
@@ -603,12 +598,12 @@ test "below a folder of bills, only a note lets an amount leave with no payment"
   (amount, note) = each(("5.00", ""), ("$84.5", ""), ("5.00 6.00", ""), ("", "amount: 5"))
   path = "{folder}2026-12-01 {name} {amount}"
   if shelves.any(shelf => shelf.holds_bills) {
-    expect remaining([paper(path, note)]).size == 1
+    expect left_by_pairing([paper(path, note)]).size == 1
   } else if amount == "5.00" and name != "Vet" {
-    expect remaining([paper(path, note)]) == []
+    expect left_by_pairing([paper(path, note)]) == []
   }
 
-  expect remaining([paper(path, "kind: {each("other", "credit")}\namount: 5")]) == []
+  expect left_by_pairing([paper(path, "kind: {each("other", "credit")}\namount: 5")]) == []
 }
 
 test "among bills, a credit leaves with its bill, and so do a lone payment and a plain letter" {
@@ -752,7 +747,7 @@ test "a bounce holds a paid: line as it does a payment" (lag: Lag, cents: Small)
   notice = paper("Bank/{day(100 + lag)} debit returned 0.0{cents}")
   may_have_bounced =
     label == "paid" and cents == (if amount == "0.01" { 1 } else { 2 }) and 0 <= lag <= 14
-  expect remaining([asked, later, notice])
+  expect left_by_pairing([asked, later, notice])
     == if may_have_bounced { [asked, notice][..] } else { [notice][..] }
 }
 
@@ -839,7 +834,7 @@ test "beside bills that their lines settle, a reminder adds nothing to what's ow
   })
 
   unpaid = paper("{day(0)} bill #A 40.00")
-  left = remaining(paid + [unpaid, paper("{day(43 + rng.below(40))} reminder #A 60.00")])
+  left = left_by_pairing(paid + [unpaid, paper("{day(43 + rng.below(40))} reminder #A 60.00")])
   expect gather(left).sum(matter => verdicts.balance(matter.papers)) == 4000
 }
 
@@ -902,9 +897,7 @@ test "what's left of an account after a close owes what the whole of it did" (se
   for pile in piles.from_seed(seed) {
     all = pile.papers().filter(one => one.title == "gas" and one.kind is :bill | :payment | :credit)
     with_bills = gather(copy all).filter(matter => has_bill(matter.papers))
-    gone = with_bills.filter(matter => matter.leaves(2026)).flat_map(matter => matter.papers)
-    left = all.filter(one => not gone.any(other => other.files == one.files))
-    expect owed_in(left) == owed_in(all)
+    expect owed_in(papers_left(all, with_bills)) == owed_in(all)
   }
 }
 
@@ -917,8 +910,8 @@ test "filing the paper for a line lets no more bills leave" (seed: u32) {
     about = "{asked.title} {asked.references.map(reference => "#{reference}").join("")}"
     kind = if line.kind is :payment { each("payment", "receipt") } else { "credit" }
     filed = paper("{line.day} {about} {kind} {money.text(line.amount.cents)}")
-    left = remaining(all + [filed])
-    expect remaining(all).all(one => one.kind is not :bill or left.has(one))
+    left = left_by_pairing(all + [filed])
+    expect left_by_pairing(all).all(one => one.kind is not :bill or left.has(one))
   }
 }
 
@@ -930,7 +923,7 @@ test "which of a day's bills is the last doesn't depend on how they're listed" {
     "2026-06-21 payment #A 1.00",
     "2026-07-01 letter #A",
   ].map(path => noted(path))
-  expect names(remaining(all.reversed())) == names(remaining(all))
+  expect names(left_by_pairing(all.reversed())) == names(left_by_pairing(all))
 }
 
 // What a payment of 9 March may name besides, in its name or its note.

@@ -1,29 +1,24 @@
 import random
+import ./outcomes { files_taken, papers_left, signs }
 import ./piles { Item, Pile, Small, Sort, When, names }
 import ./samples { noted, paper }
 import ./verdicts
 
-// The papers that closing 2026 leaves in the everyday folders.
-fn remaining(all: [Paper]) -> List<Paper> {
-  gone = gather(copy all, 2026).filter(matter => matter.leaves(2026))
-  all.filter(one => not gone.any(matter => matter.papers.any(other => other.files == one.files)))
-}
+fn left_by_close(all: [Paper]) -> List<Paper> { papers_left(all, gather(copy all, 2026)) }
 
 fn expect_two_closes(all: [Paper]) {
-  left = remaining(all)
-  expect names(remaining(left)) == names(left)
+  left = left_by_close(all)
+  expect names(left_by_close(left)) == names(left)
 
   // Nothing is held back unless a close of what would have stayed, now or later, settles a bill
   // or finds another amount owed.
   stays = matters.gather(copy all).filter(matter => not matter.leaves(2026))
   unpaired = stays.flat_map(matter => matter.papers.map(one => one.unpaired()))
   if names(left) == names(unpaired) or debts(unpaired) != debts(all) { return }
-  expect [2026, 2027].any(year => taken_by(year, matters.gather(copy unpaired))
-    .any(name => { not taken_by(year, stays).has(name) }))
-}
-
-fn taken_by(year: Year, paired: [Matter]) -> List<Text> {
-  names(paired.filter(matter => matter.leaves(year)).flat_map(matter => matter.papers))
+  next = matters.gather(copy unpaired)
+  expect [2026, 2027].any(year => {
+    files_taken(next, year).any(name => not files_taken(stays, year).has(name))
+  })
 }
 
 test "a second close takes nothing" (pile: Pile) { expect_two_closes(pile.papers()) }
@@ -53,7 +48,7 @@ test "a second close takes nothing once the archive has more payments" (seed: u3
       }
     }
 
-    expect taken_by(2026, gather(left, 2026, archive)) == []
+    expect files_taken(gather(left, 2026, archive)) == []
   }
 }
 
@@ -79,30 +74,28 @@ test "a second close takes nothing after any four steps in an account" {
   expect_two_closes(Pile { items, quirks: [], has_reference: each(true, false) }.papers())
 }
 
-// How many of these leave, when all of them have one reference.
-fn gone(paths: [Str]) -> Int {
-  paths.size - remaining(paths.map(path => paper("{path} #A"))).size
+// For each paper in turn, whether a close takes it (+) or leaves it (-), if all have one reference.
+fn taken_from_account(paths: [Str]) -> Text {
+  all = paths.map(path => paper("{path} #A"))
+  signs(all, gather(copy all, 2026))
 }
 
 const bill = "2026-01-01 bill 50.00"
 const payment = "2026-01-09 payment 50.00"
 
 test "a paid bill stays while the receipt for its payment could pay the next" {
-  expect gone([
-    bill,
-    payment,
-    "2026-02-01 bill 50.00",
-    each("2026", "2027") + "-02-03 receipt 50.00",
-  ]) == 0
-  expect gone([bill, payment, "2026-02-01 bill 70.00", "2026-02-03 receipt 50.00"]) == 0
-  expect gone([bill, payment, "2026-02-01 bill 50.00", "2026-01-10 receipt 50.00"]) == 3
+  (next, receipt) = ("2026-02-01 bill 50.00", each("2026", "2027") + "-02-03 receipt 50.00")
+  expect taken_from_account([bill, payment, next, receipt]) == "----"
+  expect taken_from_account([bill, payment, "2026-02-01 bill 70.00", "2026-02-03 receipt 50.00"])
+    == "----"
+  expect taken_from_account([bill, payment, next, "2026-01-10 receipt 50.00"]) == "++-+"
 }
 
 test "a paid bill stays while a stray payment could pass for the next one's deposit" {
   (stray, next) = ("2025-11-01 payment 30.00", "2026-02-01 bill 80.00")
-  expect gone([stray, bill, payment, next, "2026-02-09 payment 50.00"]) == 0
-  expect gone([stray, bill, payment, next]) == 0
-  expect gone(["2025-11-01 payment 80.00", bill, payment, next]) == 2
+  expect taken_from_account([stray, bill, payment, next, "2026-02-09 payment 50.00"]) == "-----"
+  expect taken_from_account([stray, bill, payment, next]) == "----"
+  expect taken_from_account(["2025-11-01 payment 80.00", bill, payment, next]) == "-++-"
 }
 
 fn expect_one_close_enough(paths: [Str]) { expect_two_closes(paths.map(path => paper(path))) }
@@ -163,25 +156,25 @@ test "a paid bill stays if the rest would be divided anew without it" {
   paths = ["01-01 bill 9.00", "02-01 bill 3.00", "02-09 payment 4.00", "02-10 payment 5.00"]
   later = ["03-01 bill 2.00", "03-09 payment 3.00"]
   all = (paths[..] + later).map(path => paper("2026-{path}"))
-  expect remaining(all) == all
+  expect left_by_close(all) == all
 }
 
 fn skipping_bank() -> Skipped { Skipped { folders: Set.of(["Bank/"]) } }
 
-// What a close of 2026 leaves here. It adds to the archive what pairing will read there.
-fn after_close(all: [Paper], edit archive: FiledMoney, skipped: Skipped) -> List<Paper> {
-  taken = Set.of(taken_by(2026, gather(copy all, 2026, archive, skipped)))
-  archive.payments.extend(all.filter(one => taken.has(one.files[0]) and one.tells_of_payment()))
-  all.filter(one => not taken.has(one.files[0]))
+// Adds to the archive what pairing will read there after a close of 2026, and returns what's left.
+fn close_into(edit archive: FiledMoney, all: [Paper], skipped: Skipped) -> List<Paper> {
+  left = papers_left(all, gather(copy all, 2026, archive, skipped))
+  archive.payments.extend(all.filter(one => not left.has(one) and one.tells_of_payment()))
+  left
 }
 
 fn expect_only_put_off(all: [Paper]) {
   var at_once = FiledMoney {}, archive = FiledMoney {}
-  plainly_left = after_close(all, edit at_once, Skipped {})
-  left = after_close(all, edit archive, skipping_bank())
+  plainly_left = close_into(edit at_once, all, Skipped {})
+  left = close_into(edit archive, all, skipping_bank())
   expect all.filter(one => one.files[0].starts_with("Bank/")).all(one => left.has(one))
   expect plainly_left.all(one => left.has(one))
-  expect names(after_close(left, edit archive, skipping_bank())) == names(left)
+  expect names(close_into(edit archive, left, skipping_bank())) == names(left)
 
   // A close can leave a bill open that wasn't, and any later one keeps money that may be for it.
   later = gather(copy left, 2026, archive)
@@ -191,7 +184,7 @@ fn expect_only_put_off(all: [Paper]) {
   strays = later
     .filter(matter => is_loose(matter) and not open_bills.is_empty())
     .flat_map(matter => matter.papers.filter(one => one.hold is some(:no_bill | :like_open_bill)))
-  expect Set.of(names(after_close(left, edit archive, Skipped {})))
+  expect Set.of(names(close_into(edit archive, left, Skipped {})))
     == Set.of(names(plainly_left + strays))
 }
 
@@ -209,12 +202,12 @@ fn with_some_in_bank(pile: Pile, edit rng: random.Rng) -> List<Paper> {
   all
 }
 
-// For each paper in turn, whether a close that skips Bank takes it (+) or leaves it (-).
+// For each paper in turn, whether a close that skips Bank takes it (+) or leaves it (-). It also
+// expects that skipping only puts things off.
 fn taken_beside_bank(paths: [Str]) -> Text {
   all = paths.map(path => noted(path))
   expect_only_put_off(all)
-  taken = taken_by(2026, gather(copy all, 2026, skipped: skipping_bank()))
-  all.map(one => if taken.has(one.files[0]) { "+" } else { "-" }).join("")
+  signs(all, gather(copy all, 2026, skipped: skipping_bank()))
 }
 
 test "an account's other matters leave, unless a skipped paper needs them" {
@@ -302,7 +295,7 @@ test "every account owes the same after a close, whatever it skips" (seed: u32) 
     all = with_some_in_bank(pile, edit rng)
     for skipped in [Skipped {}, skipping_bank()] {
       var archive = FiledMoney {}
-      left = after_close(all, edit archive, skipped)
+      left = close_into(edit archive, all, skipped)
       expect debts(left, archive) == debts(all)
     }
   }
@@ -310,13 +303,13 @@ test "every account owes the same after a close, whatever it skips" (seed: u32) 
 
 test "a paid bill stays while a reminder of it would be a bill once it had gone" {
   paid = ["2026-11-01 bill 60.00", "2026-11-25 payment 60.00", "2026-12-01 bill 40.00"]
-  expect gone([paid[0], paid[1], paid[2], "2026-12-02 reminder 60.00"]) == 0
-  expect gone([paid[0], paid[1], paid[2], "2026-12-02 reminder 40.00"]) == 2
+  expect taken_from_account([paid[0], paid[1], paid[2], "2026-12-02 reminder 60.00"]) == "----"
+  expect taken_from_account([paid[0], paid[1], paid[2], "2026-12-02 reminder 40.00"]) == "++--"
 }
 
 test "two bills stay if each has a copy of one payment" {
   (one, other) = ("2026-01-09 payment 50.00", "2026-01-09 payment for February 2026 50.00")
-  expect gone([bill, one, "2026-02-01 bill 50.00", other]) == 0
+  expect taken_from_account([bill, one, "2026-02-01 bill 50.00", other]) == "----"
 }
 
 // Pairs what's here, beside an archive of one year folder.
