@@ -1,3 +1,5 @@
+import ./samples { words_of_doubt }
+
 fn words_of(name: Str) -> List<Text> { name.words().map(word => "{word}") }
 fn kind_of(name: Str) -> Guess { guess(words_of(name)) }
 
@@ -55,10 +57,7 @@ expect kind_of("credit " + each("card", "union", "report")) == :unknown
 expect kind_of("credit agreement") == :known(:policy)
 
 test "money that may not have moved is never counted" {
-  doubt = each(
-    "due overdue unpaid not failed declined bounced returned reversed canceled cancelled pending scheduled request".words()
-      .list()
-  )
+  doubt = each(words_of_doubt.words().list())
   expect kind_of("{each("payment", "receipt", "refund", "credit note")} {doubt}") == :unclear
 }
 

@@ -1,4 +1,4 @@
-import ./samples { paper }
+import ./samples { paper, words_of_doubt }
 import ./verdicts
 
 fn days(path: Str, note: Str = "") -> Text {
@@ -156,15 +156,11 @@ test "a word tells the same kind wherever it stands in a name" {
   expect paper("2026-03-01 {name} {rest}").kind == paper("2026-03-01 {word} {rest}").kind
 }
 
-// README.md's words of doubt.
-const doubts = """
-  due not failed failure declined rejected refused denied unsuccessful bounced returned reversed
-  reversal canceled cancelled void voided missed outstanding pending scheduled upcoming awaiting
-  expected request requested required
-  """
-
 test "money that's in doubt is unclear, wherever the kind and the doubt are shown" {
-  (kind, doubt) = (each("payment", "receipt", "credit", "refund"), each(doubts.words().list()))
+  kind = each("payment", "receipt", "credit", "refund")
+
+  // These two make a bill of a name that shows no kind, and put no folder in doubt.
+  doubt = each(words_of_doubt.words().filter(word => word is not "overdue" | "unpaid"))
   path = each(
     "2026-03-09 {kind} {doubt}",
     "2026-03-09 {doubt} {kind}",

@@ -1,4 +1,4 @@
-// Makes papers for the tests of other modules.
+// Papers and words for the tests of other modules.
 import ./notes { Note }
 import ./papers { Paper }
 
@@ -16,3 +16,10 @@ pub fn noted(text: Str) -> Paper {
   (path, note_text) = text.cut('|')
   paper(path.trim(), (note_text else "").replace("|", "\n"))
 }
+
+// README.md's list, which is kept apart from the one in kinds.stet that it checks.
+pub const words_of_doubt = """
+  due overdue unpaid not failed failure declined rejected refused denied unsuccessful bounced
+  returned reversed reversal canceled cancelled void voided missed outstanding pending scheduled
+  upcoming awaiting expected request requested required
+  """
