@@ -1,7 +1,14 @@
+// A part of matters has its tests in a file of its own name, and they share the helpers here.
 import random
 import ./outcomes { papers_left, signs }
 import ./piles { Pile, names }
 import ./samples { noted, paper }
+
+type Small = Int where 1 <= it <= 3
+const bill = "Water/2026-03-01 bill #A1 80.00"
+const payment = "Bank/2026-03-09 payment #A1 80.00"
+const noted_bill = "2026-03-01 bill #A1 80.00 | paid: 2026-04-09"
+const next_bill = "2026-04-01 bill #A1 80.00"
 
 // For each paper in turn, whether pairing lets a close of 2026 take it (+) or not (-).
 fn taken(paths: [Str]) -> Text {
@@ -11,8 +18,49 @@ fn taken(paths: [Str]) -> Text {
 
 fn left_by_pairing(all: [Paper]) -> List<Paper> { papers_left(all, gather(copy all)) }
 
-const bill = "Water/2026-03-01 bill #A1 80.00"
-const payment = "Bank/2026-03-09 payment #A1 80.00"
+fn day(number: Int) -> Date {
+  Date { year: 2026, month: 1, day: 1 }.plus_days(number) else panic("that's within a year")
+}
+
+// What holds of any papers.
+
+data Entry { kind: Kind, month: Small, cents: Small, has_reference: Bool, is_dated: Bool }
+
+fn path_of(at: Int, entry: Entry) -> Text {
+  date = if entry.is_dated { "2026-0{entry.month}-{(at % 28 + 1).zero_pad(2)}" } else { "" }
+  "{date} {entry.kind.name} {if entry.has_reference { "#A" } else { "" }} 0.0{entry.cents}"
+}
+
+test "each paper is in one matter, and a finished account owes nothing" (drawn: List<Entry>) {
+  // Drawn entries seldom settle a bill by themselves.
+  bills = drawn.filter(entry => entry.kind is :bill)
+  entries = drawn
+    + if each(false, true) { bills.map(entry => Entry { ..entry, kind: :payment }) } else { [] }
+  paths = List.filled_by(entries.size, at => path_of(at, entries[at]))
+  matters = gather(paths.map(path => paper(path)))
+  expect matters.flat_map(matter => matter.papers.flat_map(member => member.files)).sorted()
+    == paths.sorted()
+
+  for matter in matters {
+    if not matter.leaves(2026) or not matter.papers.any(member => member.kind is :bill) { continue }
+    expect matter.papers.all(member => member.references == matter.papers[0].references)
+    expect matter.papers.sum(member => verdicts.owed_by(member)) == 0
+  }
+}
+
+test "the order in which papers are listed doesn't decide what leaves" (pile: Pile, seed: u32) {
+  for all in (piles.from_seed(seed) + [pile]).map(one => one.papers()) {
+    expect names(left_by_pairing(all.reversed())) == names(left_by_pairing(all))
+  }
+}
+
+test "undoing the pairing gives back each paper as it was read" (pile: Pile) {
+  all = pile.papers()
+  unpaired = gather(all).flat_map(matter => matter.papers.map(member => member.unpaired()))
+  expect unpaired.sorted_by(member => member.files) == all.sorted_by(member => member.files)
+}
+
+// Which papers are an account.
 
 test "a reference pairs papers across folders" {
   expect taken([payment, bill, "2026-04-01 letter #a-1"]) == "+++"
@@ -27,29 +75,153 @@ test "without a reference, the folder and the title must agree" {
   expect taken(["2025/2025-12 gas bill 5.00", "2026/2026-01 gas payment 5.00"]) == "++"
 }
 
-test "an unpaid month doesn't hold back the paid ones before it" {
-  expect taken([bill, payment, "2026-04-01 bill #A1 80.00"]) == "++-"
+expect taken(["2026-03-01 INVOICE-1042 80.00", "Bank/2026-03-09 payment INVOICE-1042 80.00"])
+  == "++"
+
+test "a bill isn't paid by the payment for another invoice whose reference begins the same" {
+  (ours, other) = each(("#INV_1042", "#INV_1077"), ("#INV 1042", "#INV 1077"))
+  expect taken(["2026-03-01 bill {ours} 50.00", "2026-03-09 payment {other} 50.00"]) == "--"
 }
 
-test "a letter stays with the bill of its own date, whenever it's due" {
-  next = "2026-04-01 bill #A1 80.00"
-  expect taken([bill, payment, "2026-03-05 letter #A1 due 2026-04-15", next]) == "+++-"
-  expect taken([bill, payment, "2026-03-05 letter #A1 due 2027-01-15"]) == "---"
-  expect taken([bill, payment, "2026-03-05 reminder #A1 80.00 due 2027-01-15"]) == "+++"
+test "an undated letter with two references keeps both accounts open" {
+  expect taken([bill, payment, each("letter #A1 #B", "letter #B #A1")]) == "---"
+  expect taken([bill, payment, "policy #B #A1"]) == "++-"
 }
 
-test "one payment can settle two bills of an account" {
-  expect taken([bill, "2026-04-01 bill #A1 5.00", "2026-04-09 payment #A1 85.00"]) == "+++"
+test "premiums leave while their policy runs" {
+  expect taken(["2026-01-01 policy #A1", payment]) == "-+"
+  expect taken(["2026-01-01 policy #A1", bill, payment]) == "-++"
 }
 
-test "a payment for a bill that wasn't filed doesn't settle the next one" {
-  reference = each("", "#A1")
-  paths = ["01-05 payment", "01-28 bill", "02-05 payment", "03-05 payment", "03-28 bill"].map(
-    name => "2026-{name} {reference} 50.00"
+// What counts as a bill, and as its payment.
+
+// The places that can show that a paper is a bill.
+table Shown         | path: Str                           | note: Str {
+  by_name           | "Health/Clinic bill"                | ""
+  by_note           | "Health/Clinic"                     | "kind: bill"
+  by_folder         | "Bills/Clinic"                      | ""
+  by_long_folder    | "Medical bills/2026/Clinic"         | ""
+  statement         | "Bills/Clinic statement"            | ""
+  letter            | "Unpaid bills/letter from Clinic"   | ""
+  statement_letters | "Paid/Clinic statements letters"    | ""
+  overdue_statement | "Invoices/Clinic overdue statement" | ""
+  noted_statement   | "Bills/Clinic statement"            | "kind: bill"
+}
+
+type Payments = List<Small> where it.size <= 3
+
+test "a bill leaves just when it's paid, whatever shows that it's a bill" (
+  owed: Small,
+  paid: Payments,
+) {
+  shown = each(Shown.all)
+  (in_name, in_note) = each(("0.0{owed}", ""), ("", "amount: 0.0{owed}"))
+  asked = paper("{shown.path} 2026-03-01 {in_name}", "{shown.note}\n{in_note}")
+  var all: List<Paper> = [asked]
+  for at, cents in paid {
+    all.push(paper("{papers.folder_of(shown.path)}/2026-04-0{at + 1} Clinic payment 0.0{cents}"))
+  }
+
+  is_paid = paid.sum() == owed
+  expect gather(all).all(matter => matter.leaves(2026) == is_paid)
+}
+
+test "a bill or a policy stays, though its word is joined to a code" {
+  name = each("INVOICE-1042", "POLICY-12345", "Vet #unpaid", "#1042Invoice", "EDFBill")
+  expect taken(["2026-12-01 {name}"]) == "-"
+}
+
+test "a payment that wasn't made doesn't pay a bill" {
+  failed = each(
+    "Payments/2026-03-09 failed",
+    "Failed payments/2026-03-09 payment",
+    "2026-03-09 payment rejected",
+    "2026-03-09 missed payment",
+    "2026-03-09 to be paid",
   )
-  expect taken([paths[0], paths[1], paths[2], paths[4]]) == "-++-"
-  expect taken([paths[0], paths[4]]) == "--"  // as the next close finds them
-  expect taken([paths[1], paths[2], paths[3], paths[4]]) == "----"
+
+  expect taken([bill, "{failed} #A1 80.00"]) == "--"
+}
+
+test "a bill isn't paid by an amount that only begins or ends the same" {
+  (owed, paid) = each(
+    ("€1 500", "€1 200"),
+    ("1 500 €", "500 €"),
+    ("1’500.00", "500.00"),
+    ("$84-20", "$84-00"),
+    ("84€20", "84€"),
+    ("500 EUR 2026", "200 EUR 2026"),
+    ("EUR 84.20", "EUR -84.20"),
+  )
+
+  expect taken(["2026-03-01 bill #A1 {owed}", "2026-03-09 payment #A1 {paid}"]) == "--"
+}
+
+table Shelf | path: Str          | holds_bills: Bool {
+  bills     | "Bills"            | true
+  medical   | "Medical invoices" | true
+  paid      | "Paid"             | true
+  letters   | "Letters"          | false
+  returns   | "Returns"          | false
+  credits   | "Credits"          | false
+  bank      | "Bank"             | false
+  year      | "2026"             | false
+}
+
+type Shelves = List<Shelf> where it.size <= 3
+
+test "below a folder of bills, only a note lets an amount leave with no payment" (
+  shelves: Shelves,
+) {
+  folder = shelves.map(shelf => "{shelf.path}/").join("")
+  name = each("tax return", "payslip", "statement", "Credit Suisse", "credit note", "Vet")
+  (amount, note) = each(("5.00", ""), ("$84.5", ""), ("5.00 6.00", ""), ("", "amount: 5"))
+  path = "{folder}2026-12-01 {name} {amount}"
+  if shelves.any(shelf => shelf.holds_bills) {
+    expect left_by_pairing([paper(path, note)]).size == 1
+  } else if amount == "5.00" and name != "Vet" {
+    expect left_by_pairing([paper(path, note)]) == []
+  }
+
+  expect left_by_pairing([paper(path, "kind: {each("other", "credit")}\namount: 5")]) == []
+}
+
+test "among bills, a credit leaves with its bill, and so do a lone payment and a plain letter" {
+  paid = ["03-01 gas bill 6.00", "03-05 gas credit 1.00", "03-09 gas payment 5.00"]
+  others = ["01-05 gas credit 2.00", "04-01 rent payment 9.00", "05-01 tax return"]
+  paths = (paid[..] + others).map(name => "Bills/2026-{name}")
+  expect taken(paths.map(path => path[..])) == "+++-++"
+}
+
+// Money that has no bill, or comes before an account's first.
+
+test "a payment with no bill leaves, unless it speaks of one" {
+  expect taken(["2026-03 rent payment 900.00", "2026-03-02 shop receipt #77 3.00"]) == "++"
+  expect taken([payment, "2026-03 invoice payment 9.00"]) == "--"
+}
+
+test "money of any kind stays if its reference has no bill" {
+  expect taken(["2026-01-05 {each("payment", "credit", "refund")} #A1 1.00"]) == "-"
+}
+
+test "money with no reference stays beside an open bill of its title or its amount" {
+  kind = each("payment", "credit", "refund", "receipt")
+  unpaid = "Gas/2026-03-01 gas bill #A1 80.00"
+  expect taken([unpaid, "Gas/2026-03-09 gas {kind} 1.00"]) == "--"
+  expect taken([unpaid, "Bank/2026-03-09 shop {kind} 80.00"]) == "--"
+  expect taken([unpaid, "Bank/2026-03-09 gas {kind} 1.00"]) == "-+"
+}
+
+test "money of any kind stays while a later bill of its account is open" {
+  early = "2026-01-05 gas {each("payment", "credit", "refund", "receipt")} 1.00"
+  expect taken([early, "2026-03-01 gas bill 80.00"]) == "--"
+  expect taken([early]) == "+"
+}
+
+test "an open bill keeps an earlier premium of its reference" {
+  later = "2026-04-01 bill #A1 80.00"
+  premium = "Bank/2026-01-09 payment #A1 75.00"
+  expect taken(["2026-01-01 policy #A1", premium, bill, payment, later]) == "--++-"
 }
 
 test "a payment that stays before paid bills says that its bill wasn't found" {
@@ -85,123 +257,6 @@ test "a reminder before paid bills is set against its own payment" {
   // Of two reminders, the earlier is the bill, as it would be without the later ones.
   early = ["2026-02-01 payment 5.00", "2026-02-01 reminder 5.00", reminder]
   expect taken([early[0], early[1], early[2], later[0], later[1]]) == taken(early) + "++"
-}
-
-test "an open bill keeps an earlier premium of its reference" {
-  later = "2026-04-01 bill #A1 80.00"
-  premium = "Bank/2026-01-09 payment #A1 75.00"
-  expect taken(["2026-01-01 policy #A1", premium, bill, payment, later]) == "--++-"
-}
-
-test "a payment may come before the one bill that has its reference" {
-  expect taken([bill, "2026-01-09 payment #A1 30.00", "2026-03-09 payment #A1 50.00"]) == "+++"
-  expect taken([bill, "2026-02-22 payment #A1 80.00"]) == "++"
-  expect taken([bill, "2026-02-21 payment #A1 80.00"]) == "--"
-  expect taken(["2026-03-10 gas bill 5.00", "2026-03 gas payment 5.00"]) == "++"
-}
-
-test "a later refund, or a second payment, reopens a bill" {
-  expect taken([bill, payment, each("2026-05 refund #A1 1.00", "2027-01 payment #A1 80.00")])
-    == "---"
-}
-
-test "an undated or unclear paper keeps its whole account together" {
-  odd = each("refund #A1 1.00", "2026-03-12 payment bounced #A1", "2026-05 refund #B #A1 9.00")
-  expect taken([bill, payment, odd]) == "---"
-  expect taken(["2026-03 gas bill 5.00", "2026-03 gas payment 5.00", "2026-04 gas payment bounced"])
-    == "---"
-}
-
-test "the same money isn't counted twice" {
-  half = "2026-03-09 payment #A1 40.00"
-  expect taken([bill, half, each("Bank/{half}", "2026-03-10 receipt #A1 40.00")]) == "---"
-  expect taken([bill, half, "2026-04-09 payment #A1 40.00"]) == "+++"
-  expect taken([bill, payment, "2026-03-10 receipt #A1 80.00"]) == "+++"
-  expect taken([bill, "2026-03-10 receipt #A1 80.00"]) == "++"
-}
-
-test "a reminder is no payment, and no second bill" {
-  reminder = "2026-03-05 payment reminder #A1 80.00"
-  expect taken([reminder]) == "-"
-  expect taken([bill, reminder]) == "--"
-  expect taken([bill, reminder, payment]) == "+++"
-  expect taken([bill, "2026-03-05 reminder #A1 85.00", payment]) == "+-+"
-}
-
-test "a payment with no bill leaves, unless it speaks of one" {
-  expect taken(["2026-03 rent payment 900.00", "2026-03-02 shop receipt #77 3.00"]) == "++"
-  expect taken([payment, "2026-03 invoice payment 9.00"]) == "--"
-}
-
-test "premiums leave while their policy runs" {
-  expect taken(["2026-01-01 policy #A1", payment]) == "-+"
-  expect taken(["2026-01-01 policy #A1", bill, payment]) == "-++"
-}
-
-type Small = Int where 1 <= it <= 3
-data Entry { kind: Kind, month: Small, cents: Small, has_reference: Bool, is_dated: Bool }
-
-fn path_of(at: Int, entry: Entry) -> Text {
-  date = if entry.is_dated { "2026-0{entry.month}-{(at % 28 + 1).zero_pad(2)}" } else { "" }
-  "{date} {entry.kind.name} {if entry.has_reference { "#A" } else { "" }} 0.0{entry.cents}"
-}
-
-test "each paper is in one matter, and a finished account owes nothing" (drawn: List<Entry>) {
-  // Drawn entries seldom settle a bill by themselves.
-  bills = drawn.filter(entry => entry.kind is :bill)
-  entries = drawn
-    + if each(false, true) { bills.map(entry => Entry { ..entry, kind: :payment }) } else { [] }
-  paths = List.filled_by(entries.size, at => path_of(at, entries[at]))
-  matters = gather(paths.map(path => paper(path)))
-  expect matters.flat_map(matter => matter.papers.flat_map(member => member.files)).sorted()
-    == paths.sorted()
-
-  for matter in matters {
-    if not matter.leaves(2026) or not matter.papers.any(member => member.kind is :bill) { continue }
-    expect matter.papers.all(member => member.references == matter.papers[0].references)
-    expect matter.papers.sum(member => verdicts.owed_by(member)) == 0
-  }
-}
-
-test "bills that are each paid in full all leave" (amounts: List<Small>, delays: List<Small>) {
-  var paths = List<Text>()
-  for at, cents in amounts.first_items(20) {
-    paths.push("2026-03-{at + 1} gas bill 0.0{cents}")
-    paths.push("2026-0{2 + (delays.get(at) else 1)}-{at + 1} gas payment 0.0{cents}")
-  }
-
-  expect taken(paths.map(path => path[..])) == "+".repeat(paths.size)
-}
-
-// The places that can show that a paper is a bill.
-table Shown         | path: Str                           | note: Str {
-  by_name           | "Health/Clinic bill"                | ""
-  by_note           | "Health/Clinic"                     | "kind: bill"
-  by_folder         | "Bills/Clinic"                      | ""
-  by_long_folder    | "Medical bills/2026/Clinic"         | ""
-  statement         | "Bills/Clinic statement"            | ""
-  letter            | "Unpaid bills/letter from Clinic"   | ""
-  statement_letters | "Paid/Clinic statements letters"    | ""
-  overdue_statement | "Invoices/Clinic overdue statement" | ""
-  noted_statement   | "Bills/Clinic statement"            | "kind: bill"
-}
-
-type Payments = List<Small> where it.size <= 3
-
-test "a bill leaves just when it's paid, whatever shows that it's a bill" (
-  owed: Small,
-  paid: Payments,
-) {
-  shown = each(Shown.all)
-  (in_name, in_note) = each(("0.0{owed}", ""), ("", "amount: 0.0{owed}"))
-  asked = paper("{shown.path} 2026-03-01 {in_name}", "{shown.note}\n{in_note}")
-  var all: List<Paper> = [asked]
-  for at, cents in paid {
-    all.push(paper("{papers.folder_of(shown.path)}/2026-04-0{at + 1} Clinic payment 0.0{cents}"))
-  }
-
-  is_paid = paid.sum() == owed
-  expect gather(all).all(matter => matter.leaves(2026) == is_paid)
 }
 
 table Wording | text: Str  | note: Str {
@@ -240,10 +295,66 @@ test "a payment before paid bills, and all beside it, fare as they would alone" 
   expect left_by_pairing(others + paid) == left_by_pairing(others)
 }
 
-test "the order in which papers are listed doesn't decide what leaves" (pile: Pile, seed: u32) {
-  for all in (piles.from_seed(seed) + [pile]).map(one => one.papers()) {
-    expect names(left_by_pairing(all.reversed())) == names(left_by_pairing(all))
+test "an unpaid month doesn't hold back the paid ones before it" {
+  expect taken([bill, payment, "2026-04-01 bill #A1 80.00"]) == "++-"
+}
+
+test "a letter stays with the bill of its own date, whenever it's due" {
+  next = "2026-04-01 bill #A1 80.00"
+  expect taken([bill, payment, "2026-03-05 letter #A1 due 2026-04-15", next]) == "+++-"
+  expect taken([bill, payment, "2026-03-05 letter #A1 due 2027-01-15"]) == "---"
+  expect taken([bill, payment, "2026-03-05 reminder #A1 80.00 due 2027-01-15"]) == "+++"
+}
+
+test "one payment can settle two bills of an account" {
+  expect taken([bill, "2026-04-01 bill #A1 5.00", "2026-04-09 payment #A1 85.00"]) == "+++"
+}
+
+test "a payment for a bill that wasn't filed doesn't settle the next one" {
+  reference = each("", "#A1")
+  paths = ["01-05 payment", "01-28 bill", "02-05 payment", "03-05 payment", "03-28 bill"].map(
+    name => "2026-{name} {reference} 50.00"
+  )
+  expect taken([paths[0], paths[1], paths[2], paths[4]]) == "-++-"
+  expect taken([paths[0], paths[4]]) == "--"  // as the next close finds them
+  expect taken([paths[1], paths[2], paths[3], paths[4]]) == "----"
+}
+
+test "a payment may come before the one bill that has its reference" {
+  expect taken([bill, "2026-01-09 payment #A1 30.00", "2026-03-09 payment #A1 50.00"]) == "+++"
+  expect taken([bill, "2026-02-22 payment #A1 80.00"]) == "++"
+  expect taken([bill, "2026-02-21 payment #A1 80.00"]) == "--"
+  expect taken(["2026-03-10 gas bill 5.00", "2026-03 gas payment 5.00"]) == "++"
+}
+
+test "a later refund, or a second payment, reopens a bill" {
+  expect taken([bill, payment, each("2026-05 refund #A1 1.00", "2027-01 payment #A1 80.00")])
+    == "---"
+}
+
+test "an undated or unclear paper keeps its whole account together" {
+  odd = each("refund #A1 1.00", "2026-03-12 payment bounced #A1", "2026-05 refund #B #A1 9.00")
+  expect taken([bill, payment, odd]) == "---"
+  expect taken(["2026-03 gas bill 5.00", "2026-03 gas payment 5.00", "2026-04 gas payment bounced"])
+    == "---"
+}
+
+test "a reminder is no payment, and no second bill" {
+  reminder = "2026-03-05 payment reminder #A1 80.00"
+  expect taken([reminder]) == "-"
+  expect taken([bill, reminder]) == "--"
+  expect taken([bill, reminder, payment]) == "+++"
+  expect taken([bill, "2026-03-05 reminder #A1 85.00", payment]) == "+-+"
+}
+
+test "bills that are each paid in full all leave" (amounts: List<Small>, delays: List<Small>) {
+  var paths = List<Text>()
+  for at, cents in amounts.first_items(20) {
+    paths.push("2026-03-{at + 1} gas bill 0.0{cents}")
+    paths.push("2026-0{2 + (delays.get(at) else 1)}-{at + 1} gas payment 0.0{cents}")
   }
+
+  expect taken(paths.map(path => path[..])) == "+".repeat(paths.size)
 }
 
 test "of two reminders that begin on one day, the same one is the bill however they're listed" {
@@ -256,20 +367,9 @@ test "of two reminders that begin on one day, the same one is the bill however t
   expect names(left_by_pairing(all.reversed())) == names(left_by_pairing(all))
 }
 
-test "a payment that's filed twice stays, though a reminder of its day is listed in between" {
-  (paid, again) = ("2026-04-01 payment #A1 80.00", "Bank/2026-04-01 payment #A1 80.00")
-  expect taken([bill, paid, "2026-04-01 reminder #A1 85.00", again]) == "----"
-}
-
 test "a reminder is paid by a payment of its own day, whichever is listed first" {
   (reminder, paid) = ("2026-02-01 gas reminder 5.00", "2026-02-01 gas payment 5.00")
   expect taken([reminder, paid]) == "++" and taken([paid, reminder]) == "++"
-}
-
-test "undoing the pairing gives back each paper as it was read" (pile: Pile) {
-  all = pile.papers()
-  unpaired = gather(all).flat_map(matter => matter.papers.map(member => member.unpaired()))
-  expect unpaired.sorted_by(member => member.files) == all.sorted_by(member => member.files)
 }
 
 test "a reminder for a bill that was never filed isn't paid by a later bill's payment" {
@@ -296,11 +396,6 @@ test "a reminder or a receipt in another currency doesn't leave as a repeat" {
   expect taken([paid[0], paid[1], "{echo} {each("$80", "80.00")}"]) == "+++"
 }
 
-test "an undated letter with two references keeps both accounts open" {
-  expect taken([bill, payment, each("letter #A1 #B", "letter #B #A1")]) == "---"
-  expect taken([bill, payment, "policy #B #A1"]) == "++-"
-}
-
 test "an unclear paper keeps its whole account open, even if its note says to keep it" {
   about = each("#A1", "gas")
   (odd, note) = each(("payment bounced", "keep: yes"), ("", "keep: yes\nkind: bounced"))
@@ -308,12 +403,6 @@ test "an unclear paper keeps its whole account open, even if its note says to ke
     name => paper("2026-{name} {about} 5.00")
   ) + [paper("2026-04-12 {odd} {about}", note)]
   expect left_by_pairing(all) == all
-}
-
-test "a credit that's filed twice stays, but a credit and a payment aren't twins" {
-  credit = "2026-03-09 credit #A1 40.00"
-  expect taken([bill, credit, "Bank/{credit}"]) == "---"
-  expect taken([bill, credit, "2026-03-09 payment #A1 40.00"]) == "+++"
 }
 
 test "two reminders for one amount are one bill, and two receipts are two payments" {
@@ -327,114 +416,16 @@ test "a reminder repeats the first bill of its amount, though a later one has it
   expect taken([bill, "2026-03-05 reminder #A1 80.00", payment, later[0], later[1]]) == "+++++"
 }
 
-test "money of any kind stays while a later bill of its account is open" {
-  early = "2026-01-05 gas {each("payment", "credit", "refund", "receipt")} 1.00"
-  expect taken([early, "2026-03-01 gas bill 80.00"]) == "--"
-  expect taken([early]) == "+"
-}
-
-test "money of any kind stays if its reference has no bill" {
-  expect taken(["2026-01-05 {each("payment", "credit", "refund")} #A1 1.00"]) == "-"
-}
-
-test "money with no reference stays beside an open bill of its title or its amount" {
-  kind = each("payment", "credit", "refund", "receipt")
-  unpaid = "Gas/2026-03-01 gas bill #A1 80.00"
-  expect taken([unpaid, "Gas/2026-03-09 gas {kind} 1.00"]) == "--"
-  expect taken([unpaid, "Bank/2026-03-09 shop {kind} 80.00"]) == "--"
-  expect taken([unpaid, "Bank/2026-03-09 gas {kind} 1.00"]) == "-+"
-}
-
-test "no bill leaves with a payment or a credit that may be filed twice" (seed: u32) {
-  for pile in piles.from_seed(seed) {
-    all = pile.papers()
-    for matter in gather(copy all) {
-      if not matter.leaves(2026) or not has_bill(matter.papers) { continue }
-      for paid in matter.papers.filter(member => member.unpaired().kind is :payment | :credit) {
-        expect all.count(other => Paper { ..other, files: paid.files } == paid.unpaired()) == 1
-      }
-    }
-  }
-}
-
-test "a bill or a policy stays, though its word is joined to a code" {
-  name = each("INVOICE-1042", "POLICY-12345", "Vet #unpaid", "#1042Invoice", "EDFBill")
-  expect taken(["2026-12-01 {name}"]) == "-"
-}
-
-expect taken(["2026-03-01 INVOICE-1042 80.00", "Bank/2026-03-09 payment INVOICE-1042 80.00"])
-  == "++"
-
-test "a payment that wasn't made doesn't pay a bill" {
-  failed = each(
-    "Payments/2026-03-09 failed",
-    "Failed payments/2026-03-09 payment",
-    "2026-03-09 payment rejected",
-    "2026-03-09 missed payment",
-    "2026-03-09 to be paid",
-  )
-
-  expect taken([bill, "{failed} #A1 80.00"]) == "--"
-}
-
-test "a bill isn't paid by an amount that only begins or ends the same" {
-  (owed, paid) = each(
-    ("€1 500", "€1 200"),
-    ("1 500 €", "500 €"),
-    ("1’500.00", "500.00"),
-    ("$84-20", "$84-00"),
-    ("84€20", "84€"),
-    ("500 EUR 2026", "200 EUR 2026"),
-    ("EUR 84.20", "EUR -84.20"),
-  )
-
-  expect taken(["2026-03-01 bill #A1 {owed}", "2026-03-09 payment #A1 {paid}"]) == "--"
-}
-
-test "half of a bill isn't paid again by its payment receipt, or by a copy with just the month" {
-  half = "2026-03-09 payment #A1 40.00"
-  expect taken([bill, half, "2026-03-10 payment receipt #A1 40.00"]) == "---"
-  expect taken([bill, half, "Bank/2026-03 payment #A1 40.00"]) == "---"
-}
-
-test "a second paper about a payment adds nothing to what's been paid" (owed: Small, paid: Small) {
-  again = each(
-    each("2026-03-09", "2026-03-12", "2026-03")
-      + " "
-      + each("receipt", "payment receipt", "receipt for payment", "receipt, paid"),
-    each("2026-03-09", "2026-03", "March 2026") + " payment",
-  )
-
-  once =
-    ["2026-03-01 bill #A 0.0{owed}", "2026-03-09 payment #A 0.0{paid}"].map(path => paper(path))
-  all = once + [paper("Bank/{again} #A 0.0{paid}")]
-  if owed != paid {
-    expect left_by_pairing(all) == all and left_by_pairing(all.reversed()) == all.reversed()
-  } else if again.contains("receipt") {
-    expect left_by_pairing(all) == []
-  }
-}
-
-expect taken([bill, "2026-03 payment #A1 40.00", "2026-04-09 payment #A1 40.00"]) == "+++"
-expect taken([bill, "2026-03-02 payment #A1 40.00", "2026-03-09 payment #A1 40.00"]) == "+++"
-
-test "a bill isn't paid by the payment for another invoice whose reference begins the same" {
-  (ours, other) = each(("#INV_1042", "#INV_1077"), ("#INV 1042", "#INV 1077"))
-  expect taken(["2026-03-01 bill {ours} 50.00", "2026-03-09 payment {other} 50.00"]) == "--"
-}
-
 test "a reminder in November isn't put away with a bill that was paid in January" {
   paid = ["2026-01-01 gas bill 50.00", "2026-01-09 gas payment 50.00"]
   expect taken([paid[0], paid[1], "2026-11-25 gas reminder 50.00"]).ends_with("-")
 }
 
 type Wait = Int where 0 <= it <= 80
-data Cycle { cents: Small, wait: Wait }
-type Cycles = List<Cycle> where 1 <= it.size <= 3
 
-fn day(number: Int) -> Date {
-  Date { year: 2026, month: 1, day: 1 }.plus_days(number) else panic("that's within a year")
-}
+data Cycle { cents: Small, wait: Wait }
+
+type Cycles = List<Cycle> where 1 <= it.size <= 3
 
 // A bill comes every 90 days, and is paid in full after a wait.
 test "a reminder leaves just if a bill of its amount was owed within the last two weeks" (
@@ -577,42 +568,6 @@ test "a bill's own day doesn't narrow its years" {
     == [:finished(verdicts.Years { first: 2025, last: 2026 })]
 }
 
-table Shelf | path: Str          | holds_bills: Bool {
-  bills     | "Bills"            | true
-  medical   | "Medical invoices" | true
-  paid      | "Paid"             | true
-  letters   | "Letters"          | false
-  returns   | "Returns"          | false
-  credits   | "Credits"          | false
-  bank      | "Bank"             | false
-  year      | "2026"             | false
-}
-
-type Shelves = List<Shelf> where it.size <= 3
-
-test "below a folder of bills, only a note lets an amount leave with no payment" (
-  shelves: Shelves,
-) {
-  folder = shelves.map(shelf => "{shelf.path}/").join("")
-  name = each("tax return", "payslip", "statement", "Credit Suisse", "credit note", "Vet")
-  (amount, note) = each(("5.00", ""), ("$84.5", ""), ("5.00 6.00", ""), ("", "amount: 5"))
-  path = "{folder}2026-12-01 {name} {amount}"
-  if shelves.any(shelf => shelf.holds_bills) {
-    expect left_by_pairing([paper(path, note)]).size == 1
-  } else if amount == "5.00" and name != "Vet" {
-    expect left_by_pairing([paper(path, note)]) == []
-  }
-
-  expect left_by_pairing([paper(path, "kind: {each("other", "credit")}\namount: 5")]) == []
-}
-
-test "among bills, a credit leaves with its bill, and so do a lone payment and a plain letter" {
-  paid = ["03-01 gas bill 6.00", "03-05 gas credit 1.00", "03-09 gas payment 5.00"]
-  others = ["01-05 gas credit 2.00", "04-01 rent payment 9.00", "05-01 tax return"]
-  paths = (paid[..] + others).map(name => "Bills/2026-{name}")
-  expect taken(paths.map(path => path[..])) == "+++-++"
-}
-
 test "a line pays its own bill and no other, whatever its date" {
   paid = "{bill} | paid: {each("2025-06-01", "2026-03-09", "2026-04-09")}"
   expect taken([paid, "2026-04-01 bill #A1 80.00"]) == "+-"
@@ -642,9 +597,6 @@ test "a paper is the same money as a line just if it's of its kind and within 14
   expect taken(paths.map(path => path[..])) == if is_same { "+-+" } else { "+++" }
 }
 
-const noted_bill = "2026-03-01 bill #A1 80.00 | paid: 2026-04-09"
-const next_bill = "2026-04-01 bill #A1 80.00"
-
 test "a line takes a payment of its month, or from before its bill, but none of another currency" {
   expect taken([noted_bill, next_bill, "2026-04 payment #A1 80.00"]) == "+-+"
   expect taken(["{bill} | paid: 2026-01-05", "2026-01-06 payment #A1 80.00"]) == "++"
@@ -666,13 +618,8 @@ test "a receipt that's too far from a line still confirms the line's payment" {
   expect taken([noted_bill, next_bill, paid[0], paid[1]]) == "+-+-"
 }
 
-test "a payment that's filed twice pays no second bill, though a line takes one of the two" {
-  twice = ["2026-04-10 payment #A1 80.00", "Bank/{each("2026-04-10", "2026-04")} payment #A1 80.00"]
-  (first, second) = each((0, 1), (1, 0))
-  expect taken([noted_bill, next_bill, twice[first], twice[second]]) == "----"
-}
-
 type Soon = Int where 0 <= it <= 40
+
 data Dealing { is_credit: Bool, cents: Small, on: Soon }
 
 // README.md's rule on papers near a line, worked out by trying every pair. Returns the line that
@@ -924,68 +871,4 @@ test "which of a day's bills is the last doesn't depend on how they're listed" {
     "2026-07-01 letter #A",
   ].map(path => noted(path))
   expect names(left_by_pairing(all.reversed())) == names(left_by_pairing(all))
-}
-
-// What a payment of 9 March may name besides, in its name or its note.
-table Mention | name: Str                | note: Str {
-  own_month   | "for March 2026"         | ""
-  other_month | "for February 2026"      | ""
-  earlier_day | "for 2026-01-20"         | ""
-  later_day   | "2026-05-05"             | ""
-  year        | "for 2026"               | ""
-  period      | "2026-04-01..2026-04-30" | ""
-  due_date    | ""                       | "due: 2026-06-01"
-}
-
-type Mentions = List<Mention> where it.size <= 3
-
-fn mentioning(folder: Str, kind: Str, mentions: [Mention]) -> Paper {
-  once = Mention.all.filter(mention => mentions.has(mention))
-  more = once.map(mention => mention.name).join(" ")
-  paper("{folder}/2026-03-09 {kind} #A 40.00 {more}", once.map(mention => mention.note).join("\n"))
-}
-
-test "money that's filed twice counts once, whatever else its copies name" (
-  in_both: Mentions,
-  in_one: Mentions,
-) {
-  kind = each("payment", "credit", "receipt", "refund")
-  (short, long) = (mentioning("Bank", kind, in_both), mentioning("Rent", kind, in_both + in_one))
-  count = each(1, 2)
-  bills = List.filled_by(count, at => paper("2026-01-0{at + 1} bill #A {80 / count}.00"))
-  paired = gather(bills + each([short, long], [long, short]))
-  expect paired.size == 1 and paired[0].standing is :open(:held(_, :twin))
-  if in_one.any(mention => not in_both.has(mention)) {
-    expect paired[0].papers.first_where(one => one.hold is not none)?.files == short.files
-  }
-}
-
-test "two payments are two if each names a date that the other doesn't" {
-  (one, other) = each(
-    ("2026-04-02 for March 2026", "2026-04-02 for April 2026"),
-    ("2026-04-02 for 2026-03-01", "2026-05-02 for 2026-03-01"),
-    ("2026-04-02 2026-02-01..2026-02-28", "2026-04-02 2026-03-01..2026-03-31"),
-    ("2026-04-02 until 2026-06", "2026-04-02 for March 2026"),
-  )
-
-  expect taken([bill, "payment #A1 40.00 {one}", "payment #A1 40.00 {other}"]) == "+++"
-}
-
-test "a due date, a period or a day that a note replaces isn't a day that two payments share" {
-  other = each(
-    "2026-05-02 | due: 2026-04-02",
-    "2026-05-02 due on 2026-04-02 | kind: payment",
-    "2026-05-02 2026-04-02..2026-05-01",
-    "2026-03-09 until 2026-04-02",
-    "2026-04-02 | date: 2026-05-02",
-  )
-
-  expect taken([bill, "2026-04-02 payment #A1 40.00", "payment #A1 40.00 {other}"]) == "+++"
-}
-
-test "a refund that's filed twice doesn't make up for what was overpaid" {
-  (overpaid, refund) = ("2026-03-09 payment #A1 180.00", "2026-03-20 refund #A1 50.00")
-  again = "Bank/{refund}{each("", " for February 2026")}"
-  expect taken([bill, overpaid, refund, again]) == "----"
-  expect taken([bill, overpaid, refund, "2026-03-21 refund #A1 50.00"]) == "++++"
 }
