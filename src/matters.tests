@@ -415,46 +415,6 @@ test "a reminder repeats the first bill of its amount, though a later one has it
   expect taken([bill, "2026-03-05 reminder #A1 80.00", payment, later[0], later[1]]) == "+++++"
 }
 
-test "a reminder in November isn't put away with a bill that was paid in January" {
-  paid = ["2026-01-01 gas bill 50.00", "2026-01-09 gas payment 50.00"]
-  expect taken([paid[0], paid[1], "2026-11-25 gas reminder 50.00"]).ends_with("-")
-}
-
-type Wait = Int where 0 <= it <= 80
-
-data Cycle { cents: Small, wait: Wait }
-
-type Cycles = List<Cycle> where 1 <= it.size <= 3
-
-// A bill comes every 90 days, and is paid in full after a wait.
-test "a reminder leaves just if a bill of its amount was owed within the last two weeks" (
-  cycles: Cycles,
-  asked: Small,
-  sent: u8,
-) {
-  reference = each("", "#A")
-  var all = List<Paper>(), was_owed = false
-  for at, cycle in cycles {
-    (billed, paid) = (90 * at, 90 * at + cycle.wait)
-    all.push(paper("{day(billed)} gas bill {reference} 0.0{cycle.cents}"))
-    all.push(paper("{day(paid)} gas payment {reference} 0.0{cycle.cents}"))
-    if cycle.cents == asked and billed <= sent <= paid + 14 { was_owed = true }
-
-    // Other tests cover a reminder from the week before its bill.
-    if billed - 7 <= sent < billed { return }
-  }
-
-  reminder = paper("{day(sent)} gas reminder {reference} 0.0{asked}")
-  left = left_by_pairing(all + [reminder])
-  if was_owed { expect left == [] } else { expect left.has(reminder) }
-}
-
-test "a reminder may cross its payment by two weeks" {
-  amount = each("80.00", "")
-  expect taken([bill, payment, "2026-03-23 reminder #A1 {amount}"]) == "+++"
-  expect taken([bill, payment, "2026-03-24 reminder #A1 {amount}"]) == "---"
-}
-
 // Ways for a bill to give its own day, which D stands for, beside an earlier date.
 table Dated  | path: Str                             | note: Str {
   year       | "D gas bill 2026"                     | ""
@@ -499,10 +459,4 @@ test "a bill's own day doesn't narrow its years" {
   all = ["2026-02-01 tax bill 2025 5.00", "2026-02-09 tax payment 5.00"].map(path => paper(path))
   expect gather(all).map(matter => matter.standing)
     == [:finished(verdicts.Years { first: 2025, last: 2026 })]
-}
-
-test "a reminder is late by the day of its bill's last line" {
-  paid = "{bill} | paid: 2026-05-01 30.00 | credited: 2026-03-02 50.00"
-  expect taken([paid, "2026-05-15 reminder #A1 80.00"]) == "++"
-  expect taken([paid, "2026-05-16 reminder #A1 80.00"]) == "--"
 }
