@@ -4,7 +4,7 @@ part twins
 part noted_money
 part paid_bills
 part bounces
-part late_receipts
+part filed_money
 part spent_money
 part late_reminders
 part pairing_terms
@@ -24,6 +24,7 @@ pub type Account = reference(Text) | title(place: Text, title: Text)
 pub fn gather(take all: List<Paper>, filed: FiledMoney = FiledMoney {}) -> List<Matter> {
   require all.all(paper => paper.read_as is none and paper.noted_on is none)
   require filed.payments.all(paper => paper.read_as is none and paper.noted_on is none)
+  require filed.noted_bills.all(paper => paper.read_as is none and paper.noted_on is none)
   require filed.spent.all(paper => paper.read_as is none and paper.noted_on is none)
 
   // Each paper is in exactly one matter, with its dates, its amount and all else as they were read.
@@ -46,7 +47,7 @@ pub fn gather(take all: List<Paper>, filed: FiledMoney = FiledMoney {}) -> List<
   policies = Set.of(all.filter(paper => paper.kind is :policy).flat_map(paper => paper.references))
   contested = Set.of(all.filter(paper => is_contesting(paper)).flat_map(paper => paper.references))
   bounces = bounces_among(all)
-  archived = by_account_and_amount(filed)
+  archived = FiledIndex.of(filed)
   (accounts, strays) = by_account(all)
   spec (groups, single) = (accounts, strays)
   var matters = List<Matter>(), early = List<List<Paper>>(), loose = strays
@@ -275,7 +276,7 @@ fn has_bill(members: [Paper]) -> Bool { members.any(paper => paper.kind is :bill
 fn judge_account(
   take members: List<Paper>,
   bounces: Bounces,
-  archived: Archived,
+  archived: FiledIndex,
 ) -> (List<Matter>, List<Paper>) {
   proved require are_unpaired(members) and in_one_account(members)
   claim every found: Paper {
@@ -324,14 +325,14 @@ fn judge_account(
   (judged, rest)
 }
 
-fn judge_runs(take runs: List<List<Paper>>, archived: Archived) -> List<Matter> {
+fn judge_runs(take runs: List<List<Paper>>, archived: FiledIndex) -> List<Matter> {
   claim every found: Paper { times_in(result, found) == times_among(old runs, found) }
   claim result.size == (old runs).size
     and every at, matter in result { only_held(matter.papers, (old runs)[at]) }
-  claim every matter in result { late_are_held(matter.papers, archived) }
+  claim every matter in result { recounts_are_held(matter.papers, archived) }
 
   var matters = List<Matter>()
-  for edit run in runs { hold_late_receipts(edit run, archived) }
+  for edit run in runs { hold_already_counted(edit run, archived) }
   for run in take runs { matters.push(verdicts.judge(run)) }
 
   matters

@@ -163,7 +163,7 @@ proof fn parts_keep_holds(
   parts: [Matter],
   matters: [Matter],
   bounces: Bounces,
-  archived: Archived,
+  archived: FiledIndex,
 ) {
   require are_parts_of(parts, matters)
   require reminders_repeat_bills(matters), all_doubts_held(matters, bounces, archived)

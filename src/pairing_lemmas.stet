@@ -187,13 +187,14 @@ proof fn indexes_miss_nothing(
   all: [Paper],
   bounces: Bounces,
   filed: FiledMoney,
-  archived: Archived,
+  archived: FiledIndex,
 ) {
   require all_doubts_held(matters, bounces, archived), are_well_paired(matters, all)
   require lists_bounces(bounces, all), lists_payments(archived, filed.payments)
-  require lists_lines(archived.lines, filed.payments)
+  require lists_lines(archived.lines, filed.noted_bills)
   require archived.spent == filed.spent, lists_money(archived.spent_buckets, filed.spent)
-  require are_unpaired(all), are_unpaired(filed.payments), are_unpaired(filed.spent)
+  require are_unpaired(all), are_unpaired(filed.payments)
+  require are_unpaired(filed.noted_bills), are_unpaired(filed.spent)
   claim doubts_are_held(matters, all, filed)
 
   prove every matter in matters {
@@ -213,7 +214,7 @@ proof fn indexes_miss_nothing(
   prove every matter in matters {
     every paper in matter.papers {
       every payment in filed.payments {
-        if counts_again(paper, payment) { may_be_for_archived(paper, archived) }
+        if is_late_receipt(paper, payment) { may_be_late_receipt(paper, archived) }
       }
     }
   } by {
@@ -222,12 +223,22 @@ proof fn indexes_miss_nothing(
 
   prove every matter in matters {
     every paper in matter.papers {
-      every at, spent in filed.spent {
-        if is_second_copy(paper, spent) { is_spent(paper, filed.spent, archived.spent_buckets) }
+      every bill in filed.noted_bills {
+        if is_for_line_of(paper, bill) { may_be_for_filed_line(paper, archived) }
       }
     }
   } by {
-    copy_is_found(paper, at, filed.spent, archived.spent_buckets)
+    line_is_found(paper, bill, filed.noted_bills, archived)
+  }
+
+  prove every matter in matters {
+    every paper in matter.papers {
+      every at, spent in filed.spent {
+        if is_second_copy(paper, spent) { may_be_second_copy(paper, archived) }
+      }
+    }
+  } by {
+    copy_is_found(paper, at, filed.spent, archived)
   }
 }
 
@@ -273,7 +284,7 @@ proof fn held_keep_doubts(
   matters: [Matter],
   before: [Matter],
   bounces: Bounces,
-  archived: Archived,
+  archived: FiledIndex,
 ) {
   require matters.size == before.size, all_doubts_held(before, bounces, archived)
   require every at, matter in matters { only_held(matter.papers, before[at].papers) }
@@ -292,16 +303,22 @@ proof fn bounce_is_found(notice: Paper, paper: Paper, bounces: Bounces, all: [Pa
   }
 }
 
-proof fn payment_is_found(paper: Paper, payment: Paper, payments: [Paper], archived: Archived) {
-  require lists_payments(archived, payments), lists_lines(archived.lines, payments)
-  require payments.has(payment), payment.read_as is none, account_of(paper) == account(paper)
-  claim if counts_again(paper, payment) { may_be_for_archived(paper, archived) }
+proof fn payment_is_found(paper: Paper, payment: Paper, payments: [Paper], archived: FiledIndex) {
+  require lists_payments(archived, payments), payments.has(payment)
+  require payment.read_as is none, account_of(paper) == account(paper)
+  claim if is_late_receipt(paper, payment) { may_be_late_receipt(paper, archived) }
 }
 
-proof fn copy_is_found(paper: Paper, at: Size, spent: [Paper], buckets: Buckets) {
-  require at < spent.size, lists_money(buckets, spent), spent[at].read_as is none
-  require account_of(paper) == account(paper)
-  claim if is_second_copy(paper, spent[at]) { is_spent(paper, spent, buckets) }
+proof fn line_is_found(paper: Paper, bill: Paper, bills: [Paper], archived: FiledIndex) {
+  require lists_lines(archived.lines, bills), bills.has(bill)
+  require bill.read_as is none, account_of(paper) == account(paper)
+  claim if is_for_line_of(paper, bill) { may_be_for_filed_line(paper, archived) }
+}
+
+proof fn copy_is_found(paper: Paper, at: Size, spent: [Paper], archived: FiledIndex) {
+  require at < spent.size, archived.spent == spent, lists_money(archived.spent_buckets, spent)
+  require spent[at].read_as is none, account_of(paper) == account(paper)
+  claim if is_second_copy(paper, spent[at]) { may_be_second_copy(paper, archived) }
 
   if is_second_copy(paper, spent[at]) {
     prove look_alike(paper, spent[at])

@@ -4,7 +4,7 @@ part of matters
 // The paper without what pairing may add to it: another kind to count as, and a cause to stay.
 spec fn as_read(paper: Paper) -> Paper {
   is_added = paper.hold is some(
-    :contested | :bounced | :twin | :no_bill | :late_receipt | :late_reminder | :like_open_bill
+    :contested | :bounced | :twin | :no_bill | :already_counted | :late_reminder | :like_open_bill
       | :explains_rest | :explains_debt | :skipped | :explains_skipped
   )
   Paper {
@@ -409,14 +409,15 @@ spec fn is_bounce_of(notice: Paper, paper: Paper) -> Bool {
       or any line in paper.lines { is_soon_after_line(notice, line) })
 }
 
-// What's filed in the archive is a payment, or a bill with lines.
-spec fn counts_again(paper: Paper, filed: Paper) -> Bool {
-  (paper.kind is :payment | :credit and tells_of(filed, paper))
-    or (paper.read_as == :receipt
-      and paper.kind == :payment
-      and filed.kind != :bill
-      and account(filed) == account(paper)
-      and is_soon_after(paper, filed))
+spec fn is_late_receipt(paper: Paper, payment: Paper) -> Bool {
+  paper.read_as == :receipt
+    and paper.kind == :payment
+    and account(payment) == account(paper)
+    and is_soon_after(paper, payment)
+}
+
+spec fn is_for_line_of(paper: Paper, bill: Paper) -> Bool {
+  paper.kind is :payment | :credit and tells_of(bill, paper)
 }
 
 spec fn is_day_and_its_month(day: Paper, month: Paper) -> Bool {
@@ -454,7 +455,8 @@ pub spec fn doubts_are_held(matters: [Matter], all: [Paper], filed: FiledMoney) 
       if paper.hold is none {
         every notice in all { not is_bounce_of(notice, paper) }
           and (if has_counted_bill(matter.papers) {
-            every payment in filed.payments { not counts_again(paper, payment) }
+            every payment in filed.payments { not is_late_receipt(paper, payment) }
+              and every bill in filed.noted_bills { not is_for_line_of(paper, bill) }
               and every spent in filed.spent { not is_second_copy(paper, spent) }
           })
       }
@@ -469,15 +471,17 @@ spec fn bounced_are_held(papers: [Paper], bounces: Bounces) -> Bool {
   }
 }
 
-spec fn late_are_held(papers: [Paper], archived: Archived) -> Bool {
+spec fn recounts_are_held(papers: [Paper], archived: FiledIndex) -> Bool {
   every paper in papers {
-    if paper.hold is none and has_counted_bill(papers) { not may_be_for_archived(paper, archived) }
+    if paper.hold is none and has_counted_bill(papers) {
+      not may_be_counted_already(paper, archived)
+    }
   }
 }
 
-spec fn all_doubts_held(matters: [Matter], bounces: Bounces, archived: Archived) -> Bool {
+spec fn all_doubts_held(matters: [Matter], bounces: Bounces, archived: FiledIndex) -> Bool {
   every matter in matters {
-    bounced_are_held(matter.papers, bounces) and late_are_held(matter.papers, archived)
+    bounced_are_held(matter.papers, bounces) and recounts_are_held(matter.papers, archived)
   }
 }
 
@@ -489,12 +493,10 @@ spec fn lists_bounces(bounces: Bounces, all: [Paper]) -> Bool {
   }
 }
 
-spec fn lists_payments(archived: Archived, payments: [Paper]) -> Bool {
+spec fn lists_payments(archived: FiledIndex, payments: [Paper]) -> Bool {
   every payment in payments {
-    if payment.kind != :bill {
-      archived.payments.get((account_of(payment), payment.amount?.cents)) is some(alike)
-        and alike.has(payment)
-    }
+    archived.payments.get((account_of(payment), payment.amount?.cents)) is some(alike)
+      and alike.has(payment)
   }
 }
 
@@ -526,7 +528,7 @@ spec fn lists_money(buckets: Buckets, all: [Paper]) -> Bool {
   }
 }
 
-spec fn lists_lines(lines: ArchivedLines, bills: [Paper]) -> Bool {
+spec fn lists_lines(lines: LinesByAmount, bills: [Paper]) -> Bool {
   every bill in bills {
     every line in bill.lines {
       lines.get((account_of(bill), line.amount.cents)) is some(alike) and alike.has(line)

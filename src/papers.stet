@@ -27,7 +27,7 @@ pub table Hold       | is_from_pairing: Bool | message: Str {
   bounced            | true                  | "it may have bounced"
   twin               | true                  | "it has the date and amount of another, so it may be the same one filed twice"
   no_bill            | true                  | "its bill wasn't found"
-  late_receipt       | true                  | "it may be for a payment in the archive"
+  already_counted    | true                  | "it may be for a payment in the archive"
   late_reminder      | true                  | "it came well after its bill was paid, so it may be for another"
   like_open_bill     | true                  | "it may belong to an open bill"
   explains_rest      | true                  | "without it, what's open in its account would look settled"
@@ -227,8 +227,6 @@ pub fn Paper.fall_back_on(edit self, saved_on: Date) {
 }
 
 pub fn Paper.is_money(self) -> Bool { @kind is not :policy | :other }
-
-pub fn Paper.tells_of_payment(self) -> Bool { @kind is :payment or not @lines.is_empty() }
 
 // The days on which it may be dated.
 pub fn Paper.own_days(self) -> Period? {

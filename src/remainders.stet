@@ -92,7 +92,7 @@ fn after_taking(
   for matter in paired {
     unpaired = matter.papers.map(paper => paper.unpaired())
     if is_taken(matter, year, skipped) {
-      archive.payments.extend(unpaired.filter(paper => paper.tells_of_payment()))
+      for paper in unpaired { archive.add(paper) }
     } else {
       staying.append(unpaired)
     }

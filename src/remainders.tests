@@ -44,7 +44,7 @@ test "a second close takes nothing once the archive has more payments" (seed: u3
       filed = matter.papers.map(one => one.unpaired())
       archive.payments.extend(filed.filter(one => one.kind is :payment))
       if matter.leaves(2026) {
-        archive.payments.extend(filed.filter(one => not one.lines.is_empty()))
+        archive.noted_bills.extend(filed.filter(one => not one.lines.is_empty()))
       }
     }
 
@@ -164,7 +164,10 @@ fn skipping_bank() -> Skipped { Skipped { folders: Set.of(["Bank/"]) } }
 // Adds to the archive what pairing will read there after a close of 2026, and returns what's left.
 fn close_into(edit archive: FiledMoney, all: [Paper], skipped: Skipped) -> List<Paper> {
   left = papers_left(all, gather(copy all, 2026, archive, skipped))
-  archive.payments.extend(all.filter(one => not left.has(one) and one.tells_of_payment()))
+  for one in all {
+    if not left.has(one) { archive.add(one) }
+  }
+
   left
 }
 
@@ -337,7 +340,7 @@ test "whatever counted toward a bill that has left is held if it's filed again" 
         }
 
         expect gather_beside([other, again], copies_from(paired)).map(next => next.standing)
-          == [:open(:held(1, :late_receipt))]
+          == [:open(:held(1, :already_counted))]
       }
     }
   }

@@ -65,7 +65,7 @@ fn settle(take members: List<Paper>, bounces: Bounces) -> List<List<Paper>> {
 // Any other paper keeps its whole account open. These holds only keep the paper's own matter.
 fn is_clear(paper: Paper) -> Bool {
   paper.period is not none
-    and paper.hold is none | some(:kept | :bounced | :twin | :no_bill | :late_receipt)
+    and paper.hold is none | some(:kept | :bounced | :twin | :no_bill | :already_counted)
     and not paper.is_unclear
     and (paper.amount is not none or not verdicts.counts(paper))
 }

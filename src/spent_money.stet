@@ -87,12 +87,3 @@ fn as_spent(paper: Paper) -> Paper {
   if paper.kind is :payment { read.kind = :payment }
   read
 }
-
-// Whether the paper counts, and may be a second copy of money that's spent.
-fn is_spent(paper: Paper, spent: [Paper], buckets: Buckets) -> Bool {
-  paper.kind is :payment | :credit | :refund and any_beside(paper, buckets, at => {
-    spent.get(at) is some(other)
-      and (other.kind == paper.kind or other.kind == paper.read_as)
-      and look_alike(paper, other)
-  })
-}

@@ -51,7 +51,7 @@ pub fn Survey.read_archive(edit self, archive: io.Folder, year: Year, local: zon
     gone = payments_among(filed, top).filter(paper => not is_still_here(paper, noted_here))
     var paid = Survey { papers: gone, entries }
     if local is some(here) { paid.fall_back_on_file_times(here) }
-    @filed_money.payments.append(paid.papers)
+    for paper in paid.papers { @filed_money.add(paper) }
     var whole = Survey { papers: as_they_came(filed, top), entries: take paid.entries }
     if local is some(here) { whole.fall_back_on_file_times(here) }
     spent = matters.spent_among(whole.papers, @papers, bill => {
@@ -94,8 +94,8 @@ fn of_tree(top: io.Folder, archive: io.Stat?) -> Survey {
 fn payments_among(filed: [Paper], top: io.Folder) -> List<Paper> {
   var payments = List<Paper>()
   for paper in filed {
-    if paper.tells_of_payment() { payments.push(paper) }
-    payments.append(without_number(paper, top).filter(original => original.tells_of_payment()))
+    payments.push(paper)
+    payments.append(without_number(paper, top))
   }
 
   payments
