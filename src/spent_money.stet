@@ -5,39 +5,79 @@ part of matters
 
 // The money in one year folder that may have a copy here, and paid a bill that's no longer here.
 pub fn spent_among(filed: [Paper], here: [Paper], is_bill_here: fn(Paper) -> Bool) -> List<Paper> {
+  var spent = List<Paper>(), unclaimed = List<Paper>(), underpaid = Set<Account?>()
+  for matter in paired_again(filed, here, is_bill_here) {
+    match matter.need() {
+      :no_gone_bill | :paid_beside_bill_here => unclaimed.extend(matter.in_question)
+      :lacking => {
+        spent.extend(matter.in_question)
+        if matter.owed > 0 { underpaid.add(account_of(matter.gone[0])) }
+      }
+      :paid_without_it =>
+        spent.append(matter.in_question.filter(paper => not is_spare(paper, matter.gone)))
+    }
+  }
+
+  // What a gone bill still lacks may be in another matter of its account, as a deposit is.
+  spent.append(unclaimed.filter(paper => underpaid.has(account_of(paper))))
+  spent.map(paper => as_spent(paper))
+}
+
+// A matter of a year folder, divided by what's also here.
+type FiledMatter {
+  gone: List<Paper>,         // what's only in the archive
+  in_question: List<Paper>,  // its money that has a copy here, and so may be spent
+  has_bill_here: Bool,
+  owed: i128,  // by the whole matter
+}
+
+// What a matter's gone bills need of the money in question.
+type Need =
+  | no_gone_bill           // it has no bill, or all of them are here
+  | lacking                // they don't add up without it, or only a reminder shows them
+  | paid_beside_bill_here  // they add up without it, so it's for the bill that's here
+  | paid_without_it        // they add up without it, and no other bill accounts for it
+
+fn FiledMatter.need(self) -> Need {
+  if not @gone.any(paper => is_billing(paper)) { return :no_gone_bill }
+  if verdicts.balance(@gone) != 0 or not has_bill(@gone) { return :lacking }
+  if @has_bill_here { :paid_beside_bill_here } else { :paid_without_it }
+}
+
+// Pairs just the accounts in which some money has a copy here.
+fn paired_again(
+  filed: [Paper],
+  here: [Paper],
+  is_bill_here: fn(Paper) -> Bool,
+) -> List<FiledMatter> {
   buckets = in_buckets(here)
   copied = filed.filter(paper => has_copy_among(paper, here, buckets))
   accounts = Set.of(copied.map(paper => account_of(paper)))
   related = filed.filter(paper => accounts.has(account_of(paper)))
-  kept = related.filter(paper => is_billing(paper) and is_bill_here(paper)) + copied
-  kept_files = Set.of(kept.map(paper => paper.files))
-  whole = whole_matters_among(kept)
+  also_here = related.filter(paper => is_billing(paper) and is_bill_here(paper)) + copied
+  files_here = Set.of(also_here.map(paper => paper.files))
+  settled_here = files_of_settled_matters(also_here)
+  gather(related).map(matter => FiledMatter.of(matter.papers, files_here, settled_here))
+}
 
-  var spent = List<Paper>(), unused = List<Paper>(), short = Set<Account?>()
-  for matter in gather(related) {
-    gone = matter.papers.filter(paper => not kept_files.has(paper.files))
-    back = matter.papers.filter(paper => kept_files.has(paper.files))
-    (owed, owed_on_gone) = (verdicts.balance(matter.papers), verdicts.balance(gone))
+fn FiledMatter.of(
+  members: [Paper],
+  files_here: Set<List<Text>>,
+  settled_here: Set<List<Text>>,
+) -> FiledMatter {
+  gone = members.filter(paper => not files_here.has(paper.files))
+  owed = verdicts.balance(members)
 
-    // A matter that's still here keeps its money, unless that's just what the gone papers lack.
-    is_lacked = owed == 0 and owed_on_gone != 0
-    moneys =
-      back.filter(paper => not is_billing(paper) and (is_lacked or not whole.has(paper.files)))
-    if not gone.any(paper => is_billing(paper)) {
-      unused.append(moneys)
-    } else if owed_on_gone != 0 or not has_bill(gone) {
-      spent.append(moneys)
-      if owed > 0 { short.add(account_of(gone[0])) }
-    } else if back.any(paper => is_billing(paper)) {
-      unused.append(moneys)
-    } else {
-      spent.append(moneys.filter(paper => not is_spare(paper, gone)))
-    }
-  }
+  // Money that settles a bill here belongs to that, unless it's just what the gone papers lack.
+  completes_gone = owed == 0 and verdicts.balance(gone) != 0
+  in_question = members.filter(paper => {
+    files_here.has(paper.files)
+      and not is_billing(paper)
+      and (completes_gone or not settled_here.has(paper.files))
+  })
 
-  // What a gone bill lacks may be among the rest, as a deposit is.
-  spent.append(unused.filter(paper => short.has(account_of(paper))))
-  spent.map(paper => as_spent(paper))
+  has_bill_here = members.any(paper => is_billing(paper) and files_here.has(paper.files))
+  FiledMatter { gone, in_question, has_bill_here, owed }
 }
 
 fn has_copy_among(paper: Paper, here: [Paper], buckets: Buckets) -> Bool {
@@ -58,8 +98,8 @@ fn is_billing(paper: Paper) -> Bool { (paper.read_as else paper.kind) is :bill |
 
 // The files of the matters that these make by themselves, and that were filed as settled. A bill of
 // several years is copied even while it's open, so its copy shows nothing.
-fn whole_matters_among(take kept: List<Paper>) -> Set<List<Text>> {
-  settled = gather(kept).filter(matter => {
+fn files_of_settled_matters(take also_here: List<Paper>) -> Set<List<Text>> {
+  settled = gather(also_here).filter(matter => {
     bills = matter.papers.filter(paper => paper.kind is :bill)
     not bills.is_empty()
       and bills.all(bill => bill.period?.first.year == bill.period?.last.year)
