@@ -5,7 +5,7 @@ part of matters
 spec fn as_read(paper: Paper) -> Paper {
   is_added = paper.hold is some(
     :contested | :bounced | :twin | :no_bill | :already_counted | :late_reminder | :like_open_bill
-      | :explains_rest | :explains_debt | :skipped | :explains_skipped
+      | :rest_would_settle | :debt_would_change | :skipped | :needed_by_skipped
   )
   Paper {
     ..paper,

@@ -30,10 +30,10 @@ pub table Hold       | is_from_pairing: Bool | message: Str {
   already_counted    | true                  | "it may be for a payment in the archive"
   late_reminder      | true                  | "it came well after its bill was paid, so it may be for another"
   like_open_bill     | true                  | "it may belong to an open bill"
-  explains_rest      | true                  | "without it, what's open in its account would look settled"
-  explains_debt      | true                  | "without it, its account would owe another amount"
+  rest_would_settle  | true                  | "without it, what's open in its account would look settled"
+  debt_would_change  | true                  | "without it, its account would owe another amount"
   skipped            | true                  | "its folder is skipped"
-  explains_skipped   | true                  | "a paper in a skipped folder may still need it"
+  needed_by_skipped  | true                  | "a paper in a skipped folder may still need it"
 }
 
 pub data Paper {

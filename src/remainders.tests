@@ -147,7 +147,7 @@ test "a matter that stays for the new year is still filed, though its account is
   paired = gather(paths.map(path => paper("{path} #A")), 2026)
   expect paired.map(matter => matter.standing) == [
     :finished(verdicts.Years { first: 2025, last: 2027 }),
-    :open(:held(0, :explains_rest)),
+    :open(:held(0, :rest_would_settle)),
     :open(:unpaid(5000)),
   ]
 }
