@@ -27,8 +27,7 @@ fn hold_bounced(edit members: [Paper], bounces: Bounces) {
 
 // A bill is held for any of its `paid:` lines.
 fn may_have_bounced(paper: Paper, bounces: Bounces) -> Bool {
-  is_paid = (paper.read_as else paper.kind) is :payment | :receipt
-  (is_paid and has_bounce(paper, paper.amount, paper.own_days(), bounces))
+  (paper.money_kind() == :payment and has_bounce(paper, paper.amount, paper.own_days(), bounces))
     or paper.lines.any(line => {
       line.kind is :payment
         and has_bounce(paper, line.amount, Period { first: line.day, last: line.day }, bounces)

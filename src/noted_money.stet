@@ -145,7 +145,7 @@ fn free_slot(
     }
   }
 
-  (kind, amount, days) = (try line_kind(paper), try paper.amount, try paper.own_days())
+  (kind, amount, days) = (try paper.line_kind(), try paper.amount, try paper.own_days())
   near = days_at(distance, days)
   for done, day in near {
     invariant every at in 0..slots.size {
@@ -171,19 +171,10 @@ fn is_near(paper: Paper, line: Line) -> Bool {
   claim result == is_same_money(paper, line)
 
   (some(amount), some(days)) = (paper.amount, paper.own_days()) else return false
-  line_kind(paper) == line.kind
+  paper.line_kind() == line.kind
     and amount.matches(line.amount)
     and time.days_between(days.last, line.day) <= days_from_a_line
     and time.days_between(line.day, days.first) <= days_from_a_line
-}
-
-// The kind of line that may tell of this paper's money.
-fn line_kind(paper: Paper) -> Kind? {
-  match paper.read_as else paper.kind {
-    :payment | :receipt => :payment
-    :credit => :credit
-    else => none
-  }
 }
 
 // The numbers of the days that are just this far from the nearest of these.

@@ -226,6 +226,34 @@ pub fn Paper.fall_back_on(edit self, saved_on: Date) {
   if @period is none and @hold is none { @period = Period { first: saved_on, last: saved_on } }
 }
 
+// Pairing may have a paper count as another kind, as a receipt can count as a payment. `kind` is
+// what it counts as, so sums go by that. A rule about what a paper is goes by one of these.
+pub fn Paper.kind_as_read(self) -> Kind { @read_as else @kind }
+
+pub fn Paper.is_billing(self) -> Bool { @kind_as_read() is :bill | :reminder }
+
+// The kind of money that it says has moved, whether or not that counts.
+pub fn Paper.money_kind(self) -> Kind? {
+  match @kind_as_read() {
+    :payment | :receipt => :payment
+    :credit => :credit
+    :refund => :refund
+    :bill | :reminder | :policy | :other => none
+  }
+}
+
+// The kind of line that may tell of that money. No line tells of a refund.
+pub fn Paper.line_kind(self) -> Kind? {
+  if @money_kind() == :refund { none } else { @money_kind() }
+}
+
+// The kind of paper that it may be a second copy of. A receipt that doesn't count does no harm
+// twice, but a payment or a credit may, even if a line has taken it.
+pub fn Paper.twin_kind(self) -> Kind? {
+  kind = if @kind_as_read() is :receipt { @kind } else { @kind_as_read() }
+  if kind is :payment | :credit | :refund { kind } else { none }
+}
+
 pub fn Paper.is_money(self) -> Bool { @kind is not :policy | :other }
 
 // The days on which it may be dated.
@@ -236,7 +264,7 @@ pub fn Paper.own_days(self) -> Period? {
 // Only the first hold is reported.
 pub fn Paper.add_hold(edit self, hold: Hold) { @hold = @hold else hold }
 
-pub fn Paper.count_as(edit self, kind: Kind) { (@read_as, @kind) = (@read_as else @kind, kind) }
+pub fn Paper.count_as(edit self, kind: Kind) { (@read_as, @kind) = (@kind_as_read(), kind) }
 
 pub fn Paper.count_as_noted(edit self, take bill: List<Text>) {
   @count_as(:other)
@@ -246,7 +274,7 @@ pub fn Paper.count_as_noted(edit self, take bill: List<Text>) {
 // The paper as it was before it was paired, which is how the next close would find it.
 pub fn Paper.unpaired(take self) -> Paper {
   hold = if @hold?.is_from_pairing == true { none } else { @hold }
-  Paper { ..self, kind: @read_as else @kind, read_as: none, noted_on: none, hold }
+  Paper { ..self, kind: @kind_as_read(), read_as: none, noted_on: none, hold }
 }
 
 // Returns none if it's unclear.

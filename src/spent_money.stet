@@ -39,7 +39,7 @@ type Need =
   | paid_without_it        // they add up without it, and no other bill accounts for it
 
 fn FiledMatter.need(self) -> Need {
-  if not @gone.any(paper => is_billing(paper)) { return :no_gone_bill }
+  if not @gone.any(paper => paper.is_billing()) { return :no_gone_bill }
   if verdicts.balance(@gone) != 0 or not has_bill(@gone) { return :lacking }
   if @has_bill_here { :paid_beside_bill_here } else { :paid_without_it }
 }
@@ -54,7 +54,7 @@ fn paired_again(
   copied = filed.filter(paper => has_copy_among(paper, here, buckets))
   accounts = Set.of(copied.map(paper => account_of(paper)))
   related = filed.filter(paper => accounts.has(account_of(paper)))
-  also_here = related.filter(paper => is_billing(paper) and is_bill_here(paper)) + copied
+  also_here = related.filter(paper => paper.is_billing() and is_bill_here(paper)) + copied
   files_here = Set.of(also_here.map(paper => paper.files))
   settled_here = files_of_settled_matters(also_here)
   gather(related).map(matter => FiledMatter.of(matter.papers, files_here, settled_here))
@@ -72,29 +72,23 @@ fn FiledMatter.of(
   completes_gone = owed == 0 and verdicts.balance(gone) != 0
   in_question = members.filter(paper => {
     files_here.has(paper.files)
-      and not is_billing(paper)
+      and not paper.is_billing()
       and (completes_gone or not settled_here.has(paper.files))
   })
 
-  has_bill_here = members.any(paper => is_billing(paper) and files_here.has(paper.files))
+  has_bill_here = members.any(paper => paper.is_billing() and files_here.has(paper.files))
   FiledMatter { gone, in_question, has_bill_here, owed }
 }
 
 fn has_copy_among(paper: Paper, here: [Paper], buckets: Buckets) -> Bool {
-  kind = money_kind(paper) else return false
-  any_beside(paper, buckets, at => money_kind(here[at]) == kind and look_alike(paper, here[at]))
+  kind = paper.money_kind() else return false
+  any_beside(paper, buckets, at => here[at].money_kind() == kind and look_alike(paper, here[at]))
 }
 
 fn look_alike(a: Paper, b: Paper) -> Bool {
   (some(one), some(other)) = (a.amount, b.amount) else return false
   one.matches(other) and are_dated_alike(a, b)
 }
-
-fn money_kind(paper: Paper) -> Kind? {
-  if paper.kind is :refund { :refund } else { line_kind(paper) }
-}
-
-fn is_billing(paper: Paper) -> Bool { (paper.read_as else paper.kind) is :bill | :reminder }
 
 // The files of the matters that these make by themselves, and that were filed as settled. A bill of
 // several years is copied even while it's open, so its copy shows nothing.

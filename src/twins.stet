@@ -5,7 +5,7 @@ part of matters
 fn hold_twins(edit members: [Paper]) {
   claim only_held(members, old members) and are_same(members, old members)
 
-  if members.count(paper => may_be_twin(paper)) < 2 { return }
+  if members.count(paper => paper.twin_kind() is not none) < 2 { return }
   buckets = in_buckets(members)
   for at in 0..members.size {
     if has_twin_at(at, members, buckets, other => takes_blame(at, other, members)) {
@@ -32,9 +32,9 @@ fn hold_parted_twins(edit members: [Paper]) {
 // Whether the paper at this position has a twin, at a position that passes the test.
 fn has_twin_at(at: Size, members: [Paper], buckets: Buckets, passes: fn(Size) -> Bool) -> Bool {
   paper = members[at]
-  may_be_twin(paper) and any_beside(paper, buckets, other => {
+  paper.twin_kind() is not none and any_beside(paper, buckets, other => {
     other != at
-      and kind_as_twin(members[other]) == kind_as_twin(paper)
+      and members[other].twin_kind() == paper.twin_kind()
       and are_dated_alike(paper, members[other])
       and passes(other)
   })
@@ -50,13 +50,6 @@ fn takes_blame(at: Size, other: Size, members: [Paper]) -> Bool {
   }
 
   other < at
-}
-
-fn may_be_twin(paper: Paper) -> Bool { kind_as_twin(paper) is :payment | :credit | :refund }
-
-// A line takes any number of receipts, but the payment that it takes may have been filed twice.
-fn kind_as_twin(paper: Paper) -> Kind {
-  if paper.read_as is some(kind) and kind is :payment | :credit { kind } else { paper.kind }
 }
 
 fn are_dated_alike(a: Paper, b: Paper) -> Bool {
