@@ -49,13 +49,14 @@ pub spec fn waits_if_skipped(matter: Matter, skipped: Skipped) -> Bool {
 // A reason to keep matters that would otherwise leave. A policy has no account, so it's known by
 // its reference.
 type Cause { hold: Hold, accounts: Set<Account>, policies: Set<Text> = Set() }
+  where hold.is_from_pairing
 
 fn Cause.keeps(self, paper: Paper) -> Bool {
   if account_of(paper) is some(account) { return @accounts.has(account) }
   paper.references.any(reference => @policies.has(reference))
 }
 
-// The report gives the first of these that applies. The first two usually change a debt as well, so
+// The report gives the first of these that applies. The first two often change a debt as well, so
 // that comes last, as it says the least.
 fn causes_to_stay(
   paired: [Matter],
