@@ -27,7 +27,8 @@ fn hold_bounced(edit members: [Paper], bounces: Bounces) {
 
 // A bill is held for any of its `paid:` lines.
 fn may_have_bounced(paper: Paper, bounces: Bounces) -> Bool {
-  (paper.money_kind() == :payment and has_bounce(paper, paper.amount, paper.own_days(), bounces))
+  (paper.money_kind() == :payment
+      and has_bounce(paper, paper.amount, paper.possible_days(), bounces))
     or paper.lines.any(line => {
       line.kind is :payment
         and has_bounce(paper, line.amount, Period { first: line.day, last: line.day }, bounces)
@@ -45,7 +46,7 @@ fn has_bounce(paper: Paper, amount: Amount?, days: Period?, bounces: Bounces) ->
 // Whether the news has a payment's amount, and may be of its day or the two weeks after.
 fn may_be_about(news: Paper, amount: Amount?, days: Period?) -> Bool {
   (some(told), some(paid)) = (news.amount, amount) else return false
-  (some(told_on), some(paid_on)) = (news.own_days(), days) else return false
+  (some(told_on), some(paid_on)) = (news.possible_days(), days) else return false
   told.matches(paid)
     and paid_on.first <= told_on.last
     and time.days_between(paid_on.last, told_on.first) <= days_to_hear_of_a_payment

@@ -62,7 +62,7 @@ fn may_be_late_receipt(paper: Paper, archived: FiledIndex) -> Bool {
   paper.read_as == :receipt
     and paper.kind is :payment
     and archived.payments.get((account_of(paper), paper.amount?.cents)) is some(payments)
-    and payments.any(payment => may_be_about(paper, payment.amount, payment.own_days()))
+    and payments.any(payment => may_be_about(paper, payment.amount, payment.possible_days()))
 }
 
 fn may_be_for_filed_line(paper: Paper, archived: FiledIndex) -> Bool {
@@ -85,12 +85,12 @@ pub fn years_of_payments_for(all: [Paper]) -> Set<Int> {
   reach = max(days_to_hear_of_a_payment, days_from_a_line)
   var years = Set<Int>()
   for paper in all {
-    if paper.money_kind() is not none and span_of(paper) is some(span) {
+    if paper.money_kind() is not none and paper.span is some(span) {
       years.add(span.first.year)
-      for day in paper.days { years.add(day.year) }
+      for day in paper.named_days { years.add(day.year) }
     }
 
-    (some(_), some(days)) = (paper.line_kind(), paper.own_days()) else continue
+    (some(_), some(days)) = (paper.line_kind(), paper.possible_days()) else continue
     earliest = days.first.plus_days(-reach) else panic("years begin at 1900")
     latest = days.last.plus_days(reach) else panic("years end at 2100")
     for year in earliest.year..=latest.year { years.add(year) }

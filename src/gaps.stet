@@ -64,7 +64,7 @@ pub fn find_unskipped(all: [Paper], year: Year, skipped: Skipped) -> List<Gaps> 
   by_reference = months_by_reference(all, year)
   var in_year = Map<Series, Bool>(), beside = Map<Series, Bool>()  // whether any paper is unskipped
   for paper in all {
-    month = paper.month else continue
+    month = paper.series_month else continue
     if (month.year - year).abs() > 1 { continue }
     var series = Series.of(paper)
     if by_reference.get(series) is some(months) and months.size < fewest_months {
@@ -132,7 +132,7 @@ fn months_by_reference(all: [Paper], year: Year) -> Months {
       }
     }
 
-    month = paper.month else continue
+    month = paper.series_month else continue
     if (month.year - year).abs() > 1 { continue }
     by_reference.get_or_insert(Series.of(paper), Set()).add(month)
   }
@@ -263,7 +263,7 @@ spec fn recurs(all: [Paper], year: Year, series: Series) -> Bool {
 // Whether a paper with just this folder, title, kind and reference counts for the month.
 spec fn has_paper(all: [Paper], year: Year, series: Series, month: YearMonth) -> Bool {
   year - 1 <= month.year <= year + 1 and any paper in all {
-    paper.month == month
+    paper.series_month == month
       and paper.place == series.place
       and paper.series_title == series.title
       and paper.kind == series.kind

@@ -60,7 +60,7 @@ fn positions_by_date(members: [Paper]) -> List<Size> {
 
   List
     .filled_by(members.size, at => Size(at))
-    .sorted_by(at => (members[at].own_days()?.first.day_number() else 0, members[at].files))
+    .sorted_by(at => (members[at].possible_days()?.first.day_number() else 0, members[at].files))
 }
 
 fn slots_among(members: [Paper]) -> List<Slot> {
@@ -145,7 +145,7 @@ fn free_slot(
     }
   }
 
-  (kind, amount, days) = (try paper.line_kind(), try paper.amount, try paper.own_days())
+  (kind, amount, days) = (try paper.line_kind(), try paper.amount, try paper.possible_days())
   near = days_at(distance, days)
   for done, day in near {
     invariant every at in 0..slots.size {
@@ -170,7 +170,7 @@ fn free_slot(
 fn is_near(paper: Paper, line: Line) -> Bool {
   claim result == is_same_money(paper, line)
 
-  (some(amount), some(days)) = (paper.amount, paper.own_days()) else return false
+  (some(amount), some(days)) = (paper.amount, paper.possible_days()) else return false
   paper.line_kind() == line.kind
     and amount.matches(line.amount)
     and time.days_between(days.last, line.day) <= days_from_a_line

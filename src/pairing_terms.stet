@@ -151,13 +151,12 @@ spec fn has_counted_bill(papers: [Paper]) -> Bool {
 spec fn ordinal(date: Date) -> Int { (12 * date.year + date.month) * 32 + date.day }
 
 // A bill counts from the day that it states as its own, or else from its first.
-spec fn billed_on(bill: Paper) -> Date? { bill.day else (bill.own_period else bill.period)?.first }
+spec fn billed_on(bill: Paper) -> Date? { bill.own_day else bill.span?.first }
 
 // Any other paper counts from its last day. A due date plays no part.
 spec fn day_of(paper: Paper) -> Int {
-  (some(period), some(issued)) =
-    (paper.own_period else paper.period, billed_on(paper)) else return 0
-  ordinal(if asks_for_money(paper) { issued } else { period.last })
+  (some(span), some(issued)) = (paper.span, billed_on(paper)) else return 0
+  ordinal(if asks_for_money(paper) { issued } else { span.last })
 }
 
 spec fn is_dated_and_clear(paper: Paper) -> Bool {
@@ -231,7 +230,7 @@ spec fn pays_rest_of(payment: Paper, bill: Paper) -> Bool {
   payment.amount is some(amount)
     and amount.cents == left_to_pay(bill)
     and billed_on(bill) is some(issued)
-    and (payment.own_period else payment.period) is some(paid)
+    and payment.span is some(paid)
     and issued <= paid.last
 }
 
@@ -312,9 +311,8 @@ spec fn is_whole_account(members: [Paper], all: [Paper]) -> Bool {
 
 // Where a paper stands in its account, by the kind that it counts as. Bills come first on a day.
 spec fn rank(paper: Paper) -> Int {
-  (some(period), some(issued)) =
-    (paper.own_period else paper.period, billed_on(paper)) else return 0
-  if paper.kind == :bill { 2 * ordinal(issued) } else { 2 * ordinal(period.last) + 1 }
+  (some(span), some(issued)) = (paper.span, billed_on(paper)) else return 0
+  if paper.kind == :bill { 2 * ordinal(issued) } else { 2 * ordinal(span.last) + 1 }
 }
 
 spec fn is_ranked(paper: Paper) -> Bool {
@@ -379,8 +377,8 @@ pub spec fn reminders_repeat_bills(matters: [Matter]) -> Bool {
 }
 
 spec fn may_be_dated(paper: Paper) -> (Date, Date)? {
-  period = try (paper.own_period else paper.period)
-  (paper.day else period.first, paper.day else period.last)
+  span = try paper.span
+  (paper.own_day else span.first, paper.own_day else span.last)
 }
 
 // The payment has the amount of the news, and may be dated that day or up to 14 days before.
@@ -421,24 +419,24 @@ spec fn is_for_line_of(paper: Paper, bill: Paper) -> Bool {
 }
 
 spec fn is_day_and_its_month(day: Paper, month: Paper) -> Bool {
-  (day.own_period else day.period) is some(one)
-    and (month.own_period else month.period) is some(whole)
+  day.span is some(one)
+    and month.span is some(whole)
     and one.first == one.last
     and whole.first == one.first.year_month().first_day()
     and whole.last == one.first.year_month().last_day()
 }
 
 spec fn names_no_more_than(paper: Paper, other: Paper) -> Bool {
-  paper.dates.size > 0 and every date in paper.dates { other.dates.has(date) }
+  paper.named_dates.size > 0 and every date in paper.named_dates { other.named_dates.has(date) }
 }
 
 spec fn may_be_one(a: Paper, b: Paper) -> Bool {
   account(a) == account(b)
     and is_same_amount(a.amount, b.amount)
-    and ((a.own_period else a.period) == (b.own_period else b.period)
+    and (a.span == b.span
       or is_day_and_its_month(a, b)
       or is_day_and_its_month(b, a)
-      or (any day in a.days { b.days.has(day) }
+      or (any day in a.named_days { b.named_days.has(day) }
         and (names_no_more_than(a, b) or names_no_more_than(b, a))))
 }
 
@@ -514,12 +512,12 @@ spec fn has_all_of(buckets: Buckets, before: Buckets) -> Bool {
 
 spec fn is_listed(buckets: Buckets, paper: Paper, at: Size) -> Bool {
   is_in(buckets, bucket_for(paper, months_spanned(paper)), at)
-    and every date in paper.dates { is_in(buckets, bucket_for(paper, :names(date)), at) }
+    and every date in paper.named_dates { is_in(buckets, bucket_for(paper, :names(date)), at) }
 }
 
 spec fn has_rarest(buckets: Buckets, paper: Paper, at: Size) -> Bool {
-  paper.dates.is_empty()
-    or any date in paper.dates { is_in(buckets, bucket_for(paper, :rarest(date)), at) }
+  paper.named_dates.is_empty()
+    or any date in paper.named_dates { is_in(buckets, bucket_for(paper, :rarest(date)), at) }
 }
 
 spec fn lists_money(buckets: Buckets, all: [Paper]) -> Bool {

@@ -40,27 +40,39 @@ pub data Paper {
   files: List<Text>,  // their paths in the everyday folder
   place: Text = "",   // its folder, leaving out those named for a year
   title: Text = "",
-  series_title: Text = "",  // the title without the names of months
+  references: List<Text> = [],
+
   kind: Kind = :other,
   read_as: Kind? = none,         // what the kind was, if pairing has changed it
   noted_on: List<Text>? = none,  // the files of the bill whose line is the same money, once paired
   implies_bill: Bool = false,    // by its words, or as a credit that's filed among bills
   tells_of_bounce: Bool = false,
-  period: Period? = none,      // from its earliest date to its latest, or none if it's undated
-  own_period: Period? = none,  // what the period was, if it has been widened
-  day: Date? = none,           // the day that it states as its own, whatever else it names
-  days: List<Date> = [],       // all that it names, other than as a due date or in a period
-  dates: List<Stated> = [],    // all that it names in any way
-  has_end: Bool = false,       // it says when it runs out
-  month: YearMonth? = none,
-  references: List<Text> = [],
+
   amount: Amount? = none,
   lines: List<Line> = [],  // only a bill has any
+
+  // Which years it belongs to, and when it may leave, go by these. `period` is its span, widened by
+  // an ordinary paper's due date, and by a period in its name if its note gives another date.
+  period: Period? = none,  // none if it's undated
+  has_end: Bool = false,   // it says when it runs out
+
+  // Pairing goes by these. To ask whether two papers are close in time, use `possible_days`.
+  span: Period? = none,   // from its earliest date to its latest
+  own_day: Date? = none,  // the day that it states as its own, whatever else it names
+
+  // These only serve to tell whether two papers may be copies of one.
+  named_days: List<Date> = [],     // all that it names, other than as a due date or in a period
+  named_dates: List<Stated> = [],  // all that it names in any way
+
+  // Gaps go by these.
+  series_title: Text = "",  // the title without the names of months
+  series_month: YearMonth? = none,
+
   hold: Hold? = none,
   is_unclear: Bool = false,  // its kind or its note is, whichever hold is reported
 }
-  where day is not some(own)
-    or ((own_period else period) is some(all) and all.first <= own <= all.last)
+  where (span is none) == (period is none),
+    own_day is not some(day) or (span is some(all) and all.first <= day <= all.last)
 
 pub fn is_note(name: Str) -> Bool {
   name.cut_last('.').1?.lower_ascii() is some("txt" | "md" | "note")
@@ -220,11 +232,14 @@ pub fn Paper.fall_back_on(edit self, saved_on: Date) {
   claim if old @period is not none or old @hold is not none {
     identical(self, old self)
   } else {
-    identical(self, Paper { ..old self, period: Period { first: saved_on, last: saved_on } })
+    day = Period { first: saved_on, last: saved_on }
+    identical(self, Paper { ..old self, period: day, span: day })
   }
 
-  if @period is none and @hold is none { @period = Period { first: saved_on, last: saved_on } }
+  if @period is none and @hold is none { @date_to(Period { first: saved_on, last: saved_on }) }
 }
+
+fn Paper.date_to(edit self, span: Period) { (@span, @period) = (span, span) }
 
 // Pairing may have a paper count as another kind, as a receipt can count as a payment. `kind` is
 // what it counts as, so sums go by that. A rule about what a paper is goes by one of these.
@@ -257,8 +272,8 @@ pub fn Paper.twin_kind(self) -> Kind? {
 pub fn Paper.is_money(self) -> Bool { @kind is not :policy | :other }
 
 // The days on which it may be dated.
-pub fn Paper.own_days(self) -> Period? {
-  if @day is some(day) { Period { first: day, last: day } } else { @own_period else @period }
+pub fn Paper.possible_days(self) -> Period? {
+  if @own_day is some(day) { Period { first: day, last: day } } else { @span }
 }
 
 // Only the first hold is reported.
@@ -299,14 +314,12 @@ fn Paper.find_kind(self, folder: Str, named: Clues, note: Note) -> Kind? {
 // Has a dated paper belong to the years of these days too. That plays no part in pairing or gaps.
 fn Paper.widen(edit self, first: Date, last: Date) {
   period = @period else return
-  @own_period = @own_period else period
   @period = Period { first: min(period.first, first), last: max(period.last, last) }
 }
 
 // A month with no year is the first such month from the paper's own date on.
 fn Paper.add_deadline(edit self, when: Partial) {
-  (some(own), :in_month(month)) =
-    (@own_period else @period, when) else return @add_hold(:unclear_deadline)
+  (some(own), :in_month(month)) = (@span, when) else return @add_hold(:unclear_deadline)
 
   year = own.last.year + if month < own.last.month { 1 } else { 0 }
   @widen(own.first, Date.of(year, month, 1) else panic("a stated year is far below 9999"))
@@ -318,12 +331,12 @@ fn Paper.keep_named_period(edit self, named: Clues, note: Note) {
   if note.dates is none { return }
   if note.start is none and named.start is some(start) {
     @widen(start.first, own.last)
-    @dates.push(start)
+    @named_dates.push(start)
   }
 
   if note.end is none {
     for end in named.ends { @widen(own.first, end.last) }
-    @dates.extend(named.ends)
+    @named_dates.extend(named.ends)
   }
 }
 
@@ -353,13 +366,13 @@ fn Paper.find_period(edit self, named: Clues, note: Note) {
     last = max(last, stated.last)
   }
 
-  @period = Period { first: earliest.first, last }
-  @day = days.min()
-  @days = days
-  @dates = starts + named.due + note.due
-  if end is some(stated) { @dates.push(stated) }
+  @date_to(Period { first: earliest.first, last })
+  @own_day = days.min()
+  @named_days = days
+  @named_dates = starts + named.due + note.due
+  if end is some(stated) { @named_dates.push(stated) }
   @has_end = end is not none
-  @month = starts
+  @series_month = starts
     .filter(date => date.precision is :day | :month)
     .min_by(date => date.first)
     .map(date => date.first.year_month())

@@ -9,7 +9,7 @@ test "a name says what a paper is" {
   bill = paper("Home/2026/Water/2026-03-14 City Water bill #A1 84.20")
   expect (bill.place, bill.title, bill.kind) == ("Home/Water", "city water", :bill)
   expect (bill.references, bill.amount, bill.hold) == (["A1"], Amount { cents: 8420 }, none)
-  expect bill.month == YearMonth { year: 2026, month: 3 }
+  expect bill.series_month == YearMonth { year: 2026, month: 3 }
 }
 
 test "a note outranks the name" {
@@ -25,7 +25,7 @@ test "a period runs from the earliest date to the latest" {
   expect days("policy 2026-27", "ends: 2026-10") == "2026-01-01..2026-10-31"
   expect days("warranty until 2028-03") == "2028-03-01..2028-03-31"
   expect days("Taxes/2026/passport") == "undated"
-  expect paper("tax return 2026").month is none
+  expect paper("tax return 2026").series_month is none
 }
 
 type NearYear = Int where 2025 <= it <= 2027

@@ -129,7 +129,7 @@ fn count_echoes(edit members: [Paper]) {
 fn turn_to_count(paper: Paper) -> (Int, Int, Bool, List<Text>) {
   match paper.kind {
     :bill => (0, 0, false, [])
-    :reminder if paper.own_days() is some(days) =>
+    :reminder if paper.possible_days() is some(days) =>
       (2, days.first.day_number(), paper.amount is none, paper.files)
     else => (1, 0, false, [])
   }
@@ -244,7 +244,7 @@ fn first_billed(members: [Paper]) -> Map<Cents?, Date> {
       }
     }
 
-    (:bill, some(days)) = (paper.kind, paper.own_days()) else continue
+    (:bill, some(days)) = (paper.kind, paper.possible_days()) else continue
     keep_earlier(edit billed, paper.amount?.cents, days.first)
     keep_earlier(edit billed, none, days.first)
   }
@@ -270,8 +270,8 @@ fn is_one_invoice(members: [Paper]) -> Bool {
 // A payment that only gives its month comes after that month's bill. A letter's due date doesn't
 // move it on to a later bill, and the year that a bill is for doesn't move it back.
 fn place_in_time(paper: Paper) -> Date {
-  period = paper.own_period else paper.period else panic("a clear paper has a date")
-  if paper.kind is :bill { paper.day else period.first } else { period.last }
+  span = paper.span else panic("a clear paper has a date")
+  if paper.kind is :bill { paper.own_day else span.first } else { span.last }
 }
 
 fn hold_before_first_bill(edit members: [Paper]) {

@@ -113,7 +113,7 @@ fn is_spare(paper: Paper, others: [Paper]) -> Bool {
   })
 }
 
-fn last_day_of(paper: Paper) -> Int { span_of(paper)?.last.day_number() else 0 }
+fn last_day_of(paper: Paper) -> Int { paper.span?.last.day_number() else 0 }
 
 // A receipt that counted is a payment, and one that only confirmed a payment is still a receipt.
 fn as_spent(paper: Paper) -> Paper {

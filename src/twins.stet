@@ -53,25 +53,24 @@ fn takes_blame(at: Size, other: Size, members: [Paper]) -> Bool {
 }
 
 fn are_dated_alike(a: Paper, b: Paper) -> Bool {
-  span_of(a) == span_of(b)
+  a.span == b.span
     or is_in_month_of(a, b)
     or is_in_month_of(b, a)
     or abridges(a, b)
     or abridges(b, a)
 }
 
-fn span_of(paper: Paper) -> Period? { paper.own_period else paper.period }
-
 // Whether the first is of one day, and the second of just that day's month.
 fn is_in_month_of(a: Paper, b: Paper) -> Bool {
-  (some(day), some(span)) = (span_of(a), span_of(b)) else return false
+  (some(day), some(span)) = (a.span, b.span) else return false
   month = day.first.year_month()
   day.first == day.last and span.first == month.first_day() and span.last == month.last_day()
 }
 
 // Whether the two name the same day, and the first names no date that the second doesn't.
 fn abridges(a: Paper, b: Paper) -> Bool {
-  a.days.any(day => b.days.has(day)) and a.dates.all(date => b.dates.has(date))
+  a.named_days.any(day => b.named_days.has(day))
+    and a.named_dates.all(date => b.named_dates.has(date))
 }
 
 // Positions in a list of papers, by account and amount, so that twins are found without comparing
@@ -86,13 +85,17 @@ fn bucket_for(paper: Paper, label: Label) -> Bucket {
 }
 
 fn months_spanned(paper: Paper) -> Label {
-  :spans(span_of(paper)?.first.year_month(), span_of(paper)?.last.year_month())
+  :spans(paper.span?.first.year_month(), paper.span?.last.year_month())
 }
 
 fn rarest_date(paper: Paper, buckets: Buckets) -> Stated? {
-  claim if result is some(date) { paper.dates.has(date) } else { paper.dates.is_empty() }
+  claim if result is some(date) {
+    paper.named_dates.has(date)
+  } else {
+    paper.named_dates.is_empty()
+  }
 
-  paper.dates.min_by(date => buckets.get(bucket_for(paper, :names(date)))?.size else 0)
+  paper.named_dates.min_by(date => buckets.get(bucket_for(paper, :names(date)))?.size else 0)
 }
 
 fn in_buckets(all: [Paper]) -> Buckets {
@@ -121,7 +124,7 @@ fn list_by_dates(edit buckets: Buckets, paper: Paper, at: Size) {
   claim has_all_of(buckets, old buckets) and is_listed(buckets, paper, at)
 
   put(edit buckets, bucket_for(paper, months_spanned(paper)), at)
-  for date in paper.dates { put(edit buckets, bucket_for(paper, :names(date)), at) }
+  for date in paper.named_dates { put(edit buckets, bucket_for(paper, :names(date)), at) }
 }
 
 fn put(edit buckets: Buckets, bucket: Bucket, at: Size) {
@@ -136,7 +139,7 @@ fn any_beside(paper: Paper, buckets: Buckets, passes: fn(Size) -> Bool) -> Bool 
   any_in(buckets, bucket_for(paper, months_spanned(paper)), passes)
     or (rarest_date(paper, buckets) is some(rare)
       and any_in(buckets, bucket_for(paper, :names(rare)), passes))
-    or paper.dates.any(date => any_in(buckets, bucket_for(paper, :rarest(date)), passes))
+    or paper.named_dates.any(date => any_in(buckets, bucket_for(paper, :rarest(date)), passes))
 }
 
 fn any_in(buckets: Buckets, bucket: Bucket, passes: fn(Size) -> Bool) -> Bool {
