@@ -20,7 +20,7 @@ type FiledIndex {
   payments: Map<(Account?, Cents?), List<Paper>>,
   lines: LinesByAmount,
   spent: List<Paper>,
-  spent_buckets: Buckets,
+  spent_index: MoneyIndex,
 }
 
 // There's at most one of a kind for each day and currency, however many bills there are.
@@ -28,7 +28,7 @@ type LinesByAmount = Map<(Account?, Cents?), Set<Line>>
 
 fn FiledIndex.of(filed: FiledMoney) -> FiledIndex {
   claim lists_payments(result, filed.payments) and lists_lines(result.lines, filed.noted_bills)
-  claim result.spent == filed.spent and lists_money(result.spent_buckets, filed.spent)
+  claim result.spent == filed.spent and lists_money(result.spent_index, filed.spent)
 
   var lines: LinesByAmount = Map()
   for bill in filed.noted_bills {
@@ -38,7 +38,7 @@ fn FiledIndex.of(filed: FiledMoney) -> FiledIndex {
   }
 
   payments = filed.payments.group_by(payment => (account_of(payment), payment.amount?.cents))
-  FiledIndex { payments, lines, spent: filed.spent, spent_buckets: in_buckets(filed.spent) }
+  FiledIndex { payments, lines, spent: filed.spent, spent_index: index_money(filed.spent) }
 }
 
 fn hold_already_counted(edit run: [Paper], archived: FiledIndex) {
@@ -72,7 +72,7 @@ fn may_be_for_filed_line(paper: Paper, archived: FiledIndex) -> Bool {
 }
 
 fn may_be_second_copy(paper: Paper, archived: FiledIndex) -> Bool {
-  paper.kind is :payment | :credit | :refund and any_beside(paper, archived.spent_buckets, at => {
+  paper.kind is :payment | :credit | :refund and any_candidate(paper, archived.spent_index, at => {
     archived.spent.get(at) is some(spent)
       and (spent.kind == paper.kind or spent.kind == paper.read_as)
       and look_alike(paper, spent)

@@ -1,6 +1,7 @@
 // Pairs bills with their payments, credits and refunds.
 part runs
 part twins
+part money_index
 part noted_money
 part paid_bills
 part bounces

@@ -192,7 +192,7 @@ proof fn indexes_miss_nothing(
   require all_doubts_held(matters, bounces, archived), are_well_paired(matters, all)
   require lists_bounces(bounces, all), lists_payments(archived, filed.payments)
   require lists_lines(archived.lines, filed.noted_bills)
-  require archived.spent == filed.spent, lists_money(archived.spent_buckets, filed.spent)
+  require archived.spent == filed.spent, lists_money(archived.spent_index, filed.spent)
   require are_unpaired(all), are_unpaired(filed.payments)
   require are_unpaired(filed.noted_bills), are_unpaired(filed.spent)
   claim doubts_are_held(matters, all, filed)
@@ -316,7 +316,7 @@ proof fn line_is_found(paper: Paper, bill: Paper, bills: [Paper], archived: File
 }
 
 proof fn copy_is_found(paper: Paper, at: Size, spent: [Paper], archived: FiledIndex) {
-  require at < spent.size, archived.spent == spent, lists_money(archived.spent_buckets, spent)
+  require at < spent.size, archived.spent == spent, lists_money(archived.spent_index, spent)
   require spent[at].read_as is none, account_of(paper) == account(paper)
   claim if is_second_copy(paper, spent[at]) { may_be_second_copy(paper, archived) }
 

@@ -498,31 +498,32 @@ spec fn lists_payments(archived: FiledIndex, payments: [Paper]) -> Bool {
   }
 }
 
-spec fn is_in(buckets: Buckets, bucket: Bucket, at: Size) -> Bool {
-  buckets.get(bucket) is some(positions) and positions.has(at)
+spec fn is_under(index: MoneyIndex, key: IndexKey, at: Size) -> Bool {
+  index.get(key) is some(positions) and positions.has(at)
 }
 
-spec fn has_all_of(buckets: Buckets, before: Buckets) -> Bool {
-  every bucket: Bucket {
+spec fn lists_all_of(index: MoneyIndex, before: MoneyIndex) -> Bool {
+  every key: IndexKey {
     every at: Size {
-      if is_in(before, bucket, at) { is_in(buckets, bucket, at) }
+      if is_under(before, key, at) { is_under(index, key, at) }
     }
   }
 }
 
-spec fn is_listed(buckets: Buckets, paper: Paper, at: Size) -> Bool {
-  is_in(buckets, bucket_for(paper, months_spanned(paper)), at)
-    and every date in paper.named_dates { is_in(buckets, bucket_for(paper, :names(date)), at) }
+spec fn is_listed_by_dates(index: MoneyIndex, paper: Paper, at: Size) -> Bool {
+  is_under(index, key_for(paper, months_spanned(paper)), at)
+    and every date in paper.named_dates { is_under(index, key_for(paper, :names(date)), at) }
 }
 
-spec fn has_rarest(buckets: Buckets, paper: Paper, at: Size) -> Bool {
+spec fn is_listed_by_rarest(index: MoneyIndex, paper: Paper, at: Size) -> Bool {
   paper.named_dates.is_empty()
-    or any date in paper.named_dates { is_in(buckets, bucket_for(paper, :rarest(date)), at) }
+    or any date in paper.named_dates { is_under(index, key_for(paper, :rarest(date)), at) }
 }
 
-spec fn lists_money(buckets: Buckets, all: [Paper]) -> Bool {
+spec fn lists_money(index: MoneyIndex, all: [Paper]) -> Bool {
   every at, paper in all {
-    paper.kind == :bill or (is_listed(buckets, paper, at) and has_rarest(buckets, paper, at))
+    paper.kind == :bill
+      or (is_listed_by_dates(index, paper, at) and is_listed_by_rarest(index, paper, at))
   }
 }
 

@@ -50,8 +50,8 @@ fn paired_again(
   here: [Paper],
   is_bill_here: fn(Paper) -> Bool,
 ) -> List<FiledMatter> {
-  buckets = in_buckets(here)
-  copied = filed.filter(paper => has_copy_among(paper, here, buckets))
+  index = index_money(here)
+  copied = filed.filter(paper => has_copy_among(paper, here, index))
   accounts = Set.of(copied.map(paper => account_of(paper)))
   related = filed.filter(paper => accounts.has(account_of(paper)))
   also_here = related.filter(paper => paper.is_billing() and is_bill_here(paper)) + copied
@@ -80,14 +80,9 @@ fn FiledMatter.of(
   FiledMatter { gone, in_question, has_bill_here, owed }
 }
 
-fn has_copy_among(paper: Paper, here: [Paper], buckets: Buckets) -> Bool {
+fn has_copy_among(paper: Paper, here: [Paper], index: MoneyIndex) -> Bool {
   kind = paper.money_kind() else return false
-  any_beside(paper, buckets, at => here[at].money_kind() == kind and look_alike(paper, here[at]))
-}
-
-fn look_alike(a: Paper, b: Paper) -> Bool {
-  (some(one), some(other)) = (a.amount, b.amount) else return false
-  one.matches(other) and are_dated_alike(a, b)
+  any_candidate(paper, index, at => here[at].money_kind() == kind and look_alike(paper, here[at]))
 }
 
 // The files of the matters that these make by themselves, and that were filed as settled. A bill of
