@@ -9,7 +9,7 @@ part filed_money
 part spent_money
 part late_reminders
 part pairing_terms
-part pairing_lemmas, noted_money_lemmas, paid_bills_lemmas
+part proof_terms, pairing_lemmas, index_lemmas, noted_money_lemmas, paid_bills_lemmas
 
 import time { Date, YearMonth }
 import ./dates { Stated }

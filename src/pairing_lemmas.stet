@@ -182,75 +182,6 @@ proof fn held_runs_repeat_bills(matters: [Matter], runs: [List<Paper>]) {
   }
 }
 
-proof fn indexes_miss_nothing(
-  matters: [Matter],
-  all: [Paper],
-  bounces: Bounces,
-  filed: FiledMoney,
-  archived: FiledIndex,
-) {
-  require all_doubts_held(matters, bounces, archived), are_well_paired(matters, all)
-  require lists_bounces(bounces, all), lists_payments(archived, filed.payments)
-  require lists_lines(archived.lines, filed.noted_bills)
-  require archived.spent == filed.spent, lists_money(archived.spent_index, filed.spent)
-  require are_unpaired(all), are_unpaired(filed.payments)
-  require are_unpaired(filed.noted_bills), are_unpaired(filed.spent)
-  claim doubts_are_held(matters, all, filed)
-
-  prove every matter in matters {
-    every paper in matter.papers { account_of(paper) == account(paper) }
-  }
-
-  prove every matter in matters {
-    every paper in matter.papers {
-      every notice in all {
-        if is_bounce_of(notice, paper) { may_have_bounced(paper, bounces) }
-      }
-    }
-  } by {
-    bounce_is_found(notice, paper, bounces, all)
-  }
-
-  prove every matter in matters {
-    every paper in matter.papers {
-      every payment in filed.payments {
-        if is_late_receipt(paper, payment) { may_be_late_receipt(paper, archived) }
-      }
-    }
-  } by {
-    payment_is_found(paper, payment, filed.payments, archived)
-  }
-
-  prove every matter in matters {
-    every paper in matter.papers {
-      every bill in filed.noted_bills {
-        if is_for_line_of(paper, bill) { may_be_for_filed_line(paper, archived) }
-      }
-    }
-  } by {
-    line_is_found(paper, bill, filed.noted_bills, archived)
-  }
-
-  prove every matter in matters {
-    every paper in matter.papers {
-      every at, spent in filed.spent {
-        if is_second_copy(paper, spent) { may_be_second_copy(paper, archived) }
-      }
-    }
-  } by {
-    copy_is_found(paper, at, filed.spent, archived)
-  }
-}
-
-proof fn bounced_stay_held(papers: [Paper], before: [Paper], bounces: Bounces) {
-  require bounced_are_held(before, bounces)
-  require every paper in papers {
-    any other in before { is_only_held(paper, other) }
-  }
-
-  claim bounced_are_held(papers, bounces)
-}
-
 proof fn held_in_one_account(papers: [Paper], before: [Paper]) {
   require only_held(papers, before), in_one_account(before)
   claim in_one_account(papers)
@@ -277,54 +208,6 @@ proof fn held_stay_placed(papers: [Paper], before: [Paper]) {
     (if includes(before, other) { includes(papers, other) })
       and (if precedes(other, before) { precedes(other, papers) })
       and (if is_next_bill(other, before) { is_next_bill(other, papers) })
-  }
-}
-
-proof fn held_keep_doubts(
-  matters: [Matter],
-  before: [Matter],
-  bounces: Bounces,
-  archived: FiledIndex,
-) {
-  require matters.size == before.size, all_doubts_held(before, bounces, archived)
-  require every at, matter in matters { only_held(matter.papers, before[at].papers) }
-  claim all_doubts_held(matters, bounces, archived)
-}
-
-proof fn bounce_is_found(notice: Paper, paper: Paper, bounces: Bounces, all: [Paper]) {
-  require lists_bounces(bounces, all), all.has(notice), notice.read_as is none
-  require account_of(paper) == account(paper)
-  claim if is_bounce_of(notice, paper) { may_have_bounced(paper, bounces) }
-
-  prove every line in paper.lines {
-    if is_bounce_of(notice, paper) and is_soon_after_line(notice, line) {
-      has_bounce(paper, line.amount, Period { first: line.day, last: line.day }, bounces)
-    }
-  }
-}
-
-proof fn payment_is_found(paper: Paper, payment: Paper, payments: [Paper], archived: FiledIndex) {
-  require lists_payments(archived, payments), payments.has(payment)
-  require payment.read_as is none, account_of(paper) == account(paper)
-  claim if is_late_receipt(paper, payment) { may_be_late_receipt(paper, archived) }
-}
-
-proof fn line_is_found(paper: Paper, bill: Paper, bills: [Paper], archived: FiledIndex) {
-  require lists_lines(archived.lines, bills), bills.has(bill)
-  require bill.read_as is none, account_of(paper) == account(paper)
-  claim if is_for_line_of(paper, bill) { may_be_for_filed_line(paper, archived) }
-}
-
-proof fn copy_is_found(paper: Paper, at: Size, spent: [Paper], archived: FiledIndex) {
-  require at < spent.size, archived.spent == spent, lists_money(archived.spent_index, spent)
-  require spent[at].read_as is none, account_of(paper) == account(paper)
-  claim if is_second_copy(paper, spent[at]) { may_be_second_copy(paper, archived) }
-
-  if is_second_copy(paper, spent[at]) {
-    prove look_alike(paper, spent[at])
-    prove months_spanned(paper) == months_spanned(spent[at])
-      or names_no_more_than(paper, spent[at])
-      or names_no_more_than(spent[at], paper)
   }
 }
 

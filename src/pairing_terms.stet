@@ -1,4 +1,6 @@
-// The terms of the claims on pairing. They follow NOTES.md, and call none of the code that pairs.
+// The terms of the rules that are proved about pairing, in the claims of `gather`, `count_noted`
+// and `parts_of`. They follow README.md and NOTES.md, and call none of the code that pairs. Terms
+// that only serve a proof are in proof_terms.stet, and beside the lemmas that use them.
 part of matters
 
 // The paper without what pairing may add to it: another kind to count as, and a cause to stay.
@@ -25,34 +27,8 @@ pub spec fn times_in(matters: [Matter], found: Paper) -> Int {
   matters.sum(matter => times(matter.papers, found))
 }
 
-spec fn times_among(groups: [List<Paper>], found: Paper) -> Int {
-  groups.sum(group => times(group, found))
-}
-
-spec fn are_same(papers: [Paper], before: [Paper]) -> Bool {
-  every found: Paper { times(papers, found) == times(before, found) }
-}
-
-// Each paper is as it was, unless it has been given a cause to stay.
-spec fn only_held(papers: [Paper], before: [Paper]) -> Bool {
-  papers.size == before.size and every at in 0..papers.size { is_only_held(papers[at], before[at]) }
-}
-
-spec fn is_only_held(paper: Paper, before: Paper) -> Bool {
-  paper == Paper { ..before, hold: before.hold else paper.hold }
-    and as_read(paper) == as_read(before)
-}
-
 spec fn includes(papers: [Paper], paper: Paper) -> Bool {
   any other in papers { as_read(other) == as_read(paper) }
-}
-
-spec fn includes_all(papers: [Paper], some_of: [Paper]) -> Bool {
-  every paper in some_of { includes(papers, paper) }
-}
-
-spec fn are_unpaired(papers: [Paper]) -> Bool {
-  every paper in papers { paper.read_as is none and paper.noted_on is none }
 }
 
 // Papers of money are of one account if they have the same reference, or else folder and title.
@@ -66,12 +42,6 @@ spec fn account(paper: Paper) -> Account? {
 spec fn in_one_account(papers: [Paper]) -> Bool {
   every paper in papers {
     account(paper) is not none and account(paper) == account(papers[0])
-  }
-}
-
-spec fn has_amount_of(papers: [Paper], kind: Kind, echo: Paper) -> Bool {
-  any paper in papers {
-    paper.kind == kind and (echo.amount is none or echo.amount?.cents == paper.amount?.cents)
   }
 }
 
@@ -119,10 +89,6 @@ spec fn counts_fairly(paper: Paper, beside: [Paper], all: [Paper]) -> Bool {
     (some(:receipt), :payment) => every other in beside { not confirms(paper, other) }
     else => false
   }
-}
-
-spec fn are_counted(papers: [Paper], all: [Paper]) -> Bool {
-  every paper in papers { paper.kind != :receipt and counts_fairly(paper, all, all) }
 }
 
 spec fn have_no_bill(papers: [Paper]) -> Bool {
@@ -218,10 +184,6 @@ spec fn is_well_placed(papers: [Paper], all: [Paper]) -> Bool {
   if has_counted_bill(papers) { lacks_nothing(papers, all) } else { precede_bills(papers, all) }
 }
 
-spec fn are_well_placed(matters: [Matter], all: [Paper]) -> Bool {
-  every matter in matters { is_well_placed(matter.papers, all) }
-}
-
 spec fn left_to_pay(bill: Paper) -> Int {
   (bill.amount?.cents else 0) - bill.lines.sum(line => line.amount.cents)
 }
@@ -283,50 +245,6 @@ pub spec fn are_fairly_placed(matters: [Matter], all: [Paper]) -> Bool {
 
 spec fn owed_in(papers: [Paper]) -> Int { papers.sum(paper => verdicts.owing(paper)) }
 
-spec fn none_are_noted(papers: [Paper]) -> Bool {
-  every paper in papers { paper.noted_on is none }
-}
-
-spec fn is_run_of(run: [Paper], members: [Paper]) -> Bool {
-  lacks_nothing(run, members)
-    and is_well_placed(run, members)
-    and (has_counted_bill(run) or none_are_noted(run))
-}
-
-spec fn is_fair_run(run: [Paper], members: [Paper]) -> Bool {
-  is_well_paired(run, members)
-    and is_run_of(run, members)
-    and includes_all(members, run)
-    and in_one_account(run)
-}
-
-spec fn is_whole_account(members: [Paper], all: [Paper]) -> Bool {
-  members.size > 0
-    and in_one_account(members)
-    and includes_all(all, members)
-    and every paper in all {
-      if account(paper) == account(members[0]) { includes(members, paper) }
-    }
-}
-
-// Where a paper stands in its account, by the kind that it counts as. Bills come first on a day.
-spec fn rank(paper: Paper) -> Int {
-  (some(span), some(issued)) = (paper.span, billed_on(paper)) else return 0
-  if paper.kind == :bill { 2 * ordinal(issued) } else { 2 * ordinal(span.last) + 1 }
-}
-
-spec fn is_ranked(paper: Paper) -> Bool {
-  is_dated_and_clear(paper)
-    and (if paper.kind == :bill { asks_for_money(paper) })
-    and (if as_read(paper).kind == :bill { paper.kind == :bill })
-}
-
-spec fn are_in_order(papers: [Paper]) -> Bool {
-  every i in 0..papers.size {
-    every j in i..papers.size { rank(papers[i]) <= rank(papers[j]) }
-  }
-}
-
 // Whether this is a reminder that counts for nothing, and that nothing keeps.
 spec fn is_passed_over(paper: Paper) -> Bool {
   paper.read_as == :reminder
@@ -346,22 +264,6 @@ spec fn is_reminder_of(reminder: Paper, bill: Paper) -> Bool {
 
 spec fn has_bill_for(papers: [Paper], reminder: Paper) -> Bool {
   any bill in papers { is_reminder_of(reminder, bill) }
-}
-
-spec fn repeat_bills(papers: [Paper]) -> Bool {
-  every paper in papers {
-    if is_passed_over(paper) { has_bill_for(papers, paper) }
-  }
-}
-
-spec fn runs_repeat_bills(runs: [List<Paper>]) -> Bool {
-  every run in runs {
-    every paper in run {
-      if is_passed_over(paper) {
-        any other in runs { has_bill_for(other, paper) }
-      }
-    }
-  }
 }
 
 // A reminder is only passed over if a paper of its account and amount counts as a bill, and is
@@ -458,79 +360,6 @@ pub spec fn doubts_are_held(matters: [Matter], all: [Paper], filed: FiledMoney) 
               and every spent in filed.spent { not is_second_copy(paper, spent) }
           })
       }
-    }
-  }
-}
-
-// The same, by the indexes that pairing uses.
-spec fn bounced_are_held(papers: [Paper], bounces: Bounces) -> Bool {
-  every paper in papers {
-    if paper.hold is none { not may_have_bounced(paper, bounces) }
-  }
-}
-
-spec fn recounts_are_held(papers: [Paper], archived: FiledIndex) -> Bool {
-  every paper in papers {
-    if paper.hold is none and has_counted_bill(papers) {
-      not may_be_counted_already(paper, archived)
-    }
-  }
-}
-
-spec fn all_doubts_held(matters: [Matter], bounces: Bounces, archived: FiledIndex) -> Bool {
-  every matter in matters {
-    bounced_are_held(matter.papers, bounces) and recounts_are_held(matter.papers, archived)
-  }
-}
-
-spec fn lists_bounces(bounces: Bounces, all: [Paper]) -> Bool {
-  every notice in all {
-    if notice.is_unclear and notice.tells_of_bounce and notice.references.size == 0 {
-      bounces.get(notice.amount?.cents) is some(notices) and notices.has(notice)
-    }
-  }
-}
-
-spec fn lists_payments(archived: FiledIndex, payments: [Paper]) -> Bool {
-  every payment in payments {
-    archived.payments.get((account_of(payment), payment.amount?.cents)) is some(alike)
-      and alike.has(payment)
-  }
-}
-
-spec fn is_under(index: MoneyIndex, key: IndexKey, at: Size) -> Bool {
-  index.get(key) is some(positions) and positions.has(at)
-}
-
-spec fn lists_all_of(index: MoneyIndex, before: MoneyIndex) -> Bool {
-  every key: IndexKey {
-    every at: Size {
-      if is_under(before, key, at) { is_under(index, key, at) }
-    }
-  }
-}
-
-spec fn is_listed_by_dates(index: MoneyIndex, paper: Paper, at: Size) -> Bool {
-  is_under(index, key_for(paper, months_spanned(paper)), at)
-    and every date in paper.named_dates { is_under(index, key_for(paper, :names(date)), at) }
-}
-
-spec fn is_listed_by_rarest(index: MoneyIndex, paper: Paper, at: Size) -> Bool {
-  paper.named_dates.is_empty()
-    or any date in paper.named_dates { is_under(index, key_for(paper, :rarest(date)), at) }
-}
-
-spec fn lists_money(index: MoneyIndex, all: [Paper]) -> Bool {
-  every at, paper in all {
-    paper.kind == :bill
-      or (is_listed_by_dates(index, paper, at) and is_listed_by_rarest(index, paper, at))
-  }
-}
-
-spec fn lists_lines(lines: LinesByAmount, bills: [Paper]) -> Bool {
-  every bill in bills {
-    every line in bill.lines {
-      lines.get((account_of(bill), line.amount.cents)) is some(alike) and alike.has(line)
     }
   }
 }
