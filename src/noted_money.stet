@@ -34,6 +34,12 @@ fn count_noted(edit members: [Paper]) {
   if not members.any(paper => paper.kind is :bill and not paper.lines.is_empty()) { return }
   slots = slots_among(members)
   found = match_lines(members, slots)
+
+  // This step keeps the proof quick.
+  prove every at, paper in members {
+    if found[at] is not none { has_line_for(members, paper) }
+  }
+
   for at in 0..members.size {
     invariant members.size == (old members).size and every other, before in old members {
       if other < at and found[other] is some(slot) {

@@ -11,6 +11,12 @@ proof fn held_repeat_bills(papers: [Paper], before: [Paper]) {
   claim repeat_bills(papers)
 }
 
+proof fn sorted_repeat_bills(papers: [Paper], before: [Paper]) {
+  require repeat_bills(before)
+  require every paper in papers { before.has(paper) }, every paper in before { papers.has(paper) }
+  claim repeat_bills(papers)
+}
+
 proof fn slice_is_run(members: [Paper], from: Int, to: Int) {
   require 0 <= from < to <= members.size
   require are_in_order(members),
@@ -149,6 +155,24 @@ pub proof fn held_matters_repeat_bills(matters: [Matter], before: [Matter]) {
     every paper: Paper {
       if has_bill_for(before[at].papers, paper) { has_bill_for(matters[at].papers, paper) }
     }
+  }
+}
+
+pub proof fn doubts_stay_held(
+  matters: [Matter],
+  before: [Matter],
+  all: [Paper],
+  filed: FiledMoney,
+) {
+  require matters.size == before.size, doubts_are_held(before, all, filed)
+  require every at, matter in matters { only_held(matter.papers, before[at].papers) }
+  claim doubts_are_held(matters, all, filed)
+
+  prove every at, matter in matters {
+    has_counted_bill(matter.papers) == has_counted_bill(before[at].papers)
+      and every paper in matter.papers {
+        if paper.hold is none { before[at].papers.has(paper) }
+      }
   }
 }
 

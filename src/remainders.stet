@@ -39,6 +39,7 @@ pub fn gather(
   }
 
   proof held_matters_repeat_bills(paired, before)
+  proof matters.doubts_stay_held(paired, before, old all, filed)
   paired
 }
 

@@ -89,7 +89,7 @@ fn in_runs(take members: List<Paper>) -> List<List<Paper>> {
   members.sort_by(paper => (place_in_time(paper), paper.kind is not :bill))
   prove are_in_order(members)
   prove every paper in members { (old members).has(paper) }
-  prove repeat_bills(members)
+  proof sorted_repeat_bills(members, old members)
   spec unheld = members
   hold_before_first_bill(edit members)
   proof held_repeat_bills(members, unheld)
