@@ -140,8 +140,6 @@ proof fn indexes_miss_nothing(
         if is_for_line_of(paper, bill) { may_be_for_filed_line(paper, archived) }
       }
     }
-  } by {
-    line_is_found(paper, bill, filed.noted_bills, archived)
   }
 
   prove every matter in matters {
@@ -171,12 +169,6 @@ proof fn payment_is_found(paper: Paper, payment: Paper, payments: [Paper], archi
   require lists_payments(archived, payments), payments.has(payment)
   require payment.read_as is none, account_of(paper) == account(paper)
   claim if is_late_receipt(paper, payment) { may_be_late_receipt(paper, archived) }
-}
-
-proof fn line_is_found(paper: Paper, bill: Paper, bills: [Paper], archived: FiledIndex) {
-  require lists_lines(archived.lines, bills), bills.has(bill)
-  require bill.read_as is none, account_of(paper) == account(paper)
-  claim if is_for_line_of(paper, bill) { may_be_for_filed_line(paper, archived) }
 }
 
 proof fn copy_is_found(paper: Paper, at: Size, spent: [Paper], archived: FiledIndex) {

@@ -108,10 +108,6 @@ proof fn part_is_fair(part: [Paper], run: [Paper], all: [Paper]) {
 
   if part != run {
     prove has_counted_bill(run) and account(part[0]) == account(run[0])
-    prove every other: Paper {
-      (if precedes(other, run) { precedes(other, part) })
-        and (if is_next_bill(other, run) { is_next_bill(other, part) })
-    }
 
     prove every other in all {
       if may_leave_out(run, other, all) { may_leave_out(part, other, all) }
