@@ -15,8 +15,8 @@ fn dealings(edit rng: random.Rng) -> List<Dealing> {
   })
 }
 
-// README.md's rule on papers near a line, worked out by trying every pair. Returns the line that
-// each paper is the same money as.
+// NOTES.md's rule on which papers a line takes, worked out by trying every pair. Returns the line
+// that each paper is the same money as.
 fn lines_by_model(lines: [Dealing], filed: [Dealing], receipts_from: Int) -> List<Int?> {
   var pairs = List<(Int, Int, Int, Int, Int)>()
   for l, line in lines {
