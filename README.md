@@ -75,7 +75,7 @@ a bill.
 | an amount | `84.20`, `1.234,56`, `$84`, `84 EUR` |
 | a kind | `bill`, `payment`, `policy` and the other words below |
 
-A note can say what the name doesn't. These lines outrank the name, and any others are ignored:
+A note can say what the name doesn't. These labels outrank the name, and other text is ignored:
 
     date: 2026-03-14
     covers: 2026-07-01..2027-06-30
@@ -89,8 +89,8 @@ A note can say what the name doesn't. These lines outrank the name, and any othe
     credited: 2026-11-05 0.02
 
 A kind is bill, reminder, payment, receipt, credit, refund, policy or other. `keep: yes` keeps a
-paper in the everyday folders for good. A `due:` line counts as "due" and its date do in a name. Any
-of these lines may begin with "- " or "* ".
+paper in the everyday folders for good. `due:` counts as "due" and its date do in a name. Any label may
+follow a "- " or a "* ", as in a list.
 
 **A bill's note can settle it,** as for a direct debit or a write-off. `paid:` tells of a payment and
 `credited:` of a credit, and from here on a *line* means one of these two. Each gives one full day and
